@@ -1,0 +1,44 @@
+# Notes
+
+## Open questions
+The brief leaves these open. Each has an answer for now, which the owner may want to change.
+- **How many points is a step worth?** A right country earns 4, a right region 6 more and a right village 10 more. The host chooses what wrong steps cost, from three sets of stakes.
+- **Does a bottle have to come from a village?** No, since many wines only name a region or a country. A guess that goes deeper than the recorded origin counts as a wrong step.
+- **May the host see guesses before the reveal?** No. The host can correct an origin until then, so could otherwise fit it to a friend's guess.
+- **Can a reveal be undone if the origin was recorded wrongly?** No. The host is shown the origin and asked to confirm first.
+- **Can someone take over an evening whose host has left?** No, since they would learn its origins.
+
+## Rules that must always hold
+Who may do what:
+- **A visitor** can only sign in, create an account or reset a password.
+- **A taster** is anyone with an account. They take a seat at an evening with its code, guess, and see that evening's tree, reveals and standings. They see nothing of an evening at which they have no seat.
+- **A host** can also plan evenings. Only an evening's own host changes it, its tree or its bottles. At anyone else's evening, a host is a taster.
+- **An admin** is a host who also gives out roles. That shows them nothing more of anyone's evening.
+
+Secrets:
+- Only the evening's host sees a bottle's origin or label before the reveal.
+- Only the taster who made a guess sees it before the reveal. The others, and the host, see only that they have guessed.
+
+Fair play:
+- A guess can be made or changed only while its bottle is being tasted. One that arrives after the reveal is refused.
+- Nobody guesses in someone else's name, and the host doesn't guess at their own evening.
+- A reveal is final: the bottle's origin and its guesses never change afterward.
+- Once the first bottle is poured, the stakes are fixed and no place is removed. No place ever moves.
+
+Scoring:
+- A deeper correct guess earns more.
+- Every wrong step takes away points that the right steps earned, while there are any left.
+- A correct broad guess always beats the same guess with a wrong detail added.
+- No bottle scores below zero.
+
+## Other rules
+- A step below a wrong one is wrong too. A bottle with no guess scores nothing.
+- Tasters with equal totals share a rank.
+- Tasters don't see the tree until the first bottle is poured, so they can't watch the host build it around the bottles.
+- The host can add and rename places during the evening. Two places side by side can't have the same name, and a place that a bottle comes from can't be removed.
+- Several bottles can be out at once. A bottle can be removed until it's poured. After that it can be set aside, as when it's corked, and then it's never revealed and scores nothing.
+- Latecomers can take a seat until the evening ends. The date is only a label: an evening begins when its first bottle is poured.
+- A taster whom the host has removed drops out of the reveals and standings, and can't come back by the code. If the host lets them back, their guesses count again.
+- An evening can't end while a bottle is being tasted. Once it has ended, nothing in it changes, and bottles that were never poured stay secret.
+- An evening can be deleted only before its first bottle is poured.
+- A host who is made a taster keeps the evenings that they already have.
