@@ -1,0 +1,23 @@
+// The tests behind `State.rules`. Each is given the state before and after a change, and says
+// whether the change is allowed.
+import server/saved_state { Tx }
+import ./roles { Role }
+import ./state { State }
+
+// A host names the people whom they invite.
+pub fn own_name(before: State, after: State, tx: Tx) -> Bool {
+  tx.role >= Role.host.rank()
+    or after.names.all_changes(before.names, (user_id, _, _) => user_id == tx.user_id)
+}
+
+pub fn own_evenings(before: State, after: State, tx: Tx) -> Bool {
+  after.evenings.all_changes(before.evenings, (_, was, now) => {
+    could_change = if was is some(evening) {
+      evening.host_id == tx.user_id
+    } else {
+      tx.role >= Role.host.rank()
+    }
+
+    could_change and (now is none or now?.host_id == tx.user_id)
+  })
+}

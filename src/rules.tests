@@ -1,0 +1,40 @@
+// These tests break each rule on purpose. The mutations never do, so nothing else would notice if a
+// rule were weakened or removed.
+import time
+import ./state { Evening }
+
+fn evening_of(host_id: Str) -> Evening {
+  Evening { host_id, title: "Harvest", date: time.date(Moment.epoch()) }
+}
+
+// Hana hosts the evening "e".
+fn sample() -> State {
+  var db = State {}
+  db.evenings.insert("e", evening_of("hana"))
+  db
+}
+
+// Hana and Hugo are hosts, and everyone else is a taster.
+fn is_allowed(before: State, user_id: Str, change: fn(edit State)) -> Bool {
+  role = if user_id is "hana" | "hugo" { Role.host } else { Role.taster }
+  var after = copy before, tx = saved_state.fake_tx(user_id, Moment.epoch(), role.rank())
+  change(edit after)
+  saved_state.run_rules(before, after, edit tx)
+  tx.broken_rule is none
+}
+
+test "only a host sets someone else's name" {
+  expect is_allowed(sample(), each("ann", "hana"), db => db.names.put("ann", "Ann"))
+  expect not is_allowed(sample(), "bo", db => db.names.put("ann", "Ann"))
+}
+
+test "only a host plans an evening, and only they change it" {
+  expect is_allowed(sample(), "hugo", db => db.evenings.put("new", evening_of("hugo")))
+  expect not is_allowed(sample(), "ann", db => db.evenings.put("new", evening_of("ann")))
+  expect not is_allowed(sample(), "hugo", db => db.evenings.put("new", evening_of("hana")))
+  expect not is_allowed(sample(), each("hugo", "hana"), db => {
+    db.evenings.put("e", evening_of("hugo"))
+  })
+
+  expect not is_allowed(sample(), "hugo", db => db.evenings.remove("e"))
+}
