@@ -1,16 +1,19 @@
 // Planning evenings, and listing them.
 import time
 import server/backend { Staff, Tx, User }
+import ../share/scoring { Stakes }
 import ./access
 import ./account
 import ./state { Evening, State, Title }
 
 // What the host chooses for an evening.
-pub data Details { title: Title, date: time.Date }
+pub data Details { title: Title, date: time.Date, stakes: Stakes }
 
 pub data Summary { key id: Text, details: Details, host: Text }
 
-fn Details.new(evening: Evening) -> Details { Details { title: evening.title, date: evening.date } }
+fn Details.new(evening: Evening) -> Details {
+  Details { title: evening.title, date: evening.date, stakes: evening.stakes }
+}
 
 // Lists the user's evenings, with the latest first.
 export query mine(user: User, db: State) -> List<Summary> {
@@ -24,8 +27,9 @@ export query mine(user: User, db: State) -> List<Summary> {
 }
 
 // Returns the new evening's id.
-export mutation plan(host: Staff, edit db: State, edit tx: Tx, details: Details) -> Text {
+export mutation plan(_: Staff, edit db: State, edit tx: Tx, details: Details) -> Text {
   id = tx.new_id()
-  db.evenings.insert(id, Evening { host_id: host.id, title: details.title, date: details.date })
+  Details { title, date, stakes } = details
+  db.evenings.insert(id, Evening { host_id: tx.user_id, title, date, stakes })
   id
 }

@@ -7,7 +7,8 @@ import ./people { invited }
 with scenarios
 
 pub fn details(title: Title, day: Int = 1) -> Details {
-  Details { title, date: time.Date.of(2027, 3, day) else panic("not a day in March") }
+  date = time.Date.of(2027, 3, day) else panic("not a day in March")
+  Details { title, date, stakes: :classic }
 }
 
 pub fn host_named(name: Str) -> TestClient { invited(name, :host).0 }

@@ -4,7 +4,7 @@ import time
 import ./state { Evening }
 
 fn evening_of(host_id: Str) -> Evening {
-  Evening { host_id, title: "Harvest", date: time.date(Moment.epoch()) }
+  Evening { host_id, title: "Harvest", date: time.date(Moment.epoch()), stakes: :classic }
 }
 
 // Hana hosts the evening "e".

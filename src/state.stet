@@ -4,6 +4,7 @@ import time
 import server/members
 import server/saved_state
 import server/store
+import ../share/scoring { Stakes }
 import ./roles { Role }
 import ./rules
 
@@ -14,7 +15,7 @@ pub type UserName = Text
 pub type Title = Text
   where not it.is_blank() and it.char_count() <= 80, "Enter a title of up to 80 characters."
 
-pub data Evening { host_id: Text, title: Title, date: time.Date }
+pub data Evening { host_id: Text, title: Title, date: time.Date, stakes: Stakes }
 
 pub data EveningIndexes { host: store.Index<Text> }
 

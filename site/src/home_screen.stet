@@ -5,6 +5,7 @@ import widgets/dialog
 import ../../src/account
 import ../../src/evenings { Summary }
 import ./layout { Field, Shell }
+import ./stakes { StakesOptions }
 
 view HomeScreen() at "/" in Shell {
   live summaries = await Server.evenings.mine()
@@ -41,6 +42,7 @@ view PlanDialog(on.close) {
 
   <dialog.Dialog aria-label="Plan an evening" on.close={on.close()}>
     <h2>"Plan an evening"</h2>
+    // allow(unchecked-edit): This makes a new evening, and only suggests a date and stakes.
     <form
       on.submit={
         _ = await Server.evenings.plan(form)
@@ -49,6 +51,7 @@ view PlanDialog(on.close) {
     >
       <Field label="Title" name="title" placeholder="Friday in the barrel room" required autofocus/>
       <Field label="Date" name="date" type="date" value={@today} required/>
+      <label>"Stakes" <select name="stakes" value="classic"><StakesOptions/></select></label>
       <footer>
         <button type="button" on.click={on.close()}>"Cancel"</button>
         <button class="primary">"Create the evening"</button>
