@@ -20,3 +20,5 @@ h1 { font-size: clamp(1.6rem, 4vw, 2.2rem); overflow-wrap: anywhere }
 .sign-in-again > .row { order: -1 }
 .sign-in-again::backdrop { background: var(--background) }
 fieldset[name=code] { display: contents }
+
+.door-code { color: var(--primary-text); font: 600 2.4rem / 1.1 var(--font-mono, monospace); letter-spacing: 0.18em }

@@ -1,9 +1,58 @@
 // Who may see and do what. Queries and mutations get their rows from these functions, and don't
 // test the user themselves.
+import calls
 import server/backend { User }
 import ./state { Evening, State }
 
-// The user's own evenings, with their ids.
-pub fn evenings_of(db: State, user: User) -> List<(Text, Evening)> {
-  db.evenings.all_with_key(it => it.host, user.id).to_list()
+// Someone who hosts an evening or has a seat at it. Only this module can make one, so a query can't
+// skip the check, or ask as someone else.
+pub check Viewer {
+  pub readonly user_id: Text,
+  pub readonly evening_id: Text,
+  pub readonly evening: Evening,
+}
+
+pub fn Viewer.is_host(self) -> Bool { @evening.host_id == @user_id }
+
+const removed_message = "The host has removed you from this evening."
+
+// A stranger gets the same answer whether or not the evening exists.
+pub fn viewer(db: State, user: User, evening_id: Str) -> Viewer {
+  claim succeeds
+    == (db.evenings.row(evening_id) is some(found)
+      and (found.host_id == user.id or db.seats.row((evening_id, user.id)) == some(:seated)))
+
+  missing = calls.not_found("There's no such evening, or you don't have a seat at it.")
+  evening = db.evenings.get(evening_id) else fail missing
+  if evening.host_id != user.id {
+    seat = db.seats.get((evening_id, user.id)) else fail missing
+    if seat is :removed { fail calls.forbidden(removed_message) }
+  }
+
+  Viewer { user_id: user.id, evening_id, evening }
+}
+
+pub fn host(db: State, user: User, evening_id: Str) -> Viewer {
+  found = viewer(db, user, evening_id)
+  if not found.is_host() {
+    fail calls.forbidden("Only this evening's host can do that.")
+  }
+
+  found
+}
+
+// The user, as a viewer of each evening that they host or have a seat at.
+pub fn evenings_of(db: State, user: User) -> List<Viewer> {
+  hosted = db.evenings.all_with_key(it => it.host, user.id).keys()
+  joined = db.seats.all_with_key(it => it.taster, user.id).keys().map(key => key.0)
+  (hosted + joined).map(id => viewer(db, user, id))
+}
+
+// Returns the id of the evening that a door code lets this user into.
+pub fn evening_to_join(db: State, user: User, code: Str) -> Text {
+  (id, _) = db.evenings.find(it => it.code, code)
+    else fail calls.invalid("No evening has that code. Check it with your host.", field: "code")
+
+  if db.seats.get((id, user.id)) == some(:removed) { fail calls.forbidden(removed_message) }
+  id
 }

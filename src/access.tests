@@ -3,7 +3,11 @@ import server/scenarios { anonymous }
 import server/two_worlds
 import ./account { joined, signed_in }
 import ./main { play }
+import ./party { Party, details }
 import ./people { invited }
+import ./state { Title }
+import ./evenings
+import ./seats
 
 // This fails if a user can see or change what's another's, or use what's only for staff. It finds
 // each export by itself.
@@ -12,6 +16,7 @@ test "each route keeps users apart" with scenarios {
   access_test.run(play, set_up_users, [
     :shared("/_calls/account/join"),
     :shared("/_calls/reset/*"),
+    :shared_input("/_calls/seats/join", "code"),  // A door code works for whoever has it.
   ])
 }
 
@@ -37,18 +42,30 @@ const only_for_admins = """
   /_calls/people/set_disabled
   """
 
-// This is called for each of two users, on one server. If the test can't make an export work, it
-// prints a line to add here, and a release waits for that.
+// This is called for each of two circles of friends, on one server. Each has an evening, with its
+// host and a taster.
 fn set_up_users(name: Str) -> Customer {
-  (user, signed_out, admin) = (joined(name), joined("old-{name}"), signed_in("admin"))
+  (signed_out, admin) = (joined("old-{name}"), signed_in("admin"))
   expect signed_out.post("/_calls/sign_out", "").status() == 204
   ((clerk, _), (leaver, leaver_id)) =
     (invited("clerk-{name}", :host), invited("left-{name}", :host))
+
+  (host, host_id) = invited("host-{name}", :host)
+  party = Party { id: host.send(Server.evenings.plan(details(title_of(name)))), host: copy host }
+
+  // Hosts may see every account, which would count as a leak here. This one gives up the role, and
+  // keeps the evening.
+  admin.send(Server.people.set_role(host_id, :taster))
+  taster = party.seat(name)
+  _ = leaver.send(Server.seats.join(party.code()))
+
   Customer {
-    people: [user],
-    staff: [copy admin, copy clerk],  // They may see every user's data.
+    people: [host, taster],
+    staff: [copy admin, copy clerk],
     staff_only: ["/_calls/people/*", "/_calls/evenings/plan"],
     refused: [(signed_out, "/_calls/account/my_name"), (clerk, only_for_admins)],
     leavers: [(leaver, admin.new_call(Server.people.set_disabled(leaver_id, true)))],
   }
 }
+
+fn title_of(name: Str) -> Title { Title.of(Text(name)) else panic("the name is short") }

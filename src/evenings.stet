@@ -1,35 +1,69 @@
 // Planning evenings, and listing them.
+import calls
 import time
-import server/backend { Staff, Tx, User }
+import server/backend { After, Staff, Tx, User }
 import ../share/scoring { Stakes }
 import ./access
+import ./access { Viewer }
 import ./account
+import ./door_code
+import ./seats
 import ./state { Evening, State, Title }
 
 // What the host chooses for an evening.
 pub data Details { title: Title, date: time.Date, stakes: Stakes }
 
-pub data Summary { key id: Text, details: Details, host: Text }
+pub data Summary {
+  key id: Text,
+  details: Details,
+  host: Text,
+  is_host: Bool,
+  taster_count: Int,
+  code: Text?,  // Only the host is given this.
+}
 
 fn Details.new(evening: Evening) -> Details {
   Details { title: evening.title, date: evening.date, stakes: evening.stakes }
 }
 
+fn Summary.new(db: State, viewer: Viewer) -> Summary {
+  Summary {
+    id: viewer.evening_id,
+    details: Details(viewer.evening),
+    host: account.name_of(db, viewer.evening.host_id),
+    is_host: viewer.is_host(),
+    taster_count: seats.seated(db, viewer).size,
+    code: if viewer.is_host() { viewer.evening.code } else { none },
+  }
+}
+
 // Lists the user's evenings, with the latest first.
 export query mine(user: User, db: State) -> List<Summary> {
-  summaries = access.evenings_of(db, user).map(((id, evening)) => Summary {
-    id,
-    details: Details(evening),
-    host: account.name_of(db, evening.host_id),
-  })
-
+  summaries = access.evenings_of(db, user).map(viewer => Summary(db, viewer))
   summaries.sorted_by(summary => summary.details.date).reversed()
 }
 
-// Returns the new evening's id.
-export mutation plan(_: Staff, edit db: State, edit tx: Tx, details: Details) -> Text {
-  id = tx.new_id()
-  Details { title, date, stakes } = details
-  db.evenings.insert(id, Evening { host_id: tx.user_id, title, date, stakes })
-  id
+export query summary(user: User, db: State, evening_id: Text) -> Summary {
+  Summary(db, access.viewer(db, user, evening_id))
+}
+
+// Returns the new evening's id. A transaction can't draw random numbers, so the code is drawn here
+// and Plan's `save` is the transaction.
+export mutation plan(_: Staff, details: Details) -> After<Plan, Text> {
+  After(Plan { details, code: door_code.random() })
+}
+
+data Plan { details: Details, code: Text }
+
+Plan is backend.Change {
+  fn save(self, _: Staff, edit db: State, edit tx: Tx) -> Text {
+    if db.evenings.find(it => it.code, @code) is not none {
+      fail calls.invalid("The door code that was drawn is already in use. Please try again.")
+    }
+
+    id = tx.new_id()
+    Details { title, date, stakes } = @details
+    db.evenings.insert(id, Evening { host_id: tx.user_id, title, date, stakes, code: @code })
+    id
+  }
 }

@@ -1,17 +1,10 @@
 import test_tabs { css }
-import server/scenarios { TestClient }
+import server/scenarios
 import ./account { joined }
 import ./main { play }
-import ./people { invited }
+import ./party { details, host_named }
 
 with scenarios
-
-pub fn details(title: Title, day: Int = 1) -> Details {
-  date = time.Date.of(2027, 3, day) else panic("not a day in March")
-  Details { title, date, stakes: :classic }
-}
-
-pub fn host_named(name: Str) -> TestClient { invited(name, :host).0 }
 
 test "a host plans an evening, and sees their own with the latest first" with test_tabs {
   play(() => {

@@ -21,3 +21,17 @@ pub fn own_evenings(before: State, after: State, tx: Tx) -> Bool {
     could_change and (now is none or now?.host_id == tx.user_id)
   })
 }
+
+fn hosts(db: State, tx: Tx, evening_id: Str) -> Bool {
+  db.evenings.get(evening_id)?.host_id == tx.user_id
+}
+
+pub fn own_seats(before: State, after: State, tx: Tx) -> Bool {
+  after.seats.all_changes(before.seats, ((evening_id, taster_id), was, _) => {
+    if was is none {
+      taster_id == tx.user_id and not hosts(before, tx, evening_id)
+    } else {
+      hosts(before, tx, evening_id)
+    }
+  })
+}

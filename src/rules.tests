@@ -4,13 +4,16 @@ import time
 import ./state { Evening }
 
 fn evening_of(host_id: Str) -> Evening {
-  Evening { host_id, title: "Harvest", date: time.date(Moment.epoch()), stakes: :classic }
+  date = time.date(Moment.epoch())
+  Evening { host_id, title: "Harvest", date, stakes: :classic, code: "code of {host_id}" }
 }
 
-// Hana hosts the evening "e".
+// Hana hosts the evening "e". Ann and Bo have seats at it, and Cy has been removed.
 fn sample() -> State {
   var db = State {}
   db.evenings.insert("e", evening_of("hana"))
+  for name in ["ann", "bo"] { db.seats.insert(("e", name), :seated) }
+  db.seats.insert(("e", "cy"), :removed)
   db
 }
 
@@ -37,4 +40,13 @@ test "only a host plans an evening, and only they change it" {
   })
 
   expect not is_allowed(sample(), "hugo", db => db.evenings.remove("e"))
+}
+
+test "tasters take their own seats, and only the host removes them or lets them back" {
+  expect is_allowed(sample(), "di", db => db.seats.put(("e", "di"), :seated))
+  expect not is_allowed(sample(), each("ann", "hana"), db => db.seats.put(("e", "di"), :seated))
+  expect not is_allowed(sample(), "hana", db => db.seats.put(("e", "hana"), :seated))
+  expect is_allowed(sample(), "hana", db => db.seats.put(("e", "cy"), :seated))
+  expect not is_allowed(sample(), each("cy", "hugo"), db => db.seats.put(("e", "cy"), :seated))
+  expect not is_allowed(sample(), "cy", db => db.seats.remove(("e", "cy")))
 }

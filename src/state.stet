@@ -15,18 +15,34 @@ pub type UserName = Text
 pub type Title = Text
   where not it.is_blank() and it.char_count() <= 80, "Enter a title of up to 80 characters."
 
-pub data Evening { host_id: Text, title: Title, date: time.Date, stakes: Stakes }
+pub data Evening { host_id: Text, title: Title, date: time.Date, stakes: Stakes, code: Text }
 
-pub data EveningIndexes { host: store.Index<Text> }
+pub data EveningIndexes { host: store.Index<Text>, code: store.Index<Text> }
 
 pub EveningIndexes is store.Indexes<Text, Evening> {
-  fn add_keys(edit self, _id: Text, evening: Evening) { @host.add(evening.host_id) }
+  fn add_keys(edit self, _id: Text, evening: Evening) {
+    @host.add(evening.host_id)
+    @code.add_unique(evening.code)
+  }
+}
+
+pub type Seat = seated | removed
+
+pub data SeatIndexes { taster: store.Index<Text> }
+
+pub SeatIndexes is store.Indexes<(Text, Text), Seat> {
+  fn add_keys(edit self, key: (Text, Text), seat: Seat) {
+    if seat is :seated { @taster.add(key.1) }
+  }
 }
 
 pub type State {
   // By user id. Show these to others, and not email addresses.
   pub names: store.Table<Text, UserName> = store.Table(),
   pub evenings: store.Table<Text, Evening, store.InMemory, EveningIndexes> = store.Table(),
+
+  // By evening and taster.
+  pub seats: store.Table<(Text, Text), Seat, store.InMemory, SeatIndexes> = store.Table(),
 }
 
 pub State is store.Tables
@@ -52,7 +68,7 @@ pub State is saved_state.Stored {
   // nothing is saved. A rule with a `proved require` is also proved for every mutation.
   fn rules(before: State, after: State, edit tx: saved_state.Tx) {
     // A new table won't compile until it's listed here.
-    State { names: _, evenings: _ } = after
+    State { names: _, evenings: _, seats: _ } = after
 
     tx.guard_rule("only a host sets someone else's name", rules.own_name(before, after, tx))
 
@@ -61,5 +77,11 @@ pub State is saved_state.Stored {
       rules.own_evenings(before, after, tx),
     )
     proved require own_evenings
+
+    own_seats = tx.keeps_rule(
+      "tasters take their own seats, and only the host removes them or lets them back",
+      rules.own_seats(before, after, tx),
+    )
+    proved require own_seats
   }
 }

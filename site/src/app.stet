@@ -3,10 +3,12 @@ import calls { CallError }
 import site
 import ./layout { Doorway }
 import ./account_screen
+import ./flight_screen
 import ./home_screen
 import ./people_screen
 import ./reset_screens
 import ./sign_in { SignInForm }
+import ./tasters_screen
 
 const config = site.Config {}
 

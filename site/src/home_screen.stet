@@ -1,17 +1,21 @@
 // The first screen, which lists a person's evenings.
 import icons { Icon }
 import locale
+import router
 import widgets/dialog
 import ../../src/account
 import ../../src/evenings { Summary }
+import ../../src/seats
 import ./layout { Field, Shell }
 import ./stakes { StakesOptions }
 
-view HomeScreen() at "/" in Shell {
+// The link that a host hands out has the evening's door code in it.
+view HomeScreen(code: Text = "") at "/" in Shell {
   live summaries = await Server.evenings.mine()
   live is_host = await Server.account.is_host()
   var is_planning = false
 
+  <JoinForm code={code}/>
   <header>
     <h1>"Your evenings"</h1>
     if @is_host {
@@ -30,10 +34,43 @@ view HomeScreen() at "/" in Shell {
   if @is_planning { <PlanDialog on.close={@is_planning = false}/> }
 }
 
+view JoinForm(code: Text) {
+  <div class="door dark">
+    <div>
+      <p class="invitation">"Tasting tonight?"</p>
+      <p>"Enter the code that your host gave you."</p>
+    </div>
+    // allow(unchecked-edit): The code comes from a link, and no saved value is replaced.
+    <form
+      class="row"
+      on.submit={
+        id = await Server.seats.join(form)
+        router.push("/evenings/{id}")
+      }
+    >
+      <div>
+        <input
+          name="code"
+          aria-label="Door code"
+          placeholder="Door code"
+          value={code}
+          required
+          autocomplete="off"
+          autocapitalize="characters"
+        />
+      </div>
+      <button class="gold">"Take a seat"</button>
+    </form>
+  </div>
+}
+
 view EveningCard(summary: Summary) {
+  live host = if summary.is_host { "you" } else { summary.host }
+
   <li class="card stack">
-    <h2>{summary.details.title}</h2>
-    <p class="muted">"{locale.date(summary.details.date)} · Hosted by {summary.host}"</p>
+    <h2><a href="/evenings/{summary.id}">{summary.details.title}</a></h2>
+    <p class="muted">"{locale.date(summary.details.date)} · Hosted by {@host}"</p>
+    <p class="row">{summary.taster_count.with_noun("taster", "tasters")}</p>
   </li>
 }
 
@@ -45,8 +82,8 @@ view PlanDialog(on.close) {
     // allow(unchecked-edit): This makes a new evening, and only suggests a date and stakes.
     <form
       on.submit={
-        _ = await Server.evenings.plan(form)
-        on.close()
+        id = await Server.evenings.plan(form)
+        router.push("/evenings/{id}")
       }
     >
       <Field label="Title" name="title" placeholder="Friday in the barrel room" required autofocus/>

@@ -1,0 +1,37 @@
+// Goes around an evening's screens, with its title and a link to each of them.
+import icons { Icon }
+import locale
+import router
+import ../../src/evenings
+import ./layout { Shell }
+
+pub view EveningLayout(id: Text, children: view()) at "/evenings/{id}" in Shell {
+  live evening = await Server.evenings.summary(id)
+  live details = @evening.details
+  live section = router.segments().get(2) else ""
+
+  <title>{@details.title}</title>
+  <header class="evening">
+    <hgroup>
+      <h1>{@details.title}</h1>
+      <p>
+        "{locale.date(@details.date)} · Hosted by {@evening.host} · {@details.stakes.label} stakes"
+      </p>
+    </hgroup>
+    <nav aria-label="This evening">
+      if @evening.is_host {
+        <Section href="/evenings/{id}/tasters" is_current={@section == "tasters"}>
+          <Icon name={icons.users}/>
+          "Tasters"
+        </Section>
+      }
+    </nav>
+  </header>
+  children()
+}
+
+view Section(href: Href, is_current: Bool, children: view()) {
+  <a href={href} aria-current={if is_current { "page" }}>
+    children()
+  </a>
+}

@@ -1,0 +1,86 @@
+// The host's guest list, and the code that lets people in.
+import avatar { Avatar }
+import browser
+import icons { Icon }
+import widgets/dialog
+import widgets/toasts
+import ../../src/evenings
+import ../../src/seats { Taster }
+import ./evening_layout { EveningLayout }
+
+view TastersScreen(id: Text) at "/evenings/{id}/tasters" in EveningLayout {
+  live evening = await Server.evenings.summary(id)
+  live guests = await Server.seats.guest_list(id)
+
+  <div class="columns">
+    <div class="wide stack">
+      <h2>{@guests.seated.size.with_noun("taster", "tasters")}</h2>
+      if @guests.seated.is_empty() {
+        <p class="empty">"Nobody has taken a seat yet. Give your guests the door code."</p>
+      }
+      <ul class="list">
+        for taster in @guests.seated { <TasterRow evening_id={id} taster={taster} is_seated/> }
+        for taster in @guests.removed {
+          <TasterRow evening_id={id} taster={taster} is_seated={false}/>
+        }
+      </ul>
+    </div>
+    if @evening.code is some(code) { <DoorCode code={code}/> }
+  </div>
+}
+
+view TasterRow(evening_id: Text, taster: Taster, is_seated: Bool) {
+  action remove() {
+    skip if running
+
+    detail = "They'll drop out of the standings, and the door code won't let them back in."
+    if await dialog.confirm(
+      "Remove {taster.name}?",
+      detail,
+      accept: "Remove",
+      is_destructive: true,
+    ) {
+      await Server.seats.set_seat(evening_id, taster.id, :removed)
+    }
+  }
+
+  <li>
+    <Avatar name={taster.name}/>
+    <div class="taster">{taster.name}</div>
+    if is_seated {
+      <button class="ghost small" aria-label="Remove {taster.name}" on.click={remove()}>
+        "Remove"
+      </button>
+    } else {
+      <span class="badge">"Removed"</span>
+      <button
+        class="ghost small"
+        aria-label="Let {taster.name} back"
+        on.click={await Server.seats.set_seat(evening_id, taster.id, :seated)}
+      >
+        "Let back"
+      </button>
+    }
+  </li>
+}
+
+view DoorCode(code: Text) {
+  action copy_link() {
+    skip if running
+
+    if await Clipboard.write("{window.origin}/?code={code}") {
+      toasts.show("The link has been copied.", kind: :success)
+    } else {
+      toasts.show("Your browser didn't allow copying.", kind: :error)
+    }
+  }
+
+  <aside class="card stack">
+    <h2>"Door code"</h2>
+    <p class="door-code">{code}</p>
+    <p class="muted">
+      "Guests sign in and enter this code, or follow a link that enters it for them."
+    </p>
+    <button on.click={copy_link()}><Icon name={icons.link}/>"Copy the link"</button>
+  </aside>
+}

@@ -1,0 +1,16 @@
+// The code that lets a taster take a seat at an evening.
+
+// It's read across a dim room, so it has no letters or digits that are easily mixed up.
+const alphabet = "ACDEFHJKMNPQRTUVWXY34679"
+const length = 6
+
+pub fn random() -> Text {
+  var code = ""
+  for _ in 0..length { code.push(alphabet[Random.below(alphabet.size)]) }
+  code
+}
+
+// Forgives small letters, spaces and hyphens in a code that someone has typed.
+pub fn tidy(typed: Str) -> Text { typed.upper_ascii().replace(" ", "").replace("-", "") }
+
+expect tidy(" k7q-m 3x") == "K7QM3X"
