@@ -6,11 +6,15 @@
 pub type Trail = List<Text> where 1 <= it.size <= 3
 
 // `gain` is what a right step at that level earns.
-pub table Level | label: Str | gain: Int {
-  country       | "Country"  | 4
-  region        | "Region"   | 6
-  village       | "Village"  | 10
+pub table Level | label: Str | plural: Str | gain: Int {
+  country       | "Country"  | "countries" | 4
+  region        | "Region"   | "regions"   | 6
+  village       | "Village"  | "villages"  | 10
 }
+
+pub fn Level.next(self) -> Level? { Level.all.get(Int(self) + 1) }
+
+pub fn Level.counted(self, count: Int) -> Text { count.with_noun(@name, @plural) }
 
 pub table Stakes | label: Str | wrong_region: Int | wrong_village: Int {
   gentle         | "Gentle"   | 1                 | 2

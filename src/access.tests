@@ -56,8 +56,12 @@ fn set_up_users(name: Str) -> Customer {
   // Hosts may see every account, which would count as a leak here. This one gives up the role, and
   // keeps the evening.
   admin.send(Server.people.set_role(host_id, :taster))
+  party.plant()
   taster = party.seat(name)
   _ = leaver.send(Server.seats.join(party.code()))
+
+  // The test can't make up these requests, so it's shown one of each.
+  host.send(party.removal("Sancerre"))
 
   Customer {
     people: [host, taster],

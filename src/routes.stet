@@ -5,6 +5,7 @@ import ./account
 import ./account_mail
 import ./evenings
 import ./people
+import ./places
 import ./reset
 import ./seats
 import ./state { database }
@@ -21,6 +22,7 @@ pub fn add(edit router: backend.Router) {
   account.add_routes(edit router)
   evenings.add_routes(edit router)
   people.add_routes(edit router)
+  places.add_routes(edit router)
   reset.add_routes(edit router)
   seats.add_routes(edit router)
   backend.add_sign_out(edit router, database)

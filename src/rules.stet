@@ -35,3 +35,9 @@ pub fn own_seats(before: State, after: State, tx: Tx) -> Bool {
     }
   })
 }
+
+pub fn host_builds_tree(before: State, after: State, tx: Tx) -> Bool {
+  after.places.all_changes(before.places, ((evening_id, _), was, now) => {
+    hosts(before, tx, evening_id) and (was is none or now is none or was?.trail == now?.trail)
+  })
+}

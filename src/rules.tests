@@ -1,7 +1,7 @@
 // These tests break each rule on purpose. The mutations never do, so nothing else would notice if a
 // rule were weakened or removed.
 import time
-import ./state { Evening }
+import ./state { Evening, SavedPlace }
 
 fn evening_of(host_id: Str) -> Evening {
   date = time.date(Moment.epoch())
@@ -14,6 +14,8 @@ fn sample() -> State {
   db.evenings.insert("e", evening_of("hana"))
   for name in ["ann", "bo"] { db.seats.insert(("e", name), :seated) }
   db.seats.insert(("e", "cy"), :removed)
+  db.places.insert(("e", "fr"), SavedPlace { name: "France", trail: ["fr"] })
+  db.places.insert(("e", "it"), SavedPlace { name: "Italy", trail: ["it"] })
   db
 }
 
@@ -49,4 +51,14 @@ test "tasters take their own seats, and only the host removes them or lets them 
   expect is_allowed(sample(), "hana", db => db.seats.put(("e", "cy"), :seated))
   expect not is_allowed(sample(), each("cy", "hugo"), db => db.seats.put(("e", "cy"), :seated))
   expect not is_allowed(sample(), "cy", db => db.seats.remove(("e", "cy")))
+}
+
+test "only the host changes the tree, and no place moves" {
+  renamed = SavedPlace { name: "Italia", trail: ["it"] }
+  expect is_allowed(sample(), "hana", db => db.places.put(("e", "it"), renamed))
+  expect not is_allowed(sample(), each("ann", "hugo"), db => db.places.put(("e", "it"), renamed))
+  expect not is_allowed(sample(), "ann", db => db.places.remove(("e", "it")))
+
+  moved = SavedPlace { name: "Italy", trail: ["fr", "it"] }
+  expect not is_allowed(sample(), "hana", db => db.places.put(("e", "it"), moved))
 }

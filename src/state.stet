@@ -4,7 +4,8 @@ import time
 import server/members
 import server/saved_state
 import server/store
-import ../share/scoring { Stakes }
+import ../share/scoring { Stakes, Trail }
+import ../share/tree { PlaceName }
 import ./roles { Role }
 import ./rules
 
@@ -36,6 +37,9 @@ pub SeatIndexes is store.Indexes<(Text, Text), Seat> {
   }
 }
 
+// The trail ends with the place's own id.
+pub data SavedPlace { name: PlaceName, trail: Trail }
+
 pub type State {
   // By user id. Show these to others, and not email addresses.
   pub names: store.Table<Text, UserName> = store.Table(),
@@ -43,6 +47,8 @@ pub type State {
 
   // By evening and taster.
   pub seats: store.Table<(Text, Text), Seat, store.InMemory, SeatIndexes> = store.Table(),
+
+  pub places: store.Table<(Text, Text), SavedPlace> = store.Table(),  // by evening and id
 }
 
 pub State is store.Tables
@@ -68,7 +74,7 @@ pub State is saved_state.Stored {
   // nothing is saved. A rule with a `proved require` is also proved for every mutation.
   fn rules(before: State, after: State, edit tx: saved_state.Tx) {
     // A new table won't compile until it's listed here.
-    State { names: _, evenings: _, seats: _ } = after
+    State { names: _, evenings: _, seats: _, places: _ } = after
 
     tx.guard_rule("only a host sets someone else's name", rules.own_name(before, after, tx))
 
@@ -83,5 +89,11 @@ pub State is saved_state.Stored {
       rules.own_seats(before, after, tx),
     )
     proved require own_seats
+
+    host_builds_tree = tx.keeps_rule(
+      "only the host changes the tree, and no place moves",
+      rules.host_builds_tree(before, after, tx),
+    )
+    proved require host_builds_tree
   }
 }

@@ -9,6 +9,7 @@ import ./people_screen
 import ./reset_screens
 import ./sign_in { SignInForm }
 import ./tasters_screen
+import ./tree_screen
 
 const config = site.Config {}
 

@@ -20,6 +20,10 @@ pub view EveningLayout(id: Text, children: view()) at "/evenings/{id}" in Shell 
     </hgroup>
     <nav aria-label="This evening">
       if @evening.is_host {
+        <Section href="/evenings/{id}/tree" is_current={@section == "tree"}>
+          <Icon name={icons.network}/>
+          "Tree"
+        </Section>
         <Section href="/evenings/{id}/tasters" is_current={@section == "tasters"}>
           <Icon name={icons.users}/>
           "Tasters"

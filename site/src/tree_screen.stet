@@ -1,0 +1,126 @@
+// Where the host builds the tree that tasters guess on.
+import calls
+import editing { Draft }
+import extra/tree_view
+import extra/viewers/trees
+import widgets/dialog
+import ../../share/scoring { Level }
+import ../../share/tree { Place }
+import ../../src/places
+import ./evening_layout { EveningLayout }
+
+view TreeScreen(id: Text) at "/evenings/{id}/tree" in EveningLayout {
+  live all = await Server.places.list(id)
+  var selected_id: Text? = none
+  live selected = tree.find(@all, @selected_id else "")
+  live outline =
+    trees.from_records(@all, place => item_for(@all, place), place => place.parent_id())
+  live rows = tree_view.tree(
+    @outline,
+    selected: @selected_id,
+    selects_branches: true,
+    on.select: @selected_id = value,
+  )
+
+  <div class="columns">
+    <div class="card stack">
+      <h2>{census(@all)}</h2>
+      if not @all.is_empty() {
+        <tree_view.Rows tree={@rows} label="Places" class="places"/>
+      }
+      <AddForm evening_id={id} parent_id={none} level={:country} on.add={@selected_id = value}/>
+    </div>
+    if @selected is some(place) {
+      <PlacePanel key={place.id} evening_id={id} all={@all} place={place}/>
+    } else {
+      <p class="empty">
+        "Choose a place to add to it, rename it or remove it. Put in more places than your bottles come from, so that the tree doesn't give them away."
+      </p>
+    }
+  </div>
+}
+
+fn item_for(all: [Place], place: Place) -> trees.Item {
+  count = tree.below(all, place.trail).size
+  detail = if count > 0 and place.level().next() is some(level) { level.counted(count) } else { "" }
+  trees.Item { id: place.id, label: place.name, detail }
+}
+
+fn census(all: [Place]) -> Text {
+  Level.all.map(level => level.counted(all.count(place => place.level() == level))).join(", ")
+}
+
+view PlacePanel(evening_id: Text, all: List<Place>, place: Place) {
+  live branch = tree.branch(all, place.id)
+  live decision = calls.deciding_on(@branch)
+  live inside = tree.below(all, place.trail)
+
+  action remove() {
+    skip if running
+
+    others = (@branch.size - 1).with_noun("place", "places")
+    detail = if @inside.is_empty() { "" } else { "That also removes the {others} in it." }
+    if await dialog.confirm(
+      "Remove {place.name}?",
+      detail,
+      accept: "Remove",
+      is_destructive: true,
+    ) {
+      await Server.places.remove(evening_id, place.id, @decision.seen)
+    }
+  }
+
+  <aside class="card stack">
+    <hgroup>
+      <h2>{tree.describe(all, place.trail)}</h2>
+      <p>{place.level().label}</p>
+    </hgroup>
+    if place.level().next() is some(level) {
+      if not @inside.is_empty() {
+        <ul class="row inside">
+          for child in @inside { <li class="badge">{child.name}</li> }
+        </ul>
+      }
+      <AddForm evening_id={evening_id} parent_id={place.id} level={level}/>
+    }
+    <hr/>
+    <RenameForm evening_id={evening_id} place={place}/>
+    <button class="ghost danger" on.click={remove()}>"Remove {place.name}"</button>
+  </aside>
+}
+
+view AddForm(evening_id: Text, parent_id: Text?, level: Level, on.add: Text) {
+  <form
+    class="row"
+    on.submit={
+      id = await Server.places.add(evening_id, parent_id, form)
+      form.reset()
+      await on.add(id)
+    }
+  >
+    <div>
+      <input
+        name="name"
+        aria-label="New {level.name}"
+        placeholder="New {level.name}"
+        required
+        autocomplete="off"
+      />
+    </div>
+    <button>"Add {level.name}"</button>
+  </form>
+}
+
+view RenameForm(evening_id: Text, place: Place) {
+  var draft = Draft.of(place.name)
+
+  <form
+    class="row"
+    edits={edit @draft}
+    key={place.id}
+    on.submit={await Server.places.rename(evening_id, place.id, form)}
+  >
+    <div><input aria-label="Name" value={edit @draft} required autocomplete="off"/></div>
+    <button>"Rename"</button>
+  </form>
+}

@@ -1,0 +1,89 @@
+// Building an evening's tree of countries, regions and villages.
+import calls { Edit, Seen }
+import unicode
+import server/backend { Tx, User }
+import ../share/scoring { Trail }
+import ../share/tree { Place, PlaceName }
+import ./access
+import ./state { SavedPlace, State }
+
+pub fn all_of(db: State, evening_id: Str) -> List<Place> {
+  places = db.places.all()
+    .under(evening_id)
+    .to_list()
+    .map(((key, saved)) => { Place { id: key.1, name: saved.name, trail: saved.trail } })
+
+  places.sorted_by(place => unicode.name_key(place.name))
+}
+
+pub fn saved(db: State, evening_id: Str, id: Str) -> SavedPlace {
+  db.places.get((evening_id, id)) else fail calls.not_found("That place is no longer on the tree.")
+}
+
+export query list(user: User, db: State, evening_id: Text) -> List<Place> {
+  all_of(db, access.host(db, user, evening_id).evening_id)
+}
+
+// Adds a country if there's no parent. Returns the new place's id.
+export mutation add(
+  user: User,
+  edit db: State,
+  edit tx: Tx,
+  evening_id: Text,
+  parent_id: Text?,
+  name: PlaceName,
+) -> Text {
+  _ = access.host(db, user, evening_id)
+  above: List<Text> = if parent_id is some(parent) {
+    saved(db, evening_id, parent).trail
+  } else {
+    []
+  }
+
+  id = tx.new_id()
+  trail = Trail.of(above + [id]) else fail calls.invalid("Nothing can go below a village.")
+  check_name_is_free(db, evening_id, Place { id, name, trail })
+  db.places.insert((evening_id, id), SavedPlace { name, trail })
+  id
+}
+
+export mutation rename(
+  user: User,
+  edit db: State,
+  evening_id: Text,
+  id: Text,
+  name: Edit<PlaceName>,
+) -> PlaceName {
+  _ = access.host(db, user, evening_id)
+  var place = saved(db, evening_id, id)
+  place.name = name.over(place.name)
+  check_name_is_free(db, evening_id, Place { id, name: place.name, trail: place.trail })
+  db.places.put((evening_id, id), place)
+  place.name
+}
+
+// A taster couldn't choose between two places side by side that have the same name.
+fn check_name_is_free(db: State, evening_id: Str, place: Place) {
+  name_key = unicode.name_key(place.name)
+  for other in all_of(db, evening_id) {
+    is_beside = other.id != place.id and other.parent_id() == place.parent_id()
+    if is_beside and unicode.name_key(other.name) == name_key {
+      fail calls.invalid("{other.name} is already there.")
+    }
+  }
+}
+
+// Removes a place and all that's below it. `seen` has those places as the host was shown them.
+export mutation remove(
+  user: User,
+  edit db: State,
+  evening_id: Text,
+  id: Text,
+  seen: Seen<List<Place>>,
+) {
+  _ = access.host(db, user, evening_id)
+  _ = saved(db, evening_id, id)
+  branch = tree.branch(all_of(db, evening_id), id)
+  seen.check_unchanged(branch)
+  for place in branch { db.places.remove((evening_id, place.id)) }
+}

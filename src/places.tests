@@ -1,0 +1,76 @@
+import test_tabs { css, role }
+import server/scenarios
+import ./main { play }
+import ./party { Party, planned }
+
+with scenarios
+
+fn outline(party: Party) -> List<Text> {
+  all = party.places()
+  all.map(place => tree.describe(all, place.trail))
+}
+
+test "the host builds a tree, renames a place and removes a branch" with test_tabs {
+  play(() => {
+    party = planned()
+    tab = party.host.open_tab("/evenings/{party.id}/tree")
+    for (level, name) in [("country", "France"), ("region", "Loire"), ("region", "Burgandy")] {
+      tab.type("New {level}", name)
+      tab.click("Add {level}")
+    }
+
+    tab.click(role(:treeitem, "France 2 regions"))
+    tab.click(role(:treeitem, "Burgandy"))
+    tab.type("New village", "Chablis")
+    tab.click("Add village")
+    tab.type("Name", "Burgundy")
+    tab.click("Rename")
+    expect tab.texts(css("h2")) == ["1 country, 2 regions, 1 village", "France › Burgundy"]
+    expect outline(party).has("France › Burgundy › Chablis")
+
+    tab.click("Remove Burgundy")
+    expect tab.is_visible("That also removes the 1 place in it.")
+    tab.click("Remove")
+    expect outline(party) == ["France", "France › Loire"]
+  })
+}
+
+test "places side by side have different names, and nothing goes below a village" {
+  play(() => {
+    party = planned()
+    party.plant()
+    (host, burgundy) = (copy party.host, party.place("Burgundy"))
+    expect host.send(Server.places.add(party.id, burgundy, " chablis")) fails e
+      and e.message == "Chablis is already there."
+    expect host.send(Server.places.rename(party.id, burgundy, Edit.of("Burgundy", "LOIRE"))) fails e
+      and e.message == "Loire is already there."
+    _ = host.send(Server.places.add(party.id, party.place("Italy"), "Loire"))
+    expect host.send(Server.places.add(party.id, party.place("Chablis"), "Les Clos")) fails e
+      and e.message == "Nothing can go below a village."
+  })
+}
+
+test "a screen that's behind can't remove a branch that has grown, or add to one that has gone" {
+  play(() => {
+    party = planned()
+    party.plant()
+    (loire, stale) = (party.place("Loire"), party.removal("Loire"))
+    _ = party.host.send(Server.places.add(party.id, loire, "Vouvray"))
+    expect party.host.send(stale) fails e and e.code == "changed_elsewhere"
+    party.host.send(party.removal("Loire"))
+    expect party.host.send(Server.places.add(party.id, loire, "Chinon")) fails e
+      and e.message == "That place is no longer on the tree."
+  })
+}
+
+test "a taster can't change the tree" {
+  play(() => {
+    party = planned()
+    party.plant()
+    ann = party.seat("ann")
+    renaming = Server.places.rename(party.id, party.place("Italy"), Edit.of("Italy", "Spain"))
+    expect ann.send(Server.places.add(party.id, none, "Spain")) fails e and e.kind is :forbidden
+    expect ann.send(renaming) fails e and e.kind is :forbidden
+    expect ann.send(party.removal("Italy")) fails e and e.kind is :forbidden
+  })
+}
