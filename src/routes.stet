@@ -6,6 +6,7 @@ import ./account_mail
 import ./evenings
 import ./people
 import ./places
+import ./planting
 import ./reset
 import ./seats
 import ./state { database }
@@ -23,6 +24,7 @@ pub fn add(edit router: backend.Router) {
   evenings.add_routes(edit router)
   people.add_routes(edit router)
   places.add_routes(edit router)
+  planting.add_routes(edit router)
   reset.add_routes(edit router)
   seats.add_routes(edit router)
   backend.add_sign_out(edit router, database)

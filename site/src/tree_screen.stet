@@ -6,11 +6,15 @@ import extra/viewers/trees
 import widgets/dialog
 import ../../share/scoring { Level }
 import ../../share/tree { Place }
+import ../../src/evenings
 import ../../src/places
 import ./evening_layout { EveningLayout }
+import ./tree_starters { TreeStarters }
 
 view TreeScreen(id: Text) at "/evenings/{id}/tree" in EveningLayout {
   live all = await Server.places.list(id)
+  live my_evenings = await Server.evenings.mine()
+  live others = @my_evenings.filter(evening => evening.is_host and evening.id != id)
   var selected_id: Text? = none
   live selected = tree.find(@all, @selected_id else "")
   live outline =
@@ -32,6 +36,8 @@ view TreeScreen(id: Text) at "/evenings/{id}/tree" in EveningLayout {
     </div>
     if @selected is some(place) {
       <PlacePanel key={place.id} evening_id={id} all={@all} place={place}/>
+    } else if @all.is_empty() {
+      <TreeStarters evening_id={id} others={@others}/>
     } else {
       <p class="empty">
         "Choose a place to add to it, rename it or remove it. Put in more places than your bottles come from, so that the tree doesn't give them away."

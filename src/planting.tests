@@ -1,0 +1,51 @@
+import test_tabs { css }
+import server/scenarios
+import ./evenings
+import ./main { play }
+import ./party { Party, details, host_named, planned }
+import ../share/tree
+import ./seats
+
+with scenarios
+
+test "the host starts from the classic map, but only once" with test_tabs {
+  play(() => {
+    party = planned()
+    tab = party.host.open_tab("/evenings/{party.id}/tree")
+    tab.click("Use the classic map")
+    expect tab.texts(css("h2")) == ["8 countries, 24 regions, 69 villages"]
+
+    all = party.places()
+    expect all.any(place => tree.describe(all, place.trail) == "Italy › Piedmont › Barolo")
+    expect party.host.send(Server.planting.use_classic_map(party.id)) fails e
+      and e.message == "This evening's tree already has places on it."
+  })
+}
+
+test "a copy of an earlier evening's tree can be changed by itself" with test_tabs {
+  play(() => {
+    first = planned()
+    first.plant()
+    second = Party { ..first, id: first.host.send(Server.evenings.plan(details("Encore"))) }
+    tab = second.host.open_tab("/evenings/{second.id}/tree")
+    tab.click("Copy its tree")
+    expect second.places() == first.places()
+    second.host.send(second.removal("Italy"))
+    expect (first.places().size, second.places().size) == (9, 6)
+  })
+}
+
+test "nobody copies a tree from someone else's evening, or plants one in it" {
+  play(() => {
+    (party, hugo) = (planned(), host_named("hugo"))
+    own_id = hugo.send(Server.evenings.plan(details("Hugo's")))
+    _ = hugo.send(Server.seats.join(party.code()))
+    for call in [
+      Server.planting.copy_tree(own_id, party.id),
+      Server.planting.copy_tree(party.id, own_id),
+      Server.planting.use_classic_map(party.id),
+    ] {
+      expect hugo.send(call) fails e and e.kind is :forbidden
+    }
+  })
+}
