@@ -22,3 +22,4 @@ h1 { font-size: clamp(1.6rem, 4vw, 2.2rem); overflow-wrap: anywhere }
 fieldset[name=code] { display: contents }
 
 .door-code { color: var(--primary-text); font: 600 2.4rem / 1.1 var(--font-mono, monospace); letter-spacing: 0.18em }
+.controls { margin-top: auto }

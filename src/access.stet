@@ -2,7 +2,8 @@
 // test the user themselves.
 import calls
 import server/backend { User }
-import ./state { Evening, State }
+import server/private_rows
+import ./state { Evening, State, Wine }
 
 // Someone who hosts an evening or has a seat at it. Only this module can make one, so a query can't
 // skip the check, or ask as someone else.
@@ -55,4 +56,23 @@ pub fn evening_to_join(db: State, user: User, code: Str) -> Text {
 
   if db.seats.get((id, user.id)) == some(:removed) { fail calls.forbidden(removed_message) }
   id
+}
+
+// ## Secrets
+// A claim in main.stet says that no other code can look inside these rows.
+
+// Returns what's in a bottle, or none if the viewer may not know that yet.
+pub fn wine(db: State, viewer: Viewer, number: Int) -> Wine? {
+  claim if result is not none {
+    viewer.evening.host_id == viewer.user_id
+      or db.bottles.row((viewer.evening_id, number))?.stage == some(:revealed)
+  }
+
+  if not viewer.is_host() and not is_revealed(db, viewer, number) { return none }
+  stored = try db.wines.get((viewer.evening_id, number))
+  stored.read(private_rows.read_as(stored.owner))
+}
+
+fn is_revealed(db: State, viewer: Viewer, number: Int) -> Bool {
+  db.bottles.get((viewer.evening_id, number))?.stage == some(:revealed)
 }

@@ -8,6 +8,8 @@ import ./people { invited }
 import ./state { Title }
 import ./evenings
 import ./seats
+import ./planting
+import ./cellar
 
 // This fails if a user can see or change what's another's, or use what's only for staff. It finds
 // each export by itself.
@@ -52,16 +54,20 @@ fn set_up_users(name: Str) -> Customer {
 
   (host, host_id) = invited("host-{name}", :host)
   party = Party { id: host.send(Server.evenings.plan(details(title_of(name)))), host: copy host }
+  spare_ids = List.filled_by(2, _ => host.send(Server.evenings.plan(details(title_of(name)))))
 
   // Hosts may see every account, which would count as a leak here. This one gives up the role, and
   // keeps the evening.
   admin.send(Server.people.set_role(host_id, :taster))
-  party.plant()
+  party.stock()
   taster = party.seat(name)
   _ = leaver.send(Server.seats.join(party.code()))
 
   // The test can't make up these requests, so it's shown one of each.
   host.send(party.removal("Sancerre"))
+  host.send(Server.planting.copy_tree(spare_ids[0], party.id))
+  _ = host.send(party.correction(1, "Meursault"))
+  host.send(Server.cellar.remove(party.id, party.seen(3)))
 
   Customer {
     people: [host, taster],

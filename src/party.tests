@@ -1,14 +1,16 @@
 // Sets up the evenings that the scenes take place at.
-import calls { ExportCall, Seen }
+import calls { Edit, ExportCall, Seen }
 import time
 import server/scenarios { TestClient }
 import ../share/tree { Place, PlaceName }
 import ./account { joined }
+import ./cellar { Contents, Record }
 import ./evenings { Details }
+import ./flight { ShownBottle }
 import ./people { invited }
 import ./places
 import ./seats
-import ./state { Title }
+import ./state { BottleNumber, Title }
 
 // An evening and its host.
 pub data Party { id: Text, host: TestClient }
@@ -76,4 +78,39 @@ pub fn Party.plant(self) {
 fn Party.add_place(self, parent_id: Text?, name: Str) {
   valid_name = PlaceName.of(Text(name)) else panic("not a name")
   _ = @host.send(Server.places.add(@id, parent_id, valid_name))
+}
+
+// ## The bottles
+
+// Hana's evening with a tree and three bottles. The last is only known to be from the Loire.
+pub fn stocked() -> Party {
+  party = planned()
+  party.stock()
+  party
+}
+
+pub fn Party.stock(self) {
+  @plant()
+  @host.send(Server.cellar.add(@id, 1, Contents { ..@contents("Chablis"), label: "Raveneau 2020" }))
+  @host.send(Server.cellar.add(@id, 2, @contents("Barolo")))
+  @host.send(Server.cellar.add(@id, 3, @contents("Loire")))
+}
+
+pub fn Party.contents(self, place: Str) -> Contents {
+  Contents { place_id: @place(place), label: "" }
+}
+
+pub fn Party.bottle(self, viewer: TestClient, number: Int) -> ShownBottle {
+  viewer.send(Server.flight.list(@id)).first_where(it => it.number == number)
+    else panic("not listed")
+}
+
+// A bottle as the host's screen has it now.
+pub fn Party.seen(self, number: BottleNumber) -> Seen<Record> {
+  wine = @bottle(@host, number).wine else panic("the host sees every wine")
+  Seen.of(Record { number, contents: wine.contents })
+}
+
+pub fn Party.correction(self, number: BottleNumber, place: Str) -> ExportCall<Contents> {
+  Server.cellar.correct(@id, number, Edit.of(@seen(number).value.contents, @contents(place)))
 }

@@ -5,6 +5,7 @@ import server/backend { Tx, User }
 import ../share/scoring { Trail }
 import ../share/tree { Place, PlaceName }
 import ./access
+import ./access { Viewer }
 import ./state { SavedPlace, State }
 
 pub fn all_of(db: State, evening_id: Str) -> List<Place> {
@@ -81,9 +82,18 @@ export mutation remove(
   id: Text,
   seen: Seen<List<Place>>,
 ) {
-  _ = access.host(db, user, evening_id)
+  host = access.host(db, user, evening_id)
   _ = saved(db, evening_id, id)
+  check_has_no_bottles(db, host, id)
   branch = tree.branch(all_of(db, evening_id), id)
   seen.check_unchanged(branch)
   for place in branch { db.places.remove((evening_id, place.id)) }
+}
+
+fn check_has_no_bottles(db: State, host: Viewer, place_id: Str) {
+  for (_, number) in db.bottles.all().under(host.evening_id).keys() {
+    if access.wine(db, host, number) is some(wine) and wine.origin.has(place_id) {
+      fail calls.invalid("Bottle {number} comes from there. Change or remove that bottle first.")
+    }
+  }
 }

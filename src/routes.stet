@@ -3,7 +3,9 @@ import server/backend
 import server/http
 import ./account
 import ./account_mail
+import ./cellar
 import ./evenings
+import ./flight
 import ./people
 import ./places
 import ./planting
@@ -21,7 +23,9 @@ pub fn config() -> http.Config {
 // A file's add_routes serves its queries and mutations.
 pub fn add(edit router: backend.Router) {
   account.add_routes(edit router)
+  cellar.add_routes(edit router)
   evenings.add_routes(edit router)
+  flight.add_routes(edit router)
   people.add_routes(edit router)
   places.add_routes(edit router)
   planting.add_routes(edit router)

@@ -41,3 +41,14 @@ pub fn host_builds_tree(before: State, after: State, tx: Tx) -> Bool {
     hosts(before, tx, evening_id) and (was is none or now is none or was?.trail == now?.trail)
   })
 }
+
+pub fn host_keeps_cellar(before: State, after: State, tx: Tx) -> Bool {
+  after.bottles.all_changes(
+    before.bottles,
+    ((evening_id, _), _, _) => hosts(before, tx, evening_id),
+  )
+    and after.wines.all_changes(
+      before.wines,
+      ((evening_id, _), _, _) => hosts(before, tx, evening_id),
+    )
+}

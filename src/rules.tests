@@ -1,7 +1,8 @@
 // These tests break each rule on purpose. The mutations never do, so nothing else would notice if a
 // rule were weakened or removed.
 import time
-import ./state { Evening, SavedPlace }
+import server/private_rows { Private }
+import ./state { Bottle, Evening, SavedPlace, Wine }
 
 fn evening_of(host_id: Str) -> Evening {
   date = time.date(Moment.epoch())
@@ -16,7 +17,13 @@ fn sample() -> State {
   db.seats.insert(("e", "cy"), :removed)
   db.places.insert(("e", "fr"), SavedPlace { name: "France", trail: ["fr"] })
   db.places.insert(("e", "it"), SavedPlace { name: "Italy", trail: ["it"] })
+  db.bottles.insert(("e", 1), Bottle {})
+  db.wines.insert(("e", 1), wine_from("fr"))
   db
+}
+
+fn wine_from(country_id: Text) -> Private<Wine> {
+  Private("hana", Wine { origin: [country_id], label: "" })
 }
 
 // Hana and Hugo are hosts, and everyone else is a taster.
@@ -61,4 +68,11 @@ test "only the host changes the tree, and no place moves" {
 
   moved = SavedPlace { name: "Italy", trail: ["fr", "it"] }
   expect not is_allowed(sample(), "hana", db => db.places.put(("e", "it"), moved))
+}
+
+test "only the host changes a bottle, or what's in it" {
+  user_id = each("hana", "hugo", "ann")
+  is_host = user_id == "hana"
+  expect is_allowed(sample(), user_id, db => db.bottles.put(("e", 9), Bottle {})) == is_host
+  expect is_allowed(sample(), user_id, db => db.wines.put(("e", 1), wine_from("it"))) == is_host
 }

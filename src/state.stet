@@ -2,6 +2,7 @@
 // the reply is sent.
 import time
 import server/members
+import server/private_rows { Private }
 import server/saved_state
 import server/store
 import ../share/scoring { Stakes, Trail }
@@ -40,6 +41,16 @@ pub SeatIndexes is store.Indexes<(Text, Text), Seat> {
 // The trail ends with the place's own id.
 pub data SavedPlace { name: PlaceName, trail: Trail }
 
+pub type BottleNumber = Int where 1 <= it <= 99, "Enter a number from 1 to 99."
+pub type Label = Text where it.char_count() <= 120, "Keep the label to 120 characters."
+pub type Stage = waiting | poured | revealed | set_aside
+
+// What everyone at the evening may know about a bottle.
+pub data Bottle { stage: Stage = :waiting }
+
+// What's in a bottle, which is the host's secret until the reveal.
+pub data Wine { origin: Trail, label: Label }
+
 pub type State {
   // By user id. Show these to others, and not email addresses.
   pub names: store.Table<Text, UserName> = store.Table(),
@@ -49,6 +60,10 @@ pub type State {
   pub seats: store.Table<(Text, Text), Seat, store.InMemory, SeatIndexes> = store.Table(),
 
   pub places: store.Table<(Text, Text), SavedPlace> = store.Table(),  // by evening and id
+
+  // Both of these are by evening and bottle number. A wine's owner is the host.
+  pub bottles: store.Table<(Text, Int), Bottle> = store.Table(),
+  pub wines: store.Table<(Text, Int), Private<Wine>> = store.Table(),
 }
 
 pub State is store.Tables
@@ -74,7 +89,7 @@ pub State is saved_state.Stored {
   // nothing is saved. A rule with a `proved require` is also proved for every mutation.
   fn rules(before: State, after: State, edit tx: saved_state.Tx) {
     // A new table won't compile until it's listed here.
-    State { names: _, evenings: _, seats: _, places: _ } = after
+    State { names: _, evenings: _, seats: _, places: _, bottles: _, wines: _ } = after
 
     tx.guard_rule("only a host sets someone else's name", rules.own_name(before, after, tx))
 
@@ -95,5 +110,11 @@ pub State is saved_state.Stored {
       rules.host_builds_tree(before, after, tx),
     )
     proved require host_builds_tree
+
+    host_keeps_cellar = tx.keeps_rule(
+      "only the host changes a bottle, or what's in it",
+      rules.host_keeps_cellar(before, after, tx),
+    )
+    proved require host_keeps_cellar
   }
 }

@@ -19,6 +19,10 @@ pub view EveningLayout(id: Text, children: view()) at "/evenings/{id}" in Shell 
       </p>
     </hgroup>
     <nav aria-label="This evening">
+      <Section href="/evenings/{id}" is_current={@section is "" | "bottles"}>
+        <Icon name={icons.bottle_wine}/>
+        "Bottles"
+      </Section>
       if @evening.is_host {
         <Section href="/evenings/{id}/tree" is_current={@section == "tree"}>
           <Icon name={icons.network}/>

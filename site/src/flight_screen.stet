@@ -1,6 +1,61 @@
-// An evening's first screen.
+// An evening's first screen, which has a card for each bottle.
+import icons { Icon }
+import ../../src/evenings
+import ../../src/flight { ShownBottle }
+import ./bottle_art { BottleArt }
+import ./bottle_forms { NewBottleDialog }
 import ./evening_layout { EveningLayout }
+import ./host_controls { HostControls }
 
 view FlightScreen(id: Text) at "/evenings/{id}" in EveningLayout {
-  <p class="empty">"No bottle has been poured yet."</p>
+  live evening = await Server.evenings.summary(id)
+  live bottles = await Server.flight.list(id)
+  var is_adding = false
+
+  if @evening.is_host {
+    <div class="row">
+      <p class="muted">"Only you can see where a bottle comes from, until you reveal it."</p>
+      <button class="end" on.click={@is_adding = true}>
+        <Icon name={icons.plus}/>"Add a bottle"
+      </button>
+    </div>
+  }
+  if @bottles.is_empty() {
+    <p class="empty">
+      if @evening.is_host {
+        <span>
+          "Build "
+          <a href="/evenings/{id}/tree">"the tree"</a>
+          " first, and then add your bottles here."
+        </span>
+      } else {
+        "You have your seat. The bottles will appear here."
+      }
+    </p>
+  }
+  <ul class="flight">
+    for bottle in @bottles {
+      <BottleCard evening_id={id} bottle={bottle} is_host={@evening.is_host}/>
+    }
+  </ul>
+  if @is_adding {
+    next_number = (@bottles.last()?.number else 0) + 1
+    <NewBottleDialog evening_id={id} number={next_number} on.close={@is_adding = false}/>
+  }
+}
+
+view BottleCard(evening_id: Text, bottle: ShownBottle, is_host: Bool) {
+  <li class="card" id="bottle-{bottle.number}">
+    <BottleArt number={bottle.number} stage={bottle.stage}/>
+    <div class="stack">
+      <h2>"Bottle {bottle.number}"</h2>
+      if bottle.wine is some(wine) {
+        <p class="origin">{wine.origin}</p>
+        if not wine.contents.label.is_blank() { <p class="muted">{wine.contents.label}</p> }
+        if is_host {
+          <HostControls evening_id={evening_id} bottle={bottle} wine={wine}/>
+        }
+      }
+    </div>
+  </li>
 }

@@ -1,0 +1,88 @@
+// Where the host records what's in each numbered bottle.
+import calls { Edit, Seen }
+import server/backend { User }
+import server/private_rows { Private }
+import ./access
+import ./access { Viewer }
+import ./places
+import ./state { Bottle, BottleNumber, Label, State, Wine }
+
+// A wine as the host's form has it.
+pub data Contents { place_id: Text?, label: Label }
+
+// A bottle as the host saw it when they decided what to do with it.
+pub data Record { number: BottleNumber, contents: Contents }
+
+pub fn Contents.new(wine: Wine) -> Contents {
+  Contents { place_id: wine.origin.last(), label: wine.label }
+}
+
+pub fn bottle(db: State, viewer: Viewer, number: Int) -> Bottle {
+  db.bottles.get((viewer.evening_id, number))
+    else fail calls.not_found("This evening has no bottle {number}.")
+}
+
+// Returns the bottle, unless it has been changed since the host saw it.
+pub fn bottle_as_seen(db: State, host: Viewer, seen: Seen<Record>) -> Bottle {
+  number = seen.value.number
+  found = bottle(db, host, number)
+  seen.check_unchanged(Record { number, contents: contents_of(db, host, number) })
+  found
+}
+
+fn contents_of(db: State, host: Viewer, number: Int) -> Contents {
+  Contents(access.wine(db, host, number) else panic("the host can see every bottle's wine"))
+}
+
+fn save_wine(edit db: State, host: Viewer, number: Int, contents: Contents) {
+  place_id = contents.place_id else fail calls.invalid("Choose where the bottle comes from.")
+  origin = places.saved(db, host.evening_id, place_id).trail
+  db.wines.put((host.evening_id, number), Private(host.user_id, Wine {
+    origin,
+    label: contents.label,
+  }))
+}
+
+export mutation add(
+  user: User,
+  edit db: State,
+  evening_id: Text,
+  number: BottleNumber,
+  contents: Contents,
+) {
+  host = access.host(db, user, evening_id)
+  if db.bottles.has((evening_id, number)) {
+    fail calls.invalid("There's already a bottle {number}.", field: "number")
+  }
+
+  db.bottles.insert((evening_id, number), Bottle {})
+  save_wine(edit db, host, number, contents)
+}
+
+export mutation correct(
+  user: User,
+  edit db: State,
+  evening_id: Text,
+  number: BottleNumber,
+  change: Edit<Contents>,
+) -> Contents {
+  host = access.host(db, user, evening_id)
+  if bottle(db, host, number).stage is :revealed {
+    fail calls.invalid("Bottle {number} has been revealed, so it can't be changed.")
+  }
+
+  contents = change.over(contents_of(db, host, number))
+  save_wine(edit db, host, number, contents)
+  contents
+}
+
+export mutation remove(user: User, edit db: State, evening_id: Text, seen: Seen<Record>) {
+  host = access.host(db, user, evening_id)
+  number = seen.value.number
+  if bottle_as_seen(db, host, seen).stage is not :waiting {
+    fail calls.invalid("Bottle {number} has been poured, so it can't be removed.")
+  }
+
+  db.bottles.remove((evening_id, number))
+  db.wines.remove((evening_id, number))
+}

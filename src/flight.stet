@@ -1,0 +1,29 @@
+// An evening's bottles, with as much about each as the viewer may know.
+import server/backend { User }
+import ../share/tree { Place }
+import ./access
+import ./access { Viewer }
+import ./cellar { Contents }
+import ./places
+import ./state { BottleNumber, Stage, State }
+
+// `origin` has the names of the places, as in "France › Burgundy".
+pub data ShownWine { origin: Text, contents: Contents }
+
+pub data ShownBottle { key number: BottleNumber, stage: Stage, wine: ShownWine? }
+
+fn show(db: State, viewer: Viewer, all_places: [Place], number: Int) -> ShownBottle {
+  ShownBottle {
+    number: BottleNumber.of(number) else panic("only such numbers are saved"),
+    stage: cellar.bottle(db, viewer, number).stage,
+    wine: access.wine(db, viewer, number).map(wine => {
+      ShownWine { origin: tree.describe(all_places, wine.origin), contents: Contents(wine) }
+    }),
+  }
+}
+
+export query list(user: User, db: State, evening_id: Text) -> List<ShownBottle> {
+  viewer = access.viewer(db, user, evening_id)
+  all_places = places.all_of(db, evening_id)
+  db.bottles.all().under(evening_id).keys().map(key => show(db, viewer, all_places, key.1))
+}
