@@ -12,6 +12,10 @@
 }
 
 h1 { font-size: clamp(1.6rem, 4vw, 2.2rem); overflow-wrap: anywhere }
+h2 { font-family: var(--font-heading); font-size: 1.35rem }
+
+.refusal { width: min(34rem, 100% - 2rem); margin: 3rem auto }
+.refusal h1 { font-size: 1.5rem }
 
 .sign-in { width: 100%; max-width: 24rem; margin-inline: auto }
 .signed-out { visibility: hidden }

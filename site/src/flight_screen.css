@@ -1,5 +1,4 @@
 .flight { display: grid; grid-template-columns: repeat(auto-fill, minmax(min(21rem, 100%), 1fr)); gap: 1rem; padding: 0; list-style: none }
 .flight > li { display: flex; gap: 1.25rem }
 .flight > li > div { --gap: 0.5rem; display: flex; flex: 1; flex-direction: column; min-width: 0; overflow-wrap: anywhere }
-.flight h2 { font-size: 1.3rem }
 .origin { font-weight: 600 }

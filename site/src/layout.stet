@@ -21,7 +21,7 @@ pub view Layout(children: view()) {
 }
 
 // Goes around the screens that need no account, and says what the app is.
-pub view Doorway(children: view()) in Layout {
+pub view Doorway(children: view()) {
   <div class="doorway">
     <aside class="dark">
       <Icon name={icons.wine}/>
