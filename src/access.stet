@@ -15,6 +15,9 @@ pub check Viewer {
 
 pub fn Viewer.is_host(self) -> Bool { @evening.host_id == @user_id }
 
+// A taster who watched the tree being built could tell which places the host needed.
+pub fn Viewer.may_see_tree(self) -> Bool { @is_host() or @evening.phase is not :preparing }
+
 const removed_message = "The host has removed you from this evening."
 
 // A stranger gets the same answer whether or not the evening exists.

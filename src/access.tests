@@ -10,6 +10,7 @@ import ./evenings
 import ./seats
 import ./planting
 import ./cellar
+import ./serving
 
 // This fails if a user can see or change what's another's, or use what's only for staff. It finds
 // each export by itself.
@@ -68,6 +69,8 @@ fn set_up_users(name: Str) -> Customer {
   host.send(Server.planting.copy_tree(spare_ids[0], party.id))
   _ = host.send(party.correction(1, "Meursault"))
   host.send(Server.cellar.remove(party.id, party.seen(3)))
+  party.pour(2)
+  host.send(Server.serving.set_aside(party.id, party.seen(2)))
 
   Customer {
     people: [host, taster],

@@ -8,7 +8,7 @@ import ./access { Viewer }
 import ./account
 import ./door_code
 import ./seats
-import ./state { Evening, State, Title }
+import ./state { Evening, Phase, State, Title }
 
 // What the host chooses for an evening.
 pub data Details { title: Title, date: time.Date, stakes: Stakes }
@@ -16,6 +16,7 @@ pub data Details { title: Title, date: time.Date, stakes: Stakes }
 pub data Summary {
   key id: Text,
   details: Details,
+  phase: Phase,
   host: Text,
   is_host: Bool,
   taster_count: Int,
@@ -30,6 +31,7 @@ fn Summary.new(db: State, viewer: Viewer) -> Summary {
   Summary {
     id: viewer.evening_id,
     details: Details(viewer.evening),
+    phase: viewer.evening.phase,
     host: account.name_of(db, viewer.evening.host_id),
     is_host: viewer.is_host(),
     taster_count: seats.seated(db, viewer).size,
@@ -45,6 +47,11 @@ export query mine(user: User, db: State) -> List<Summary> {
 
 export query summary(user: User, db: State, evening_id: Text) -> Summary {
   Summary(db, access.viewer(db, user, evening_id))
+}
+
+// The same for the host's own screens, which a taster is refused.
+export query as_host(user: User, db: State, evening_id: Text) -> Summary {
+  Summary(db, access.host(db, user, evening_id))
 }
 
 // Returns the new evening's id. A transaction can't draw random numbers, so the code is drawn here

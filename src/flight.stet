@@ -24,6 +24,6 @@ fn show(db: State, viewer: Viewer, all_places: [Place], number: Int) -> ShownBot
 
 export query list(user: User, db: State, evening_id: Text) -> List<ShownBottle> {
   viewer = access.viewer(db, user, evening_id)
-  all_places = places.all_of(db, evening_id)
+  all_places = places.all_of(db, viewer)
   db.bottles.all().under(evening_id).keys().map(key => show(db, viewer, all_places, key.1))
 }

@@ -10,6 +10,7 @@ import ./flight { ShownBottle }
 import ./people { invited }
 import ./places
 import ./seats
+import ./serving
 import ./state { BottleNumber, Title }
 
 // An evening and its host.
@@ -113,4 +114,8 @@ pub fn Party.seen(self, number: BottleNumber) -> Seen<Record> {
 
 pub fn Party.correction(self, number: BottleNumber, place: Str) -> ExportCall<Contents> {
   Server.cellar.correct(@id, number, Edit.of(@seen(number).value.contents, @contents(place)))
+}
+
+pub fn Party.pour(self, number: BottleNumber) {
+  @host.send(Server.serving.pour(@id, @seen(number)))
 }

@@ -8,9 +8,10 @@ import ./access
 import ./access { Viewer }
 import ./state { SavedPlace, State }
 
-pub fn all_of(db: State, evening_id: Str) -> List<Place> {
+pub fn all_of(db: State, viewer: Viewer) -> List<Place> {
+  if not viewer.may_see_tree() { return [] }
   places = db.places.all()
-    .under(evening_id)
+    .under(viewer.evening_id)
     .to_list()
     .map(((key, saved)) => { Place { id: key.1, name: saved.name, trail: saved.trail } })
 
@@ -22,7 +23,7 @@ pub fn saved(db: State, evening_id: Str, id: Str) -> SavedPlace {
 }
 
 export query list(user: User, db: State, evening_id: Text) -> List<Place> {
-  all_of(db, access.host(db, user, evening_id).evening_id)
+  all_of(db, access.viewer(db, user, evening_id))
 }
 
 // Adds a country if there's no parent. Returns the new place's id.
@@ -34,7 +35,7 @@ export mutation add(
   parent_id: Text?,
   name: PlaceName,
 ) -> Text {
-  _ = access.host(db, user, evening_id)
+  host = access.host(db, user, evening_id)
   above: List<Text> = if parent_id is some(parent) {
     saved(db, evening_id, parent).trail
   } else {
@@ -43,7 +44,7 @@ export mutation add(
 
   id = tx.new_id()
   trail = Trail.of(above + [id]) else fail calls.invalid("Nothing can go below a village.")
-  check_name_is_free(db, evening_id, Place { id, name, trail })
+  check_name_is_free(db, host, Place { id, name, trail })
   db.places.insert((evening_id, id), SavedPlace { name, trail })
   id
 }
@@ -55,18 +56,18 @@ export mutation rename(
   id: Text,
   name: Edit<PlaceName>,
 ) -> PlaceName {
-  _ = access.host(db, user, evening_id)
+  host = access.host(db, user, evening_id)
   var place = saved(db, evening_id, id)
   place.name = name.over(place.name)
-  check_name_is_free(db, evening_id, Place { id, name: place.name, trail: place.trail })
+  check_name_is_free(db, host, Place { id, name: place.name, trail: place.trail })
   db.places.put((evening_id, id), place)
   place.name
 }
 
 // A taster couldn't choose between two places side by side that have the same name.
-fn check_name_is_free(db: State, evening_id: Str, place: Place) {
+fn check_name_is_free(db: State, host: Viewer, place: Place) {
   name_key = unicode.name_key(place.name)
-  for other in all_of(db, evening_id) {
+  for other in all_of(db, host) {
     is_beside = other.id != place.id and other.parent_id() == place.parent_id()
     if is_beside and unicode.name_key(other.name) == name_key {
       fail calls.invalid("{other.name} is already there.")
@@ -83,9 +84,13 @@ export mutation remove(
   seen: Seen<List<Place>>,
 ) {
   host = access.host(db, user, evening_id)
+  if host.evening.phase is not :preparing {
+    fail calls.invalid("The tasting has begun, so places can't be removed.")
+  }
+
   _ = saved(db, evening_id, id)
   check_has_no_bottles(db, host, id)
-  branch = tree.branch(all_of(db, evening_id), id)
+  branch = tree.branch(all_of(db, host), id)
   seen.check_unchanged(branch)
   for place in branch { db.places.remove((evening_id, place.id)) }
 }

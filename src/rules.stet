@@ -2,7 +2,7 @@
 // whether the change is allowed.
 import server/saved_state { Tx }
 import ./roles { Role }
-import ./state { State }
+import ./state { Phase, State }
 
 // A host names the people whom they invite.
 pub fn own_name(before: State, after: State, tx: Tx) -> Bool {
@@ -51,4 +51,31 @@ pub fn host_keeps_cellar(before: State, after: State, tx: Tx) -> Bool {
       before.wines,
       ((evening_id, _), _, _) => hosts(before, tx, evening_id),
     )
+}
+
+pub fn stages_in_order(before: State, after: State) -> Bool {
+  after.bottles.all_changes(before.bottles, ((evening_id, _), was, now) => {
+    match (was?.stage, now?.stage) {
+      (none, some(:waiting)) | (some(:waiting), none) => true
+      (some(:waiting), some(:poured)) => phase_of(after, evening_id) == some(:tasting)
+      (some(:poured), some(:revealed) | some(:set_aside)) => true
+      else => false
+    }
+  })
+}
+
+fn phase_of(db: State, evening_id: Str) -> Phase? { db.evenings.get(evening_id)?.phase }
+
+pub fn terms_stand(before: State, after: State) -> Bool {
+  evenings_stay = after.evenings.all_changes(before.evenings, (_, was, now) => {
+    earlier = was else return true
+    earlier.phase is :preparing
+      or (now is some(later) and later.phase is not :preparing and later.stakes == earlier.stakes)
+  })
+
+  places_stay = after.places.all_changes(before.places, ((evening_id, _), _, now) => {
+    now is not none or phase_of(before, evening_id) == some(:preparing)
+  })
+
+  evenings_stay and places_stay
 }

@@ -2,7 +2,7 @@
 // rule were weakened or removed.
 import time
 import server/private_rows { Private }
-import ./state { Bottle, Evening, SavedPlace, Wine }
+import ./state { Bottle, Evening, SavedPlace, Stage, Wine }
 
 fn evening_of(host_id: Str) -> Evening {
   date = time.date(Moment.epoch())
@@ -19,6 +19,14 @@ fn sample() -> State {
   db.places.insert(("e", "it"), SavedPlace { name: "Italy", trail: ["it"] })
   db.bottles.insert(("e", 1), Bottle {})
   db.wines.insert(("e", 1), wine_from("fr"))
+  db
+}
+
+// The same evening once it has begun, with its bottle at this stage.
+fn under_way(stage: Stage) -> State {
+  var db = sample()
+  db.evenings.put("e", Evening { ..evening_of("hana"), phase: :tasting })
+  db.bottles.put(("e", 1), Bottle { stage })
   db
 }
 
@@ -75,4 +83,31 @@ test "only the host changes a bottle, or what's in it" {
   is_host = user_id == "hana"
   expect is_allowed(sample(), user_id, db => db.bottles.put(("e", 9), Bottle {})) == is_host
   expect is_allowed(sample(), user_id, db => db.wines.put(("e", 1), wine_from("it"))) == is_host
+}
+
+test "a bottle is poured, and then revealed or set aside for good" {
+  steps: List<(Stage, Stage)> = [(:waiting, :poured), (:poured, :revealed), (:poured, :set_aside)]
+  for was in Stage.all {
+    for now in Stage.all {
+      expect is_allowed(under_way(was), "hana", db => db.bottles.put(("e", 1), Bottle {
+        stage: now,
+      })) == (was == now or steps.has((was, now)))
+    }
+
+    expect is_allowed(under_way(was), "hana", db => db.bottles.remove(("e", 1)))
+      == (was is :waiting)
+  }
+
+  expect not is_allowed(sample(), "hana", db => db.bottles.put(("e", 1), Bottle { stage: :poured }))
+}
+
+test "once a bottle is poured, the evening, its stakes and its places stay" {
+  has_begun = each(false, true)
+  before = if has_begun { under_way(:poured) } else { sample() }
+  expect is_allowed(before, "hana", db => db.places.remove(("e", "it"))) != has_begun
+  expect is_allowed(before, "hana", db => db.evenings.remove("e")) != has_begun
+  expect is_allowed(before, "hana", db => db.evenings.put("e", evening_of("hana"))) != has_begun
+  expect is_allowed(before, "hana", db => {
+    _ = db.evenings.update("e", evening => { evening.stakes = :gentle })
+  }) != has_begun
 }

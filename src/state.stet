@@ -17,7 +17,17 @@ pub type UserName = Text
 pub type Title = Text
   where not it.is_blank() and it.char_count() <= 80, "Enter a title of up to 80 characters."
 
-pub data Evening { host_id: Text, title: Title, date: time.Date, stakes: Stakes, code: Text }
+// An evening begins when its first bottle is poured.
+pub type Phase = preparing | tasting
+
+pub data Evening {
+  host_id: Text,
+  title: Title,
+  date: time.Date,
+  stakes: Stakes,
+  code: Text,
+  phase: Phase = :preparing,
+}
 
 pub data EveningIndexes { host: store.Index<Text>, code: store.Index<Text> }
 
@@ -116,5 +126,17 @@ pub State is saved_state.Stored {
       rules.host_keeps_cellar(before, after, tx),
     )
     proved require host_keeps_cellar
+
+    stages_in_order = tx.keeps_rule(
+      "a bottle is poured, and then revealed or set aside for good",
+      rules.stages_in_order(before, after),
+    )
+    proved require stages_in_order
+
+    terms_stand = tx.keeps_rule(
+      "once a bottle is poured, the evening, its stakes and its places stay",
+      rules.terms_stand(before, after),
+    )
+    proved require terms_stand
   }
 }

@@ -1,7 +1,8 @@
 // An evening's first screen, which has a card for each bottle.
 import icons { Icon }
-import ../../src/evenings
+import ../../src/evenings { Summary }
 import ../../src/flight { ShownBottle }
+import ./badges { StageBadge }
 import ./bottle_art { BottleArt }
 import ./bottle_forms { NewBottleDialog }
 import ./evening_layout { EveningLayout }
@@ -35,7 +36,7 @@ view FlightScreen(id: Text) at "/evenings/{id}" in EveningLayout {
   }
   <ul class="flight">
     for bottle in @bottles {
-      <BottleCard evening_id={id} bottle={bottle} is_host={@evening.is_host}/>
+      <BottleCard evening={@evening} bottle={bottle}/>
     }
   </ul>
   if @is_adding {
@@ -44,16 +45,18 @@ view FlightScreen(id: Text) at "/evenings/{id}" in EveningLayout {
   }
 }
 
-view BottleCard(evening_id: Text, bottle: ShownBottle, is_host: Bool) {
-  <li class="card" id="bottle-{bottle.number}">
+view BottleCard(evening: Summary, bottle: ShownBottle) {
+  <li class="card {bottle.stage.name}" id="bottle-{bottle.number}">
     <BottleArt number={bottle.number} stage={bottle.stage}/>
     <div class="stack">
-      <h2>"Bottle {bottle.number}"</h2>
+      <div class="row heading">
+        <h2>"Bottle {bottle.number}"</h2><StageBadge stage={bottle.stage}/>
+      </div>
       if bottle.wine is some(wine) {
         <p class="origin">{wine.origin}</p>
         if not wine.contents.label.is_blank() { <p class="muted">{wine.contents.label}</p> }
-        if is_host {
-          <HostControls evening_id={evening_id} bottle={bottle} wine={wine}/>
+        if evening.is_host {
+          <HostControls evening={evening} bottle={bottle} wine={wine}/>
         }
       }
     </div>

@@ -6,6 +6,7 @@ import widgets/dialog
 import ../../src/account
 import ../../src/evenings { Summary }
 import ../../src/seats
+import ./badges { PhaseBadge }
 import ./layout { Field, Shell }
 import ./stakes { StakesOptions }
 
@@ -70,7 +71,10 @@ view EveningCard(summary: Summary) {
   <li class="card stack">
     <h2><a href="/evenings/{summary.id}">{summary.details.title}</a></h2>
     <p class="muted">"{locale.date(summary.details.date)} · Hosted by {@host}"</p>
-    <p class="row">{summary.taster_count.with_noun("taster", "tasters")}</p>
+    <p class="row">
+      <PhaseBadge phase={summary.phase}/>
+      {summary.taster_count.with_noun("taster", "tasters")}
+    </p>
   </li>
 }
 

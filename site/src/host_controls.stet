@@ -4,32 +4,68 @@ import icons { Icon }
 import widgets/dialog
 import widgets/menus
 import ../../src/cellar { Record }
+import ../../src/evenings { Summary }
 import ../../src/flight { ShownBottle, ShownWine }
+import ../../src/serving
 import ./bottle_forms { EditBottleDialog }
 
-pub view HostControls(evening_id: Text, bottle: ShownBottle, wine: ShownWine) {
+pub view HostControls(evening: Summary, bottle: ShownBottle, wine: ShownWine) {
   live number = bottle.number
   live decision = calls.deciding_on(Record { number: @number, contents: wine.contents })
   var is_editing = false
+
+  action pour() {
+    skip if running
+
+    detail = "Tasters will see the tree and can guess. The stakes will be fixed, and places can't be removed."
+    if evening.phase is not :preparing
+        or await dialog.confirm("Begin the tasting?", detail, accept: "Pour it") {
+      await Server.serving.pour(evening.id, @decision.seen)
+    }
+  }
+
+  action set_aside() {
+    skip if running
+
+    detail = "It won't be revealed, and nobody will score for it. This can't be undone."
+    if await dialog.confirm(
+      "Set bottle {@number} aside?",
+      detail,
+      accept: "Set aside",
+      is_destructive: true,
+    ) {
+      await Server.serving.set_aside(evening.id, @decision.seen)
+    }
+  }
 
   action remove() {
     skip if running
 
     if await dialog.confirm("Remove bottle {@number}?", accept: "Remove", is_destructive: true) {
-      await Server.cellar.remove(evening_id, @decision.seen)
+      await Server.cellar.remove(evening.id, @decision.seen)
     }
   }
 
+  if bottle.stage is not (:waiting | :poured) { return }
   <div class="row controls">
+    if bottle.stage is :waiting {
+      <button aria-label="Pour bottle {@number}" on.click={pour()}>
+        <Icon name={icons.wine}/>"Pour"
+      </button>
+    }
     <menus.Menu class="ghost icon end" aria-label="More for bottle {@number}">
       view label() { <Icon name={icons.ellipsis}/> }
       <menus.MenuItem on.click={@is_editing = true}>"Correct the origin or label"</menus.MenuItem>
-      <menus.MenuItem on.click={remove()}>"Remove the bottle"</menus.MenuItem>
+      if bottle.stage is :waiting {
+        <menus.MenuItem on.click={remove()}>"Remove the bottle"</menus.MenuItem>
+      } else {
+        <menus.MenuItem on.click={set_aside()}>"Set it aside"</menus.MenuItem>
+      }
     </menus.Menu>
   </div>
   if @is_editing {
     <EditBottleDialog
-      evening_id={evening_id}
+      evening_id={evening.id}
       number={@number}
       wine={wine}
       on.close={@is_editing = false}

@@ -12,6 +12,8 @@ import ./evening_layout { EveningLayout }
 import ./tree_starters { TreeStarters }
 
 view TreeScreen(id: Text) at "/evenings/{id}/tree" in EveningLayout {
+  live evening = await Server.evenings.as_host(id)
+  live has_begun = @evening.phase is not :preparing
   live all = await Server.places.list(id)
   live my_evenings = await Server.evenings.mine()
   live others = @my_evenings.filter(evening => evening.is_host and evening.id != id)
@@ -26,6 +28,11 @@ view TreeScreen(id: Text) at "/evenings/{id}/tree" in EveningLayout {
     on.select: @selected_id = value,
   )
 
+  if @has_begun {
+    <p class="alert warning">
+      "Tasters can see this tree now, so a place that you add could give a bottle away. Places can no longer be removed."
+    </p>
+  }
   <div class="columns">
     <div class="card stack">
       <h2>{census(@all)}</h2>
@@ -35,7 +42,13 @@ view TreeScreen(id: Text) at "/evenings/{id}/tree" in EveningLayout {
       <AddForm evening_id={id} parent_id={none} level={:country} on.add={@selected_id = value}/>
     </div>
     if @selected is some(place) {
-      <PlacePanel key={place.id} evening_id={id} all={@all} place={place}/>
+      <PlacePanel
+        key={place.id}
+        evening_id={id}
+        all={@all}
+        place={place}
+        may_remove={not @has_begun}
+      />
     } else if @all.is_empty() {
       <TreeStarters evening_id={id} others={@others}/>
     } else {
@@ -56,7 +69,7 @@ fn census(all: [Place]) -> Text {
   Level.all.map(level => level.counted(all.count(place => place.level() == level))).join(", ")
 }
 
-view PlacePanel(evening_id: Text, all: List<Place>, place: Place) {
+view PlacePanel(evening_id: Text, all: List<Place>, place: Place, may_remove: Bool) {
   live branch = tree.branch(all, place.id)
   live decision = calls.deciding_on(@branch)
   live inside = tree.below(all, place.trail)
@@ -91,7 +104,9 @@ view PlacePanel(evening_id: Text, all: List<Place>, place: Place) {
     }
     <hr/>
     <RenameForm evening_id={evening_id} place={place}/>
-    <button class="ghost danger" on.click={remove()}>"Remove {place.name}"</button>
+    if may_remove {
+      <button class="ghost danger" on.click={remove()}>"Remove {place.name}"</button>
+    }
   </aside>
 }
 

@@ -1,0 +1,36 @@
+// What the host does with a bottle during the evening.
+import calls { Seen }
+import server/backend { User }
+import ./access
+import ./cellar { Record }
+import ./state { Bottle, Stage, State }
+
+// Opens a bottle to guesses. The first one begins the evening.
+export mutation pour(user: User, edit db: State, evening_id: Text, seen: Seen<Record>) {
+  host = access.host(db, user, evening_id)
+  number = seen.value.number
+  check_stage(number, cellar.bottle_as_seen(db, host, seen), :waiting)
+  db.bottles.put((evening_id, number), Bottle { stage: :poured })
+  _ = db.evenings.update(evening_id, evening => { evening.phase = :tasting })
+}
+
+// Takes a faulty bottle out of the contest. It's never revealed, and scores nothing.
+export mutation set_aside(user: User, edit db: State, evening_id: Text, seen: Seen<Record>) {
+  host = access.host(db, user, evening_id)
+  number = seen.value.number
+  check_stage(number, cellar.bottle_as_seen(db, host, seen), :poured)
+  db.bottles.put((evening_id, number), Bottle { stage: :set_aside })
+}
+
+fn check_stage(number: Int, bottle: Bottle, needed: Stage) {
+  if bottle.stage != needed {
+    fail calls.invalid("Bottle {number} {describe(bottle.stage)}.")
+  }
+}
+
+table describe(stage: Stage) -> Str {
+  :waiting   => "hasn't been poured yet"
+  :poured    => "has already been poured"
+  :revealed  => "has already been revealed"
+  :set_aside => "has been set aside"
+}
