@@ -3,7 +3,7 @@
 import calls
 import server/backend { User }
 import server/private_rows
-import ./state { Evening, State, Wine }
+import ./state { Evening, Guess, State, Wine }
 
 // Someone who hosts an evening or has a seat at it. Only this module can make one, so a query can't
 // skip the check, or ask as someone else.
@@ -45,6 +45,15 @@ pub fn host(db: State, user: User, evening_id: Str) -> Viewer {
   found
 }
 
+pub fn taster(db: State, user: User, evening_id: Str) -> Viewer {
+  found = viewer(db, user, evening_id)
+  if found.is_host() {
+    fail calls.forbidden("You know the answers, so you can't guess.")
+  }
+
+  found
+}
+
 // The user, as a viewer of each evening that they host or have a seat at.
 pub fn evenings_of(db: State, user: User) -> List<Viewer> {
   hosted = db.evenings.all_with_key(it => it.host, user.id).keys()
@@ -74,6 +83,18 @@ pub fn wine(db: State, viewer: Viewer, number: Int) -> Wine? {
   if not viewer.is_host() and not is_revealed(db, viewer, number) { return none }
   stored = try db.wines.get((viewer.evening_id, number))
   stored.read(private_rows.read_as(stored.owner))
+}
+
+// Returns a taster's guess, or none if they made none or the viewer may not know it yet.
+pub fn guess(db: State, viewer: Viewer, number: Int, taster_id: Str) -> Guess? {
+  claim if result is not none {
+    taster_id == viewer.user_id
+      or db.bottles.row((viewer.evening_id, number))?.stage == some(:revealed)
+  }
+
+  if taster_id != viewer.user_id and not is_revealed(db, viewer, number) { return none }
+  stored = try db.guesses.get((viewer.evening_id, number, taster_id))
+  stored.read(private_rows.read_as(taster_id))
 }
 
 fn is_revealed(db: State, viewer: Viewer, number: Int) -> Bool {

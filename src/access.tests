@@ -69,6 +69,8 @@ fn set_up_users(name: Str) -> Customer {
   host.send(Server.planting.copy_tree(spare_ids[0], party.id))
   _ = host.send(party.correction(1, "Meursault"))
   host.send(Server.cellar.remove(party.id, party.seen(3)))
+  party.pour(1)
+  taster.send(party.guess(1, "Burgundy"))
   party.pour(2)
   host.send(Server.serving.set_aside(party.id, party.seen(2)))
 

@@ -1,16 +1,27 @@
 // An evening's bottles, with as much about each as the viewer may know.
 import server/backend { User }
+import ../share/scoring { Trail }
 import ../share/tree { Place }
 import ./access
 import ./access { Viewer }
 import ./cellar { Contents }
+import ./guessing
+import ./guessing { RollCall }
 import ./places
 import ./state { BottleNumber, Stage, State }
 
 // `origin` has the names of the places, as in "France › Burgundy".
 pub data ShownWine { origin: Text, contents: Contents }
 
-pub data ShownBottle { key number: BottleNumber, stage: Stage, wine: ShownWine? }
+pub data OwnGuess { place: Text, trail: Trail, remark: Text }
+
+pub data ShownBottle {
+  key number: BottleNumber,
+  stage: Stage,
+  wine: ShownWine?,
+  my_guess: OwnGuess?,
+  roll_call: RollCall,
+}
 
 fn show(db: State, viewer: Viewer, all_places: [Place], number: Int) -> ShownBottle {
   ShownBottle {
@@ -19,6 +30,14 @@ fn show(db: State, viewer: Viewer, all_places: [Place], number: Int) -> ShownBot
     wine: access.wine(db, viewer, number).map(wine => {
       ShownWine { origin: tree.describe(all_places, wine.origin), contents: Contents(wine) }
     }),
+    my_guess: access.guess(db, viewer, number, viewer.user_id).map(guess => {
+      OwnGuess {
+        place: tree.describe(all_places, guess.trail),
+        trail: guess.trail,
+        remark: guess.remark,
+      }
+    }),
+    roll_call: guessing.roll_call(db, viewer, number),
   }
 }
 
@@ -26,4 +45,9 @@ export query list(user: User, db: State, evening_id: Text) -> List<ShownBottle> 
   viewer = access.viewer(db, user, evening_id)
   all_places = places.all_of(db, viewer)
   db.bottles.all().under(evening_id).keys().map(key => show(db, viewer, all_places, key.1))
+}
+
+export query one(user: User, db: State, evening_id: Text, number: BottleNumber) -> ShownBottle {
+  viewer = access.viewer(db, user, evening_id)
+  show(db, viewer, places.all_of(db, viewer), number)
 }

@@ -17,8 +17,8 @@ import ./people
 import ./routes
 import ./state { database }
 
-// Only access.wine can look inside a bottle, and it claims whom it does that for.
-claim never uses private_rows.read_as except [access.wine]
+// Only these two can look inside a bottle or a guess, and each claims whom it does that for.
+claim never uses private_rows.read_as except [access.wine, access.guess]
 
 fn main() {
   system.private_file_modes()  // so that this machine's other users can't read what it saves

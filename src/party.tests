@@ -7,11 +7,12 @@ import ./account { joined }
 import ./cellar { Contents, Record }
 import ./evenings { Details }
 import ./flight { ShownBottle }
+import ./guessing
 import ./people { invited }
 import ./places
 import ./seats
 import ./serving
-import ./state { BottleNumber, Title }
+import ./state { BottleNumber, Remark, Title }
 
 // An evening and its host.
 pub data Party { id: Text, host: TestClient }
@@ -101,9 +102,8 @@ pub fn Party.contents(self, place: Str) -> Contents {
   Contents { place_id: @place(place), label: "" }
 }
 
-pub fn Party.bottle(self, viewer: TestClient, number: Int) -> ShownBottle {
-  viewer.send(Server.flight.list(@id)).first_where(it => it.number == number)
-    else panic("not listed")
+pub fn Party.bottle(self, viewer: TestClient, number: BottleNumber) -> ShownBottle {
+  viewer.send(Server.flight.one(@id, number))
 }
 
 // A bottle as the host's screen has it now.
@@ -118,4 +118,8 @@ pub fn Party.correction(self, number: BottleNumber, place: Str) -> ExportCall<Co
 
 pub fn Party.pour(self, number: BottleNumber) {
   @host.send(Server.serving.pour(@id, @seen(number)))
+}
+
+pub fn Party.guess(self, number: BottleNumber, place: Str, remark: Remark = "") -> ExportCall<()> {
+  Server.guessing.guess(@id, number, @place(place), remark)
 }

@@ -6,6 +6,7 @@ import ./account_mail
 import ./cellar
 import ./evenings
 import ./flight
+import ./guessing
 import ./people
 import ./places
 import ./planting
@@ -27,6 +28,7 @@ pub fn add(edit router: backend.Router) {
   cellar.add_routes(edit router)
   evenings.add_routes(edit router)
   flight.add_routes(edit router)
+  guessing.add_routes(edit router)
   people.add_routes(edit router)
   places.add_routes(edit router)
   planting.add_routes(edit router)

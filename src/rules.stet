@@ -79,3 +79,17 @@ pub fn terms_stand(before: State, after: State) -> Bool {
 
   evenings_stay and places_stay
 }
+
+pub fn own_guesses(before: State, after: State, tx: Tx) -> Bool {
+  after.guesses.all_changes(before.guesses, ((evening_id, _, taster_id), _, _) => {
+    taster_id == tx.user_id
+      and before.seats.get((evening_id, taster_id)) == some(:seated)
+      and not hosts(before, tx, evening_id)
+  })
+}
+
+pub fn guesses_in_time(before: State, after: State) -> Bool {
+  after.guesses.all_changes(before.guesses, ((evening_id, number, _), _, _) => {
+    before.bottles.get((evening_id, number))?.stage == some(:poured)
+  })
+}

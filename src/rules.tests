@@ -2,7 +2,7 @@
 // rule were weakened or removed.
 import time
 import server/private_rows { Private }
-import ./state { Bottle, Evening, SavedPlace, Stage, Wine }
+import ./state { Bottle, Evening, Guess, SavedPlace, Stage, Wine }
 
 fn evening_of(host_id: Str) -> Evening {
   date = time.date(Moment.epoch())
@@ -27,7 +27,12 @@ fn under_way(stage: Stage) -> State {
   var db = sample()
   db.evenings.put("e", Evening { ..evening_of("hana"), phase: :tasting })
   db.bottles.put(("e", 1), Bottle { stage })
+  if stage is not :waiting { force_guess(edit db, "ann", "fr") }
   db
+}
+
+fn force_guess(edit db: State, taster_id: Text, country_id: Text) {
+  db.guesses.put(("e", 1, taster_id), Private(taster_id, Guess { trail: [country_id], remark: "" }))
 }
 
 fn wine_from(country_id: Text) -> Private<Wine> {
@@ -110,4 +115,26 @@ test "once a bottle is poured, the evening, its stakes and its places stay" {
   expect is_allowed(before, "hana", db => {
     _ = db.evenings.update("e", evening => { evening.stakes = :gentle })
   }) != has_begun
+}
+
+test "only a seated taster guesses, and only in their own name" {
+  before = under_way(:poured)
+  for user_id in ["ann", "bo", "cy", "di", "hana"] {
+    expect is_allowed(before, user_id, db => force_guess(edit db, user_id, "it"))
+      == (user_id is "ann" | "bo")
+  }
+
+  expect not is_allowed(before, each("bo", "hana"), db => force_guess(edit db, "ann", "it"))
+  expect not is_allowed(before, each("bo", "hana"), db => db.guesses.remove(("e", 1, "ann")))
+}
+
+test "a guess is only made or changed while its bottle is being tasted" {
+  for stage in Stage.all {
+    for user_id in ["ann", "bo"] {
+      expect is_allowed(under_way(stage), user_id, db => force_guess(edit db, user_id, "it"))
+        == (stage is :poured)
+    }
+  }
+
+  expect not is_allowed(under_way(:revealed), "ann", db => db.guesses.remove(("e", 1, "ann")))
 }

@@ -61,6 +61,11 @@ pub data Bottle { stage: Stage = :waiting }
 // What's in a bottle, which is the host's secret until the reveal.
 pub data Wine { origin: Trail, label: Label }
 
+pub type Remark = Text where it.char_count() <= 140, "Keep your remark to 140 characters."
+
+// A guess is its taster's secret until the reveal.
+pub data Guess { trail: Trail, remark: Remark }
+
 pub type State {
   // By user id. Show these to others, and not email addresses.
   pub names: store.Table<Text, UserName> = store.Table(),
@@ -74,6 +79,9 @@ pub type State {
   // Both of these are by evening and bottle number. A wine's owner is the host.
   pub bottles: store.Table<(Text, Int), Bottle> = store.Table(),
   pub wines: store.Table<(Text, Int), Private<Wine>> = store.Table(),
+
+  // By evening, bottle number and taster.
+  pub guesses: store.Table<(Text, Int, Text), Private<Guess>> = store.Table(),
 }
 
 pub State is store.Tables
@@ -99,7 +107,7 @@ pub State is saved_state.Stored {
   // nothing is saved. A rule with a `proved require` is also proved for every mutation.
   fn rules(before: State, after: State, edit tx: saved_state.Tx) {
     // A new table won't compile until it's listed here.
-    State { names: _, evenings: _, seats: _, places: _, bottles: _, wines: _ } = after
+    State { names: _, evenings: _, seats: _, places: _, bottles: _, wines: _, guesses: _ } = after
 
     tx.guard_rule("only a host sets someone else's name", rules.own_name(before, after, tx))
 
@@ -138,5 +146,17 @@ pub State is saved_state.Stored {
       rules.terms_stand(before, after),
     )
     proved require terms_stand
+
+    own_guesses = tx.keeps_rule(
+      "only a seated taster guesses, and only in their own name",
+      rules.own_guesses(before, after, tx),
+    )
+    proved require own_guesses
+
+    guesses_in_time = tx.keeps_rule(
+      "a guess is only made or changed while its bottle is being tasted",
+      rules.guesses_in_time(before, after),
+    )
+    proved require guesses_in_time
   }
 }

@@ -3,6 +3,7 @@ import calls { CallError }
 import site
 import ./layout { Doorway, Layout }
 import ./account_screen
+import ./bottle_screen
 import ./flight_screen
 import ./home_screen
 import ./people_screen

@@ -7,6 +7,7 @@ import ./bottle_art { BottleArt }
 import ./bottle_forms { NewBottleDialog }
 import ./evening_layout { EveningLayout }
 import ./host_controls { HostControls }
+import ./roll_call { tally }
 
 view FlightScreen(id: Text) at "/evenings/{id}" in EveningLayout {
   live evening = await Server.evenings.summary(id)
@@ -52,6 +53,7 @@ view BottleCard(evening: Summary, bottle: ShownBottle) {
       <div class="row heading">
         <h2>"Bottle {bottle.number}"</h2><StageBadge stage={bottle.stage}/>
       </div>
+      if bottle.stage is :poured { <p class="muted tally">{tally(bottle.roll_call)}</p> }
       if bottle.wine is some(wine) {
         <p class="origin">{wine.origin}</p>
         if not wine.contents.label.is_blank() { <p class="muted">{wine.contents.label}</p> }
@@ -59,6 +61,25 @@ view BottleCard(evening: Summary, bottle: ShownBottle) {
           <HostControls evening={evening} bottle={bottle} wine={wine}/>
         }
       }
+      if not evening.is_host {
+        <TasterControls evening_id={evening.id} bottle={bottle}/>
+      }
     </div>
   </li>
+}
+
+view TasterControls(evening_id: Text, bottle: ShownBottle) {
+  if bottle.my_guess is some(mine) { <p class="my-guess">"Your guess: {mine.place}"</p> }
+  if bottle.stage is :poured {
+    has_guessed = bottle.my_guess is not none
+    <div class="row controls">
+      <a
+        class="button"
+        class.primary={not has_guessed}
+        href="/evenings/{evening_id}/bottles/{bottle.number}"
+      >
+        if has_guessed { "Change your guess" } else { "Guess bottle {bottle.number}" }
+      </a>
+    </div>
+  }
 }

@@ -1,0 +1,18 @@
+// Who has sealed a guess for a bottle, and who is still thinking.
+import icons { Icon }
+import ../../src/guessing { RollCall }
+
+pub fn tally(roll: RollCall) -> Text {
+  "{roll.guessed.size} of {roll.guessed.size + roll.thinking.size} guessed"
+}
+
+pub view RollCallList(roll: RollCall) {
+  <ul class="row roll" aria-label={tally(roll)}>
+    for taster in roll.guessed {
+      <li class="badge success"><Icon name={icons.check}/>{taster.name}</li>
+    }
+    for taster in roll.thinking {
+      <li class="badge thinking"><Icon name={icons.ellipsis}/>{taster.name}</li>
+    }
+  </ul>
+}

@@ -1,0 +1,60 @@
+// Making a guess, and seeing who else has.
+import calls
+import server/backend { User }
+import server/private_rows { Private }
+import ./access
+import ./access { Viewer }
+import ./cellar
+import ./places
+import ./seats
+import ./seats { Taster }
+import ./state { BottleNumber, Guess, Remark, Stage, State }
+
+// Seals a guess, in place of any that the taster has already made for this bottle.
+export mutation guess(
+  user: User,
+  edit db: State,
+  evening_id: Text,
+  number: BottleNumber,
+  place_id: Text,
+  remark: Remark,
+) {
+  // The rules would all hold if every guess were refused, so this says exactly when one is taken.
+  claim succeeds
+    == (old db.evenings.row(evening_id) is some(evening)
+      and evening.host_id != user.id
+      and old db.seats.row((evening_id, user.id)) == some(:seated)
+      and old db.bottles.row((evening_id, number))?.stage == some(:poured)
+      and old db.places.row((evening_id, place_id)) is not none)
+
+  taster = access.taster(db, user, evening_id)
+  if refusal(cellar.bottle(db, taster, number).stage) is some(reason) {
+    fail calls.invalid("Bottle {number} {reason}.")
+  }
+
+  trail = places.saved(db, evening_id, place_id).trail
+  db.guesses.put((evening_id, number, user.id), Private(user.id, Guess { trail, remark }))
+}
+
+table refusal(stage: Stage) -> Str? {
+  :waiting   => "hasn't been poured yet"
+  :poured    => none
+  :revealed  => "has been revealed, so this guess came too late"
+  :set_aside => "has been set aside, so it takes no more guesses"
+}
+
+pub data RollCall { guessed: List<Taster>, thinking: List<Taster> }
+
+// Says who has guessed a bottle, and nothing about what they guessed.
+pub fn roll_call(db: State, viewer: Viewer, number: Int) -> RollCall {
+  var roll = RollCall { guessed: [], thinking: [] }
+  for taster in seats.seated(db, viewer) {
+    if db.guesses.has((viewer.evening_id, number, taster.id)) {
+      roll.guessed.push(taster)
+    } else {
+      roll.thinking.push(taster)
+    }
+  }
+
+  roll
+}
