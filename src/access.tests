@@ -71,8 +71,11 @@ fn set_up_users(name: Str) -> Customer {
   host.send(Server.cellar.remove(party.id, party.seen(3)))
   party.pour(1)
   taster.send(party.guess(1, "Burgundy"))
+  party.unveil(1)
   party.pour(2)
   host.send(Server.serving.set_aside(party.id, party.seen(2)))
+  host.send(Server.cellar.add(party.id, 4, party.contents("Italy")))
+  party.pour(4)
 
   Customer {
     people: [host, taster],

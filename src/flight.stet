@@ -8,6 +8,7 @@ import ./cellar { Contents }
 import ./guessing
 import ./guessing { RollCall }
 import ./places
+import ./results
 import ./state { BottleNumber, Stage, State }
 
 // `origin` has the names of the places, as in "France › Burgundy".
@@ -20,6 +21,7 @@ pub data ShownBottle {
   stage: Stage,
   wine: ShownWine?,
   my_guess: OwnGuess?,
+  my_points: Int,  // This is 0 until the reveal.
   roll_call: RollCall,
 }
 
@@ -37,6 +39,7 @@ fn show(db: State, viewer: Viewer, all_places: [Place], number: Int) -> ShownBot
         remark: guess.remark,
       }
     }),
+    my_points: results.of_bottle(db, viewer, number)?.points_of(viewer.user_id) else 0,
     roll_call: guessing.roll_call(db, viewer, number),
   }
 }

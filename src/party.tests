@@ -123,3 +123,9 @@ pub fn Party.pour(self, number: BottleNumber) {
 pub fn Party.guess(self, number: BottleNumber, place: Str, remark: Remark = "") -> ExportCall<()> {
   Server.guessing.guess(@id, number, @place(place), remark)
 }
+
+pub fn Party.revealing(self, number: BottleNumber) -> ExportCall<()> {
+  Server.serving.reveal_bottle(@id, @seen(number))
+}
+
+pub fn Party.unveil(self, number: BottleNumber) { @host.send(@revealing(number)) }

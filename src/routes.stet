@@ -11,6 +11,7 @@ import ./people
 import ./places
 import ./planting
 import ./reset
+import ./results
 import ./seats
 import ./serving
 import ./state { database }
@@ -33,6 +34,7 @@ pub fn add(edit router: backend.Router) {
   places.add_routes(edit router)
   planting.add_routes(edit router)
   reset.add_routes(edit router)
+  results.add_routes(edit router)
   seats.add_routes(edit router)
   serving.add_routes(edit router)
   backend.add_sign_out(edit router, database)

@@ -93,3 +93,9 @@ pub fn guesses_in_time(before: State, after: State) -> Bool {
     before.bottles.get((evening_id, number))?.stage == some(:poured)
   })
 }
+
+pub fn revealed_wines_stay(before: State, after: State) -> Bool {
+  after.wines.all_changes(before.wines, (key, _, _) => {
+    before.bottles.get(key)?.stage != some(:revealed)
+  })
+}

@@ -138,3 +138,12 @@ test "a guess is only made or changed while its bottle is being tasted" {
 
   expect not is_allowed(under_way(:revealed), "ann", db => db.guesses.remove(("e", 1, "ann")))
 }
+
+test "a bottle's origin doesn't change once it's revealed" {
+  for stage in Stage.all {
+    expect is_allowed(under_way(stage), "hana", db => db.wines.put(("e", 1), wine_from("it")))
+      == (stage is not :revealed)
+  }
+
+  expect not is_allowed(under_way(:revealed), "hana", db => db.wines.remove(("e", 1)))
+}

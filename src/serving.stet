@@ -14,6 +14,14 @@ export mutation pour(user: User, edit db: State, evening_id: Text, seen: Seen<Re
   _ = db.evenings.update(evening_id, evening => { evening.phase = :tasting })
 }
 
+// Closes a bottle to guesses, and shows everyone its origin.
+export mutation reveal_bottle(user: User, edit db: State, evening_id: Text, seen: Seen<Record>) {
+  host = access.host(db, user, evening_id)
+  number = seen.value.number
+  check_stage(number, cellar.bottle_as_seen(db, host, seen), :poured)
+  db.bottles.put((evening_id, number), Bottle { stage: :revealed })
+}
+
 // Takes a faulty bottle out of the contest. It's never revealed, and scores nothing.
 export mutation set_aside(user: User, edit db: State, evening_id: Text, seen: Seen<Record>) {
   host = access.host(db, user, evening_id)

@@ -158,5 +158,11 @@ pub State is saved_state.Stored {
       rules.guesses_in_time(before, after),
     )
     proved require guesses_in_time
+
+    revealed_wines_stay = tx.keeps_rule(
+      "a bottle's origin doesn't change once it's revealed",
+      rules.revealed_wines_stay(before, after),
+    )
+    proved require revealed_wines_stay
   }
 }

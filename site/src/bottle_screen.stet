@@ -1,10 +1,12 @@
-// One bottle, where a taster makes their guess.
+// One bottle, where a taster makes their guess and then watches the reveal.
 import ../../src/evenings
 import ../../src/flight
 import ../../src/places
+import ../../src/results
 import ../../src/state { BottleNumber }
 import ./evening_layout { EveningLayout }
 import ./guess_form { GuessForm }
+import ./result_views { Revealed }
 import ./roll_call { RollCallList, tally }
 
 view BottleScreen(
@@ -13,6 +15,7 @@ view BottleScreen(
 ) at "/evenings/{id}/bottles/{number}" in EveningLayout {
   live evening = await Server.evenings.summary(id)
   live bottle = await Server.flight.one(id, number)
+  live outcome = await Server.results.one(id, number)
   live all = await Server.places.list(id)
 
   match @bottle.stage {
@@ -20,7 +23,12 @@ view BottleScreen(
     :set_aside => <p class="empty">
       "Bottle {number} has been set aside, so nobody scores for it."
     </p>
-    :poured | :revealed => {
+    :revealed => {
+      if @outcome is some(found) {
+        <Revealed outcome={found} stakes={@evening.details.stakes} all={@all}/>
+      }
+    }
+    :poured => {
       if not @evening.is_host {
         <GuessForm key={number} evening={@evening} bottle={@bottle} all={@all}/>
       }

@@ -4,3 +4,4 @@
 .origin { font-weight: 600 }
 .heading { justify-content: space-between }
 .flight > .poured { border-color: var(--primary); box-shadow: 0 0 0 1px var(--primary) }
+.points { color: var(--primary-text); font: 700 1.2rem var(--font-heading) }

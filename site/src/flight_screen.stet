@@ -47,39 +47,46 @@ view FlightScreen(id: Text) at "/evenings/{id}" in EveningLayout {
 }
 
 view BottleCard(evening: Summary, bottle: ShownBottle) {
+  live address: Href = "/evenings/{evening.id}/bottles/{bottle.number}"
+
   <li class="card {bottle.stage.name}" id="bottle-{bottle.number}">
     <BottleArt number={bottle.number} stage={bottle.stage}/>
     <div class="stack">
       <div class="row heading">
         <h2>"Bottle {bottle.number}"</h2><StageBadge stage={bottle.stage}/>
       </div>
-      if bottle.stage is :poured { <p class="muted tally">{tally(bottle.roll_call)}</p> }
       if bottle.wine is some(wine) {
         <p class="origin">{wine.origin}</p>
         if not wine.contents.label.is_blank() { <p class="muted">{wine.contents.label}</p> }
-        if evening.is_host {
-          <HostControls evening={evening} bottle={bottle} wine={wine}/>
-        }
       }
-      if not evening.is_host {
-        <TasterControls evening_id={evening.id} bottle={bottle}/>
+      if bottle.my_guess is some(mine) { <p>"Your guess: {mine.place}"</p> }
+      if bottle.stage is :poured {
+        <a class="muted" href={@address}>{tally(bottle.roll_call)}</a>
+      }
+      if bottle.stage is :revealed {
+        <div class="row controls">
+          <a class="button" href={@address} aria-label="See the reveal of bottle {bottle.number}">
+            "See the reveal"
+          </a>
+          if not evening.is_host {
+            <b class="end points">{bottle.my_points.with_noun("point", "points")}</b>
+          }
+        </div>
+      } else if evening.is_host and bottle.wine is some(wine) {
+        <HostControls evening={evening} bottle={bottle} wine={wine}/>
+      } else if bottle.stage is :poured {
+        <GuessLink bottle={bottle} href={@address}/>
       }
     </div>
   </li>
 }
 
-view TasterControls(evening_id: Text, bottle: ShownBottle) {
-  if bottle.my_guess is some(mine) { <p class="my-guess">"Your guess: {mine.place}"</p> }
-  if bottle.stage is :poured {
-    has_guessed = bottle.my_guess is not none
-    <div class="row controls">
-      <a
-        class="button"
-        class.primary={not has_guessed}
-        href="/evenings/{evening_id}/bottles/{bottle.number}"
-      >
-        if has_guessed { "Change your guess" } else { "Guess bottle {bottle.number}" }
-      </a>
-    </div>
-  }
+view GuessLink(bottle: ShownBottle, href: Href) {
+  live has_guessed = bottle.my_guess is not none
+
+  <div class="row controls">
+    <a class="button" class.primary={not @has_guessed} href={href}>
+      if @has_guessed { "Change your guess" } else { "Guess bottle {bottle.number}" }
+    </a>
+  </div>
 }

@@ -1,6 +1,8 @@
 // What the host can do with a bottle.
 import calls
 import icons { Icon }
+import locale
+import router
 import widgets/dialog
 import widgets/menus
 import ../../src/cellar { Record }
@@ -21,6 +23,19 @@ pub view HostControls(evening: Summary, bottle: ShownBottle, wine: ShownWine) {
     if evening.phase is not :preparing
         or await dialog.confirm("Begin the tasting?", detail, accept: "Pour it") {
       await Server.serving.pour(evening.id, @decision.seen)
+    }
+  }
+
+  action unveil() {
+    skip if running
+
+    if await dialog.confirm(
+      "Reveal bottle {@number}?",
+      last_look(bottle, wine),
+      accept: "Reveal it",
+    ) {
+      await Server.serving.reveal_bottle(evening.id, @decision.seen)
+      router.push("/evenings/{evening.id}/bottles/{@number}")
     }
   }
 
@@ -52,6 +67,10 @@ pub view HostControls(evening: Summary, bottle: ShownBottle, wine: ShownWine) {
       <button aria-label="Pour bottle {@number}" on.click={pour()}>
         <Icon name={icons.wine}/>"Pour"
       </button>
+    } else {
+      <button class="primary" aria-label="Reveal bottle {@number}" on.click={unveil()}>
+        <Icon name={icons.eye}/>"Reveal"
+      </button>
     }
     <menus.Menu class="ghost icon end" aria-label="More for bottle {@number}">
       view label() { <Icon name={icons.ellipsis}/> }
@@ -71,4 +90,16 @@ pub view HostControls(evening: Summary, bottle: ShownBottle, wine: ShownWine) {
       on.close={@is_editing = false}
     />
   }
+}
+
+// What the host should check before a reveal, which can't be undone.
+fn last_look(bottle: ShownBottle, wine: ShownWine) -> Text {
+  thinking = bottle.roll_call.thinking.map(taster => taster.name)
+  waiting = if thinking.is_empty() {
+    "Everyone has guessed."
+  } else {
+    "Still to guess: {locale.list(thinking)}."
+  }
+
+  "It will be scored as {wine.origin}, and that's final. {waiting}"
 }

@@ -8,3 +8,8 @@ pub view StakesOptions() {
     </option>
   }
 }
+
+// Writes what a step is worth, as in +6 or −2.
+pub fn signed(points: Int) -> Text {
+  if points > 0 { "+{points}" } else if points < 0 { "−{-points}" } else { "0" }
+}
