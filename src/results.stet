@@ -48,6 +48,14 @@ pub fn of_bottle(db: State, viewer: Viewer, number: Int) -> Result? {
   found
 }
 
+// The revealed bottles, in the order that they were revealed.
+pub fn so_far(db: State, viewer: Viewer) -> List<Result> {
+  bottles = db.bottles.all().under(viewer.evening_id).to_list()
+  bottles
+    .sorted_by(((_, bottle)) => bottle.reveals_before)
+    .filter_map(((key, _)) => of_bottle(db, viewer, key.1))
+}
+
 export query one(user: User, db: State, evening_id: Text, number: BottleNumber) -> Result? {
   of_bottle(db, access.viewer(db, user, evening_id), number)
 }

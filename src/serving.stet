@@ -19,7 +19,8 @@ export mutation reveal_bottle(user: User, edit db: State, evening_id: Text, seen
   host = access.host(db, user, evening_id)
   number = seen.value.number
   check_stage(number, cellar.bottle_as_seen(db, host, seen), :poured)
-  db.bottles.put((evening_id, number), Bottle { stage: :revealed })
+  reveals_before = db.bottles.all().under(evening_id).values().count(it => it.stage is :revealed)
+  db.bottles.put((evening_id, number), Bottle { stage: :revealed, reveals_before })
 }
 
 // Takes a faulty bottle out of the contest. It's never revealed, and scores nothing.

@@ -56,7 +56,10 @@ pub type Label = Text where it.char_count() <= 120, "Keep the label to 120 chara
 pub type Stage = waiting | poured | revealed | set_aside
 
 // What everyone at the evening may know about a bottle.
-pub data Bottle { stage: Stage = :waiting }
+pub data Bottle {
+  stage: Stage = :waiting,
+  reveals_before: Int = 0,  // Once it's revealed, this is how many were revealed before it.
+}
 
 // What's in a bottle, which is the host's secret until the reveal.
 pub data Wine { origin: Trail, label: Label }

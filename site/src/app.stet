@@ -9,6 +9,7 @@ import ./home_screen
 import ./people_screen
 import ./reset_screens
 import ./sign_in { SignInForm }
+import ./standings_screen
 import ./tasters_screen
 import ./tree_screen
 

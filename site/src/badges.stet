@@ -1,4 +1,4 @@
-// Badges that say how far an evening or a bottle has got.
+// Badges that say how far an evening, a bottle or a taster has got.
 import ../../src/state { Phase, Stage }
 
 pub view PhaseBadge(phase: Phase) {
@@ -14,5 +14,14 @@ pub view StageBadge(stage: Stage) {
     :poured => <span class="badge primary">"In the glass"</span>
     :revealed => <span class="badge success">"Revealed"</span>
     :set_aside => <span class="badge">"Set aside"</span>
+  }
+}
+
+// How far the latest reveal moved a taster up or down the standings.
+pub view Climb(ranks: Int) {
+  if ranks > 0 {
+    <small class="climb success" role="img" aria-label="up {ranks}">"▲{ranks}"</small>
+  } else if ranks < 0 {
+    <small class="climb danger" role="img" aria-label="down {-ranks}">"▼{-ranks}"</small>
   }
 }

@@ -23,6 +23,10 @@ pub view EveningLayout(id: Text, children: view()) at "/evenings/{id}" in Shell 
         <Icon name={icons.bottle_wine}/>
         "Bottles"
       </Section>
+      <Section href="/evenings/{id}/standings" is_current={@section == "standings"}>
+        <Icon name={icons.trophy}/>
+        "Standings"
+      </Section>
       if @evening.is_host {
         <Section href="/evenings/{id}/tree" is_current={@section == "tree"}>
           <Icon name={icons.network}/>

@@ -8,6 +8,7 @@ import ./bottle_forms { NewBottleDialog }
 import ./evening_layout { EveningLayout }
 import ./host_controls { HostControls }
 import ./roll_call { tally }
+import ./stakes { ScoringGuide }
 
 view FlightScreen(id: Text) at "/evenings/{id}" in EveningLayout {
   live evening = await Server.evenings.summary(id)
@@ -40,6 +41,9 @@ view FlightScreen(id: Text) at "/evenings/{id}" in EveningLayout {
       <BottleCard evening={@evening} bottle={bottle}/>
     }
   </ul>
+  if not @evening.is_host and @evening.phase is :preparing {
+    <ScoringGuide stakes={@evening.details.stakes}/>
+  }
   if @is_adding {
     next_number = (@bottles.last()?.number else 0) + 1
     <NewBottleDialog evening_id={id} number={next_number} on.close={@is_adding = false}/>

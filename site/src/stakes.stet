@@ -1,5 +1,23 @@
 // Explains the scoring.
-import ../../share/scoring { Stakes }
+import ../../share/scoring { Level, Stakes }
+
+pub view ScoringGuide(stakes: Stakes) {
+  <section class="guide">
+    <h2>"How it's scored"</h2>
+    <p class="muted">
+      "Stop at the country, or go on. Each right step earns points, each wrong step takes some away, and no bottle scores below zero."
+    </p>
+    <dl class="stats">
+      for level in Level.all key level {
+        <div>
+          <dt>{level.label}</dt>
+          <dd>{signed(level.gain)}</dd>
+          <dd>"{signed(scoring.step_points(stakes, level, false))} if wrong"</dd>
+        </div>
+      }
+    </dl>
+  </section>
+}
 
 pub view StakesOptions() {
   for stakes in Stakes.all key stakes {
