@@ -45,13 +45,26 @@ pub fn host(db: State, user: User, evening_id: Str) -> Viewer {
   found
 }
 
+// The host, for a change to their evening.
+pub fn acting_host(db: State, user: User, evening_id: Str) -> Viewer {
+  found = host(db, user, evening_id)
+  check_not_ended(found.evening)
+  found
+}
+
+// A taster, for a guess.
 pub fn taster(db: State, user: User, evening_id: Str) -> Viewer {
   found = viewer(db, user, evening_id)
   if found.is_host() {
     fail calls.forbidden("You know the answers, so you can't guess.")
   }
 
+  check_not_ended(found.evening)
   found
+}
+
+pub fn check_not_ended(evening: Evening) {
+  if evening.phase is :finished { fail calls.invalid("This evening has ended.") }
 }
 
 // The user, as a viewer of each evening that they host or have a seat at.

@@ -76,6 +76,10 @@ fn set_up_users(name: Str) -> Customer {
   host.send(Server.serving.set_aside(party.id, party.seen(2)))
   host.send(Server.cellar.add(party.id, 4, party.contents("Italy")))
   party.pour(4)
+  encore = Party { id: spare_ids[0], host: copy host }
+  host.send(Server.cellar.add(encore.id, 1, encore.contents("Italy")))
+  encore.pour(1)
+  encore.unveil(1)
 
   Customer {
     people: [host, taster],

@@ -50,7 +50,7 @@ export mutation add(
   number: BottleNumber,
   contents: Contents,
 ) {
-  host = access.host(db, user, evening_id)
+  host = access.acting_host(db, user, evening_id)
   if db.bottles.has((evening_id, number)) {
     fail calls.invalid("There's already a bottle {number}.", field: "number")
   }
@@ -66,7 +66,7 @@ export mutation correct(
   number: BottleNumber,
   change: Edit<Contents>,
 ) -> Contents {
-  host = access.host(db, user, evening_id)
+  host = access.acting_host(db, user, evening_id)
   if bottle(db, host, number).stage is :revealed {
     fail calls.invalid("Bottle {number} has been revealed, so it can't be changed.")
   }
@@ -77,7 +77,7 @@ export mutation correct(
 }
 
 export mutation remove(user: User, edit db: State, evening_id: Text, seen: Seen<Record>) {
-  host = access.host(db, user, evening_id)
+  host = access.acting_host(db, user, evening_id)
   number = seen.value.number
   if bottle_as_seen(db, host, seen).stage is not :waiting {
     fail calls.invalid("Bottle {number} has been poured, so it can't be removed.")

@@ -1,5 +1,5 @@
-// Planning evenings, and listing them.
-import calls
+// Planning, listing and ending evenings.
+import calls { Edit, Seen }
 import time
 import server/backend { After, Staff, Tx, User }
 import ../share/scoring { Stakes }
@@ -73,4 +73,48 @@ Plan is backend.Change {
     db.evenings.insert(id, Evening { host_id: tx.user_id, title, date, stakes, code: @code })
     id
   }
+}
+
+export mutation change(
+  user: User,
+  edit db: State,
+  evening_id: Text,
+  details: Edit<Details>,
+) -> Details {
+  saved = access.acting_host(db, user, evening_id).evening
+  Details { title, date, stakes } = details.over(Details(saved))
+  if stakes != saved.stakes and saved.phase is not :preparing {
+    fail calls.invalid("The tasting has begun, so the stakes can't be changed.")
+  }
+
+  changed = Evening { ..saved, title, date, stakes }
+  db.evenings.put(evening_id, changed)
+  Details(changed)
+}
+
+export mutation finish(user: User, edit db: State, evening_id: Text) {
+  saved = access.acting_host(db, user, evening_id).evening
+  if saved.phase is :preparing { fail calls.invalid("The tasting hasn't begun yet.") }
+  for (key, bottle) in db.bottles.all().under(evening_id).to_list() {
+    if bottle.stage is :poured {
+      fail calls.invalid("Bottle {key.1} is still being tasted. Reveal it or set it aside first.")
+    }
+  }
+
+  db.evenings.put(evening_id, Evening { ..saved, phase: :finished })
+}
+
+// There are no guesses to remove, since no bottle has been poured.
+export mutation delete(user: User, edit db: State, evening_id: Text, seen: Seen<Details>) {
+  saved = access.acting_host(db, user, evening_id).evening
+  if saved.phase is not :preparing {
+    fail calls.invalid("The tasting has begun, so the evening can't be deleted.")
+  }
+
+  seen.check_unchanged(Details(saved))
+  db.evenings.remove(evening_id)
+  _ = db.seats.remove_range(:under(evening_id))
+  _ = db.places.remove_range(:under(evening_id))
+  _ = db.bottles.remove_range(:under(evening_id))
+  _ = db.wines.remove_range(:under(evening_id))
 }

@@ -22,6 +22,7 @@ export mutation guess(
   // The rules would all hold if every guess were refused, so this says exactly when one is taken.
   claim succeeds
     == (old db.evenings.row(evening_id) is some(evening)
+      and evening.phase is not :finished
       and evening.host_id != user.id
       and old db.seats.row((evening_id, user.id)) == some(:seated)
       and old db.bottles.row((evening_id, number))?.stage == some(:poured)

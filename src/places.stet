@@ -35,7 +35,7 @@ export mutation add(
   parent_id: Text?,
   name: PlaceName,
 ) -> Text {
-  host = access.host(db, user, evening_id)
+  host = access.acting_host(db, user, evening_id)
   above: List<Text> = if parent_id is some(parent) {
     saved(db, evening_id, parent).trail
   } else {
@@ -56,7 +56,7 @@ export mutation rename(
   id: Text,
   name: Edit<PlaceName>,
 ) -> PlaceName {
-  host = access.host(db, user, evening_id)
+  host = access.acting_host(db, user, evening_id)
   var place = saved(db, evening_id, id)
   place.name = name.over(place.name)
   check_name_is_free(db, host, Place { id, name: place.name, trail: place.trail })
@@ -83,7 +83,7 @@ export mutation remove(
   id: Text,
   seen: Seen<List<Place>>,
 ) {
-  host = access.host(db, user, evening_id)
+  host = access.acting_host(db, user, evening_id)
   if host.evening.phase is not :preparing {
     fail calls.invalid("The tasting has begun, so places can't be removed.")
   }

@@ -6,7 +6,7 @@ import ./classic_map
 import ./state { SavedPlace, State }
 
 export mutation use_classic_map(user: User, edit db: State, edit tx: Tx, evening_id: Text) {
-  _ = access.host(db, user, evening_id)
+  _ = access.acting_host(db, user, evening_id)
   check_is_bare(db, evening_id)
   for country in classic_map.countries {
     country_id = tx.new_id()
@@ -24,7 +24,7 @@ export mutation use_classic_map(user: User, edit db: State, edit tx: Tx, evening
 // Copies the tree of another of the host's own evenings. A place's id only has to be unique within
 // its evening, so the copies keep theirs.
 export mutation copy_tree(user: User, edit db: State, evening_id: Text, source_id: Text) {
-  _ = access.host(db, user, evening_id)
+  _ = access.acting_host(db, user, evening_id)
   _ = access.host(db, user, source_id)
   check_is_bare(db, evening_id)
   originals = db.places.all().under(source_id).values()

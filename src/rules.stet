@@ -99,3 +99,14 @@ pub fn revealed_wines_stay(before: State, after: State) -> Bool {
     before.bottles.get(key)?.stage != some(:revealed)
   })
 }
+
+pub fn endings_are_final(before: State, after: State) -> Bool {
+  after.evenings.all_changes(before.evenings, (id, _, _) => is_open(before, id))
+    and after.seats.all_changes(before.seats, (key, _, _) => is_open(before, key.0))
+    and after.places.all_changes(before.places, (key, _, _) => is_open(before, key.0))
+    and after.bottles.all_changes(before.bottles, (key, _, _) => is_open(before, key.0))
+    and after.wines.all_changes(before.wines, (key, _, _) => is_open(before, key.0))
+    and after.guesses.all_changes(before.guesses, (key, _, _) => is_open(before, key.0))
+}
+
+fn is_open(db: State, evening_id: Str) -> Bool { phase_of(db, evening_id) != some(:finished) }

@@ -147,3 +147,20 @@ test "a bottle's origin doesn't change once it's revealed" {
 
   expect not is_allowed(under_way(:revealed), "hana", db => db.wines.remove(("e", 1)))
 }
+
+test "nothing changes in an evening that has ended" {
+  has_ended = each(false, true)
+  var before = under_way(:poured)
+  if has_ended {
+    before.evenings.put("e", Evening { ..evening_of("hana"), phase: :finished })
+  }
+
+  renamed = Evening { ..evening_of("hana"), title: "Encore", phase: :finished }
+  spain = SavedPlace { name: "Spain", trail: ["es"] }
+  expect is_allowed(before, "hana", db => db.evenings.put("e", renamed)) != has_ended
+  expect is_allowed(before, "di", db => db.seats.put(("e", "di"), :seated)) != has_ended
+  expect is_allowed(before, "hana", db => db.places.put(("e", "es"), spain)) != has_ended
+  expect is_allowed(before, "hana", db => db.bottles.put(("e", 9), Bottle {})) != has_ended
+  expect is_allowed(before, "hana", db => db.wines.put(("e", 1), wine_from("it"))) != has_ended
+  expect is_allowed(before, "bo", db => force_guess(edit db, "bo", "it")) != has_ended
+}

@@ -34,7 +34,9 @@ export query guest_list(user: User, db: State, evening_id: Text) -> GuestList {
 export mutation join(user: User, edit db: State, code: Text) -> Text {
   id = access.evening_to_join(db, user, door_code.tidy(code))
   evening = db.evenings.get(id) else fail calls.not_found()
-  if evening.host_id != user.id { db.seats.put((id, user.id), :seated) }
+  if evening.host_id == user.id or db.seats.has((id, user.id)) { return id }
+  access.check_not_ended(evening)
+  db.seats.insert((id, user.id), :seated)
   id
 }
 
@@ -46,7 +48,7 @@ export mutation set_seat(
   taster_id: Text,
   seat: Seat,
 ) {
-  _ = access.host(db, user, evening_id)
+  _ = access.acting_host(db, user, evening_id)
   if not db.seats.has((evening_id, taster_id)) {
     fail calls.not_found("They haven't joined this evening.")
   }

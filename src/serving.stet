@@ -7,7 +7,7 @@ import ./state { Bottle, Stage, State }
 
 // Opens a bottle to guesses. The first one begins the evening.
 export mutation pour(user: User, edit db: State, evening_id: Text, seen: Seen<Record>) {
-  host = access.host(db, user, evening_id)
+  host = access.acting_host(db, user, evening_id)
   number = seen.value.number
   check_stage(number, cellar.bottle_as_seen(db, host, seen), :waiting)
   db.bottles.put((evening_id, number), Bottle { stage: :poured })
@@ -16,7 +16,7 @@ export mutation pour(user: User, edit db: State, evening_id: Text, seen: Seen<Re
 
 // Closes a bottle to guesses, and shows everyone its origin.
 export mutation reveal_bottle(user: User, edit db: State, evening_id: Text, seen: Seen<Record>) {
-  host = access.host(db, user, evening_id)
+  host = access.acting_host(db, user, evening_id)
   number = seen.value.number
   check_stage(number, cellar.bottle_as_seen(db, host, seen), :poured)
   reveals_before = db.bottles.all().under(evening_id).values().count(it => it.stage is :revealed)
@@ -25,7 +25,7 @@ export mutation reveal_bottle(user: User, edit db: State, evening_id: Text, seen
 
 // Takes a faulty bottle out of the contest. It's never revealed, and scores nothing.
 export mutation set_aside(user: User, edit db: State, evening_id: Text, seen: Seen<Record>) {
-  host = access.host(db, user, evening_id)
+  host = access.acting_host(db, user, evening_id)
   number = seen.value.number
   check_stage(number, cellar.bottle_as_seen(db, host, seen), :poured)
   db.bottles.put((evening_id, number), Bottle { stage: :set_aside })

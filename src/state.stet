@@ -18,7 +18,7 @@ pub type Title = Text
   where not it.is_blank() and it.char_count() <= 80, "Enter a title of up to 80 characters."
 
 // An evening begins when its first bottle is poured.
-pub type Phase = preparing | tasting
+pub type Phase = preparing | tasting | finished
 
 pub data Evening {
   host_id: Text,
@@ -167,5 +167,11 @@ pub State is saved_state.Stored {
       rules.revealed_wines_stay(before, after),
     )
     proved require revealed_wines_stay
+
+    endings_are_final = tx.keeps_rule(
+      "nothing changes in an evening that has ended",
+      rules.endings_are_final(before, after),
+    )
+    proved require endings_are_final
   }
 }

@@ -8,6 +8,7 @@ import ./flight_screen
 import ./home_screen
 import ./people_screen
 import ./reset_screens
+import ./settings_screen
 import ./sign_in { SignInForm }
 import ./standings_screen
 import ./tasters_screen

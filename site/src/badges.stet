@@ -5,6 +5,7 @@ pub view PhaseBadge(phase: Phase) {
   match phase {
     :preparing => <span class="badge">"Not started"</span>
     :tasting => <span class="badge primary">"Under way"</span>
+    :finished => <span class="badge success">"Ended"</span>
   }
 }
 

@@ -36,6 +36,10 @@ pub view EveningLayout(id: Text, children: view()) at "/evenings/{id}" in Shell 
           <Icon name={icons.users}/>
           "Tasters"
         </Section>
+        <Section href="/evenings/{id}/settings" is_current={@section == "settings"}>
+          <Icon name={icons.settings}/>
+          "Settings"
+        </Section>
       }
     </nav>
   </header>

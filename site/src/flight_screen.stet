@@ -8,19 +8,29 @@ import ./bottle_forms { NewBottleDialog }
 import ./evening_layout { EveningLayout }
 import ./host_controls { HostControls }
 import ./roll_call { tally }
+import ./settings_screen { FinishButton }
 import ./stakes { ScoringGuide }
 
 view FlightScreen(id: Text) at "/evenings/{id}" in EveningLayout {
   live evening = await Server.evenings.summary(id)
   live bottles = await Server.flight.list(id)
+  live is_all_tasted =
+    not @bottles.is_empty() and @bottles.all(it => it.stage is :revealed | :set_aside)
   var is_adding = false
 
-  if @evening.is_host {
+  if @evening.phase is :finished {
+    <p class="alert">
+      <span>
+        "This evening has ended. " <a href="/evenings/{id}/standings">"See the final standings"</a>
+      </span>
+    </p>
+  } else if @evening.is_host {
     <div class="row">
       <p class="muted">"Only you can see where a bottle comes from, until you reveal it."</p>
       <button class="end" on.click={@is_adding = true}>
         <Icon name={icons.plus}/>"Add a bottle"
       </button>
+      if @is_all_tasted { <FinishButton id={id} class="primary"/> }
     </div>
   }
   if @bottles.is_empty() {

@@ -61,7 +61,7 @@ pub view HostControls(evening: Summary, bottle: ShownBottle, wine: ShownWine) {
     }
   }
 
-  if bottle.stage is not (:waiting | :poured) { return }
+  if evening.phase is :finished or bottle.stage is not (:waiting | :poured) { return }
   <div class="row controls">
     if bottle.stage is :waiting {
       <button aria-label="Pour bottle {@number}" on.click={pour()}>

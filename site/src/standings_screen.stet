@@ -7,11 +7,13 @@ import ../../src/standings { Standing, Standings }
 import ./badges { Climb }
 import ./evening_layout { EveningLayout }
 import ./stakes { ScoringGuide }
+import ./winners { Winners }
 
 view StandingsScreen(id: Text) at "/evenings/{id}/standings" in EveningLayout {
   live evening = await Server.evenings.summary(id)
   live current = await Server.standings.table_for(id)
 
+  if @evening.phase is :finished { <Winners final={@current}/> }
   if @current.bottles.is_empty() {
     <p class="empty">"The standings will appear when the first bottle is revealed."</p>
   } else {

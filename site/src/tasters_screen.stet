@@ -10,6 +10,7 @@ import ./evening_layout { EveningLayout }
 
 view TastersScreen(id: Text) at "/evenings/{id}/tasters" in EveningLayout {
   live evening = await Server.evenings.summary(id)
+  live is_open = @evening.phase is not :finished
   live guests = await Server.seats.guest_list(id)
 
   <div class="columns">
@@ -19,17 +20,19 @@ view TastersScreen(id: Text) at "/evenings/{id}/tasters" in EveningLayout {
         <p class="empty">"Nobody has taken a seat yet. Give your guests the door code."</p>
       }
       <ul class="list">
-        for taster in @guests.seated { <TasterRow evening_id={id} taster={taster} is_seated/> }
+        for taster in @guests.seated {
+          <TasterRow evening_id={id} taster={taster} is_seated is_open={@is_open}/>
+        }
         for taster in @guests.removed {
-          <TasterRow evening_id={id} taster={taster} is_seated={false}/>
+          <TasterRow evening_id={id} taster={taster} is_seated={false} is_open={@is_open}/>
         }
       </ul>
     </div>
-    if @evening.code is some(code) { <DoorCode code={code}/> }
+    if @is_open and @evening.code is some(code) { <DoorCode code={code}/> }
   </div>
 }
 
-view TasterRow(evening_id: Text, taster: Taster, is_seated: Bool) {
+view TasterRow(evening_id: Text, taster: Taster, is_seated: Bool, is_open: Bool) {
   action remove() {
     skip if running
 
@@ -47,12 +50,12 @@ view TasterRow(evening_id: Text, taster: Taster, is_seated: Bool) {
   <li>
     <Avatar name={taster.name}/>
     <div class="taster">{taster.name}</div>
-    if is_seated {
+    if not is_seated { <span class="badge">"Removed"</span> }
+    if is_open and is_seated {
       <button class="ghost small" aria-label="Remove {taster.name}" on.click={remove()}>
         "Remove"
       </button>
-    } else {
-      <span class="badge">"Removed"</span>
+    } else if is_open {
       <button
         class="ghost small"
         aria-label="Let {taster.name} back"

@@ -14,6 +14,7 @@ import ./tree_starters { TreeStarters }
 view TreeScreen(id: Text) at "/evenings/{id}/tree" in EveningLayout {
   live evening = await Server.evenings.as_host(id)
   live has_begun = @evening.phase is not :preparing
+  live is_open = @evening.phase is not :finished
   live all = await Server.places.list(id)
   live my_evenings = await Server.evenings.mine()
   live others = @my_evenings.filter(evening => evening.is_host and evening.id != id)
@@ -28,7 +29,7 @@ view TreeScreen(id: Text) at "/evenings/{id}/tree" in EveningLayout {
     on.select: @selected_id = value,
   )
 
-  if @has_begun {
+  if @has_begun and @is_open {
     <p class="alert warning">
       "Tasters can see this tree now, so a place that you add could give a bottle away. Places can no longer be removed."
     </p>
@@ -39,9 +40,15 @@ view TreeScreen(id: Text) at "/evenings/{id}/tree" in EveningLayout {
       if not @all.is_empty() {
         <tree_view.Rows tree={@rows} label="Places" class="places"/>
       }
-      <AddForm evening_id={id} parent_id={none} level={:country} on.add={@selected_id = value}/>
+      if @is_open {
+        <AddForm evening_id={id} parent_id={none} level={:country} on.add={@selected_id = value}/>
+      }
     </div>
-    if @selected is some(place) {
+    if not @is_open {
+      <p class="empty">
+        "This evening has ended, but a new one can start from a copy of its tree."
+      </p>
+    } else if @selected is some(place) {
       <PlacePanel
         key={place.id}
         evening_id={id}
