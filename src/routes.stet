@@ -12,6 +12,7 @@ import ./places
 import ./planting
 import ./reset
 import ./results
+import ./room
 import ./seats
 import ./serving
 import ./standings
@@ -36,6 +37,7 @@ pub fn add(edit router: backend.Router) {
   planting.add_routes(edit router)
   reset.add_routes(edit router)
   results.add_routes(edit router)
+  room.add_routes(edit router)
   seats.add_routes(edit router)
   serving.add_routes(edit router)
   standings.add_routes(edit router)

@@ -8,6 +8,7 @@ import ./flight_screen
 import ./home_screen
 import ./people_screen
 import ./reset_screens
+import ./room_screen
 import ./settings_screen
 import ./sign_in { SignInForm }
 import ./standings_screen

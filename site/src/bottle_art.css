@@ -1,6 +1,6 @@
 .bottle { flex: none; width: auto; height: var(--bottle-height, 8rem) }
 .glass { fill: #33502f }
-.foil { fill: #861f41 }
+.foil { fill: #b8375f }
 .bag { fill: #c9a06b }
 .label { fill: var(--cream) }
 .crease, .twine, .shine { fill: none; stroke-linecap: round }

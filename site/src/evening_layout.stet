@@ -18,6 +18,11 @@ pub view EveningLayout(id: Text, children: view()) at "/evenings/{id}" in Shell 
         "{locale.date(@details.date)} · Hosted by {@evening.host} · {@details.stakes.label} stakes"
       </p>
     </hgroup>
+    if @evening.is_host {
+      <a class="button wide-only" href="/room/{id}" target="_blank">
+        <Icon name={icons.presentation}/>"Big screen"
+      </a>
+    }
     <nav aria-label="This evening">
       <Section href="/evenings/{id}" is_current={@section is "" | "bottles"}>
         <Icon name={icons.bottle_wine}/>

@@ -15,6 +15,16 @@ pub view MarkedTree(outcome: Result, stakes: Stakes, all: List<Place>, is_whole:
   </div>
 }
 
+// How many rows the tree takes, which is one for each place where a drawn branch ends.
+pub fn row_count(outcome: Result) -> Int {
+  trails = outcome.marks.map(mark => mark.trail) + [outcome.origin]
+  tips = trails.filter(trail => {
+    not trails.any(other => other.size > trail.size and other[..trail.size] == trail)
+  })
+
+  Set.of(tips).size
+}
+
 fn is_visited(outcome: Result, place: Place) -> Bool {
   outcome.origin.has(place.id) or outcome.marks.any(mark => mark.trail.has(place.id))
 }

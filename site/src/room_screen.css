@@ -1,0 +1,36 @@
+/* Everything is sized in ems of the screen's width, so it reads from across the room. */
+.room { --card: #ffffff10; --bottle-height: 6em; display: grid; grid-template: auto 1fr / minmax(0, 1fr) 17em; gap: 1.25em 2.5em; min-height: 100dvh; padding: 1.5em 2.5em; background: var(--cellar); color: var(--cream); font-size: max(1rem, 1.35vw) }
+header { display: flex; grid-column: 1 / -1; flex-wrap: wrap; align-items: center; justify-content: space-between; gap: 0 2em }
+h1 { display: flex; align-items: center; gap: 0.4em; font-size: 1.6em }
+h1 :global(svg) { width: 1em; height: 1em; color: var(--gold) }
+h1, h2, p { margin: 0 }
+h2 { font-size: 1.5em }
+header b { margin-left: 0.3em; color: var(--gold); font-size: 1.3em; letter-spacing: 0.15em }
+main { display: grid; align-content: center; gap: 1.5em; padding: 0 }
+
+.welcome { display: grid; gap: 0.8em; font-size: 1.3em; text-align: center }
+.welcome h2 { font-size: 2.8em }
+.welcome .door-code { color: var(--gold); font-size: 4.5em }
+
+/* Nobody scrolls a projector, so the tree and the standings shrink as they get more rows. */
+.fitted { font-size: clamp(0.5em, 62dvh / (var(--rows) * 5.2), 1.1em) }
+ol { margin: 0.75em 0 0; padding: 0; list-style: none; font-size: clamp(0.55em, 58dvh / (var(--rows) * 2.6), 1em) }
+
+.glass { --bottle-height: 4em; display: flex; align-items: center; gap: 1em; padding: 0.9em 1.25em; border-radius: 0.8em; background: var(--card) }
+.glass > div { display: grid; gap: 0.3em }
+main > .glass:only-child { --bottle-height: 13em; gap: 2.5em; padding: 2em 2.5em; font-size: 1.4em }
+aside .glass h2 { font-size: 1.1em }
+aside .names { display: none }
+
+aside { display: flex; flex-direction: column; gap: 1em }
+.ladder { flex: 1; padding: 1.25em; border-radius: 0.8em; background: #00000038 }
+li { display: flex; align-items: baseline; gap: 0.6em; margin: 0; padding: 0.35em 0; border-top: 1px solid #ffffff1c }
+.rank { min-width: 1.2em; opacity: 0.7 }
+.taster { min-width: 0; overflow-wrap: anywhere }
+.total { margin-left: auto; font: 700 1.3em var(--font-heading) }
+.first { color: var(--gold) }
+
+@media (width < 50rem) {
+  .room { grid-template: auto / minmax(0, 1fr); align-content: start; padding: 1em }
+  .welcome { font-size: 0.8em }
+}

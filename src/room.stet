@@ -1,0 +1,31 @@
+// What goes on the big screen. The host's account shows it, but the whole room is watching, so it
+// has nothing that a taster mustn't see.
+import server/backend { User }
+import ./access
+import ./guessing
+import ./guessing { RollCall }
+import ./results
+import ./results { Result }
+import ./standings
+import ./standings { Standings }
+import ./state { State }
+
+pub data Glass { key number: Int, roll_call: RollCall }
+
+pub data Room { glasses: List<Glass>, latest: Result?, standings: Standings }
+
+export query now(user: User, db: State, evening_id: Text) -> Room {
+  host = access.host(db, user, evening_id)
+  var glasses = List<Glass>()
+  for ((_, number), bottle) in db.bottles.all().under(evening_id).to_list() {
+    if bottle.stage is :poured {
+      glasses.push(Glass { number, roll_call: guessing.roll_call(db, host, number) })
+    }
+  }
+
+  Room {
+    glasses,
+    latest: results.so_far(db, host).last(),
+    standings: standings.of_evening(db, host),
+  }
+}

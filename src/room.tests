@@ -1,0 +1,36 @@
+import test_tabs { css }
+import server/scenarios { becomes_true }
+import ./evenings
+import ./main { play }
+import ./party { stocked }
+
+with scenarios
+
+test "the big screen follows the evening, and shows nothing before its reveal" with test_tabs {
+  play(() => {
+    party = stocked()
+    (ann, bo) = (party.seat("ann"), party.seat("bo"))
+    tab = party.host.open_tab("/room/{party.id}")
+    expect tab.texts(css(".door-code")) == [party.code()]
+    expect tab.texts(css(".taster")) == ["ann", "bo"]
+
+    for number in 1..=2 { party.pour(number) }
+    bo.send(party.guess(2, "Piedmont"))
+    expect becomes_true(
+      5s,
+      () => tab.texts(css(".glass p")) == ["0 of 2 guessed", "1 of 2 guessed"],
+    )
+    expect not tab.screen().contains("Italy") and not tab.screen().contains("France")
+
+    party.unveil(2)
+    expect becomes_true(5s, () => tab.is_visible("Italy › Piedmont › Barolo"))
+    expect tab.texts(css(".pin")) == ["bo 10"] and not tab.screen().contains("France")
+    expect tab.texts(css(".taster")) == ["bo", "ann"] and tab.texts(css(".total")) == ["10", "0"]
+
+    ann.send(party.guess(1, "Chablis"))
+    party.unveil(1)
+    expect becomes_true(5s, () => tab.texts(css(".pin")) == ["ann 20"])
+    party.host.send(Server.evenings.finish(party.id))
+    expect becomes_true(5s, () => tab.is_visible("ann wins the evening"))
+  })
+}
