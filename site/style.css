@@ -26,4 +26,5 @@ h2 { font-family: var(--font-heading); font-size: 1.35rem }
 fieldset[name=code] { display: contents }
 
 .door-code { color: var(--primary-text); font: 600 2.4rem / 1.1 var(--font-mono, monospace); letter-spacing: 0.18em }
+.columns { align-items: start }
 .controls { margin-top: auto }

@@ -96,3 +96,19 @@ test "the host, a stranger and a removed taster can't guess" {
     expect ann.send(guess) fails e and e.message == "The host has removed you from this evening."
   })
 }
+
+test "a taster is told of each poured bottle that they haven't guessed" with test_tabs {
+  play(() => {
+    party = stocked()
+    tab = party.seat("ann").open_tab("/evenings/{party.id}/standings")
+    expect tab.count(css(".nudge")) == 0
+    for number in 2..=3 { party.pour(number) }
+    expect becomes_true(5s, () => tab.is_visible("Bottle 2 is in your glass."))
+    wait(1s)
+    tab.click("Make a guess")
+    expect tab.is_visible("Where is bottle 2 from?") and tab.count(css(".nudge")) == 0
+    tab.click("Italy")
+    tab.click("Seal my guess")
+    expect tab.is_visible("Bottle 3 is in your glass.")
+  })
+}

@@ -3,12 +3,17 @@ import icons { Icon }
 import locale
 import router
 import ../../src/evenings
+import ../../src/flight { ShownBottle }
 import ./layout { Shell }
 
 pub view EveningLayout(id: Text, children: view()) at "/evenings/{id}" in Shell {
   live evening = await Server.evenings.summary(id)
   live details = @evening.details
   live section = router.segments().get(2) else ""
+  live bottles = await Server.flight.list(id)
+  live unguessed = @bottles.first_where(needs_guess)
+  live is_guessing =
+    @bottles.any(bottle => needs_guess(bottle) and router.segments().get(3) == "{bottle.number}")
 
   <title>{@details.title}</title>
   <header class="evening">
@@ -48,7 +53,21 @@ pub view EveningLayout(id: Text, children: view()) at "/evenings/{id}" in Shell 
       }
     </nav>
   </header>
+  if not @evening.is_host and not @is_guessing and @unguessed is some(bottle) {
+    <Nudge evening_id={id} number={bottle.number}/>
+  }
   children()
+}
+
+fn needs_guess(bottle: ShownBottle) -> Bool { bottle.stage is :poured and bottle.my_guess is none }
+
+// A taster may still be looking at the last reveal when the next bottle is poured.
+view Nudge(evening_id: Text, number: Int) {
+  <div class="nudge" role="status">
+    <Icon name={icons.wine}/>
+    <span>"Bottle {number} is in your glass."</span>
+    <a class="button primary" href="/evenings/{evening_id}/bottles/{number}">"Make a guess"</a>
+  </div>
 }
 
 view Section(href: Href, is_current: Bool, children: view()) {

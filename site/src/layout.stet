@@ -44,7 +44,7 @@ pub view Shell(children: view()) in Layout {
   <div class="shell">
     <header>
       <a class="brand" href="/"><Icon name={icons.wine}/>"How Far Dare You Taste"</a>
-      <div class="row end">
+      <div class="row end tools">
         if @is_host {
           <a class="button ghost" href="/people" aria-label="People">
             <Icon name={icons.users}/>

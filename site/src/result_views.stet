@@ -16,7 +16,7 @@ pub view Revealed(outcome: Result, stakes: Stakes, all: List<Place>) {
     <Origin outcome={outcome} all={all}/>
     if @mine is some(mark) { <p class="my-score">"You scored " <b>{mark.points}</b></p> }
   </div>
-  <div class="row">
+  <div class="row heading">
     <h2>"Where everyone went"</h2>
     <label class="end">
       <input type="checkbox" role="switch" checked={edit @is_whole}/>"Whole tree"
@@ -24,7 +24,9 @@ pub view Revealed(outcome: Result, stakes: Stakes, all: List<Place>) {
   </div>
   <MarkedTree outcome={outcome} stakes={stakes} all={all} is_whole={@is_whole}/>
   <section>
-    <h2>"Scores"</h2>
+    <hgroup>
+      <h2>"Scores"</h2><p>"However far wrong a guess goes, it never scores below zero."</p>
+    </hgroup>
     <ul class="list scores">
       for mark in outcome.marks key mark.taster.id {
         <Score mark={mark} stakes={stakes} all={all}/>

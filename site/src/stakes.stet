@@ -7,7 +7,7 @@ pub view ScoringGuide(stakes: Stakes) {
     <p class="muted">
       "Stop at the country, or go on. Each right step earns points, each wrong step takes some away, and no bottle scores below zero."
     </p>
-    <dl class="stats">
+    <dl class="stats steps">
       for level in Level.all key level {
         <div>
           <dt>{level.label}</dt>

@@ -34,22 +34,22 @@ view StandingsTable(current: Standings) {
   })
 
   live columns = columns_for(current.bottles)
-  live sheet =
-    data_table.table(@rows, row => "{row.at}", @columns, default_sort: "rank", is_paged: false)
+  live sheet = data_table.table(@rows, row => "{row.at}", @columns, default_sort: "rank")
 
-  <data_table.Table table={@sheet} label="Standings" cards={false} class="standings">
+  <data_table.Table table={@sheet} label="Standings" cards={false}>
     view cell(row, field) {
       if current.rows.get(row.at) is some(standing) {
         <Cell standing={standing} bottles={current.bottles} field={field}/>
       }
     }
   </data_table.Table>
+  if @sheet.page_count > 1 { <data_table.Footer table={@sheet}/> }
 }
 
 // A bottle's column is known by its number.
 fn columns_for(bottles: [Int]) -> List<data_table.Column> {
   var columns: List<data_table.Column> = [
-    data_table.column("rank", "Rank", width: 84),
+    data_table.column("rank", "Rank"),
     data_table.column("name", "Taster"),
     data_table.column("total", "Total"),
   ]

@@ -1,0 +1,1 @@
+.steps { grid-template-columns: repeat(3, 1fr) }
