@@ -1,5 +1,7 @@
 // Building an evening's tree of countries, regions and villages.
 import calls { Edit, Seen }
+import codec
+import sha256
 import unicode
 import server/backend { Tx, User }
 import ../share/scoring { Trail }
@@ -22,6 +24,10 @@ pub fn saved(db: State, evening_id: Str, id: Str) -> SavedPlace {
   db.places.get((evening_id, id)) else fail calls.not_found("That place is no longer on the tree.")
 }
 
+// The store's ids show when they were made. A taster could then spot the village that the host had
+// to add for a bottle, so a place's id is a hash of one.
+pub fn new_id(edit tx: Tx) -> Text { codec.hex(sha256.sha256(tx.new_id())[..12]) }
+
 export query list(user: User, db: State, evening_id: Text) -> List<Place> {
   all_of(db, access.viewer(db, user, evening_id))
 }
@@ -42,7 +48,7 @@ export mutation add(
     []
   }
 
-  id = tx.new_id()
+  id = new_id(edit tx)
   trail = Trail.of(above + [id]) else fail calls.invalid("Nothing can go below a village.")
   check_name_is_free(db, host, Place { id, name, trail })
   db.places.insert((evening_id, id), SavedPlace { name, trail })

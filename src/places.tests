@@ -74,3 +74,15 @@ test "a taster can't change the tree" {
     expect ann.send(party.removal("Italy")) fails e and e.kind is :forbidden
   })
 }
+
+test "the places' ids don't show the order that they were added in" {
+  play(() => {
+    party = planned()
+    party.plant()
+    ids = [
+      "France", "Italy", "Burgundy", "Chablis", "Meursault", "Loire", "Sancerre", "Piedmont",
+      "Barolo",
+    ].map(name => party.place(name))
+    expect ids != ids.sorted()
+  })
+}

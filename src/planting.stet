@@ -3,19 +3,23 @@ import calls
 import server/backend { Tx, User }
 import ./access
 import ./classic_map
+import ./places
 import ./state { SavedPlace, State }
 
 export mutation use_classic_map(user: User, edit db: State, edit tx: Tx, evening_id: Text) {
   _ = access.acting_host(db, user, evening_id)
   check_is_bare(db, evening_id)
   for country in classic_map.countries {
-    country_id = tx.new_id()
+    country_id = places.new_id(edit tx)
     plant(edit db, evening_id, SavedPlace { name: country.name, trail: [country_id] })
     for region in country.regions {
-      region_id = tx.new_id()
+      region_id = places.new_id(edit tx)
       plant(edit db, evening_id, SavedPlace { name: region.name, trail: [country_id, region_id] })
       for name in region.villages {
-        plant(edit db, evening_id, SavedPlace { name, trail: [country_id, region_id, tx.new_id()] })
+        plant(edit db, evening_id, SavedPlace {
+          name,
+          trail: [country_id, region_id, places.new_id(edit tx)],
+        })
       }
     }
   }
