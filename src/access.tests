@@ -21,7 +21,7 @@ test "each route keeps users apart" with scenarios {
     :shared("/_calls/reset/*"),
     :shared_input("/_calls/seats/join", "code"),  // A door code works for whoever has it.
     // A name is any text, even one that happens to be someone else's id.
-    :shared_input("/_calls/account/rename /_calls/places/rename", "name"),
+    :shared_input("/_calls/account/rename /_calls/places/rename", "now"),
   ])
 }
 
