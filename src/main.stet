@@ -17,8 +17,9 @@ import ./people
 import ./routes
 import ./state { database }
 
-// Only these two can look inside a bottle or a guess, and each claims whom it does that for.
-claim never uses private_rows.read_as except [access.wine, access.guess]
+// Only these can look inside a bottle or a guess. The first two claim whom they do that for, and
+// the rules show nobody anything.
+claim never uses private_rows.read_as except [access.wine, access.guess, state.State.rules]
 
 fn main() {
   system.private_file_modes()  // so that this machine's other users can't read what it saves

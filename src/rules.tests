@@ -164,3 +164,18 @@ test "nothing changes in an evening that has ended" {
   expect is_allowed(before, "hana", db => db.wines.put(("e", 1), wine_from("it"))) != has_ended
   expect is_allowed(before, "bo", db => force_guess(edit db, "bo", "it")) != has_ended
 }
+
+test "every place, origin and guess is on the tree" {
+  loire = SavedPlace { name: "Loire", trail: ["fr", "loire"] }
+  orphan = SavedPlace { name: "Rioja", trail: ["es", "rioja"] }
+  expect is_allowed(sample(), "hana", db => db.places.put(("e", "loire"), loire))
+  expect not is_allowed(sample(), "hana", db => db.places.put(("e", "other"), loire))
+  expect not is_allowed(sample(), "hana", db => db.places.put(("e", "rioja"), orphan))
+  expect not is_allowed(sample(), "hana", db => db.wines.put(("e", 1), wine_from("es")))
+  expect not is_allowed(under_way(:poured), "ann", db => force_guess(edit db, "ann", "es"))
+
+  // The bottle comes from France, and Tuscany is in Italy.
+  var before = sample()
+  before.places.put(("e", "tuscany"), SavedPlace { name: "Tuscany", trail: ["it", "tuscany"] })
+  expect not is_allowed(before, "hana", db => db.places.remove(("e", each("fr", "it"))))
+}

@@ -9,6 +9,7 @@ import ../share/scoring { Stakes, Trail }
 import ../share/tree { PlaceName }
 import ./roles { Role }
 import ./rules
+import ./tree_rules
 
 // A form shows the message that follows each `where`.
 pub type UserName = Text
@@ -173,5 +174,10 @@ pub State is saved_state.Stored {
       rules.endings_are_final(before, after),
     )
     proved require endings_are_final
+
+    tx.guard_rule(
+      "every place, origin and guess is on the tree",
+      tree_rules.all_hold(before, after),
+    )
   }
 }
