@@ -25,6 +25,11 @@ pub fn viewer(db: State, user: User, evening_id: Str) -> Viewer {
   claim succeeds
     == (db.evenings.row(evening_id) is some(found)
       and (found.host_id == user.id or db.seats.row((evening_id, user.id)) == some(:seated)))
+  claim if succeeds {
+    result.user_id == user.id
+      and result.evening_id == evening_id
+      and db.evenings.row(evening_id) == some(result.evening)
+  }
 
   missing = calls.not_found("There's no such evening, or you don't have a seat at it.")
   evening = db.evenings.get(evening_id) else fail missing

@@ -107,14 +107,24 @@ export mutation finish(user: User, edit db: State, evening_id: Text) {
 // There are no guesses to remove, since no bottle has been poured.
 export mutation delete(user: User, edit db: State, evening_id: Text, seen: Seen<Details>) {
   saved = access.acting_host(db, user, evening_id).evening
-  if saved.phase is not :preparing {
-    fail calls.invalid("The tasting has begun, so the evening can't be deleted.")
-  }
-
+  too_late = calls.invalid("The tasting has begun, so the evening can't be deleted.")
+  if saved.phase is not :preparing { fail too_late }
   seen.check_unchanged(Details(saved))
   db.evenings.remove(evening_id)
   _ = db.seats.remove_range(:under(evening_id))
   _ = db.places.remove_range(:under(evening_id))
-  _ = db.bottles.remove_range(:under(evening_id))
-  _ = db.wines.remove_range(:under(evening_id))
+  for key in db.bottles.keys_in(:under(evening_id)) {
+    // This loop only touches those of this evening's bottles that haven't been poured.
+    invariant every other: (Text, Int) {
+      (db.bottles.row(other) == old db.bottles.row(other)
+          and db.wines.row(other) == old db.wines.row(other))
+        or (other.0 == evening_id
+          and old db.bottles.row(other)?.stage == some(:waiting)
+          and db.bottles.row(other) is none)
+    }
+
+    if db.bottles.get(key)?.stage != some(:waiting) { fail too_late }
+    db.bottles.remove(key)
+    db.wines.remove(key)
+  }
 }

@@ -98,7 +98,15 @@ export mutation remove(
   check_has_no_bottles(db, host, id)
   branch = tree.branch(all_of(db, host), id)
   seen.check_unchanged(branch)
-  for place in branch { db.places.remove((evening_id, place.id)) }
+  for place in branch {
+    // This loop only removes places, and only this evening's.
+    invariant every key: (Text, Text) {
+      db.places.row(key) == old db.places.row(key)
+        or (key.0 == evening_id and db.places.row(key) is none)
+    }
+
+    db.places.remove((evening_id, place.id))
+  }
 }
 
 fn check_has_no_bottles(db: State, host: Viewer, place_id: Str) {

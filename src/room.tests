@@ -12,6 +12,7 @@ test "the big screen follows the evening, and shows nothing before its reveal" w
     (ann, bo) = (party.seat("ann"), party.seat("bo"))
     tab = party.host.open_tab("/room/{party.id}")
     expect tab.texts(css(".door-code")) == [party.code()]
+    expect tab.has_text(css(".welcome"), "Sign in at http")
     expect tab.texts(css(".taster")) == ["ann", "bo"]
 
     for number in 1..=2 { party.pour(number) }

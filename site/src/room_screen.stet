@@ -56,7 +56,10 @@ view RoomScreen(id: Text) at "/room/{id}" in Layout {
 }
 
 view Welcome(code: Text) {
-  var address = window.origin
+  var address = ""
+
+  // Only the browser knows the address that people reach this site by.
+  task find_address { @address = window.origin }
 
   <div class="welcome">
     <h2>"How far dare you taste?"</h2>
