@@ -67,8 +67,10 @@ export mutation correct(
   change: Edit<Contents>,
 ) -> Contents {
   host = access.acting_host(db, user, evening_id)
-  if bottle(db, host, number).stage is :revealed {
-    fail calls.invalid("Bottle {number} has been revealed, so it can't be changed.")
+  match bottle(db, host, number).stage {
+    :waiting | :poured => {}
+    :revealed => fail calls.invalid("Bottle {number} has been revealed, so it can't be changed.")
+    :set_aside => fail calls.invalid("Bottle {number} has been set aside, so it can't be changed.")
   }
 
   contents = change.over(contents_of(db, host, number))

@@ -112,3 +112,14 @@ test "a taster is told of each poured bottle that they haven't guessed" with tes
     expect tab.is_visible("Bottle 3 is in your glass.")
   })
 }
+
+test "an evening that runs past its date still takes guesses" {
+  play(() => {
+    party = stocked()
+    ann = party.seat("ann")
+    party.pour(1)
+    wait(20h)
+    ann.send(party.guess(1, "Italy"))
+    expect party.bottle(ann, 1).my_guess?.place == "Italy"
+  })
+}

@@ -4,6 +4,7 @@ import server/scenarios { becomes_true, kill, start, wait }
 import ./main { play }
 import ./party { stocked }
 import ./serving
+import ./standings
 
 with scenarios
 
@@ -123,5 +124,18 @@ test "only the host reveals a bottle, once it's poured and as they last saw it" 
     for viewer in [ann, copy party.host] {
       expect viewer.send(Server.results.one(party.id, 1)) is none
     }
+  })
+}
+
+test "a sealed guess survives a crash or a failing disk, and is scored once" {
+  play(() => {
+    party = stocked()
+    ann = party.seat("ann")
+    party.pour(1)
+    (same_call, guess) = (ann.with_header("idempotency-key", "k1"), party.guess(1, "Burgundy"))
+    _ = simulate(() => same_call.post_call(guess))
+    same_call.send(guess)
+    party.unveil(1)
+    expect ann.send(Server.standings.table_for(party.id)).rows.map(row => row.total) == [10]
   })
 }

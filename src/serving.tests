@@ -48,6 +48,8 @@ test "a bottle is poured once, and then can't be removed" {
       and e.message == "Bottle 1 has been poured, so it can't be removed."
     host.send(Server.serving.set_aside(party.id, seen))
     expect party.pour(1) fails e and e.message == "Bottle 1 has been set aside."
+    expect host.send(party.correction(1, "Loire")) fails e
+      and e.message == "Bottle 1 has been set aside, so it can't be changed."
   })
 }
 

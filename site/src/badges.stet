@@ -9,8 +9,9 @@ pub view PhaseBadge(phase: Phase) {
   }
 }
 
-pub view StageBadge(stage: Stage) {
+pub view StageBadge(stage: Stage, phase: Phase) {
   match stage {
+    :waiting if phase is :finished => <span class="badge">"Not poured"</span>
     :waiting => <span class="badge">"To come"</span>
     :poured => <span class="badge primary">"In the glass"</span>
     :revealed => <span class="badge success">"Revealed"</span>

@@ -67,7 +67,7 @@ view BottleCard(evening: Summary, bottle: ShownBottle) {
     <BottleArt number={bottle.number} stage={bottle.stage}/>
     <div class="stack">
       <div class="row heading">
-        <h2>"Bottle {bottle.number}"</h2><StageBadge stage={bottle.stage}/>
+        <h2>"Bottle {bottle.number}"</h2><StageBadge stage={bottle.stage} phase={evening.phase}/>
       </div>
       if bottle.wine is some(wine) {
         <p class="origin">{wine.origin}</p>
