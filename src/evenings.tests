@@ -18,6 +18,7 @@ test "a host plans an evening, and sees their own with the latest first" with te
     tab.type("Title", "Old vines")
     tab.type("Date", "2027-03-05")
     tab.click("Create the evening")
+    expect tab.is_visible("Start with a country")
     tab.visit("/")
     expect tab.texts(css(".evenings h2")) == ["Spring reds", "Old vines"]
   })

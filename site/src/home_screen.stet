@@ -87,7 +87,7 @@ view PlanDialog(on.close) {
     <form
       on.submit={
         id = await Server.evenings.plan(form)
-        router.push("/evenings/{id}")
+        router.push("/evenings/{id}/tree")
       }
     >
       <Field label="Title" name="title" placeholder="Friday in the barrel room" required autofocus/>

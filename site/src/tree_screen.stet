@@ -73,6 +73,7 @@ fn item_for(all: [Place], place: Place) -> trees.Item {
 }
 
 fn census(all: [Place]) -> Text {
+  if all.is_empty() { return "Start with a country" }
   Level.all.map(level => level.counted(all.count(place => place.level() == level))).join(", ")
 }
 
