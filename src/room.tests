@@ -35,3 +35,16 @@ test "the big screen follows the evening, and shows nothing before its reveal" w
     expect becomes_true(5s, () => tab.is_visible("ann wins the evening"))
   })
 }
+
+test "in a crowd, the big screen lists the leaders and counts the rest" with test_tabs {
+  play(() => {
+    party = stocked()
+    for i in 1..=13 { _ = party.seat("guest{i}") }
+    party.pour(1)
+    party.seat("zoe").send(party.guess(1, "France"))
+    party.unveil(1)
+    tab = party.host.open_tab("/room/{party.id}")
+    names = tab.texts(css(".taster"))
+    expect names.size == 12 and names[0] == "zoe" and tab.is_visible("and 2 more")
+  })
+}

@@ -13,8 +13,8 @@ main { display: grid; align-content: center; gap: 1.5em; padding: 0 }
 .welcome .door-code { color: var(--gold); font-size: 4.5em }
 
 /* Nobody scrolls a projector, so the tree and the standings shrink as they get more rows. */
-.fitted { font-size: clamp(0.5em, 62dvh / (var(--rows) * 5.2), 1.1em) }
-ol { margin: 0.75em 0 0; padding: 0; list-style: none; font-size: clamp(0.55em, 58dvh / (var(--rows) * 2.6), 1em) }
+.fitted { font-size: clamp(0.5em, 62dvh / (var(--rows) * 5 + var(--pins) * 0.45), 1.1em) }
+ol { margin: 0.75em 0 0; padding: 0; list-style: none; font-size: clamp(0.55em, 52dvh / (var(--rows) * 2.6), 1em) }
 
 .glass { --bottle-height: 4em; display: flex; align-items: center; gap: 1em; padding: 0.9em 1.25em; border-radius: 0.8em; background: var(--card) }
 .glass > div { display: grid; gap: 0.3em }

@@ -34,7 +34,7 @@ view RoomScreen(id: Text) at "/room/{id}" in Layout {
         <Winners final={@current.standings}/>
       } else if @current.latest is some(outcome) {
         <Origin outcome={outcome} all={@all}/>
-        <div class="fitted" style.--rows={marked_tree.row_count(outcome)}>
+        <div class="fitted" style.--rows={marked_tree.row_count(outcome)} style.--pins={outcome.marks.size}>
           <MarkedTree
             key={outcome.number}
             outcome={outcome}
@@ -79,15 +79,19 @@ view InTheGlass(glass: Glass) {
   </div>
 }
 
+// No more than this can be read from across a room. Everyone has the rest on their phone.
+const ladder_size = 12
+
 view Ladder(current: Standings) {
   live has_scores = not current.bottles.is_empty()
+  live shown = current.rows[..min(ladder_size, current.rows.size)]
 
   <div class="ladder">
     <h2>
       if @has_scores { "Standings" } else { "At the table" }
     </h2>
-    <ol style.--rows={current.rows.size}>
-      for row in current.rows key row.taster.id {
+    <ol style.--rows={@shown.size}>
+      for row in @shown key row.taster.id {
         <li class.first={@has_scores and row.rank == 1}>
           if @has_scores { <span class="rank">{row.rank}</span> }
           <span class="taster">{row.taster.name}</span>
@@ -96,5 +100,6 @@ view Ladder(current: Standings) {
         </li>
       }
     </ol>
+    if current.rows.size > ladder_size { <p>"and {current.rows.size - ladder_size} more"</p> }
   </div>
 }
