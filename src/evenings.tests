@@ -2,17 +2,20 @@ import test_tabs { css }
 import server/scenarios
 import ./account { joined }
 import ./main { play }
-import ./party { details, host_named, stocked }
+import ./party { Party, details, host_named, stocked }
 import ./places
 import ./seats
 
 with scenarios
 
-test "a host plans an evening, and sees their own with the latest first" with test_tabs {
+test "a host plans an evening, and sees those they host or taste at, with the latest first"
+    with test_tabs {
   play(() => {
     (hana, hugo) = (host_named("hana"), host_named("hugo"))
     _ = hana.send(Server.evenings.plan(details("Spring reds", day: 20)))
-    _ = hugo.send(Server.evenings.plan(details("Hugo's whites")))
+    _ = hugo.send(Server.evenings.plan(details("Hugo's secret")))
+    whites = Party { id: hugo.send(Server.evenings.plan(details("Whites", day: 9))), host: hugo }
+    _ = hana.send(Server.seats.join(whites.code()))
     tab = hana.open_tab("/")
     tab.click("Plan an evening")
     tab.type("Title", "Old vines")
@@ -20,7 +23,13 @@ test "a host plans an evening, and sees their own with the latest first" with te
     tab.click("Create the evening")
     expect tab.is_visible("Start with a country")
     tab.visit("/")
-    expect tab.texts(css(".evenings h2")) == ["Spring reds", "Old vines"]
+    expect tab.texts(css(".evenings h2")) == ["Spring reds", "Whites", "Old vines"]
+    expect tab.texts(css(".evenings .muted")) == [
+      "Mar 20, 2027 · Hosted by you",
+      "Mar 9, 2027 · Hosted by hugo",
+      "Mar 5, 2027 · Hosted by you",
+    ]
+    expect tab.has_text(css(".evenings li:nth-child(2)"), "1 taster")
   })
 }
 

@@ -1,8 +1,9 @@
 import tasks
 import test_tabs { css }
 import server/scenarios { becomes_true, kill, start, wait }
+import ./evenings { Details }
 import ./main { play }
-import ./party { stocked }
+import ./party { Party, details, host_named, stocked }
 import ./serving
 import ./standings
 
@@ -39,6 +40,7 @@ test "a reveal marks each guess on the tree, and shows how its score adds up" wi
     )
 
     expect pins == ["cy 4", "", "bo 20", "ann 6", "", "di 0", "ed 0"]
+    expect tab.texts(css(".pin.me")) == ["ann 6"] and tab.texts(css(".origin .name")) == ["Chablis"]
     expect tab.texts(css(".scores .taster")) == ["bo", "ann", "cy", "di", "ed"]
     expect tab.texts(css(".scores .points")) == ["20", "6", "4", "0", "0"]
     expect tab.texts(css(".scores li:nth-child(2) .badge"))
@@ -137,5 +139,27 @@ test "a sealed guess survives a crash or a failing disk, and is scored once" {
     same_call.send(guess)
     party.unveil(1)
     expect ann.send(Server.standings.table_for(party.id)).rows.map(row => row.total) == [10]
+  })
+}
+
+test "the evening's own stakes are used on every screen" with test_tabs {
+  play(() => {
+    host = host_named("hana")
+    ruthless = Details { ..details("Harvest"), stakes: :ruthless }
+    party = Party { id: host.send(Server.evenings.plan(ruthless)), host }
+    party.stock()
+    party.pour(1)
+    tab = party.seat("ann").open_tab("/evenings/{party.id}/bottles/1")
+    for place in ["France", "Burgundy", "Meursault"] { tab.click(place) }
+    expect tab.texts(css("legend .success")) == ["+4 if right", "+6 if right", "+10 if right"]
+    expect tab.texts(css("legend .danger")) == ["−3 if wrong", "−8 if wrong"]
+    expect tab.texts(css(".outcomes b")) == ["20", "2", "0", "0"]
+    tab.click("Seal my guess")
+
+    party.unveil(1)
+    expect becomes_true(5s, () => tab.is_visible("You scored 2")) and tab.is_visible("Meursault −8")
+    for screen in [tab, party.host.open_tab("/room/{party.id}")] {
+      expect screen.texts(css(".place small")) == ["+4", "+6", "+10", "−8"]
+    }
   })
 }
