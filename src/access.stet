@@ -98,6 +98,11 @@ pub fn wine(db: State, viewer: Viewer, number: Int) -> Wine? {
       or db.bottles.row((viewer.evening_id, number))?.stage == some(:revealed)
   }
 
+  claim if result is not none {
+    db.wines.row((viewer.evening_id, number)) is some(row)
+      and row.read(private_rows.read_as(row.owner)) == result
+  }
+
   if not viewer.is_host() and not is_revealed(db, viewer, number) { return none }
   stored = try db.wines.get((viewer.evening_id, number))
   stored.read(private_rows.read_as(stored.owner))
@@ -108,6 +113,11 @@ pub fn guess(db: State, viewer: Viewer, number: Int, taster_id: Str) -> Guess? {
   claim if result is not none {
     taster_id == viewer.user_id
       or db.bottles.row((viewer.evening_id, number))?.stage == some(:revealed)
+  }
+
+  claim if result is not none {
+    db.guesses.row((viewer.evening_id, number, taster_id)) is some(row)
+      and row.read(private_rows.read_as(taster_id)) == result
   }
 
   if taster_id != viewer.user_id and not is_revealed(db, viewer, number) { return none }

@@ -1,16 +1,16 @@
 import server/access_test { Customer }
-import server/scenarios { anonymous }
+import server/scenarios { TestClient, anonymous }
 import server/two_worlds
 import ./account { joined, signed_in }
+import ./cellar
+import ./evenings
 import ./main { play }
 import ./party { Party, details }
 import ./people { invited }
-import ./state { Title }
-import ./evenings
-import ./seats
 import ./planting
-import ./cellar
+import ./seats
 import ./serving
+import ./state { Title }
 
 // This fails if a user can see or change what's another's, or use what's only for staff. It finds
 // each export by itself.
@@ -26,9 +26,9 @@ test "each route keeps users apart" with scenarios {
 }
 
 // The test above lets a `:shared` route send anything. This one plays a scene twice, changing only
-// a secret, and fails if any route then sends an outsider something different. Copy it for each
-// thing that your app hides, such as a private title or a bid.
-test "only staff can tell what a member's email address is" with scenarios {
+// a secret, and fails if any route then sends an outsider something different. secrets.tests
+// does the same for origins and guesses.
+test "only hosts can tell what a taster's email address is" with scenarios {
   set_time_limit(5m)
   two_worlds.run(play, worlds => {
     (admin, (bo, _)) = (signed_in("admin"), invited("bo"))
@@ -65,10 +65,23 @@ fn set_up_users(name: Str) -> Customer {
   party.stock()
   taster = party.seat(name)
   _ = leaver.send(Server.seats.join(party.code()))
+  use_every_route(party, taster, spare_ids[0])
 
-  // The test can't make up these requests, so it's shown one of each.
+  Customer {
+    people: [host, taster],
+    staff: [copy admin, copy clerk],
+    staff_only: ["/_calls/people/*", "/_calls/evenings/plan"],
+    refused: [(signed_out, "/_calls/account/my_name"), (clerk, only_for_admins)],
+    leavers: [(leaver, admin.new_call(Server.people.set_disabled(leaver_id, true)))],
+  }
+}
+
+// The test can't make up these requests, so it's shown one of each. The spare evening is left ready
+// to be ended.
+fn use_every_route(party: Party, taster: TestClient, spare_id: Text) {
+  host = party.host
   host.send(party.removal("Sancerre"))
-  host.send(Server.planting.copy_tree(spare_ids[0], party.id))
+  host.send(Server.planting.copy_tree(spare_id, party.id))
   _ = host.send(party.correction(1, "Meursault"))
   host.send(Server.cellar.remove(party.id, party.seen(3)))
   party.pour(1)
@@ -78,18 +91,10 @@ fn set_up_users(name: Str) -> Customer {
   host.send(Server.serving.set_aside(party.id, party.seen(2)))
   host.send(Server.cellar.add(party.id, 4, party.contents("Italy")))
   party.pour(4)
-  encore = Party { id: spare_ids[0], host: copy host }
+  encore = Party { id: spare_id, host: copy host }
   host.send(Server.cellar.add(encore.id, 1, encore.contents("Italy")))
   encore.pour(1)
   encore.unveil(1)
-
-  Customer {
-    people: [host, taster],
-    staff: [copy admin, copy clerk],
-    staff_only: ["/_calls/people/*", "/_calls/evenings/plan"],
-    refused: [(signed_out, "/_calls/account/my_name"), (clerk, only_for_admins)],
-    leavers: [(leaver, admin.new_call(Server.people.set_disabled(leaver_id, true)))],
-  }
 }
 
 fn title_of(name: Str) -> Title { Title.of(Text(name)) else panic("the name is short") }

@@ -63,7 +63,7 @@ view FlightScreen(id: Text) at "/evenings/{id}" in EveningLayout {
 view BottleCard(evening: Summary, bottle: ShownBottle) {
   live address: Href = "/evenings/{evening.id}/bottles/{bottle.number}"
 
-  <li class="card {bottle.stage.name}" id="bottle-{bottle.number}">
+  <li class="card {bottle.stage.name}">
     <BottleArt number={bottle.number} stage={bottle.stage}/>
     <div class="stack">
       <div class="row heading">

@@ -34,7 +34,11 @@ view RoomScreen(id: Text) at "/room/{id}" in Layout {
         <Winners final={@current.standings}/>
       } else if @current.latest is some(outcome) {
         <Origin outcome={outcome} all={@all}/>
-        <div class="fitted" style.--rows={marked_tree.row_count(outcome)} style.--pins={outcome.marks.size}>
+        <div
+          class="fitted"
+          style.--rows={marked_tree.row_count(outcome)}
+          style.--pins={outcome.marks.size}
+        >
           <MarkedTree
             key={outcome.number}
             outcome={outcome}
