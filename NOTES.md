@@ -12,7 +12,7 @@ The brief leaves these open. Each has an answer for now, which the owner may wan
 Who may do what:
 - **A visitor** can only sign in, create an account or reset a password.
 - **A taster** is anyone with an account. They take a seat at an evening with its code, guess, and see that evening's tree, reveals and standings. They see nothing of an evening at which they have no seat.
-- **A host** can also plan evenings. Only an evening's own host changes it, its tree or its bottles. At anyone else's evening, a host is a taster.
+- **A host** can also plan evenings, see who has an account, and invite or disable tasters. Only an evening's own host changes it, its tree or its bottles. At anyone else's evening, a host is a taster.
 - **An admin** is a host who also gives out roles. That shows them nothing more of anyone's evening.
 
 Secrets:
@@ -33,10 +33,11 @@ Scoring:
 
 ## Other rules
 - A step below a wrong one is wrong too. A bottle with no guess scores nothing.
-- Tasters with equal totals share a rank.
+- Tasters with equal totals share a rank. The big screen lists only the first twelve.
 - Tasters don't see the tree until the first bottle is poured, so they can't watch the host build it around the bottles.
+- A taster can add a remark to a guess, which everyone sees at the reveal.
 - The host can add and rename places during the evening. Two places side by side can't have the same name, and a place that a bottle comes from can't be removed.
-- Several bottles can be out at once. A bottle can be removed until it's poured. After that it can be set aside, as when it's corked, and then it's never revealed and scores nothing.
+- Bottles are numbered from 1 to 99, and several can be out at once. A bottle can be removed until it's poured. After that it can be set aside, as when it's corked, and then it's never revealed and scores nothing.
 - Latecomers can take a seat until the evening ends. The date is only a label: an evening begins when its first bottle is poured.
 - A taster whom the host has removed drops out of the reveals and standings, and can't come back by the code. If the host lets them back, their guesses count again.
 - An evening can't end while a bottle is being tasted. Once it has ended, nothing in it changes, and bottles that were never poured stay secret.
