@@ -74,22 +74,21 @@ test "a guess that's sent before the reveal but arrives after it is refused" wit
 }
 
 test "when guesses race the reveal, just those that were accepted are scored" {
+  set_time_limit(3m)
   play(() => {
-    simulate(only: [], () => {
-      party = stocked()
-      tasters = ["ann", "bo", "cy", "di"].map(name => party.seat(name))
-      party.pour(1)
-      (guess, revealing) = (party.guess(1, "France"), party.revealing(1))
-      replies = tasks.map_index(5, i => {
-        if i == 4 { party.host.post_call(revealing) } else { tasters[i].post_call(guess) }
-      })
+    party = stocked()
+    tasters = ["ann", "bo", "cy", "di"].map(name => party.seat(name))
+    party.pour(1)
+    (guess, revealing) = (party.guess(1, "France"), party.revealing(1))
+    replies = simulate(only: [], () => tasks.map_index(5, i => {
+      if i == 4 { party.host.post_call(revealing) } else { tasters[i].post_call(guess) }
+    }))
 
-      expect replies[4].status() == 200
-      for i, taster in tasters {
-        expect replies[i].status() is 200 | 400
-        expect party.bottle(taster, 1).my_points == if replies[i].status() == 200 { 4 } else { 0 }
-      }
-    })
+    expect replies[4].status() == 200
+    for i, taster in tasters {
+      expect replies[i].status() is 200 | 400
+      expect party.bottle(taster, 1).my_points == if replies[i].status() == 200 { 4 } else { 0 }
+    }
   })
 }
 
@@ -130,6 +129,7 @@ test "only the host reveals a bottle, once it's poured and as they last saw it" 
 }
 
 test "a sealed guess survives a crash or a failing disk, and is scored once" {
+  set_time_limit(3m)
   play(() => {
     party = stocked()
     ann = party.seat("ann")

@@ -72,7 +72,9 @@ test "the guide gives the evening's own stakes" with test_tabs {
 
 test "more points mean a better rank, and equal points the same one" (totals: List<u8>) {
   all = totals.map(total => Int(total))
-  for a in all {
-    for b in all { expect (rank_of(a, all) < rank_of(b, all)) == (a > b) }
+  distinct_totals = Set.of(all)
+  for a in distinct_totals {
+    rank = rank_of(a, all)
+    for b in distinct_totals { expect (rank < rank_of(b, all)) == (a > b) }
   }
 }
