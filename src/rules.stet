@@ -66,15 +66,22 @@ pub fn stages_in_order(before: State, after: State) -> Bool {
 
 fn phase_of(db: State, evening_id: Str) -> Phase? { db.evenings.get(evening_id)?.phase }
 
+// This covers the change that begins the evening too.
 pub fn terms_stand(before: State, after: State) -> Bool {
   evenings_stay = after.evenings.all_changes(before.evenings, (_, was, now) => {
     earlier = was else return true
-    earlier.phase is :preparing
-      or (now is some(later) and later.phase is not :preparing and later.stakes == earlier.stakes)
+    later = now else return earlier.phase is :preparing
+    if later.phase is :preparing {
+      earlier.phase is :preparing
+    } else {
+      later.stakes == earlier.stakes
+    }
   })
 
   places_stay = after.places.all_changes(before.places, ((evening_id, _), _, now) => {
-    now is not none or phase_of(before, evening_id) == some(:preparing)
+    now is not none
+      or (phase_of(before, evening_id) == some(:preparing)
+        and phase_of(after, evening_id) is none | some(:preparing))
   })
 
   evenings_stay and places_stay
@@ -94,9 +101,11 @@ pub fn guesses_in_time(before: State, after: State) -> Bool {
   })
 }
 
+// This covers the reveal itself, so what's revealed is the origin that was recorded before it.
 pub fn revealed_wines_stay(before: State, after: State) -> Bool {
   after.wines.all_changes(before.wines, (key, _, _) => {
     before.bottles.get(key)?.stage != some(:revealed)
+      and after.bottles.get(key)?.stage != some(:revealed)
   })
 }
 

@@ -2,6 +2,7 @@
 // rule were weakened or removed.
 import time
 import server/private_rows { Private }
+import ../share/scoring { Stakes }
 import ./state { Bottle, Evening, Guess, SavedPlace, Stage, Wine }
 
 fn evening_of(host_id: Str) -> Evening {
@@ -146,6 +147,23 @@ test "a bottle's origin doesn't change once it's revealed" {
   }
 
   expect not is_allowed(under_way(:revealed), "hana", db => db.wines.remove(("e", 1)))
+}
+
+test "the change that reveals a bottle can't alter its origin" {
+  alters_origin = each(false, true)
+  expect is_allowed(under_way(:poured), "hana", db => {
+    db.bottles.put(("e", 1), Bottle { stage: :revealed })
+    if alters_origin { db.wines.put(("e", 1), wine_from("it")) }
+  }) != alters_origin
+}
+
+test "the change that pours the first bottle can't alter the stakes or remove a place" {
+  (stakes, removes_place) = (each(Stakes.classic, Stakes.gentle), each(false, true))
+  expect is_allowed(sample(), "hana", db => {
+    db.evenings.put("e", Evening { ..evening_of("hana"), phase: :tasting, stakes })
+    db.bottles.put(("e", 1), Bottle { stage: :poured })
+    if removes_place { db.places.remove(("e", "it")) }
+  }) == (stakes is :classic and not removes_place)
 }
 
 test "nothing changes in an evening that has ended" {
