@@ -23,6 +23,7 @@ Fair play:
 - A guess can be made or changed only while its bottle is being tasted. One that arrives after the reveal is refused.
 - Nobody guesses in someone else's name, and the host doesn't guess at their own evening.
 - A reveal is final: the bottle's origin and its guesses never change afterward.
+- Every bottle has an origin.
 - Once the first bottle is poured, the stakes are fixed and no place is removed. No place ever moves.
 
 Scoring:

@@ -36,6 +36,18 @@ fn force_guess(edit db: State, taster_id: Text, country_id: Text) {
   db.guesses.put(("e", 1, taster_id), Private(taster_id, Guess { trail: [country_id], remark: "" }))
 }
 
+fn add_bottle(edit db: State, number: Int) {
+  db.bottles.put(("e", number), Bottle {})
+  db.wines.put(("e", number), wine_from("fr"))
+}
+
+fn remove_bottle(edit db: State, number: Int) {
+  db.bottles.remove(("e", number))
+  db.wines.remove(("e", number))
+}
+
+fn force_reveal(edit db: State) { db.bottles.put(("e", 1), Bottle { stage: :revealed }) }
+
 fn wine_from(country_id: Text) -> Private<Wine> {
   Private("hana", Wine { origin: [country_id], label: "" })
 }
@@ -87,7 +99,8 @@ test "only the host changes the tree, and no place moves" {
 test "only the host changes a bottle, or what's in it" {
   user_id = each("hana", "hugo", "ann")
   is_host = user_id == "hana"
-  expect is_allowed(sample(), user_id, db => db.bottles.put(("e", 9), Bottle {})) == is_host
+  expect is_allowed(sample(), user_id, db => add_bottle(edit db, 9)) == is_host
+  expect is_allowed(under_way(:poured), user_id, db => force_reveal(edit db)) == is_host
   expect is_allowed(sample(), user_id, db => db.wines.put(("e", 1), wine_from("it"))) == is_host
 }
 
@@ -100,8 +113,7 @@ test "a bottle is poured, and then revealed or set aside for good" {
       })) == (was == now or steps.has((was, now)))
     }
 
-    expect is_allowed(under_way(was), "hana", db => db.bottles.remove(("e", 1)))
-      == (was is :waiting)
+    expect is_allowed(under_way(was), "hana", db => remove_bottle(edit db, 1)) == (was is :waiting)
   }
 
   expect not is_allowed(sample(), "hana", db => db.bottles.put(("e", 1), Bottle { stage: :poured }))
@@ -152,7 +164,7 @@ test "a bottle's origin doesn't change once it's revealed" {
 test "the change that reveals a bottle can't alter its origin" {
   alters_origin = each(false, true)
   expect is_allowed(under_way(:poured), "hana", db => {
-    db.bottles.put(("e", 1), Bottle { stage: :revealed })
+    force_reveal(edit db)
     if alters_origin { db.wines.put(("e", 1), wine_from("it")) }
   }) != alters_origin
 }
@@ -178,7 +190,8 @@ test "nothing changes in an evening that has ended" {
   expect is_allowed(before, "hana", db => db.evenings.put("e", renamed)) != has_ended
   expect is_allowed(before, "di", db => db.seats.put(("e", "di"), :seated)) != has_ended
   expect is_allowed(before, "hana", db => db.places.put(("e", "es"), spain)) != has_ended
-  expect is_allowed(before, "hana", db => db.bottles.put(("e", 9), Bottle {})) != has_ended
+  expect is_allowed(before, "hana", db => add_bottle(edit db, 9)) != has_ended
+  expect is_allowed(before, "hana", db => force_reveal(edit db)) != has_ended
   expect is_allowed(before, "hana", db => db.wines.put(("e", 1), wine_from("it"))) != has_ended
   expect is_allowed(before, "bo", db => force_guess(edit db, "bo", "it")) != has_ended
 }
@@ -196,4 +209,20 @@ test "every place, origin and guess is on the tree" {
   var before = sample()
   before.places.put(("e", "tuscany"), SavedPlace { name: "Tuscany", trail: ["it", "tuscany"] })
   expect not is_allowed(before, "hana", db => db.places.remove(("e", each("fr", "it"))))
+}
+
+test "every bottle has a wine, and every wine has a bottle" {
+  expect is_allowed(sample(), "hana", db => add_bottle(edit db, 9))
+  expect not is_allowed(sample(), "hana", db => db.bottles.put(("e", 9), Bottle {}))
+  expect not is_allowed(sample(), "hana", db => db.wines.put(("e", 9), wine_from("fr")))
+  expect is_allowed(sample(), "hana", db => remove_bottle(edit db, 1))
+  expect not is_allowed(sample(), "hana", db => db.bottles.remove(("e", 1)))
+  expect not is_allowed(sample(), "hana", db => db.wines.remove(("e", 1)))
+}
+
+test "a guess belongs to the taster whose name it's under" {
+  owner = each("bo", "ann", "hana")
+  row = Private(owner, Guess { trail: ["fr"], remark: "" })
+  expect is_allowed(under_way(:poured), "bo", db => db.guesses.put(("e", 1, "bo"), row))
+    == (owner == "bo")
 }

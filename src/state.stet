@@ -8,6 +8,7 @@ import server/store
 import ../share/scoring { Stakes, Trail }
 import ../share/tree { PlaceName }
 import ./roles { Role }
+import ./row_rules
 import ./rules
 import ./tree_rules
 
@@ -180,4 +181,31 @@ pub State is saved_state.Stored {
       tree_rules.all_hold(before, after),
     )
   }
+
+  // These run after every change too, and on all of the rows when a new release starts.
+  fn invariants(before: State, after: State, edit checks: saved_state.Checks) {
+    are_paired = row_rules.bottles_have_wines(before, after)
+    bottles_have_wines =
+      checks.keeps_rule("every bottle has a wine, and every wine has a bottle", are_paired)
+    proved require bottles_have_wines
+
+    are_owned = row_rules.tasters_own_guesses(before, after)
+    tasters_own_guesses =
+      checks.keeps_rule("a guess belongs to the taster whose name it's under", are_owned)
+    proved require tasters_own_guesses
+
+    proved require if before.is_valid() and checks.have_passed() and are_paired and are_owned {
+      after.is_valid()
+    }
+  }
 }
+
+// What the invariants make true of all the saved rows. Other proofs rest on this.
+pub spec fn State.is_valid(self) -> Bool {
+  (every key: (Text, Int) { (@bottles.row(key) is none) == (@wines.row(key) is none) })
+    and every key: (Text, Int, Text) {
+      if @guesses.row(key) is some(row) { row.owner == key.2 }
+    }
+}
+
+pub proof fn new_state_is_valid() { claim State {}.is_valid() }
