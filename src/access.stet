@@ -3,6 +3,7 @@
 import calls
 import server/backend { User }
 import server/private_rows
+import ./facts
 import ./state { Evening, Guess, State, Wine }
 
 // Someone who hosts an evening or has a seat at it. Only this module can make one, so a query can't
@@ -98,9 +99,10 @@ pub fn wine(db: State, viewer: Viewer, number: Int) -> Wine? {
       or db.bottles.row((viewer.evening_id, number))?.stage == some(:revealed)
   }
 
-  claim if result is not none {
-    db.wines.row((viewer.evening_id, number)) is some(row)
-      and row.read(private_rows.read_as(row.owner)) == result
+  // Whoever may know it is given it.
+  claim if viewer.evening.host_id == viewer.user_id
+      or facts.is_revealed(db, viewer.evening_id, number) {
+    result == facts.wine(db, viewer.evening_id, number)
   }
 
   if not viewer.is_host() and not is_revealed(db, viewer, number) { return none }
@@ -115,9 +117,9 @@ pub fn guess(db: State, viewer: Viewer, number: Int, taster_id: Str) -> Guess? {
       or db.bottles.row((viewer.evening_id, number))?.stage == some(:revealed)
   }
 
-  claim if result is not none {
-    db.guesses.row((viewer.evening_id, number, taster_id)) is some(row)
-      and row.read(private_rows.read_as(taster_id)) == result
+  // Whoever may know it is given it.
+  claim if taster_id == viewer.user_id or facts.is_revealed(db, viewer.evening_id, number) {
+    result == facts.guess(db, viewer.evening_id, number, taster_id)
   }
 
   if taster_id != viewer.user_id and not is_revealed(db, viewer, number) { return none }

@@ -4,6 +4,7 @@ import server/backend { User }
 import server/private_rows { Private }
 import ./access
 import ./access { Viewer }
+import ./facts
 import ./places
 import ./state { Bottle, BottleNumber, Label, State, Wine }
 
@@ -15,6 +16,21 @@ pub data Record { number: BottleNumber, contents: Contents }
 
 pub fn Contents.new(wine: Wine) -> Contents {
   Contents { place_id: wine.origin.last(), label: wine.label }
+}
+
+// Whether the bottle is recorded with this label, as coming from this place.
+spec fn is_saved(db: State, evening_id: Str, number: Int, contents: Contents) -> Bool {
+  facts.wine(db, evening_id, number) is some(wine)
+    and contents.place_id is some(place_id)
+    and some(wine.origin) == db.places.row((evening_id, place_id))?.trail
+    and wine.label == contents.label
+}
+
+// Whether the host's screen has the bottle as it's saved.
+pub spec fn is_up_to_date(db: State, evening_id: Str, record: Record) -> Bool {
+  facts.wine(db, evening_id, record.number) is some(wine)
+    and record.contents.place_id == wine.origin.last()
+    and record.contents.label == wine.label
 }
 
 pub fn bottle(db: State, viewer: Viewer, number: Int) -> Bottle {
@@ -50,6 +66,17 @@ export mutation add(
   number: BottleNumber,
   contents: Contents,
 ) {
+  claim succeeds
+    == (facts.is_in_charge(old db, user.id, evening_id)
+      and old db.bottles.row((evening_id, number)) is none
+      and contents.place_id is some(place_id)
+      and old db.places.row((evening_id, place_id)) is not none)
+  claim if succeeds {
+    is_saved(db, evening_id, number, contents)
+      and facts.stage(db, evening_id, number) == some(:waiting)
+      and db.wines.differs_only_at(old db.wines, (evening_id, number))
+  }
+
   host = access.acting_host(db, user, evening_id)
   if db.bottles.has((evening_id, number)) {
     fail calls.invalid("There's already a bottle {number}.", field: "number")
@@ -66,6 +93,11 @@ export mutation correct(
   number: BottleNumber,
   change: Edit<Contents>,
 ) -> Contents {
+  claim if succeeds {
+    is_saved(db, evening_id, number, result)
+      and db.wines.differs_only_at(old db.wines, (evening_id, number))
+  }
+
   host = access.acting_host(db, user, evening_id)
   match bottle(db, host, number).stage {
     :waiting | :poured => {}

@@ -7,6 +7,7 @@ import ./access
 import ./access { Viewer }
 import ./account
 import ./door_code
+import ./facts
 import ./seats
 import ./state { Evening, Phase, State, Title }
 
@@ -93,10 +94,17 @@ export mutation change(
 }
 
 export mutation finish(user: User, edit db: State, evening_id: Text) {
+  // The guesses on a bottle that was still being tasted would never be scored.
+  claim succeeds
+    == (facts.hosts(old db, user.id, evening_id)
+      and old db.evenings.row(evening_id)?.phase == some(:tasting)
+      and every number: Int { facts.stage(old db, evening_id, number) != some(:poured) })
+
   saved = access.acting_host(db, user, evening_id).evening
   if saved.phase is :preparing { fail calls.invalid("The tasting hasn't begun yet.") }
   for (key, bottle) in db.bottles.all().under(evening_id).to_list() {
     if bottle.stage is :poured {
+      prove facts.stage(db, evening_id, key.1) == some(:poured)
       fail calls.invalid("Bottle {key.1} is still being tasted. Reveal it or set it aside first.")
     }
   }

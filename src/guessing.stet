@@ -5,6 +5,7 @@ import server/private_rows { Private }
 import ./access
 import ./access { Viewer }
 import ./cellar
+import ./facts
 import ./places
 import ./seats
 import ./seats { Taster }
@@ -27,6 +28,15 @@ export mutation guess(
       and old db.seats.row((evening_id, user.id)) == some(:seated)
       and old db.bottles.row((evening_id, number))?.stage == some(:poured)
       and old db.places.row((evening_id, place_id)) is not none)
+
+  // It's saved as it was sent, and nothing else changes.
+  claim if succeeds {
+    facts.guess(db, evening_id, number, user.id) is some(saved)
+      and some(saved.trail) == old db.places.row((evening_id, place_id))?.trail
+      and saved.remark == remark
+      and db.guesses.differs_only_at(old db.guesses, (evening_id, number, user.id))
+      and identical(db, State { ..old db, guesses: db.guesses })
+  }
 
   taster = access.taster(db, user, evening_id)
   if refusal(cellar.bottle(db, taster, number).stage) is some(reason) {

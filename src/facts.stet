@@ -1,0 +1,49 @@
+// What the saved rows say, in the words that the claims use. Nothing here is built, and none of it
+// calls the code that those claims judge.
+import server/private_rows
+import ./state { Guess, Stage, State, Wine }
+
+pub spec fn hosts(db: State, user_id: Str, evening_id: Str) -> Bool {
+  db.evenings.row(evening_id) is some(evening) and evening.host_id == user_id
+}
+
+pub spec fn is_seated(db: State, user_id: Str, evening_id: Str) -> Bool {
+  db.seats.row((evening_id, user_id)) == some(:seated)
+}
+
+// Whether the user is the evening's host or one of its tasters.
+pub spec fn attends(db: State, user_id: Str, evening_id: Str) -> Bool {
+  db.evenings.row(evening_id) is not none
+    and (hosts(db, user_id, evening_id) or is_seated(db, user_id, evening_id))
+}
+
+// Whether the user hosts the evening, and it hasn't ended.
+pub spec fn is_in_charge(db: State, user_id: Str, evening_id: Str) -> Bool {
+  hosts(db, user_id, evening_id) and db.evenings.row(evening_id)?.phase != some(:finished)
+}
+
+pub spec fn stage(db: State, evening_id: Str, number: Int) -> Stage? {
+  db.bottles.row((evening_id, number))?.stage
+}
+
+pub spec fn is_revealed(db: State, evening_id: Str, number: Int) -> Bool {
+  stage(db, evening_id, number) == some(:revealed)
+}
+
+pub spec fn wine(db: State, evening_id: Str, number: Int) -> Wine? {
+  row = db.wines.row((evening_id, number)) else return none
+  row.read(private_rows.read_as(row.owner))
+}
+
+pub spec fn guess(db: State, evening_id: Str, number: Int, taster_id: Str) -> Guess? {
+  row = db.guesses.row((evening_id, number, taster_id)) else return none
+  row.read(private_rows.read_as(taster_id))
+}
+
+// So `wine` and `guess` are only none where no row is saved.
+pub proof fn saved_rows_can_be_read(db: State, evening_id: Str, number: Int, taster_id: Str) {
+  require db.is_valid()
+  claim (wine(db, evening_id, number) is none) == (db.bottles.row((evening_id, number)) is none)
+  claim (guess(db, evening_id, number, taster_id) is none)
+    == (db.guesses.row((evening_id, number, taster_id)) is none)
+}
