@@ -1,6 +1,7 @@
 // What the saved rows say, in the words that the claims use. Nothing here is built, and none of it
 // calls the code that those claims judge.
 import server/private_rows
+import ../share/scoring { Stakes }
 import ./state { Guess, Stage, State, Wine }
 
 pub spec fn hosts(db: State, user_id: Str, evening_id: Str) -> Bool {
@@ -38,6 +39,14 @@ pub spec fn wine(db: State, evening_id: Str, number: Int) -> Wine? {
 pub spec fn guess(db: State, evening_id: Str, number: Int, taster_id: Str) -> Guess? {
   row = db.guesses.row((evening_id, number, taster_id)) else return none
   row.read(private_rows.read_as(taster_id))
+}
+
+// What a bottle has earned a taster: the score for their saved guess against its saved origin.
+pub spec fn points(db: State, evening_id: Str, stakes: Stakes, number: Int, taster_id: Str) -> Int {
+  if not is_revealed(db, evening_id, number) { return 0 }
+  origin = wine(db, evening_id, number)?.origin else return 0
+  trail = guess(db, evening_id, number, taster_id)?.trail else return 0
+  scoring.score(stakes, trail, origin)
 }
 
 // So `wine` and `guess` are only none where no row is saved.

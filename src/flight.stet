@@ -5,6 +5,7 @@ import ../share/tree { Place }
 import ./access
 import ./access { Viewer }
 import ./cellar { Contents }
+import ./facts
 import ./guessing
 import ./guessing { RollCall }
 import ./places
@@ -25,7 +26,20 @@ pub data ShownBottle {
   roll_call: RollCall,
 }
 
+// Whether this gives a taster the guess that they saved, and the points that it has earned.
+spec fn ShownBottle.is_true_for(self, db: State, evening_id: Str, taster_id: Str) -> Bool {
+  @my_guess?.trail == facts.guess(db, evening_id, @number, taster_id)?.trail
+    and db.evenings.row(evening_id) is some(evening)
+    and if facts.is_seated(db, taster_id, evening_id) {
+      @my_points == facts.points(db, evening_id, evening.stakes, @number, taster_id)
+    }
+}
+
 fn show(db: State, viewer: Viewer, all_places: [Place], number: Int) -> ShownBottle {
+  claim if succeeds and db.evenings.row(viewer.evening_id) == some(viewer.evening) {
+    result.number == number and result.is_true_for(db, viewer.evening_id, viewer.user_id)
+  }
+
   ShownBottle {
     number: BottleNumber.of(number) else panic("only such numbers are saved"),
     stage: cellar.bottle(db, viewer, number).stage,
@@ -45,12 +59,20 @@ fn show(db: State, viewer: Viewer, all_places: [Place], number: Int) -> ShownBot
 }
 
 export query list(user: User, db: State, evening_id: Text) -> List<ShownBottle> {
+  claim if succeeds {
+    every shown in result { shown.is_true_for(db, evening_id, user.id) }
+  }
+
   viewer = access.viewer(db, user, evening_id)
   all_places = places.all_of(db, viewer)
   db.bottles.all().under(evening_id).keys().map(key => show(db, viewer, all_places, key.1))
 }
 
 export query one(user: User, db: State, evening_id: Text, number: BottleNumber) -> ShownBottle {
+  claim if succeeds {
+    result.number == number and result.is_true_for(db, evening_id, user.id)
+  }
+
   viewer = access.viewer(db, user, evening_id)
   show(db, viewer, places.all_of(db, viewer), number)
 }

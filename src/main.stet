@@ -16,6 +16,7 @@ import ./access
 import ./people
 import ./routes
 import ./state { database }
+import ./whole_round  // for its proof
 
 // Only these can look inside a bottle or a guess. The first two claim whom they do that for, and
 // the rules show nobody anything.

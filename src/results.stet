@@ -1,13 +1,14 @@
 // What a reveal shows: a bottle's origin, and everyone's guesses with their scores. Scores aren't
 // saved, since the origin, the guesses and the stakes that they come from can no longer change.
 import server/backend { User }
-import ../share/scoring { Trail }
+import ../share/scoring { Stakes, Trail }
 import ./access
 import ./access { Viewer }
 import ./cellar
+import ./facts
 import ./seats
 import ./seats { Taster }
-import ./state { BottleNumber, State }
+import ./state { BottleNumber, Guess, State, Wine }
 
 // A guess, as it's marked on the tree.
 pub data Mark { taster: Taster, trail: Trail, right_steps: Int, points: Int, remark: Text }
@@ -21,6 +22,35 @@ pub data Result {
   passed: List<Taster> = [],
 }
 
+// Whether this shows a revealed bottle as it's saved, with every seated taster's guess and no
+// other.
+pub spec fn Result.is_true_to(self, db: State, evening_id: Str, stakes: Stakes) -> Bool {
+  facts.is_revealed(db, evening_id, @number)
+    and facts.wine(db, evening_id, @number) == some(Wine { origin: @origin, label: @label })
+    and (every mark in @marks {
+      facts.is_seated(db, mark.taster.id, evening_id)
+        and facts.guess(db, evening_id, @number, mark.taster.id) is some(guess)
+        and mark.is_for(guess, @origin, stakes)
+    })
+    and @marks.all_distinct(mark => mark.taster.id)
+    and (every taster in @passed {
+      facts.is_seated(db, taster.id, evening_id)
+        and facts.guess(db, evening_id, @number, taster.id) is none
+    })
+    and every id: Text {
+      if facts.is_seated(db, id, evening_id) {
+        (any mark in @marks { mark.taster.id == id }) or any taster in @passed { taster.id == id }
+      }
+    }
+}
+
+spec fn Mark.is_for(self, guess: Guess, origin: Trail, stakes: Stakes) -> Bool {
+  @trail == guess.trail
+    and @remark == guess.remark
+    and @right_steps == scoring.right_steps(guess.trail, origin)
+    and @points == scoring.score(stakes, guess.trail, origin)
+}
+
 // This is none for a taster who made no guess.
 pub fn Result.points_of(self, taster_id: Str) -> Int? {
   @marks.first_where(mark => mark.taster.id == taster_id)?.points
@@ -28,17 +58,50 @@ pub fn Result.points_of(self, taster_id: Str) -> Int? {
 
 // This is none before the reveal, even for the host, whose screen the room may be watching.
 pub fn of_bottle(db: State, viewer: Viewer, number: Int) -> Result? {
-  if cellar.bottle(db, viewer, number).stage is not :revealed { return none }
+  claim (result is not none)
+    == (facts.is_revealed(db, viewer.evening_id, number)
+      and facts.wine(db, viewer.evening_id, number) is not none)
+  claim if result is some(found) {
+    found.number == number and found.is_true_to(db, viewer.evening_id, viewer.evening.stakes)
+  }
+
+  if db.bottles.get((viewer.evening_id, number))?.stage != some(:revealed) { return none }
   wine = try access.wine(db, viewer, number)
+  tasters = seats.seated(db, viewer)
+  guesses = tasters.map(taster => (taster, access.guess(db, viewer, number, taster.id)))
+  mark_all(number, viewer.evening.stakes, wine, guesses)
+}
+
+fn mark_all(number: Int, stakes: Stakes, wine: Wine, guesses: [(Taster, Guess?)]) -> Result {
+  claim result.number == number and result.origin == wine.origin and result.label == wine.label
+  claim if guesses.all_distinct(((taster, _)) => taster.id) {
+    result.marks.all_distinct(mark => mark.taster.id)
+  }
+
+  claim every mark in result.marks {
+    any (taster, made) in guesses {
+      mark.taster == taster and made is some(guess) and mark.is_for(guess, wine.origin, stakes)
+    }
+  }
+
+  claim every passer in result.passed {
+    any (taster, made) in guesses { passer == taster and made is none }
+  }
+
+  claim every (taster, _) in guesses {
+    (any mark in result.marks { mark.taster.id == taster.id })
+      or any passer in result.passed { passer.id == taster.id }
+  }
+
   var found = Result { number, origin: wine.origin, label: wine.label }
-  for taster in seats.seated(db, viewer) {
-    match access.guess(db, viewer, number, taster.id) {
+  for (taster, made) in guesses {
+    match made {
       none => found.passed.push(taster)
       some(guess) => found.marks.push(Mark {
         taster,
         trail: guess.trail,
         right_steps: scoring.right_steps(guess.trail, wine.origin),
-        points: scoring.score(viewer.evening.stakes, guess.trail, wine.origin),
+        points: scoring.score(stakes, guess.trail, wine.origin),
         remark: guess.remark,
       })
     }
@@ -57,5 +120,20 @@ pub fn so_far(db: State, viewer: Viewer) -> List<Result> {
 }
 
 export query one(user: User, db: State, evening_id: Text, number: BottleNumber) -> Result? {
-  of_bottle(db, access.viewer(db, user, evening_id), number)
+  // Everyone at the evening gets a revealed bottle's origin, guesses and scores.
+  claim succeeds
+    == (facts.attends(db, user.id, evening_id) and facts.stage(db, evening_id, number) is not none)
+  claim if succeeds and db.is_valid() {
+    (result is not none) == facts.is_revealed(db, evening_id, number)
+  }
+
+  claim if succeeds and result is some(found) {
+    found.number == number
+      and db.evenings.row(evening_id) is some(evening)
+      and found.is_true_to(db, evening_id, evening.stakes)
+  }
+
+  viewer = access.viewer(db, user, evening_id)
+  _ = cellar.bottle(db, viewer, number)  // This refuses a number that has no bottle.
+  of_bottle(db, viewer, number)
 }

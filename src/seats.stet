@@ -11,17 +11,43 @@ pub data Taster { key id: Text, name: Text, is_me: Bool }
 pub data GuestList { seated: List<Taster>, removed: List<Taster> }
 
 // The tasters who have a seat, in the order of their names.
-pub fn seated(db: State, viewer: Viewer) -> List<Taster> { tasters_with(db, viewer, :seated) }
+pub fn seated(db: State, viewer: Viewer) -> List<Taster> {
+  claim are_seated(db, viewer.evening_id, result)
+
+  tasters_with(db, viewer, :seated)
+}
+
+// Whether the list has each of the evening's seated tasters once, and nobody else.
+pub spec fn are_seated(db: State, evening_id: Str, tasters: [Taster]) -> Bool {
+  are_all_with(db, evening_id, :seated, tasters)
+}
+
+spec fn are_all_with(db: State, evening_id: Str, seat: Seat, tasters: [Taster]) -> Bool {
+  (every taster in tasters { db.seats.row((evening_id, taster.id)) == some(seat) })
+    and (every id: Text {
+      if db.seats.row((evening_id, id)) == some(seat) {
+        any taster in tasters { taster.id == id }
+      }
+    })
+    and tasters.all_distinct(taster => taster.id)
+}
 
 fn tasters_with(db: State, viewer: Viewer, seat: Seat) -> List<Taster> {
-  var tasters = List<Taster>()
-  for row in db.seats.all().under(viewer.evening_id) {
-    (_, id) = row.key()
-    if row.value() == seat {
-      tasters.push(Taster { id, name: account.name_of(db, id), is_me: id == viewer.user_id })
-    }
+  claim are_all_with(db, viewer.evening_id, seat, result)
+
+  keys = db.seats.keys_in(:under(viewer.evening_id)).filter(key => db.seats.get(key) == some(seat))
+  tasters = keys.map(((_, id)) => {
+    Taster { id, name: account.name_of(db, id), is_me: id == viewer.user_id }
+  })
+
+  prove every taster in tasters { db.seats.row((viewer.evening_id, taster.id)) == some(seat) }
+  prove every id: Text {
+    if db.seats.row((viewer.evening_id, id)) == some(seat) { keys.has((viewer.evening_id, id)) }
   }
 
+  prove keys.all_distinct(key => key)
+  prove keys.all_distinct(key => key.1)
+  prove are_all_with(db, viewer.evening_id, seat, tasters)
   tasters.sorted_by(taster => taster.name.lower_ascii())
 }
 
