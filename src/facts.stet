@@ -49,6 +49,12 @@ pub spec fn points(db: State, evening_id: Str, stakes: Stakes, number: Int, tast
   scoring.score(stakes, trail, origin)
 }
 
+// What all of an evening's bottles have earned a taster.
+pub spec fn total(db: State, evening_id: Str, stakes: Stakes, taster_id: Str) -> Int {
+  db.bottles.keys_in(:under(evening_id))
+    .sum(key => points(db, evening_id, stakes, key.1, taster_id))
+}
+
 // So `wine` and `guess` are only none where no row is saved.
 pub proof fn saved_rows_can_be_read(db: State, evening_id: Str, number: Int, taster_id: Str) {
   require db.is_valid()

@@ -113,10 +113,51 @@ fn mark_all(number: Int, stakes: Stakes, wine: Wine, guesses: [(Taster, Guess?)]
 
 // The revealed bottles, in the order that they were revealed.
 pub fn so_far(db: State, viewer: Viewer) -> List<Result> {
-  bottles = db.bottles.all().under(viewer.evening_id).to_list()
-  bottles
-    .sorted_by(((_, bottle)) => bottle.reveals_before)
-    .filter_map(((key, _)) => of_bottle(db, viewer, key.1))
+  claim every found in result {
+    found.is_true_to(db, viewer.evening_id, viewer.evening.stakes)
+  }
+
+  claim every id: Text {
+    if facts.is_seated(db, id, viewer.evening_id) {
+      result.sum(found => found.points_of(id) else 0)
+        == facts.total(db, viewer.evening_id, viewer.evening.stakes, id)
+    }
+  }
+
+  keys = db.bottles.keys_in(:under(viewer.evening_id))
+    .sorted_by(key => db.bottles.get(key)?.reveals_before else 0)
+  all = keys.map(key => of_bottle(db, viewer, key.1))
+  prove every id: Text {
+    if facts.is_seated(db, id, viewer.evening_id) {
+      all.filter_map(found => found).sum(found => found.points_of(id) else 0)
+        == keys.sum(key => facts.points(db, viewer.evening_id, viewer.evening.stakes, key.1, id))
+    }
+  } by {
+    points_add_up(
+      all,
+      keys,
+      id,
+      key => facts.points(db, viewer.evening_id, viewer.evening.stakes, key.1, id),
+    )
+  }
+
+  all.filter_map(found => found)
+}
+
+// Leaving out the bottles that have no result doesn't change a taster's total.
+proof fn points_add_up(
+  all: [Result?],
+  keys: [(Text, Int)],
+  id: Str,
+  points: fn((Text, Int)) -> Int,
+) {
+  require all.size == keys.size
+  require every i in 0..all.size { (all[i]?.points_of(id) else 0) == points(keys[i]) }
+  claim all.filter_map(found => found).sum(found => found.points_of(id) else 0) == keys.sum(points)
+
+  if all.size > 0 {
+    points_add_up(all[..all.size - 1], keys[..keys.size - 1], id, points)
+  }
 }
 
 export query one(user: User, db: State, evening_id: Text, number: BottleNumber) -> Result? {

@@ -2,6 +2,7 @@
 // has nothing that a taster mustn't see.
 import server/backend { User }
 import ./access
+import ./facts
 import ./guessing
 import ./guessing { RollCall }
 import ./results
@@ -15,6 +16,13 @@ pub data Glass { key number: Int, roll_call: RollCall }
 pub data Room { glasses: List<Glass>, latest: Result?, standings: Standings }
 
 export query now(user: User, db: State, evening_id: Text) -> Room {
+  claim succeeds == facts.hosts(db, user.id, evening_id)
+  claim if succeeds {
+    db.evenings.row(evening_id) is some(evening)
+      and result.standings.is_true_to(db, evening_id, evening.stakes)
+      and if result.latest is some(latest) { latest.is_true_to(db, evening_id, evening.stakes) }
+  }
+
   host = access.host(db, user, evening_id)
   var glasses = List<Glass>()
   for ((_, number), bottle) in db.bottles.all().under(evening_id).to_list() {

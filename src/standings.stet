@@ -1,7 +1,9 @@
 // The evening's standings, which add up the revealed bottles.
 import server/backend { User }
+import ../share/scoring { Stakes }
 import ./access
 import ./access { Viewer }
+import ./facts
 import ./results
 import ./results { Result }
 import ./seats
@@ -19,15 +21,45 @@ pub data Standing {
 // `bottles` has the numbers of the revealed bottles, in the order that they were revealed.
 pub data Standings { bottles: List<Int>, rows: List<Standing> }
 
+// Whether each seated taster has one row, whose total is the sum of their scores.
+pub spec fn Standings.is_true_to(self, db: State, evening_id: Str, stakes: Stakes) -> Bool {
+  seats.are_seated(db, evening_id, @rows.map(row => row.taster))
+    and (every row in @rows {
+      row.total == facts.total(db, evening_id, stakes, row.taster.id)
+    })
+    and are_ranked(@rows)
+}
+
+// Whether a rank counts the tasters who have more points, and the best come first.
+spec fn are_ranked(rows: [Standing]) -> Bool {
+  (every row in rows { row.rank == 1 + rows.count(other => other.total > row.total) })
+    and every i in 1..rows.size { rows[i - 1].total >= rows[i].total }
+}
+
 export query table_for(user: User, db: State, evening_id: Text) -> Standings {
+  claim succeeds == facts.attends(db, user.id, evening_id)
+  claim if succeeds {
+    db.evenings.row(evening_id) is some(evening)
+      and result.is_true_to(db, evening_id, evening.stakes)
+  }
+
   of_evening(db, access.viewer(db, user, evening_id))
 }
 
 pub fn of_evening(db: State, viewer: Viewer) -> Standings {
+  claim result.is_true_to(db, viewer.evening_id, viewer.evening.stakes)
+
   add_up(seats.seated(db, viewer), results.so_far(db, viewer))
 }
 
 fn add_up(tasters: [Taster], reveals: [Result]) -> Standings {
+  claim is_permutation(result.rows.map(row => row.taster), tasters)
+  claim every row in result.rows {
+    row.total == reveals.sum(found => found.points_of(row.taster.id) else 0)
+  }
+
+  claim are_ranked(result.rows)
+
   totals = totals_after(tasters, reveals)
 
   // Everyone is level before the first reveal, so that one doesn't count as moving anyone.
@@ -46,7 +78,13 @@ fn add_up(tasters: [Taster], reveals: [Result]) -> Standings {
     })
   }
 
-  Standings { bottles: reveals.map(bottle => bottle.number), rows: rows.sorted_by(row => row.rank) }
+  prove rows.map(row => row.total) == totals
+  prove every row in rows { row.rank == 1 + totals.count(other => other > row.total) }
+  prove every row in rows { row.rank == 1 + rows.count(other => other.total > row.total) }
+  Standings {
+    bottles: reveals.map(bottle => bottle.number),
+    rows: rows.sorted_by(row => -row.total),
+  }
 }
 
 fn totals_after(tasters: [Taster], reveals: [Result]) -> List<Int> {
