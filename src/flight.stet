@@ -35,14 +35,20 @@ spec fn ShownBottle.is_true_for(self, db: State, evening_id: Str, taster_id: Str
     }
 }
 
-fn show(db: State, viewer: Viewer, all_places: [Place], number: Int) -> ShownBottle {
-  claim if succeeds and db.evenings.row(viewer.evening_id) == some(viewer.evening) {
+fn show(
+  db: State,
+  viewer: Viewer,
+  all_places: [Place],
+  number: BottleNumber,
+  stage: Stage,
+) -> ShownBottle {
+  claim if db.evenings.row(viewer.evening_id) == some(viewer.evening) {
     result.number == number and result.is_true_for(db, viewer.evening_id, viewer.user_id)
   }
 
   ShownBottle {
-    number: BottleNumber.of(number) else panic("only such numbers are saved"),
-    stage: cellar.bottle(db, viewer, number).stage,
+    number,
+    stage,
     wine: access.wine(db, viewer, number).map(wine => {
       ShownWine { origin: tree.describe(all_places, wine.origin), contents: Contents(wine) }
     }),
@@ -63,9 +69,19 @@ export query list(user: User, db: State, evening_id: Text) -> List<ShownBottle> 
     every shown in result { shown.is_true_for(db, evening_id, user.id) }
   }
 
-  viewer = access.viewer(db, user, evening_id)
+  show_all(db, access.viewer(db, user, evening_id))
+}
+
+pub fn show_all(db: State, viewer: Viewer) -> List<ShownBottle> {
   all_places = places.all_of(db, viewer)
-  db.bottles.all().under(evening_id).keys().map(key => show(db, viewer, all_places, key.1))
+  stages(db, viewer.evening_id)
+    .map(((number, stage)) => show(db, viewer, all_places, number, stage))
+}
+
+fn stages(db: State, evening_id: Str) -> List<(BottleNumber, Stage)> {
+  db.bottles.all().under(evening_id).to_list().map(((key, bottle)) => {
+    (BottleNumber.of(key.1) else panic("only such numbers are saved"), bottle.stage)
+  })
 }
 
 export query one(user: User, db: State, evening_id: Text, number: BottleNumber) -> ShownBottle {
@@ -74,5 +90,5 @@ export query one(user: User, db: State, evening_id: Text, number: BottleNumber) 
   }
 
   viewer = access.viewer(db, user, evening_id)
-  show(db, viewer, places.all_of(db, viewer), number)
+  show(db, viewer, places.all_of(db, viewer), number, cellar.bottle(db, viewer, number).stage)
 }

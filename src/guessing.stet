@@ -58,14 +58,9 @@ pub data RollCall { guessed: List<Taster>, thinking: List<Taster> }
 
 // Says who has guessed a bottle, and nothing about what they guessed.
 pub fn roll_call(db: State, viewer: Viewer, number: Int) -> RollCall {
-  var roll = RollCall { guessed: [], thinking: [] }
-  for taster in seats.seated(db, viewer) {
-    if db.guesses.has((viewer.evening_id, number, taster.id)) {
-      roll.guessed.push(taster)
-    } else {
-      roll.thinking.push(taster)
-    }
+  tasters = seats.seated(db, viewer)
+  RollCall {
+    guessed: tasters.filter(taster => db.guesses.has((viewer.evening_id, number, taster.id))),
+    thinking: tasters.filter(taster => not db.guesses.has((viewer.evening_id, number, taster.id))),
   }
-
-  roll
 }

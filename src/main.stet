@@ -15,6 +15,7 @@ import server/saved_state
 import ./access
 import ./people
 import ./routes
+import ./secrecy  // for its proofs
 import ./state { database }
 import ./whole_round  // for its proof
 

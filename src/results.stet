@@ -124,8 +124,7 @@ pub fn so_far(db: State, viewer: Viewer) -> List<Result> {
     }
   }
 
-  keys = db.bottles.keys_in(:under(viewer.evening_id))
-    .sorted_by(key => db.bottles.get(key)?.reveals_before else 0)
+  keys = in_order_of_reveal(db, viewer.evening_id)
   all = keys.map(key => of_bottle(db, viewer, key.1))
   prove every id: Text {
     if facts.is_seated(db, id, viewer.evening_id) {
@@ -142,6 +141,11 @@ pub fn so_far(db: State, viewer: Viewer) -> List<Result> {
   }
 
   all.filter_map(found => found)
+}
+
+fn in_order_of_reveal(db: State, evening_id: Str) -> List<(Text, Int)> {
+  db.bottles.keys_in(:under(evening_id))
+    .sorted_by(key => db.bottles.get(key)?.reveals_before else 0)
 }
 
 // Leaving out the bottles that have no result doesn't change a taster's total.

@@ -2,6 +2,7 @@
 // has nothing that a taster mustn't see.
 import server/backend { User }
 import ./access
+import ./access { Viewer }
 import ./facts
 import ./guessing
 import ./guessing { RollCall }
@@ -24,16 +25,18 @@ export query now(user: User, db: State, evening_id: Text) -> Room {
   }
 
   host = access.host(db, user, evening_id)
-  var glasses = List<Glass>()
-  for ((_, number), bottle) in db.bottles.all().under(evening_id).to_list() {
-    if bottle.stage is :poured {
-      glasses.push(Glass { number, roll_call: guessing.roll_call(db, host, number) })
-    }
-  }
-
   Room {
-    glasses,
+    glasses: glasses(db, host),
     latest: results.so_far(db, host).last(),
     standings: standings.of_evening(db, host),
   }
+}
+
+// The bottles that are being tasted.
+pub fn glasses(db: State, host: Viewer) -> List<Glass> {
+  db.bottles.all()
+    .under(host.evening_id)
+    .to_list()
+    .filter(((_, bottle)) => bottle.stage is :poured)
+    .map((((_, number), _)) => Glass { number, roll_call: guessing.roll_call(db, host, number) })
 }
