@@ -102,14 +102,18 @@ export mutation finish(user: User, edit db: State, evening_id: Text) {
 
   saved = access.acting_host(db, user, evening_id).evening
   if saved.phase is :preparing { fail calls.invalid("The tasting hasn't begun yet.") }
-  for (key, bottle) in db.bottles.all().under(evening_id).to_list() {
-    if bottle.stage is :poured {
-      prove facts.stage(db, evening_id, key.1) == some(:poured)
-      fail calls.invalid("Bottle {key.1} is still being tasted. Reveal it or set it aside first.")
-    }
+  if first_poured(db, evening_id) is some(number) {
+    fail calls.invalid("Bottle {number} is still being tasted. Reveal it or set it aside first.")
   }
 
   db.evenings.put(evening_id, Evening { ..saved, phase: :finished })
+}
+
+fn first_poured(db: State, evening_id: Str) -> Int? {
+  claim if result is some(number) { facts.stage(db, evening_id, number) == some(:poured) }
+
+  bottles = db.bottles.all().under(evening_id).to_list()
+  bottles.first_where(((_, bottle)) => bottle.stage is :poured).map(((key, _)) => key.1)
 }
 
 // There are no guesses to remove, since no bottle has been poured.

@@ -15,9 +15,12 @@ import server/saved_state
 import ./access
 import ./people
 import ./routes
-import ./secrecy  // for its proofs
 import ./state { database }
-import ./whole_round  // for its proof
+
+// Nothing calls these. They're imported so that their claims are proved.
+import ./secrecy
+import ./secrecy_of_changes
+import ./whole_round
 
 // Only these can look inside a bottle or a guess. The first two claim whom they do that for, and
 // the rules show nobody anything.
