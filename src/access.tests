@@ -5,7 +5,7 @@ import ./account { joined, signed_in }
 import ./cellar
 import ./evenings
 import ./main { play }
-import ./party { Party, details }
+import ./party { Party, details, stocked }
 import ./people { invited }
 import ./planting
 import ./seats
@@ -32,6 +32,7 @@ test "only hosts can tell what a taster's email address is" with scenarios {
   set_time_limit(5m)
   two_worlds.run(play, worlds => {
     (admin, (bo, _)) = (signed_in("admin"), invited("bo"))
+    stocked().show_every_mutation(bo)
     _ = worlds.secretly_either(
       owner: admin,
       outsiders: [bo, anonymous()],

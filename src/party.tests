@@ -3,13 +3,17 @@ import calls { Edit, ExportCall, Seen }
 import time
 import server/scenarios { TestClient }
 import ../share/tree { Place, PlaceName }
-import ./account { joined }
+import ./account
+import ./account { joined, signed_in }
 import ./cellar { Contents, Record }
+import ./evenings
 import ./evenings { Details }
 import ./flight { ShownBottle }
 import ./guessing
+import ./people
 import ./people { invited }
 import ./places
+import ./planting
 import ./seats
 import ./serving
 import ./state { BottleNumber, Remark, Title }
@@ -45,6 +49,10 @@ pub fn Party.taster_id(self, name: Str) -> Text {
   guests = @host.send(Server.seats.guest_list(@id))
   copy ((guests.seated + guests.removed).first_where(it => it.name == name)
     else panic("not here")).id
+}
+
+pub fn Party.remove_taster(self, name: Str) {
+  @host.send(Server.seats.set_seat(@id, @taster_id(name), :removed))
 }
 
 // ## The tree
@@ -129,3 +137,37 @@ pub fn Party.revealing(self, number: BottleNumber) -> ExportCall<()> {
 }
 
 pub fn Party.unveil(self, number: BottleNumber) { @host.send(@revealing(number)) }
+
+pub fn Party.set_aside(self, number: BottleNumber) {
+  @host.send(Server.serving.set_aside(@id, @seen(number)))
+}
+
+// ## For the two-worlds tests
+
+// Their outsiders only try a mutation that they've seen succeed, or could make up. So this plays a
+// short evening of the same host's that uses the others.
+pub fn Party.show_every_mutation(self, taster: TestClient) {
+  host = @host
+  trial = Party { id: host.send(Server.evenings.plan(details("Trial"))), host: copy host }
+  host.send(Server.planting.copy_tree(trial.id, @id))
+  _ = taster.send(Server.seats.join(trial.code()))
+  host.send(trial.removal("Loire"))
+  _ = host.send(Server.places.rename(trial.id, trial.place("Barolo"), Edit.of("Barolo", "Alba")))
+  for number in 1..=3 {
+    host.send(Server.cellar.add(trial.id, number, trial.contents("Italy")))
+  }
+
+  _ = host.send(trial.correction(2, "France"))
+  host.send(Server.cellar.remove(trial.id, trial.seen(3)))
+  for number in 1..=2 { trial.pour(number) }
+  taster.send(trial.guess(1, "Italy"))
+  trial.unveil(1)
+  trial.set_aside(2)
+  host.send(Server.evenings.finish(trial.id))
+
+  admin = signed_in("admin")
+  _ = admin.send(Server.account.rename(Edit.of("Admin", "Ada")))
+  admin.send(Server.people.invite("Zed", "zed@example.com", :taster))
+  zed = admin.send(Server.people.list()).first_where(it => it.is_invited) else panic("not invited")
+  admin.send(Server.people.withdraw(zed.id))
+}
