@@ -2,6 +2,7 @@
 import browser
 import icons { Icon }
 import ../../src/evenings
+import ../../src/flight
 import ../../src/places
 import ../../src/room { Glass }
 import ../../src/standings { Standings }
@@ -14,6 +15,10 @@ import ./roll_call { RollCallList, tally }
 import ./winners { Winners }
 
 view RoomScreen(id: Text) at "/room/{id}" in Layout {
+  // It calls as the host, and these are the only queries that give a host's own secrets.
+  claim never uses flight.list
+  claim never uses flight.one
+
   live evening = await Server.evenings.as_host(id)
   live current = await Server.room.now(id)
   live all = await Server.places.list(id)
