@@ -75,6 +75,10 @@ pub fn check_not_ended(evening: Evening) {
 
 // The user, as a viewer of each evening that they host or have a seat at.
 pub fn evenings_of(db: State, user: User) -> List<Viewer> {
+  claim if succeeds {
+    every found in result { facts.attends(db, user.id, found.evening_id) }
+  }
+
   hosted = db.evenings.all_with_key(it => it.host, user.id).keys()
   joined = db.seats.all_with_key(it => it.taster, user.id).keys().map(key => key.0)
   (hosted + joined).map(id => viewer(db, user, id))

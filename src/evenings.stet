@@ -42,16 +42,27 @@ fn Summary.new(db: State, viewer: Viewer) -> Summary {
 
 // Lists the user's evenings, with the latest first.
 export query mine(user: User, db: State) -> List<Summary> {
+  claim if succeeds {
+    every listed in result { facts.attends(db, user.id, listed.id) }
+  }
+
   summaries = access.evenings_of(db, user).map(viewer => Summary(db, viewer))
   summaries.sorted_by(summary => summary.details.date).reversed()
 }
 
 export query summary(user: User, db: State, evening_id: Text) -> Summary {
+  claim succeeds == facts.attends(db, user.id, evening_id)
+  claim if succeeds {
+    (result.code is not none) == facts.hosts(db, user.id, evening_id)
+  }
+
   Summary(db, access.viewer(db, user, evening_id))
 }
 
 // The same for the host's own screens, which a taster is refused.
 export query as_host(user: User, db: State, evening_id: Text) -> Summary {
+  claim succeeds == facts.hosts(db, user.id, evening_id)
+
   Summary(db, access.host(db, user, evening_id))
 }
 

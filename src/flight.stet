@@ -4,7 +4,7 @@ import ../share/scoring { Trail }
 import ../share/tree { Place }
 import ./access
 import ./access { Viewer }
-import ./cellar { Contents }
+import ./cellar { Contents, Record }
 import ./facts
 import ./guessing
 import ./guessing { RollCall }
@@ -26,12 +26,22 @@ pub data ShownBottle {
   roll_call: RollCall,
 }
 
-// Whether this gives a taster the guess that they saved, and the points that it has earned.
-spec fn ShownBottle.is_true_for(self, db: State, evening_id: Str, taster_id: Str) -> Bool {
-  @my_guess?.trail == facts.guess(db, evening_id, @number, taster_id)?.trail
+// Whether this has the wine if the user may know it, their own guess, and the points that it
+// earned.
+spec fn ShownBottle.is_true_for(self, db: State, evening_id: Str, user_id: Str) -> Bool {
+  may_know = facts.hosts(db, user_id, evening_id) or facts.is_revealed(db, evening_id, @number)
+  has_wine = if @wine is some(wine) {
+    may_know
+      and cellar.is_up_to_date(db, evening_id, Record { number: @number, contents: wine.contents })
+  } else {
+    not may_know or facts.wine(db, evening_id, @number) is none
+  }
+
+  has_wine
+    and @my_guess?.trail == facts.guess(db, evening_id, @number, user_id)?.trail
     and db.evenings.row(evening_id) is some(evening)
-    and if facts.is_seated(db, taster_id, evening_id) {
-      @my_points == facts.points(db, evening_id, evening.stakes, @number, taster_id)
+    and if facts.is_seated(db, user_id, evening_id) {
+      @my_points == facts.points(db, evening_id, evening.stakes, @number, user_id)
     }
 }
 
@@ -65,6 +75,7 @@ fn show(
 }
 
 export query list(user: User, db: State, evening_id: Text) -> List<ShownBottle> {
+  claim succeeds == facts.attends(db, user.id, evening_id)
   claim if succeeds {
     every shown in result { shown.is_true_for(db, evening_id, user.id) }
   }
@@ -85,6 +96,8 @@ fn stages(db: State, evening_id: Str) -> List<(BottleNumber, Stage)> {
 }
 
 export query one(user: User, db: State, evening_id: Text, number: BottleNumber) -> ShownBottle {
+  claim succeeds
+    == (facts.attends(db, user.id, evening_id) and facts.stage(db, evening_id, number) is not none)
   claim if succeeds {
     result.number == number and result.is_true_for(db, evening_id, user.id)
   }

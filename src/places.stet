@@ -8,6 +8,7 @@ import ../share/scoring { Trail }
 import ../share/tree { Place, PlaceName }
 import ./access
 import ./access { Viewer }
+import ./facts
 import ./state { SavedPlace, State }
 
 pub fn all_of(db: State, viewer: Viewer) -> List<Place> {
@@ -29,6 +30,13 @@ pub fn saved(db: State, evening_id: Str, id: Str) -> SavedPlace {
 pub fn new_id(edit tx: Tx) -> Text { codec.hex(sha256.sha256(tx.new_id())[..12]) }
 
 export query list(user: User, db: State, evening_id: Text) -> List<Place> {
+  claim succeeds == facts.attends(db, user.id, evening_id)
+
+  // Tasters don't see the tree until the evening has begun.
+  claim if succeeds and not result.is_empty() {
+    facts.hosts(db, user.id, evening_id) or db.evenings.row(evening_id)?.phase != some(:preparing)
+  }
+
   all_of(db, access.viewer(db, user, evening_id))
 }
 

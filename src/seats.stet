@@ -5,6 +5,7 @@ import ./access
 import ./access { Viewer }
 import ./account
 import ./door_code
+import ./facts
 import ./state { Seat, State }
 
 pub data Taster { key id: Text, name: Text, is_me: Bool }
@@ -52,12 +53,21 @@ fn tasters_with(db: State, viewer: Viewer, seat: Seat) -> List<Taster> {
 }
 
 export query guest_list(user: User, db: State, evening_id: Text) -> GuestList {
+  claim succeeds == facts.hosts(db, user.id, evening_id)
+
   host = access.host(db, user, evening_id)
   GuestList { seated: seated(db, host), removed: tasters_with(db, host, :removed) }
 }
 
 // Returns the evening's id. Its host, or someone who already has a seat, is just shown the way.
 export mutation join(user: User, edit db: State, code: Text) -> Text {
+  // Only an evening's own code gives a seat at it.
+  claim if succeeds {
+    facts.attends(db, user.id, result)
+      and db.evenings.row(result)?.code == door_code.tidy(code)
+      and db.seats.differs_only_at(old db.seats, (result, user.id))
+  }
+
   id = access.evening_to_join(db, user, door_code.tidy(code))
   evening = db.evenings.get(id) else fail calls.not_found()
   if evening.host_id == user.id or db.seats.has((id, user.id)) { return id }
