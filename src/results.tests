@@ -92,6 +92,29 @@ test "when guesses race the reveal, just those that were accepted are scored" {
   })
 }
 
+test "when a correction races the reveal, just one is taken, and what's shown was confirmed" {
+  set_time_limit(3m)
+  play(() => {
+    party = stocked()
+    ann = party.seat("ann")
+    party.pour(1)
+    ann.send(party.guess(1, "Chablis"))
+    (correction, revealing) = (party.correction(1, "Barolo"), party.revealing(1))
+    replies = simulate(only: [], () => tasks.map_index(2, i => {
+      if i == 0 { party.host.post_call(correction) } else { party.host.post_call(revealing) }
+    }))
+
+    shown = party.bottle(ann, 1)
+    if replies[1].status() == 200 {
+      expect replies[0].status() == 400
+      expect shown.wine?.origin == "France › Burgundy › Chablis" and shown.my_points == 20
+    } else {
+      expect replies[0].status() == 200 and replies[1].contains("changed_elsewhere")
+      expect shown.stage is :poured and shown.wine is none
+    }
+  })
+}
+
 test "a reveal is final, even after a restart" {
   play(() => {
     party = stocked()
