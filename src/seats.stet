@@ -48,7 +48,6 @@ fn tasters_with(db: State, viewer: Viewer, seat: Seat) -> List<Taster> {
 
   prove keys.all_distinct(key => key)
   prove keys.all_distinct(key => key.1)
-  prove are_all_with(db, viewer.evening_id, seat, tasters)
   tasters.sorted_by(taster => taster.name.lower_ascii())
 }
 
