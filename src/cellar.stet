@@ -73,8 +73,10 @@ export mutation add(
       and old db.places.row((evening_id, place_id)) is not none)
   claim if succeeds {
     is_saved(db, evening_id, number, contents)
-      and facts.stage(db, evening_id, number) == some(:waiting)
+      and db.bottles.row((evening_id, number)) == some(Bottle {})
+      and db.bottles.differs_only_at(old db.bottles, (evening_id, number))
       and db.wines.differs_only_at(old db.wines, (evening_id, number))
+      and identical(db, State { ..old db, bottles: db.bottles, wines: db.wines })
   }
 
   host = access.acting_host(db, user, evening_id)
@@ -94,8 +96,11 @@ export mutation correct(
   change: Edit<Contents>,
 ) -> Contents {
   claim if succeeds {
-    is_saved(db, evening_id, number, result)
+    facts.wine(old db, evening_id, number) is some(was)
+      and result == change.over(Contents(was))
+      and is_saved(db, evening_id, number, result)
       and db.wines.differs_only_at(old db.wines, (evening_id, number))
+      and identical(db, State { ..old db, wines: db.wines })
   }
 
   host = access.acting_host(db, user, evening_id)

@@ -194,6 +194,7 @@ pub State is saved_state.Stored {
       checks.keeps_rule("a guess belongs to the taster whose name it's under", are_owned)
     proved require tasters_own_guesses
 
+    // Those two tests are enough to keep every row valid, and to show it of the rows at a start.
     proved require if before.is_valid() and checks.have_passed() and are_paired and are_owned {
       after.is_valid()
     }
