@@ -18,6 +18,7 @@ Who may do what:
 Secrets:
 - Only the evening's host sees a bottle's origin or label before the reveal.
 - Only the taster who made a guess sees it before the reveal. The others, and the host, see only that they have guessed.
+- The big screen shows no origin, label or guess before its reveal, though it's opened from the host's account.
 
 Fair play:
 - A guess can be made or changed only while its bottle is being tasted. One that arrives after the reveal is refused.
@@ -38,7 +39,7 @@ Scoring:
 - Tasters don't see the tree until the first bottle is poured, so they can't watch the host build it around the bottles.
 - A taster can add a remark to a guess, which everyone sees at the reveal.
 - The host can add and rename places during the evening. Two places side by side can't have the same name, and a place that a bottle comes from can't be removed.
-- Bottles are numbered from 1 to 99, and several can be out at once. A bottle can be removed until it's poured. After that it can be set aside, as when it's corked, and then it's never revealed and scores nothing.
+- Bottles are numbered from 1 to 99, and several can be out at once. A bottle can be removed until it's poured. After that it can be set aside, as when it's corked, and then it scores nothing, and its origin and its guesses stay secret.
 - Latecomers can take a seat until the evening ends. The date is only a label: an evening begins when its first bottle is poured.
 - A taster whom the host has removed drops out of the reveals and standings, and can't come back by the code. If the host lets them back, their guesses count again.
 - An evening can't end while a bottle is being tasted. Once it has ended, nothing in it changes, and bottles that were never poured stay secret.
