@@ -1,7 +1,7 @@
 import test_tabs { css, role }
 import server/scenarios
 import ./main { play }
-import ./party { Party, planned }
+import ./party { Party, planned, stocked }
 
 with scenarios
 
@@ -84,5 +84,22 @@ test "the places' ids don't show the order that they were added in" {
       "Barolo",
     ].map(name => party.place(name))
     expect ids != ids.sorted()
+  })
+}
+
+test "a rename can't turn a sealed guess or a revealed origin into another place" {
+  play(() => {
+    party = stocked()
+    ann = party.seat("ann")
+    party.pour(1)
+    ann.send(party.guess(1, "Chablis"))
+    is_revealed = each(false, true)
+    if is_revealed { party.unveil(1) }
+    renaming = Server.places.rename(party.id, party.place("Chablis"), Edit.of("Chablis", "Volnay"))
+    reply = party.host.post_call(renaming)
+    shown = party.bottle(ann, 1)
+    expect shown.my_guess?.place == "France › Burgundy › Chablis"
+    if is_revealed { expect shown.wine?.origin == "France › Burgundy › Chablis" }
+    expect reply.contains("The tasting has begun, so places can't be renamed.")
   })
 }
