@@ -78,8 +78,9 @@ pub fn terms_stand(before: State, after: State) -> Bool {
     }
   })
 
-  places_stay = after.places.all_changes(before.places, ((evening_id, _), _, now) => {
-    now is not none
+  // A guess or an origin is saved as its places' ids, so it says whatever they're called.
+  places_stay = after.places.all_changes(before.places, ((evening_id, _), was, _) => {
+    was is none
       or (phase_of(before, evening_id) == some(:preparing)
         and phase_of(after, evening_id) is none | some(:preparing))
   })

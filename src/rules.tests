@@ -46,6 +46,10 @@ fn remove_bottle(edit db: State, number: Int) {
   db.wines.remove(("e", number))
 }
 
+fn rename_italy(edit db: State) {
+  db.places.put(("e", "it"), SavedPlace { name: "Italia", trail: ["it"] })
+}
+
 fn force_reveal(edit db: State) { db.bottles.put(("e", 1), Bottle { stage: :revealed }) }
 
 fn wine_from(country_id: Text) -> Private<Wine> {
@@ -87,9 +91,8 @@ test "tasters take their own seats, and only the host removes them or lets them 
 }
 
 test "only the host changes the tree, and no place moves" {
-  renamed = SavedPlace { name: "Italia", trail: ["it"] }
-  expect is_allowed(sample(), "hana", db => db.places.put(("e", "it"), renamed))
-  expect not is_allowed(sample(), each("ann", "hugo"), db => db.places.put(("e", "it"), renamed))
+  expect is_allowed(sample(), "hana", db => rename_italy(edit db))
+  expect not is_allowed(sample(), each("ann", "hugo"), db => rename_italy(edit db))
   expect not is_allowed(sample(), "ann", db => db.places.remove(("e", "it")))
 
   moved = SavedPlace { name: "Italy", trail: ["fr", "it"] }
@@ -119,9 +122,10 @@ test "a bottle is poured, and then revealed or set aside for good" {
   expect not is_allowed(sample(), "hana", db => db.bottles.put(("e", 1), Bottle { stage: :poured }))
 }
 
-test "once a bottle is poured, the evening, its stakes and its places stay" {
+test "once a bottle is poured, the evening stays, and its stakes and places don't change" {
   has_begun = each(false, true)
   before = if has_begun { under_way(:poured) } else { sample() }
+  expect is_allowed(before, "hana", db => rename_italy(edit db)) != has_begun
   expect is_allowed(before, "hana", db => db.places.remove(("e", "it"))) != has_begun
   expect is_allowed(before, "hana", db => db.evenings.remove("e")) != has_begun
   expect is_allowed(before, "hana", db => db.evenings.put("e", evening_of("hana"))) != has_begun
@@ -169,13 +173,15 @@ test "the change that reveals a bottle can't alter its origin" {
   }) != alters_origin
 }
 
-test "the change that pours the first bottle can't alter the stakes or remove a place" {
+test "the change that pours the first bottle can't alter the stakes or a place" {
   (stakes, removes_place) = (each(Stakes.classic, Stakes.gentle), each(false, true))
+  renames_place = each(false, true)
   expect is_allowed(sample(), "hana", db => {
     db.evenings.put("e", Evening { ..evening_of("hana"), phase: :tasting, stakes })
     db.bottles.put(("e", 1), Bottle { stage: :poured })
+    if renames_place { rename_italy(edit db) }
     if removes_place { db.places.remove(("e", "it")) }
-  }) == (stakes is :classic and not removes_place)
+  }) == (stakes is :classic and not renames_place and not removes_place)
 }
 
 test "nothing changes in an evening that has ended" {

@@ -147,7 +147,7 @@ pub State is saved_state.Stored {
     proved require stages_in_order
 
     terms_stand = tx.keeps_rule(
-      "once a bottle is poured, the evening, its stakes and its places stay",
+      "once a bottle is poured, the evening stays, and its stakes and places don't change",
       rules.terms_stand(before, after),
     )
     proved require terms_stand
