@@ -6,6 +6,7 @@ The brief leaves these open. Each has an answer for now, which the owner may wan
 - **Does a bottle have to come from a village?** No, since many wines only name a region or a country. A guess that goes deeper than the recorded origin counts as a wrong step.
 - **May the host see guesses before the reveal?** No. The host can correct an origin until then, so could otherwise fit it to a friend's guess.
 - **Can a reveal be undone if the origin was recorded wrongly?** No. The host is shown the origin and asked to confirm first.
+- **May the host mend a place's spelling once the tasting has begun?** No, not even one that they've just added. The server can't tell a new spelling from another place, which would change what was guessed and revealed.
 - **Can someone take over an evening whose host has left?** No, since they would learn its origins.
 
 ## Rules that must always hold
@@ -25,7 +26,7 @@ Fair play:
 - Nobody guesses in someone else's name, and the host doesn't guess at their own evening.
 - A reveal is final: the bottle's origin and its guesses never change afterward.
 - Every bottle has an origin.
-- Once the first bottle is poured, the stakes are fixed and no place is removed. No place ever moves.
+- Once the first bottle is poured, the stakes are fixed and no place is renamed or removed, so a guess and an origin go on meaning what they did. No place ever moves.
 
 Scoring:
 - A deeper correct guess earns more.
@@ -38,7 +39,7 @@ Scoring:
 - Tasters with equal totals share a rank. The big screen lists only the first twelve.
 - Tasters don't see the tree until the first bottle is poured, so they can't watch the host build it around the bottles.
 - A taster can add a remark to a guess, which everyone sees at the reveal.
-- The host can add and rename places during the evening. Two places side by side can't have the same name, and a place that a bottle comes from can't be removed.
+- The host can add places during the evening. Two places side by side can't have the same name, and a place that a bottle comes from can't be removed.
 - Bottles are numbered from 1 to 99, and several can be out at once. A bottle can be removed until it's poured. After that it can be set aside, as when it's corked, and then it scores nothing, and its origin and its guesses stay secret.
 - Latecomers can take a seat until the evening ends. The date is only a label: an evening begins when its first bottle is poured.
 - A taster whom the host has removed drops out of the reveals and standings, and can't come back by the code. If the host lets them back, their guesses count again.

@@ -1,3 +1,4 @@
+import calls { Edit }
 import server/access_test { Customer }
 import server/scenarios { TestClient, anonymous }
 import server/two_worlds
@@ -7,6 +8,7 @@ import ./evenings
 import ./main { play }
 import ./party { Party, details, stocked }
 import ./people { invited }
+import ./places
 import ./planting
 import ./seats
 import ./serving
@@ -58,7 +60,7 @@ fn set_up_users(name: Str) -> Customer {
 
   (host, host_id) = invited("host-{name}", :host)
   party = Party { id: host.send(Server.evenings.plan(details(title_of(name)))), host: copy host }
-  spare_ids = List.filled_by(2, _ => host.send(Server.evenings.plan(details(title_of(name)))))
+  spare_ids = List.filled_by(3, _ => host.send(Server.evenings.plan(details(title_of(name)))))
 
   // Hosts may see every account, which would count as a leak here. This one gives up the role, and
   // keeps the evening.
@@ -67,6 +69,7 @@ fn set_up_users(name: Str) -> Customer {
   taster = party.seat(name)
   _ = leaver.send(Server.seats.join(party.code()))
   use_every_route(party, taster, spare_ids[0])
+  rename_a_place(Party { id: spare_ids[1], host: copy host })
 
   Customer {
     people: [host, taster],
@@ -96,6 +99,12 @@ fn use_every_route(party: Party, taster: TestClient, spare_id: Text) {
   host.send(Server.cellar.add(encore.id, 1, encore.contents("Italy")))
   encore.pour(1)
   encore.unveil(1)
+}
+
+// This takes an evening that hasn't begun.
+fn rename_a_place(party: Party) {
+  id = party.host.send(Server.places.add(party.id, none, "Spian"))
+  _ = party.host.send(Server.places.rename(party.id, id, Edit.of("Spian", "Spain")))
 }
 
 fn title_of(name: Str) -> Title { Title.of(Text(name)) else panic("the name is short") }

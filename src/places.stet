@@ -71,6 +71,10 @@ export mutation rename(
   name: Edit<PlaceName>,
 ) -> PlaceName {
   host = access.acting_host(db, user, evening_id)
+  if host.evening.phase is not :preparing {
+    fail calls.invalid("The tasting has begun, so places can't be renamed.")
+  }
+
   var place = saved(db, evening_id, id)
   place.name = name.over(place.name)
   check_name_is_free(db, host, Place { id, name: place.name, trail: place.trail })

@@ -103,3 +103,15 @@ test "a rename can't turn a sealed guess or a revealed origin into another place
     expect reply.contains("The tasting has begun, so places can't be renamed.")
   })
 }
+
+test "once the tasting has begun, the tree's screen only offers to add places" with test_tabs {
+  play(() => {
+    party = stocked()
+    has_begun = each(false, true)
+    if has_begun { party.pour(1) }
+    tab = party.host.open_tab("/evenings/{party.id}/tree")
+    tab.click(role(:treeitem, "Italy 1 region"))
+    expect tab.is_visible("Add region")
+    expect tab.is_visible("Rename") != has_begun and tab.is_visible("Remove Italy") != has_begun
+  })
+}

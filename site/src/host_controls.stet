@@ -19,7 +19,7 @@ pub view HostControls(evening: Summary, bottle: ShownBottle, wine: ShownWine) {
   action pour() {
     skip if running
 
-    detail = "Tasters will see the tree and can guess. The stakes will be fixed, and places can't be removed."
+    detail = "Tasters will see the tree and can guess. The stakes will be fixed, and places can't be renamed or removed."
     if evening.phase is not :preparing
         or await dialog.confirm("Begin the tasting?", detail, accept: "Pour it") {
       await Server.serving.pour(evening.id, @decision.seen)

@@ -31,7 +31,7 @@ view TreeScreen(id: Text) at "/evenings/{id}/tree" in EveningLayout {
 
   if @has_begun and @is_open {
     <p class="alert warning">
-      "Tasters can see this tree now, so a place that you add could give a bottle away. Places can no longer be removed."
+      "Tasters can see this tree now, so a place that you add could give a bottle away. Places can no longer be renamed or removed, so check the spelling."
     </p>
   }
   <div class="columns">
@@ -54,10 +54,12 @@ view TreeScreen(id: Text) at "/evenings/{id}/tree" in EveningLayout {
         evening_id={id}
         all={@all}
         place={place}
-        may_remove={not @has_begun}
+        may_change={not @has_begun}
       />
     } else if @all.is_empty() {
       <TreeStarters evening_id={id} others={@others}/>
+    } else if @has_begun {
+      <p class="empty">"Choose a place to add to it."</p>
     } else {
       <p class="empty">
         "Choose a place to add to it, rename it or remove it. Put in more places than your bottles come from, so that the tree doesn't give them away."
@@ -77,7 +79,7 @@ fn census(all: [Place]) -> Text {
   Level.all.map(level => level.counted(all.count(place => place.level() == level))).join(", ")
 }
 
-view PlacePanel(evening_id: Text, all: List<Place>, place: Place, may_remove: Bool) {
+view PlacePanel(evening_id: Text, all: List<Place>, place: Place, may_change: Bool) {
   live branch = tree.branch(all, place.id)
   live decision = calls.deciding_on(@branch)
   live inside = tree.below(all, place.trail)
@@ -110,9 +112,9 @@ view PlacePanel(evening_id: Text, all: List<Place>, place: Place, may_remove: Bo
       }
       <AddForm evening_id={evening_id} parent_id={place.id} level={level}/>
     }
-    <hr/>
-    <RenameForm evening_id={evening_id} place={place}/>
-    if may_remove {
+    if may_change {
+      <hr/>
+      <RenameForm evening_id={evening_id} place={place}/>
       <button class="ghost danger" on.click={remove()}>"Remove {place.name}"</button>
     }
   </aside>
