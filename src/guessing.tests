@@ -123,3 +123,22 @@ test "an evening that runs past its date still takes guesses" {
     expect party.bottle(ann, 1).my_guess?.place == "Italy"
   })
 }
+
+test "a guess isn't called sealed while another is on its way to replace it" with test_tabs {
+  play(() => {
+    party = stocked()
+    ann = party.seat("ann")
+    party.pour(1)
+    ann.send(party.guess(1, "Italy"))
+    tab = ann.open_tab("/evenings/{party.id}/bottles/1")
+    tab.set_network(:late_reply(5s))
+    tab.click("France")
+    tab.click("Seal my guess")
+    tab.click("Italy")
+    wait(1s)
+    expect party.bottle(ann, 1).my_guess?.place == "France"
+    expect not tab.is_visible("Sealed. You can change it until the reveal.")
+    wait(10s)
+    expect tab.is_visible("Until you seal this, your guess is still France.")
+  })
+}
