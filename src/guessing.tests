@@ -142,3 +142,40 @@ test "a guess isn't called sealed while another is on its way to replace it" wit
     expect tab.is_visible("Until you seal this, your guess is still France.")
   })
 }
+
+test "whatever the screen calls sealed is what's saved once the network has caught up"
+    with test_tabs {
+  play(() => {
+    party = stocked()
+    ann = party.seat("ann")
+    party.pour(1)
+    ann.send(party.guess(1, "Italy"))
+    tab = ann.open_tab("/evenings/{party.id}/bottles/1")
+    tab.set_network(
+      each(:ok, :late_request(9s), :late_reply(9s), :lost_request(2), :lost_reply(2)),
+      only: "/_calls/guessing/guess",
+    )
+    tab.click("France")
+    tab.click("Seal my guess")
+    if each(false, true) {
+      tab.click("Standings")
+      tab.back()
+    }
+
+    // Each second, she tries both places.
+    var called_sealed = Set<Text>()
+    for _ in 0..15 {
+      for place in ["Italy", "France"] {
+        tab.click(place)
+        if tab.is_visible("Sealed. You can change it until the reveal.") {
+          called_sealed.add(place)
+        }
+      }
+
+      wait(1s)
+    }
+
+    expect party.bottle(ann, 1).my_guess?.place == "France"
+    expect called_sealed.has("France") and not called_sealed.has("Italy")
+  })
+}
