@@ -13,7 +13,16 @@ pub view GuessForm(evening: Summary, bottle: ShownBottle, all: List<Place>) {
   var trail: List<Text> = bottle.my_guess?.trail else []
   var remark: Text = bottle.my_guess?.remark else ""
   live stakes = evening.details.stakes
-  live is_sealed = bottle.my_guess is some(mine) and mine.trail == @trail and mine.remark == @remark
+
+  // A guess that's on its way will replace the saved one, even if the taster has been to another
+  // screen since they sent it.
+  live is_sealing = Server.guessing.guess.pending.any(
+    call => call.args.evening_id == evening.id and call.args.number == bottle.number
+  )
+  live is_sealed = not @is_sealing
+    and bottle.my_guess is some(mine)
+    and mine.trail == @trail
+    and mine.remark == @remark
 
   action seal() {
     skip if running
@@ -42,12 +51,14 @@ pub view GuessForm(evening: Summary, bottle: ShownBottle, all: List<Place>) {
         "A remark for the reveal (optional)"
         <input value={edit @remark} maxlength="140" placeholder="Flint, lemon, wet stone…"/>
       </label>
-      <button class="primary" disabled={@trail.is_empty() or @is_sealed}>
+      <button class="primary" disabled={@trail.is_empty() or @is_sealing or @is_sealed}>
         <Icon name={icons.lock}/>
         "Seal my guess"
       </button>
       <p role="status" class="muted" class.success={@is_sealed}>
-        if @is_sealed {
+        if @is_sealing {
+          "Sealing the guess that you sent…"
+        } else if @is_sealed {
           "Sealed. You can change it until the reveal."
         } else if bottle.my_guess is some(mine) {
           "Until you seal this, your guess is still {mine.place}."
