@@ -1,5 +1,6 @@
 import test_tabs { css }
 import server/scenarios { becomes_true }
+import ./cellar
 import ./evenings
 import ./main { play }
 import ./party { stocked }
@@ -46,5 +47,22 @@ test "in a crowd, the big screen lists the leaders and counts the rest" with tes
     tab = party.host.open_tab("/room/{party.id}")
     names = tab.texts(css(".taster"))
     expect names.size == 12 and names[0] == "zoe" and tab.is_visible("and 2 more")
+  })
+}
+
+test "the standings stay on the big screen when a flight of six is out" with test_tabs {
+  play(() => {
+    party = stocked()
+    for name in ["ann", "bo", "cy", "di"] { _ = party.seat(name) }
+    for number in 4..=6 {
+      party.host.send(Server.cellar.add(party.id, number, party.contents("Italy")))
+    }
+
+    for number in 1..=6 { party.pour(number) }
+    party.unveil(1)
+    tab = party.host.open_tab("/room/{party.id}")
+    tab.resize(1920, 1080)
+    ladder = tab.bounding_box(css(".ladder"))
+    expect ladder.y + ladder.height <= 1080.0
   })
 }
