@@ -66,3 +66,28 @@ test "the standings stay on the big screen when a flight of six is out" with tes
     expect ladder.y + ladder.height <= 1080.0
   })
 }
+
+test "nothing falls off the big screen for two dozen tasters, however many bottles are out"
+    with test_tabs {
+  set_time_limit(3m)
+  play(() => {
+    party = stocked()
+    for i in 1..=24 { _ = party.seat("guest{i}") }
+    for number in 4..=14 {
+      party.host.send(Server.cellar.add(party.id, number, party.contents("Italy")))
+    }
+
+    party.pour(1)
+    if each(false, true) { party.unveil(1) }
+    tab = party.host.open_tab("/room/{party.id}")
+    for number in 2..=14 {
+      for (width, height) in [(1920, 1080), (1280, 720), (1024, 768)] {
+        tab.resize(width, height)
+        expect tab.bounding_box(css(".room")).height <= F64(height)
+      }
+
+      party.pour(number)
+      tab.reload()
+    }
+  })
+}
