@@ -7,6 +7,7 @@ The brief leaves these open. Each has an answer for now, which the owner may wan
 - **May the host see guesses before the reveal?** No. The host can correct an origin until then, so could otherwise fit it to a friend's guess.
 - **Can a reveal be undone if the origin was recorded wrongly?** No. The host is shown the origin and asked to confirm first.
 - **May the host mend a place's spelling once the tasting has begun?** No, not even one that they've just added. The server can't tell a new spelling from another place, which would change what was guessed and revealed.
+- **What should the big screen do when a reveal has more than about ten different guesses?** It stops shrinking the tree while that can still be read, so the last branches run off the bottom. The phones have them all.
 - **Can someone take over an evening whose host has left?** No, since they would learn its origins.
 
 ## Rules that must always hold
@@ -36,7 +37,7 @@ Scoring:
 
 ## Other rules
 - A step below a wrong one is wrong too. A bottle with no guess scores nothing.
-- Tasters with equal totals share a rank. The big screen lists only the first twelve.
+- Tasters with equal totals share a rank. The big screen lists only the first twelve, and only the first six of the bottles that are out.
 - Tasters don't see the tree until the first bottle is poured, so they can't watch the host build it around the bottles.
 - A taster can add a remark to a guess, which everyone sees at the reveal.
 - The host can add places during the evening. Two places side by side can't have the same name, and a place that a bottle comes from can't be removed.

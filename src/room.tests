@@ -53,21 +53,24 @@ test "in a crowd, the big screen lists the leaders and counts the rest" with tes
 test "the standings stay on the big screen when a flight of six is out" with test_tabs {
   play(() => {
     party = stocked()
-    for name in ["ann", "bo", "cy", "di"] { _ = party.seat(name) }
+    tasters = ["ann", "bo", "cy", "di"].map(name => party.seat(name))
     for number in 4..=6 {
       party.host.send(Server.cellar.add(party.id, number, party.contents("Italy")))
     }
 
     for number in 1..=6 { party.pour(number) }
+    tasters[0].send(party.guess(3, "France"))
     party.unveil(1)
     tab = party.host.open_tab("/room/{party.id}")
     tab.resize(1920, 1080)
     ladder = tab.bounding_box(css(".ladder"))
     expect ladder.y + ladder.height <= 1080.0
+    expect tab.texts(css(".flight b")) == [2, 3, 4, 5, 6].map(number => "Bottle {number}")
+    expect tab.texts(css(".flight span")) == ["0/4", "1/4", "0/4", "0/4", "0/4"]
   })
 }
 
-test "nothing falls off the big screen for two dozen tasters, however many bottles are out"
+test "the bottles and the standings fit the big screen for two dozen tasters, however many are out"
     with test_tabs {
   set_time_limit(3m)
   play(() => {

@@ -2,9 +2,9 @@
 import icons { Icon }
 import ../../src/guessing { RollCall }
 
-pub fn tally(roll: RollCall) -> Text {
-  "{roll.guessed.size} of {roll.guessed.size + roll.thinking.size} guessed"
-}
+pub fn head_count(roll: RollCall) -> Int { roll.guessed.size + roll.thinking.size }
+
+pub fn tally(roll: RollCall) -> Text { "{roll.guessed.size} of {head_count(roll)} guessed" }
 
 pub view RollCallList(roll: RollCall) {
   <ul class="row roll" aria-label={tally(roll)}>

@@ -12,15 +12,23 @@ main { display: grid; align-content: center; gap: 1.5em; padding: 0 }
 .welcome h2 { font-size: 2.8em }
 .welcome .door-code { color: var(--gold); font-size: 4.5em }
 
-/* Nobody scrolls a projector, so the tree and the standings shrink as they get more rows. */
+/* Nobody scrolls a projector, so the tree, the standings and a roll call shrink as they get longer. */
 .fitted { font-size: clamp(0.5em, 62dvh / (var(--rows) * 5 + var(--pins) * 0.45), 1.1em) }
 ol { margin: 0.75em 0 0; padding: 0; list-style: none; font-size: clamp(0.55em, 52dvh / (var(--rows) * 2.6), 1em) }
+.names { font-size: clamp(0.5em, 18em / max(1, var(--tasters)), 1em) }
 
 .glass { --bottle-height: 4em; display: flex; align-items: center; gap: 1em; padding: 0.9em 1.25em; border-radius: 0.8em; background: var(--card) }
 .glass > div { display: grid; gap: 0.3em }
 main > .glass:only-child { --bottle-height: 13em; gap: 2.5em; padding: 2em 2.5em; font-size: 1.4em }
 aside .glass h2 { font-size: 1.1em }
 aside .names { display: none }
+
+.flight { padding: 0.6em 1.25em; border-radius: 0.8em; background: var(--card) }
+.flight h2 { font-size: 1.4em }
+.flight ul { display: grid; grid-template-columns: 1fr 1fr; gap: 0 1.25em; margin: 0.4em 0 0; padding: 0 }
+.flight li { justify-content: space-between; padding: 0.15em 0 }
+main > .flight { font-size: 2em }
+aside .flight { font-size: 0.7em }
 
 aside { display: flex; flex-direction: column; gap: 1em }
 .ladder { flex: 1; padding: 1.25em; border-radius: 0.8em; background: #00000038 }

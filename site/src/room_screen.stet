@@ -52,12 +52,12 @@ view RoomScreen(id: Text) at "/room/{id}" in Layout {
           />
         </div>
       } else {
-        for glass in @current.glasses { <InTheGlass glass={glass}/> }
+        <Glasses glasses={@current.glasses} room_for={2}/>
       }
     </main>
     <aside>
       if @current.latest is not none {
-        for glass in @current.glasses { <InTheGlass glass={glass}/> }
+        <Glasses glasses={@current.glasses} room_for={1}/>
       }
       <Ladder current={@current.standings}/>
     </aside>
@@ -77,13 +77,41 @@ view Welcome(code: Text) {
   </div>
 }
 
+// Each bottle has a card if there's room for them all, and otherwise they share one.
+view Glasses(glasses: List<Glass>, room_for: Int) {
+  if glasses.size <= room_for {
+    for glass in glasses { <InTheGlass glass={glass}/> }
+  } else {
+    <Flight glasses={glasses}/>
+  }
+}
+
+const flight_size = 6
+
+view Flight(glasses: List<Glass>) {
+  <div class="flight">
+    <h2>"Guesses so far"</h2>
+    <ul>
+      for glass in glasses[..min(flight_size, glasses.size)] {
+        <li>
+          <b>"Bottle {glass.number}"</b>
+          <span>"{glass.roll_call.guessed.size}/{roll_call.head_count(glass.roll_call)}"</span>
+        </li>
+      }
+    </ul>
+    if glasses.size > flight_size { <p>"and {glasses.size - flight_size} more"</p> }
+  </div>
+}
+
 view InTheGlass(glass: Glass) {
   <div class="glass">
     <BottleArt number={glass.number} stage={:poured}/>
     <div>
       <h2>"Where is bottle {glass.number} from?"</h2>
       <p>{tally(glass.roll_call)}</p>
-      <div class="names"><RollCallList roll={glass.roll_call}/></div>
+      <div class="names" style.--tasters={roll_call.head_count(glass.roll_call)}>
+        <RollCallList roll={glass.roll_call}/>
+      </div>
     </div>
   </div>
 }
