@@ -115,3 +115,12 @@ test "once the tasting has begun, the tree's screen only offers to add places" w
     expect tab.is_visible("Rename") != has_begun and tab.is_visible("Remove Italy") != has_begun
   })
 }
+
+test "a second space doesn't make a different name" {
+  play(() => {
+    party = planned()
+    _ = party.host.send(Server.places.add(party.id, none, "New Zealand"))
+    expect party.host.send(Server.places.add(party.id, none, "New  Zealand")) fails e
+      and e.message == "New Zealand is already there."
+  })
+}
