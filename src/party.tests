@@ -1,6 +1,7 @@
 // Sets up the evenings that the scenes take place at.
 import calls { Edit, ExportCall, Seen }
 import time
+import unicode
 import server/scenarios { TestClient }
 import ../share/tree { Place, PlaceName }
 import ./account
@@ -140,6 +141,21 @@ pub fn Party.unveil(self, number: BottleNumber) { @host.send(@revealing(number))
 
 pub fn Party.set_aside(self, number: BottleNumber) {
   @host.send(Server.serving.set_aside(@id, @seen(number)))
+}
+
+// ## Text that's pasted
+
+// Ways to write two words that read the same as with one space between them.
+pub fn look_alikes(first: Str, second: Str) -> List<Text> {
+  spaced = characters("White_Space").flat_map(c => ["{first}{c}{second}", "{first} {c}{second}{c}"])
+  hidden = characters("Default_Ignorable_Code_Point")
+    .flat_map(c => ["{first}{c} {second}", "{c} {first} {second}"])
+  spaced + hidden
+}
+
+// The first and the last of each run of characters that have this property.
+fn characters(property: Str) -> List<Char> {
+  (unicode.property_ranges(property) else panic("not a property")).map(code => Char(u32(code)))
 }
 
 // ## For the two-worlds tests

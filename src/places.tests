@@ -1,7 +1,7 @@
 import test_tabs { css, role }
 import server/scenarios
 import ./main { play }
-import ./party { Party, planned, stocked }
+import ./party { Party, look_alikes, planned, stocked }
 
 with scenarios
 
@@ -122,5 +122,22 @@ test "a second space doesn't make a different name" {
     _ = party.host.send(Server.places.add(party.id, none, "New Zealand"))
     expect party.host.send(Server.places.add(party.id, none, "New  Zealand")) fails e
       and e.message == "New Zealand is already there."
+  })
+}
+
+test "no name that reads the same as its neighbor's can be added, or given by a rename" {
+  play(() => {
+    party = planned()
+    _ = party.host.send(Server.places.add(party.id, none, "New Zealand"))
+    other = party.host.send(Server.places.add(party.id, none, "Newzealand"))
+    for text in look_alikes("New", "Zealand") {
+      name = PlaceName.of(text) else panic("it's short")
+      for reply in [
+        party.host.post_call(Server.places.add(party.id, none, name)),
+        party.host.post_call(Server.places.rename(party.id, other, Edit.of("Newzealand", name))),
+      ] {
+        expect reply.contains("New Zealand is already there.")
+      }
+    }
   })
 }

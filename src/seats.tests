@@ -3,7 +3,7 @@ import server/scenarios { anonymous, becomes_true }
 import ./account { join_by_form, joined, signed_in }
 import ./evenings
 import ./main { play }
-import ./party { host_named, planned }
+import ./party { host_named, look_alikes, planned }
 
 with scenarios
 
@@ -81,6 +81,16 @@ test "nobody without a seat sees an evening, whatever their role" {
     expect anonymous().send(Server.evenings.summary(party.id)) fails e and e.kind is :signed_out
     for stranger in [joined("mal"), host_named("hugo"), signed_in("admin")] {
       expect stranger.send(Server.evenings.summary(party.id)) fails e and e.kind is :not_found
+    }
+  })
+}
+
+test "a code that reads right gives a seat, whatever was pasted with it" {
+  play(() => {
+    (party, ann) = (planned(), joined("ann"))
+    code = party.code()
+    for typed in look_alikes(code[..3], code[3..]) {
+      expect ann.send(Server.seats.join(typed)) == party.id
     }
   })
 }
