@@ -1,4 +1,5 @@
 // The code that lets a taster take a seat at an evening.
+import ./typed_text
 
 // It's read across a dim room, so it has no letters or digits that are easily mixed up.
 const alphabet = "ACDEFHJKMNPQRTUVWXY34679"
@@ -11,6 +12,8 @@ pub fn random() -> Text {
 }
 
 // Forgives small letters, spaces and hyphens in a code that someone has typed.
-pub fn tidy(typed: Str) -> Text { typed.upper_ascii().replace(" ", "").replace("-", "") }
+pub fn tidy(typed: Str) -> Text {
+  typed_text.words(typed).join("").upper_ascii().replace("-", "")
+}
 
 expect tidy(" k7q-m 3x") == "K7QM3X"

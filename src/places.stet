@@ -10,6 +10,7 @@ import ./access
 import ./access { Viewer }
 import ./facts
 import ./state { SavedPlace, State }
+import ./typed_text
 
 pub fn all_of(db: State, viewer: Viewer) -> List<Place> {
   if not viewer.may_see_tree() { return [] }
@@ -84,10 +85,10 @@ export mutation rename(
 
 // A taster couldn't choose between two places side by side that have the same name.
 fn check_name_is_free(db: State, host: Viewer, place: Place) {
-  name_key = unicode.name_key(place.name)
+  name_key = typed_text.name_key(place.name)
   for other in all_of(db, host) {
     is_beside = other.id != place.id and other.parent_id() == place.parent_id()
-    if is_beside and unicode.name_key(other.name) == name_key {
+    if is_beside and typed_text.name_key(other.name) == name_key {
       fail calls.invalid("{other.name} is already there.")
     }
   }
