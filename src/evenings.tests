@@ -1,5 +1,5 @@
 import test_tabs { css }
-import server/scenarios
+import server/scenarios { becomes_true, wait }
 import ./account { joined }
 import ./main { play }
 import ./party { Party, details, host_named, stocked }
@@ -130,5 +130,24 @@ test "a taster can't change, end or delete an evening" {
     ] {
       expect ann.send(call) fails e and e.kind is :forbidden
     }
+  })
+}
+
+test "stakes that were chosen but not saved aren't shown as the ones that a pour has fixed"
+    with test_tabs {
+  play(() => {
+    party = stocked()
+    tab = party.host.open_tab("/evenings/{party.id}/settings")
+    tab.type("Stakes", "ruthless")
+    party.pour(1)
+    expect becomes_true(
+      5s,
+      () => tab.is_visible("These were fixed when the first bottle was poured."),
+    )
+    expect tab.value(css("select")) == "classic"
+    wait(1s)
+    tab.type("Title", "Old vines")
+    tab.click("Save")
+    expect party.host.send(Server.evenings.summary(party.id)).details == details("Old vines")
   })
 }
