@@ -28,6 +28,13 @@ view DetailsForm(evening: Summary) {
   var draft = Draft.of(evening.details)
   live has_begun = evening.phase is not :preparing
 
+  // Locking the field doesn't take back a choice that hadn't been saved.
+  task show_fixed_stakes {
+    restart on @has_begun
+
+    if @has_begun { @draft.stakes.set(evening.details.stakes) }
+  }
+
   <form
     class="card"
     edits={edit @draft}
