@@ -76,7 +76,10 @@ pub fn check_not_ended(evening: Evening) {
 // The user, as a viewer of each evening that they host or have a seat at.
 pub fn evenings_of(db: State, user: User) -> List<Viewer> {
   claim if succeeds {
-    every found in result { facts.attends(db, user.id, found.evening_id) }
+    every found in result {
+      facts.attends(db, user.id, found.evening_id)
+        and found.is_host() == facts.hosts(db, user.id, found.evening_id)
+    }
   }
 
   hosted = db.evenings.all_with_key(it => it.host, user.id).keys()

@@ -43,7 +43,10 @@ fn Summary.new(db: State, viewer: Viewer) -> Summary {
 // Lists the user's evenings, with the latest first.
 export query mine(user: User, db: State) -> List<Summary> {
   claim if succeeds {
-    every listed in result { facts.attends(db, user.id, listed.id) }
+    every listed in result {
+      facts.attends(db, user.id, listed.id)
+        and (listed.code is not none) == facts.hosts(db, user.id, listed.id)
+    }
   }
 
   summaries = access.evenings_of(db, user).map(viewer => Summary(db, viewer))
