@@ -9,6 +9,9 @@ The brief leaves these open. Each has an answer for now, which the owner may wan
 - **May the host mend a place's spelling once the tasting has begun?** No, not even one that they've just added. The server can't tell a new spelling from another place, which would change what was guessed and revealed.
 - **What should the big screen do when a reveal has more than about ten different guesses?** It stops shrinking the tree while that can still be read, so the last branches run off the bottom. The phones have them all.
 - **Can someone take over an evening whose host has left?** No, since they would learn its origins.
+- **May two tasters go by the same name, or change theirs during or after an evening?** Yes, and every screen follows. So one can pose as another, the host can't tell which to remove, and an ended evening's winner can take any name.
+- **Should a removed taster be kept from coming back with a new account?** They aren't. The door code can't be changed, and wrong codes can be tried without limit.
+- **May a host disable someone who is at another host's evening?** Yes, even a rival at an evening where they're a taster themselves. That signs the person out until they're enabled again.
 
 ## Rules that must always hold
 Who may do what:
@@ -44,6 +47,6 @@ Scoring:
 - Bottles are numbered from 1 to 99, and several can be out at once. A bottle can be removed until it's poured. After that it can be set aside, as when it's corked, and then it scores nothing, and its origin and its guesses stay secret.
 - Latecomers can take a seat until the evening ends. The date is only a label: an evening begins when its first bottle is poured.
 - A taster whom the host has removed drops out of the reveals and standings, and can't come back by the code. If the host lets them back, their guesses count again.
-- An evening can't end while a bottle is being tasted. Once it has ended, nothing in it changes, and bottles that were never poured stay secret.
+- An evening can't end while a bottle is being tasted. Once it has ended, nothing in it changes but people's names, and bottles that were never poured stay secret.
 - An evening can be deleted only before its first bottle is poured.
 - A host who is made a taster keeps the evenings that they already have.
