@@ -1,7 +1,9 @@
 import test_tabs { css, role }
 import server/scenarios
+import ./cellar
 import ./main { play }
 import ./party { Party, look_alikes, planned, stocked }
+import ./planting
 
 with scenarios
 
@@ -139,5 +141,27 @@ test "no name that reads the same as its neighbor's can be added, or given by a 
         expect reply.contains("New Zealand is already there.")
       }
     }
+  })
+}
+
+test "Rhone can't be added beside Rhône" {
+  play(() => {
+    party = planned()
+    party.host.send(Server.planting.use_classic_map(party.id))
+    expect party.host.send(Server.places.add(party.id, party.place("France"), "Rhone")) fails e
+      and e.message == "Rhône is already there."
+  })
+}
+
+test "Österreich is listed between New Zealand and Spain" with test_tabs {
+  play(() => {
+    party = planned()
+    party.host.send(Server.planting.use_classic_map(party.id))
+    _ = party.host.send(Server.places.add(party.id, none, "Österreich"))
+    party.host.send(Server.cellar.add(party.id, 1, party.contents("Chablis")))
+    party.pour(1)
+    tab = party.seat("ann").open_tab("/evenings/{party.id}/bottles/1")
+    expect tab.texts(css(".step label"))[5..]
+      == ["New Zealand", "Österreich", "Spain", "United States"]
   })
 }
