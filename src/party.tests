@@ -29,6 +29,17 @@ pub fn details(title: Title, day: Int = 1) -> Details {
 
 pub fn host_named(name: Str) -> TestClient { invited(name, :host).0 }
 
+// Someone whose account has a name that's not the one in their email address.
+pub fn named(login: Str, name: Str) -> TestClient {
+  person = joined(login)
+  rename_account(person, name)
+  person
+}
+
+pub fn rename_account(person: TestClient, name: Str) {
+  _ = person.send(Server.account.rename(Edit.of(person.send(Server.account.my_name()), name)))
+}
+
 // Hana's evening, with nothing in it yet.
 pub fn planned() -> Party {
   host = host_named("hana")
@@ -86,7 +97,7 @@ pub fn Party.plant(self) {
   }
 }
 
-fn Party.add_place(self, parent_id: Text?, name: Str) {
+pub fn Party.add_place(self, parent_id: Text?, name: Str) {
   valid_name = PlaceName.of(Text(name)) else panic("not a name")
   _ = @host.send(Server.places.add(@id, parent_id, valid_name))
 }
@@ -156,6 +167,19 @@ pub fn look_alikes(first: Str, second: Str) -> List<Text> {
 // The first and the last of each run of characters that have this property.
 fn characters(property: Str) -> List<Char> {
   (unicode.property_ranges(property) else panic("not a property")).map(code => Char(u32(code)))
+}
+
+// Each Latin letter that has an accent, with the plain letter under it. Unicode takes most of them
+// apart, but not those with a stroke.
+pub fn accented_letters() -> List<(Text, Text)> {
+  var letters: List<(Text, Text)> = [("Ø", "O"), ("ł", "l"), ("Đ", "D"), ("ħ", "h")]
+  for code in 0xc0..0x1f00 {
+    letter: Text = "{Char(u32(code))}"
+    parts = unicode.nfd(letter)
+    if parts[0] is 'a'..='z' | 'A'..='Z' { letters.push((letter, Text(parts[..1]))) }
+  }
+
+  letters
 }
 
 // ## For the two-worlds tests

@@ -2,8 +2,9 @@ import test_tabs { css, role }
 import server/scenarios
 import ./cellar
 import ./main { play }
-import ./party { Party, look_alikes, planned, stocked }
+import ./party { Party, look_alikes, named, planned, stocked }
 import ./planting
+import ./seats
 
 with scenarios
 
@@ -163,5 +164,34 @@ test "Österreich is listed between New Zealand and Spain" with test_tabs {
     tab = party.seat("ann").open_tab("/evenings/{party.id}/bottles/1")
     expect tab.texts(css(".step label"))[5..]
       == ["New Zealand", "Österreich", "Spain", "United States"]
+  })
+}
+
+test "every list of places or tasters puts an accented name where its plain one would be"
+    with test_tabs {
+  play(() => {
+    party = planned()
+    names: List<Text> = ["Ábel", "Adam", "Émile", "Eva", "Łucja", "Luis", "Øyvind", "Zoë"]
+    for i, name in reverse names {
+      party.add_place(none, name)
+      _ = named("guest{i}", name).send(Server.seats.join(party.code()))
+    }
+
+    tab = party.host.open_tab("/evenings/{party.id}")
+    tab.click("Add a bottle")
+    tab.press_in("Comes from", "arrowdown")
+    expect tab.texts(role(:option)) == names
+    tab.visit("/evenings/{party.id}/tree")
+    expect tab.texts(role(:treeitem)) == names
+    tab.visit("/evenings/{party.id}/tasters")
+    expect tab.texts(css(".taster")) == names
+
+    party.host.send(Server.cellar.add(party.id, 1, party.contents("Eva")))
+    party.pour(1)
+    party.unveil(1)
+    tab.visit("/evenings/{party.id}/standings")
+    expect tab.texts(css(".taster")) == names
+    tab.click("Taster")
+    expect tab.texts(css(".taster")) == names
   })
 }

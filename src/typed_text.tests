@@ -1,0 +1,26 @@
+import ./party { accented_letters }
+
+test "an accent on a Latin letter makes no difference to a name, however it's typed" {
+  for (accented, plain) in accented_letters() {
+    for typed in [copy accented, unicode.nfd(accented)] {
+      expect name_key("{typed}b{typed}") == name_key("{plain}b{plain}")
+    }
+  }
+}
+
+test "nor does any mark that's put on one" {
+  for code in 0x300..0x1_0000 {
+    mark = Char.of(code) else continue
+    if unicode.mark_category(mark) == some(:nonspacing_mark) {
+      expect name_key("An{mark}n") == name_key("Ann")
+    }
+  }
+}
+
+test "other letters still count, and so do the marks of other alphabets" {
+  for (one, other) in [
+    ("Rhône", "Rhine"), ("Май", "Маи"), ("Νεμέα", "Νεμεα"), ("ガ", "カ"), ("कुल", "कल"),
+  ] {
+    expect name_key(one) != name_key(other)
+  }
+}
