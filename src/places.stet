@@ -2,7 +2,6 @@
 import calls { Edit, Seen }
 import codec
 import sha256
-import unicode
 import server/backend { Tx, User }
 import ../share/scoring { Trail }
 import ../share/tree { Place, PlaceName }
@@ -19,7 +18,7 @@ pub fn all_of(db: State, viewer: Viewer) -> List<Place> {
     .to_list()
     .map(((key, saved)) => { Place { id: key.1, name: saved.name, trail: saved.trail } })
 
-  places.sorted_by(place => unicode.name_key(place.name))
+  places.sorted_by(place => typed_text.name_key(place.name))
 }
 
 pub fn saved(db: State, evening_id: Str, id: Str) -> SavedPlace {

@@ -7,6 +7,7 @@ import ./account
 import ./door_code
 import ./facts
 import ./state { Seat, State }
+import ./typed_text
 
 pub data Taster { key id: Text, name: Text, is_me: Bool }
 pub data GuestList { seated: List<Taster>, removed: List<Taster> }
@@ -48,7 +49,7 @@ fn tasters_with(db: State, viewer: Viewer, seat: Seat) -> List<Taster> {
 
   prove keys.all_distinct(key => key)
   prove keys.all_distinct(key => key.1)
-  tasters.sorted_by(taster => taster.name.lower_ascii())
+  tasters.sorted_by(taster => typed_text.name_key(taster.name))
 }
 
 export query guest_list(user: User, db: State, evening_id: Text) -> GuestList {

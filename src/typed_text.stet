@@ -1,4 +1,5 @@
 // Text that someone has typed or pasted, as another person would read it.
+import text_search
 import unicode
 
 // Any run of spaces parts two words, and invisible characters are left out.
@@ -9,5 +10,24 @@ pub fn words(typed: Str) -> List<Text> {
 
 expect words(" New\u{a0} Zea\u{ad}land\u{200b}") == ["New", "Zealand"]
 
-// This is the same for two names that differ only in capitals or in what can't be seen.
-pub fn name_key(typed: Str) -> Text { unicode.name_key(words(typed).join(" ")) }
+// Names of places and tasters are compared and sorted by this. It's the same for two that differ
+// only in capitals, in accents on Latin letters or in what can't be seen.
+pub fn name_key(typed: Str) -> Text {
+  unicode.name_key(without_latin_accents(words(typed).join(" ")))
+}
+
+// In other alphabets, a mark is often part of the spelling.
+fn without_latin_accents(text: Str) -> Text {
+  var plain = "", is_latin = false
+  for c in text.chars {
+    is_mark = unicode.mark_category(c) is not none
+    if not is_mark { is_latin = unicode.script(c) is :latin }
+    if not is_latin or c is 'a'..='z' | 'A'..='Z' {
+      plain.push_char(c)
+    } else if not is_mark {
+      plain.add(text_search.fold(unicode.name_key("{c}")))
+    }
+  }
+
+  plain
+}

@@ -93,5 +93,5 @@ fn matching(all: [Place], search: Str) -> List<combobox.Option> {
   all
     .map(place => combobox.Option { value: place.id, label: tree.describe(all, place.trail) })
     .filter(option => text_search.contains(option.label, search))
-    .sorted_by(option => option.label)
+    .sorted_by(option => text_search.fold(option.label))
 }
