@@ -45,10 +45,8 @@ test "only hosts can tell what a taster's email address is" with scenarios {
 }
 
 // List what a lower role may use after `except`, so that a route that's added later is refused too.
-const only_for_admins = """
-  /_calls/people/* except /_calls/people/list /_calls/people/invite /_calls/people/withdraw
-  /_calls/people/set_disabled
-  """
+const only_for_admins =
+  "/_calls/people/* except /_calls/people/list /_calls/people/invite /_calls/people/withdraw"
 
 // This is called for each of two circles of friends, on one server. Each has an evening, with its
 // host and a taster.

@@ -10,6 +10,7 @@ import server/compression
 import server/config
 import server/earlier_pages
 import server/http
+import server/members
 import server/private_rows
 import server/saved_state
 import ./access
@@ -25,6 +26,10 @@ import ./whole_round
 // Only these can look inside a bottle or a guess. The first two claim whom they do that for, and
 // the rules show nobody anything.
 claim never uses private_rows.read_as except [access.wine, access.guess, state.State.rules]
+
+// Nothing else disables or enables an account, and this claims that only an admin gets that far.
+claim never uses members.disable except [people.set_disabled]
+claim never uses members.enable except [people.set_disabled]
 
 fn main() {
   system.private_file_modes()  // so that this machine's other users can't read what it saves
