@@ -11,14 +11,13 @@ The brief leaves these open. Each has an answer for now, which the owner may wan
 - **Can someone take over an evening whose host has left?** No, since they would learn its origins.
 - **May two tasters go by the same name, or change theirs during or after an evening?** Yes, and every screen follows. So one can pose as another, the host can't tell which to remove, and an ended evening's winner can take any name.
 - **Should a removed taster be kept from coming back with a new account?** They aren't. The door code can't be changed, and wrong codes can be tried without limit.
-- **May a host disable someone who is at another host's evening?** Yes, even a rival at an evening where they're a taster themselves. That signs the person out until they're enabled again.
 
 ## Rules that must always hold
 Who may do what:
 - **A visitor** can only sign in, create an account or reset a password.
 - **A taster** is anyone with an account. They take a seat at an evening with its code, guess, and see that evening's tree, reveals and standings. They see nothing of an evening at which they have no seat.
-- **A host** can also plan evenings, see who has an account, and invite or disable tasters. Only an evening's own host changes it, its tree or its bottles. At anyone else's evening, a host is a taster.
-- **An admin** is a host who also gives out roles. That shows them nothing more of anyone's evening.
+- **A host** can also plan evenings, see who has an account, invite tasters and withdraw their invitations. Only an evening's own host changes it, its tree or its bottles. At anyone else's evening, a host is a taster.
+- **An admin** is a host who also gives out roles. That shows them nothing more of anyone's evening. Only an admin disables or enables an account.
 
 Secrets:
 - Only the evening's host sees a bottle's origin or label before the reveal.
@@ -51,3 +50,4 @@ Scoring:
 - An evening can't end while a bottle is being tasted. Once it has ended, nothing in it changes but people's names, and bottles that were never poured stay secret.
 - An evening can be deleted only before its first bottle is poured.
 - A host who is made a taster keeps the evenings that they already have.
+- Only an admin can withdraw an invitation that has been disabled, since that frees its address.
