@@ -63,6 +63,10 @@ pub fn Party.taster_id(self, name: Str) -> Text {
     else panic("not here")).id
 }
 
+pub fn Party.seated_names(self) -> List<Text> {
+  @host.send(Server.seats.guest_list(@id)).seated.map(taster => taster.name)
+}
+
 pub fn Party.remove_taster(self, name: Str) {
   @host.send(Server.seats.set_seat(@id, @taster_id(name), :removed))
 }
