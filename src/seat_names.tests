@@ -1,10 +1,14 @@
+import calls { Edit }
+import random
 import test_tabs { css }
 import server/scenarios { kill, start }
 import ./account
 import ./evenings
 import ./main { play }
-import ./party { named, planned, rename_account, stocked }
+import ./party { Party, named, planned, rename_account, stocked }
+import ./room
 import ./seats
+import ./state { Seat }
 
 with scenarios
 
@@ -56,5 +60,65 @@ test "renaming an account changes no seat, during the tasting or after it" with 
     tab.click("Standings")
     expect tab.texts(css(".taster")) == ["Ann", "Bob"] and tab.texts(css(".total")) == ["20", "4"]
     expect party.host.open_tab("/room/{party.id}").is_visible("Ann wins the evening")
+  })
+}
+
+// ## Any order of events
+
+// The names in a row read the same as each other, and not as any in another row.
+const spellings: List<List<Text>> = [
+  ["René", "rene", "RENE\u{301}", " Re\u{200b}né"],
+  ["Rene B.", "René\u{a0} b."],
+  ["Søren", "soren"],
+]
+
+fn row_of(name: Str) -> Int {
+  spellings.find_where(row => row.has(name)) else panic("{name} isn't one of them")
+}
+
+fn any_name(edit rng: random.Rng) -> Text {
+  row = spellings[rng.below(spellings.size)]
+  row[rng.below(row.size)]
+}
+
+// Each seat's name by its taster's id, as the host's list has them.
+fn names_at(party: Party) -> Map<Text, Text> {
+  guests = party.host.send(Server.seats.guest_list(party.id))
+  Map.of(guests.seated + guests.removed, taster => (copy taster.id, copy taster.name))
+}
+
+test "no two seats read the same, and none is renamed from the first pour on" (seed: u64) {
+  set_time_limit(3m)
+  play(() => {
+    var rng = random.new(seed), fixed = Map<Text, Text>()
+    party = stocked()
+    people = List.filled_by(4, i => named("guest{i}", any_name(edit rng)))
+    for step in 0..45 {
+      if step == 15 { party.pour(1) }
+      if step == 25 { party.unveil(1) }
+      if step == 35 { party.host.send(Server.evenings.finish(party.id)) }
+      if step >= 15 { fixed = names_at(party) }
+
+      (person, name) = (people[rng.below(people.size)], any_name(edit rng))
+      reply = match rng.below(3) {
+        0 => person.post_call(Server.seats.join(party.code()))
+        1 => person.post_call(
+          Server.account.rename(Edit.of(person.send(Server.account.my_name()), name))
+        )
+        else => {
+          ids = names_at(party).keys()
+          id = ids.get(rng.below(people.size)) else continue
+          party.host.post_call(Server.seats.set_seat(party.id, id, Seat.all[rng.below(2)]))
+        }
+      }
+
+      expect reply.status() is 200 | 400 | 403 | 404
+      names = names_at(party)
+      expect Set.of(names.values().map(it => row_of(it))).size == names.size
+      for id, was in fixed { expect names.get(id) == was }
+      for row in party.host.send(Server.room.now(party.id)).standings.rows {
+        expect names.get(row.taster.id) == row.taster.name
+      }
+    }
   })
 }
