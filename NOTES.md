@@ -9,7 +9,6 @@ The brief leaves these open. Each has an answer for now, which the owner may wan
 - **May the host mend a place's spelling once the tasting has begun?** No, not even one that they've just added. The server can't tell a new spelling from another place, which would change what was guessed and revealed.
 - **What should the big screen do when a reveal has more than about ten different guesses?** It stops shrinking the tree while that can still be read, so the last branches run off the bottom. The phones have them all.
 - **Can someone take over an evening whose host has left?** No, since they would learn its origins.
-- **May two tasters go by the same name, or change theirs during or after an evening?** Yes, and every screen follows. So one can pose as another, the host can't tell which to remove, and an ended evening's winner can take any name.
 - **Should a removed taster be kept from coming back with a new account?** They aren't. The door code can't be changed, and wrong codes can be tried without limit.
 
 ## Rules that must always hold
@@ -27,6 +26,7 @@ Secrets:
 Fair play:
 - A guess can be made or changed only while its bottle is being tasted. One that arrives after the reveal is refused.
 - Nobody guesses in someone else's name, and the host doesn't guess at their own evening.
+- No two tasters at an evening have names that read the same, removed ones included. From the first pour on, no seat's name changes.
 - A reveal is final: the bottle's origin and its guesses never change afterward.
 - Every bottle has an origin.
 - Once the first bottle is poured, the stakes are fixed and no place is renamed or removed, so a guess and an origin go on meaning what they did. No place ever moves.
@@ -45,9 +45,11 @@ Scoring:
 - The host can add places during the evening. Two places side by side can't be given names that read the same, and a place that a bottle comes from can't be removed. A saved tree that has such twins keeps them, as does a copy of it.
 - Names of places and tasters are shown as they were typed. They're compared and sorted without regard to capitals, spacing, invisible characters or accents on Latin letters. So ø counts as o, and œ as oe, but the marks of other alphabets still tell names apart.
 - Bottles are numbered from 1 to 99, and several can be out at once. A bottle can be removed until it's poured. After that it can be set aside, as when it's corked, and then it scores nothing, and its origin and its guesses stay secret.
+- Each seat has its own name, which starts as the account's. A newcomer whose name is taken is asked for another before getting a seat. Renaming an account changes no seat. The host has no seat, and is shown by their account's name.
+- Seats that were saved without a name take their accounts' when the server starts, with clashes numbered, as in "Ann (2)". Seated tasters come before removed ones, and then older accounts first. A name is cut short if the number wouldn't fit.
 - Latecomers can take a seat until the evening ends. The date is only a label: an evening begins when its first bottle is poured.
 - A taster whom the host has removed drops out of the reveals and standings, and can't come back by the code. If the host lets them back, their guesses count again.
-- An evening can't end while a bottle is being tasted. Once it has ended, nothing in it changes but people's names, and bottles that were never poured stay secret.
+- An evening can't end while a bottle is being tasted. Once it has ended, nothing in it changes, and bottles that were never poured stay secret.
 - An evening can be deleted only before its first bottle is poured.
 - A host who is made a taster keeps the evenings that they already have.
 - Only an admin can withdraw an invitation that has been disabled, since that frees its address.

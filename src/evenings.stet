@@ -138,6 +138,7 @@ export mutation delete(user: User, edit db: State, evening_id: Text, seen: Seen<
   seen.check_unchanged(Details(saved))
   db.evenings.remove(evening_id)
   _ = db.seats.remove_range(:under(evening_id))
+  _ = db.seat_names.remove_range(:under(evening_id))
   _ = db.places.remove_range(:under(evening_id))
   for key in db.bottles.keys_in(:under(evening_id)) {
     // This loop only touches those of this evening's bottles that haven't been poured.

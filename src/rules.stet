@@ -3,6 +3,7 @@
 import server/saved_state { Tx }
 import ./roles { Role }
 import ./state { Phase, State }
+import ./typed_text
 
 // A host names the people whom they invite.
 pub fn own_name(before: State, after: State, tx: Tx) -> Bool {
@@ -36,6 +37,28 @@ pub fn own_seats(before: State, after: State, tx: Tx) -> Bool {
   })
 }
 
+pub fn seat_names_differ(before: State, after: State) -> Bool {
+  after.seat_names.all_changes(before.seat_names, ((evening_id, _), _, now) => {
+    reading = typed_text.name_key(now else return true)
+    after.seat_names.count_by(it => it.reading, (evening_id, reading)) <= 1
+  })
+}
+
+pub fn seat_names_stand(before: State, after: State, tx: Tx) -> Bool {
+  new_seats_have_names = after.seats.all_changes(before.seats, (key, was, _) => {
+    was is not none or after.seat_names.has(key)
+  })
+
+  // A seat that an earlier release saved gets its first name late, even once its evening has ended.
+  names_stay = after.seat_names.all_changes(before.seat_names, (key, was, now) => {
+    was is none
+      or (has_not_begun(before, after, key.0)
+        and if now is none { not after.seats.has(key) } else { key.1 == tx.user_id })
+  })
+
+  new_seats_have_names and names_stay
+}
+
 pub fn host_builds_tree(before: State, after: State, tx: Tx) -> Bool {
   after.places.all_changes(before.places, ((evening_id, _), was, now) => {
     hosts(before, tx, evening_id) and (was is none or now is none or was?.trail == now?.trail)
@@ -66,6 +89,12 @@ pub fn stages_in_order(before: State, after: State) -> Bool {
 
 fn phase_of(db: State, evening_id: Str) -> Phase? { db.evenings.get(evening_id)?.phase }
 
+// This is false for the change that begins the evening.
+fn has_not_begun(before: State, after: State, evening_id: Str) -> Bool {
+  phase_of(before, evening_id) == some(:preparing)
+    and phase_of(after, evening_id) is none | some(:preparing)
+}
+
 // This covers the change that begins the evening too.
 pub fn terms_stand(before: State, after: State) -> Bool {
   evenings_stay = after.evenings.all_changes(before.evenings, (_, was, now) => {
@@ -80,9 +109,7 @@ pub fn terms_stand(before: State, after: State) -> Bool {
 
   // A guess or an origin is saved as its places' ids, so it says whatever they're called.
   places_stay = after.places.all_changes(before.places, ((evening_id, _), was, _) => {
-    was is none
-      or (phase_of(before, evening_id) == some(:preparing)
-        and phase_of(after, evening_id) is none | some(:preparing))
+    was is none or has_not_begun(before, after, evening_id)
   })
 
   evenings_stay and places_stay

@@ -3,7 +3,7 @@
 import time
 import server/private_rows { Private }
 import ../share/scoring { Stakes }
-import ./state { Bottle, Evening, Guess, SavedPlace, Stage, Wine }
+import ./state { Bottle, Evening, Guess, SavedPlace, Stage, UserName, Wine }
 
 fn evening_of(host_id: Str) -> Evening {
   date = time.date(Moment.epoch())
@@ -14,8 +14,8 @@ fn evening_of(host_id: Str) -> Evening {
 fn sample() -> State {
   var db = State {}
   db.evenings.insert("e", evening_of("hana"))
-  for name in ["ann", "bo"] { db.seats.insert(("e", name), :seated) }
-  db.seats.insert(("e", "cy"), :removed)
+  for name in ["ann", "bo", "cy"] { add_seat(edit db, name) }
+  db.seats.put(("e", "cy"), :removed)
   db.places.insert(("e", "fr"), SavedPlace { name: "France", trail: ["fr"] })
   db.places.insert(("e", "it"), SavedPlace { name: "Italy", trail: ["it"] })
   db.bottles.insert(("e", 1), Bottle {})
@@ -30,6 +30,11 @@ fn under_way(stage: Stage) -> State {
   db.bottles.put(("e", 1), Bottle { stage })
   if stage is not :waiting { force_guess(edit db, "ann", "fr") }
   db
+}
+
+fn add_seat(edit db: State, taster_id: Text) {
+  db.seats.put(("e", taster_id), :seated)
+  db.seat_names.put(("e", taster_id), UserName.of(taster_id) else panic("it's short"))
 }
 
 fn force_guess(edit db: State, taster_id: Text, country_id: Text) {
@@ -82,12 +87,38 @@ test "only a host plans an evening, and only they change it" {
 }
 
 test "tasters take their own seats, and only the host removes them or lets them back" {
-  expect is_allowed(sample(), "di", db => db.seats.put(("e", "di"), :seated))
-  expect not is_allowed(sample(), each("ann", "hana"), db => db.seats.put(("e", "di"), :seated))
-  expect not is_allowed(sample(), "hana", db => db.seats.put(("e", "hana"), :seated))
+  expect is_allowed(sample(), "di", db => add_seat(edit db, "di"))
+  expect not is_allowed(sample(), each("ann", "hana"), db => add_seat(edit db, "di"))
+  expect not is_allowed(sample(), "hana", db => add_seat(edit db, "hana"))
   expect is_allowed(sample(), "hana", db => db.seats.put(("e", "cy"), :seated))
   expect not is_allowed(sample(), each("cy", "hugo"), db => db.seats.put(("e", "cy"), :seated))
   expect not is_allowed(sample(), "cy", db => db.seats.remove(("e", "cy")))
+}
+
+test "no two seats at an evening have names that read the same" {
+  name: UserName = each("Dido", "ÁNN", "Cy ")
+  is_free = name == "Dido"
+  expect is_allowed(sample(), "bo", db => db.seat_names.put(("e", "bo"), name)) == is_free
+  expect is_allowed(sample(), "di", db => {
+    add_seat(edit db, "di")
+    db.seat_names.put(("e", "di"), name)
+  }) == is_free
+}
+
+test "a seat has a name, which only its taster changes, and only until a bottle is poured" {
+  expect not is_allowed(sample(), "di", db => db.seats.put(("e", "di"), :seated))
+  expect not is_allowed(sample(), each("bo", "hana"), db => db.seat_names.remove(("e", "bo")))
+  for user_id in ["bo", "ann", "hana", ""] {
+    expect is_allowed(sample(), user_id, db => db.seat_names.put(("e", "bo"), "Bob"))
+      == (user_id == "bo")
+    expect not is_allowed(under_way(:poured), user_id, db => db.seat_names.put(("e", "bo"), "Bob"))
+  }
+
+  // Nor can a seat be taken away, to come back under another name.
+  expect not is_allowed(under_way(:poured), "hana", db => {
+    db.seats.remove(("e", "bo"))
+    db.seat_names.remove(("e", "bo"))
+  })
 }
 
 test "only the host changes the tree, and no place moves" {
@@ -194,7 +225,7 @@ test "nothing changes in an evening that has ended" {
   renamed = Evening { ..evening_of("hana"), title: "Encore", phase: :finished }
   spain = SavedPlace { name: "Spain", trail: ["es"] }
   expect is_allowed(before, "hana", db => db.evenings.put("e", renamed)) != has_ended
-  expect is_allowed(before, "di", db => db.seats.put(("e", "di"), :seated)) != has_ended
+  expect is_allowed(before, "di", db => add_seat(edit db, "di")) != has_ended
   expect is_allowed(before, "hana", db => db.places.put(("e", "es"), spain)) != has_ended
   expect is_allowed(before, "hana", db => add_bottle(edit db, 9)) != has_ended
   expect is_allowed(before, "hana", db => force_reveal(edit db)) != has_ended

@@ -1,5 +1,6 @@
 import calls { Edit }
 import random
+import tasks
 import test_tabs { css }
 import server/scenarios { kill, start }
 import ./account
@@ -101,7 +102,9 @@ test "no two seats read the same, and none is renamed from the first pour on" (s
 
       (person, name) = (people[rng.below(people.size)], any_name(edit rng))
       reply = match rng.below(3) {
-        0 => person.post_call(Server.seats.join(party.code()))
+        0 => person.post_call(
+          Server.seats.join(party.code(), if rng.below(2) == 0 { UserName.of(name) } else { none })
+        )
         1 => person.post_call(
           Server.account.rename(Edit.of(person.send(Server.account.my_name()), name))
         )
@@ -121,4 +124,47 @@ test "no two seats read the same, and none is renamed from the first pour on" (s
       }
     }
   })
+}
+
+test "when people of one name race for a seat, just one gets it" {
+  set_time_limit(3m)
+  play(() => {
+    party = planned()
+    people = List.filled_by(3, i => named("guest{i}", spellings[0][i]))
+    joining = Server.seats.join(party.code())
+    replies = simulate(only: [], () => tasks.map_index(3, i => people[i].post_call(joining)))
+    expect replies.map(reply => reply.status()).sorted() == [200, 400, 400]
+    expect party.seated_names().size == 1
+  })
+}
+
+// ## Seats that an earlier release saved
+
+// Each is an evening, an account's name and a seat. The accounts' ids are in this order.
+fn names_given_to(seats: [(Text, Text, Seat)]) -> List<Text> {
+  var db = State {}
+  for i, (evening_id, name, seat) in seats {
+    db.names.insert("{i}", UserName.of(name) else panic("not a name"))
+    db.seats.insert((evening_id, "{i}"), seat)
+  }
+
+  name_older_seats(edit db)
+
+  // A later start leaves them as they are.
+  for id in db.names.all().keys() { db.names.put(id, "Renamed") }
+  name_older_seats(edit db)
+  List.filled_by(seats.size, i => of(db, seats[i].0, "{i}"))
+}
+
+test "older seats take their accounts' names, with clashes numbered" {
+  expect names_given_to([
+    ("e", "Ann", :seated), ("e", "ÁNN", :seated), ("e", "Ann", :seated), ("f", "Ann", :seated),
+  ]) == ["Ann", "ÁNN (2)", "Ann (3)", "Ann"]
+  expect names_given_to([("e", "Ann", :removed), ("e", "Ann", :seated)]) == ["Ann (2)", "Ann"]
+  expect names_given_to([("e", "Ann", :seated), ("e", "Ann", :seated), ("e", "ann (2)", :seated)])
+    == ["Ann", "Ann (3)", "ann (2)"]
+
+  longest = "é".repeat(100)
+  expect names_given_to([("e", longest, :seated), ("e", longest, :seated)])
+    == [longest, "é".repeat(96) + " (2)"]
 }

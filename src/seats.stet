@@ -6,7 +6,8 @@ import ./access { Viewer }
 import ./account
 import ./door_code
 import ./facts
-import ./state { Seat, State }
+import ./seat_names
+import ./state { Seat, State, UserName }
 import ./typed_text
 
 pub data Taster { key id: Text, name: Text, is_me: Bool }
@@ -39,7 +40,7 @@ fn tasters_with(db: State, viewer: Viewer, seat: Seat) -> List<Taster> {
 
   keys = db.seats.keys_in(:under(viewer.evening_id)).filter(key => db.seats.get(key) == some(seat))
   tasters = keys.map(((_, id)) => {
-    Taster { id, name: account.name_of(db, id), is_me: id == viewer.user_id }
+    Taster { id, name: seat_names.of(db, viewer.evening_id, id), is_me: id == viewer.user_id }
   })
 
   prove every taster in tasters { db.seats.row((viewer.evening_id, taster.id)) == some(seat) }
@@ -60,7 +61,8 @@ export query guest_list(user: User, db: State, evening_id: Text) -> GuestList {
 }
 
 // Returns the evening's id. Its host, or someone who already has a seat, is just shown the way.
-export mutation join(user: User, edit db: State, code: Text) -> Text {
+// A new seat takes the account's name, unless it's given another.
+export mutation join(user: User, edit db: State, code: Text, name: UserName? = none) -> Text {
   // Only an evening's own code gives a seat at it.
   claim if succeeds {
     facts.attends(db, user.id, result)
@@ -72,7 +74,10 @@ export mutation join(user: User, edit db: State, code: Text) -> Text {
   evening = db.evenings.get(id) else fail calls.not_found()
   if evening.host_id == user.id or db.seats.has((id, user.id)) { return id }
   access.check_not_ended(evening)
+  seat_name = name else account.my_name(user, db)
+  seat_names.check_is_free(db, id, seat_name)
   db.seats.insert((id, user.id), :seated)
+  db.seat_names.insert((id, user.id), seat_name)
   id
 }
 

@@ -16,7 +16,7 @@ import ./planting
 import ./seats
 import ./secrecy { alike_to, outcome }
 import ./serving
-import ./state { BottleNumber, Remark, Seat, State }
+import ./state { BottleNumber, Remark, Seat, State, UserName }
 
 // Whether the caller gets the same reply from both States, and still can't tell them apart after
 // it.
@@ -36,7 +36,7 @@ fn agree<T, E>(
 }
 
 pub type TastersChange =
-  | join(code: Text)
+  | join(code: Text, name: UserName?)
   | guess(number: BottleNumber, place_id: Text, remark: Remark)
 
 pub fn a_tasters_change_tells_no_secrets(
@@ -50,7 +50,7 @@ pub fn a_tasters_change_tells_no_secrets(
   claim result
 
   match change {
-    :join(code) => agree(a, b, user, db => seats.join(user, edit db, code))
+    :join(code, name) => agree(a, b, user, db => seats.join(user, edit db, code, name))
     :guess(number, place_id, remark) =>
       agree(a, b, user, db => guessing.guess(user, edit db, id, number, place_id, remark))
   }

@@ -11,6 +11,7 @@ import ./roles { Role }
 import ./row_rules
 import ./rules
 import ./tree_rules
+import ./typed_text
 
 // A form shows the message that follows each `where`.
 pub type UserName = Text
@@ -50,6 +51,15 @@ pub SeatIndexes is store.Indexes<(Text, Text), Seat> {
   }
 }
 
+// Finds an evening's seats by how their names read.
+pub data SeatNameIndexes { reading: store.Index<(Text, Text)> }
+
+pub SeatNameIndexes is store.Indexes<(Text, Text), UserName> {
+  fn add_keys(edit self, key: (Text, Text), name: UserName) {
+    @reading.add((key.0, typed_text.name_key(name)))
+  }
+}
+
 // The trail ends with the place's own id.
 pub data SavedPlace { name: PlaceName, trail: Trail }
 
@@ -72,12 +82,13 @@ pub type Remark = Text where it.char_count() <= 140, "Keep your remark to 140 ch
 pub data Guess { trail: Trail, remark: Remark }
 
 pub type State {
-  // By user id. Show these to others, and not email addresses.
+  // By user id. Show these to others, and not email addresses. A taster goes by their seat's name.
   pub names: store.Table<Text, UserName> = store.Table(),
   pub evenings: store.Table<Text, Evening, store.InMemory, EveningIndexes> = store.Table(),
 
-  // By evening and taster.
+  // Both of these are by evening and taster.
   pub seats: store.Table<(Text, Text), Seat, store.InMemory, SeatIndexes> = store.Table(),
+  pub seat_names: store.Table<(Text, Text), UserName, store.InMemory, SeatNameIndexes> = store.Table(),
 
   pub places: store.Table<(Text, Text), SavedPlace> = store.Table(),  // by evening and id
 
@@ -112,7 +123,7 @@ pub State is saved_state.Stored {
   // nothing is saved. A rule with a `proved require` is also proved for every mutation.
   fn rules(before: State, after: State, edit tx: saved_state.Tx) {
     // A new table won't compile until it's listed here.
-    State { names: _, evenings: _, seats: _, places: _, bottles: _, wines: _, guesses: _ } = after
+    State { names: _, evenings: _, seats: _, seat_names: _, places: _, bottles: _, wines: _, guesses: _ } = after
 
     tx.guard_rule("only a host sets someone else's name", rules.own_name(before, after, tx))
 
@@ -127,6 +138,18 @@ pub State is saved_state.Stored {
       rules.own_seats(before, after, tx),
     )
     proved require own_seats
+
+    seat_names_differ = tx.keeps_rule(
+      "no two seats at an evening have names that read the same",
+      rules.seat_names_differ(before, after),
+    )
+    proved require seat_names_differ
+
+    seat_names_stand = tx.keeps_rule(
+      "a seat has a name, which only its taster changes, and only until a bottle is poured",
+      rules.seat_names_stand(before, after, tx),
+    )
+    proved require seat_names_stand
 
     host_builds_tree = tx.keeps_rule(
       "only the host changes the tree, and no place moves",

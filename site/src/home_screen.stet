@@ -36,19 +36,30 @@ view HomeScreen(code: Text = "") at "/" in Shell {
 }
 
 view JoinForm(code: Text) {
+  var needs_name = false
+
+  action join(code: Text, name: account.UserName?) {
+    skip if running
+
+    id = await Server.seats.join(code, name) catch error {
+      if error.code == "name_taken" {
+        @needs_name = true
+        await next_draw()  // The message goes under the field.
+      }
+
+      fail error
+    }
+
+    router.push("/evenings/{id}")
+  }
+
   <div class="door dark">
     <div>
       <p class="invitation">"Tasting tonight?"</p>
       <p>"Enter the code that your host gave you."</p>
     </div>
     // allow(unchecked-edit): The code comes from a link, and no saved value is replaced.
-    <form
-      class="row"
-      on.submit={
-        id = await Server.seats.join(form)
-        router.push("/evenings/{id}")
-      }
-    >
+    <form class="row" on.submit={join(form)}>
       <div>
         <input
           name="code"
@@ -60,6 +71,11 @@ view JoinForm(code: Text) {
           autocapitalize="characters"
         />
       </div>
+      <fieldset name="name">
+        if @needs_name {
+          <Field label="Your name for this evening" name="name" autocomplete="off" autofocus/>
+        }
+      </fieldset>
       <button class="gold">"Take a seat"</button>
     </form>
   </div>

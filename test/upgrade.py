@@ -1,0 +1,78 @@
+#!/usr/bin/env python3
+"""Starts the built server on data that was saved before seats had names.
+
+The accounts ann, bo and cy are named Ann, Ann and ÁNN. They have seats at the admin's two evenings,
+"Ended" and "Under way". Each tree has both Rhône and Rhone, and bottle 1 is from the first. They
+have guessed Rhône, France and Rhone.
+"""
+import contextlib, json, os, pathlib, subprocess, tarfile, time, urllib.request
+
+URL = os.environ["URL"]
+
+
+@contextlib.contextmanager
+def server():
+    process = subprocess.Popen([os.environ["PROGRAM"]], env={**os.environ, "DATA": "data"})
+    try:
+        deadline = time.monotonic() + 30
+        while not is_up():
+            assert process.poll() is None and time.monotonic() < deadline, "it didn't start"
+            time.sleep(0.1)
+        yield
+    finally:
+        process.terminate()
+        process.wait()
+
+
+def is_up():
+    with contextlib.suppress(OSError):
+        return urllib.request.urlopen(f"{URL}/healthz").status == 200
+
+
+def signed_in(login):
+    cookies = {}
+
+    def call(path, **arguments):
+        headers = {"content-type": "application/json", "origin": URL, **cookies}
+        request = urllib.request.Request(f"{URL}/_calls/{path}", json.dumps(arguments).encode(), headers)
+        with urllib.request.urlopen(request) as reply:
+            if "set-cookie" in reply.headers:
+                cookies["cookie"] = reply.headers["set-cookie"].split(";")[0]
+            return json.load(reply)
+
+    call("account/sign_in", email=f"{login}@example.com", password="a-password")
+    return call
+
+
+def check_standings(host, evening_id, expected):
+    rows = host("standings/table_for", evening_id=evening_id)["rows"]
+    found = [(row["taster"]["name"], row["total"]) for row in rows]
+    assert found == expected, found
+
+
+os.mkdir("data", 0o700)
+with tarfile.open(pathlib.Path(__file__).with_name("before_seat_names.tar.gz")) as archive:
+    archive.extractall("data")
+
+with server():
+    host = signed_in("admin")
+    ids = {evening["details"]["title"]: evening["id"] for evening in host("evenings/mine")}
+    check_standings(host, ids["Ended"], [("Ann", 10), ("Ann (2)", 4), ("ÁNN (3)", 2)])
+
+    # The twins can still be guessed, added to and copied.
+    evening_id = ids["Under way"]
+    places = {place["name"]: place["id"] for place in host("places/list", evening_id=evening_id)}
+    bo = signed_in("bo")
+    bo("guessing/guess", evening_id=evening_id, number=1, place_id=places["Rhone"], remark="")
+    host("places/add", evening_id=evening_id, parent_id=places["Rhone"], name="Cornas")
+    copy_id = host("evenings/plan", details={"title": "Copy", "date": "2027-03-01", "stakes": "classic"})
+    host("planting/copy_tree", evening_id=copy_id, source_id=evening_id)
+    assert host("places/list", evening_id=copy_id) == host("places/list", evening_id=evening_id)
+
+    seen = {"number": 1, "contents": {"place_id": places["Rhône"], "label": ""}}
+    host("serving/reveal_bottle", evening_id=evening_id, seen=seen)
+    bo("account/rename", name={"was": "Ann", "now": "Bo"})
+
+# Seats are only named once.
+with server():
+    check_standings(host, evening_id, [("Ann", 10), ("Ann (2)", 2), ("ÁNN (3)", 2)])
