@@ -45,7 +45,7 @@ Scoring:
 - The host can add places during the evening. Two places side by side can't be given names that read the same, and a place that a bottle comes from can't be removed. A saved tree that has such twins keeps them, as does a copy of it.
 - Names of places and tasters are shown as they were typed. They're compared and sorted without regard to capitals, spacing, invisible characters or accents on Latin letters. So ø counts as o, and œ as oe, but the marks of other alphabets still tell names apart.
 - Bottles are numbered from 1 to 99, and several can be out at once. A bottle can be removed until it's poured. After that it can be set aside, as when it's corked, and then it scores nothing, and its origin and its guesses stay secret.
-- Each seat has its own name, which starts as the account's. A newcomer whose name is taken is asked for another before getting a seat. Renaming an account changes no seat. The host has no seat, and is shown by their account's name.
+- Each seat has its own name, which starts as the account's. A newcomer whose name is taken is asked for another before getting a seat. A taster can change their seat's name until the first pour. Renaming an account changes no seat. The host has no seat, and is shown by their account's name.
 - Seats that were saved without a name take their accounts' when the server starts, with clashes numbered, as in "Ann (2)". Seated tasters come before removed ones, and then older accounts first. A name is cut short if the number wouldn't fit.
 - Latecomers can take a seat until the evening ends. The date is only a label: an evening begins when its first bottle is poured.
 - A taster whom the host has removed drops out of the reveals and standings, and can't come back by the code. If the host lets them back, their guesses count again.

@@ -69,6 +69,16 @@ pub fn taster(db: State, user: User, evening_id: Str) -> Viewer {
   found
 }
 
+// A taster, for a change to their own seat.
+pub fn seat_holder(db: State, user: User, evening_id: Str) -> Viewer {
+  found = viewer(db, user, evening_id)
+  if found.is_host() {
+    fail calls.forbidden("You're the host, so you don't have a seat.")
+  }
+
+  found
+}
+
 pub fn check_not_ended(evening: Evening) {
   if evening.phase is :finished { fail calls.invalid("This evening has ended.") }
 }

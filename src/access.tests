@@ -23,7 +23,7 @@ test "each route keeps users apart" with scenarios {
     :shared("/_calls/reset/*"),
     :shared_input("/_calls/seats/join", "code"),  // A door code works for whoever has it.
     // A name is any text, even one that happens to be someone else's id.
-    :shared_input("/_calls/account/rename /_calls/places/rename", "now"),
+    :shared_input("/_calls/account/rename /_calls/places/rename /_calls/seat_names/rename", "now"),
   ])
 }
 
@@ -66,6 +66,7 @@ fn set_up_users(name: Str) -> Customer {
   party.stock()
   taster = party.seat(name)
   _ = leaver.send(Server.seats.join(party.code()))
+  _ = taster.send(party.renaming(taster, "{name} at table"))
   use_every_route(party, taster, spare_ids[0])
   rename_a_place(Party { id: spare_ids[1], host: copy host })
 

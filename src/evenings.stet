@@ -9,7 +9,7 @@ import ./account
 import ./door_code
 import ./facts
 import ./seats
-import ./state { Evening, Phase, State, Title }
+import ./state { Evening, Phase, State, Title, UserName }
 
 // What the host chooses for an evening.
 pub data Details { title: Title, date: time.Date, stakes: Stakes }
@@ -22,6 +22,7 @@ pub data Summary {
   is_host: Bool,
   taster_count: Int,
   code: Text?,  // Only the host is given this.
+  seat_name: UserName?,  // The viewer's own, so the host has none.
 }
 
 fn Details.new(evening: Evening) -> Details {
@@ -37,6 +38,7 @@ fn Summary.new(db: State, viewer: Viewer) -> Summary {
     is_host: viewer.is_host(),
     taster_count: seats.seated(db, viewer).size,
     code: if viewer.is_host() { viewer.evening.code } else { none },
+    seat_name: db.seat_names.get((viewer.evening_id, viewer.user_id)),
   }
 }
 

@@ -15,9 +15,10 @@ import ./people
 import ./people { invited }
 import ./places
 import ./planting
+import ./seat_names
 import ./seats
 import ./serving
-import ./state { BottleNumber, Remark, Title }
+import ./state { BottleNumber, Remark, Title, UserName }
 
 // An evening and its host.
 pub data Party { id: Text, host: TestClient }
@@ -61,6 +62,12 @@ pub fn Party.taster_id(self, name: Str) -> Text {
   guests = @host.send(Server.seats.guest_list(@id))
   copy ((guests.seated + guests.removed).first_where(it => it.name == name)
     else panic("not here")).id
+}
+
+// The call that renames a taster's seat, from a screen that's up to date now.
+pub fn Party.renaming(self, taster: TestClient, name: Str) -> ExportCall<UserName> {
+  was = taster.send(Server.evenings.summary(@id)).seat_name else panic("they have no seat")
+  Server.seat_names.rename(@id, Edit.of(was, UserName.of(Text(name)) else panic("not a name")))
 }
 
 pub fn Party.seated_names(self) -> List<Text> {
@@ -195,6 +202,7 @@ pub fn Party.show_every_mutation(self, taster: TestClient) {
   trial = Party { id: host.send(Server.evenings.plan(details("Trial"))), host: copy host }
   host.send(Server.planting.copy_tree(trial.id, @id))
   _ = taster.send(Server.seats.join(trial.code()))
+  _ = taster.send(trial.renaming(taster, "Tryer"))
   host.send(trial.removal("Loire"))
   _ = host.send(Server.places.rename(trial.id, trial.place("Barolo"), Edit.of("Barolo", "Alba")))
   for number in 1..=3 {

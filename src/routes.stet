@@ -13,6 +13,7 @@ import ./planting
 import ./reset
 import ./results
 import ./room
+import ./seat_names
 import ./seats
 import ./serving
 import ./standings
@@ -38,6 +39,7 @@ pub fn add(edit router: backend.Router) {
   reset.add_routes(edit router)
   results.add_routes(edit router)
   room.add_routes(edit router)
+  seat_names.add_routes(edit router)
   seats.add_routes(edit router)
   serving.add_routes(edit router)
   standings.add_routes(edit router)

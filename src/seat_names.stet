@@ -1,5 +1,8 @@
 // The name that a taster goes by at one evening, whatever their account is called.
-import calls
+import calls { Edit }
+import server/backend { User }
+import ./access
+import ./facts
 import ./state { State, UserName }
 import ./typed_text
 
@@ -7,14 +10,43 @@ pub fn of(db: State, evening_id: Str, taster_id: Str) -> UserName {
   db.seat_names.get((evening_id, taster_id)) else panic("every seat has a name")
 }
 
+export mutation rename(
+  user: User,
+  edit db: State,
+  evening_id: Text,
+  name: Edit<UserName>,
+) -> UserName {
+  // It's saved as it was sent, and nothing else changes.
+  claim if succeeds {
+    facts.is_seated(db, user.id, evening_id)
+      and old db.seat_names.row((evening_id, user.id)) is some(was)
+      and result == name.over(was)
+      and db.seat_names.row((evening_id, user.id)) == some(result)
+      and db.seat_names.differs_only_at(old db.seat_names, (evening_id, user.id))
+      and identical(db, State { ..old db, seat_names: db.seat_names })
+  }
+
+  taster = access.seat_holder(db, user, evening_id)
+  if taster.evening.phase is not :preparing {
+    fail calls.invalid("The tasting has begun, so names can't be changed.")
+  }
+
+  new_name = name.over(of(db, evening_id, user.id))
+  db.seat_names.remove((evening_id, user.id))  // so that "bo" can become "Bo"
+  give(edit db, evening_id, user.id, new_name)
+  new_name
+}
+
 // Refuses a name that reads the same as a seat's, even one whose taster has been removed.
-pub fn check_is_free(db: State, evening_id: Str, name: Str) {
+pub fn give(edit db: State, evening_id: Str, taster_id: Str, name: UserName) {
   if not is_free(db, evening_id, name) {
     fail calls.invalid(
       "Someone at this evening already has that name. Choose another.",
       field: "name",
     ).with_code("name_taken")
   }
+
+  db.seat_names.insert((evening_id, taster_id), name)
 }
 
 fn is_free(db: State, evening_id: Str, name: Str) -> Bool {

@@ -2,7 +2,7 @@ import calls { Edit }
 import random
 import tasks
 import test_tabs { css }
-import server/scenarios { kill, start }
+import server/scenarios { becomes_true, kill, start }
 import ./account
 import ./evenings
 import ./main { play }
@@ -35,6 +35,31 @@ test "a newcomer whose name reads like a seat's is asked for another" with test_
     third.click("Take a seat")
     expect third.is_visible("Someone at this evening already has that name. Choose another.")
     expect party.seated_names() == ["Rene B."]
+  })
+}
+
+test "a taster changes their seat's name until the first pour" with test_tabs {
+  play(() => {
+    party = stocked()
+    (_, bo) = (party.seat("Ann"), party.seat("Bo"))
+    tab = bo.open_tab("/evenings/{party.id}")
+    tab.type("Your name for this evening", "ann")
+    tab.click("Save name")
+    expect tab.is_visible("Someone at this evening already has that name. Choose another.")
+    for name in ["bob", "Bob"] {
+      tab.type("Your name for this evening", name)
+      tab.click("Save name")
+      expect party.seated_names() == ["Ann", name]
+    }
+
+    expect bo.send(Server.account.my_name()) == "Bo"
+    expect party.host.send(party.renaming(bo, "Robert")) fails e and e.kind is :forbidden
+
+    party.pour(1)
+    expect bo.send(party.renaming(bo, "Robert")) fails e
+      and e.message == "The tasting has begun, so names can't be changed."
+    expect becomes_true(5s, () => not tab.is_visible("Save name"))
+    expect party.seated_names() == ["Ann", "Bob"]
   })
 }
 
@@ -101,13 +126,17 @@ test "no two seats read the same, and none is renamed from the first pour on" (s
       if step >= 15 { fixed = names_at(party) }
 
       (person, name) = (people[rng.below(people.size)], any_name(edit rng))
-      reply = match rng.below(3) {
+      reply = match rng.below(4) {
         0 => person.post_call(
           Server.seats.join(party.code(), if rng.below(2) == 0 { UserName.of(name) } else { none })
         )
         1 => person.post_call(
           Server.account.rename(Edit.of(person.send(Server.account.my_name()), name))
         )
+        2 => {
+          if person.send(Server.evenings.mine()).is_empty() { continue }
+          person.post_call(party.renaming(person, name))
+        }
         else => {
           ids = names_at(party).keys()
           id = ids.get(rng.below(people.size)) else continue

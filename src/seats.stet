@@ -75,9 +75,8 @@ export mutation join(user: User, edit db: State, code: Text, name: UserName? = n
   if evening.host_id == user.id or db.seats.has((id, user.id)) { return id }
   access.check_not_ended(evening)
   seat_name = name else account.my_name(user, db)
-  seat_names.check_is_free(db, id, seat_name)
+  seat_names.give(edit db, id, user.id, seat_name)
   db.seats.insert((id, user.id), :seated)
-  db.seat_names.insert((id, user.id), seat_name)
   id
 }
 

@@ -13,6 +13,7 @@ import ./facts
 import ./guessing
 import ./places
 import ./planting
+import ./seat_names
 import ./seats
 import ./secrecy { alike_to, outcome }
 import ./serving
@@ -37,6 +38,7 @@ fn agree<T, E>(
 
 pub type TastersChange =
   | join(code: Text, name: UserName?)
+  | rename_seat(Edit<UserName>)
   | guess(number: BottleNumber, place_id: Text, remark: Remark)
 
 pub fn a_tasters_change_tells_no_secrets(
@@ -51,6 +53,7 @@ pub fn a_tasters_change_tells_no_secrets(
 
   match change {
     :join(code, name) => agree(a, b, user, db => seats.join(user, edit db, code, name))
+    :rename_seat(name) => agree(a, b, user, db => seat_names.rename(user, edit db, id, name))
     :guess(number, place_id, remark) =>
       agree(a, b, user, db => guessing.guess(user, edit db, id, number, place_id, remark))
   }

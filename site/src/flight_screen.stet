@@ -8,6 +8,7 @@ import ./bottle_forms { NewBottleDialog }
 import ./evening_layout { EveningLayout }
 import ./host_controls { HostControls }
 import ./roll_call { tally }
+import ./seat_name_form { SeatNameForm }
 import ./settings_screen { FinishButton }
 import ./stakes { ScoringGuide }
 
@@ -52,6 +53,7 @@ view FlightScreen(id: Text) at "/evenings/{id}" in EveningLayout {
     }
   </ul>
   if not @evening.is_host and @evening.phase is :preparing {
+    if @evening.seat_name is some(name) { <SeatNameForm evening_id={id} name={name}/> }
     <ScoringGuide stakes={@evening.details.stakes}/>
   }
   if @is_adding {
