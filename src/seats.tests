@@ -1,9 +1,9 @@
 import test_tabs { css, open_tab }
-import server/scenarios { anonymous, becomes_true }
+import server/scenarios { anonymous, becomes_true, kill, start }
 import ./account { join_by_form, joined, signed_in }
 import ./evenings
 import ./main { play }
-import ./party { host_named, look_alikes, planned }
+import ./party { host_named, look_alikes, planned, stocked }
 
 with scenarios
 
@@ -92,5 +92,38 @@ test "a code that reads right gives a seat, whatever was pasted with it" {
     for typed in look_alikes(code[..3], code[3..]) {
       expect ann.send(Server.seats.join(typed)) == party.id
     }
+  })
+}
+
+test "the host closes the door on newcomers, and opens it again" with test_tabs {
+  play(() => {
+    party = stocked()
+    (ann, _, cy) = (party.seat("ann"), party.seat("bo"), joined("cy"))
+    has_begun = each(false, true)
+    if has_begun { party.pour(1) }
+    party.remove_taster("bo")
+    party.host.open_tab("/evenings/{party.id}/tasters").click("Close the door")
+    kill()
+    start([])
+
+    tab = cy.open_tab("/?code={party.code()}")
+    tab.click("Take a seat")
+    expect tab.is_visible("The door is closed. Ask your host to open it.")
+    expect not tab.received_text().contains(party.id)
+      and not tab.received_text().contains("Harvest")
+    expect cy.send(Server.evenings.summary(party.id)) fails e and e.kind is :not_found
+    room = party.host.open_tab("/room/{party.id}")
+    expect room.is_visible("The door is closed") and not room.screen().contains(party.code())
+
+    expect ann.send(Server.seats.join(party.code())) == party.id
+    if has_begun { ann.send(party.guess(1, "France")) }
+    door = party.host.open_tab("/evenings/{party.id}/tasters")
+    door.click("Let bo back")
+    expect party.seated_names() == ["ann", "bo"]
+
+    door.click("Open the door")
+    tab.click("Take a seat")
+    expect tab.address() == "/evenings/{party.id}"
+    expect becomes_true(5s, () => room.screen().contains(party.code()))
   })
 }
