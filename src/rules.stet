@@ -37,6 +37,12 @@ pub fn own_seats(before: State, after: State, tx: Tx) -> Bool {
   })
 }
 
+pub fn closed_doors_hold(before: State, after: State) -> Bool {
+  after.seats.all_changes(before.seats, ((evening_id, _), was, _) => {
+    was is not none or before.evenings.get(evening_id)?.is_door_closed == false
+  })
+}
+
 pub fn seat_names_differ(before: State, after: State) -> Bool {
   after.seat_names.all_changes(before.seat_names, ((evening_id, _), _, now) => {
     reading = typed_text.name_key(now else return true)

@@ -95,6 +95,14 @@ test "tasters take their own seats, and only the host removes them or lets them 
   expect not is_allowed(sample(), "cy", db => db.seats.remove(("e", "cy")))
 }
 
+test "nobody gets a new seat while the door is closed" {
+  is_door_closed = each(false, true)
+  var before = sample()
+  before.evenings.put("e", Evening { ..evening_of("hana"), is_door_closed })
+  expect is_allowed(before, "di", db => add_seat(edit db, "di")) != is_door_closed
+  expect is_allowed(before, "hana", db => db.seats.put(("e", "cy"), :seated))
+}
+
 test "no two seats at an evening have names that read the same" {
   name: UserName = each("Dido", "ÁNN", "Cy ")
   is_free = name == "Dido"

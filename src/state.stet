@@ -30,6 +30,7 @@ pub data Evening {
   stakes: Stakes,
   code: Text,
   phase: Phase = :preparing,
+  is_door_closed: Bool = false,
 }
 
 pub data EveningIndexes { host: store.Index<Text>, code: store.Index<Text> }
@@ -138,6 +139,12 @@ pub State is saved_state.Stored {
       rules.own_seats(before, after, tx),
     )
     proved require own_seats
+
+    closed_doors_hold = tx.keeps_rule(
+      "nobody gets a new seat while the door is closed",
+      rules.closed_doors_hold(before, after),
+    )
+    proved require closed_doors_hold
 
     seat_names_differ = tx.keeps_rule(
       "no two seats at an evening have names that read the same",
