@@ -25,6 +25,7 @@ Secrets:
 
 Fair play:
 - A guess can be made or changed only while its bottle is being tasted. One that arrives after the reveal is refused.
+- Nobody gets a new seat while the door is closed.
 - Nobody guesses in someone else's name, and the host doesn't guess at their own evening.
 - No two tasters at an evening have names that read the same, removed ones included. From the first pour on, no seat's name changes.
 - A reveal is final: the bottle's origin and its guesses never change afterward.
@@ -47,7 +48,8 @@ Scoring:
 - Bottles are numbered from 1 to 99, and several can be out at once. A bottle can be removed until it's poured. After that it can be set aside, as when it's corked, and then it scores nothing, and its origin and its guesses stay secret.
 - Each seat has its own name, which starts as the account's. A newcomer whose name is taken is asked for another before getting a seat. A taster can change their seat's name until the first pour. Renaming an account changes no seat. The host has no seat, and is shown by their account's name.
 - Seats that were saved without a name take their accounts' when the server starts, with clashes numbered, as in "Ann (2)". Seated tasters come before removed ones, and then older accounts first. A name is cut short if the number wouldn't fit.
-- Latecomers can take a seat until the evening ends. The date is only a label: an evening begins when its first bottle is poured.
+- An evening's door starts open, and its host can close it and open it again until the evening ends. While it's closed, a newcomer with the right code is told so, and the big screen says so in place of the code. Seated tasters carry on, and the host can still let a removed one back.
+- Latecomers can take a seat while the door is open, until the evening ends. The date is only a label: an evening begins when its first bottle is poured.
 - A taster whom the host has removed drops out of the reveals and standings, and can't come back by the code. If the host lets them back, their guesses count again.
 - An evening can't end while a bottle is being tasted. Once it has ended, nothing in it changes, and bottles that were never poured stay secret.
 - An evening can be deleted only before its first bottle is poured.

@@ -21,7 +21,8 @@ pub data Summary {
   host: Text,
   is_host: Bool,
   taster_count: Int,
-  code: Text?,  // Only the host is given this.
+  is_door_closed: Bool,
+  code: Text?,           // Only the host is given this.
   seat_name: UserName?,  // The viewer's own, so the host has none.
 }
 
@@ -37,6 +38,7 @@ fn Summary.new(db: State, viewer: Viewer) -> Summary {
     host: account.name_of(db, viewer.evening.host_id),
     is_host: viewer.is_host(),
     taster_count: seats.seated(db, viewer).size,
+    is_door_closed: viewer.evening.is_door_closed,
     code: if viewer.is_host() { viewer.evening.code } else { none },
     seat_name: db.seat_names.get((viewer.evening_id, viewer.user_id)),
   }

@@ -113,6 +113,7 @@ test "an evening that has ended can't be joined or changed, and keeps its secret
     expect host.send(Server.places.add(party.id, none, "Spain")) fails e and e.message == ended
     expect host.send(Server.seats.set_seat(party.id, party.taster_id("ann"), :removed)) fails e
       and e.message == ended
+    expect host.send(Server.seats.set_door(party.id, true)) fails e and e.message == ended
     expect ann.send(Server.seats.join(party.code())) == party.id
     expect party.bottle(ann, 2).wine is none
   })

@@ -43,6 +43,7 @@ data Model {
   bottles: Map<Int, ModelBottle>,
   seats: Map<Text, Seat> = Map(),
   reveals: List<Int> = [],
+  is_door_closed: Bool = false,
 }
 
 fn Model.seated(self) -> List<Text> { names.filter(name => @seats.get(name) == some(:seated)) }
@@ -83,7 +84,7 @@ fn Model.rows(self) -> List<(Text, Int, Int, Int, List<Int?>)> {
 }
 
 // Most steps are guesses, so that a reveal has some to score.
-type Step = guess | join | serve | set_aside | correct | remove_or_let_back | crash
+type Step = guess | join | serve | set_aside | correct | remove_or_let_back | move_door | crash
 
 table step_for(roll: Int) -> Step {
   0..=11  => :guess
@@ -92,6 +93,7 @@ table step_for(roll: Int) -> Step {
   19..=20 => :correct
   21..=22 => :remove_or_let_back
   23      => :set_aside
+  24      => :move_door
   else    => :crash
 }
 
@@ -114,8 +116,9 @@ fn take_step(
       if is_taken { bottle.guesses[name] = path }
     }
     :join => {
-      expect is_accepted(taster, Server.seats.join(party.code())) == (seat != some(:removed))
-      if seat is none { model.seats[name] = :seated }
+      is_let_in = if seat is none { not model.is_door_closed } else { seat == some(:seated) }
+      expect is_accepted(taster, Server.seats.join(party.code())) == is_let_in
+      if is_let_in { model.seats[name] = :seated }
     }
     :serve if bottle.stage is :waiting => {
       party.pour(number)
@@ -142,6 +145,10 @@ fn take_step(
       now: Seat = if was is :seated { :removed } else { :seated }
       party.host.send(Server.seats.set_seat(party.id, party.taster_id(name), now))
       model.seats[name] = now
+    }
+    :move_door => {
+      model.is_door_closed = not model.is_door_closed
+      party.host.send(Server.seats.set_door(party.id, model.is_door_closed))
     }
     :crash => {
       kill()
@@ -226,7 +233,7 @@ test "two evenings at once agree with a plain model" (seed: u64, stakes: (Stakes
     var evenings = [begin(host, tasters, stakes.0), begin(host, tasters, stakes.1)]
     for _ in 0..120 {
       edit evening = evenings[rng.below(2)]
-      (step, who) = (step_for(rng.below(25)), rng.below(names.size))
+      (step, who) = (step_for(rng.below(26)), rng.below(names.size))
       number = BottleNumber.of(1 + rng.below(3)) else panic("it's from 1 to 3")
       take_step(
         edit evening.1,

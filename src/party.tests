@@ -203,6 +203,7 @@ pub fn Party.show_every_mutation(self, taster: TestClient) {
   host.send(Server.planting.copy_tree(trial.id, @id))
   _ = taster.send(Server.seats.join(trial.code()))
   _ = taster.send(trial.renaming(taster, "Tryer"))
+  host.send(Server.seats.set_door(trial.id, true))
   host.send(trial.removal("Loire"))
   _ = host.send(Server.places.rename(trial.id, trial.place("Barolo"), Edit.of("Barolo", "Alba")))
   for number in 1..=3 {

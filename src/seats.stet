@@ -7,7 +7,7 @@ import ./account
 import ./door_code
 import ./facts
 import ./seat_names
-import ./state { Seat, State, UserName }
+import ./state { Evening, Seat, State, UserName }
 import ./typed_text
 
 pub data Taster { key id: Text, name: Text, is_me: Bool }
@@ -74,10 +74,23 @@ export mutation join(user: User, edit db: State, code: Text, name: UserName? = n
   evening = db.evenings.get(id) else fail calls.not_found()
   if evening.host_id == user.id or db.seats.has((id, user.id)) { return id }
   access.check_not_ended(evening)
+  if evening.is_door_closed {
+    fail calls.forbidden("The door is closed. Ask your host to open it.")
+  }
+
   seat_name = name else account.my_name(user, db)
   seat_names.give(edit db, id, user.id, seat_name)
   db.seats.insert((id, user.id), :seated)
   id
+}
+
+// Closes the door on newcomers, or opens it again.
+export mutation set_door(user: User, edit db: State, evening_id: Text, is_closed: Bool) {
+  claim succeeds == facts.is_in_charge(old db, user.id, evening_id)
+  claim if succeeds { db.evenings.row(evening_id)?.is_door_closed == is_closed }
+
+  saved = access.acting_host(db, user, evening_id).evening
+  db.evenings.put(evening_id, Evening { ..saved, is_door_closed: is_closed })
 }
 
 // Removes a taster, or lets them back.

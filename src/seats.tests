@@ -116,6 +116,7 @@ test "the host closes the door on newcomers, and opens it again" with test_tabs 
     expect room.is_visible("The door is closed") and not room.screen().contains(party.code())
 
     expect ann.send(Server.seats.join(party.code())) == party.id
+    expect ann.send(Server.seats.set_door(party.id, false)) fails e and e.kind is :forbidden
     if has_begun { ann.send(party.guess(1, "France")) }
     door = party.host.open_tab("/evenings/{party.id}/tasters")
     door.click("Let bo back")

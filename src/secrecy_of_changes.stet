@@ -92,6 +92,7 @@ pub type EveningChange =
   | finish
   | rename_place(place_id: Text, name: Edit<PlaceName>)
   | set_seat(taster_id: Text, seat: Seat)
+  | set_door(is_closed: Bool)
 
 pub fn changing_an_evening_tells_no_secrets(
   a: State,
@@ -110,6 +111,7 @@ pub fn changing_an_evening_tells_no_secrets(
       agree(a, b, user, db => places.rename(user, edit db, id, place_id, name))
     :set_seat(taster_id, seat) =>
       agree(a, b, user, db => seats.set_seat(user, edit db, id, taster_id, seat))
+    :set_door(is_closed) => agree(a, b, user, db => seats.set_door(user, edit db, id, is_closed))
   }
 }
 

@@ -11,6 +11,7 @@ main { display: grid; align-content: center; gap: 1.5em; padding: 0 }
 .welcome { display: grid; gap: 0.8em; font-size: 1.3em; text-align: center }
 .welcome h2 { font-size: 2.8em }
 .welcome .door-code { color: var(--gold); font-size: 4.5em }
+.notice { color: var(--gold); font: 2.2em / 1.2 var(--font-heading); text-align: center }
 
 /* Nobody scrolls a projector, so the tree, the standings and a roll call shrink as they get longer. */
 .fitted { font-size: clamp(0.5em, 62dvh / (var(--rows) * 5 + var(--pins) * 0.45), 1.1em) }

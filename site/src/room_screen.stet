@@ -22,7 +22,7 @@ view RoomScreen(id: Text) at "/room/{id}" in Layout {
   live evening = await Server.evenings.as_host(id)
   live current = await Server.room.now(id)
   live all = await Server.places.list(id)
-  live code = @evening.code else ""
+  live open_code = if @evening.is_door_closed { none } else { @evening.code }
 
   task live { await Server.follow_changes() }
 
@@ -30,11 +30,13 @@ view RoomScreen(id: Text) at "/room/{id}" in Layout {
   <div class="room dark">
     <header>
       <h1><Icon name={icons.wine}/>{@evening.details.title}</h1>
-      if @evening.phase is :tasting { <p>"Door code " <b>{@code}</b></p> }
+      if @evening.phase is :tasting {
+        if @open_code is some(code) { <p>"Door code " <b>{code}</b></p> } else { <p>{door_is_closed}</p> }
+      }
     </header>
     <main>
       if @evening.phase is :preparing {
-        <Welcome code={@code}/>
+        <Welcome open_code={@open_code}/>
       } else if @evening.phase is :finished {
         <Winners final={@current.standings}/>
       } else if @current.latest is some(outcome) {
@@ -64,7 +66,9 @@ view RoomScreen(id: Text) at "/room/{id}" in Layout {
   </div>
 }
 
-view Welcome(code: Text) {
+const door_is_closed = "The door is closed"
+
+view Welcome(open_code: Text?) {
   var address = ""
 
   // Only the browser knows the address that people reach this site by.
@@ -72,8 +76,12 @@ view Welcome(code: Text) {
 
   <div class="welcome">
     <h2>"How far dare you taste?"</h2>
-    <p>"Sign in at " <b>{@address}</b> " and enter"</p>
-    <p class="door-code">{code}</p>
+    if open_code is some(code) {
+      <p>"Sign in at " <b>{@address}</b> " and enter"</p>
+      <p class="door-code">{code}</p>
+    } else {
+      <p class="notice">{door_is_closed}</p>
+    }
   </div>
 }
 

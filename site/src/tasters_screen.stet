@@ -28,7 +28,7 @@ view TastersScreen(id: Text) at "/evenings/{id}/tasters" in EveningLayout {
         }
       </ul>
     </div>
-    if @is_open and @evening.code is some(code) { <DoorCode code={code}/> }
+    if @is_open and @evening.code is some(code) { <Door evening_id={id} code={code} is_closed={@evening.is_door_closed}/> }
   </div>
 }
 
@@ -67,7 +67,7 @@ view TasterRow(evening_id: Text, taster: Taster, is_seated: Bool, is_open: Bool)
   </li>
 }
 
-view DoorCode(code: Text) {
+view Door(evening_id: Text, code: Text, is_closed: Bool) {
   action copy_link() {
     skip if running
 
@@ -82,8 +82,16 @@ view DoorCode(code: Text) {
     <h2>"Door code"</h2>
     <p class="door-code">{code}</p>
     <p class="muted">
-      "Guests sign in and enter this code, or follow a link that enters it for them."
+      if is_closed {
+        "The door is closed, so this code gives nobody a new seat."
+      } else {
+        "Guests sign in and enter this code, or follow a link that enters it for them."
+      }
     </p>
     <button on.click={copy_link()}><Icon name={icons.link}/>"Copy the link"</button>
+    <button on.click={await Server.seats.set_door(evening_id, not is_closed)}>
+      <Icon name={if is_closed { icons.door_open } else { icons.door_closed }}/>
+      if is_closed { "Open the door" } else { "Close the door" }
+    </button>
   </aside>
 }
