@@ -1,0 +1,1 @@
+// Limits how many wrong door codes an account can try.
