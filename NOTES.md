@@ -9,7 +9,6 @@ The brief leaves these open. Each has an answer for now, which the owner may wan
 - **May the host mend a place's spelling once the tasting has begun?** No, not even one that they've just added. The server can't tell a new spelling from another place, which would change what was guessed and revealed.
 - **What should the big screen do when a reveal has more than about ten different guesses?** It stops shrinking the tree while that can still be read, so the last branches run off the bottom. The phones have them all.
 - **Can someone take over an evening whose host has left?** No, since they would learn its origins.
-- **Should a removed taster be kept from coming back with a new account?** They aren't. The door code can't be changed, and wrong codes can be tried without limit.
 
 ## Rules that must always hold
 Who may do what:
@@ -49,6 +48,7 @@ Scoring:
 - Each seat has its own name, which starts as the account's. A newcomer whose name is taken is asked for another before getting a seat. A taster can change their seat's name until the first pour. Renaming an account changes no seat. The host has no seat, and is shown by their account's name.
 - Seats that were saved without a name take their accounts' when the server starts, with clashes numbered, as in "Ann (2)". Seated tasters come before removed ones, and then older accounts first. A name is cut short if the number wouldn't fit.
 - An evening's door starts open, and its host can close it and open it again until the evening ends. While it's closed, a newcomer with the right code is told so, and the big screen says so in place of the code. Seated tasters carry on, and the host can still let a removed one back.
+- After ten wrong door codes within ten minutes, every code from that account is refused for ten minutes, with the reason. Codes that are refused don't lengthen the wait, and a right code doesn't clear the count. A restart does.
 - Latecomers can take a seat while the door is open, until the evening ends. The date is only a label: an evening begins when its first bottle is poured.
 - A taster whom the host has removed drops out of the reveals and standings, and can't come back by the code. If the host lets them back, their guesses count again.
 - An evening can't end while a bottle is being tasted. Once it has ended, nothing in it changes, and bottles that were never poured stay secret.

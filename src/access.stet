@@ -97,11 +97,9 @@ pub fn evenings_of(db: State, user: User) -> List<Viewer> {
   (hosted + joined).map(id => viewer(db, user, id))
 }
 
-// Returns the id of the evening that a door code lets this user into.
-pub fn evening_to_join(db: State, user: User, code: Str) -> Text {
-  (id, _) = db.evenings.find(it => it.code, code)
-    else fail calls.invalid("No evening has that code. Check it with your host.", field: "code")
-
+// Returns the id of the evening that a door code lets this user into, or none if it's wrong.
+pub fn evening_to_join(db: State, user: User, code: Str) -> Text? {
+  (id, _) = try db.evenings.find(it => it.code, code)
   if db.seats.get((id, user.id)) == some(:removed) { fail calls.forbidden(removed_message) }
   id
 }

@@ -72,7 +72,7 @@ test "an evening can be deleted until a bottle is poured" with test_tabs {
     } else {
       tab.click("Delete")
       expect tab.address() == "/" and ann.send(Server.evenings.mine()).is_empty()
-      expect ann.send(Server.seats.join(code)) fails e and e.message.starts_with("No evening has")
+      expect ann.send(Server.seats.join(code)) is none
     }
   })
 }

@@ -54,7 +54,8 @@ pub fn Party.code(self) -> Text {
 // Has someone create an account and take a seat.
 pub fn Party.seat(self, name: Str) -> TestClient {
   taster = joined(name)
-  _ = taster.send(Server.seats.join(@code()))
+  evening_id = taster.send(Server.seats.join(@code()))
+  expect evening_id == @id
   taster
 }
 

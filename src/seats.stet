@@ -1,6 +1,6 @@
 // Who is at an evening.
 import calls
-import server/backend { User }
+import server/backend { Now, User }
 import ./access
 import ./access { Viewer }
 import ./account
@@ -9,6 +9,7 @@ import ./facts
 import ./seat_names
 import ./state { Evening, Seat, State, UserName }
 import ./typed_text
+import ./wrong_codes
 
 pub data Taster { key id: Text, name: Text, is_me: Bool }
 pub data GuestList { seated: List<Taster>, removed: List<Taster> }
@@ -62,15 +63,32 @@ export query guest_list(user: User, db: State, evening_id: Text) -> GuestList {
 
 // Returns the evening's id. Its host, or someone who already has a seat, is just shown the way.
 // A new seat takes the account's name, unless it's given another.
-export mutation join(user: User, edit db: State, code: Text, name: UserName? = none) -> Text {
+//
+// A wrong code returns none, since a refusal would undo the counting of it.
+export mutation join(
+  user: User,
+  now: Now,
+  edit db: State,
+  code: Text,
+  name: UserName? = none,
+) -> Text? {
   // Only an evening's own code gives a seat at it.
   claim if succeeds {
-    facts.attends(db, user.id, result)
-      and db.evenings.row(result)?.code == door_code.tidy(code)
-      and db.seats.differs_only_at(old db.seats, (result, user.id))
+    if result is some(id) {
+      facts.attends(db, user.id, id)
+        and db.evenings.row(id)?.code == door_code.tidy(code)
+        and db.seats.differs_only_at(old db.seats, (id, user.id))
+    } else {
+      identical(db, State { ..old db, wrong_codes: db.wrong_codes })
+    }
   }
 
-  id = access.evening_to_join(db, user, door_code.tidy(code))
+  wrong_codes.check_may_try(db, user.id, now)
+  id = access.evening_to_join(db, user, door_code.tidy(code)) else {
+    wrong_codes.count(edit db, user.id, now)
+    return none
+  }
+
   evening = db.evenings.get(id) else fail calls.not_found()
   if evening.host_id == user.id or db.seats.has((id, user.id)) { return id }
   access.check_not_ended(evening)

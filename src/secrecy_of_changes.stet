@@ -3,7 +3,7 @@
 //
 // These proofs only cover the mutations that they name, so add each new one.
 import calls { Edit, Seen }
-import server/backend { Tx, User }
+import server/backend { Now, Tx, User }
 import ../share/tree { Place, PlaceName }
 import ./cellar
 import ./cellar { Contents, Record }
@@ -37,7 +37,7 @@ fn agree<T, E>(
 }
 
 pub type TastersChange =
-  | join(code: Text, name: UserName?)
+  | join(now: Now, code: Text, name: UserName?)
   | rename_seat(Edit<UserName>)
   | guess(number: BottleNumber, place_id: Text, remark: Remark)
 
@@ -52,7 +52,7 @@ pub fn a_tasters_change_tells_no_secrets(
   claim result
 
   match change {
-    :join(code, name) => agree(a, b, user, db => seats.join(user, edit db, code, name))
+    :join(now, code, name) => agree(a, b, user, db => seats.join(user, now, edit db, code, name))
     :rename_seat(name) => agree(a, b, user, db => seat_names.rename(user, edit db, id, name))
     :guess(number, place_id, remark) =>
       agree(a, b, user, db => guessing.guess(user, edit db, id, number, place_id, remark))

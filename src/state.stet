@@ -99,6 +99,9 @@ pub type State {
 
   // By evening, bottle number and taster.
   pub guesses: store.Table<(Text, Int, Text), Private<Guess>> = store.Table(),
+
+  // By user id: when they entered their last few wrong door codes. A restart forgets these.
+  pub wrong_codes: store.Table<Text, List<Moment>, store.Unsaved> = store.Table(),
 }
 
 pub State is store.Tables
@@ -124,7 +127,7 @@ pub State is saved_state.Stored {
   // nothing is saved. A rule with a `proved require` is also proved for every mutation.
   fn rules(before: State, after: State, edit tx: saved_state.Tx) {
     // A new table won't compile until it's listed here.
-    State { names: _, evenings: _, seats: _, seat_names: _, places: _, bottles: _, wines: _, guesses: _ } = after
+    State { names: _, evenings: _, seats: _, seat_names: _, places: _, bottles: _, wines: _, guesses: _, wrong_codes: _ } = after
 
     tx.guard_rule("only a host sets someone else's name", rules.own_name(before, after, tx))
 

@@ -1,4 +1,5 @@
 // The first screen, which lists a person's evenings.
+import calls
 import icons { Icon }
 import locale
 import router
@@ -41,7 +42,7 @@ view JoinForm(code: Text) {
   action join(code: Text, name: account.UserName?) {
     skip if running
 
-    id = await Server.seats.join(code, name) catch error {
+    found = await Server.seats.join(code, name) catch error {
       if error.code == "name_taken" {
         @needs_name = true
         await next_draw()  // The message goes under the field.
@@ -50,6 +51,7 @@ view JoinForm(code: Text) {
       fail error
     }
 
+    id = found else fail calls.invalid("No evening has that code. Check it with your host.", field: "code")
     router.push("/evenings/{id}")
   }
 
