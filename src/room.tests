@@ -94,3 +94,22 @@ test "the bottles and the standings fit the big screen for two dozen tasters, ho
     }
   })
 }
+
+test "the big screen says when it's waiting for a bottle, and when nobody has scored"
+    with test_tabs {
+  play(() => {
+    party = stocked()
+    ann = party.seat("ann")
+    _ = party.host.send(party.correction(2, "Chablis"))
+    party.pour(1)
+    party.set_aside(1)
+    tab = party.host.open_tab("/room/{party.id}")
+    expect tab.texts(css("main")) == ["Waiting for the next bottle"]
+
+    party.pour(2)
+    ann.send(party.guess(2, "Italy"))
+    party.unveil(2)
+    party.host.send(Server.evenings.finish(party.id))
+    expect becomes_true(5s, () => tab.texts(css("main")) == ["Nobody scored this evening"])
+  })
+}
