@@ -113,3 +113,25 @@ test "the big screen says when it's waiting for a bottle, and when nobody has sc
     expect becomes_true(5s, () => tab.texts(css("main")) == ["Nobody scored this evening"])
   })
 }
+
+test "the big screen has something to say at every turn of an evening" with test_tabs {
+  play(() => {
+    party = stocked()
+    (is_revealed, has_guess) = (each(false, true), each(false, true))
+    tab = party.host.open_tab("/room/{party.id}")
+    for step in 0..5 {
+      match step {
+        1 => party.pour(1)
+        2 => if has_guess { party.seat("ann").send(party.guess(1, "France")) }
+        3 => if is_revealed { party.unveil(1) } else { party.set_aside(1) }
+        4 => party.host.send(Server.evenings.finish(party.id))
+        else => {}
+      }
+
+      tab.reload()
+      expect not tab.texts(css("main"))[0].is_blank()
+    }
+
+    expect tab.is_visible("Nobody scored this evening") != (is_revealed and has_guess)
+  })
+}
