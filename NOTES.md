@@ -40,6 +40,7 @@ Scoring:
 ## Other rules
 - A step below a wrong one is wrong too. A bottle with no guess scores nothing.
 - Tasters with equal totals share a rank. The big screen lists only the first twelve, and only the first six of the bottles that are out.
+- The big screen says "Waiting for the next bottle" while no bottle is out and none has been revealed, and "Nobody scored this evening" if it ends with no points.
 - Tasters don't see the tree until the first bottle is poured, so they can't watch the host build it around the bottles.
 - A taster can add a remark to a guess, which everyone sees at the reveal.
 - The host can add places during the evening. Two places side by side can't be given names that read the same, and a place that a bottle comes from can't be removed. A saved tree that has such twins keeps them, as does a copy of it.

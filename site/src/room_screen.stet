@@ -38,7 +38,11 @@ view RoomScreen(id: Text) at "/room/{id}" in Layout {
       if @evening.phase is :preparing {
         <Welcome open_code={@open_code}/>
       } else if @evening.phase is :finished {
-        <Winners final={@current.standings}/>
+        if @current.standings.rows.any(row => row.total > 0) {
+          <Winners final={@current.standings}/>
+        } else {
+          <p class="notice">"Nobody scored this evening"</p>
+        }
       } else if @current.latest is some(outcome) {
         <Origin outcome={outcome} all={@all}/>
         <div
@@ -53,6 +57,8 @@ view RoomScreen(id: Text) at "/room/{id}" in Layout {
             all={@all}
           />
         </div>
+      } else if @current.glasses.is_empty() {
+        <p class="notice">"Waiting for the next bottle"</p>
       } else {
         <Glasses glasses={@current.glasses} room_for={2}/>
       }
