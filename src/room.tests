@@ -1,9 +1,10 @@
 import test_tabs { css }
-import server/scenarios { becomes_true }
+import server/scenarios { becomes_true, wait }
 import ./cellar
 import ./evenings
 import ./main { play }
-import ./party { stocked }
+import ./party { Party, planned, stocked }
+import ./planting
 
 with scenarios
 
@@ -133,5 +134,64 @@ test "the big screen has something to say at every turn of an evening" with test
     }
 
     expect tab.is_visible("Nobody scored this evening") != (is_revealed and has_guess)
+  })
+}
+
+// ## A crowded reveal
+
+// Each screen's width and height, and the height of a pin that has the smallest text allowed there.
+const screens: List<(Int, Int, F64)> = [(1920, 1080, 20.6), (1280, 720, 13.7), (1024, 768, 12.7)]
+
+// Hana's evening on the classic map, with a second bottle that's still to come.
+fn on_classic_map(origin: Str) -> Party {
+  party = planned()
+  party.host.send(Server.planting.use_classic_map(party.id))
+  for number in 1..=2 {
+    party.host.send(Server.cellar.add(party.id, number, party.contents(origin)))
+  }
+
+  party.pour(1)
+  party
+}
+
+// Expects all of the reveal to be inside each screen, with just these pins and the way to the
+// origin.
+fn check_reveal(party: Party, way: [Text], pins: [Text]) {
+  tab = party.host.open_tab("/room/{party.id}")
+  for (width, height, least_height) in screens {
+    tab.resize(width, height)
+    wait(2s)
+    expect tab.texts(css(".right > .stop .name")) == way
+    expect tab.texts(css(".pin")).sorted() == pins.sorted()
+    for box in tab.bounding_boxes(css("main :is(h2, p, .place, .pin)")) {
+      expect box.x >= 0.0 and box.x + box.width <= F64(width)
+      expect box.y >= 0.0 and box.y + box.height <= F64(height)
+    }
+
+    boxes = tab.bounding_boxes(css(".place, .pin"))
+    for i, box in boxes {
+      expect box.height >= least_height and not boxes[..i].any(other => other.overlaps(box))
+    }
+  }
+}
+
+test "twenty tasters who went all over the map are all on the big screen" with test_tabs {
+  set_time_limit(3m)
+  play(() => {
+    party = on_classic_map("Meursault")
+    guesses: List<(Text, Text, Int)> = [
+      ("Ann", "Meursault", 20), ("Bo", "Chablis", 6), ("Cy", "France", 4), ("Di", "Sancerre", 0),
+      ("Ed", "Italy", 0), ("Flo", "Burgundy", 10), ("Gus", "Sonoma", 0), ("Hal", "Volnay", 6),
+      ("Ida", "Vouvray", 0), ("Jo", "Condrieu", 0), ("Kit", "Napa Valley", 0),
+      ("Lou", "Marlborough", 0), ("Max", "Yarra Valley", 0), ("Ned", "Soave", 0),
+      ("Oli", "Mosel", 0), ("Pam", "Rioja", 0), ("Quin", "Alsace", 2), ("Ros", "Chablis", 6),
+      ("Sam", "Mendoza", 0), ("Tom", "Gavi", 0),
+    ]
+
+    for (name, place, _) in guesses { party.seat(name).send(party.guess(1, place)) }
+    party.unveil(1)
+    party.pour(2)
+    pins = guesses.map(((name, _, points)) => "{name} {points}")
+    check_reveal(party, ["France", "Burgundy", "Meursault"], pins)
   })
 }
