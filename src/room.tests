@@ -1,10 +1,14 @@
+import random
 import test_tabs { css }
-import server/scenarios { becomes_true, wait }
-import ./cellar
+import server/scenarios { TestClient, becomes_true, wait }
+import ../share/scoring
+import ../share/tree { Place }
+import ./cellar { Contents }
 import ./evenings
 import ./main { play }
-import ./party { Party, planned, stocked }
+import ./party { Party, details, host_named, planned, stocked }
 import ./planting
+import ./state { BottleNumber, Label, Title }
 
 with scenarios
 
@@ -193,5 +197,92 @@ test "twenty tasters who went all over the map are all on the big screen" with t
     party.pour(2)
     pins = guesses.map(((name, _, points)) => "{name} {points}")
     check_reveal(party, ["France", "Burgundy", "Meursault"], pins)
+  })
+}
+
+// Twelve of the widest letters, which differ for each number below 32.
+fn wide_name(number: Int) -> Text {
+  "W".repeat(7)
+    + List.filled_by(5, bit => if (number >> bit) % 2 == 0 { "W" } else { "M" }).join("")
+}
+
+// Plays a bottle for which each taster guesses the place beside their name, and checks its reveal.
+fn check_round(party: Party, number: BottleNumber, origin: Place, guesses: [(TestClient, Place)]) {
+  label = Label.of("W".repeat(2 * origin.name.size)) else panic("it's short enough")
+  party.host.send(Server.cellar.add(party.id, number, Contents { place_id: origin.id, label }))
+  party.pour(number)
+  for (taster, place) in guesses {
+    taster.send(Server.guessing.guess(party.id, number, place.id, ""))
+  }
+
+  party.unveil(number)
+  pins = List.filled_by(guesses.size, i => {
+    "{wide_name(i)} {scoring.score(:classic, guesses[i].1.trail, origin.trail)}"
+  })
+
+  all = party.places()
+  check_reveal(party, origin.trail.map(id => tree.describe(all, [id])), pins)
+}
+
+test "two dozen tasters are all on the big screen, whatever they guessed" with test_tabs {
+  set_time_limit(5m)
+  play(() => {
+    party = on_classic_map("Meursault")
+    tasters = List.filled_by(24, i => party.seat(wide_name(i)))
+    all = party.places()
+    var rng = random.new(1)
+
+    // They choose among this many places, from all agreeing to hardly any.
+    for round, spread in [1, 2, 4, 6, 8, 10, 12, 16, 24, 101] {
+      var choices = copy all
+      rng.shuffle(edit choices)
+      guesses = List.filled_by(24, i => (copy tasters[i], copy choices[i % spread]))
+      check_round(party, BottleNumber.of(3 + round) else panic("it's small"), choices[0], guesses)
+    }
+  })
+}
+
+test "they are even with the longest title, label and places that there can be" with test_tabs {
+  set_time_limit(5m)
+  play(() => {
+    host = host_named("hana")
+    title = Title.of("W".repeat(80)) else panic("it's short enough")
+    party = Party { id: host.send(Server.evenings.plan(details(title))), host }
+    names = List.filled_by(6, i => "W".repeat(48) + wide_name(i))
+
+    // The even ones are the way to the origin, and each odd one is a wrong turn.
+    for i, name in names {
+      party.add_place(if i < 2 { none } else { party.place(names[i / 2 * 2 - 2]) }, name)
+    }
+
+    all = party.places()
+    places = names.filter_map(name => all.first_where(place => place.name == name))
+    tasters = List.filled_by(24, i => party.seat(wide_name(i)))
+
+    // One taster stops at each place, and the rest all go to the same one.
+    for crowded in 0..6 {
+      guesses =
+        List.filled_by(24, i => (copy tasters[i], copy places[if i < 6 { i } else { crowded }]))
+      check_round(party, BottleNumber.of(1 + crowded) else panic("it's small"), places[4], guesses)
+    }
+  })
+}
+
+test "in a larger crowd, the big screen keeps the best scores and counts the rest" with test_tabs {
+  set_time_limit(3m)
+  play(() => {
+    party = on_classic_map("Meursault")
+    (right, wrong) = (party.guess(1, "France"), party.guess(1, "Italy"))
+    for i in 10..40 {
+      party.seat("guest{i}").send(if i < 16 { wrong } else { right })
+    }
+
+    party.unveil(1)
+    check_reveal(
+      party,
+      ["France", "Burgundy", "Meursault"],
+      List.filled_by(24, i => "guest{16 + i} 4"),
+    )
+    expect party.host.open_tab("/room/{party.id}").has_text(css("main"), "and 6 more guesses")
   })
 }
