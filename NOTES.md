@@ -7,7 +7,6 @@ The brief leaves these open. Each has an answer for now, which the owner may wan
 - **May the host see guesses before the reveal?** No. The host can correct an origin until then, so could otherwise fit it to a friend's guess.
 - **Can a reveal be undone if the origin was recorded wrongly?** No. The host is shown the origin and asked to confirm first.
 - **May the host mend a place's spelling once the tasting has begun?** No, not even one that they've just added. The server can't tell a new spelling from another place, which would change what was guessed and revealed.
-- **What should the big screen do when a reveal has more than about ten different guesses?** It stops shrinking the tree while that can still be read, so the last branches run off the bottom. The phones have them all.
 - **Can someone take over an evening whose host has left?** No, since they would learn its origins.
 
 ## Rules that must always hold
@@ -40,6 +39,7 @@ Scoring:
 ## Other rules
 - A step below a wrong one is wrong too. A bottle with no guess scores nothing.
 - Tasters with equal totals share a rank. The big screen lists only the first twelve, and only the first six of the bottles that are out.
+- At a reveal, the big screen shows the whole way to the origin and everyone who guessed, with their points, for up to 24 tasters with names of up to twelve letters. The tree shrinks to half size at most. If it still doesn't fit, each level's wrong turns are gathered into one, such as "Wrong region". With more guesses, or names too long to fit, it keeps the best scores and says how many are left out. Among equal scores, it keeps the first by name.
 - The big screen says "Waiting for the next bottle" while no bottle is out and none has been revealed, and "Nobody scored this evening" if it ends with no points.
 - Tasters don't see the tree until the first bottle is poured, so they can't watch the host build it around the bottles.
 - A taster can add a remark to a guess, which everyone sees at the reveal.

@@ -6,8 +6,9 @@ import ../share/tree { Place }
 import ./cellar { Contents }
 import ./evenings
 import ./main { play }
-import ./party { Party, details, host_named, planned, stocked }
+import ./party { Party, details, host_named, named, planned, stocked }
 import ./planting
+import ./seats
 import ./state { BottleNumber, Label, Title }
 
 with scenarios
@@ -91,7 +92,12 @@ test "the bottles and the standings fit the big screen for two dozen tasters, ho
     for number in 2..=14 {
       for (width, height) in [(1920, 1080), (1280, 720), (1024, 768)] {
         tab.resize(width, height)
-        expect tab.bounding_box(css(".room")).height <= F64(height)
+
+        // The margin below has to stay as deep as the one above, to the nearest pixel.
+        bottom = F64(height) - tab.bounding_box(css("header")).y
+        for box in tab.bounding_boxes(css("main > *, aside > *")) {
+          expect box.y + box.height <= bottom + 0.5
+        }
       }
 
       party.pour(number)
@@ -177,6 +183,8 @@ fn check_reveal(party: Party, way: [Text], pins: [Text]) {
       expect box.height >= least_height and not boxes[..i].any(other => other.overlaps(box))
     }
   }
+
+  tab.close()
 }
 
 test "twenty tasters who went all over the map are all on the big screen" with test_tabs {
@@ -193,8 +201,15 @@ test "twenty tasters who went all over the map are all on the big screen" with t
     ]
 
     for (name, place, _) in guesses { party.seat(name).send(party.guess(1, place)) }
+    tab = party.host.open_tab("/room/{party.id}")
     party.unveil(1)
     party.pour(2)
+    expect becomes_true(5s, () => tab.is_visible("Wrong country"))
+    expect tab.texts(css(".stop[aria-label='Wrong village'] .pin")) == ["Bo 6", "Hal 6", "Ros 6"]
+    expect tab.texts(css(".stop[aria-label='Wrong region'] .pin"))
+      == ["Quin 2", "Di 0", "Ida 0", "Jo 0"]
+    expect tab.count(css(".stop[aria-label='Wrong country'] .pin")) == 10
+
     pins = guesses.map(((name, _, points)) => "{name} {points}")
     check_reveal(party, ["France", "Burgundy", "Meursault"], pins)
   })
@@ -284,5 +299,27 @@ test "in a larger crowd, the big screen keeps the best scores and counts the res
       List.filled_by(24, i => "guest{16 + i} 4"),
     )
     expect party.host.open_tab("/room/{party.id}").has_text(css("main"), "and 6 more guesses")
+  })
+}
+
+test "names that are too long to fit cost the lowest scores their pins, and are counted"
+    with test_tabs {
+  set_time_limit(3m)
+  play(() => {
+    party = on_classic_map("Meursault")
+    for i in 0..23 {
+      taster = named("guest{i}", "W".repeat(88) + wide_name(i))
+      _ = taster.send(Server.seats.join(party.code()))
+      taster.send(party.guess(1, "Italy"))
+    }
+
+    party.seat("Zoe").send(party.guess(1, "France"))
+    party.unveil(1)
+    tab = party.host.open_tab("/room/{party.id}")
+    tab.resize(1280, 720)
+    wait(2s)
+    pins = tab.bounding_boxes(css(".pin"))
+    expect tab.is_visible("Zoe 4") and pins.all(box => box.y + box.height <= 720.0)
+    expect tab.is_visible("and {24 - pins.size} more guesses")
   })
 }

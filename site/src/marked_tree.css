@@ -41,6 +41,18 @@ li li li .stop { animation-delay: 1s }
   .stop { width: auto }
 }
 
+/* A gathered tree grows downward too, and has its pins beside its places, where there's most room. */
+.gathered { --twig: 1.5em }
+.gathered li { display: block; padding: 0.5em 0 0 }
+.gathered li ul { margin-left: 0.9em }
+.gathered li li { padding-left: var(--twig) }
+.gathered li li::before { top: 0; left: 0; width: var(--twig); height: calc(var(--middle) + 0.5em); border: solid var(--astray); border-width: 0 0 2px 2px; border-radius: 0 0 0 0.5em }
+.gathered li li.right::before { top: 0; border-color: var(--way); border-width: 0 0 4px 4px }
+.gathered li li:not(:last-child)::after { top: 0; left: 0 }
+.gathered .stop { display: flex; width: auto }
+.gathered .place { flex: none; min-width: 12em; max-width: 45cqw }
+.gathered .pins { align-content: start; min-width: 0; padding-left: 0.7em }
+
 @media (prefers-reduced-motion) {
   .stop { animation: none }
 }

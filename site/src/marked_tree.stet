@@ -1,8 +1,8 @@
 // The tree at a reveal. The way to the origin runs along the top, the wrong turns hang below it,
 // and each taster is pinned where their guess stopped.
 import icons { Icon }
-import ../../share/scoring { Stakes }
-import ../../share/tree { Place }
+import ../../share/scoring { Level, Stakes, Trail }
+import ../../share/tree { Place, PlaceName }
 import ../../src/results { Mark, Result }
 import ./stakes { signed }
 
@@ -15,14 +15,36 @@ pub view MarkedTree(outcome: Result, stakes: Stakes, all: List<Place>, is_whole:
   </div>
 }
 
-// How many rows the tree takes, which is one for each place where a drawn branch ends.
-pub fn row_count(outcome: Result) -> Int {
-  trails = outcome.marks.map(mark => mark.trail) + [outcome.origin]
-  tips = trails.filter(trail => {
-    not trails.any(other => other.size > trail.size and other[..trail.size] == trail)
-  })
+// The same in six rows at most, with all the wrong turns at each level gathered into one.
+pub view GatheredTree(outcome: Result, stakes: Stakes, all: List<Place>) {
+  live gathered = Result {
+    ..outcome,
+    marks: outcome.marks.map(mark => gather(mark, outcome.origin)),
+  }
 
-  Set.of(tips).size
+  live wrong_turns = Level.all
+    .filter(level => Int(level) <= outcome.origin.size)
+    .map(level => wrong_turn(outcome.origin, level))
+  live shown = (all + @wrong_turns).filter(place => is_visited(@gathered, place))
+
+  <div class="marked-tree gathered">
+    <Branches outcome={@gathered} stakes={stakes} places={@shown} above={[]}/>
+  </div>
+}
+
+fn gather(mark: Mark, origin: Trail) -> Mark {
+  if mark.right_steps == mark.trail.size { return mark }
+  Mark { ..mark, trail: wrong_turn(origin, Level.all[mark.right_steps]).trail }
+}
+
+// Stands for every place at this level that leaves the way to the origin.
+fn wrong_turn(origin: Trail, level: Level) -> Place {
+  id: Text = "wrong-{level.name}"
+  Place {
+    id,
+    name: PlaceName.of("Wrong {level.name}") else panic("it's short"),
+    trail: Trail.of(origin[..Int(level)] + [id]) else panic("it has a step for each level"),
+  }
 }
 
 fn is_visited(outcome: Result, place: Place) -> Bool {

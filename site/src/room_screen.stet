@@ -8,9 +8,8 @@ import ../../src/room { Glass }
 import ../../src/standings { Standings }
 import ./badges { Climb }
 import ./bottle_art { BottleArt }
+import ./fitted_reveal { FittedReveal }
 import ./layout { Layout }
-import ./marked_tree { MarkedTree }
-import ./result_views { Origin }
 import ./roll_call { RollCallList, tally }
 import ./winners { Winners }
 
@@ -31,7 +30,11 @@ view RoomScreen(id: Text) at "/room/{id}" in Layout {
     <header>
       <h1><Icon name={icons.wine}/>{@evening.details.title}</h1>
       if @evening.phase is :tasting {
-        if @open_code is some(code) { <p>"Door code " <b>{code}</b></p> } else { <p>{door_is_closed}</p> }
+        if @open_code is some(code) {
+          <p>"Door code " <b>{code}</b></p>
+        } else {
+          <p>{door_is_closed}</p>
+        }
       }
     </header>
     <main>
@@ -44,19 +47,12 @@ view RoomScreen(id: Text) at "/room/{id}" in Layout {
           <p class="notice">"Nobody scored this evening"</p>
         }
       } else if @current.latest is some(outcome) {
-        <Origin outcome={outcome} all={@all}/>
-        <div
-          class="fitted"
-          style.--rows={marked_tree.row_count(outcome)}
-          style.--pins={outcome.marks.size}
-        >
-          <MarkedTree
-            key={outcome.number}
-            outcome={outcome}
-            stakes={@evening.details.stakes}
-            all={@all}
-          />
-        </div>
+        <FittedReveal
+          key={outcome.number}
+          outcome={outcome}
+          stakes={@evening.details.stakes}
+          all={@all}
+        />
       } else if @current.glasses.is_empty() {
         <p class="notice">"Waiting for the next bottle"</p>
       } else {
