@@ -89,7 +89,8 @@ pub type State {
 
   // Both of these are by evening and taster.
   pub seats: store.Table<(Text, Text), Seat, store.InMemory, SeatIndexes> = store.Table(),
-  pub seat_names: store.Table<(Text, Text), UserName, store.InMemory, SeatNameIndexes> = store.Table(),
+  pub seat_names: store.Table<(Text, Text), UserName, store.InMemory, SeatNameIndexes> =
+    store.Table(),
 
   pub places: store.Table<(Text, Text), SavedPlace> = store.Table(),  // by evening and id
 
@@ -127,7 +128,17 @@ pub State is saved_state.Stored {
   // nothing is saved. A rule with a `proved require` is also proved for every mutation.
   fn rules(before: State, after: State, edit tx: saved_state.Tx) {
     // A new table won't compile until it's listed here.
-    State { names: _, evenings: _, seats: _, seat_names: _, places: _, bottles: _, wines: _, guesses: _, wrong_codes: _ } = after
+    State {
+      names: _,
+      evenings: _,
+      seats: _,
+      seat_names: _,
+      places: _,
+      bottles: _,
+      wines: _,
+      guesses: _,
+      wrong_codes: _,
+    } = after
 
     tx.guard_rule("only a host sets someone else's name", rules.own_name(before, after, tx))
 

@@ -28,7 +28,9 @@ view NameForm(name: UserName) {
     }
   >
     <Field label="Name" value={edit @draft} required autocomplete="name"/>
-    <p class="muted">"Each new seat starts with this name. The seats that you already have keep theirs."</p>
+    <p class="muted">
+      "Each new seat starts with this name. The seats that you already have keep theirs."
+    </p>
     <footer><button>"Save name"</button></footer>
   </form>
 }

@@ -51,7 +51,8 @@ view JoinForm(code: Text) {
       fail error
     }
 
-    id = found else fail calls.invalid("No evening has that code. Check it with your host.", field: "code")
+    id = found
+      else fail calls.invalid("No evening has that code. Check it with your host.", field: "code")
     router.push("/evenings/{id}")
   }
 

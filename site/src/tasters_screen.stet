@@ -28,7 +28,9 @@ view TastersScreen(id: Text) at "/evenings/{id}/tasters" in EveningLayout {
         }
       </ul>
     </div>
-    if @is_open and @evening.code is some(code) { <Door evening_id={id} code={code} is_closed={@evening.is_door_closed}/> }
+    if @is_open and @evening.code is some(code) {
+      <Door evening_id={id} code={code} is_closed={@evening.is_door_closed}/>
+    }
   </div>
 }
 
