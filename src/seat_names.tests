@@ -24,7 +24,7 @@ test "a newcomer whose name reads like a seat's is asked for another" with test_
     expect tab.is_visible("Someone at this evening already has that name. Choose another.")
     tab.type("Your name for this evening", "Rene B.")
     tab.click("Take a seat")
-    expect tab.address() == "/evenings/{party.id}"
+    expect tab.address() == "/evenings/{party.id}" and tab.is_visible("You're seated as Rene B.")
     expect party.seated_names() == ["René", "Rene B."]
     expect second.send(Server.account.my_name()) == "rene"
 

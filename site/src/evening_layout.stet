@@ -22,6 +22,7 @@ pub view EveningLayout(id: Text, children: view()) at "/evenings/{id}" in Shell 
       <p>
         "{locale.date(@details.date)} · Hosted by {@evening.host} · {@details.stakes.label} stakes"
       </p>
+      if @evening.seat_name is some(name) { <p>"You're seated as {name}"</p> }
     </hgroup>
     if @evening.is_host {
       <a class="button wide-only" href="/room/{id}" target="_blank">

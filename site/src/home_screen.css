@@ -10,5 +10,7 @@
 .door .invitation { font: 1.7rem / 1.3 var(--font-heading) }
 .door form { align-items: start; width: min(22rem, 100%) }
 .door form > div { flex: 1 1 8rem }
-.door input:not(:placeholder-shown) { letter-spacing: 0.15em; text-transform: uppercase }
+.door fieldset { width: 100% }
+.door fieldset:empty { display: none }
+.door input[name=code]:not(:placeholder-shown) { letter-spacing: 0.15em; text-transform: uppercase }
 .gold { border-color: transparent; background: var(--gold); color: #2a0a17; font-weight: 600 }
