@@ -1,9 +1,10 @@
 // The name that a taster goes by at one evening, whatever their account is called.
 import calls { Edit }
 import server/backend { User }
+import server/rules
 import ./access
 import ./facts
-import ./state { State, UserName }
+import ./state { database, State, UserName }
 import ./typed_text
 
 pub fn of(db: State, evening_id: Str, taster_id: Str) -> UserName {
@@ -53,23 +54,34 @@ fn is_free(db: State, evening_id: Str, name: Str) -> Bool {
   db.seat_names.count_by(it => it.reading, (evening_id, typed_text.name_key(name))) == 0
 }
 
-// Earlier releases saved seats with no names. Each takes its account's, with a number if that's
-// taken.
-pub fn name_older_seats(edit db: State) {
+// ## Seats that an earlier release saved with no names
+
+// Each takes its account's name, with a number if that's taken. A start that's cut short leaves the
+// rest to the next.
+pub fn name_older_seats() {
+  for turn in turns(database.state()) {
+    database.change(rules.no_caller(), (db, _) => take_turn(edit db, turn))
+  }
+}
+
+data Turn { seat: (Text, Text), may_number: Bool }
+
+fn turns(db: State) -> List<Turn> {
   // Someone who is seated has a better right to a name than someone who was removed.
   unnamed = db.seats.keys_in(:all)
     .filter(key => not db.seat_names.has(key))
     .sorted_by(key => db.seats.get(key) == some(:removed))
 
   // The numbers come last, so that none takes the name of an account that's called "Ann (2)".
-  for may_number in [false, true] {
-    for key in unnamed {
-      if db.seat_names.has(key) { continue }
-      own = db.names.get(key.1) else panic("every account has a name")
-      name = if may_number { numbered(db, key.0, own) } else { own }
-      if is_free(db, key.0, name) { db.seat_names.insert(key, name) }
-    }
-  }
+  [false, true].flat_map(may_number => unnamed.map(seat => Turn { seat, may_number }))
+}
+
+fn take_turn(edit db: State, turn: Turn) {
+  if db.seat_names.has(turn.seat) { return }
+  (evening_id, taster_id) = turn.seat
+  own = db.names.get(taster_id) else panic("every account has a name")
+  name = if turn.may_number { numbered(db, evening_id, own) } else { own }
+  if is_free(db, evening_id, name) { db.seat_names.insert(turn.seat, name) }
 }
 
 fn numbered(db: State, evening_id: Str, name: Str) -> UserName {

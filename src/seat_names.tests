@@ -177,11 +177,11 @@ fn names_given_to(seats: [(Text, Text, Seat)]) -> List<Text> {
     db.seats.insert((evening_id, "{i}"), seat)
   }
 
-  name_older_seats(edit db)
+  for turn in turns(db) { take_turn(edit db, turn) }
 
   // A later start leaves them as they are.
   for id in db.names.all().keys() { db.names.put(id, "Renamed") }
-  name_older_seats(edit db)
+  for turn in turns(db) { take_turn(edit db, turn) }
   List.filled_by(seats.size, i => of(db, seats[i].0, "{i}"))
 }
 

@@ -154,20 +154,31 @@ pub fn the_flight_has_nobody_elses_secrets(
 
 proof fn roll_calls_agree(a: State, b: State, viewer: Viewer, number: Int) {
   require alike_in_public(a, b)
-  claim identical(guessing.roll_call(a, viewer, number), guessing.roll_call(b, viewer, number))
+  claim if guessing.roll_call(a, viewer, number) returns first
+      and guessing.roll_call(b, viewer, number) returns second {
+    identical(first, second)
+  }
 }
 
 proof fn results_agree(a: State, b: State, viewer: Viewer, number: Int) {
   require alike_in_public(a, b)
-  claim identical(results.of_bottle(a, viewer, number), results.of_bottle(b, viewer, number))
+  claim if results.of_bottle(a, viewer, number) returns first
+      and results.of_bottle(b, viewer, number) returns second {
+    identical(first, second)
+  }
 }
 
 proof fn results_so_far_agree(a: State, b: State, viewer: Viewer) {
   require alike_in_public(a, b)
-  claim identical(results.so_far(a, viewer), results.so_far(b, viewer))
+  claim if results.so_far(a, viewer) returns first and results.so_far(b, viewer) returns second {
+    identical(first, second)
+  }
 
   prove every n: Int {
-    identical(results.of_bottle(a, viewer, n), results.of_bottle(b, viewer, n))
+    if results.of_bottle(a, viewer, n) returns first
+        and results.of_bottle(b, viewer, n) returns second {
+      identical(first, second)
+    }
   } by {
     results_agree(a, b, viewer, n)
   }
@@ -175,17 +186,25 @@ proof fn results_so_far_agree(a: State, b: State, viewer: Viewer) {
 
 proof fn standings_agree(a: State, b: State, viewer: Viewer) {
   require alike_in_public(a, b)
-  claim identical(standings.of_evening(a, viewer), standings.of_evening(b, viewer))
+  claim if standings.of_evening(a, viewer) returns first
+      and standings.of_evening(b, viewer) returns second {
+    identical(first, second)
+  }
 
   results_so_far_agree(a, b, viewer)
 }
 
 proof fn glasses_agree(a: State, b: State, viewer: Viewer) {
   require alike_in_public(a, b)
-  claim identical(room.glasses(a, viewer), room.glasses(b, viewer))
+  claim if room.glasses(a, viewer) returns first and room.glasses(b, viewer) returns second {
+    identical(first, second)
+  }
 
   prove every n: Int {
-    identical(guessing.roll_call(a, viewer, n), guessing.roll_call(b, viewer, n))
+    if guessing.roll_call(a, viewer, n) returns first
+        and guessing.roll_call(b, viewer, n) returns second {
+      identical(first, second)
+    }
   } by {
     roll_calls_agree(a, b, viewer, n)
   }
@@ -199,13 +218,19 @@ proof fn flights_agree(a: State, b: State, viewer: Viewer) {
   }
 
   prove every n: Int {
-    identical(guessing.roll_call(a, viewer, n), guessing.roll_call(b, viewer, n))
+    if guessing.roll_call(a, viewer, n) returns first
+        and guessing.roll_call(b, viewer, n) returns second {
+      identical(first, second)
+    }
   } by {
     roll_calls_agree(a, b, viewer, n)
   }
 
   prove every n: Int {
-    identical(results.of_bottle(a, viewer, n), results.of_bottle(b, viewer, n))
+    if results.of_bottle(a, viewer, n) returns first
+        and results.of_bottle(b, viewer, n) returns second {
+      identical(first, second)
+    }
   } by {
     results_agree(a, b, viewer, n)
   }

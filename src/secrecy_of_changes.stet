@@ -36,8 +36,21 @@ fn agree<T, E>(
   )
 }
 
+pub fn joining_tells_no_secrets(
+  a: State,
+  b: State,
+  user: User,
+  now: Now,
+  code: Text,
+  name: UserName?,
+) -> ProofOnly<Bool> fails nothing {
+  proved require alike_to(user.id, a, b)
+  claim result
+
+  agree(a, b, user, db => seats.join(user, now, edit db, code, name))
+}
+
 pub type TastersChange =
-  | join(now: Now, code: Text, name: UserName?)
   | rename_seat(Edit<UserName>)
   | guess(number: BottleNumber, place_id: Text, remark: Remark)
 
@@ -52,7 +65,6 @@ pub fn a_tasters_change_tells_no_secrets(
   claim result
 
   match change {
-    :join(now, code, name) => agree(a, b, user, db => seats.join(user, now, edit db, code, name))
     :rename_seat(name) => agree(a, b, user, db => seat_names.rename(user, edit db, id, name))
     :guess(number, place_id, remark) =>
       agree(a, b, user, db => guessing.guess(user, edit db, id, number, place_id, remark))
