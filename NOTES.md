@@ -1,19 +1,15 @@
 # Notes
 
 ## Open questions
-The brief leaves these open. Each has an answer for now, which the owner may want to change.
-- **How many points is a step worth?** A right country earns 4, a right region 6 more and a right village 10 more. The host chooses what wrong steps cost, from three sets of stakes.
-- **Does a bottle have to come from a village?** No, since many wines only name a region or a country. A guess that goes deeper than the recorded origin counts as a wrong step.
-- **May the host see guesses before the reveal?** No. The host can correct an origin until then, so could otherwise fit it to a friend's guess.
-- **Can a reveal be undone if the origin was recorded wrongly?** No. The host is shown the origin and asked to confirm first.
-- **May the host mend a place's spelling once the tasting has begun?** No, not even one that they've just added. The server can't tell a new spelling from another place, which would change what was guessed and revealed.
-- **Can someone take over an evening whose host has left?** No, since they would learn its origins.
+Each has an answer for now, which the owner may want to change.
+- **Do letters of different alphabets that look alike read the same?** No. Names are compared as place names are, so "Ann" with a Cyrillic А can sit beside Ann. The host can remove them and close the door.
+- **May a host withdraw an invitation that an admin has disabled?** No, only an admin may. It frees the address, so the host could invite them again and undo the admin's decision.
 
 ## Rules that must always hold
 Who may do what:
 - **A visitor** can only sign in, create an account or reset a password.
 - **A taster** is anyone with an account. They take a seat at an evening with its code, guess, and see that evening's tree, reveals and standings. They see nothing of an evening at which they have no seat.
-- **A host** can also plan evenings, see who has an account, invite tasters and withdraw their invitations. Only an evening's own host changes it, its tree or its bottles. At anyone else's evening, a host is a taster.
+- **A host** can also plan evenings, see who has an account, invite tasters and withdraw their invitations. Only an evening's own host changes it, its tree or its bottles. At anyone else's evening, a host is a taster. Nobody takes over an evening, even if its host has left.
 - **An admin** is a host who also gives out roles. That shows them nothing more of anyone's evening. Only an admin disables or enables an account.
 
 Secrets:
@@ -28,17 +24,18 @@ Fair play:
 - No two tasters at an evening have names that read the same, removed ones included. From the first pour on, no seat's name changes.
 - A reveal is final: the bottle's origin and its guesses never change afterward.
 - Every bottle has an origin.
-- Once the first bottle is poured, the stakes are fixed and no place is renamed or removed, so a guess and an origin go on meaning what they did. No place ever moves.
+- Once the first bottle is poured, the stakes are fixed and no place is renamed or removed, not even to mend its spelling, so a guess and an origin go on meaning what they did. No place ever moves.
 
 Scoring:
-- A deeper correct guess earns more.
+- A deeper correct guess earns more. A right country earns 4, a right region 6 more and a right village 10 more.
+- A bottle can come from a country or a region, and a step past its recorded origin is wrong.
 - Every wrong step takes away points that the right steps earned, while there are any left.
 - A correct broad guess always beats the same guess with a wrong detail added.
 - No bottle scores below zero.
 
 ## Other rules
-- A step below a wrong one is wrong too. A bottle with no guess scores nothing.
-- Tasters with equal totals share a rank. The big screen lists only the first twelve, and only the first six of the bottles that are out.
+- The host chooses what wrong steps cost, from three sets of stakes. A step below a wrong one is wrong too. A bottle with no guess scores nothing.
+- Tasters with equal totals share a rank. The big screen's standings list only the first twelve, and it shows only the first six of the bottles that are out.
 - At a reveal, the big screen shows the whole way to the origin and everyone who guessed, with their points, for up to 24 tasters with names of up to twelve letters. The tree shrinks to half size at most. If it still doesn't fit, each level's wrong turns are gathered into one, such as "Wrong region". With more guesses, or names too long to fit, it keeps the best scores and says how many are left out. Among equal scores, it keeps the first by name.
 - The big screen says "Waiting for the next bottle" while no bottle is out and none has been revealed, and "Nobody scored this evening" if it ends with no points.
 - Tasters don't see the tree until the first bottle is poured, so they can't watch the host build it around the bottles.
@@ -55,4 +52,3 @@ Scoring:
 - An evening can't end while a bottle is being tasted. Once it has ended, nothing in it changes, and bottles that were never poured stay secret.
 - An evening can be deleted only before its first bottle is poured.
 - A host who is made a taster keeps the evenings that they already have.
-- Only an admin can withdraw an invitation that has been disabled, since that frees its address.
