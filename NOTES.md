@@ -1,25 +1,29 @@
 # Notes
 
 ## Open questions
-Each has an answer for now, which the owner may want to change.
-- **Do letters of different alphabets that look alike read the same?** No. Names are compared as place names are, so "Ann" with a Cyrillic А can sit beside Ann. The host can remove them and close the door.
-- **May a host withdraw an invitation that an admin has disabled?** No, only an admin may. It frees the address, so the host could invite them again and undo the admin's decision.
+There are none.
 
 ## Rules that must always hold
 Who may do what:
-- **A visitor** can only sign in, create an account or reset a password.
+- **A visitor** can only walk in as a guest, use a seat key, sign in, create an account or reset a password.
+- **A guest** has walked in with a door code and a name, and has no account. They play and score like any taster, but have at most one seat, and see nothing of any other evening. They can't be given a role, and aren't on the People screen.
 - **A taster** is anyone with an account. They take a seat at an evening with its code, guess, and see that evening's tree, reveals and standings. They see nothing of an evening at which they have no seat.
 - **A host** can also plan evenings, see who has an account, invite tasters and withdraw their invitations. Only an evening's own host changes it, its tree or its bottles. At anyone else's evening, a host is a taster. Nobody takes over an evening, even if its host has left.
-- **An admin** is a host who also gives out roles. That shows them nothing more of anyone's evening. Only an admin disables or enables an account.
+- **An admin** is a host who also gives out roles. That shows them nothing more of anyone's evening. Only an admin disables or enables an account, or withdraws an invitation that's disabled.
 
 Secrets:
 - Only the evening's host sees a bottle's origin or label before the reveal.
 - Only the taster who made a guess sees it before the reveal. The others, and the host, see only that they have guessed.
 - The big screen shows no origin, label or guess before its reveal, though it's opened from the host's account.
 
+Guests' seats:
+- Nobody gets into a guest's seat without that guest's signed-in phone or current key, and nobody else is ever sent the key. Not even the host or an admin can see or issue one.
+- Using a key or creating an account never adds a seat, or changes a seat's name, a guess or a score.
+- A guest is never merged into an existing account.
+
 Fair play:
 - A guess can be made or changed only while its bottle is being tasted. One that arrives after the reveal is refused.
-- Nobody gets a new seat while the door is closed.
+- Nobody gets a new seat while the door is closed, and no guest gets one while the evening is for accounts only.
 - Nobody guesses in someone else's name, and the host doesn't guess at their own evening.
 - No two tasters at an evening have names that read the same, removed ones included. From the first pour on, no seat's name changes.
 - A reveal is final: the bottle's origin and its guesses never change afterward.
@@ -35,20 +39,30 @@ Scoring:
 
 ## Other rules
 - The host chooses what wrong steps cost, from three sets of stakes. A step below a wrong one is wrong too. A bottle with no guess scores nothing.
-- Tasters with equal totals share a rank. The big screen's standings list only the first twelve, and it shows only the first six of the bottles that are out.
+- Tasters with equal totals share a rank. The big screen's standings list only the first twelve, as large as their panel allows, and it shows only the first six of the bottles that are out.
 - At a reveal, the big screen shows the whole way to the origin and everyone who guessed, with their points, for up to 24 tasters with names of up to twelve letters. The tree shrinks to half size at most. If it still doesn't fit, each level's wrong turns are gathered into one, such as "Wrong region". With more guesses, or names too long to fit, it keeps the best scores and says how many are left out. Among equal scores, it keeps the first by name.
 - The big screen says "Waiting for the next bottle" while no bottle is out and none has been revealed, and "Nobody scored this evening" if it ends with no points.
 - Tasters don't see the tree until the first bottle is poured, so they can't watch the host build it around the bottles.
+- The guess form says, in the same words for every bottle, that a bottle may be recorded only to its country or region, and that a step past that is wrong.
 - A taster can add a remark to a guess, which everyone sees at the reveal.
 - The host can add places during the evening. Two places side by side can't be given names that read the same, and a place that a bottle comes from can't be removed. A saved tree that has such twins keeps them, as does a copy of it.
-- Names of places and tasters are shown as they were typed. They're compared and sorted without regard to capitals, spacing, invisible characters or accents on Latin letters. So ø counts as o, and œ as oe, but the marks of other alphabets still tell names apart.
+- Names of places and tasters are shown as they were typed. They're compared and sorted without regard to capitals, spacing, invisible characters or accents on Latin letters. So ø counts as o, and œ as oe, but the marks of other alphabets still tell names apart. So do letters of different alphabets that look alike: "Ann" with a Cyrillic А can sit beside Ann.
 - Bottles are numbered from 1 to 99, and several can be out at once. A bottle can be removed until it's poured. After that it can be set aside, as when it's corked, and then it scores nothing, and its origin and its guesses stay secret.
 - Each seat has its own name, which starts as the account's. A newcomer whose name is taken is asked for another before getting a seat. A taster can change their seat's name until the first pour. Renaming an account changes no seat. The host has no seat, and is shown by their account's name.
 - Seats that were saved without a name take their accounts' when the server starts, with clashes numbered, as in "Ann (2)". Seated tasters come before removed ones, and then older accounts first. A name is cut short if the number wouldn't fit.
 - An evening's door starts open, and its host can close it and open it again until the evening ends. While it's closed, a newcomer with the right code is told so, and the big screen says so in place of the code. Seated tasters carry on, and the host can still let a removed one back.
 - After ten wrong door codes within ten minutes, every code from that account is refused for ten minutes, with the reason. Codes that are refused don't lengthen the wait, and a right code doesn't clear the count. A restart does.
+- Visitors' and guests' wrong door codes are counted in the same way, but by network address, and the limit is fifty. It doesn't affect accounts, seated guests' play or seat keys.
 - Latecomers can take a seat while the door is open, until the evening ends. The date is only a label: an evening begins when its first bottle is poured.
 - A taster whom the host has removed drops out of the reveals and standings, and can't come back by the code. If the host lets them back, their guesses count again.
 - An evening can't end while a bottle is being tasted. Once it has ended, nothing in it changes, and bottles that were never poured stay secret.
 - An evening can be deleted only before its first bottle is poured.
 - A host who is made a taster keeps the evenings that they already have.
+
+Guests:
+- A visitor walks in from the front page, with no mail sent, under all the rules for taking a seat. A refusal reserves no name, and trying again after a lost reply gives one seat.
+- A guest stays signed in through a reload or a restart, and can read the results after the end. For another evening, they're told to create an account or sign out. Only the host's list of tasters marks them "Guest".
+- An evening's host can turn accounts only on and off until it ends. While it's on, a visitor with the right code is asked to sign in or create an account, and the big screen says so. Seated guests carry on. It starts off, but is on for evenings that were saved before there were guests.
+- On being seated, a guest is shown a seat key of twelve random characters, which is typed as a door code is. It returns them to their seat and signs out their other phone. It can be used again, even with the door closed, under accounts only or after the end. A removed guest is only told that they were removed.
+- A signed-in guest can always get a new key, which ends the old one. Signing out warns that they'll need it.
+- A guest can create an account, with the usual mailed code, during the evening or after it. They keep their seat, its name and their guesses, and their key stops working. If they were removed, they stay removed. An address that's taken leaves them a guest.
