@@ -179,3 +179,19 @@ test "whatever the screen calls sealed is what's saved once the network has caug
     expect called_sealed.has("France") and not called_sealed.has("Italy")
   })
 }
+
+test "the guess form warns of going past an origin, in the same words for every bottle"
+    with test_tabs {
+  play(() => {
+    party = stocked()
+    ann = party.seat("ann")
+    party.host.send(Server.cellar.add(party.id, 4, party.contents("Italy")))
+
+    // These are recorded to a village, a region and a country.
+    for number in [1, 3, 4] {
+      party.pour(BottleNumber.of(number) else panic("it's small"))
+      expect ann.open_tab("/evenings/{party.id}/bottles/{number}").texts(css(".caution"))
+        == ["A bottle may be recorded only to its country or region. A step past that is wrong."]
+    }
+  })
+}

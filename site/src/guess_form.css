@@ -1,6 +1,7 @@
 .guess { display: grid; grid-template-columns: minmax(0, 1fr) 23rem; align-items: start; gap: 1.5rem 3rem; max-width: none }
 .steps { --gap: 0; align-content: start }
-.steps h2 { margin-bottom: 1.25rem; font-size: 1.6rem }
+.steps h2 { margin-bottom: 0.25rem; font-size: 1.6rem }
+.caution { margin: 0 0 1.25rem }
 
 /* The steps hang from a vine, which takes on the wine's color as far as the guess goes. */
 .step { position: relative; display: block; margin: 0 0 0 0.5rem; padding: 0 0 1.75rem 1.5rem; border: 0; border-left: 2px solid var(--border); border-radius: 0 }

@@ -35,6 +35,10 @@ pub view GuessForm(evening: Summary, bottle: ShownBottle, all: List<Place>) {
   <form class="guess" on.submit={seal()}>
     <div class="stack steps">
       <h2>"Where is bottle {bottle.number} from?"</h2>
+      // This is the same for every bottle, so that it says nothing about this one.
+      <p class="muted caution">
+        "A bottle may be recorded only to its country or region. A step past that is wrong."
+      </p>
       for level in Level.all key level {
         <Step level={level} stakes={@stakes} all={all} trail={edit @trail}/>
       }
