@@ -56,6 +56,31 @@ test "in a crowd, the big screen lists the leaders and counts the rest" with tes
   })
 }
 
+test "twelve rows of standings are as large as their panel allows, and larger than the line below"
+    with test_tabs {
+  set_time_limit(3m)
+  play(() => {
+    party = stocked()
+    for i in 10..30 { _ = party.seat("Ann{i}") }
+    party.pour(1)
+    party.unveil(1)
+    if each(false, true) { party.pour(2) }
+    tab = party.host.open_tab("/room/{party.id}")
+    for (width, height) in [(1920, 1080), (1280, 720), (1024, 768)] {
+      tab.resize(width, height)
+      wait(2s)
+      (frame, more) = (tab.bounding_box(css("#ladder")), tab.bounding_box(css(".ladder p")))
+      names = tab.bounding_boxes(css(".taster"))
+      expect tab.is_visible("and 8 more") and names.size == 12
+
+      // Each is larger, but still on one line.
+      expect names.all(name => more.height < name.height < 1.5 * more.height)
+      spare = frame.y + frame.height - (more.y + more.height)
+      expect -0.5 <= spare < names[0].height and not tab.overflows_horizontally(css("#ladder"))
+    }
+  })
+}
+
 test "the standings stay on the big screen when a flight of six is out" with test_tabs {
   play(() => {
     party = stocked()
@@ -98,6 +123,11 @@ test "the bottles and the standings fit the big screen for two dozen tasters, ho
         for box in tab.bounding_boxes(css("main > *, aside > *")) {
           expect box.y + box.height <= bottom + 0.5
         }
+
+        // The standings' panel doesn't grow with what's in it.
+        wait(1s)
+        last_line = tab.bounding_box(css(".ladder p"))
+        expect last_line.y + last_line.height <= bottom
       }
 
       party.pour(number)

@@ -13,8 +13,7 @@ main { display: flex; flex-direction: column; justify-content: safe center; gap:
 .welcome .door-code { color: var(--gold); font-size: 4.5em }
 .notice { color: var(--gold); font: 2.2em / 1.2 var(--font-heading); text-align: center }
 
-/* Nobody scrolls a projector, so the standings and a roll call shrink as they get longer. */
-ol { margin: 0.75em 0 0; padding: 0; list-style: none; font-size: clamp(0.55em, 52dvh / (var(--rows) * 2.6), 1em) }
+/* Nobody scrolls a projector, so a roll call shrinks as it gets longer. */
 .names { font-size: clamp(0.5em, 18em / max(1, var(--tasters)), 1em) }
 
 .glass { --bottle-height: 4em; display: flex; align-items: center; gap: 1em; padding: 0.9em 1.25em; border-radius: 0.8em; background: var(--card) }
@@ -26,17 +25,11 @@ aside .names { display: none }
 .flight { padding: 0.6em 1.25em; border-radius: 0.8em; background: var(--card) }
 .flight h2 { font-size: 1.4em }
 .flight ul { display: grid; grid-template-columns: 1fr 1fr; gap: 0 1.25em; margin: 0.4em 0 0; padding: 0 }
-.flight li { justify-content: space-between; padding: 0.15em 0 }
+.flight li { display: flex; align-items: baseline; justify-content: space-between; gap: 0.6em; margin: 0; padding: 0.15em 0; border-top: 1px solid #ffffff1c }
 main > .flight { font-size: 2em }
 aside .flight { font-size: 0.7em }
 
 aside { display: flex; flex-direction: column; gap: 1em }
-.ladder { flex: 1; padding: 1.25em; border-radius: 0.8em; background: #00000038 }
-li { display: flex; align-items: baseline; gap: 0.6em; margin: 0; padding: 0.35em 0; border-top: 1px solid #ffffff1c }
-.rank { min-width: 1.2em; opacity: 0.7 }
-.taster { min-width: 0; overflow-wrap: anywhere }
-.total { margin-left: auto; font: 700 1.3em var(--font-heading) }
-.first { color: var(--gold) }
 
 @media (width < 50rem) {
   .room { grid-template: auto / minmax(0, 1fr); align-content: start; height: auto; min-height: 100dvh; padding: 1em }

@@ -5,10 +5,9 @@ import ../../src/evenings
 import ../../src/flight
 import ../../src/places
 import ../../src/room { Glass }
-import ../../src/standings { Standings }
-import ./badges { Climb }
 import ./bottle_art { BottleArt }
 import ./fitted_reveal { FittedReveal }
+import ./ladder { Ladder }
 import ./layout { Layout }
 import ./roll_call { RollCallList, tally }
 import ./winners { Winners }
@@ -123,30 +122,5 @@ view InTheGlass(glass: Glass) {
         <RollCallList roll={glass.roll_call}/>
       </div>
     </div>
-  </div>
-}
-
-// No more than this can be read from across a room. Everyone has the rest on their phone.
-const ladder_size = 12
-
-view Ladder(current: Standings) {
-  live has_scores = not current.bottles.is_empty()
-  live shown = current.rows[..min(ladder_size, current.rows.size)]
-
-  <div class="ladder">
-    <h2>
-      if @has_scores { "Standings" } else { "At the table" }
-    </h2>
-    <ol style.--rows={@shown.size}>
-      for row in @shown key row.taster.id {
-        <li class.first={@has_scores and row.rank == 1}>
-          if @has_scores { <span class="rank">{row.rank}</span> }
-          <span class="taster">{row.taster.name}</span>
-          <Climb ranks={row.climb}/>
-          if @has_scores { <b class="total">{row.total}</b> }
-        </li>
-      }
-    </ol>
-    if current.rows.size > ladder_size { <p>"and {current.rows.size - ladder_size} more"</p> }
   </div>
 }
