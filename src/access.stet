@@ -10,6 +10,7 @@ import ./state { Evening, Guess, State, Wine }
 // skip the check, or ask as someone else.
 pub check Viewer {
   pub readonly user_id: Text,
+  pub readonly taster_id: Text,  // Their seat and guesses are under this.
   pub readonly evening_id: Text,
   pub readonly evening: Evening,
 }
@@ -23,23 +24,23 @@ const removed_message = "The host has removed you from this evening."
 
 // A stranger gets the same answer whether or not the evening exists.
 pub fn viewer(db: State, user: User, evening_id: Str) -> Viewer {
-  claim succeeds
-    == (db.evenings.row(evening_id) is some(found)
-      and (found.host_id == user.id or db.seats.row((evening_id, user.id)) == some(:seated)))
+  claim succeeds == facts.attends(db, user.id, evening_id)
   claim if succeeds {
     result.user_id == user.id
+      and result.taster_id == facts.taster_of(db, user.id, evening_id)
       and result.evening_id == evening_id
       and db.evenings.row(evening_id) == some(result.evening)
   }
 
   missing = calls.not_found("There's no such evening, or you don't have a seat at it.")
   evening = db.evenings.get(evening_id) else fail missing
+  taster_id = db.taster_id(evening_id, user.id)
   if evening.host_id != user.id {
-    seat = db.seats.get((evening_id, user.id)) else fail missing
+    seat = db.seats.get((evening_id, taster_id)) else fail missing
     if seat is :removed { fail calls.forbidden(removed_message) }
   }
 
-  Viewer { user_id: user.id, evening_id, evening }
+  Viewer { user_id: user.id, taster_id, evening_id, evening }
 }
 
 pub fn host(db: State, user: User, evening_id: Str) -> Viewer {
@@ -94,13 +95,27 @@ pub fn evenings_of(db: State, user: User) -> List<Viewer> {
 
   hosted = db.evenings.all_with_key(it => it.host, user.id).keys()
   joined = db.seats.all_with_key(it => it.taster, user.id).keys().map(key => key.0)
-  (hosted + joined).map(id => viewer(db, user, id))
+  as_guest = db.guest_seats
+    .all_with_key(it => it.user, user.id)
+    .keys()
+    .map(key => key.0)
+    .filter(id => db.seats.get((id, db.taster_id(id, user.id))) == some(:seated))
+  (hosted + joined + as_guest).map(id => viewer(db, user, id))
 }
 
 // Returns the id of the evening that a door code lets this user into, or none if it's wrong.
 pub fn evening_to_join(db: State, user: User, code: Str) -> Text? {
   (id, _) = try db.evenings.find(it => it.code, code)
-  if db.seats.get((id, user.id)) == some(:removed) { fail calls.forbidden(removed_message) }
+  if db.seats.get((id, db.taster_id(id, user.id))) == some(:removed) {
+    fail calls.forbidden(removed_message)
+  }
+
+  if not db.has_account(user.id) and db.guest_evening(user.id) is some(own) and own != id {
+    fail calls.forbidden(
+      "You already have a seat at another evening. To join this one, create an account or sign out."
+    )
+  }
+
   id
 }
 
@@ -128,16 +143,16 @@ pub fn wine(db: State, viewer: Viewer, number: Int) -> Wine? {
 // Returns a taster's guess, or none if they made none or the viewer may not know it yet.
 pub fn guess(db: State, viewer: Viewer, number: Int, taster_id: Str) -> Guess? {
   claim if result is not none {
-    taster_id == viewer.user_id
+    taster_id == viewer.taster_id
       or db.bottles.row((viewer.evening_id, number))?.stage == some(:revealed)
   }
 
   // Whoever may know it is given it.
-  claim if taster_id == viewer.user_id or facts.is_revealed(db, viewer.evening_id, number) {
+  claim if taster_id == viewer.taster_id or facts.is_revealed(db, viewer.evening_id, number) {
     result == facts.guess(db, viewer.evening_id, number, taster_id)
   }
 
-  if taster_id != viewer.user_id and not is_revealed(db, viewer, number) { return none }
+  if taster_id != viewer.taster_id and not is_revealed(db, viewer, number) { return none }
   stored = try db.guesses.get((viewer.evening_id, number, taster_id))
   stored.read(private_rows.read_as(taster_id))
 }

@@ -40,7 +40,7 @@ fn Summary.new(db: State, viewer: Viewer) -> Summary {
     taster_count: seats.seated(db, viewer).size,
     is_door_closed: viewer.evening.is_door_closed,
     code: if viewer.is_host() { viewer.evening.code } else { none },
-    seat_name: db.seat_names.get((viewer.evening_id, viewer.user_id)),
+    seat_name: db.seat_names.get((viewer.evening_id, viewer.taster_id)),
   }
 }
 
@@ -143,6 +143,7 @@ export mutation delete(user: User, edit db: State, evening_id: Text, seen: Seen<
   db.evenings.remove(evening_id)
   _ = db.seats.remove_range(:under(evening_id))
   _ = db.seat_names.remove_range(:under(evening_id))
+  _ = db.guest_seats.remove_range(:under(evening_id))
   _ = db.places.remove_range(:under(evening_id))
   for key in db.bottles.keys_in(:under(evening_id)) {
     // This loop only touches those of this evening's bottles that haven't been poured.

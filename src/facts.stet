@@ -8,8 +8,13 @@ pub spec fn hosts(db: State, user_id: Str, evening_id: Str) -> Bool {
   db.evenings.row(evening_id) is some(evening) and evening.host_id == user_id
 }
 
+// The id that the user's seat and guesses are under.
+pub spec fn taster_of(db: State, user_id: Str, evening_id: Str) -> Str {
+  if db.guest_seats.row((evening_id, user_id)) is some(seat) { seat.taster_id } else { user_id }
+}
+
 pub spec fn is_seated(db: State, user_id: Str, evening_id: Str) -> Bool {
-  db.seats.row((evening_id, user_id)) == some(:seated)
+  db.seats.row((evening_id, taster_of(db, user_id, evening_id))) == some(:seated)
 }
 
 // Whether the user is the evening's host or one of its tasters.

@@ -29,6 +29,7 @@ pub data ShownBottle {
 // Whether this has the wine if the user may know it, their own guess, and the points that it
 // earned.
 spec fn ShownBottle.is_true_for(self, db: State, evening_id: Str, user_id: Str) -> Bool {
+  taster_id = facts.taster_of(db, user_id, evening_id)
   may_know = facts.hosts(db, user_id, evening_id) or facts.is_revealed(db, evening_id, @number)
   has_wine = if @wine is some(wine) {
     may_know
@@ -38,10 +39,10 @@ spec fn ShownBottle.is_true_for(self, db: State, evening_id: Str, user_id: Str) 
   }
 
   has_wine
-    and @my_guess?.trail == facts.guess(db, evening_id, @number, user_id)?.trail
+    and @my_guess?.trail == facts.guess(db, evening_id, @number, taster_id)?.trail
     and db.evenings.row(evening_id) is some(evening)
     and if facts.is_seated(db, user_id, evening_id) {
-      @my_points == facts.points(db, evening_id, evening.stakes, @number, user_id)
+      @my_points == facts.points(db, evening_id, evening.stakes, @number, taster_id)
     }
 }
 
@@ -52,7 +53,8 @@ fn show(
   number: BottleNumber,
   stage: Stage,
 ) -> ShownBottle {
-  claim if db.evenings.row(viewer.evening_id) == some(viewer.evening) {
+  claim if db.evenings.row(viewer.evening_id) == some(viewer.evening)
+      and viewer.taster_id == facts.taster_of(db, viewer.user_id, viewer.evening_id) {
     result.number == number and result.is_true_for(db, viewer.evening_id, viewer.user_id)
   }
 
@@ -62,14 +64,14 @@ fn show(
     wine: access.wine(db, viewer, number).map(wine => {
       ShownWine { origin: tree.describe(all_places, wine.origin), contents: Contents(wine) }
     }),
-    my_guess: access.guess(db, viewer, number, viewer.user_id).map(guess => {
+    my_guess: access.guess(db, viewer, number, viewer.taster_id).map(guess => {
       OwnGuess {
         place: tree.describe(all_places, guess.trail),
         trail: guess.trail,
         remark: guess.remark,
       }
     }),
-    my_points: results.of_bottle(db, viewer, number)?.points_of(viewer.user_id) else 0,
+    my_points: results.of_bottle(db, viewer, number)?.points_of(viewer.taster_id) else 0,
     roll_call: guessing.roll_call(db, viewer, number),
   }
 }

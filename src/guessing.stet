@@ -25,16 +25,18 @@ export mutation guess(
     == (old db.evenings.row(evening_id) is some(evening)
       and evening.phase is not :finished
       and evening.host_id != user.id
-      and old db.seats.row((evening_id, user.id)) == some(:seated)
+      and facts.is_seated(old db, user.id, evening_id)
       and old db.bottles.row((evening_id, number))?.stage == some(:poured)
       and old db.places.row((evening_id, place_id)) is not none)
 
+  spec taster_id = facts.taster_of(old db, user.id, evening_id)
+
   // It's saved as it was sent, and nothing else changes.
   claim if succeeds {
-    facts.guess(db, evening_id, number, user.id) is some(saved)
+    facts.guess(db, evening_id, number, taster_id) is some(saved)
       and some(saved.trail) == old db.places.row((evening_id, place_id))?.trail
       and saved.remark == remark
-      and db.guesses.differs_only_at(old db.guesses, (evening_id, number, user.id))
+      and db.guesses.differs_only_at(old db.guesses, (evening_id, number, taster_id))
       and identical(db, State { ..old db, guesses: db.guesses })
   }
 
@@ -44,7 +46,8 @@ export mutation guess(
   }
 
   trail = places.saved(db, evening_id, place_id).trail
-  db.guesses.put((evening_id, number, user.id), Private(user.id, Guess { trail, remark }))
+  sealed = Private(taster.taster_id, Guess { trail, remark })
+  db.guesses.put((evening_id, number, taster.taster_id), sealed)
 }
 
 table refusal(stage: Stage) -> Str? {

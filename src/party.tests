@@ -2,7 +2,7 @@
 import calls { Edit, ExportCall, Seen }
 import time
 import unicode
-import server/scenarios { TestClient }
+import server/scenarios { TestClient, anonymous, as_user }
 import ../share/tree { Place, PlaceName }
 import ./account
 import ./account { joined, signed_in }
@@ -11,6 +11,7 @@ import ./evenings
 import ./evenings { Details }
 import ./flight { ShownBottle }
 import ./guessing
+import ./guests
 import ./people
 import ./people { invited }
 import ./places
@@ -18,6 +19,7 @@ import ./planting
 import ./seat_names
 import ./seats
 import ./serving
+import ./standings
 import ./state { BottleNumber, Remark, Title, UserName }
 
 // An evening and its host.
@@ -47,6 +49,11 @@ pub fn planned() -> Party {
   Party { id: host.send(Server.evenings.plan(details("Harvest"))), host }
 }
 
+pub fn hugos_evening() -> Party {
+  host = host_named("hugo")
+  Party { id: host.send(Server.evenings.plan(details("Vendange"))), host }
+}
+
 pub fn Party.code(self) -> Text {
   @host.send(Server.evenings.summary(@id)).code else panic("the host is given the code")
 }
@@ -59,9 +66,21 @@ pub fn Party.seat(self, name: Str) -> TestClient {
   taster
 }
 
+// Has a visitor walk in and take a seat, as their page would.
+pub fn Party.walk_in(self, name: UserName) -> TestClient {
+  guest = @arrive(name)
+  expect guest.send(Server.seats.join(@code(), name)) == @id
+  guest
+}
+
+// A guest who has been signed in, and has yet to take their seat.
+pub fn Party.arrive(self, name: UserName) -> TestClient {
+  as_user(name).with_login(anonymous().post_call(Server.guests.walk_in(@code(), name)))
+}
+
 pub fn Party.taster_id(self, name: Str) -> Text {
-  guests = @host.send(Server.seats.guest_list(@id))
-  copy ((guests.seated + guests.removed).first_where(it => it.name == name)
+  listed = @host.send(Server.seats.guest_list(@id))
+  copy ((listed.seated + listed.removed).first_where(it => it.name == name)
     else panic("not here")).id
 }
 
@@ -164,6 +183,10 @@ pub fn Party.unveil(self, number: BottleNumber) { @host.send(@revealing(number))
 
 pub fn Party.set_aside(self, number: BottleNumber) {
   @host.send(Server.serving.set_aside(@id, @seen(number)))
+}
+
+pub fn Party.totals(self) -> List<(Text, Int)> {
+  @host.send(Server.standings.table_for(@id)).rows.map(row => (row.taster.name, row.total))
 }
 
 // ## Text that's pasted

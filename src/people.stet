@@ -4,6 +4,7 @@
 //
 // Nothing here sets a password or an address, since whoever can do that can sign in as anyone, and
 // read what's private to them. People choose their own passwords, by a link that's mailed to them.
+import calls
 import server/backend { After, Staff, Tx }
 import server/members
 import server/password_reset
@@ -37,7 +38,7 @@ pub data Person {
 }
 
 export query list(staff: Staff) -> List<Person> {
-  database.members().list().items.map(member => Person {
+  database.members().list().items.filter(member => not member.guest).map(member => Person {
     id: member.id,
     name: account.name_of(database.state(), member.id),
     email: member.name,
@@ -70,6 +71,8 @@ Invitation is backend.Change {
 
 // Removes someone who hasn't accepted, which ends their link and frees their address.
 export mutation withdraw(staff: Staff, edit db: State, edit tx: Tx, id: Text) {
+  check_not_guest(tx, id)
+
   // Otherwise a host could get round an admin's decision, by inviting the same address again.
   if tx.members.get(id)?.disabled == true { roles.check_at_least(staff.role, :admin) }
   members.withdraw_invitation(edit tx, id, members.as_staff(staff), database)
@@ -78,6 +81,7 @@ export mutation withdraw(staff: Staff, edit db: State, edit tx: Tx, id: Text) {
 
 export mutation set_role(staff: Staff, edit _db: State, edit tx: Tx, id: Text, role: Role) {
   roles.check_at_least(staff.role, :admin)
+  check_not_guest(tx, id)
   members.set_role(edit tx, id, role.rank(), members.as_staff(staff), database)
 }
 
@@ -92,9 +96,16 @@ export mutation set_disabled(
   claim if succeeds { staff.role >= Role.admin.rank() }
 
   roles.check_at_least(staff.role, :admin)
+  check_not_guest(tx, id)
   if is_disabled {
     members.disable(edit tx, id, members.as_staff(staff), database)
   } else {
     members.enable(edit tx, id, members.as_staff(staff), database)
+  }
+}
+
+fn check_not_guest(tx: Tx, id: Str) {
+  if tx.members.get(id)?.guest == true {
+    fail calls.not_found("That's a guest, who has no account.")
   }
 }

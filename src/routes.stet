@@ -7,6 +7,7 @@ import ./cellar
 import ./evenings
 import ./flight
 import ./guessing
+import ./guests
 import ./people
 import ./places
 import ./planting
@@ -33,6 +34,7 @@ pub fn add(edit router: backend.Router) {
   evenings.add_routes(edit router)
   flight.add_routes(edit router)
   guessing.add_routes(edit router)
+  guests.add_routes(edit router)
   people.add_routes(edit router)
   places.add_routes(edit router)
   planting.add_routes(edit router)

@@ -30,7 +30,7 @@ fn hosts(db: State, tx: Tx, evening_id: Str) -> Bool {
 pub fn own_seats(before: State, after: State, tx: Tx) -> Bool {
   after.seats.all_changes(before.seats, ((evening_id, taster_id), was, _) => {
     if was is none {
-      taster_id == tx.user_id and not hosts(before, tx, evening_id)
+      taster_id == after.taster_id(evening_id, tx.user_id) and not hosts(before, tx, evening_id)
     } else {
       hosts(before, tx, evening_id)
     }
@@ -40,6 +40,29 @@ pub fn own_seats(before: State, after: State, tx: Tx) -> Bool {
 pub fn closed_doors_hold(before: State, after: State) -> Bool {
   after.seats.all_changes(before.seats, ((evening_id, _), was, _) => {
     was is not none or before.evenings.get(evening_id)?.is_door_closed == false
+  })
+}
+
+pub fn guests_have_one_seat(before: State, after: State, tx: Tx) -> Bool {
+  after.seats.all_changes(before.seats, ((evening_id, _), was, _) => {
+    was is not none
+      or before.has_account(tx.user_id)
+      or (before.guest_evening(tx.user_id) is none
+        and after.guest_seats.has((evening_id, tx.user_id)))
+  })
+}
+
+// These rows say whose seat is whose, so the other rules about seats and guesses rest on this one.
+pub fn guests_keep_their_seats(before: State, after: State, tx: Tx) -> Bool {
+  after.guest_seats.all_changes(before.guest_seats, ((evening_id, user_id), was, now) => {
+    match (was, now) {
+      (none, some(taken)) => user_id == tx.user_id
+        and not before.has_account(user_id)
+        and not before.seats.has((evening_id, taken.taster_id))
+        and after.seats.has((evening_id, taken.taster_id))
+      (some(left), none) => not after.seats.has((evening_id, left.taster_id))
+      else => false
+    }
   })
 }
 
@@ -59,7 +82,11 @@ pub fn seat_names_stand(before: State, after: State, tx: Tx) -> Bool {
   names_stay = after.seat_names.all_changes(before.seat_names, (key, was, now) => {
     was is none
       or (has_not_begun(before, after, key.0)
-        and if now is none { not after.seats.has(key) } else { key.1 == tx.user_id })
+        and if now is none {
+          not after.seats.has(key)
+        } else {
+          key.1 == before.taster_id(key.0, tx.user_id)
+        })
   })
 
   new_seats_have_names and names_stay
@@ -123,7 +150,7 @@ pub fn terms_stand(before: State, after: State) -> Bool {
 
 pub fn own_guesses(before: State, after: State, tx: Tx) -> Bool {
   after.guesses.all_changes(before.guesses, ((evening_id, _, taster_id), _, _) => {
-    taster_id == tx.user_id
+    taster_id == before.taster_id(evening_id, tx.user_id)
       and before.seats.get((evening_id, taster_id)) == some(:seated)
       and not hosts(before, tx, evening_id)
   })

@@ -3,17 +3,19 @@
 import time
 import server/private_rows { Private }
 import ../share/scoring { Stakes }
-import ./state { Bottle, Evening, Guess, SavedPlace, Stage, UserName, Wine }
+import ./state { Bottle, Evening, Guess, GuestSeat, SavedPlace, Stage, UserName, Wine }
 
 fn evening_of(host_id: Str) -> Evening {
   date = time.date(Moment.epoch())
   Evening { host_id, title: "Harvest", date, stakes: :classic, code: "code of {host_id}" }
 }
 
-// Hana hosts the evening "e". Ann and Bo have seats at it, and Cy has been removed.
+// Hana hosts the evening "e". Ann and Bo have seats at it, and Cy has been removed. Di has an
+// account and no seat.
 fn sample() -> State {
   var db = State {}
   db.evenings.insert("e", evening_of("hana"))
+  for name in ["ann", "bo", "cy", "di", "hana"] { db.names.put(name, "Someone") }
   for name in ["ann", "bo", "cy"] { add_seat(edit db, name) }
   db.seats.put(("e", "cy"), :removed)
   db.places.insert(("e", "fr"), SavedPlace { name: "France", trail: ["fr"] })
@@ -35,6 +37,20 @@ fn under_way(stage: Stage) -> State {
 fn add_seat(edit db: State, taster_id: Text) {
   db.seats.put(("e", taster_id), :seated)
   db.seat_names.put(("e", taster_id), UserName.of(taster_id) else panic("it's short"))
+}
+
+fn add_guest(edit db: State, evening_id: Text, user_id: Text, taster_id: Text) {
+  db.guest_seats.put((evening_id, user_id), GuestSeat { taster_id })
+  db.seats.put((evening_id, taster_id), :seated)
+  db.seat_names.put((evening_id, taster_id), UserName.of(taster_id) else panic("it's short"))
+}
+
+// A bottle is being tasted, and the user "phone" has the seat of Gil, a guest. Hugo hosts "f".
+fn with_guest() -> State {
+  var db = under_way(:poured)
+  db.evenings.insert("f", evening_of("hugo"))
+  add_guest(edit db, "e", "phone", "gil")
+  db
 }
 
 fn force_guess(edit db: State, taster_id: Text, country_id: Text) {
@@ -101,6 +117,33 @@ test "nobody gets a new seat while the door is closed" {
   before.evenings.put("e", Evening { ..evening_of("hana"), is_door_closed })
   expect is_allowed(before, "di", db => add_seat(edit db, "di")) != is_door_closed
   expect is_allowed(before, "hana", db => db.seats.put(("e", "cy"), :seated))
+}
+
+test "a guest has at most one seat" {
+  expect is_allowed(
+    with_guest(),
+    "tablet",
+    db => add_guest(edit db, each("e", "f"), "tablet", "ivy"),
+  )
+  expect not is_allowed(with_guest(), "phone", db => add_guest(edit db, "f", "phone", "ivy"))
+  expect not is_allowed(with_guest(), "tablet", db => add_seat(edit db, "tablet"))
+}
+
+test "nobody else comes to have a guest's seat" {
+  for user_id in ["phone", "tablet", "ann", "hana"] {
+    expect not is_allowed(with_guest(), user_id, db => {
+      db.guest_seats.put(("e", user_id), GuestSeat { taster_id: "bo" })
+    })
+
+    expect not is_allowed(with_guest(), user_id, db => db.guest_seats.remove(("e", "phone")))
+    expect is_allowed(with_guest(), user_id, db => force_guess(edit db, "gil", "it"))
+      == (user_id == "phone")
+  }
+
+  expect not is_allowed(with_guest(), "tablet", db => add_guest(edit db, "e", "tablet", "gil"))
+
+  // Nor does an account get a second seat that way.
+  expect not is_allowed(with_guest(), "ann", db => add_guest(edit db, "e", "ann", "ivy"))
 }
 
 test "no two seats at an evening have names that read the same" {

@@ -17,13 +17,15 @@ export mutation rename(
   evening_id: Text,
   name: Edit<UserName>,
 ) -> UserName {
+  spec seat = (evening_id, facts.taster_of(old db, user.id, evening_id))
+
   // It's saved as it was sent, and nothing else changes.
   claim if succeeds {
     facts.is_seated(db, user.id, evening_id)
-      and old db.seat_names.row((evening_id, user.id)) is some(was)
+      and (old db).seat_names.row(seat) is some(was)
       and result == name.over(was)
-      and db.seat_names.row((evening_id, user.id)) == some(result)
-      and db.seat_names.differs_only_at(old db.seat_names, (evening_id, user.id))
+      and db.seat_names.row(seat) == some(result)
+      and db.seat_names.differs_only_at(old db.seat_names, seat)
       and identical(db, State { ..old db, seat_names: db.seat_names })
   }
 
@@ -32,22 +34,25 @@ export mutation rename(
     fail calls.invalid("The tasting has begun, so names can't be changed.")
   }
 
-  new_name = name.over(of(db, evening_id, user.id))
-  db.seat_names.remove((evening_id, user.id))  // so that "bo" can become "Bo"
-  give(edit db, evening_id, user.id, new_name)
+  new_name = name.over(of(db, evening_id, taster.taster_id))
+  db.seat_names.remove((evening_id, taster.taster_id))  // so that "bo" can become "Bo"
+  give(edit db, evening_id, taster.taster_id, new_name)
   new_name
 }
 
-// Refuses a name that reads the same as a seat's, even one whose taster has been removed.
 pub fn give(edit db: State, evening_id: Str, taster_id: Str, name: UserName) {
+  check_free(db, evening_id, name)
+  db.seat_names.insert((evening_id, taster_id), name)
+}
+
+// Refuses a name that reads the same as a seat's, even one whose taster has been removed.
+pub fn check_free(db: State, evening_id: Str, name: Str) {
   if not is_free(db, evening_id, name) {
     fail calls.invalid(
       "Someone at this evening already has that name. Choose another.",
       field: "name",
     ).with_code("name_taken")
   }
-
-  db.seat_names.insert((evening_id, taster_id), name)
 }
 
 fn is_free(db: State, evening_id: Str, name: Str) -> Bool {

@@ -3,11 +3,10 @@ import calls
 import server/backend { Now, User }
 import ./access
 import ./access { Viewer }
-import ./account
 import ./door_code
 import ./facts
 import ./seat_names
-import ./state { Evening, Seat, State, UserName }
+import ./state { Evening, GuestSeat, Seat, State, UserName }
 import ./typed_text
 import ./wrong_codes
 
@@ -41,7 +40,7 @@ fn tasters_with(db: State, viewer: Viewer, seat: Seat) -> List<Taster> {
 
   keys = db.seats.keys_in(:under(viewer.evening_id)).filter(key => db.seats.get(key) == some(seat))
   tasters = keys.map(((_, id)) => {
-    Taster { id, name: seat_names.of(db, viewer.evening_id, id), is_me: id == viewer.user_id }
+    Taster { id, name: seat_names.of(db, viewer.evening_id, id), is_me: id == viewer.taster_id }
   })
 
   prove every taster in tasters { db.seats.row((viewer.evening_id, taster.id)) == some(seat) }
@@ -62,7 +61,7 @@ export query guest_list(user: User, db: State, evening_id: Text) -> GuestList {
 }
 
 // Returns the evening's id. Its host, or someone who already has a seat, is just shown the way.
-// A new seat takes the account's name, unless it's given another.
+// A new seat takes the account's name, unless it's given another. A guest has to give one.
 //
 // A wrong code returns none, since a refusal would undo the counting of it.
 export mutation join(
@@ -77,7 +76,7 @@ export mutation join(
     if result is some(id) {
       facts.attends(db, user.id, id)
         and db.evenings.row(id)?.code == door_code.tidy(code)
-        and db.seats.differs_only_at(old db.seats, (id, user.id))
+        and db.seats.differs_only_at(old db.seats, (id, facts.taster_of(db, user.id, id)))
     } else {
       identical(db, State { ..old db, wrong_codes: db.wrong_codes })
     }
@@ -90,16 +89,27 @@ export mutation join(
   }
 
   evening = db.evenings.get(id) else fail calls.not_found()
-  if evening.host_id == user.id or db.seats.has((id, user.id)) { return id }
+  if evening.host_id == user.id or db.seats.has((id, db.taster_id(id, user.id))) { return id }
+  check_takes_newcomers(evening)
+  seat_name =
+    name else db.names.get(user.id) else fail calls.invalid("Enter your name.", field: "name")
+
+  // This is no user's id, so a user who loses this row is left with nothing.
+  if not db.has_account(user.id) {
+    db.guest_seats.insert((id, user.id), GuestSeat { taster_id: "guest-{user.id}" })
+  }
+
+  taster_id = db.taster_id(id, user.id)
+  seat_names.give(edit db, id, taster_id, seat_name)
+  db.seats.insert((id, taster_id), :seated)
+  id
+}
+
+pub fn check_takes_newcomers(evening: Evening) {
   access.check_not_ended(evening)
   if evening.is_door_closed {
     fail calls.forbidden("The door is closed. Ask your host to open it.")
   }
-
-  seat_name = name else account.my_name(user, db)
-  seat_names.give(edit db, id, user.id, seat_name)
-  db.seats.insert((id, user.id), :seated)
-  id
 }
 
 // Closes the door on newcomers, or opens it again.

@@ -40,7 +40,9 @@ pub spec fn alike_to(user_id: Str, a: State, b: State) -> Bool {
       if facts.hosts(a, user_id, key.0) { identical(a.wines.row(key), b.wines.row(key)) }
     })
     and every key: (Text, Int, Text) {
-      if key.2 == user_id { identical(a.guesses.row(key), b.guesses.row(key)) }
+      if key.2 == facts.taster_of(a, user_id, key.0) {
+        identical(a.guesses.row(key), b.guesses.row(key))
+      }
     }
 }
 
@@ -213,6 +215,7 @@ proof fn glasses_agree(a: State, b: State, viewer: Viewer) {
 proof fn flights_agree(a: State, b: State, viewer: Viewer) {
   require alike_to(viewer.user_id, a, b)
     and a.evenings.row(viewer.evening_id) == some(viewer.evening)
+    and viewer.taster_id == facts.taster_of(a, viewer.user_id, viewer.evening_id)
   claim if flight.show_all(a, viewer) returns first and flight.show_all(b, viewer) returns second {
     identical(first, second)
   }

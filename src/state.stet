@@ -61,6 +61,16 @@ pub SeatNameIndexes is store.Indexes<(Text, Text), UserName> {
   }
 }
 
+// A seat that was taken without an account. A guest is another user on each phone that they use, so
+// their seat, its name and their guesses are saved under an id of their own.
+pub data GuestSeat { taster_id: Text }
+
+pub data GuestSeatIndexes { user: store.Index<Text> }
+
+pub GuestSeatIndexes is store.Indexes<(Text, Text), GuestSeat> {
+  fn add_keys(edit self, key: (Text, Text), _seat: GuestSeat) { @user.add_unique(key.1) }
+}
+
 // The trail ends with the place's own id.
 pub data SavedPlace { name: PlaceName, trail: Trail }
 
@@ -84,12 +94,17 @@ pub data Guess { trail: Trail, remark: Remark }
 
 pub type State {
   // By user id. Show these to others, and not email addresses. A taster goes by their seat's name.
+  // Every account has one, and a guest has none.
   pub names: store.Table<Text, UserName> = store.Table(),
   pub evenings: store.Table<Text, Evening, store.InMemory, EveningIndexes> = store.Table(),
 
   // Both of these are by evening and taster.
   pub seats: store.Table<(Text, Text), Seat, store.InMemory, SeatIndexes> = store.Table(),
   pub seat_names: store.Table<(Text, Text), UserName, store.InMemory, SeatNameIndexes> =
+    store.Table(),
+
+  // By evening and the user who has the seat now.
+  pub guest_seats: store.Table<(Text, Text), GuestSeat, store.InMemory, GuestSeatIndexes> =
     store.Table(),
 
   pub places: store.Table<(Text, Text), SavedPlace> = store.Table(),  // by evening and id
@@ -106,6 +121,19 @@ pub type State {
 }
 
 pub State is store.Tables
+
+pub fn State.has_account(self, user_id: Str) -> Bool { @names.has(user_id) }
+
+// The id that a user's seat and guesses at this evening are under. It's their own, unless they came
+// as a guest.
+pub fn State.taster_id(self, evening_id: Str, user_id: Str) -> Text {
+  @guest_seats.get((evening_id, user_id))?.taster_id else Text(user_id)
+}
+
+// The evening at which the user took a seat as a guest, if they did.
+pub fn State.guest_evening(self, user_id: Str) -> Text? {
+  @guest_seats.find(it => it.user, user_id).map(((key, _)) => key.0)
+}
 
 pub const database = saved_state.Database<State>.new()
 
@@ -133,6 +161,7 @@ pub State is saved_state.Stored {
       evenings: _,
       seats: _,
       seat_names: _,
+      guest_seats: _,
       places: _,
       bottles: _,
       wines: _,
@@ -159,6 +188,16 @@ pub State is saved_state.Stored {
       rules.closed_doors_hold(before, after),
     )
     proved require closed_doors_hold
+
+    guests_have_one_seat =
+      tx.keeps_rule("a guest has at most one seat", rules.guests_have_one_seat(before, after, tx))
+    proved require guests_have_one_seat
+
+    guests_keep_their_seats = tx.keeps_rule(
+      "nobody else comes to have a guest's seat",
+      rules.guests_keep_their_seats(before, after, tx),
+    )
+    proved require guests_keep_their_seats
 
     seat_names_differ = tx.keeps_rule(
       "no two seats at an evening have names that read the same",

@@ -45,7 +45,7 @@ pub fn a_guess_is_scored_at_the_reveal(
   is_late = is_refused(() => guessing.guess(taster, edit db, evening_id, number, place_id, ""))
   proof_only(
     is_late and wine?.origin == some(shown.origin) and any mark in shown.marks {
-      mark.taster.id == taster.id
+      mark.taster.id == facts.taster_of(db, taster.id, evening_id)
         and mark.trail == trail
         and mark.points == scoring.score(stakes, trail, shown.origin)
     }

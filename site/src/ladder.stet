@@ -29,7 +29,11 @@ pub view Ladder(current: Standings) {
       candidate = (best + too_large) / 2
       @size = candidate
       await next_draw()
-      if has_room(document.element("div#ladder")) { best = candidate } else { too_large = candidate }
+      if has_room(document.element("div#ladder")) {
+        best = candidate
+      } else {
+        too_large = candidate
+      }
     }
 
     @size = best
