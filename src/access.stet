@@ -106,17 +106,22 @@ pub fn evenings_of(db: State, user: User) -> List<Viewer> {
 // Returns the id of the evening that a door code lets this user into, or none if it's wrong.
 pub fn evening_to_join(db: State, user: User, code: Str) -> Text? {
   (id, _) = try db.evenings.find(it => it.code, code)
-  if db.seats.get((id, db.taster_id(id, user.id))) == some(:removed) {
+  check_not_removed(db, id, user.id)
+  id
+}
+
+pub fn check_not_removed(db: State, evening_id: Str, user_id: Str) {
+  if db.seats.get((evening_id, db.taster_id(evening_id, user_id))) == some(:removed) {
     fail calls.forbidden(removed_message)
   }
+}
 
-  if not db.has_account(user.id) and db.guest_evening(user.id) is some(own) and own != id {
-    fail calls.forbidden(
-      "You already have a seat at another evening. To join this one, create an account or sign out."
-    )
-  }
+pub fn check_has_account(db: State, user: User) {
+  if not db.has_account(user.id) { fail calls.forbidden("You need an account for that.") }
+}
 
-  id
+pub fn check_is_guest(db: State, user: User) {
+  if db.has_account(user.id) { fail calls.forbidden("That's for guests, and you have an account.") }
 }
 
 // ## Secrets

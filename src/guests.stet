@@ -1,24 +1,32 @@
 // Guests, who walk in with a door code and a name, and have no account.
-import server/backend { Session }
+import calls
+import server/backend { After, Request, Session, Tx, User }
 import server/members
+import server/rules
 import ./access
 import ./door_code
+import ./facts
 import ./seat_names
 import ./seats
-import ./state { database, UserName }
+import ./state { database, Evening, GuestSeat, State, UserName }
+import ./wrong_codes
+
+// What someone has typed at the door, and the network that it came from.
+pub data Entry { code: Text, name: UserName?, source: u64 }
 
 // Signs a visitor in as a guest, if that code and name would give them a seat. Returns false for a
 // wrong code.
 //
 // Each try makes another guest, and nobody can reach one whose reply was lost. So this reserves
-// nothing, and the guest then takes their seat by `seats.join`.
+// nothing, and the guest then calls `take_seat`.
 export mutation walk_in(edit session: Session, code: Text, name: UserName) -> Bool by anyone {
   safe to repeat
 
-  db = database.state()
-  (id, evening) = db.evenings.find(it => it.code, door_code.tidy(code)) else return false
-  seats.check_takes_newcomers(evening)
-  seat_names.check_free(db, id, name)
+  entry = Entry { code, name, source: session.request.source() }
+  if not database.change(rules.no_caller(), (db, tx) => knock(edit db, tx.now, entry)) {
+    return false
+  }
+
   session.response = members.sign_up_as_guest(
     session.request,
     members.allow_guests(),
@@ -26,4 +34,76 @@ export mutation walk_in(edit session: Session, code: Text, name: UserName) -> Bo
     (_, guest) => { backend.signed_in(guest.id) },
   )
   true
+}
+
+pub fn knock(edit db: State, now: Moment, entry: Entry) -> Bool {
+  claim identical(db, State { ..old db, wrong_codes: db.wrong_codes })
+
+  (id, evening) = find_evening(edit db, now, entry) else return false
+  _ = name_for_seat(db, id, evening, entry)
+  true
+}
+
+// Returns the evening's id, or none for a wrong code. A guest who already has a seat there is just
+// shown the way. A transaction can't see the request, so Entry's `save` is the transaction.
+export mutation take_seat(
+  _: User,
+  request: Request,
+  code: Text,
+  name: UserName?,
+) -> After<Entry, Text?> {
+  After(Entry { code, name, source: request.source() })
+}
+
+pub Entry is backend.Change {
+  fn save(self, user: User, edit db: State, edit tx: Tx) -> Text? {
+    sit_down(edit db, user, tx.now, self)
+  }
+}
+
+pub fn sit_down(edit db: State, user: User, now: Moment, entry: Entry) -> Text? {
+  // Only an evening's own code gives a seat at it.
+  claim if succeeds {
+    if result is some(id) {
+      db.evenings.row(id)?.code == door_code.tidy(entry.code)
+        and db.seats.differs_only_at(old db.seats, (id, facts.taster_of(db, user.id, id)))
+    } else {
+      identical(db, State { ..old db, wrong_codes: db.wrong_codes })
+    }
+  }
+
+  access.check_is_guest(db, user)
+  (id, evening) = try find_evening(edit db, now, entry)
+  if db.guest_evening(user.id) is some(own) {
+    if own != id { fail calls.forbidden(one_evening_message) }
+    access.check_not_removed(db, id, user.id)
+    return id
+  }
+
+  name = name_for_seat(db, id, evening, entry)
+
+  // This is no user's id, so a user who no longer has this row is left with nothing.
+  taster_id: Text = "guest-{user.id}"
+  db.guest_seats.insert((id, user.id), GuestSeat { taster_id })
+  seats.add(edit db, id, taster_id, name)
+  id
+}
+
+const one_evening_message =
+  "Your seat is for one evening only. To join another, create an account or sign out."
+
+// A wrong code returns none, since a refusal would undo the counting of it.
+fn find_evening(edit db: State, now: Moment, entry: Entry) -> (Text, Evening)? {
+  wrong_codes.check_may_try(db, :network(entry.source), now)
+  found = db.evenings.find(it => it.code, door_code.tidy(entry.code))
+  if found is none { wrong_codes.count(edit db, :network(entry.source), now) }
+  found
+}
+
+// Fails unless the evening has a seat for a new guest of that name.
+fn name_for_seat(db: State, evening_id: Str, evening: Evening, entry: Entry) -> UserName {
+  seats.check_takes_newcomers(evening)
+  name = entry.name else fail calls.invalid("Enter your name.", field: "name")
+  seat_names.check_free(db, evening_id, name)
+  name
 }

@@ -33,9 +33,10 @@ test "a guest has one evening, no role, and no place among the people" {
   play(() => {
     (party, other, admin) = (planned(), hugos_evening(), signed_in("admin"))
     gil = party.walk_in("Gil")
-    expect gil.send(Server.seats.join(party.code(), "Gus")) == party.id
-    expect gil.send(Server.seats.join(other.code(), "Gil")) fails e
+    expect gil.send(Server.guests.take_seat(party.code(), "Gus")) == party.id
+    expect gil.send(Server.guests.take_seat(other.code(), "Gil")) fails e
       and e.message.ends_with("create an account or sign out.")
+    expect gil.send(Server.seats.join(other.code(), "Gil")) fails e and e.kind is :forbidden
     expect party.seated_names() == ["Gil"] and other.seated_names().is_empty()
     expect gil.send(Server.evenings.summary(other.id)) fails e and e.kind is :not_found
 
@@ -64,14 +65,16 @@ test "the rules for a seat are applied again when it's taken, and a refusal rese
   play(() => {
     party = stocked()
     (first, second, third) = (party.arrive("Gil"), party.arrive("Gil"), party.arrive("Ivy"))
-    expect second.send(Server.seats.join(party.code(), "Gil")) == party.id
-    expect first.send(Server.seats.join(party.code(), "GIL")) fails e and e.code == "name_taken"
-    expect first.send(Server.seats.join(party.code())) fails e and e.message == "Enter your name."
+    expect second.send(Server.guests.take_seat(party.code(), "Gil")) == party.id
+    expect first.send(Server.guests.take_seat(party.code(), "GIL")) fails e
+      and e.code == "name_taken"
+    expect first.send(Server.guests.take_seat(party.code(), none)) fails e
+      and e.message == "Enter your name."
     party.host.send(Server.seats.set_door(party.id, true))
-    expect third.send(Server.seats.join(party.code(), "Ivy")) fails e and e.kind is :forbidden
+    expect third.send(Server.guests.take_seat(party.code(), "Ivy")) fails e and e.kind is :forbidden
     expect third.send(Server.evenings.summary(party.id)) fails e and e.kind is :not_found
     party.host.send(Server.seats.set_door(party.id, false))
-    expect first.send(Server.seats.join(party.code(), "Ivy")) == party.id
+    expect first.send(Server.guests.take_seat(party.code(), "Ivy")) == party.id
     expect party.seated_names() == ["Gil", "Ivy"]
   })
 }
@@ -82,11 +85,11 @@ test "a removed guest stays out, and one whose evening is deleted is free to go 
     gil = party.walk_in("Gil")
     party.remove_taster("Gil")
     expect gil.send(Server.evenings.mine()).is_empty()
-    expect gil.send(Server.seats.join(party.code(), "Gus")) fails e
+    expect gil.send(Server.guests.take_seat(party.code(), "Gus")) fails e
       and e.message.contains("removed you")
-    expect gil.send(Server.seats.join(other.code(), "Gil")) fails e and e.kind is :forbidden
+    expect gil.send(Server.guests.take_seat(other.code(), "Gil")) fails e and e.kind is :forbidden
     party.host.send(Server.evenings.delete(party.id, Seen.of(details("Harvest"))))
-    expect gil.send(Server.seats.join(other.code(), "Gil")) == other.id
+    expect gil.send(Server.guests.take_seat(other.code(), "Gil")) == other.id
   })
 }
 
@@ -96,7 +99,7 @@ test "a guest who tries two evenings at once gets one seat" {
     parties = [planned(), hugos_evening()]
     (gil, codes) = (parties[0].arrive("Gil"), parties.map(party => party.code()))
     replies = simulate(only: [], () => {
-      tasks.map_index(4, i => gil.post_call(Server.seats.join(codes[i % 2], "Gil")))
+      tasks.map_index(4, i => gil.post_call(Server.guests.take_seat(codes[i % 2], "Gil")))
     })
 
     expect replies.map(reply => reply.status()).sorted() == [200, 200, 403, 403]

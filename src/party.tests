@@ -69,7 +69,7 @@ pub fn Party.seat(self, name: Str) -> TestClient {
 // Has a visitor walk in and take a seat, as their page would.
 pub fn Party.walk_in(self, name: UserName) -> TestClient {
   guest = @arrive(name)
-  expect guest.send(Server.seats.join(@code(), name)) == @id
+  expect guest.send(Server.guests.take_seat(@code(), name)) == @id
   guest
 }
 

@@ -3,10 +3,11 @@ import calls
 import server/backend { Now, User }
 import ./access
 import ./access { Viewer }
+import ./account
 import ./door_code
 import ./facts
 import ./seat_names
-import ./state { Evening, GuestSeat, Seat, State, UserName }
+import ./state { Evening, Seat, State, UserName }
 import ./typed_text
 import ./wrong_codes
 
@@ -61,7 +62,7 @@ export query guest_list(user: User, db: State, evening_id: Text) -> GuestList {
 }
 
 // Returns the evening's id. Its host, or someone who already has a seat, is just shown the way.
-// A new seat takes the account's name, unless it's given another. A guest has to give one.
+// A new seat takes the account's name, unless it's given another.
 //
 // A wrong code returns none, since a refusal would undo the counting of it.
 export mutation join(
@@ -82,26 +83,19 @@ export mutation join(
     }
   }
 
-  wrong_codes.check_may_try(db, user.id, now)
+  access.check_has_account(db, user)
+  wrong_codes.check_may_try(db, :account(user.id), now)
   id = access.evening_to_join(db, user, door_code.tidy(code)) else {
-    wrong_codes.count(edit db, user.id, now)
+    wrong_codes.count(edit db, :account(user.id), now)
     return none
   }
 
   evening = db.evenings.get(id) else fail calls.not_found()
-  if evening.host_id == user.id or db.seats.has((id, db.taster_id(id, user.id))) { return id }
-  check_takes_newcomers(evening)
-  seat_name =
-    name else db.names.get(user.id) else fail calls.invalid("Enter your name.", field: "name")
-
-  // This is no user's id, so a user who loses this row is left with nothing.
-  if not db.has_account(user.id) {
-    db.guest_seats.insert((id, user.id), GuestSeat { taster_id: "guest-{user.id}" })
-  }
-
   taster_id = db.taster_id(id, user.id)
-  seat_names.give(edit db, id, taster_id, seat_name)
-  db.seats.insert((id, taster_id), :seated)
+  if evening.host_id == user.id or db.seats.has((id, taster_id)) { return id }
+  check_takes_newcomers(evening)
+  seat_name = name else account.my_name(user, db)
+  add(edit db, id, taster_id, seat_name)
   id
 }
 
@@ -110,6 +104,11 @@ pub fn check_takes_newcomers(evening: Evening) {
   if evening.is_door_closed {
     fail calls.forbidden("The door is closed. Ask your host to open it.")
   }
+}
+
+pub fn add(edit db: State, evening_id: Str, taster_id: Str, name: UserName) {
+  seat_names.give(edit db, evening_id, taster_id, name)
+  db.seats.insert((evening_id, taster_id), :seated)
 }
 
 // Closes the door on newcomers, or opens it again.

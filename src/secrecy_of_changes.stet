@@ -11,6 +11,7 @@ import ./evenings
 import ./evenings { Details }
 import ./facts
 import ./guessing
+import ./guests
 import ./places
 import ./planting
 import ./seat_names
@@ -48,6 +49,19 @@ pub fn joining_tells_no_secrets(
   claim result
 
   agree(a, b, user, db => seats.join(user, now, edit db, code, name))
+}
+
+pub fn sitting_down_tells_no_secrets(
+  a: State,
+  b: State,
+  user: User,
+  now: Moment,
+  entry: guests.Entry,
+) -> ProofOnly<Bool> fails nothing {
+  proved require alike_to(user.id, a, b)
+  claim result
+
+  agree(a, b, user, db => guests.sit_down(edit db, user, now, entry))
 }
 
 pub type TastersChange =

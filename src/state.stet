@@ -116,7 +116,7 @@ pub type State {
   // By evening, bottle number and taster.
   pub guesses: store.Table<(Text, Int, Text), Private<Guess>> = store.Table(),
 
-  // By user id: when they entered their last few wrong door codes. A restart forgets these.
+  // By account or network: when it entered its last few wrong door codes. A restart forgets these.
   pub wrong_codes: store.Table<Text, List<Moment>, store.Unsaved> = store.Table(),
 }
 

@@ -1,9 +1,10 @@
 import random
 import tasks
 import test_tabs { BrowserTab }
-import server/scenarios { move_clock, wait }
+import server/scenarios { TestClient, anonymous, move_clock, wait }
 import ./account { joined }
-import ./main { play }
+import ./guests
+import ./main { play, play_with }
 import ./party { planned }
 import ./seats
 
@@ -70,5 +71,72 @@ test "sending codes all at once gets no more of them tried" {
     guess = Server.seats.join("OOOOOO")
     replies = simulate(only: [], () => tasks.map_index(14, _ => ann.post_call(guess)))
     expect replies.count(reply => reply.contains(wait_message)) == 4
+  })
+}
+
+// ## Visitors and guests
+
+pub const network_message =
+  "Too many wrong codes have been entered on this network. Wait ten minutes, and then try again."
+
+// The server then takes each request's address from a header, as it does behind a proxy.
+pub fn play_on_networks(scene: fn()) {
+  play_with(["STET_BEHIND_PROXY=http", "HOSTS=127.0.0.1"], scene)
+}
+
+pub fn at_address(client: TestClient, address: Str) -> TestClient {
+  client.with_header("x-forwarded-for", address)
+}
+
+// The model counts in seconds, and is written from the ticket.
+test "a network's codes are refused just when fifty wrong ones have come within ten minutes" (
+  seed: u64,
+) {
+  set_time_limit(5m)
+  play_on_networks(() => {
+    party = planned()
+    (ann, gil, right_code) = (party.seat("ann"), party.walk_in("Gil"), party.code())
+    var rng = random.new(seed), second = 0, shut_until = [0, 0], wrong = List<(Int, Int)>()
+    for _ in 0..400 {
+      gap = if rng.below(20) == 0 { [10, 60, 100, 300][rng.below(4)] } else { 0 }
+      move_clock(1s * gap)
+      second += gap
+
+      network = if rng.below(4) == 0 { 1 } else { 0 }
+      (address, is_right) = ("203.0.113.{network + 1}", rng.below(4) == 0)
+      code = if is_right { right_code } else { "OOOOOO" }
+      if rng.below(20) == 0 {
+        expect not at_address(ann, address)
+          .post_call(Server.seats.join(code))
+          .contains("this network")
+        continue
+      }
+
+      reply = if rng.below(2) == 0 {
+        at_address(gil, address).post_call(Server.guests.take_seat(code, none))
+      } else {
+        at_address(anonymous(), address).post_call(Server.guests.walk_in(code, "Jo"))
+      }
+
+      is_shut_out = second < shut_until[network]
+      expect reply.contains(network_message) == is_shut_out
+      expect (reply.contains(party.id) or reply.body == "true") == (is_right and not is_shut_out)
+      if not is_right and not is_shut_out {
+        wrong.push((network, second))
+        if wrong.count(((from, then)) => from == network and second - then < 600) >= 50 {
+          shut_until[network] = second + 600
+        }
+      }
+    }
+  })
+}
+
+test "visitors who send codes all at once get no more of them tried" {
+  set_time_limit(3m)
+  play(() => {
+    guess = Server.guests.walk_in("OOOOOO", "Jo")
+    for _ in 0..47 { expect not anonymous().send(guess) }
+    replies = simulate(only: [], () => tasks.map_index(6, _ => anonymous().post_call(guess)))
+    expect replies.count(reply => reply.contains(network_message)) == 3
   })
 }
