@@ -11,6 +11,20 @@ import ./seats
 import ./state { database, Evening, GuestSeat, State, UserName }
 import ./wrong_codes
 
+// A guest has no seat until they've taken one, or once their evening has been deleted.
+pub type Who = account(name: UserName) | guest(seat: OwnSeat?)
+pub data OwnSeat { name: UserName, is_removed: Bool }
+
+export query who(user: User, db: State) -> Who {
+  if db.names.get(user.id) is some(name) { return :account(name) }
+  evening_id = db.guest_evening(user.id) else return :guest(none)
+  taster_id = db.taster_id(evening_id, user.id)
+  :guest(OwnSeat {
+    name: seat_names.of(db, evening_id, taster_id),
+    is_removed: db.seats.get((evening_id, taster_id)) == some(:removed),
+  })
+}
+
 // What someone has typed at the door, and the network that it came from.
 pub data Entry { code: Text, name: UserName?, source: u64 }
 

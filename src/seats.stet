@@ -12,7 +12,9 @@ import ./typed_text
 import ./wrong_codes
 
 pub data Taster { key id: Text, name: Text, is_me: Bool }
-pub data GuestList { seated: List<Taster>, removed: List<Taster> }
+
+// `guest_ids` says which of them have no account, which only the host is told.
+pub data GuestList { seated: List<Taster>, removed: List<Taster>, guest_ids: List<Text> }
 
 // The tasters who have a seat, in the order of their names.
 pub fn seated(db: State, viewer: Viewer) -> List<Taster> {
@@ -58,7 +60,10 @@ export query guest_list(user: User, db: State, evening_id: Text) -> GuestList {
   claim succeeds == facts.hosts(db, user.id, evening_id)
 
   host = access.host(db, user, evening_id)
-  GuestList { seated: seated(db, host), removed: tasters_with(db, host, :removed) }
+  guest_ids = db.guest_seats.keys_in(:under(evening_id))
+    .filter(key => not db.has_account(key.1))
+    .map(key => db.taster_id(evening_id, key.1))
+  GuestList { seated: seated(db, host), removed: tasters_with(db, host, :removed), guest_ids }
 }
 
 // Returns the evening's id. Its host, or someone who already has a seat, is just shown the way.

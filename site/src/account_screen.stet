@@ -2,16 +2,22 @@
 import editing { Draft }
 import widgets/toasts
 import ../../src/account { UserName }
+import ../../src/guests
 import ./layout { Field, Shell }
 
 view AccountScreen() at "/account" in Shell {
-  live name = await Server.account.my_name()
+  live who = await Server.guests.who()
 
   <title>"Your account"</title>
   <h1>"Your account"</h1>
   <div class="columns">
-    <NameForm name={@name}/>
-    <PasswordForm/>
+    match @who {
+      :account(name) => {
+        <NameForm name={name}/>
+        <PasswordForm/>
+      }
+      :guest(_) => <p>"You're here without an account."</p>
+    }
   </div>
 }
 

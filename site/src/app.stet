@@ -1,5 +1,6 @@
 // The page. Each screen is a view with an address, in one of the files that's imported here.
 import calls { CallError }
+import router
 import site
 import ./layout { Doorway, Layout }
 import ./account_screen
@@ -14,6 +15,7 @@ import ./sign_in { SignInForm }
 import ./standings_screen
 import ./tasters_screen
 import ./tree_screen
+import ./walk_in { WalkInForm }
 
 const config = site.Config {}
 
@@ -22,7 +24,10 @@ const config = site.Config {}
 view ErrorPage(error: CallError) at else in Layout {
   // If a session has just ended, the layout is already offering a sign-in.
   if error.kind is :signed_out and not Server.session_ended {
-    <Doorway><SignInForm/></Doorway>
+    <Doorway>
+      if router.segments().is_empty() { <WalkInForm/> }
+      <SignInForm/>
+    </Doorway>
   } else {
     <div class="card stack refusal">
       <h1>{error.message}</h1>

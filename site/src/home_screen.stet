@@ -6,18 +6,24 @@ import router
 import widgets/dialog
 import ../../src/account
 import ../../src/evenings { Summary }
+import ../../src/guests { Who }
 import ../../src/seats
 import ./badges { PhaseBadge }
 import ./layout { Field, Shell }
 import ./stakes { StakesOptions }
+import ./walk_in
 
 // The link that a host hands out has the evening's door code in it.
 view HomeScreen(code: Text = "") at "/" in Shell {
   live summaries = await Server.evenings.mine()
   live is_host = await Server.account.is_host()
+  live who = await Server.guests.who()
   var is_planning = false
 
-  <JoinForm code={code}/>
+  if @who is :guest(some(seat)) and seat.is_removed {
+    <p class="alert warning">"The host has removed you from your evening."</p>
+  }
+  <JoinForm code={code} who={@who}/>
   <header>
     <h1>"Your evenings"</h1>
     if @is_host {
@@ -36,24 +42,39 @@ view HomeScreen(code: Text = "") at "/" in Shell {
   if @is_planning { <PlanDialog on.close={@is_planning = false}/> }
 }
 
-view JoinForm(code: Text) {
-  var needs_name = false
+view JoinForm(code: Text, who: Who) {
+  var is_name_taken = false
+  var knock: walk_in.Knock? = none
+  live needs_name = @is_name_taken or who is :guest(none)
+
+  fn take_seat(typed_code: Text, name: account.UserName?) -> Text? {
+    if who is :account(_) { return await Server.seats.join(typed_code, name) }
+    await Server.guests.take_seat(typed_code, name)
+  }
 
   action join(code: Text, name: account.UserName?) {
     skip if running
 
-    found = await Server.seats.join(code, name) catch error {
+    found = await take_seat(code, name) catch error {
       if error.code == "name_taken" {
-        @needs_name = true
+        @is_name_taken = true
         await next_draw()  // The message goes under the field.
       }
 
       fail error
     }
 
-    id = found
-      else fail calls.invalid("No evening has that code. Check it with your host.", field: "code")
+    id = found else fail calls.invalid(walk_in.wrong_code_message, field: "code")
     router.push("/evenings/{id}")
+  }
+
+  task finish_walking_in {
+    kept = walk_in.kept_knock() else return
+    walk_in.keep(none)
+    if who is :guest(none) {
+      @knock = kept
+      join(kept.code, kept.name)
+    }
   }
 
   <div class="door dark">
@@ -68,7 +89,7 @@ view JoinForm(code: Text) {
           name="code"
           aria-label="Door code"
           placeholder="Door code"
-          value={code}
+          value={@knock?.code else code}
           required
           autocomplete="off"
           autocapitalize="characters"
@@ -76,7 +97,7 @@ view JoinForm(code: Text) {
       </div>
       <fieldset name="name">
         if @needs_name {
-          <Field label="Your name for this evening" name="name" autocomplete="off" autofocus/>
+          <Field label="Your name for this evening" name="name" value={@knock?.name} autocomplete="off" autofocus/>
         }
       </fieldset>
       <button class="gold">"Take a seat"</button>

@@ -4,6 +4,7 @@ import icons { Icon }
 import widgets/dialog
 import widgets/toasts
 import ../../src/account
+import ../../src/guests
 import ./sign_in { SignInAgain }
 
 // Goes around every screen.
@@ -36,7 +37,11 @@ pub view Doorway(children: view()) {
 
 // Goes around the screens that need an account.
 pub view Shell(children: view()) in Layout {
-  live name = await Server.account.my_name()
+  live who = await Server.guests.who()
+  live name: Text = match @who {
+    :account(name) => name
+    :guest(seat) => seat?.name else "You"
+  }
   live is_host = await Server.account.is_host()
 
   task live { await Server.follow_changes() }

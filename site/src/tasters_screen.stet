@@ -21,10 +21,10 @@ view TastersScreen(id: Text) at "/evenings/{id}/tasters" in EveningLayout {
       }
       <ul class="list">
         for taster in @guests.seated {
-          <TasterRow evening_id={id} taster={taster} is_seated is_open={@is_open}/>
+          <TasterRow evening_id={id} taster={taster} is_seated is_guest={@guests.guest_ids.has(taster.id)} is_open={@is_open}/>
         }
         for taster in @guests.removed {
-          <TasterRow evening_id={id} taster={taster} is_seated={false} is_open={@is_open}/>
+          <TasterRow evening_id={id} taster={taster} is_seated={false} is_guest={@guests.guest_ids.has(taster.id)} is_open={@is_open}/>
         }
       </ul>
     </div>
@@ -34,7 +34,7 @@ view TastersScreen(id: Text) at "/evenings/{id}/tasters" in EveningLayout {
   </div>
 }
 
-view TasterRow(evening_id: Text, taster: Taster, is_seated: Bool, is_open: Bool) {
+view TasterRow(evening_id: Text, taster: Taster, is_seated: Bool, is_guest: Bool, is_open: Bool) {
   action remove() {
     skip if running
 
@@ -52,6 +52,7 @@ view TasterRow(evening_id: Text, taster: Taster, is_seated: Bool, is_open: Bool)
   <li>
     <Avatar name={taster.name}/>
     <div class="taster">{taster.name}</div>
+    if is_guest { <span class="badge">"Guest"</span> }
     if not is_seated { <span class="badge">"Removed"</span> }
     if is_open and is_seated {
       <button class="ghost small" aria-label="Remove {taster.name}" on.click={remove()}>
@@ -87,7 +88,7 @@ view Door(evening_id: Text, code: Text, is_closed: Bool) {
       if is_closed {
         "The door is closed, so this code gives nobody a new seat."
       } else {
-        "Guests sign in and enter this code, or follow a link that enters it for them."
+        "Tasters enter this code, or follow a link that enters it for them."
       }
     </p>
     <button on.click={copy_link()}><Icon name={icons.link}/>"Copy the link"</button>

@@ -1,0 +1,135 @@
+// Guests at their phones, from the front page on.
+import test_tabs { BrowserTab, css, open_tab }
+import server/scenarios { becomes_true, checkpoint, kill, start, wait }
+import ./evenings
+import ./main { play }
+import ./party { Party, hugos_evening, stocked }
+import ./seats
+
+with scenarios, test_tabs
+
+// Follows the door's link on a new phone, and types a name.
+pub fn at_the_door(party: Party, name: Str) -> BrowserTab {
+  tab = open_tab("/?code={party.code()}", browser: name)
+  tab.type("Your name", name)
+  tab
+}
+
+pub fn walked_in(party: Party, name: Str) -> BrowserTab {
+  tab = at_the_door(party, name)
+  tab.click("Walk in")
+  expect tab.address() == "/evenings/{party.id}"
+  tab
+}
+
+pub fn seal(tab: BrowserTab, party: Party, number: Int, places: [Str]) {
+  tab.visit("/evenings/{party.id}/bottles/{number}")
+  for place in places { tab.click(place) }
+  tab.click("Seal my guess")
+}
+
+test "a visitor follows the link, gives a name and plays, and only the host sees them marked" {
+  play(() => {
+    party = stocked()
+    (ann, since) = (party.seat("Ann"), checkpoint())
+    gil = walked_in(party, "Gil")
+    party.pour(1)
+    seal(gil, party, 1, ["France", "Burgundy", "Meursault"])
+    ann.send(party.guess(1, "France"))
+    kill()
+    start([])
+    gil.reload()
+    expect gil.is_checked("Meursault") and gil.is_visible("You're seated as Gil")
+
+    party.unveil(1)
+    expect party.totals() == [("Gil", 6), ("Ann", 4)] and since.outgoing_calls("MAIL").is_empty()
+    hana = party.host.open_tab("/evenings/{party.id}/tasters")
+    expect hana.count(css("li", showing: "Guest")) == 1
+    expect hana.has_text(css("li", showing: "Gil"), "Guest")
+    party.host.send(Server.evenings.finish(party.id))
+    for tab in [hana, gil] {
+      tab.visit("/evenings/{party.id}/standings")
+      expect tab.screen().contains("Gil") and not tab.screen().contains("Guest")
+    }
+  })
+}
+
+test "a visitor is refused a name that's taken, a closed door and an evening that has ended" {
+  play(() => {
+    party = stocked()
+    _ = party.seat("Ann")
+    tab = at_the_door(party, "ÁNN")
+    tab.click("Walk in")
+    expect tab.is_visible("Someone at this evening already has that name. Choose another.")
+    tab.type("Your name", "Ann B.")
+    tab.click("Walk in")
+    expect tab.is_visible("You're seated as Ann B.")
+
+    party.host.send(Server.seats.set_door(party.id, true))
+    ivy = at_the_door(party, "Ivy")
+    ivy.click("Walk in")
+    expect ivy.is_visible("The door is closed. Ask your host to open it.")
+    expect not ivy.received_text().contains(party.id)
+      and not ivy.received_text().contains("Harvest")
+
+    party.host.send(Server.seats.set_door(party.id, false))
+    party.pour(1)
+    party.unveil(1)
+    party.host.send(Server.evenings.finish(party.id))
+    ivy.click("Walk in")
+    expect ivy.is_visible("This evening has ended.")
+    ivy.type("Door code", "OOOOOO")
+    ivy.click("Walk in")
+    expect ivy.is_visible("No evening has that code. Check it with your host.")
+    expect party.seated_names() == ["Ann", "Ann B."]
+  })
+}
+
+test "whichever reply is lost on the way in, there's one seat, and its guest is signed in" {
+  play(() => {
+    party = stocked()
+    ivy = at_the_door(party, "Ivy")
+    call = each("walk_in", "take_seat")
+    ivy.set_network(:lost_reply(each(1, 100)), only: "/_calls/guests/{call}")
+    ivy.click("Walk in")
+    wait(2m)
+    ivy.set_network(:ok)
+    if each(false, true) { ivy.reload() }
+    wait(1m)
+    if ivy.is_visible("Walk in") {
+      ivy.type("Your name", "Ivy")
+      ivy.click("Walk in")
+    } else if ivy.is_visible("Take a seat") {
+      ivy.click("Take a seat")
+    }
+
+    expect party.seated_names() == ["Ivy"] and ivy.is_visible("You're seated as Ivy")
+  })
+}
+
+test "a guest whose name is taken between their two steps is asked for another" {
+  play(() => {
+    party = stocked()
+    tab = at_the_door(party, "Gil")
+    tab.set_network(:late_request(5s), only: "/_calls/guests/take_seat")
+    tab.click("Walk in")
+    _ = party.walk_in("GIL")
+    expect becomes_true(20s, () => tab.screen().contains("already has that name"))
+    tab.type("Your name for this evening", "Gil B.")
+    tab.click("Take a seat")
+    expect party.seated_names() == ["GIL", "Gil B."]
+  })
+}
+
+test "for another evening, a guest is told to create an account or sign out" {
+  play(() => {
+    (party, other) = (stocked(), hugos_evening())
+    gil = walked_in(party, "Gil")
+    gil.visit("/?code={other.code()}")
+    gil.click("Take a seat")
+    expect gil.screen().contains("To join another, create an account or sign out.")
+    expect not gil.received_text().contains(other.id)
+      and not gil.received_text().contains("Vendange")
+    expect other.seated_names().is_empty() and not gil.is_visible("Plan an evening")
+  })
+}
