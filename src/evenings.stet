@@ -22,6 +22,7 @@ pub data Summary {
   is_host: Bool,
   taster_count: Int,
   is_door_closed: Bool,
+  is_accounts_only: Bool,
   code: Text?,           // Only the host is given this.
   seat_name: UserName?,  // The viewer's own, so the host has none.
 }
@@ -39,6 +40,7 @@ fn Summary.new(db: State, viewer: Viewer) -> Summary {
     is_host: viewer.is_host(),
     taster_count: seats.seated(db, viewer).size,
     is_door_closed: viewer.evening.is_door_closed,
+    is_accounts_only: viewer.evening.is_accounts_only,
     code: if viewer.is_host() { viewer.evening.code } else { none },
     seat_name: db.seat_names.get((viewer.evening_id, viewer.taster_id)),
   }
@@ -89,7 +91,7 @@ Plan is backend.Change {
 
     id = tx.new_id()
     Details { title, date, stakes } = @details
-    db.evenings.insert(id, Evening { host_id: tx.user_id, title, date, stakes, code: @code })
+    db.evenings.insert(id, Evening { host_id: tx.user_id, title, date, stakes, code: @code, is_accounts_only: false })
     id
   }
 }

@@ -117,6 +117,11 @@ fn find_evening(edit db: State, now: Moment, entry: Entry) -> (Text, Evening)? {
 // Fails unless the evening has a seat for a new guest of that name.
 fn name_for_seat(db: State, evening_id: Str, evening: Evening, entry: Entry) -> UserName {
   seats.check_takes_newcomers(evening)
+  if evening.is_accounts_only {
+    fail calls.forbidden("This evening is for accounts only. Sign in or create an account.")
+      .with_code("accounts_only")
+  }
+
   name = entry.name else fail calls.invalid("Enter your name.", field: "name")
   seat_names.check_free(db, evening_id, name)
   name

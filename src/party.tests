@@ -227,6 +227,8 @@ pub fn Party.show_every_mutation(self, taster: TestClient) {
   host.send(Server.planting.copy_tree(trial.id, @id))
   _ = taster.send(Server.seats.join(trial.code()))
   _ = taster.send(trial.renaming(taster, "Tryer"))
+  _ = trial.walk_in("Walker")
+  host.send(Server.seats.set_accounts_only(trial.id, true))
   host.send(Server.seats.set_door(trial.id, true))
   host.send(trial.removal("Loire"))
   _ = host.send(Server.places.rename(trial.id, trial.place("Barolo"), Edit.of("Barolo", "Alba")))

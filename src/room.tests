@@ -19,7 +19,7 @@ test "the big screen follows the evening, and shows nothing before its reveal" w
     (ann, bo) = (party.seat("ann"), party.seat("bo"))
     tab = party.host.open_tab("/room/{party.id}")
     expect tab.texts(css(".door-code")) == [party.code()]
-    expect tab.has_text(css(".welcome"), "Sign in at http")
+    expect tab.has_text(css(".welcome"), "Go to http")
     expect tab.texts(css(".taster")) == ["ann", "bo"]
 
     for number in 1..=2 { party.pour(number) }
@@ -40,6 +40,21 @@ test "the big screen follows the evening, and shows nothing before its reveal" w
     expect becomes_true(5s, () => tab.texts(css(".pin")) == ["ann 20"])
     party.host.send(Server.evenings.finish(party.id))
     expect becomes_true(5s, () => tab.is_visible("ann wins the evening"))
+  })
+}
+
+test "the big screen says whether a newcomer needs an account" with test_tabs {
+  play(() => {
+    (party, is_on) = (stocked(), each(false, true))
+    party.host.send(Server.seats.set_accounts_only(party.id, is_on))
+    tab = party.host.open_tab("/room/{party.id}")
+    expect tab.has_text(css(".welcome"), "Sign in at http") == is_on
+    expect tab.has_text(css(".welcome"), "for accounts only") == is_on
+    expect tab.has_text(css(".welcome"), "and enter your name") != is_on
+    party.pour(1)
+    tab.reload()
+    need = if is_on { "Accounts only" } else { "No account needed" }
+    expect tab.texts(css("header p")) == ["{need} · Door code {party.code()}"]
   })
 }
 

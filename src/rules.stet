@@ -43,6 +43,14 @@ pub fn closed_doors_hold(before: State, after: State) -> Bool {
   })
 }
 
+pub fn accounts_only_holds(before: State, after: State, tx: Tx) -> Bool {
+  after.seats.all_changes(before.seats, ((evening_id, _), was, _) => {
+    was is not none
+      or before.has_account(tx.user_id)
+      or before.evenings.get(evening_id)?.is_accounts_only == false
+  })
+}
+
 pub fn guests_have_one_seat(before: State, after: State, tx: Tx) -> Bool {
   after.seats.all_changes(before.seats, ((evening_id, _), was, _) => {
     was is not none

@@ -7,7 +7,14 @@ import ./state { Bottle, Evening, Guess, GuestSeat, SavedPlace, Stage, UserName,
 
 fn evening_of(host_id: Str) -> Evening {
   date = time.date(Moment.epoch())
-  Evening { host_id, title: "Harvest", date, stakes: :classic, code: "code of {host_id}" }
+  Evening {
+    host_id,
+    title: "Harvest",
+    date,
+    stakes: :classic,
+    code: "code of {host_id}",
+    is_accounts_only: false,
+  }
 }
 
 // Hana hosts the evening "e". Ann and Bo have seats at it, and Cy has been removed. Di has an
@@ -117,6 +124,15 @@ test "nobody gets a new seat while the door is closed" {
   before.evenings.put("e", Evening { ..evening_of("hana"), is_door_closed })
   expect is_allowed(before, "di", db => add_seat(edit db, "di")) != is_door_closed
   expect is_allowed(before, "hana", db => db.seats.put(("e", "cy"), :seated))
+}
+
+test "no guest gets a new seat while the evening is for accounts only" {
+  is_accounts_only = each(false, true)
+  var before = sample()
+  before.evenings.put("e", Evening { ..evening_of("hana"), is_accounts_only })
+  expect is_allowed(before, "phone", db => add_guest(edit db, "e", "phone", "gil"))
+    != is_accounts_only
+  expect is_allowed(before, "di", db => add_seat(edit db, "di"))
 }
 
 test "a guest has at most one seat" {

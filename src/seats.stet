@@ -125,6 +125,15 @@ export mutation set_door(user: User, edit db: State, evening_id: Text, is_closed
   db.evenings.put(evening_id, Evening { ..saved, is_door_closed: is_closed })
 }
 
+// Turns new guests away, or lets them walk in again.
+export mutation set_accounts_only(user: User, edit db: State, evening_id: Text, is_on: Bool) {
+  claim succeeds == facts.is_in_charge(old db, user.id, evening_id)
+  claim if succeeds { db.evenings.row(evening_id)?.is_accounts_only == is_on }
+
+  saved = access.acting_host(db, user, evening_id).evening
+  db.evenings.put(evening_id, Evening { ..saved, is_accounts_only: is_on })
+}
+
 // Removes a taster, or lets them back.
 export mutation set_seat(
   user: User,

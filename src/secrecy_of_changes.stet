@@ -119,6 +119,7 @@ pub type EveningChange =
   | rename_place(place_id: Text, name: Edit<PlaceName>)
   | set_seat(taster_id: Text, seat: Seat)
   | set_door(is_closed: Bool)
+  | set_accounts_only(is_on: Bool)
 
 pub fn changing_an_evening_tells_no_secrets(
   a: State,
@@ -138,6 +139,8 @@ pub fn changing_an_evening_tells_no_secrets(
     :set_seat(taster_id, seat) =>
       agree(a, b, user, db => seats.set_seat(user, edit db, id, taster_id, seat))
     :set_door(is_closed) => agree(a, b, user, db => seats.set_door(user, edit db, id, is_closed))
+    :set_accounts_only(is_on) =>
+      agree(a, b, user, db => seats.set_accounts_only(user, edit db, id, is_on))
   }
 }
 

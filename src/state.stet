@@ -31,6 +31,7 @@ pub data Evening {
   code: Text,
   phase: Phase = :preparing,
   is_door_closed: Bool = false,
+  is_accounts_only: Bool = true,  // as it was for every evening before there were guests
 }
 
 pub data EveningIndexes { host: store.Index<Text>, code: store.Index<Text> }
@@ -188,6 +189,12 @@ pub State is saved_state.Stored {
       rules.closed_doors_hold(before, after),
     )
     proved require closed_doors_hold
+
+    accounts_only_holds = tx.keeps_rule(
+      "no guest gets a new seat while the evening is for accounts only",
+      rules.accounts_only_holds(before, after, tx),
+    )
+    proved require accounts_only_holds
 
     guests_have_one_seat =
       tx.keeps_rule("a guest has at most one seat", rules.guests_have_one_seat(before, after, tx))

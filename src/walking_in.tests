@@ -1,10 +1,12 @@
 // Guests at their phones, from the front page on.
 import test_tabs { BrowserTab, css, open_tab }
 import server/scenarios { becomes_true, checkpoint, kill, start, wait }
+import ./account { join_by_form }
 import ./evenings
 import ./main { play }
 import ./party { Party, hugos_evening, stocked }
 import ./seats
+import ./guests
 
 with scenarios, test_tabs
 
@@ -131,5 +133,45 @@ test "for another evening, a guest is told to create an account or sign out" {
     expect not gil.received_text().contains(other.id)
       and not gil.received_text().contains("Vendange")
     expect other.seated_names().is_empty() and not gil.is_visible("Plan an evening")
+  })
+}
+
+test "under accounts only a visitor is asked for an account, and seated guests carry on" {
+  play(() => {
+    party = stocked()
+    (ann, gil, early) = (party.seat("Ann"), party.walk_in("Gil"), party.arrive("Ned"))
+    hana = party.host.open_tab("/evenings/{party.id}/tasters")
+    expect not hana.is_checked("Accounts only")
+    hana.click("Accounts only")
+
+    ivy = at_the_door(party, "Ivy")
+    ivy.click("Walk in")
+    expect ivy.is_visible("This evening is for accounts only. Sign in or create an account.")
+    expect early.send(Server.guests.take_seat(party.code(), "Ned")) fails e
+      and e.code == "accounts_only"
+
+    // He has typed the code, and doesn't have to type it again.
+    bo = open_tab("/", browser: "Bo")
+    bo.type("Door code", party.code())
+    bo.type("Your name", "Bo")
+    bo.click("Walk in")
+    expect bo.is_visible("This evening is for accounts only. Sign in or create an account.")
+    join_by_form(bo, "Bo")
+    bo.click("Take a seat")
+
+    party.pour(1)
+    gil.send(party.guess(1, "France"))
+    expect gil.send(Server.guests.take_seat(party.code(), none)) == party.id
+    expect ann.send(Server.seats.set_accounts_only(party.id, false)) fails e
+      and e.kind is :forbidden
+    wait(2s)
+    hana.click("Accounts only")
+    ivy.click("Walk in")
+    expect party.seated_names() == ["Ann", "Bo", "Gil", "Ivy"]
+
+    party.unveil(1)
+    party.host.send(Server.evenings.finish(party.id))
+    expect party.host.send(Server.seats.set_accounts_only(party.id, true)) fails e
+      and e.message == "This evening has ended."
   })
 }

@@ -1,18 +1,18 @@
 #!/usr/bin/env python3
-"""Starts the built server on data that was saved before seats had names.
+"""Starts the built server on data that was saved before seats had names, and before guests.
 
-The accounts ann, bo and cy are named Ann, Ann and ÁNN. They have seats at the admin's two evenings,
-"Ended" and "Under way". Each tree has both Rhône and Rhone, and bottle 1 is from the first. They
-have guessed Rhône, France and Rhone.
+In the first, the accounts ann, bo and cy are named Ann, Ann and ÁNN. They have seats at the admin's
+two evenings, "Ended" and "Under way". Each tree has both Rhône and Rhone, and bottle 1 is from the
+first. They have guessed Rhône, France and Rhone. The second has just one evening of the admin's.
 """
-import contextlib, json, os, pathlib, subprocess, tarfile, time, urllib.request
+import contextlib, json, os, pathlib, subprocess, tarfile, time, urllib.error, urllib.request
 
 URL = os.environ["URL"]
 
 
 @contextlib.contextmanager
-def server():
-    process = subprocess.Popen([os.environ["PROGRAM"]], env={**os.environ, "DATA": "data"})
+def server(folder):
+    process = subprocess.Popen([os.environ["PROGRAM"]], env={**os.environ, "DATA": folder})
     try:
         deadline = time.monotonic() + 30
         while not is_up():
@@ -29,7 +29,7 @@ def is_up():
         return urllib.request.urlopen(f"{URL}/healthz").status == 200
 
 
-def signed_in(login):
+def visitor():
     cookies = {}
 
     def call(path, **arguments):
@@ -40,6 +40,11 @@ def signed_in(login):
                 cookies["cookie"] = reply.headers["set-cookie"].split(";")[0]
             return json.load(reply)
 
+    return call
+
+
+def signed_in(login):
+    call = visitor()
     call("account/sign_in", email=f"{login}@example.com", password="a-password")
     return call
 
@@ -50,11 +55,12 @@ def check_standings(host, evening_id, expected):
     assert found == expected, found
 
 
-os.mkdir("data", 0o700)
-with tarfile.open(pathlib.Path(__file__).with_name("before_seat_names.tar.gz")) as archive:
-    archive.extractall("data")
+for folder in ["before_seat_names", "before_guests"]:
+    os.mkdir(folder, 0o700)
+    with tarfile.open(pathlib.Path(__file__).with_name(f"{folder}.tar.gz")) as archive:
+        archive.extractall(folder)
 
-with server():
+with server("before_seat_names"):
     host = signed_in("admin")
     ids = {evening["details"]["title"]: evening["id"] for evening in host("evenings/mine")}
     check_standings(host, ids["Ended"], [("Ann", 10), ("Ann (2)", 4), ("ÁNN (3)", 2)])
@@ -74,5 +80,22 @@ with server():
     bo("account/rename", name={"was": "Ann", "now": "Bo"})
 
 # Seats are only named once.
-with server():
+with server("before_seat_names"):
     check_standings(host, evening_id, [("Ann", 10), ("Ann (2)", 2), ("ÁNN (3)", 2)])
+    assert [evening["is_accounts_only"] for evening in host("evenings/mine")].count(False) == 1  # the copy
+
+# An older evening is for accounts only, until its host says otherwise.
+with server("before_guests"):
+    host, gil = signed_in("admin"), visitor()
+    [evening] = host("evenings/mine")
+    assert evening["is_accounts_only"]
+    try:
+        gil("guests/walk_in", code=evening["code"], name="Gil")
+        raise AssertionError("a guest walked in")
+    except urllib.error.HTTPError as refusal:
+        assert "for accounts only" in json.load(refusal)["message"]
+
+    host("seats/set_accounts_only", evening_id=evening["id"], is_on=False)
+    assert gil("guests/walk_in", code=evening["code"], name="Gil")
+    gil("guests/take_seat", code=evening["code"], name="Gil")
+    check_standings(host, evening["id"], [("Gil", 0)])

@@ -30,7 +30,8 @@ view RoomScreen(id: Text) at "/room/{id}" in Layout {
       <h1><Icon name={icons.wine}/>{@evening.details.title}</h1>
       if @evening.phase is :tasting {
         if @open_code is some(code) {
-          <p>"Door code " <b>{code}</b></p>
+          need = if @evening.is_accounts_only { "Accounts only" } else { "No account needed" }
+          <p>"{need} · Door code " <b>{code}</b></p>
         } else {
           <p>{door_is_closed}</p>
         }
@@ -38,7 +39,7 @@ view RoomScreen(id: Text) at "/room/{id}" in Layout {
     </header>
     <main>
       if @evening.phase is :preparing {
-        <Welcome open_code={@open_code}/>
+        <Welcome open_code={@open_code} is_accounts_only={@evening.is_accounts_only}/>
       } else if @evening.phase is :finished {
         if @current.standings.rows.any(row => row.total > 0) {
           <Winners final={@current.standings}/>
@@ -69,7 +70,7 @@ view RoomScreen(id: Text) at "/room/{id}" in Layout {
 
 const door_is_closed = "The door is closed"
 
-view Welcome(open_code: Text?) {
+view Welcome(open_code: Text?, is_accounts_only: Bool) {
   var address = ""
 
   // Only the browser knows the address that people reach this site by.
@@ -78,8 +79,15 @@ view Welcome(open_code: Text?) {
   <div class="welcome">
     <h2>"How far dare you taste?"</h2>
     if open_code is some(code) {
-      <p>"Sign in at " <b>{@address}</b> " and enter"</p>
-      <p class="door-code">{code}</p>
+      if is_accounts_only {
+        <p>"Sign in at " <b>{@address}</b> " and enter"</p>
+        <p class="door-code">{code}</p>
+        <p>"This evening is for accounts only. You can create one there."</p>
+      } else {
+        <p>"Go to " <b>{@address}</b> " and enter your name and"</p>
+        <p class="door-code">{code}</p>
+        <p>"You don't need an account."</p>
+      }
     } else {
       <p class="notice">{door_is_closed}</p>
     }

@@ -29,7 +29,7 @@ view TastersScreen(id: Text) at "/evenings/{id}/tasters" in EveningLayout {
       </ul>
     </div>
     if @is_open and @evening.code is some(code) {
-      <Door evening_id={id} code={code} is_closed={@evening.is_door_closed}/>
+      <Door evening_id={id} code={code} is_closed={@evening.is_door_closed} is_accounts_only={@evening.is_accounts_only}/>
     }
   </div>
 }
@@ -70,7 +70,9 @@ view TasterRow(evening_id: Text, taster: Taster, is_seated: Bool, is_guest: Bool
   </li>
 }
 
-view Door(evening_id: Text, code: Text, is_closed: Bool) {
+view Door(evening_id: Text, code: Text, is_closed: Bool, is_accounts_only: Bool) {
+  live is_ticked = Server.seats.set_accounts_only.pending_for(evening_id)?.is_on else is_accounts_only
+
   action copy_link() {
     skip if running
 
@@ -96,5 +98,16 @@ view Door(evening_id: Text, code: Text, is_closed: Bool) {
       <Icon name={if is_closed { icons.door_open } else { icons.door_closed }}/>
       if is_closed { "Open the door" } else { "Close the door" }
     </button>
+    <label>
+      <input type="checkbox" checked={@is_ticked} on.change={Server.seats.set_accounts_only(evening_id, checked)}/>
+      "Accounts only"
+    </label>
+    <p class="muted">
+      if @is_ticked {
+        "Newcomers have to sign in or create an account. Seated guests carry on."
+      } else {
+        "Newcomers can walk in as guests, with just this code and a name."
+      }
+    </p>
   </aside>
 }

@@ -28,6 +28,9 @@ pub view WalkInForm() {
     keep(Knock { code, name })
     is_right = await Server.guests.walk_in(code, name) catch error {
       if error.kind is not :uncertain { keep(none) }
+
+      // Signing in loads this address afresh, so the code will be waiting for them.
+      if error.code == "accounts_only" { router.replace("/?code={code}") }
       fail error
     }
 
