@@ -1,13 +1,14 @@
 // The code that lets a taster take a seat at an evening.
+import clock
 import ./typed_text
 
 // It's read across a dim room, so it has no letters or digits that are easily mixed up.
 const alphabet = "ACDEFHJKMNPQRTUVWXY34679"
-const length = 6
 
-pub fn random() -> Text {
+// A seat key is a longer one of these.
+pub fn random(length: Int = 6) -> Text {
   var code = ""
-  for _ in 0..length { code.push(alphabet[Random.below(alphabet.size)]) }
+  for _ in 0..length { code.push(alphabet[clock.random_id(alphabet.size)]) }
   code
 }
 

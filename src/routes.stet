@@ -14,6 +14,7 @@ import ./planting
 import ./reset
 import ./results
 import ./room
+import ./seat_keys
 import ./seat_names
 import ./seats
 import ./serving
@@ -41,6 +42,7 @@ pub fn add(edit router: backend.Router) {
   reset.add_routes(edit router)
   results.add_routes(edit router)
   room.add_routes(edit router)
+  seat_keys.add_routes(edit router)
   seat_names.add_routes(edit router)
   seats.add_routes(edit router)
   serving.add_routes(edit router)

@@ -2,7 +2,7 @@
 // whether the change is allowed.
 import server/saved_state { Tx }
 import ./roles { Role }
-import ./state { Phase, State }
+import ./state { GuestSeat, Phase, State }
 import ./typed_text
 
 // A host names the people whom they invite.
@@ -64,14 +64,27 @@ pub fn guests_have_one_seat(before: State, after: State, tx: Tx) -> Bool {
 pub fn guests_keep_their_seats(before: State, after: State, tx: Tx) -> Bool {
   after.guest_seats.all_changes(before.guest_seats, ((evening_id, user_id), was, now) => {
     match (was, now) {
+      (some(earlier), some(later)) => user_id == tx.user_id and later.taster_id == earlier.taster_id
       (none, some(taken)) => user_id == tx.user_id
         and not before.has_account(user_id)
-        and not before.seats.has((evening_id, taken.taster_id))
-        and after.seats.has((evening_id, taken.taster_id))
+        and (is_new(before, after, (evening_id, taken.taster_id))
+          or was_keyed(before, evening_id, taken))
       (some(left), none) => not after.seats.has((evening_id, left.taster_id))
-      else => false
+        or (left.key_hash is not none and after.guest_seats.get((evening_id, tx.user_id)) == left)
+      (none, none) => true
     }
   })
+}
+
+fn is_new(before: State, after: State, seat: (Text, Text)) -> Bool {
+  not before.seats.has(seat) and after.seats.has(seat)
+}
+
+// No two rows can have the same key, so whoever had this one has to lose it in the same change.
+fn was_keyed(before: State, evening_id: Str, seat: GuestSeat) -> Bool {
+  key_hash = seat.key_hash else return false
+  (key, earlier) = before.guest_seats.find(it => it.key, key_hash) else return false
+  key.0 == evening_id and earlier == seat and not before.has_account(key.1)
 }
 
 pub fn seat_names_differ(before: State, after: State) -> Bool {

@@ -162,6 +162,27 @@ test "nobody else comes to have a guest's seat" {
   expect not is_allowed(with_guest(), "ann", db => add_guest(edit db, "e", "ann", "ivy"))
 }
 
+test "only a guest changes their key, and their seat only moves if it has one" {
+  keyed = GuestSeat { taster_id: "gil", key_hash: "hash" }
+  for user_id in ["phone", "ann", "hana"] {
+    expect is_allowed(with_guest(), user_id, db => db.guest_seats.put(("e", "phone"), keyed))
+      == (user_id == "phone")
+  }
+
+  (has_key, has_account) = (each(false, true), each(false, true))
+  var before = with_guest()
+  if has_key { before.guest_seats.put(("e", "phone"), keyed) }
+  if has_account { before.names.put("phone", "Gilbert") }
+  for seat in [keyed, GuestSeat { taster_id: "gil" }, GuestSeat { ..keyed, taster_id: "bo" }] {
+    for user_id in ["tablet", "di", "hana"] {
+      expect is_allowed(before, user_id, db => {
+        db.guest_seats.remove(("e", "phone"))
+        db.guest_seats.put(("e", user_id), seat)
+      }) == (has_key and not has_account and seat == keyed and user_id == "tablet")
+    }
+  }
+}
+
 test "no two seats at an evening have names that read the same" {
   name: UserName = each("Dido", "ÁNN", "Cy ")
   is_free = name == "Dido"

@@ -64,12 +64,15 @@ pub SeatNameIndexes is store.Indexes<(Text, Text), UserName> {
 
 // A seat that was taken without an account. A guest is another user on each phone that they use, so
 // their seat, its name and their guesses are saved under an id of their own.
-pub data GuestSeat { taster_id: Text }
+pub data GuestSeat { taster_id: Text, key_hash: Text? = none }
 
-pub data GuestSeatIndexes { user: store.Index<Text> }
+pub data GuestSeatIndexes { user: store.Index<Text>, key: store.Index<Text> }
 
 pub GuestSeatIndexes is store.Indexes<(Text, Text), GuestSeat> {
-  fn add_keys(edit self, key: (Text, Text), _seat: GuestSeat) { @user.add_unique(key.1) }
+  fn add_keys(edit self, key: (Text, Text), seat: GuestSeat) {
+    @user.add_unique(key.1)
+    if seat.key_hash is some(hash) { @key.add_unique(hash) }
+  }
 }
 
 // The trail ends with the place's own id.
@@ -201,7 +204,7 @@ pub State is saved_state.Stored {
     proved require guests_have_one_seat
 
     guests_keep_their_seats = tx.keeps_rule(
-      "nobody else comes to have a guest's seat",
+      "only a guest changes their key, and their seat only moves if it has one",
       rules.guests_keep_their_seats(before, after, tx),
     )
     proved require guests_keep_their_seats
