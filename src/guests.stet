@@ -13,7 +13,7 @@ import ./wrong_codes
 
 // A guest has no seat until they've taken one, or once their evening has been deleted.
 pub type Who = account(name: UserName) | guest(seat: OwnSeat?)
-pub data OwnSeat { name: UserName, is_removed: Bool }
+pub data OwnSeat { name: UserName, is_removed: Bool, has_key: Bool }
 
 export query who(user: User, db: State) -> Who {
   if db.names.get(user.id) is some(name) { return :account(name) }
@@ -22,6 +22,7 @@ export query who(user: User, db: State) -> Who {
   :guest(OwnSeat {
     name: seat_names.of(db, evening_id, taster_id),
     is_removed: db.seats.get((evening_id, taster_id)) == some(:removed),
+    has_key: db.guest_seats.get((evening_id, user.id))?.key_hash is not none,
   })
 }
 

@@ -1,7 +1,7 @@
 // Guests at their phones, from the front page on.
 import test_tabs { BrowserTab, css, open_tab }
 import server/scenarios { becomes_true, checkpoint, kill, start, wait }
-import ./account { join_by_form }
+import ./account { join_by_form, signed_in }
 import ./evenings
 import ./main { play }
 import ./party { Party, hugos_evening, stocked }
@@ -17,10 +17,25 @@ pub fn at_the_door(party: Party, name: Str) -> BrowserTab {
   tab
 }
 
-pub fn walked_in(party: Party, name: Str) -> BrowserTab {
+// Returns their phone, and the key that it showed.
+pub fn walked_in(party: Party, name: Str) -> (BrowserTab, Text) {
   tab = at_the_door(party, name)
   tab.click("Walk in")
   expect tab.address() == "/evenings/{party.id}"
+  (tab, write_down_key(tab))
+}
+
+pub fn write_down_key(tab: BrowserTab) -> Text {
+  key = tab.texts(css(".seat-key"))[0].replace(" ", "")
+  tab.click("I've written it down")
+  key
+}
+
+pub fn enter_key(phone: Str, key: Str) -> BrowserTab {
+  tab = open_tab("/", browser: phone)
+  tab.click("I have a seat key")
+  tab.type("Seat key", key)
+  tab.click("Return to my seat")
   tab
 }
 
@@ -34,7 +49,7 @@ test "a visitor follows the link, gives a name and plays, and only the host sees
   play(() => {
     party = stocked()
     (ann, since) = (party.seat("Ann"), checkpoint())
-    gil = walked_in(party, "Gil")
+    (gil, _) = walked_in(party, "Gil")
     party.pour(1)
     seal(gil, party, 1, ["France", "Burgundy", "Meursault"])
     ann.send(party.guess(1, "France"))
@@ -87,12 +102,12 @@ test "a visitor is refused a name that's taken, a closed door and an evening tha
   })
 }
 
-test "whichever reply is lost on the way in, there's one seat, and its guest is signed in" {
+test "whichever reply is lost on the way in, there's one seat, and its guest is signed in, with a key" {
   play(() => {
     party = stocked()
     ivy = at_the_door(party, "Ivy")
-    call = each("walk_in", "take_seat")
-    ivy.set_network(:lost_reply(each(1, 100)), only: "/_calls/guests/{call}")
+    call = each("guests/walk_in", "guests/take_seat", "seat_keys/renew")
+    ivy.set_network(:lost_reply(each(1, 100)), only: "/_calls/{call}")
     ivy.click("Walk in")
     wait(2m)
     ivy.set_network(:ok)
@@ -106,6 +121,12 @@ test "whichever reply is lost on the way in, there's one seat, and its guest is 
     }
 
     expect party.seated_names() == ["Ivy"] and ivy.is_visible("You're seated as Ivy")
+    if ivy.count(css(".seat-key")) == 0 {
+      ivy.visit("/account")
+      ivy.click("Get a new key")
+    }
+
+    expect enter_key("tablet", write_down_key(ivy)).is_visible("You're seated as Ivy")
   })
 }
 
@@ -126,7 +147,7 @@ test "a guest whose name is taken between their two steps is asked for another" 
 test "for another evening, a guest is told to create an account or sign out" {
   play(() => {
     (party, other) = (stocked(), hugos_evening())
-    gil = walked_in(party, "Gil")
+    (gil, _) = walked_in(party, "Gil")
     gil.visit("/?code={other.code()}")
     gil.click("Take a seat")
     expect gil.screen().contains("To join another, create an account or sign out.")
@@ -173,5 +194,122 @@ test "under accounts only a visitor is asked for an account, and seated guests c
     party.host.send(Server.evenings.finish(party.id))
     expect party.host.send(Server.seats.set_accounts_only(party.id, true)) fails e
       and e.message == "This evening has ended."
+  })
+}
+
+// ## Seat keys
+
+test "a key returns a guest to their seat on another phone, and signs out the first" {
+  play(() => {
+    party = stocked()
+    (first, key) = walked_in(party, "Gil")
+    party.pour(1)
+    seal(first, party, 1, ["France", "Burgundy"])
+    party.unveil(1)
+    party.pour(2)
+    seal(first, party, 2, ["Italy", "Piedmont"])
+    party.add_place(party.place("Piedmont"), "Gavi")
+    party.host.send(Server.seats.set_door(party.id, true))
+    wait(2s)
+
+    // The first phone is either following the evening, or has a guess that's yet to get through.
+    is_guessing = each(false, true)
+    if is_guessing {
+      first.click("Gavi")
+      first.set_network(:offline)
+      first.click("Seal my guess")
+    }
+
+    second = enter_key("second", "{key[..4]} {key[4..8]} {key[8..]}".lower_ascii())
+    expect second.address() == "/evenings/{party.id}"
+    second.visit("/evenings/{party.id}/bottles/2")
+    expect second.is_checked("Piedmont")
+    second.click("Barolo")
+    second.type("A remark for the reveal (optional)", "Tar and roses")
+    second.click("Seal my guess")
+    first.set_network(:ok)
+    expect becomes_true(1m, () => first.is_visible("Your session has ended."))
+    expect first.is_visible("I have a seat key")
+    for new_guess in ["Tar and roses", "Piedmont › Barolo"] {
+      expect second.received_text().contains(new_guess)
+        and not first.received_text().contains(new_guess)
+    }
+
+    party.unveil(2)
+    party.host.send(Server.evenings.finish(party.id))
+    kill()
+    start([])
+    third = enter_key("third", key)
+    third.click("See the final standings")
+    expect party.totals() == [("Gil", 30)] and third.has_text(css("tbody tr"), "30")
+  })
+}
+
+test "a new key ends the old one, and nobody else is sent either" {
+  set_time_limit(3m)
+  play(() => {
+    party = stocked()
+    (ann, since) = (party.seat("Ann"), checkpoint())
+    others = [
+      party.host.open_tab("/evenings/{party.id}/tasters"),
+      party.host.open_tab("/room/{party.id}"),
+      ann.open_tab("/evenings/{party.id}"),
+      signed_in("admin").open_tab("/people"),
+    ]
+
+    (gil, old_key) = walked_in(party, "Gil")
+    party.pour(1)
+    seal(gil, party, 1, ["France", "Burgundy", "Chablis"])
+    gil.click("Seat key")
+    gil.click("Get a new key")
+    new_key = write_down_key(gil)
+    expect enter_key("second", old_key).is_visible("No seat has that key. Check what you've typed.")
+
+    party.unveil(1)
+    party.remove_taster("Gil")
+    third = enter_key("third", new_key)
+    expect third.is_visible("The host has removed you from this evening.")
+    expect not third.received_text().contains(party.id)
+    party.host.send(Server.seats.set_seat(party.id, party.taster_id("Gil"), :seated))
+    third.click("Return to my seat")
+    expect third.is_visible("You're seated as Gil") and party.totals() == [("Gil", 20), ("Ann", 0)]
+
+    wait(5s)
+    for key in [old_key, new_key] {
+      expect not others.any(tab => tab.received_text().contains(key))
+      expect since.places_reached(key).is_empty()
+    }
+  })
+}
+
+test "signing out warns a guest that they'll need their key" {
+  play(() => {
+    party = stocked()
+    (gil, key) = walked_in(party, "Gil")
+    gil.click("Sign out")
+    expect gil.screen().contains("You'll need your seat key")
+    gil.click("Cancel")
+    expect gil.is_visible("You're seated as Gil")
+    gil.click("Sign out")
+    gil.click("Sign out anyway")
+    expect gil.is_visible("Walk in") and enter_key("Gil", key).is_visible("You're seated as Gil")
+
+    ann = party.seat("Ann").open_tab("/")
+    ann.click("Sign out")
+    expect ann.is_visible("Walk in")
+  })
+}
+
+test "a key whose reply is lost can be entered again" {
+  play(() => {
+    party = stocked()
+    (_, key) = walked_in(party, "Gil")
+    tab = open_tab("/", browser: "second")
+    tab.click("I have a seat key")
+    tab.type("Seat key", key)
+    tab.set_network(:lost_reply(1))
+    tab.click("Return to my seat")
+    expect becomes_true(1m, () => tab.is_visible("You're seated as Gil"))
+    expect party.seated_names() == ["Gil"]
   })
 }

@@ -4,6 +4,7 @@ import widgets/toasts
 import ../../src/account { UserName }
 import ../../src/guests
 import ./layout { Field, Shell }
+import ./seat_key { KeyCard }
 
 view AccountScreen() at "/account" in Shell {
   live who = await Server.guests.who()
@@ -16,7 +17,9 @@ view AccountScreen() at "/account" in Shell {
         <NameForm name={name}/>
         <PasswordForm/>
       }
-      :guest(_) => <p>"You're here without an account."</p>
+      :guest(seat) => {
+        if seat is not none { <KeyCard/> }
+      }
     }
   </div>
 }

@@ -10,6 +10,7 @@ import ./home_screen
 import ./people_screen
 import ./reset_screens
 import ./room_screen
+import ./seat_key { UseKeyForm }
 import ./settings_screen
 import ./sign_in { SignInForm }
 import ./standings_screen
@@ -26,6 +27,7 @@ view ErrorPage(error: CallError) at else in Layout {
   if error.kind is :signed_out and not Server.session_ended {
     <Doorway>
       if router.segments().is_empty() { <WalkInForm/> }
+      <UseKeyForm/>
       <SignInForm/>
     </Doorway>
   } else {

@@ -10,6 +10,7 @@ import ../../src/guests { Who }
 import ../../src/seats
 import ./badges { PhaseBadge }
 import ./layout { Field, Shell }
+import ./seat_key
 import ./stakes { StakesOptions }
 import ./walk_in
 
@@ -55,6 +56,7 @@ view JoinForm(code: Text, who: Who) {
   action join(code: Text, name: account.UserName?) {
     skip if running
 
+    needs_key = who is :guest(seat) and seat?.has_key != true
     found = await take_seat(code, name) catch error {
       if error.code == "name_taken" {
         @is_name_taken = true
@@ -65,6 +67,7 @@ view JoinForm(code: Text, who: Who) {
     }
 
     id = found else fail calls.invalid(walk_in.wrong_code_message, field: "code")
+    if needs_key { seat_key.renew() }
     router.push("/evenings/{id}")
   }
 

@@ -5,6 +5,7 @@ import widgets/dialog
 import widgets/toasts
 import ../../src/account
 import ../../src/guests
+import ./seat_key { KeyReminder, NewKeyDialog }
 import ./sign_in { SignInAgain }
 
 // Goes around every screen.
@@ -44,6 +45,17 @@ pub view Shell(children: view()) in Layout {
   }
   live is_host = await Server.account.is_host()
 
+  action sign_out() {
+    skip if running
+
+    warning = "You'll need your seat key to get back to your seat. Without it, the seat is lost."
+    if @who is :guest(some(_)) and not await dialog.confirm("Sign out?", warning, accept: "Sign out anyway") {
+      return
+    }
+
+    Server.sign_out("/")
+  }
+
   task live { await Server.follow_changes() }
 
   <div class="shell">
@@ -56,16 +68,26 @@ pub view Shell(children: view()) in Layout {
             <span class="wide-only">"People"</span>
           </a>
         }
+        if @who is :guest(some(_)) {
+          <a class="button ghost" href="/account" aria-label="Seat key">
+            <Icon name={icons.key_round}/>
+            <span class="wide-only">"Seat key"</span>
+          </a>
+        }
         <a class="button ghost" href="/account" aria-label="Your account">
           <Avatar name={@name}/>
           <span class="wide-only">{@name}</span>
         </a>
-        <button class="ghost" aria-label="Sign out" on.click={Server.sign_out("/")}>
+        <button class="ghost" aria-label="Sign out" on.click={sign_out()}>
           <Icon name={icons.log_out}/>
         </button>
       </div>
     </header>
-    <main class="flow">children()</main>
+    <main class="flow">
+      if @who is :guest(some(seat)) and not seat.has_key { <KeyReminder/> }
+      children()
+    </main>
+    <NewKeyDialog/>
   </div>
 }
 
