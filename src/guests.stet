@@ -1,9 +1,12 @@
 // Guests, who walk in with a door code and a name, and have no account.
 import calls
-import server/backend { After, Request, Session, Tx, User }
+import server/backend { After, Password, Request, Session, Tx, User }
+import server/email_codes
 import server/members
 import server/rules
+import ../share/joining { anyone_may_join }
 import ./access
+import ./account_mail
 import ./door_code
 import ./facts
 import ./seat_names
@@ -126,4 +129,52 @@ fn name_for_seat(db: State, evening_id: Str, evening: Evening, entry: Entry) -> 
   name = entry.name else fail calls.invalid("Enter your name.", field: "name")
   seat_names.check_free(db, evening_id, name)
   name
+}
+
+// ## Staying on
+
+// Makes the calling guest's user an account. The page calls this twice, as it does `account.join`,
+// and only someone who has the mailed code can learn that an address is taken.
+export mutation create_account(
+  edit session: Session,
+  user: User,
+  name: UserName,
+  email: Text,
+  password: Password,
+  code: Text?,
+) {
+  access.check_is_guest(database.state(), user)
+  if not anyone_may_join { fail calls.forbidden("You need an invitation to join.") }
+  account_mail.check_can_send()
+  typed = code else return email_codes.request(session.request, email, database)
+  if not email_codes.is_valid(email, typed, database) {
+    fail calls.invalid("That code is wrong or has expired.", field: "code")
+  }
+
+  (caller, login) = (user.http_caller(), members.Login(email, password))
+  session.response = members.upgrade_guest(session.request, caller, login, database, (draft, _) => {
+    email_codes.confirm(edit draft.tx, user.owner(), typed, database)
+    stay_on(edit draft.state, draft.tx.user_id, name)
+    backend.signed_in(user.id)
+  }) catch failure {
+    if failure.server_kind() is not :name_taken { fail failure }
+    fail calls.invalid(taken_message, field: "email")
+  }
+}
+
+const taken_message = "That address already has an account or an invitation, so you're still a guest."
+
+pub fn stay_on(edit db: State, user_id: Text, name: UserName) {
+  // No seat, seat's name or guess changes, and each seat is still the same user's.
+  claim identical(db, State { ..old db, names: db.names, guest_seats: db.guest_seats })
+  claim every key: (Text, Text) {
+    db.guest_seats.row(key)?.taster_id == (old db).guest_seats.row(key)?.taster_id
+  }
+
+  // They have an account, so no key moves their seat.
+  claim db.has_account(user_id)
+
+  db.names.insert(user_id, name)
+  id = db.guest_evening(user_id) else return
+  _ = db.guest_seats.update((id, user_id), seat => { seat.key_hash = none })
 }

@@ -1,10 +1,12 @@
 // A user's own account.
 import editing { Draft }
 import widgets/toasts
+import ../../share/joining { anyone_may_join }
 import ../../src/account { UserName }
 import ../../src/guests
 import ./layout { Field, Shell }
 import ./seat_key { KeyCard }
+import ./sign_in { JoinForm }
 
 view AccountScreen() at "/account" in Shell {
   live who = await Server.guests.who()
@@ -19,8 +21,19 @@ view AccountScreen() at "/account" in Shell {
       }
       :guest(seat) => {
         if seat is not none { <KeyCard/> }
+        if anyone_may_join { <StayOnCard/> }
       }
     }
+  </div>
+}
+
+view StayOnCard() {
+  <div class="card stack">
+    <h2>"Create an account"</h2>
+    <p class="muted">
+      "You'll keep your seat, its name and your guesses, and can go to other evenings. Your password will take the place of your seat key."
+    </p>
+    <JoinForm is_guest/>
   </div>
 }
 

@@ -4,6 +4,7 @@ import icons { Icon }
 import locale
 import router
 import widgets/dialog
+import ../../share/joining { anyone_may_join }
 import ../../src/account
 import ../../src/evenings { Summary }
 import ../../src/guests { Who }
@@ -25,6 +26,9 @@ view HomeScreen(code: Text = "") at "/" in Shell {
     <p class="alert warning">"The host has removed you from your evening."</p>
   }
   <JoinForm code={code} who={@who}/>
+  if @who is :guest(_) and anyone_may_join {
+    <p class="muted">"To go to other evenings, " <a href="/account">"create an account"</a> "."</p>
+  }
   <header>
     <h1>"Your evenings"</h1>
     if @is_host {

@@ -1,4 +1,5 @@
 // A guest's seat key: getting one, and using it on another phone.
+import calls
 import router
 import widgets/dialog
 import ../../src/seat_keys
@@ -47,6 +48,18 @@ pub view KeyReminder() {
 pub view UseKeyForm() {
   var is_open = false
 
+  action use_key(key: Text) {
+    skip if running
+
+    id = await Server.seat_keys.use_key(key) catch error {
+      if error.code != "already_signed_in" { fail error }
+      fail calls.invalid("This phone is already signed in. Reload, and sign out if that isn't you.")
+    }
+
+    // Signing in loads the page afresh, at this address.
+    router.replace("/evenings/{id}")
+  }
+
   if not @is_open {
     <button class="link" on.click={@is_open = true}>"I have a seat key"</button>
     return
@@ -55,10 +68,7 @@ pub view UseKeyForm() {
   <form
     class="card sign-in"
     data-never-store=""
-    on.submit={
-      id = await Server.seat_keys.use_key(form)
-      router.replace("/evenings/{id}")
-    }
+    on.submit={use_key(form)}
   >
     <Field label="Seat key" name="key" required autocomplete="off" autocapitalize="characters" spellcheck="false" autofocus/>
     <button class="primary">"Return to my seat"</button>

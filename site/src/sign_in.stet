@@ -2,6 +2,7 @@
 import calls
 import ../../share/joining { anyone_may_join }
 import ../../src/account
+import ../../src/guests
 import ./layout { Field }
 import ./seat_key { UseKeyForm }
 
@@ -36,13 +37,21 @@ pub view SignInForm() {
 }
 
 // The server first answers by mailing a code. The form is then sent again with that.
-view JoinForm() {
+pub view JoinForm(is_guest: Bool = false) {
   var needs_code = false
+
+  fn send(name: account.UserName, email: Text, password: Text, code: Text?) {
+    if is_guest {
+      await Server.guests.create_account(name, email, password, code)
+    } else {
+      await Server.account.join(name, email, password, code)
+    }
+  }
 
   action join(name: account.UserName, email: Text, password: Text, code: Text?) {
     skip if running
 
-    await Server.account.join(name, email, password, code) catch error {
+    await send(name, email, password, code) catch error {
       if error.kind is :uncertain and code is not none {
         fail calls.invalid("Your account may have been created. If you can't sign in, try again.")
       }
@@ -61,7 +70,7 @@ view JoinForm() {
       required
       readonly={@needs_code}
       autocomplete="username"
-      autofocus
+      autofocus={not is_guest}
     />
     <Field label="Name" name="name" required autocomplete="name"/>
     <Field label="Password" name="password" type="password" required autocomplete="new-password"/>
@@ -72,6 +81,9 @@ view JoinForm() {
       }
     </fieldset>
     <button class="primary">"Join"</button>
+    if is_guest and @needs_code {
+      <button type="button" on.click={@needs_code = false}>"Use another address"</button>
+    }
   </form>
 }
 

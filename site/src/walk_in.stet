@@ -27,6 +27,8 @@ pub view WalkInForm() {
 
     keep(Knock { code, name })
     is_right = await Server.guests.walk_in(code, name) catch error {
+      // An earlier try got through, or another tab has signed in.
+      if error.code == "already_signed_in" { return Nav.reload() }
       if error.kind is not :uncertain { keep(none) }
 
       // Signing in loads this address afresh, so the code will be waiting for them.
