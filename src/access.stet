@@ -121,7 +121,9 @@ pub fn check_has_account(db: State, user: User) {
 }
 
 pub fn check_is_guest(db: State, user: User) {
-  if db.has_account(user.id) { fail calls.forbidden("That's for guests, and you have an account.") }
+  if db.has_account(user.id) {
+    fail calls.forbidden("That's for guests, and you have an account.")
+  }
 }
 
 // ## Secrets

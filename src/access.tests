@@ -10,9 +10,11 @@ import ./party { Party, details, stocked }
 import ./people { invited }
 import ./places
 import ./planting
+import ./seat_keys { by_key }
 import ./seats
 import ./serving
-import ./state { Title }
+import ./state { Title, UserName }
+import ./staying_on { creating }
 
 // This fails if a user can see or change what's another's, or use what's only for staff. It finds
 // each export by itself.
@@ -21,7 +23,9 @@ test "each route keeps users apart" with scenarios {
   access_test.run(play, set_up_users, [
     :shared("/_calls/account/join"),
     :shared("/_calls/reset/*"),
-    :shared_input("/_calls/seats/join", "code"),  // A door code works for whoever has it.
+    // A door code works for whoever has it, and so does a seat key.
+    :shared_input("/_calls/seats/join /_calls/guests/walk_in /_calls/guests/take_seat", "code"),
+    :shared_input("/_calls/seat_keys/use_key", "key"),
     // A name is any text, even one that happens to be someone else's id.
     :shared_input("/_calls/account/rename /_calls/places/rename /_calls/seat_names/rename", "now"),
   ])
@@ -49,7 +53,7 @@ const only_for_admins =
   "/_calls/people/* except /_calls/people/list /_calls/people/invite /_calls/people/withdraw"
 
 // This is called for each of two circles of friends, on one server. Each has an evening, with its
-// host and a taster.
+// host, a taster and a guest.
 fn set_up_users(name: Str) -> Customer {
   (signed_out, admin) = (joined("old-{name}"), signed_in("admin"))
   expect signed_out.post("/_calls/sign_out", "").status() == 204
@@ -67,11 +71,13 @@ fn set_up_users(name: Str) -> Customer {
   taster = party.seat(name)
   _ = leaver.send(Server.seats.join(party.code()))
   _ = taster.send(party.renaming(taster, "{name} at table"))
+  guest = party.walk_in(UserName.of("{name} walking in") else panic("the name is short"))
+  use_guests_routes(party, name)
   use_every_route(party, taster, spare_ids[0])
   rename_a_place(Party { id: spare_ids[1], host: copy host })
 
   Customer {
-    people: [host, taster],
+    people: [host, taster, guest],
     staff: [copy admin, copy clerk],
     staff_only: ["/_calls/people/*", "/_calls/evenings/plan"],
     refused: [(signed_out, "/_calls/account/my_name"), (clerk, only_for_admins)],
@@ -98,6 +104,13 @@ fn use_every_route(party: Party, taster: TestClient, spare_id: Text) {
   host.send(Server.cellar.add(encore.id, 1, encore.contents("Italy")))
   encore.pour(1)
   encore.unveil(1)
+}
+
+// A guest moves to another phone, and then creates an account.
+fn use_guests_routes(party: Party, name: Str) {
+  first = party.walk_in(UserName.of("{name} staying on") else panic("the name is short"))
+  second = by_key("second-{name}", first.send(Server.seat_keys.renew()))
+  second.send(creating(second, "stayed-{name}"))
 }
 
 // This takes an evening that hasn't begun.

@@ -16,6 +16,7 @@ import ./people
 import ./people { invited }
 import ./places
 import ./planting
+import ./seat_keys
 import ./seat_names
 import ./seats
 import ./serving
@@ -227,7 +228,8 @@ pub fn Party.show_every_mutation(self, taster: TestClient) {
   host.send(Server.planting.copy_tree(trial.id, @id))
   _ = taster.send(Server.seats.join(trial.code()))
   _ = taster.send(trial.renaming(taster, "Tryer"))
-  _ = trial.walk_in("Walker")
+  key = trial.walk_in("Walker").send(Server.seat_keys.renew())
+  _ = anonymous().send(Server.seat_keys.use_key(key))
   host.send(Server.seats.set_accounts_only(trial.id, true))
   host.send(Server.seats.set_door(trial.id, true))
   host.send(trial.removal("Loire"))

@@ -42,14 +42,14 @@ test "a bottle that was never poured keeps its origin secret when the evening en
 }
 
 // Bottle 4 is a Sancerre in one world and from Italy in the other. `go_on` plays what becomes of
-// it. Ann has a seat, as does Hugo, who is a host too. Cy has been removed, and the admin has no
-// seat.
+// it. Ann has a seat, as does Hugo, who is a host too. Gil is a guest, Cy has been removed, and the
+// admin has no seat.
 fn hide_an_origin(go_on: fn(Party)) {
   two_worlds.run(play, worlds => {
     party = stocked()
     (ann, hugo, admin) = (party.seat("ann"), host_named("hugo"), signed_in("admin"))
     _ = hugo.send(Server.seats.join(party.code()))
-    cy = party.seat("cy")
+    (cy, gil) = (party.seat("cy"), party.walk_in("gil"))
     party.show_every_mutation(ann)
     party.pour(1)
     party.unveil(1)
@@ -62,7 +62,7 @@ fn hide_an_origin(go_on: fn(Party)) {
     )
     _ = worlds.secretly_either(
       owner: party.host,
-      outsiders: [ann, hugo, cy, admin, anonymous()],
+      outsiders: [ann, hugo, gil, cy, admin, anonymous()],
       () => party.host.post_call(first),
       () => party.host.post_call(second),
     )
@@ -70,7 +70,7 @@ fn hide_an_origin(go_on: fn(Party)) {
     go_on(party)
     _ = ann.post_call(party.guess(4, "Sancerre"))
     watch_big_screen(ann, party)
-    for outsider in [ann, hugo, cy, admin] {
+    for outsider in [ann, hugo, gil, cy, admin] {
       try_as_host(outsider, party, Record { number: 4, contents: sancerre })
     }
   })
@@ -136,12 +136,18 @@ test "a removed taster's guess isn't shown at the reveal, unless the host lets t
   })
 }
 
+test "a guest's guess is as secret as anyone's" {
+  set_time_limit(10m)
+  hide_a_guess(except: ["POST /_calls/serving/reveal_bottle"], is_guest: true, _ => {})
+}
+
 // Ann guesses Chablis for bottle 1 in one world, and Italy in the other. `go_on` plays what happens
 // next. Bo has a seat, Cy has been removed, and the admin has no seat.
-fn hide_a_guess(go_on: fn(Party), except: [Str] = []) {
+fn hide_a_guess(go_on: fn(Party), except: [Str] = [], is_guest: Bool = false) {
   two_worlds.run(play, worlds => {
     party = stocked()
-    (ann, bo, cy) = (party.seat("ann"), party.seat("bo"), party.seat("cy"))
+    ann = if is_guest { party.walk_in("ann") } else { party.seat("ann") }
+    (bo, cy) = (party.seat("bo"), party.seat("cy"))
     party.show_every_mutation(bo)
     party.remove_taster("cy")
     party.pour(1)

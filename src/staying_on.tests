@@ -26,16 +26,11 @@ fn create_by_form(tab: BrowserTab, login: Str, name: Str) {
   tab.click("Join")
 }
 
-// Has a code mailed to Gil, and returns the call that brings it.
-fn creating(gil: TestClient) -> ExportCall<()> {
+// Has a code mailed to a guest, and returns the call that brings it.
+pub fn creating(guest: TestClient, name: Str = "Gilbert") -> ExportCall<()> {
   since = checkpoint()
-  gil.send(Server.guests.create_account("Gilbert", "gil@example.com", "a-password", none))
-  Server.guests.create_account(
-    "Gilbert",
-    "gil@example.com",
-    "a-password",
-    mailed_code("gil", since),
-  )
+  guest.send(Server.guests.create_account(name, "{name}@example.com", "a-password", none))
+  Server.guests.create_account(name, "{name}@example.com", "a-password", mailed_code(name, since))
 }
 
 test "a guest creates an account after the end, but not with an address that's taken"

@@ -1,12 +1,14 @@
 import random
 import tasks
 import test_tabs { BrowserTab }
-import server/scenarios { TestClient, anonymous, move_clock, wait }
+import server/scenarios { TestClient, anonymous, as_user, move_clock, wait }
 import ./account { joined }
 import ./guests
 import ./main { play, play_with }
-import ./party { planned }
+import ./party { planned, stocked }
+import ./seat_keys
 import ./seats
+import ./state { UserName }
 
 with scenarios
 
@@ -76,16 +78,62 @@ test "sending codes all at once gets no more of them tried" {
 
 // ## Visitors and guests
 
-pub const network_message =
+const network_message =
   "Too many wrong codes have been entered on this network. Wait ten minutes, and then try again."
 
 // The server then takes each request's address from a header, as it does behind a proxy.
-pub fn play_on_networks(scene: fn()) {
+fn play_on_networks(scene: fn()) {
   play_with(["STET_BEHIND_PROXY=http", "HOSTS=127.0.0.1"], scene)
 }
 
-pub fn at_address(client: TestClient, address: Str) -> TestClient {
+fn at_address(client: TestClient, address: Str) -> TestClient {
   client.with_header("x-forwarded-for", address)
+}
+
+test "fifty wrong codes shut a network's visitors out for ten minutes, and nobody else"
+    with test_tabs {
+  set_time_limit(3m)
+  play_on_networks(() => {
+    party = stocked()
+    (code, bo) = (party.code(), at_address(joined("Bo"), "203.0.113.1"))
+    visitor = at_address(anonymous(), "203.0.113.1")
+    _ = tasks.map_index(
+      40,
+      i => walk_in_from("203.0.113.1", code, UserName.of("Guest {i}") else panic("it's short")),
+    )
+    expect party.seated_names().size == 40
+
+    for _ in 0..49 {
+      expect not visitor.send(Server.guests.walk_in("OOOOOO", "Jo"))
+    }
+
+    ivy = walk_in_from("203.0.113.1", code, "Ivy")
+    expect not visitor.send(Server.guests.walk_in("OOOOOO", "Jo"))
+    jo = visitor.open_tab("/?code={code}")
+    jo.type("Your name", "Jo")
+    jo.click("Walk in")
+    expect jo.is_visible(network_message)
+
+    expect bo.send(Server.seats.join(code)) == party.id
+    party.pour(1)
+    ivy.send(party.guess(1, "France"))
+    expect visitor.send(Server.seat_keys.use_key(ivy.send(Server.seat_keys.renew()))) == party.id
+    _ = walk_in_from("203.0.113.2", code, "Kit")
+
+    wait(9m + 50s)
+    jo.click("Walk in")
+    expect jo.is_visible(network_message)
+    wait(10s)
+    jo.click("Walk in")
+    expect jo.is_visible("You're seated as Jo") and party.seated_names().size == 44
+  })
+}
+
+fn walk_in_from(address: Str, code: Str, name: UserName) -> TestClient {
+  reply = at_address(anonymous(), address).post_call(Server.guests.walk_in(code, name))
+  guest = at_address(as_user(name).with_login(reply), address)
+  expect guest.send(Server.guests.take_seat(code, name)) is not none
+  guest
 }
 
 // The model counts in seconds, and is written from the ticket.
