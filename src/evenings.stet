@@ -91,7 +91,15 @@ Plan is backend.Change {
 
     id = tx.new_id()
     Details { title, date, stakes } = @details
-    db.evenings.insert(id, Evening { host_id: tx.user_id, title, date, stakes, code: @code, is_accounts_only: false })
+    db.evenings.insert(id, Evening {
+      host_id: tx.user_id,
+      title,
+      date,
+      stakes,
+      code: @code,
+      is_accounts_only: false,
+    })
+
     id
   }
 }

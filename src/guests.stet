@@ -162,7 +162,8 @@ export mutation create_account(
   }
 }
 
-const taken_message = "That address already has an account or an invitation, so you're still a guest."
+const taken_message =
+  "That address already has an account or an invitation, so you're still a guest."
 
 pub fn stay_on(edit db: State, user_id: Text, name: UserName) {
   // No seat, seat's name or guess changes, and each seat is still the same user's.

@@ -104,7 +104,13 @@ view JoinForm(code: Text, who: Who) {
       </div>
       <fieldset name="name">
         if @needs_name {
-          <Field label="Your name for this evening" name="name" value={@knock?.name} autocomplete="off" autofocus/>
+          <Field
+            label="Your name for this evening"
+            name="name"
+            value={@knock?.name}
+            autocomplete="off"
+            autofocus
+          />
         }
       </fieldset>
       <button class="gold">"Take a seat"</button>

@@ -43,13 +43,15 @@ pub view Shell(children: view()) in Layout {
     :account(name) => name
     :guest(seat) => seat?.name else "You"
   }
+
   live is_host = await Server.account.is_host()
 
   action sign_out() {
     skip if running
 
     warning = "You'll need your seat key to get back to your seat. Without it, the seat is lost."
-    if @who is :guest(some(_)) and not await dialog.confirm("Sign out?", warning, accept: "Sign out anyway") {
+    if @who is :guest(some(_))
+        and not await dialog.confirm("Sign out?", warning, accept: "Sign out anyway") {
       return
     }
 

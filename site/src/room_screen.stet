@@ -84,7 +84,7 @@ view Welcome(open_code: Text?, is_accounts_only: Bool) {
         <p class="door-code">{code}</p>
         <p>"This evening is for accounts only. You can create one there."</p>
       } else {
-        <p>"Go to " <b>{@address}</b> " and enter your name and"</p>
+        <p>"Go to " <b>{@address}</b> " and enter your name and this code"</p>
         <p class="door-code">{code}</p>
         <p>"You don't need an account."</p>
       }

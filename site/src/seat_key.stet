@@ -16,13 +16,16 @@ pub action renew() {
 
 pub view NewKeyDialog() {
   key = @new_key else return
+
   <dialog.AlertDialog aria-label="Your seat key" on.close={@new_key = none}>
     <h2>"Write down your seat key"</h2>
     <p class="seat-key">"{key[..4]} {key[4..8]} {key[8..]}"</p>
     <p>
       "If your battery goes flat, enter it on another phone to return to your seat. Keep it to yourself. It won't be shown again, and nobody can look it up for you."
     </p>
-    <footer><button class="primary" on.click={@new_key = none}>"I've written it down"</button></footer>
+    <footer>
+      <button class="primary" on.click={@new_key = none}>"I've written it down"</button>
+    </footer>
   </dialog.AlertDialog>
 }
 
@@ -65,12 +68,16 @@ pub view UseKeyForm() {
     return
   }
 
-  <form
-    class="card sign-in"
-    data-never-store=""
-    on.submit={use_key(form)}
-  >
-    <Field label="Seat key" name="key" required autocomplete="off" autocapitalize="characters" spellcheck="false" autofocus/>
+  <form class="card sign-in" data-never-store="" on.submit={use_key(form)}>
+    <Field
+      label="Seat key"
+      name="key"
+      required
+      autocomplete="off"
+      autocapitalize="characters"
+      spellcheck="false"
+      autofocus
+    />
     <button class="primary">"Return to my seat"</button>
   </form>
 }

@@ -10,7 +10,9 @@ pub view SignInForm() {
   var is_joining = false
 
   <div class="card stack sign-in">
-    <h1>"Welcome"</h1>
+    <h1>
+      if @is_joining { "A new account" } else { "Have an account?" }
+    </h1>
     if @is_joining {
       <JoinForm/>
     } else {

@@ -21,15 +21,32 @@ view TastersScreen(id: Text) at "/evenings/{id}/tasters" in EveningLayout {
       }
       <ul class="list">
         for taster in @guests.seated {
-          <TasterRow evening_id={id} taster={taster} is_seated is_guest={@guests.guest_ids.has(taster.id)} is_open={@is_open}/>
+          <TasterRow
+            evening_id={id}
+            taster={taster}
+            is_seated
+            is_guest={@guests.guest_ids.has(taster.id)}
+            is_open={@is_open}
+          />
         }
         for taster in @guests.removed {
-          <TasterRow evening_id={id} taster={taster} is_seated={false} is_guest={@guests.guest_ids.has(taster.id)} is_open={@is_open}/>
+          <TasterRow
+            evening_id={id}
+            taster={taster}
+            is_seated={false}
+            is_guest={@guests.guest_ids.has(taster.id)}
+            is_open={@is_open}
+          />
         }
       </ul>
     </div>
     if @is_open and @evening.code is some(code) {
-      <Door evening_id={id} code={code} is_closed={@evening.is_door_closed} is_accounts_only={@evening.is_accounts_only}/>
+      <Door
+        evening_id={id}
+        code={code}
+        is_closed={@evening.is_door_closed}
+        is_accounts_only={@evening.is_accounts_only}
+      />
     }
   </div>
 }
@@ -71,7 +88,8 @@ view TasterRow(evening_id: Text, taster: Taster, is_seated: Bool, is_guest: Bool
 }
 
 view Door(evening_id: Text, code: Text, is_closed: Bool, is_accounts_only: Bool) {
-  live is_ticked = Server.seats.set_accounts_only.pending_for(evening_id)?.is_on else is_accounts_only
+  live is_ticked =
+    Server.seats.set_accounts_only.pending_for(evening_id)?.is_on else is_accounts_only
 
   action copy_link() {
     skip if running
@@ -99,7 +117,11 @@ view Door(evening_id: Text, code: Text, is_closed: Bool, is_accounts_only: Bool)
       if is_closed { "Open the door" } else { "Close the door" }
     </button>
     <label>
-      <input type="checkbox" checked={@is_ticked} on.change={Server.seats.set_accounts_only(evening_id, checked)}/>
+      <input
+        type="checkbox"
+        checked={@is_ticked}
+        on.change={Server.seats.set_accounts_only(evening_id, checked)}
+      />
       "Accounts only"
     </label>
     <p class="muted">

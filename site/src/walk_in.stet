@@ -1,5 +1,5 @@
-// Walking in as a guest. The server first signs the visitor in, which loads the page afresh, and the
-// home screen then takes their seat. What they typed is kept in the tab meanwhile.
+// Walking in as a guest. The server first signs the visitor in, which loads the page afresh, and
+// the home screen then takes their seat. What they typed is kept in the tab meanwhile.
 import calls
 import router
 import ../../src/account { UserName }
