@@ -13,14 +13,18 @@ pub spec fn taster_of(db: State, user_id: Str, evening_id: Str) -> Str {
   if db.guest_seats.row((evening_id, user_id)) is some(seat) { seat.taster_id } else { user_id }
 }
 
-pub spec fn is_seated(db: State, user_id: Str, evening_id: Str) -> Bool {
-  db.seats.row((evening_id, taster_of(db, user_id, evening_id))) == some(:seated)
+pub spec fn is_seated(db: State, taster_id: Str, evening_id: Str) -> Bool {
+  db.seats.row((evening_id, taster_id)) == some(:seated)
+}
+
+pub spec fn has_seat(db: State, user_id: Str, evening_id: Str) -> Bool {
+  is_seated(db, taster_of(db, user_id, evening_id), evening_id)
 }
 
 // Whether the user is the evening's host or one of its tasters.
 pub spec fn attends(db: State, user_id: Str, evening_id: Str) -> Bool {
   db.evenings.row(evening_id) is not none
-    and (hosts(db, user_id, evening_id) or is_seated(db, user_id, evening_id))
+    and (hosts(db, user_id, evening_id) or has_seat(db, user_id, evening_id))
 }
 
 // Whether the user hosts the evening, and it hasn't ended.

@@ -41,7 +41,7 @@ spec fn ShownBottle.is_true_for(self, db: State, evening_id: Str, user_id: Str) 
   has_wine
     and @my_guess?.trail == facts.guess(db, evening_id, @number, taster_id)?.trail
     and db.evenings.row(evening_id) is some(evening)
-    and if facts.is_seated(db, user_id, evening_id) {
+    and if facts.is_seated(db, taster_id, evening_id) {
       @my_points == facts.points(db, evening_id, evening.stakes, @number, taster_id)
     }
 }

@@ -25,7 +25,7 @@ export mutation guess(
     == (old db.evenings.row(evening_id) is some(evening)
       and evening.phase is not :finished
       and evening.host_id != user.id
-      and facts.is_seated(old db, user.id, evening_id)
+      and facts.has_seat(old db, user.id, evening_id)
       and old db.bottles.row((evening_id, number))?.stage == some(:poured)
       and old db.places.row((evening_id, place_id)) is not none)
 

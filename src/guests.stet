@@ -92,6 +92,7 @@ pub fn sit_down(edit db: State, user: User, now: Moment, entry: Entry) -> Text? 
 
   access.check_is_guest(db, user)
   (id, evening) = try find_evening(edit db, now, entry)
+  if evening.host_id == user.id { panic("a host has an account") }
   if db.guest_evening(user.id) is some(own) {
     if own != id { fail calls.forbidden(one_evening_message) }
     access.check_not_removed(db, id, user.id)
@@ -99,13 +100,14 @@ pub fn sit_down(edit db: State, user: User, now: Moment, entry: Entry) -> Text? 
   }
 
   name = name_for_seat(db, id, evening, entry)
-
-  // This is no user's id, so a user who no longer has this row is left with nothing.
-  taster_id: Text = "guest-{user.id}"
+  taster_id = new_taster_id(user.id)
   db.guest_seats.insert((id, user.id), GuestSeat { taster_id })
   seats.add(edit db, id, taster_id, name)
   id
 }
+
+// This is no user's id, so a user whom a key takes the seat from is left with nothing.
+pub fn new_taster_id(user_id: Str) -> Text { "guest-{user_id}" }
 
 const one_evening_message =
   "Your seat is for one evening only. To join another, create an account or sign out."

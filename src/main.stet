@@ -16,6 +16,7 @@ import server/saved_state
 import ./access
 import ./people
 import ./routes
+import ./seat_keys
 import ./seat_names
 import ./state { database }
 
@@ -31,6 +32,11 @@ claim never uses private_rows.read_as except [access.wine, access.guess, state.S
 // Nothing else disables or enables an account, and this claims that only an admin gets that far.
 claim never uses members.disable except [people.set_disabled]
 claim never uses members.enable except [people.set_disabled]
+
+// A seat only moves for someone who brings its key, and nothing else acts on a user with no
+// permission from them or from staff.
+claim never uses seat_keys.move_seat except [seat_keys.use_key]
+claim never uses members.allowed_by_app except [seat_keys.use_key]
 
 fn main() {
   system.private_file_modes()  // so that this machine's other users can't read what it saves

@@ -53,7 +53,7 @@ export mutation use_key(edit session: Session, key: Text) -> Text by anyone {
     members.allow_guests(),
     database,
     (draft, guest) => {
-      earlier_id = move_seat(edit draft.state, key_hash, guest.id) catch _ {
+      earlier_id = move_seat(edit draft.state, key_hash, draft.tx.user_id) catch _ {
         fail error.bad_request("That key has just stopped working.")
       }
 
@@ -71,22 +71,24 @@ pub fn move_seat(edit db: State, key_hash: Text, user_id: Text) -> Text {
 
   // Only the seat that has this key moves, and only from a guest who hasn't been removed.
   claim if succeeds {
-    any id: Text {
-      (old db).guest_seats.row((id, result)) is some(seat)
-        and seat.key_hash == some(key_hash)
-        and not db.has_account(result)
-        and db.seats.row((id, seat.taster_id)) != some(:removed)
-        and every key: (Text, Text) {
-          db.guest_seats.row(key)
-            == if key == (id, user_id) {
-              some(seat)
-            } else if key == (id, result) {
-              none
-            } else {
-              (old db).guest_seats.row(key)
-            }
-        }
-    }
+    (old db).guest_seats.find(it => it.key, key_hash) is some(((id, earlier), seat))
+      and earlier == result
+      and (old db).guest_seats.row((id, earlier)) == some(seat)
+      and seat.key_hash == some(key_hash)
+      and not db.has_account(earlier)
+      and db.seats.row((id, seat.taster_id)) != some(:removed)
+      and db.guest_seats.row((id, user_id)) == some(seat)
+      and db.guest_seats.row((id, earlier)) is none
+      and (old db).guest_seats.row((id, user_id)) is none
+      and every key: (Text, Text) {
+        key == (id, user_id)
+          or key == (id, earlier)
+          or db.guest_seats.row(key) == (old db).guest_seats.row(key)
+      }
+  }
+
+  if db.has_account(user_id) or db.guest_evening(user_id) is not none {
+    panic("the user is a new guest")
   }
 
   ((evening_id, earlier_id), seat) = holder(db, key_hash)

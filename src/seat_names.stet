@@ -21,7 +21,7 @@ export mutation rename(
 
   // It's saved as it was sent, and nothing else changes.
   claim if succeeds {
-    facts.is_seated(db, user.id, evening_id)
+    facts.has_seat(db, user.id, evening_id)
       and (old db).seat_names.row(seat) is some(was)
       and result == name.over(was)
       and db.seat_names.row(seat) == some(result)

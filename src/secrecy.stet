@@ -10,6 +10,7 @@ import ./evenings
 import ./facts
 import ./flight
 import ./guessing
+import ./guests
 import ./places
 import ./results
 import ./room
@@ -94,6 +95,7 @@ pub type Query =
   | summary
   | summary_as_host
   | my_evenings
+  | who
 
 pub fn other_queries_have_no_secrets(
   a: State,
@@ -112,6 +114,7 @@ pub fn other_queries_have_no_secrets(
     :summary => agree(a, b, db => evenings.summary(user, db, id))
     :summary_as_host => agree(a, b, db => evenings.as_host(user, db, id))
     :my_evenings => agree(a, b, db => evenings.mine(user, db))
+    :who => agree(a, b, db => guests.who(user, db))
   }
 }
 

@@ -14,6 +14,7 @@ import ./guessing
 import ./guests
 import ./places
 import ./planting
+import ./seat_keys
 import ./seat_names
 import ./seats
 import ./secrecy { alike_to, outcome }
@@ -59,9 +60,46 @@ pub fn sitting_down_tells_no_secrets(
   entry: guests.Entry,
 ) -> ProofOnly<Bool> fails nothing {
   proved require alike_to(user.id, a, b)
+
+  // Any guesses under the id that their new seat gets count as their own.
+  proved require every key: (Text, Int, Text) {
+    if key.2 == guests.new_taster_id(user.id) { identical(a.guesses.row(key), b.guesses.row(key)) }
+  }
+
   claim result
 
   agree(a, b, user, db => guests.sit_down(edit db, user, now, entry))
+}
+
+pub fn knocking_tells_no_secrets(
+  a: State,
+  b: State,
+  user: User,
+  now: Moment,
+  entry: guests.Entry,
+) -> ProofOnly<Bool> fails nothing {
+  proved require alike_to(user.id, a, b)
+  claim result
+
+  agree(a, b, user, db => guests.knock(edit db, now, entry))
+}
+
+// Using a key is left out, since it's meant to give its holder that seat's guesses.
+pub type GuestsChange = set_key(key_hash: Text) | stay_on(name: UserName)
+
+pub fn a_guests_change_tells_no_secrets(
+  a: State,
+  b: State,
+  user: User,
+  change: GuestsChange,
+) -> ProofOnly<Bool> fails nothing {
+  proved require alike_to(user.id, a, b)
+  claim result
+
+  match change {
+    :set_key(key_hash) => agree(a, b, user, db => seat_keys.set_key(edit db, user, key_hash))
+    :stay_on(name) => agree(a, b, user, db => guests.stay_on(edit db, user.id, name))
+  }
 }
 
 pub type TastersChange =

@@ -22,7 +22,7 @@ pub fn a_guess_is_scored_at_the_reveal(
   place_id: Text,
 ) -> ProofOnly<Bool> fails nothing {
   proved require facts.is_in_charge(db, host.id, evening_id)
-  proved require facts.is_seated(db, taster.id, evening_id) and taster.id != host.id
+  proved require facts.has_seat(db, taster.id, evening_id) and taster.id != host.id
   proved require facts.attends(db, onlooker.id, evening_id)
   proved require facts.stage(db, evening_id, seen.value.number) == some(:poured)
   proved require cellar.is_up_to_date(db, evening_id, seen.value)
