@@ -313,3 +313,23 @@ test "a key whose reply is lost can be entered again" {
     expect party.seated_names() == ["Gil"]
   })
 }
+
+test "a phone that a key has signed out can take the seat back, or walk in as someone else" {
+  play(() => {
+    party = stocked()
+    (first, key) = walked_in(party, "Gil")
+    _ = enter_key("second", key)
+    expect becomes_true(1m, () => first.is_visible("Your session has ended."))
+    if each(false, true) {
+      first.click("I have a seat key")
+      first.type("Seat key", key)
+      first.click("Return to my seat")
+      expect first.is_visible("You're seated as Gil") and party.seated_names() == ["Gil"]
+    } else {
+      first.visit("/?code={party.code()}")
+      first.type("Your name", "Ivy")
+      first.click("Walk in")
+      expect first.is_visible("You're seated as Ivy") and write_down_key(first) != key
+    }
+  })
+}
