@@ -1,7 +1,9 @@
 # Notes
 
 ## Open questions
-There are none.
+Each has an answer for now, which the owner may want to change.
+- **Does a seat key work on a phone where someone is signed in?** Only once they've signed out, since it would otherwise cost another guest their seat with no warning.
+- **May a network make guests without limit?** No. Stet allows it 600 at once and 600 more an hour, and each walk-in or use of a right key takes one. So someone who has the door code could hold up both on their own network.
 
 ## Rules that must always hold
 Who may do what:
@@ -39,7 +41,7 @@ Scoring:
 
 ## Other rules
 - The host chooses what wrong steps cost, from three sets of stakes. A step below a wrong one is wrong too. A bottle with no guess scores nothing.
-- Tasters with equal totals share a rank. The big screen's standings list only the first twelve, as large as their panel allows, and it shows only the first six of the bottles that are out.
+- Tasters with equal totals share a rank. The big screen's standings list only the first twelve, as large as their panel allows, up to twice the usual size. It shows only the first six of the bottles that are out.
 - At a reveal, the big screen shows the whole way to the origin and everyone who guessed, with their points, for up to 24 tasters with names of up to twelve letters. The tree shrinks to half size at most. If it still doesn't fit, each level's wrong turns are gathered into one, such as "Wrong region". With more guesses, or names too long to fit, it keeps the best scores and says how many are left out. Among equal scores, it keeps the first by name.
 - The big screen says "Waiting for the next bottle" while no bottle is out and none has been revealed, and "Nobody scored this evening" if it ends with no points.
 - Tasters don't see the tree until the first bottle is poured, so they can't watch the host build it around the bottles.
@@ -52,7 +54,7 @@ Scoring:
 - Seats that were saved without a name take their accounts' when the server starts, with clashes numbered, as in "Ann (2)". Seated tasters come before removed ones, and then older accounts first. A name is cut short if the number wouldn't fit.
 - An evening's door starts open, and its host can close it and open it again until the evening ends. While it's closed, a newcomer with the right code is told so, and the big screen says so in place of the code. Seated tasters carry on, and the host can still let a removed one back.
 - After ten wrong door codes within ten minutes, every code from that account is refused for ten minutes, with the reason. Codes that are refused don't lengthen the wait, and a right code doesn't clear the count. A restart does.
-- Visitors' and guests' wrong door codes are counted in the same way, but by network address, and the limit is fifty. It doesn't affect accounts, seated guests' play or seat keys.
+- Visitors' and guests' wrong door codes are counted in the same way, but by network address, and the limit is fifty. An IPv6 /48 counts as one address. It doesn't affect accounts, seated guests' play or seat keys.
 - Latecomers can take a seat while the door is open, until the evening ends. The date is only a label: an evening begins when its first bottle is poured.
 - A taster whom the host has removed drops out of the reveals and standings, and can't come back by the code. If the host lets them back, their guesses count again.
 - An evening can't end while a bottle is being tasted. Once it has ended, nothing in it changes, and bottles that were never poured stay secret.
@@ -64,5 +66,6 @@ Guests:
 - A guest stays signed in through a reload or a restart, and can read the results after the end. For another evening, they're told to create an account or sign out. Only the host's list of tasters marks them "Guest".
 - An evening's host can turn accounts only on and off until it ends. While it's on, a visitor with the right code is asked to sign in or create an account, and the big screen says so. Seated guests carry on. It starts off, but is on for evenings that were saved before there were guests.
 - On being seated, a guest is shown a seat key of twelve random characters, which is typed as a door code is. It returns them to their seat and signs out their other phone. It can be used again, even with the door closed, under accounts only or after the end. A removed guest is only told that they were removed.
-- A signed-in guest can always get a new key, which ends the old one. Signing out warns that they'll need it.
-- A guest can create an account, with the usual mailed code, during the evening or after it. They keep their seat, its name and their guesses, and their key stops working. If they were removed, they stay removed. An address that's taken leaves them a guest.
+- A key is shown once. A guest who has none is reminded to get one. A signed-in guest can always get a new key, which ends the old one, even if they've been removed. Signing out warns that they'll need it.
+- A guest can create an account, with the usual mailed code, during the evening or after it. They keep their seat, its name and their guesses, and their key stops working. If they were removed, they stay removed. An address that has an account or an invitation leaves them a guest, which they're told only once they've entered its code.
+- A guest whose evening is deleted has no seat or key, and can walk in at another.
