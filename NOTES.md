@@ -2,8 +2,7 @@
 
 ## Open questions
 Each has an answer for now, which the owner may want to change.
-- **Does a seat key work on a phone where someone is signed in?** Only once they've signed out, since it would otherwise cost another guest their seat with no warning.
-- **May a network make guests without limit?** No. Stet allows it 600 at once and 600 more an hour, and each walk-in or use of a right key takes one. So someone who has the door code could hold up both on their own network.
+- **May "still to play for" add up the remaining bottles' own top scores, as the ticket asks?** No, since that gives away part of their origins. With one bottle left, "Up to 10 points" would tell the room to stop at a region, and the drop would do the same for one that's set aside. So each counts as the most that any place on the tree could earn, which is 20 once the tree has a village. That's the ticket's figure when the remaining bottles go as deep as the tree does, and more than it otherwise. To have the exact figure, the owner would have to give up that part of the secret.
 
 ## Rules that must always hold
 Who may do what:
@@ -14,7 +13,7 @@ Who may do what:
 - **An admin** is a host who also gives out roles. That shows them nothing more of anyone's evening. Only an admin disables or enables an account, or withdraws an invitation that's disabled.
 
 Secrets:
-- Only the evening's host sees a bottle's origin or label before the reveal.
+- Only the evening's host sees a bottle's origin or label before the reveal. That includes whether it's recorded to a country, a region or a village.
 - Only the taster who made a guess sees it before the reveal. The others, and the host, see only that they have guessed.
 - The big screen shows no origin, label or guess before its reveal, though it's opened from the host's account.
 
@@ -38,14 +37,18 @@ Scoring:
 - Every wrong step takes away points that the right steps earned, while there are any left.
 - A correct broad guess always beats the same guess with a wrong detail added.
 - No bottle scores below zero.
+- Nobody's total is ever more than the best possible so far.
+- Nobody can gain more from the remaining bottles than is shown as still to play for.
 
 ## Other rules
 - The host chooses what wrong steps cost, from three sets of stakes. A step below a wrong one is wrong too. A bottle with no guess scores nothing.
+- A bottle's top score is what an exactly right guess earns: 4, 10 or 20. A reveal says "You scored 6 out of 20", and the winner's line "with 30 points out of 40, from 2 bottles".
+- From the first reveal on, the Standings screen and the big screen show two lines, which are the same for everyone. "Best possible so far" adds up the revealed bottles' top scores. "Up to 40 points still to play for" counts each bottle that's being tasted or still to come at the top score of the tree's deepest place. With no such bottle it says "No bottles left to play", and it goes once the evening has ended. A bottle that's set aside counts in neither.
 - Tasters with equal totals share a rank. The big screen's standings list only the first twelve, as large as their panel allows, up to twice the usual size. It shows only the first six of the bottles that are out.
 - At a reveal, the big screen shows the whole way to the origin and everyone who guessed, with their points, for up to 24 tasters with names of up to twelve letters. The tree shrinks to half size at most. If it still doesn't fit, each level's wrong turns are gathered into one, such as "Wrong region". With more guesses, or names too long to fit, it keeps the best scores and says how many are left out. Among equal scores, it keeps the first by name.
 - The big screen says "Waiting for the next bottle" while no bottle is out and none has been revealed, and "Nobody scored this evening" if it ends with no points.
 - Tasters don't see the tree until the first bottle is poured, so they can't watch the host build it around the bottles.
-- The guess form says, in the same words for every bottle, that a bottle may be recorded only to its country or region, and that a step past that is wrong.
+- The guess form says, in the same words for every bottle, that some bottles go only as far as a country or a region, and that for those any further step is wrong.
 - A taster can add a remark to a guess, which everyone sees at the reveal.
 - The host can add places during the evening. Two places side by side can't be given names that read the same, and a place that a bottle comes from can't be removed. A saved tree that has such twins keeps them, as does a copy of it.
 - Names of places and tasters are shown as they were typed. They're compared and sorted without regard to capitals, spacing, invisible characters or accents on Latin letters. So ø counts as o, and œ as oe, but the marks of other alphabets still tell names apart. So do letters of different alphabets that look alike: "Ann" with a Cyrillic А can sit beside Ann.
@@ -66,6 +69,8 @@ Guests:
 - A guest stays signed in through a reload or a restart, and can read the results after the end. For another evening, they're told to create an account or sign out. Only the host's list of tasters marks them "Guest".
 - An evening's host can turn accounts only on and off until it ends. While it's on, a visitor with the right code is asked to sign in or create an account, and the big screen says so. Seated guests carry on. It starts off, but is on for evenings that were saved before there were guests.
 - On being seated, a guest is shown a seat key of twelve random characters, which is typed as a door code is. It returns them to their seat and signs out their other phone. It can be used again, even with the door closed, under accounts only or after the end. A removed guest is only told that they were removed.
+- A key can't be entered on a phone where someone is signed in until they've signed out, since it would otherwise cost another guest their seat with no warning.
+- A network can make 600 guests at once and 600 more an hour, and each walk-in or use of a right key takes one. So someone who has the door code could hold up both on their own network.
 - A key is shown once. A guest who has none is reminded to get one. A signed-in guest can always get a new key, which ends the old one, even if they've been removed. Signing out warns that they'll need it.
 - A guest can create an account, with the usual mailed code, during the evening or after it. They keep their seat, its name and their guesses, and their key stops working. If they were removed, they stay removed. An address that has an account or an invitation leaves them a guest, which they're told only once they've entered its code.
 - A guest whose evening is deleted has no seat or key, and can walk in at another.
