@@ -190,8 +190,9 @@ test "the guess form warns of going past an origin, in the same words for every 
     // These are recorded to a village, a region and a country.
     for number in [1, 3, 4] {
       party.pour(BottleNumber.of(number) else panic("it's small"))
-      expect ann.open_tab("/evenings/{party.id}/bottles/{number}").texts(css(".caution"))
-        == ["A bottle may be recorded only to its country or region. A step past that is wrong."]
+      expect ann.open_tab("/evenings/{party.id}/bottles/{number}").texts(css(".caution")) == [
+        "Some bottles go only as far as a country or a region. For those, any further step is wrong.",
+      ]
     }
   })
 }

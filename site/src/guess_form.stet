@@ -37,7 +37,7 @@ pub view GuessForm(evening: Summary, bottle: ShownBottle, all: List<Place>) {
       <h2>"Where is bottle {bottle.number} from?"</h2>
       // This is the same for every bottle, so that it says nothing about this one.
       <p class="muted caution">
-        "A bottle may be recorded only to its country or region. A step past that is wrong."
+        "Some bottles go only as far as a country or a region. For those, any further step is wrong."
       </p>
       for level in Level.all key level {
         <Step level={level} stakes={@stakes} all={all} trail={edit @trail}/>
