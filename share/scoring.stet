@@ -61,6 +61,13 @@ pub fn score(stakes: Stakes, guess: Trail, origin: Trail) -> Int {
   points(stakes, guess.size, right_steps(guess, origin))
 }
 
+// What an exactly right guess earns. It's the same at all stakes.
+pub fn top_score(origin: Trail) -> Int {
+  claim result == [4, 10, 20][origin.size - 1]
+
+  Level.all.sum(level => if Int(level) < origin.size { level.gain } else { 0 })
+}
+
 // ## The brief's promises
 // These are proved for all stakes, guesses and origins.
 
@@ -107,6 +114,14 @@ pub proof fn a_correct_guess_beats_itself_with_a_wrong_detail(
 pub proof fn the_exact_origin_wins(stakes: Stakes, other: Trail, origin: Trail) {
   require other != origin
   claim score(stakes, origin, origin) > score(stakes, other, origin)
+}
+
+pub proof fn the_top_score_is_reached_and_never_passed(
+  stakes: Stakes,
+  guess: Trail,
+  origin: Trail,
+) {
+  claim score(stakes, guess, origin) <= score(stakes, origin, origin) == top_score(origin)
 }
 
 pub proof fn the_wrong_country_earns_nothing(stakes: Stakes, guess: Trail, origin: Trail) {

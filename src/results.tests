@@ -30,7 +30,7 @@ test "a reveal marks each guess on the tree, and shows how its score adds up" wi
     host.click("Reveal it")
     expect host.address() == "/evenings/{party.id}/bottles/1"
 
-    expect becomes_true(5s, () => tab.is_visible("You scored 6"))
+    expect becomes_true(5s, () => tab.is_visible("You scored 6 out of 20"))
       and tab.is_visible("Raveneau 2020")
     expect tab.texts(css(".right > .stop .name")) == ["France", "Burgundy", "Chablis"]
     expect tab.texts(css(".wrong > .stop .name")) == ["Meursault", "Loire", "Sancerre", "Italy"]
@@ -180,7 +180,8 @@ test "the evening's own stakes are used on every screen" with test_tabs {
     tab.click("Seal my guess")
 
     party.unveil(1)
-    expect becomes_true(5s, () => tab.is_visible("You scored 2")) and tab.is_visible("Meursault −8")
+    expect becomes_true(5s, () => tab.is_visible("You scored 2 out of 20"))
+      and tab.is_visible("Meursault −8")
     for screen in [tab, party.host.open_tab("/room/{party.id}")] {
       expect screen.texts(css(".place small")) == ["+4", "+6", "+10", "−8"]
     }

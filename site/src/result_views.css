@@ -3,7 +3,7 @@
 .revealed :is(p, h2), .my-score { margin: 0 }
 .revealed h2 { color: var(--gold); font-size: clamp(1.4em, 3.2vw, 2.2em); line-height: 1.25; overflow-wrap: anywhere }
 .revealed p { overflow-wrap: anywhere }
-.my-score b { margin-left: 0.3rem; color: var(--gold); font: 700 2.8rem / 1 var(--font-heading) }
+.my-score b { margin-inline: 0.3rem; color: var(--gold); font: 700 2.8rem / 1 var(--font-heading) }
 
 .heading { margin-top: 2rem }
 .scores li { align-items: center }

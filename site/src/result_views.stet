@@ -14,7 +14,11 @@ pub view Revealed(outcome: Result, stakes: Stakes, all: List<Place>) {
 
   <div class="banner dark">
     <Origin outcome={outcome} all={all}/>
-    if @mine is some(mark) { <p class="my-score">"You scored " <b>{mark.points}</b></p> }
+    if @mine is some(mark) {
+      <p class="my-score">
+        "You scored " <b>{mark.points}</b> " out of {scoring.top_score(outcome.origin)}"
+      </p>
+    }
   </div>
   <div class="row heading">
     <h2>"Where everyone went"</h2>
