@@ -92,7 +92,7 @@ test "ending the evening names its winners" with test_tabs {
     tab = party.host.open_tab("/evenings/{party.id}/settings")
     tab.click("End the evening")
     tab.click("End it")
-    expect tab.is_visible(verdict) and tab.is_visible("with 10 points from 1 bottle")
+    expect tab.is_visible(verdict) and tab.is_visible("with 10 points out of 20, from 1 bottle")
     tab.click("Bottles")
     expect not tab.is_visible("Pour bottle 2") and not tab.is_visible("Add a bottle")
     expect tab.texts(css(".flight .badge")) == ["Revealed", "Not poured", "Not poured"]

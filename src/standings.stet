@@ -18,8 +18,11 @@ pub data Standing {
   climb: Int,          // How many ranks the latest reveal moved them up.
 }
 
-// `bottles` has the numbers of the revealed bottles, in the order that they were revealed.
-pub data Standings { bottles: List<Int>, rows: List<Standing> }
+pub data Standings {
+  bottles: List<Int>,  // The numbers of the revealed bottles, in the order that they were revealed.
+  rows: List<Standing>,
+  best_possible: Int,  // The sum of those bottles' top scores.
+}
 
 // Whether each seated taster has one row, whose total is the sum of their scores.
 pub spec fn Standings.is_true_to(self, db: State, evening_id: Str, stakes: Stakes) -> Bool {
@@ -84,6 +87,7 @@ fn add_up(tasters: [Taster], reveals: [Result]) -> Standings {
   Standings {
     bottles: reveals.map(bottle => bottle.number),
     rows: rows.sorted_by(row => -row.total),
+    best_possible: reveals.sum(bottle => scoring.top_score(bottle.origin)),
   }
 }
 

@@ -3,6 +3,7 @@
 import browser
 import ../../src/standings { Standings }
 import ./badges { Climb }
+import ./top_scores { TopScores }
 
 // No more than this can be read from across a room. Everyone has the rest on their phone.
 const max_rows = 12
@@ -44,6 +45,7 @@ pub view Ladder(current: Standings) {
       if @has_scores { "Standings" } else { "At the table" }
     </h2>
     <div id="ladder" style.--size={@size} class.enlarged={@size > 100} on.mount={measure(element)}>
+      if @has_scores { <div class="above"><TopScores current={current}/></div> }
       <ol>
         for row in @shown key row.taster.id {
           <li class.first={@has_scores and row.rank == 1}>

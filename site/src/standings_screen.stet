@@ -7,6 +7,7 @@ import ../../src/standings { Standing, Standings }
 import ./badges { Climb }
 import ./evening_layout { EveningLayout }
 import ./stakes { ScoringGuide }
+import ./top_scores { TopScores }
 import ./winners { Winners }
 
 view StandingsScreen(id: Text) at "/evenings/{id}/standings" in EveningLayout {
@@ -17,6 +18,7 @@ view StandingsScreen(id: Text) at "/evenings/{id}/standings" in EveningLayout {
   if @current.bottles.is_empty() {
     <p class="empty">"The standings will appear when the first bottle is revealed."</p>
   } else {
+    <TopScores current={@current}/>
     <StandingsTable current={@current}/>
   }
   <ScoringGuide stakes={@evening.details.stakes}/>

@@ -15,7 +15,7 @@ pub view Winners(final: Standings) {
       if @winners.size == 1 { "{names} wins the evening" } else { "{names} share the evening" }
     </h2>
     <p>
-      "with {best.total.with_noun("point", "points")} from {final.bottles.size.with_noun("bottle", "bottles")}"
+      "with {best.total.with_noun("point", "points")} out of {final.best_possible}, from {final.bottles.size.with_noun("bottle", "bottles")}"
     </p>
   </div>
 }

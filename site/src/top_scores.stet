@@ -1,0 +1,8 @@
+// The lines that go with the standings, and say what a total is to be measured against.
+import ../../src/standings { Standings }
+
+pub view TopScores(current: Standings) {
+  <div class="top-scores">
+    <div>"Best possible so far: " <b>{current.best_possible}</b></div>
+  </div>
+}
