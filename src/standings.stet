@@ -4,6 +4,7 @@ import ../share/scoring { Stakes }
 import ./access
 import ./access { Viewer }
 import ./facts
+import ./remaining
 import ./results
 import ./results { Result }
 import ./seats
@@ -22,6 +23,7 @@ pub data Standings {
   bottles: List<Int>,  // The numbers of the revealed bottles, in the order that they were revealed.
   rows: List<Standing>,
   best_possible: Int,  // The sum of those bottles' top scores.
+  to_play_for: Int?,   // This is none before the evening begins, and once it has ended.
 }
 
 // Whether each seated taster has one row, whose total is the sum of their scores.
@@ -52,10 +54,10 @@ export query table_for(user: User, db: State, evening_id: Text) -> Standings {
 pub fn of_evening(db: State, viewer: Viewer) -> Standings {
   claim result.is_true_to(db, viewer.evening_id, viewer.evening.stakes)
 
-  add_up(seats.seated(db, viewer), results.so_far(db, viewer))
+  add_up(seats.seated(db, viewer), results.so_far(db, viewer), remaining.points(db, viewer))
 }
 
-fn add_up(tasters: [Taster], reveals: [Result]) -> Standings {
+fn add_up(tasters: [Taster], reveals: [Result], to_play_for: Int?) -> Standings {
   claim is_permutation(result.rows.map(row => row.taster), tasters)
   claim every row in result.rows {
     row.total == reveals.sum(found => found.points_of(row.taster.id) else 0)
@@ -88,6 +90,7 @@ fn add_up(tasters: [Taster], reveals: [Result]) -> Standings {
     bottles: reveals.map(bottle => bottle.number),
     rows: rows.sorted_by(row => -row.total),
     best_possible: reveals.sum(bottle => scoring.top_score(bottle.origin)),
+    to_play_for,
   }
 }
 

@@ -6,8 +6,9 @@ import ./cellar
 import ./evenings
 import ./evenings { Details }
 import ./main { play }
-import ./party { Party, details, host_named }
+import ./party { Party, details, host_named, hugos_evening, planned }
 import ./planting
+import ./standings
 import ./state { BottleNumber }
 
 with scenarios
@@ -50,6 +51,10 @@ fn check_lines(tabs: [BrowserTab], lines: [Text]) {
   }
 }
 
+fn lines_for(best: Int, left: Int) -> List<Text> {
+  ["Best possible so far: {best}", "Up to {left} points still to play for"]
+}
+
 test "a score is out of what the bottle's own origin earns" with test_tabs {
   play(() => {
     (origin, best, (anns_guess, anns_score), (gils_guess, gils_score)) = each(
@@ -64,7 +69,7 @@ test "a score is out of what the bottle's own origin earns" with test_tabs {
     party.unveil(1)
     expect ann.open_tab("/evenings/{party.id}/bottles/1").is_visible("You scored {anns_score}")
     expect gil.open_tab("/evenings/{party.id}/bottles/1").is_visible("You scored {gils_score}")
-    check_lines(open_standings(party, [ann]), ["Best possible so far: {best}"])
+    check_lines(open_standings(party, [ann]), lines_for(best, 40))
   })
 }
 
@@ -79,12 +84,12 @@ test "everyone's standings and the big screen have the same lines, from the firs
     check_lines(tabs, [])
 
     party.unveil(1)
-    check_lines(tabs, ["Best possible so far: 20"])
+    check_lines(tabs, lines_for(20, 40))
     party.pour(2)
     expect becomes_true(5s, () => tabs[3].is_visible("Where is bottle 2 from?"))
-    check_lines(tabs, ["Best possible so far: 20"])
+    check_lines(tabs, lines_for(20, 40))
     party.unveil(2)
-    check_lines(tabs, ["Best possible so far: 40"])
+    check_lines(tabs, lines_for(40, 20))
   })
 }
 
@@ -100,6 +105,7 @@ test "the winner's points are out of the revealed bottles', and a restart change
     }
 
     tabs = open_standings(party, [ann, gil])
+    check_lines(tabs, lines_for(40, 20))
     party.host.send(Server.evenings.finish(party.id))
     for is_restarted in [false, true] {
       if is_restarted {
@@ -116,5 +122,91 @@ test "the winner's points are out of the revealed bottles', and a restart change
 
       check_lines(tabs, ["Best possible so far: 40"])
     }
+  })
+}
+
+test "what's still to play for follows the host's changes to the bottles" with test_tabs {
+  play(() => {
+    (party, ann, _) = hanas_evening()
+    party.pour(1)
+    party.unveil(1)
+    tabs = open_standings(party, [ann])
+    check_lines(tabs, lines_for(20, 40))
+    party.pour(2)
+    party.set_aside(2)
+    check_lines(tabs, lines_for(20, 20))
+    add_bottle(party, 4, "Gavi")
+    check_lines(tabs, lines_for(20, 40))
+    party.host.send(Server.cellar.remove(party.id, party.seen(3)))
+    check_lines(tabs, lines_for(20, 20))
+  })
+}
+
+test "when every bottle is revealed there are none left to play, for a latecomer too"
+    with test_tabs {
+  play(() => {
+    (party, ann, _) = hanas_evening(stakes: :ruthless)
+    for number in 1..=3 {
+      party.pour(number)
+      party.unveil(number)
+    }
+
+    tabs = open_standings(party, [ann, party.walk_in("Ivy")])
+    check_lines(tabs, ["Best possible so far: 60", "No bottles left to play"])
+    add_bottle(party, 4, "Volnay")
+    check_lines(tabs, lines_for(60, 20))
+  })
+}
+
+test "an evening that ends with no reveal has neither line" with test_tabs {
+  play(() => {
+    (party, ann, _) = hanas_evening()
+    party.pour(1)
+    party.set_aside(1)
+    check_lines(open_standings(party, [ann]), [])
+    party.host.send(Server.evenings.finish(party.id))
+    check_lines(open_standings(party, [ann]), [])
+  })
+}
+
+// ## The remaining bottles keep their secrets
+
+test "the lines don't tell how far down the tree a bottle is recorded, until its reveal"
+    with test_tabs {
+  play(() => {
+    (origin, top_score) = each(("France", 4), ("Loire", 10), ("Sancerre", 20))
+    (party, ann, _) = hanas_evening()
+    for number in 2..=3 { _ = party.host.send(party.correction(number, origin)) }
+    for number in 1..=2 { party.pour(number) }
+    party.unveil(1)
+    tabs = open_standings(party, [ann, party.host])
+    check_lines(tabs, lines_for(20, 40))
+    party.set_aside(2)
+    check_lines(tabs, lines_for(20, 20))
+    party.pour(3)
+    party.unveil(3)
+    check_lines(tabs, ["Best possible so far: {20 + top_score}", "No bottles left to play"])
+  })
+}
+
+test "a remaining bottle counts as the deepest place on its own evening's tree" with test_tabs {
+  play(() => {
+    party = planned()
+    hugos_evening().plant()
+    party.add_place(none, "France")
+    for number in 1..=3 { add_bottle(party, number, "France") }
+    ann = party.seat("Ann")
+
+    // She can't see the tree yet, so she's told nothing of how deep it goes.
+    expect ann.send(Server.standings.table_for(party.id)).to_play_for is none
+
+    party.pour(1)
+    party.unveil(1)
+    tabs = open_standings(party, [ann])
+    check_lines(tabs, lines_for(4, 8))
+    party.add_place(party.place("France"), "Loire")
+    check_lines(tabs, lines_for(4, 20))
+    party.add_place(party.place("Loire"), "Sancerre")
+    check_lines(tabs, lines_for(4, 40))
   })
 }
