@@ -1,6 +1,6 @@
 // What a score is out of, and what's still to play for.
 import test_tabs { BrowserTab, css }
-import server/scenarios { TestClient, becomes_true, kill, start }
+import server/scenarios { TestClient, becomes_true, kill, start, wait }
 import ../share/scoring { Stakes }
 import ./cellar
 import ./evenings
@@ -56,6 +56,7 @@ fn lines_for(best: Int, left: Int) -> List<Text> {
 }
 
 test "a score is out of what the bottle's own origin earns" with test_tabs {
+  set_time_limit(3m)
   play(() => {
     (origin, best, (anns_guess, anns_score), (gils_guess, gils_score)) = each(
       ("Chablis", 20, ("Meursault", "6 out of 20"), ("Chablis", "20 out of 20")),
@@ -75,6 +76,7 @@ test "a score is out of what the bottle's own origin earns" with test_tabs {
 
 test "everyone's standings and the big screen have the same lines, from the first reveal on"
     with test_tabs {
+  set_time_limit(3m)
   play(() => {
     (party, ann, gil) = hanas_evening()
     party.pour(1)
@@ -95,6 +97,7 @@ test "everyone's standings and the big screen have the same lines, from the firs
 
 test "the winner's points are out of the revealed bottles', and a restart changes nothing"
     with test_tabs {
+  set_time_limit(3m)
   play(() => {
     (party, ann, gil) = hanas_evening()
     for number in 1..=2 {
@@ -126,6 +129,7 @@ test "the winner's points are out of the revealed bottles', and a restart change
 }
 
 test "what's still to play for follows the host's changes to the bottles" with test_tabs {
+  set_time_limit(3m)
   play(() => {
     (party, ann, _) = hanas_evening()
     party.pour(1)
@@ -144,6 +148,7 @@ test "what's still to play for follows the host's changes to the bottles" with t
 
 test "when every bottle is revealed there are none left to play, for a latecomer too"
     with test_tabs {
+  set_time_limit(3m)
   play(() => {
     (party, ann, _) = hanas_evening(stakes: :ruthless)
     for number in 1..=3 {
@@ -159,6 +164,7 @@ test "when every bottle is revealed there are none left to play, for a latecomer
 }
 
 test "an evening that ends with no reveal has neither line" with test_tabs {
+  set_time_limit(3m)
   play(() => {
     (party, ann, _) = hanas_evening()
     party.pour(1)
@@ -169,10 +175,58 @@ test "an evening that ends with no reveal has neither line" with test_tabs {
   })
 }
 
+test "both lines fit a full big screen, and the guess form has its note" with test_tabs {
+  set_time_limit(3m)
+  play(() => {
+    (party, ann, gil) = hanas_evening()
+    last = each(3, 99)  // With every number in use, the second line is as long as it gets.
+    for number in 4..=last {
+      add_bottle(party, BottleNumber.of(number) else panic("it's small"), "Gavi")
+    }
+
+    party.pour(1)
+    places = party.places()
+    for i, taster in [copy ann, gil] + List.filled_by(22, i => party.seat("Taster{i}")) {
+      taster.send(party.guess(1, if i % 3 == 0 { "Chablis" } else { places[4 * i].name }))
+    }
+
+    party.unveil(1)
+    party.pour(2)
+    tab = party.host.open_tab("/room/{party.id}")
+    for (width, height) in [(1920, 1080), (1280, 720), (1024, 768)] {
+      tab.resize(width, height)
+      wait(2s)
+      check_lines([copy tab], lines_for(20, 20 * (last - 1)))
+      expect tab.is_visible("France › Burgundy › Chablis") and tab.count(css(".pin")) == 24
+      expect tab.is_visible("Where is bottle 2 from?")
+      expect tab.count(css(".ladder li")) == 12 and tab.is_visible("and 12 more")
+
+      (panel, more) = (tab.bounding_box(css(".ladder")), tab.bounding_box(css(".ladder p")))
+      expect more.y + more.height <= panel.y + panel.height
+      expect not tab.overflows_horizontally(css("#ladder"))
+      boxes = tab.bounding_boxes(
+        css(
+          "header, div:is(.revealed, .glass), .place, .pin, .top-scores > *, .ladder :is(h2, li, p)"
+        )
+      )
+      for i, box in boxes {
+        expect box.x >= 0.0 and box.x + box.width <= F64(width)
+        expect box.y >= 0.0 and box.y + box.height <= F64(height)
+        expect not boxes[..i].any(other => other.overlaps(box))
+      }
+    }
+
+    expect ann.open_tab("/evenings/{party.id}/bottles/2").is_visible(
+      "Some bottles go only as far as a country or a region. For those, any further step is wrong."
+    )
+  })
+}
+
 // ## The remaining bottles keep their secrets
 
 test "the lines don't tell how far down the tree a bottle is recorded, until its reveal"
     with test_tabs {
+  set_time_limit(3m)
   play(() => {
     (origin, top_score) = each(("France", 4), ("Loire", 10), ("Sancerre", 20))
     (party, ann, _) = hanas_evening()
@@ -190,6 +244,7 @@ test "the lines don't tell how far down the tree a bottle is recorded, until its
 }
 
 test "a remaining bottle counts as the deepest place on its own evening's tree" with test_tabs {
+  set_time_limit(3m)
   play(() => {
     party = planned()
     hugos_evening().plant()

@@ -1,4 +1,4 @@
-.ladder { display: flex; flex: 1; flex-direction: column; gap: 0.2em; padding: 0.55em 1.25em; border-radius: 0.8em; background: #00000038 }
+.ladder { display: flex; flex: 1; flex-direction: column; gap: 0.2em; padding: 0.5em 1.25em; border-radius: 0.8em; background: #00000038 }
 h2 { margin: 0; font-size: 1.5em }
 
 /* Its size is what the panel has left, whatever is in it. */
@@ -11,7 +11,7 @@ p { margin: 0.15em 0 0; font-size: 0.8em }
 .first { color: var(--gold) }
 
 /* These lines shrink with the rows, but would wrap if they grew with them. */
-.above { margin-bottom: 0.4em; font-size: calc(0.85em * min(1, 100 / var(--size))) }
+.above { margin-bottom: 0.3em; font-size: calc(0.95em * min(1, 100 / var(--size))) }
 
 /* A word is never broken just to make it larger than usual. */
 .taster { overflow-wrap: anywhere }
@@ -20,6 +20,6 @@ p { margin: 0.15em 0 0; font-size: 0.8em }
 /* A narrow screen scrolls, so there the panel grows. */
 @media (width < 50rem) {
   #ladder { contain: none; font-size: 1em }
-  .above { font-size: 0.85em }
+  .above { font-size: 0.95em }
   .enlarged .taster { overflow-wrap: anywhere }
 }
