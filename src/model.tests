@@ -74,6 +74,16 @@ fn Model.rank(self, name: Str, reveals: [Int]) -> Int {
   1 + @seated().count(other => @total(other, reveals) > @total(name, reveals))
 }
 
+fn Model.best_possible(self) -> Int {
+  @bottles.values().filter(it => it.stage is :revealed).sum(it => [4, 10, 20][it.origin.size - 1])
+}
+
+// The tree has villages, so for all that a taster knows, any bottle may be from one.
+fn Model.to_play_for(self) -> Int? {
+  if @bottles.all((_, it) => it.stage is :waiting) { return none }
+  20 * @bottles.count((_, it) => it.stage is :waiting | :poured)
+}
+
 // Each row has a name, a rank, a total, a climb and the points for each reveal.
 fn Model.rows(self) -> List<(Text, Int, Int, Int, List<Int?>)> {
   @seated().sorted_by(name => @rank(name, @reveals)).map(name => {
@@ -171,6 +181,9 @@ fn compare_big_screen(model: Model, party: Party) {
     (copy row.taster.name, row.rank, row.total, row.climb, copy row.points)
   })
 
+  expect shown.standings.best_possible == model.best_possible()
+  expect shown.standings.to_play_for == model.to_play_for()
+
   poured = model.bottles.keys().filter(n => model.bottles.get(n)?.stage == some(:poured))
   expect shown.glasses.map(glass => glass.number) == poured
   for glass in shown.glasses {
@@ -199,8 +212,10 @@ fn compare_phone(model: Model, party: Party, taster: TestClient, name: Str) {
     expect shown.my_points == if is_revealed { model.points(name, shown.number) else 0 } else { 0 }
   }
 
-  rows = taster.send(Server.standings.table_for(party.id)).rows
-  expect rows.map(row => (copy row.taster.name, row.total, row.taster.is_me))
+  current = taster.send(Server.standings.table_for(party.id))
+  expect current.best_possible == model.best_possible()
+    and current.to_play_for == model.to_play_for()
+  expect current.rows.map(row => (copy row.taster.name, row.total, row.taster.is_me))
     == model.rows().map(row => (copy row.0, row.2, row.0 == name))
 }
 

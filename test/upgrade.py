@@ -55,6 +55,11 @@ def check_standings(host, evening_id, expected):
     assert found == expected, found
 
 
+def check_top_scores(host, evening_id, best_possible, to_play_for):
+    for found in [host("standings/table_for", evening_id=evening_id), host("room/now", evening_id=evening_id)["standings"]]:
+        assert (found["best_possible"], found.get("to_play_for")) == (best_possible, to_play_for), found
+
+
 for folder in ["before_seat_names", "before_guests"]:
     os.mkdir(folder, 0o700)
     with tarfile.open(pathlib.Path(__file__).with_name(f"{folder}.tar.gz")) as archive:
@@ -64,6 +69,8 @@ with server("before_seat_names"):
     host = signed_in("admin")
     ids = {evening["details"]["title"]: evening["id"] for evening in host("evenings/mine")}
     check_standings(host, ids["Ended"], [("Ann", 10), ("Ann (2)", 4), ("ÁNN (3)", 2)])
+    check_top_scores(host, ids["Ended"], 10, None)
+    check_top_scores(host, ids["Under way"], 0, 10)  # Its tree has no village yet.
 
     # The twins can still be guessed, added to and copied.
     evening_id = ids["Under way"]
@@ -82,6 +89,7 @@ with server("before_seat_names"):
 # Seats are only named once.
 with server("before_seat_names"):
     check_standings(host, evening_id, [("Ann", 10), ("Ann (2)", 2), ("ÁNN (3)", 2)])
+    check_top_scores(host, evening_id, 10, 0)
     assert [evening["is_accounts_only"] for evening in host("evenings/mine")].count(False) == 1  # the copy
 
 # An older evening is for accounts only, until its host says otherwise.
