@@ -1,7 +1,7 @@
 // What the saved rows say, in the words that the claims use. Nothing here is built, and none of it
 // calls the code that those claims judge.
 import server/private_rows
-import ../share/scoring { Stakes }
+import ../share/scoring { Stakes, Trail }
 import ./state { Guess, Stage, State, Wine }
 
 pub spec fn hosts(db: State, user_id: Str, evening_id: Str) -> Bool {
@@ -62,6 +62,43 @@ pub spec fn points(db: State, evening_id: Str, stakes: Stakes, number: Int, tast
 pub spec fn total(db: State, evening_id: Str, stakes: Stakes, taster_id: Str) -> Int {
   db.bottles.keys_in(:under(evening_id))
     .sum(key => points(db, evening_id, stakes, key.1, taster_id))
+}
+
+// What an exactly right guess earns, for a bottle from a country, a region or a village.
+pub spec fn worth(origin: Trail) -> Int { [4, 10, 20][origin.size - 1] }
+
+pub spec fn top_score(db: State, evening_id: Str, number: Int) -> Int {
+  origin = wine(db, evening_id, number)?.origin else return 0
+  worth(origin)
+}
+
+// The top scores of an evening's revealed bottles, added up.
+pub spec fn best_possible(db: State, evening_id: Str) -> Int {
+  db.bottles.keys_in(:under(evening_id)).sum(key => best_for(db, evening_id, key.1))
+}
+
+pub spec fn best_for(db: State, evening_id: Str, number: Int) -> Int {
+  if is_revealed(db, evening_id, number) { top_score(db, evening_id, number) } else { 0 }
+}
+
+// Whether the bottle is being tasted or is still to come.
+pub spec fn remains(db: State, evening_id: Str, number: Int) -> Bool {
+  stage(db, evening_id, number) is some(:waiting | :poured)
+}
+
+pub proof fn no_total_passes_the_best_possible(
+  db: State,
+  evening_id: Str,
+  stakes: Stakes,
+  taster_id: Str,
+) {
+  claim total(db, evening_id, stakes, taster_id) <= best_possible(db, evening_id)
+
+  sum_le(
+    db.bottles.keys_in(:under(evening_id)),
+    key => points(db, evening_id, stakes, key.1, taster_id),
+    key => best_for(db, evening_id, key.1),
+  )
 }
 
 // So `wine` and `guess` are only none where no row is saved.

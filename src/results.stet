@@ -124,8 +124,15 @@ pub fn so_far(db: State, viewer: Viewer) -> List<Result> {
     }
   }
 
+  claim result.sum(found => scoring.top_score(found.origin))
+    == facts.best_possible(db, viewer.evening_id)
+
   keys = in_order_of_reveal(db, viewer.evening_id)
   all = keys.map(key => of_bottle(db, viewer, key.1))
+  prove every found in all.filter_map(found => found) {
+    found.is_true_to(db, viewer.evening_id, viewer.evening.stakes)
+  }
+
   prove every id: Text {
     if facts.is_seated(db, id, viewer.evening_id) {
       all.filter_map(found => found).sum(found => found.points_of(id) else 0)
@@ -135,8 +142,18 @@ pub fn so_far(db: State, viewer: Viewer) -> List<Result> {
     points_add_up(
       all,
       keys,
-      id,
+      found => found.points_of(id) else 0,
       key => facts.points(db, viewer.evening_id, viewer.evening.stakes, key.1, id),
+    )
+  }
+
+  prove all.filter_map(found => found).sum(found => scoring.top_score(found.origin))
+      == keys.sum(key => facts.best_for(db, viewer.evening_id, key.1)) by {
+    points_add_up(
+      all,
+      keys,
+      found => scoring.top_score(found.origin),
+      key => facts.best_for(db, viewer.evening_id, key.1),
     )
   }
 
@@ -148,19 +165,22 @@ fn in_order_of_reveal(db: State, evening_id: Str) -> List<(Text, Int)> {
     .sorted_by(key => db.bottles.get(key)?.reveals_before else 0)
 }
 
-// Leaving out the bottles that have no result doesn't change a taster's total.
+// Leaving out the bottles that have no result doesn't change a total.
 proof fn points_add_up(
   all: [Result?],
   keys: [(Text, Int)],
-  id: Str,
+  shown: fn(Result) -> Int,
   points: fn((Text, Int)) -> Int,
 ) {
   require all.size == keys.size
-  require every i in 0..all.size { (all[i]?.points_of(id) else 0) == points(keys[i]) }
-  claim all.filter_map(found => found).sum(found => found.points_of(id) else 0) == keys.sum(points)
+  require every i in 0..all.size {
+    (if all[i] is some(found) { shown(found) } else { 0 }) == points(keys[i])
+  }
+
+  claim all.filter_map(found => found).sum(shown) == keys.sum(points)
 
   if all.size > 0 {
-    points_add_up(all[..all.size - 1], keys[..keys.size - 1], id, points)
+    points_add_up(all[..all.size - 1], keys[..keys.size - 1], shown, points)
   }
 }
 

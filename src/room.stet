@@ -6,6 +6,7 @@ import ./access { Viewer }
 import ./facts
 import ./guessing
 import ./guessing { RollCall }
+import ./remaining
 import ./results
 import ./results { Result }
 import ./standings
@@ -21,6 +22,7 @@ export query now(user: User, db: State, evening_id: Text) -> Room {
   claim if succeeds {
     db.evenings.row(evening_id) is some(evening)
       and result.standings.is_true_to(db, evening_id, evening.stakes)
+      and remaining.is_right(db, evening_id, evening.phase, result.standings.to_play_for)
       and if result.latest is some(latest) { latest.is_true_to(db, evening_id, evening.stakes) }
   }
 

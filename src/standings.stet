@@ -26,13 +26,16 @@ pub data Standings {
   to_play_for: Int?,   // This is none before the evening begins, and once it has ended.
 }
 
-// Whether each seated taster has one row, whose total is the sum of their scores.
+// Whether each seated taster has one row, whose total is the sum of their scores, and is no more
+// than the best possible.
 pub spec fn Standings.is_true_to(self, db: State, evening_id: Str, stakes: Stakes) -> Bool {
   seats.are_seated(db, evening_id, @rows.map(row => row.taster))
     and (every row in @rows {
       row.total == facts.total(db, evening_id, stakes, row.taster.id)
     })
     and are_ranked(@rows)
+    and @best_possible == facts.best_possible(db, evening_id)
+    and every row in @rows { row.total <= @best_possible }
 }
 
 // Whether a rank counts the tasters who have more points, and the best come first.
@@ -46,6 +49,7 @@ export query table_for(user: User, db: State, evening_id: Text) -> Standings {
   claim if succeeds {
     db.evenings.row(evening_id) is some(evening)
       and result.is_true_to(db, evening_id, evening.stakes)
+      and remaining.is_right(db, evening_id, evening.phase, result.to_play_for)
   }
 
   of_evening(db, access.viewer(db, user, evening_id))
@@ -53,6 +57,14 @@ export query table_for(user: User, db: State, evening_id: Text) -> Standings {
 
 pub fn of_evening(db: State, viewer: Viewer) -> Standings {
   claim result.is_true_to(db, viewer.evening_id, viewer.evening.stakes)
+  claim remaining.is_right(db, viewer.evening_id, viewer.evening.phase, result.to_play_for)
+
+  prove every id: Text {
+    facts.total(db, viewer.evening_id, viewer.evening.stakes, id)
+      <= facts.best_possible(db, viewer.evening_id)
+  } by {
+    facts.no_total_passes_the_best_possible(db, viewer.evening_id, viewer.evening.stakes, id)
+  }
 
   add_up(seats.seated(db, viewer), results.so_far(db, viewer), remaining.points(db, viewer))
 }
@@ -64,6 +76,8 @@ fn add_up(tasters: [Taster], reveals: [Result], to_play_for: Int?) -> Standings 
   }
 
   claim are_ranked(result.rows)
+  claim result.best_possible == reveals.sum(found => scoring.top_score(found.origin))
+  claim result.to_play_for == to_play_for
 
   totals = totals_after(tasters, reveals)
 
