@@ -35,3 +35,35 @@ I tried each of these. The first four are gaps that README.md or NOTES.md names.
 - **A removed guest can come straight back,** by signing out and walking in under another name while the door is open.
 - **On a phone, one full name pushes everyone's total out of sight.** At 390 pixels wide, Christopher Montgomery's standings show only the ranks and names. The totals appear on scrolling sideways, but nothing hints at that.
 - **The big screen's roll call is cut off in a crowd.** With 60 tasters who give full names, it runs off the bottom at 1280×720, with no "and N more". README.md only promises a fit for two dozen.
+
+## 2027-01-09, again, at 9ac50e5
+I found three more bugs, all on the page. The four above are still open, and aren't repeated here.
+
+**What I tried**
+- Accounts where they meet guests: invitations and reset links opened on a guest's phone, an expired invitation, a lost reply while a guest creates an account, and a seat key after 800 days.
+- The host's forms: searching for an origin, reloading with a bottle half entered, a lost reply on adding one, and double clicks. What was typed never reached the big screen.
+- The built server with 150 and with 400 simulated phones following the evening live, while all of them guessed. With twelve bottles, a reveal reached every phone in about 0.4 and 2 seconds. At 400 phones, or at 30 bottles, it turned some reads away as busy. A real page that was reloaded among the 150 always came up within two seconds, even with 99 bottles.
+- Two admins demoting each other at once, 200 times, and restarts with a disabled admin or another ADMIN_EMAIL. A data file that's cut short is either refused or reported in the log.
+- In Chromium: walking in and using a key over plain http, phone screens in the dark theme, Hebrew and Arabic names, the standings' second page, and the big screen at seven sizes.
+
+### Bugs, worst first
+1. **Choosing a password signs a guest out of their seat with no warning.**
+   - Input: Gil walks in and scores 20 on bottle 1. The host invites gil@example.com. On the same phone he opens the mailed link, sets a password and presses "Sign in with it". A reset link does the same, as when he has forgotten his account's password and walks in while he waits for the mail.
+   - Right: he's first warned that he'll need his seat key, as he is by the header's "Sign out". NOTES.md says "Signing out warns that they'll need it".
+   - Seen: he's signed out at once, and nothing mentions his seat or its key. He signs in with the new password and has no evenings, and the door code tells him "Someone at this evening already has that name". His key still works, but if he didn't write it down, the seat and its 20 points are out of his reach for good. Until that press he could have got a new key.
+2. **The search for a bottle's origin says that a place isn't on the tree when it is.**
+   - Input: on the classic map, press "Add a bottle" and type `Chablis ` in "Comes from", with the space that a phone's keyboard puts after a suggested word. Also `New  Zealand` with two spaces, `Chateauneuf du Pape`, `Saint Emilion` or `Gevrey Chambertin`.
+   - Right: the place is offered, or at least the host isn't told to add it. NOTES.md says that names of places are compared without regard to spacing.
+   - Seen: each gives "No such place. Add it to the tree first." A host who does so can add `Chateauneuf du Pape` beside Châteauneuf-du-Pape. With the bottle recorded to the new one, Ann guessed Châteauneuf-du-Pape and scored 6, where those who picked its twin scored 20.
+3. **On a phone, a reveal's scores run off the right edge.**
+   - Input: on the classic map, Bo guesses United States › Willamette Valley › McMinnville, or Spain › Ribera del Duero › Pesquera de Duero. Anyone opens that reveal at 390 pixels wide. At 360, France › Rhône › Châteauneuf-du-Pape does it too.
+   - Right: each step and its points can be read, since tasters play on phones and these are the app's own places.
+   - Seen: under "Scores", the last step is cut to "McMinnville −", and the whole page is 409 pixels wide. The bottle's total is still in sight.
+
+### For the owner to decide
+I tried each of these. The first three are gaps that README.md or NOTES.md names.
+- **Someone with the door code can stop seat keys on the venue's network, unseen.** About 600 walk-ins that never took a seat used up its allowance in under three seconds. A guest's right key was then refused, and the host's list of tasters showed nobody new to remove.
+- **Disabling a host strands their evening.** With a bottle being tasted, not even an admin can reveal it, and the evening stays "Under way" until that host is enabled again.
+- **"Аnn" with a Cyrillic А is seated beside Ann,** so one taster can pass for another.
+- **The question before a reveal doesn't keep up.** If someone walks in while it's open, it still says "Everyone has guessed", and the reveal is final.
+- **The big screen's roll call is cut off on a small display.** With 24 names such as "Sarah Mitchell" and bottle 1 poured, 16 of them run off the bottom at 960×540, which is a 1080p screen at 200%. It overflows at 800×600 too. README.md only promises three larger sizes, and those held.
