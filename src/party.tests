@@ -150,6 +150,14 @@ pub fn Party.stock(self) {
   @host.send(Server.cellar.add(@id, 3, @contents("Loire")))
 }
 
+// Hana's evening on the classic map. Its one bottle is a Chablis.
+pub fn with_a_chablis() -> Party {
+  party = planned()
+  party.host.send(Server.planting.use_classic_map(party.id))
+  party.host.send(Server.cellar.add(party.id, 1, party.contents("Chablis")))
+  party
+}
+
 pub fn Party.contents(self, place: Str) -> Contents {
   Contents { place_id: @place(place), label: "" }
 }

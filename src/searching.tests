@@ -1,0 +1,84 @@
+// The host's search for a bottle's origin.
+import calls { Edit }
+import test_tabs { BrowserTab, role }
+import server/scenarios
+import ./main { play }
+import ./party { Party, with_a_chablis }
+import ./places
+
+with scenarios, test_tabs
+
+fn adding_a_bottle(party: Party) -> BrowserTab {
+  tab = party.host.open_tab("/evenings/{party.id}")
+  tab.click("Add a bottle")
+  tab
+}
+
+fn correcting_a_bottle(party: Party) -> BrowserTab {
+  tab = party.host.open_tab("/evenings/{party.id}")
+  tab.click("More for bottle 1")
+  tab.click("Correct the origin or label")
+  tab
+}
+
+fn offered(tab: BrowserTab, typed: Str) -> List<Text> {
+  tab.type("Comes from", typed)
+  tab.texts(role(:option))
+}
+
+test "a place is found whatever spaces, hyphens and accents it's typed with" {
+  play(() => {
+    party = with_a_chablis()
+    tab = if each(false, true) { correcting_a_bottle(party) } else { adding_a_bottle(party) }
+    for (typed, village) in [
+      ("Chablis ", "Burgundy › Chablis"),
+      ("Chateauneuf du Pape", "Rhône › Châteauneuf-du-Pape"),
+      ("saint emilion", "Bordeaux › Saint-Émilion"),
+      ("Gevrey–Chambertin", "Burgundy › Gevrey-Chambertin"),
+      ("chab", "Burgundy › Chablis"),
+      ("burgundy › chab", "Burgundy › Chablis"),
+    ] {
+      expect offered(tab, typed) == ["France › {village}"]
+    }
+
+    expect offered(tab, "New  Zealand") == [
+      "New Zealand",
+      "New Zealand › Central Otago",
+      "New Zealand › Central Otago › Bannockburn",
+      "New Zealand › Central Otago › Gibbston",
+      "New Zealand › Marlborough",
+      "New Zealand › Marlborough › Awatere Valley",
+      "New Zealand › Marlborough › Wairau Valley",
+    ]
+    expect offered(tab, "Atlantis").is_empty()
+    expect tab.is_visible("No such place. Add it to the tree first.")
+  })
+}
+
+test "Chateauneuf du Pape can't be added beside Châteauneuf-du-Pape, or given by a rename" {
+  play(() => {
+    party = with_a_chablis()
+    for reply in [
+      party.host.post_call(
+        Server.places.add(party.id, party.place("Rhône"), "Chateauneuf du Pape")
+      ),
+      party.host.post_call(
+        Server.places.rename(
+          party.id,
+          party.place("Cornas"),
+          Edit.of("Cornas", "Chateauneuf du Pape"),
+        )
+      ),
+    ] {
+      expect reply.contains("Châteauneuf-du-Pape is already there.")
+    }
+  })
+}
+
+test "a Greek name is found without its accent, so that nobody is told to add it again" {
+  play(() => {
+    party = with_a_chablis()
+    party.add_place(none, "Ελλάδα")
+    expect offered(adding_a_bottle(party), "ελλαδα") == ["Ελλάδα"]
+  })
+}
