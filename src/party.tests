@@ -1,5 +1,6 @@
 // Sets up the evenings that the scenes take place at.
 import calls { Edit, ExportCall, Seen }
+import random
 import time
 import unicode
 import server/scenarios { TestClient, anonymous, as_user }
@@ -206,6 +207,42 @@ pub fn look_alikes(first: Str, second: Str) -> List<Text> {
   hidden = characters("Default_Ignorable_Code_Point")
     .flat_map(c => ["{first}{c} {second}", "{c} {first} {second}"])
   spaced + hidden
+}
+
+// The pieces in a row read the same as each other, and not as any in another row.
+const pieces: List<List<Text>> = [
+  ["e", "E", "é", "È", "e\u{301}", "\u{200b}e", "e\u{ad}"],
+  ["oe", "œ", "Øe"],
+  ["ss", "ß", "SS"],
+  ["σ", "ς", "Σ"],
+  ["й", "Й", "и\u{306}"],
+  ["ガ", "カ\u{3099}"],
+  ["ש"],
+]
+
+const gaps: List<Text> = [" ", "  ", "\u{a0}", "\u{3000}", "-", " - ", "‐", "‑", "‒", "–", "—", "−"]
+
+// A name, as the rows that its words' pieces come from.
+pub data Reading { words: List<List<Int>> }
+
+pub fn any_reading(edit rng: random.Rng) -> Reading {
+  Reading {
+    words: List.filled_by(1 + rng.below(3), _ => {
+      List.filled_by(1 + rng.below(2), _ => rng.below(pieces.size))
+    }),
+  }
+}
+
+// One of the ways to type it.
+pub fn Reading.spell(self, edit rng: random.Rng) -> Text {
+  var typed = ""
+  for i, word in @words {
+    if i > 0 or rng.below(4) == 0 { typed.add(gaps[rng.below(gaps.size)]) }
+    for row in word { typed.add(pieces[row][rng.below(pieces[row].size)]) }
+  }
+
+  if rng.below(4) == 0 { typed.add(gaps[rng.below(gaps.size)]) }
+  typed
 }
 
 // The first and the last of each run of characters that have this property.

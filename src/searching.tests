@@ -1,9 +1,12 @@
 // The host's search for a bottle's origin.
 import calls { Edit }
+import random
 import test_tabs { BrowserTab, role }
+import unicode
 import server/scenarios
+import ../share/tree { PlaceName }
 import ./main { play }
-import ./party { Party, with_a_chablis }
+import ./party { Party, Reading, any_reading, planned, with_a_chablis }
 import ./places
 
 with scenarios, test_tabs
@@ -80,5 +83,31 @@ test "a Greek name is found without its accent, so that nobody is told to add it
     party = with_a_chablis()
     party.add_place(none, "Ελλάδα")
     expect offered(adding_a_bottle(party), "ελλαδα") == ["Ελλάδα"]
+  })
+}
+
+test "just the places that read the same are refused, and the spelling that's refused finds them" {
+  set_time_limit(3m)
+  play(() => {
+    var rng = random.new(1), added = Map<Reading, Text>(), refused = List<(Text, Text)>()
+    party = planned()
+    readings = List.filled_by(25, _ => any_reading(edit rng))
+    for reading in readings + readings + readings {
+      name = PlaceName.of(reading.spell(edit rng)) else panic("it's short")
+      reply = party.host.post_call(Server.places.add(party.id, none, name))
+      expect reply.contains("is already there.") == added.has(reading)
+      if added.get(reading) is some(id) {
+        refused.push((name, id))
+      } else {
+        added[reading] = party.place(name)
+      }
+    }
+
+    tab = adding_a_bottle(party)
+    all = party.places()
+    for (typed, id) in refused {
+      label = tree.describe(all, [id])
+      expect offered(tab, typed).any(option => unicode.words(option) == unicode.words(label))
+    }
   })
 }
