@@ -1,6 +1,6 @@
 // The code that lets a taster take a seat at an evening.
 import clock
-import ./typed_text
+import ../share/typed_text
 
 // It's read across a dim room, so it has no letters or digits that are easily mixed up.
 const alphabet = "ACDEFHJKMNPQRTUVWXY34679"

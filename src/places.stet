@@ -9,7 +9,7 @@ import ./access
 import ./access { Viewer }
 import ./facts
 import ./state { SavedPlace, State }
-import ./typed_text
+import ../share/typed_text
 
 pub fn all_of(db: State, viewer: Viewer) -> List<Place> {
   if not viewer.may_see_tree() { return [] }

@@ -3,7 +3,7 @@
 import server/saved_state { Tx }
 import ./roles { Role }
 import ./state { GuestSeat, Phase, State }
-import ./typed_text
+import ../share/typed_text
 
 // A host names the people whom they invite.
 pub fn own_name(before: State, after: State, tx: Tx) -> Bool {

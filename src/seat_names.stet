@@ -5,7 +5,7 @@ import server/rules
 import ./access
 import ./facts
 import ./state { database, State, UserName }
-import ./typed_text
+import ../share/typed_text
 
 pub fn of(db: State, evening_id: Str, taster_id: Str) -> UserName {
   db.seat_names.get((evening_id, taster_id)) else panic("every seat has a name")

@@ -8,7 +8,7 @@ import ./door_code
 import ./facts
 import ./seat_names
 import ./state { Evening, Seat, State, UserName }
-import ./typed_text
+import ../share/typed_text
 import ./wrong_codes
 
 pub data Taster { key id: Text, name: Text, is_me: Bool }

@@ -11,7 +11,7 @@ import ./roles { Role }
 import ./row_rules
 import ./rules
 import ./tree_rules
-import ./typed_text
+import ../share/typed_text
 
 // A form shows the message that follows each `where`.
 pub type UserName = Text

@@ -1,16 +1,18 @@
-// The dialogs in which the host records a bottle, or corrects one.
+// The dialogs in which the host records a bottle, or corrects one. They're lazy, so that tasters
+// don't wait for the Unicode tables that the search needs.
 import editing { Draft }
 import text_search
 import widgets/combobox
 import widgets/dialog
 import ../../share/tree { Place }
+import ../../share/typed_text
 import ../../src/cellar { Contents }
 import ../../src/flight { ShownWine }
 import ../../src/places
 import ../../src/state { BottleNumber }
 import ./layout { Field }
 
-pub view NewBottleDialog(evening_id: Text, number: Int, on.close) {
+pub lazy view NewBottleDialog(evening_id: Text, number: Int, on.close) {
   var draft = Draft<Contents>.blank()
 
   <dialog.Dialog aria-label="Add a bottle" on.close={on.close()}>
@@ -33,7 +35,7 @@ pub view NewBottleDialog(evening_id: Text, number: Int, on.close) {
   </dialog.Dialog>
 }
 
-pub view EditBottleDialog(evening_id: Text, number: BottleNumber, wine: ShownWine, on.close) {
+pub lazy view EditBottleDialog(evening_id: Text, number: BottleNumber, wine: ShownWine, on.close) {
   var draft = Draft.of(wine.contents)
   live saved = combobox.Option { value: wine.contents.place_id else "", label: wine.origin }
 
@@ -63,7 +65,8 @@ view ContentsFields(
 ) {
   var search = ""
   live all = Server.places.list(evening_id)
-  live options = @all.map(found => matching(found, @search))
+  live offered = @all.map(found => choices(found))
+  live options = @offered.map(found => matching(found, @search))
 
   <div>
     <label>
@@ -89,9 +92,20 @@ view ContentsFields(
   />
 }
 
-fn matching(all: [Place], search: Str) -> List<combobox.Option> {
-  all
-    .map(place => combobox.Option { value: place.id, label: tree.describe(all, place.trail) })
-    .filter(option => text_search.contains(option.label, search))
-    .sorted_by(option => text_search.fold(option.label))
+// Each place's option, and how its label reads.
+data Choice { option: combobox.Option, reading: Text }
+
+fn choices(all: [Place]) -> List<Choice> {
+  unsorted = all.map(place => {
+    label = tree.describe(all, place.trail)
+    Choice { option: combobox.Option { value: place.id, label }, reading: typed_text.name_key(label) }
+  })
+
+  unsorted.sorted_by(choice => choice.reading[..])
+}
+
+// This compares as names are compared, so a place that's refused as already there is found.
+fn matching(all: [Choice], search: Str) -> List<combobox.Option> {
+  wanted = typed_text.name_key(search)
+  all.filter(choice => text_search.contains(choice.reading, wanted)).map(choice => choice.option)
 }

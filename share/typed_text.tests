@@ -1,4 +1,4 @@
-import ./party { accented_letters }
+import ../src/party { accented_letters }
 
 test "an accent on a Latin letter makes no difference to a name, however it's typed" {
   for (accented, plain) in accented_letters() {
@@ -15,6 +15,17 @@ test "nor does any mark that's put on one" {
       expect name_key("An{mark}n") == name_key("Ann")
     }
   }
+}
+
+test "any hyphen or dash counts as a space" {
+  for code in 0..0x2_0000 {
+    c = Char.of(code) else continue
+    if unicode.category(c) is :dash_punctuation or c == '−' {
+      expect name_key("{c}Anne{c}Marie {c}") == name_key("Anne Marie")
+    }
+  }
+
+  expect name_key("Anne-Marie") != name_key("Annemarie")
 }
 
 test "other letters still count, and so do the marks of other alphabets" {
