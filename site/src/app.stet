@@ -2,6 +2,7 @@
 import calls { CallError }
 import router
 import site
+import ../../src/account
 import ./layout { Doorway, Layout }
 import ./account_screen
 import ./bottle_screen
@@ -13,10 +14,16 @@ import ./room_screen
 import ./seat_key { UseKeyForm }
 import ./settings_screen
 import ./sign_in { SignInForm }
+import ./signing_out
 import ./standings_screen
 import ./tasters_screen
 import ./tree_screen
 import ./walk_in { WalkInForm }
+
+// No other code can sign a seated guest out, so none can skip their warning. Signing in ends
+// their session too. The server refuses a walk-in, a key or a new account while they have one.
+claim never uses Server.sign_out except [signing_out.sign_out]
+claim never uses account.sign_in except [signing_out.sign_out]
 
 const config = site.Config {}
 

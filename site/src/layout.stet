@@ -7,6 +7,7 @@ import ../../src/account
 import ../../src/guests
 import ./seat_key { KeyReminder, NewKeyDialog }
 import ./sign_in { SignInAgain }
+import ./signing_out { sign_out }
 
 // Goes around every screen.
 pub view Layout(children: view()) {
@@ -46,18 +47,6 @@ pub view Shell(children: view()) in Layout {
 
   live is_host = await Server.account.is_host()
 
-  action sign_out() {
-    skip if running
-
-    warning = "You'll need your seat key to get back to your seat. Without it, the seat is lost."
-    if @who is :guest(some(_))
-        and not await dialog.confirm("Sign out?", warning, accept: "Sign out anyway") {
-      return
-    }
-
-    Server.sign_out("/")
-  }
-
   task live { await Server.follow_changes() }
 
   <div class="shell">
@@ -80,7 +69,7 @@ pub view Shell(children: view()) in Layout {
           <Avatar name={@name}/>
           <span class="wide-only">{@name}</span>
         </a>
-        <button class="ghost" aria-label="Sign out" on.click={sign_out()}>
+        <button class="ghost" aria-label="Sign out" on.click={await sign_out(@who is :guest(some(_)))}>
           <Icon name={icons.log_out}/>
         </button>
       </div>
