@@ -5,6 +5,7 @@ import server/two_worlds
 import ./account { joined, signed_in }
 import ./cellar
 import ./evenings
+import ./guests
 import ./main { play }
 import ./party { Party, details, stocked }
 import ./people { invited }
@@ -72,6 +73,7 @@ fn set_up_users(name: Str) -> Customer {
   _ = leaver.send(Server.seats.join(party.code()))
   _ = taster.send(party.renaming(taster, "{name} at table"))
   guest = party.walk_in(UserName.of("{name} walking in") else panic("the name is short"))
+  _ = guest.send(Server.guests.own_seat())
   use_guests_routes(party, name)
   use_every_route(party, taster, spare_ids[0])
   rename_a_place(Party { id: spare_ids[1], host: copy host })

@@ -61,6 +61,18 @@ test "a guest has one evening, no role, and no place among the people" {
   })
 }
 
+test "only a guest is told of a seat by the query that's open to visitors, and only of their own" {
+  play(() => {
+    party = stocked()
+    (gil, ivy) = (party.walk_in("Gil"), party.walk_in("Ivy"))
+    expect [gil, ivy].map(it => it.send(Server.guests.own_seat())?.name)
+      == [some("Gil"), some("Ivy")]
+    for other in [scenarios.anonymous(), party.seat("Ann"), party.host, party.arrive("Ned")] {
+      expect other.send(Server.guests.own_seat()) is none
+    }
+  })
+}
+
 test "the rules for a seat are applied again when it's taken, and a refusal reserves no name" {
   play(() => {
     party = stocked()

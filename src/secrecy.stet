@@ -96,6 +96,7 @@ pub type Query =
   | summary_as_host
   | my_evenings
   | who
+  | own_seat
 
 pub fn other_queries_have_no_secrets(
   a: State,
@@ -115,6 +116,7 @@ pub fn other_queries_have_no_secrets(
     :summary_as_host => agree(a, b, db => evenings.as_host(user, db, id))
     :my_evenings => agree(a, b, db => evenings.mine(user, db))
     :who => agree(a, b, db => guests.who(user, db))
+    :own_seat => agree(a, b, db => guests.own_seat(user, db))
   }
 }
 

@@ -1,11 +1,12 @@
 // The ways that a guest's phone can be signed out.
 import test_tabs { BrowserTab, css, open_tab }
-import server/scenarios { anonymous, checkpoint }
+import server/scenarios { anonymous, becomes_true, checkpoint, wait }
 import ./account { joined, mailed_code, sign_in_by_form }
 import ./main { play }
 import ./party { Party, with_a_chablis }
 import ./people
 import ./reset
+import ./seat_keys
 import ./walking_in { enter_key, seal, walked_in }
 
 with scenarios, test_tabs
@@ -67,20 +68,27 @@ test "a visitor or someone with an account gets no warning when they choose a pa
     login = each("nobody", "hana", "gil")
     if login != "nobody" { sign_in_by_form(tab, login, "a-password") }
     choose_password(tab, link)
-    expect not tab.is_visible("Back to your evening")
+    wait(1m)
+    expect tab.is_visible("Your password has been set.")
+      and not tab.is_visible("Back to your evening")
     tab.click("Sign in with it")
     sign_in_by_form(tab, "gil", "gils-password")
     expect tab.is_visible("Sign out")
   })
 }
 
-test "a tab that was opened before a guest walked in warns them too" {
+test "a tab that was opened before a guest sat down warns them too" {
   play(() => {
     party = with_a_chablis()
     earlier = open_tab("/", browser: "Gil")
     has_link = each(true, false)
     if has_link { choose_password(earlier, mailed_link(party, true)) }
-    (gil, _) = walked_in(party, "Gil")
+    gil = if each(true, false) {
+      walked_in(party, "Gil").0
+    } else {
+      enter_key("Gil", party.walk_in("Gil").send(Server.seat_keys.renew()))
+    }
+
     if has_link {
       earlier.click("Sign in with it")
     } else {
@@ -91,5 +99,21 @@ test "a tab that was opened before a guest walked in warns them too" {
     earlier.click("Cancel")
     gil.reload()
     expect gil.is_visible("You're seated as Gil")
+  })
+}
+
+test "a phone whose seat has moved to another has nothing to be warned of" {
+  play(() => {
+    party = with_a_chablis()
+    (first, key) = walked_in(party, "Gil")
+    _ = enter_key("second", key)
+    expect becomes_true(1m, () => first.is_visible("Your session has ended."))
+    if each(false, true) {
+      choose_password(first, mailed_link(party, true))
+      first.click("Sign in with it")
+    }
+
+    sign_in_by_form(first, "hana", "a-password")
+    expect first.is_visible("People")
   })
 }

@@ -23,7 +23,7 @@ import ./walk_in { WalkInForm }
 // No other code can sign a seated guest out, so none can skip their warning. Signing in ends
 // their session too. The server refuses a walk-in, a key or a new account while they have one.
 claim never uses Server.sign_out except [signing_out.sign_out]
-claim never uses account.sign_in except [signing_out.sign_out]
+claim never uses account.sign_in except [signing_out.sign_in]
 
 const config = site.Config {}
 

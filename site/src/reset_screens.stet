@@ -1,7 +1,9 @@
 // A form that asks for a link by email, and the form that a reset link or an invitation opens.
 import router
+import ../../src/guests
 import ../../src/reset
 import ./layout { Doorway, Field, Layout }
+import ./signing_out { sign_out }
 
 view DoorwayLayout(children: view()) in Layout { <Doorway>children()</Doorway> }
 
@@ -32,13 +34,14 @@ view ForgotPassword() at "/forgot-password" in DoorwayLayout {
 // The mailed link is /reset#CODE. Opening a second one in the same tab changes only the code.
 view ChoosePassword() at "/reset" in DoorwayLayout {
   var is_set = false
+  live seat = await Server.guests.own_seat()
 
   <title>"Choose a password"</title>
   <h1>"Choose a password"</h1>
   if @is_set and router.fragment().is_empty() {
     <p role="status">"Your password has been set."</p>
     // Someone else may be signed in on this browser.
-    <button class="primary" autofocus on.click={Server.sign_out("/")}>"Sign in with it"</button>
+    <button class="primary" autofocus on.click={await sign_out(@seat is not none)}>"Sign in with it"</button>
   } else {
     <form
       class="card"
@@ -53,4 +56,5 @@ view ChoosePassword() at "/reset" in DoorwayLayout {
       <a href="/forgot-password">"Get a new link"</a>
     </form>
   }
+  if @seat is some(seat) { <a href="/evenings/{seat.evening_id}">"Back to your evening"</a> }
 }

@@ -4,6 +4,7 @@ import router
 import widgets/dialog
 import ../../src/seat_keys
 import ./layout { Field }
+import ./signing_out
 
 // The server can't show a key twice, and the page doesn't store it.
 var new_key: Text? = none
@@ -58,6 +59,8 @@ pub view UseKeyForm() {
       if error.code != "already_signed_in" { fail error }
       fail calls.invalid("This phone is already signed in. Reload, and sign out if that isn't you.")
     }
+
+    signing_out.note_guests_arrival()
 
     // Signing in loads the page afresh, at this address.
     router.replace("/evenings/{id}")

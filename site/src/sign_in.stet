@@ -5,6 +5,7 @@ import ../../src/account
 import ../../src/guests
 import ./layout { Field }
 import ./seat_key { UseKeyForm }
+import ./signing_out
 
 pub view SignInForm() {
   var is_joining = false
@@ -16,7 +17,7 @@ pub view SignInForm() {
     if @is_joining {
       <JoinForm/>
     } else {
-      <form on.submit={await Server.account.sign_in(form)}>
+      <form on.submit={await signing_out.sign_in(form)}>
         <Field label="Email" name="email" type="email" required autocomplete="username"/>
         <Field
           label="Password"
