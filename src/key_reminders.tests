@@ -1,8 +1,11 @@
 // A guest is shown their key, or reminded to get one, until they've written it down.
+import random
+import test_server { NetworkMode }
 import test_tabs { BrowserTab, css }
-import server/scenarios { kill, start, wait }
+import server/scenarios { TestClient, kill, start, wait }
 import ./main { play }
 import ./party { with_a_chablis }
+import ./seat_keys
 import ./walking_in { at_the_door, enter_key, walked_in, write_down_key }
 
 with scenarios, test_tabs
@@ -61,5 +64,53 @@ test "a guest who returns by a key isn't reminded, though they never said that t
     first.click("Walk in")
     second = enter_key("second", first.texts(css(".seat-key"))[0])
     expect second.is_visible("You're seated as Ivy") and not is_reminded(second)
+  })
+}
+
+// ## Any order of events
+
+// Someone who is signed in can't use a key, so their try moves no seat.
+fn works(key: Str, signed_in: TestClient) -> Bool {
+  signed_in.post_call(Server.seat_keys.use_key(key)).contains("already_signed_in")
+}
+
+fn upset_network(tab: BrowserTab, edit rng: random.Rng) {
+  mode = match rng.below(6) {
+    0 => NetworkMode.lost_reply(100)
+    1 => :lost_reply(1)
+    2 => :lost_request(100)
+    3 => :late_request(50s)
+    4 => :late_reply(10s)
+    else => return
+  }
+
+  tab.set_network(mode, only: "/_calls/seat_keys/", optional: true)
+}
+
+test "whatever is lost or late, a guest sees a key or a reminder, or has written down one that works" {
+  set_time_limit(3m)
+  play(() => {
+    var rng = random.new(u64(each(0..6))), written = List<Text>()
+    party = with_a_chablis()
+    tab = at_the_door(party, "Ivy")
+    upset_network(tab, edit rng)
+    tab.click("Walk in")
+    for _ in 0..25 {
+      wait(if rng.below(2) == 0 { 3s } else { 1m })
+      tab.set_network(:ok)
+      if rng.below(3) == 0 { tab.reload() } else { wait(40s) }
+      shown = tab.texts(css(".seat-key")).first()
+      expect shown is not none or is_reminded(tab) or written.any(key => works(key, party.host))
+
+      upset_network(tab, edit rng)
+      if shown is none {
+        if tab.address() != "/account" { tab.click("Seat key") }
+        tab.click("Get a new key")
+      } else if rng.below(4) == 0 {
+        tab.press("escape")
+      } else {
+        written.push(write_down_key(tab))
+      }
+    }
   })
 }
