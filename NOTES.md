@@ -73,7 +73,7 @@ Guests:
 - On being seated, a guest is shown a seat key of twelve random characters, which is typed as a door code is. It returns them to their seat and signs out their other phone. It can be used again, even with the door closed, under accounts only or after the end. A removed guest is only told that they were removed.
 - A key can't be entered on a phone where someone is signed in until they've signed out, since it would otherwise cost another guest their seat with no warning.
 - A network can make 600 guests at once and 600 more an hour, and each walk-in or use of a right key takes one. So someone who has the door code could hold up both on their own network.
-- A key is shown once. A guest who has none is reminded to get one. A signed-in guest can always get a new key, which ends the old one, even if they've been removed.
+- A key is shown once. Until a guest has pressed "I've written it down" for their current key, they're shown it or reminded to get one, even after a reload. A guest who returned by their key isn't reminded, nor is one whose key an earlier release gave them. A signed-in guest can always get a new key, which ends the old one, even if they've been removed.
 - "Sign out" warns a guest that they'll need their key. So does "Sign in with it" after they've chosen a password, which stays set if they cancel, and that screen links back to their evening. So does signing in from a tab that was opened before they sat down, unless the browser allows the page no storage.
 - A guest can create an account, with the usual mailed code, during the evening or after it. They keep their seat, its name and their guesses, and their key stops working. If they were removed, they stay removed. An address that has an account or an invitation leaves them a guest, which they're told only once they've entered its code.
 - A guest whose evening is deleted has no seat or key, and can walk in at another.

@@ -16,17 +16,19 @@ import ./wrong_codes
 
 // A guest has no seat until they've taken one, or once their evening has been deleted.
 pub type Who = account(name: UserName) | guest(seat: OwnSeat?)
-pub data OwnSeat { evening_id: Text, name: UserName, is_removed: Bool, has_key: Bool }
+pub data OwnSeat { evening_id: Text, name: UserName, is_removed: Bool, has_key: Bool, is_key_unwritten: Bool }
 
 export query who(user: User, db: State) -> Who {
   if db.names.get(user.id) is some(name) { return :account(name) }
   evening_id = db.guest_evening(user.id) else return :guest(none)
   taster_id = db.taster_id(evening_id, user.id)
+  saved = db.guest_seats.get((evening_id, user.id))
   :guest(OwnSeat {
     evening_id,
     name: seat_names.of(db, evening_id, taster_id),
     is_removed: db.seats.get((evening_id, taster_id)) == some(:removed),
-    has_key: db.guest_seats.get((evening_id, user.id))?.key_hash is not none,
+    has_key: saved?.key_hash is not none,
+    is_key_unwritten: saved?.is_key_unwritten == true,
   })
 }
 

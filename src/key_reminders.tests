@@ -1,7 +1,7 @@
 // A guest is shown their key, or reminded to get one, until they've written it down.
 import random
 import test_server { NetworkMode }
-import test_tabs { BrowserTab, css }
+import test_tabs { BrowserTab, css, open_tab }
 import server/scenarios { TestClient, kill, start, wait }
 import ./main { play }
 import ./party { with_a_chablis }
@@ -12,6 +12,7 @@ with scenarios, test_tabs
 
 const renewing = "/_calls/seat_keys/renew"
 
+fn is_shown_a_key(tab: BrowserTab) -> Bool { tab.count(css(".seat-key")) > 0 }
 fn is_reminded(tab: BrowserTab) -> Bool { tab.is_visible("Get my key") }
 
 test "a guest whose first key is lost, or isn't written down, is reminded until one is" {
@@ -24,7 +25,7 @@ test "a guest whose first key is lost, or isn't written down, is reminded until 
     wait(if reloads { 3s } else { 2m })
     ivy.set_network(:ok)
     if reloads { ivy.reload() }
-    expect is_reminded(ivy)
+    expect is_reminded(ivy) and (reloads or ivy.screen().contains("may or may not have been saved"))
 
     ivy.click("Get my key")
     key = write_down_key(ivy)
@@ -49,6 +50,8 @@ test "so is one whose new key is lost, but not one who has written theirs down" 
     gil.set_network(:ok)
     for tab in [gil, ann] { tab.reload() }
     expect is_reminded(gil) and not is_reminded(ann)
+    gil.click("Get a new key")
+    expect is_shown_a_key(gil)
 
     kill()
     start([])
@@ -64,6 +67,34 @@ test "a guest who returns by a key isn't reminded, though they never said that t
     first.click("Walk in")
     second = enter_key("second", first.texts(css(".seat-key"))[0])
     expect second.is_visible("You're seated as Ivy") and not is_reminded(second)
+  })
+}
+
+test "writing down a key that another tab has replaced doesn't end the reminder" {
+  play(() => {
+    first = at_the_door(with_a_chablis(), "Ivy")
+    first.click("Walk in")
+    other = open_tab("/account", browser: "Ivy")
+    other.click("Get a new key")
+    other.close()
+    _ = write_down_key(first)
+    expect first.is_visible("That key has since been replaced, so it won't work.")
+    expect is_reminded(first)
+  })
+}
+
+test "a key stays on the screen until the server has heard that it's written down" {
+  play(() => {
+    ivy = at_the_door(with_a_chablis(), "Ivy")
+    ivy.click("Walk in")
+    ivy.set_network(:offline)
+    key = write_down_key(ivy)
+    wait(2m)
+    ivy.set_network(:ok)
+    expect write_down_key(ivy) == key
+    ivy.reload()
+    expect not is_reminded(ivy)
+    expect enter_key("second", key).is_visible("You're seated as Ivy")
   })
 }
 
@@ -93,17 +124,11 @@ test "whatever is lost or late, a guest sees a key or a reminder, or has written
     var rng = random.new(u64(each(0..6))), written = List<Text>()
     party = with_a_chablis()
     tab = at_the_door(party, "Ivy")
-    upset_network(tab, edit rng)
-    tab.click("Walk in")
-    for _ in 0..25 {
-      wait(if rng.below(2) == 0 { 3s } else { 1m })
-      tab.set_network(:ok)
-      if rng.below(3) == 0 { tab.reload() } else { wait(40s) }
-      shown = tab.texts(css(".seat-key")).first()
-      expect shown is not none or is_reminded(tab) or written.any(key => works(key, party.host))
-
+    for step in 0..25 {
       upset_network(tab, edit rng)
-      if shown is none {
+      if step == 0 {
+        tab.click("Walk in")
+      } else if not is_shown_a_key(tab) {
         if tab.address() != "/account" { tab.click("Seat key") }
         tab.click("Get a new key")
       } else if rng.below(4) == 0 {
@@ -111,6 +136,14 @@ test "whatever is lost or late, a guest sees a key or a reminder, or has written
       } else {
         written.push(write_down_key(tab))
       }
+
+      wait(if rng.below(2) == 0 { 3s } else { 1m })
+      tab.set_network(:ok)
+      if rng.below(3) == 0 { tab.reload() } else { wait(40s) }
+      expect is_shown_a_key(tab) or is_reminded(tab) or written.any(key => works(key, party.host))
     }
+
+    wait(1m)  // for any request that's still on its way
+    expect is_shown_a_key(tab) or is_reminded(tab) or written.any(key => works(key, party.host))
   })
 }

@@ -273,7 +273,9 @@ pub fn Party.show_every_mutation(self, taster: TestClient) {
   host.send(Server.planting.copy_tree(trial.id, @id))
   _ = taster.send(Server.seats.join(trial.code()))
   _ = taster.send(trial.renaming(taster, "Tryer"))
-  key = trial.walk_in("Walker").send(Server.seat_keys.renew())
+  walker = trial.walk_in("Walker")
+  key = walker.send(Server.seat_keys.renew())
+  _ = walker.send(Server.seat_keys.note_written(key))
   _ = anonymous().send(Server.seat_keys.use_key(key))
   host.send(Server.seats.set_accounts_only(trial.id, true))
   host.send(Server.seats.set_door(trial.id, true))

@@ -70,7 +70,8 @@ pub fn guests_keep_their_seats(before: State, after: State, tx: Tx) -> Bool {
         and (is_new(before, after, (evening_id, taken.taster_id))
           or was_keyed(before, evening_id, taken))
       (some(left), none) => not after.seats.has((evening_id, left.taster_id))
-        or (left.key_hash is not none and after.guest_seats.get((evening_id, tx.user_id)) == left)
+        or (left.key_hash is not none
+          and after.guest_seats.get((evening_id, tx.user_id)) == left.with_key_written())
       (none, none) => true
     }
   })
@@ -84,7 +85,7 @@ fn is_new(before: State, after: State, seat: (Text, Text)) -> Bool {
 fn was_keyed(before: State, evening_id: Str, seat: GuestSeat) -> Bool {
   key_hash = seat.key_hash else return false
   (key, earlier) = before.guest_seats.find(it => it.key, key_hash) else return false
-  key.0 == evening_id and earlier == seat and not before.has_account(key.1)
+  key.0 == evening_id and earlier.with_key_written() == seat and not before.has_account(key.1)
 }
 
 pub fn seat_names_differ(before: State, after: State) -> Bool {

@@ -26,18 +26,50 @@ pub fn set_key(edit db: State, user: User, key_hash: Text) {
   claim succeeds
     == (not (old db).has_account(user.id) and (old db).guest_evening(user.id) is not none)
 
-  // Only their own key changes.
+  // Only their own key changes, and the new one has yet to be written down.
   claim if succeeds {
     (old db).guest_evening(user.id) is some(id)
-      and db.guest_seats.row((id, user.id))
-        == some(GuestSeat { taster_id: facts.taster_of(old db, user.id, id), key_hash })
+      and db.guest_seats.row((id, user.id)) == some(GuestSeat {
+        taster_id: facts.taster_of(old db, user.id, id),
+        key_hash,
+        is_key_unwritten: true,
+      })
       and db.guest_seats.differs_only_at(old db.guest_seats, (id, user.id))
       and identical(db, State { ..old db, guest_seats: db.guest_seats })
   }
 
   access.check_is_guest(db, user)
   id = db.guest_evening(user.id) else fail calls.invalid("You don't have a seat yet.")
-  _ = db.guest_seats.update((id, user.id), seat => { seat.key_hash = key_hash })
+  _ = db.guest_seats.update((id, user.id), seat => {
+    seat.key_hash = key_hash
+    seat.is_key_unwritten = true
+  })
+}
+
+// Ends the calling guest's reminder. Returns false if that's no longer their key, as when another
+// tab or a late request has replaced it.
+export mutation note_written(user: User, edit db: State, key: Text) -> Bool {
+  claim succeeds
+    and result
+      == ((old db).guest_evening(user.id) is some(id)
+        and (old db).guest_seats.row((id, user.id))?.key_hash == some(hash_of(key)))
+
+  // No reminder ends but their own, and no key or seat changes.
+  claim if succeeds and result {
+    (old db).guest_evening(user.id) is some(id)
+      and (old db).guest_seats.row((id, user.id)) is some(seat)
+      and db.guest_seats.row((id, user.id)) == some(GuestSeat { ..seat, is_key_unwritten: false })
+      and db.guest_seats.differs_only_at(old db.guest_seats, (id, user.id))
+      and identical(db, State { ..old db, guest_seats: db.guest_seats })
+  } else {
+    identical(db, old db)
+  }
+
+  id = db.guest_evening(user.id) else return false
+  seat = db.guest_seats.get((id, user.id)) else return false
+  if seat.key_hash != some(hash_of(key)) { return false }
+  db.guest_seats.put((id, user.id), seat.with_key_written())
+  true
 }
 
 // Signs a visitor in to the seat that has this key, and returns its evening's id. A guest's user
@@ -69,7 +101,8 @@ pub fn move_seat(edit db: State, key_hash: Text, user_id: Text) -> Text {
   // No seat, name or guess changes, so neither does a score.
   claim identical(db, State { ..old db, guest_seats: db.guest_seats })
 
-  // Only the seat that has this key moves, and only from a guest who hasn't been removed.
+  // Only the seat that has this key moves, and only from a guest who hasn't been removed. They
+  // have the key, so they aren't reminded to get one.
   claim if succeeds {
     (old db).guest_seats.find(it => it.key, key_hash) is some(((id, earlier), seat))
       and earlier == result
@@ -77,7 +110,7 @@ pub fn move_seat(edit db: State, key_hash: Text, user_id: Text) -> Text {
       and seat.key_hash == some(key_hash)
       and not db.has_account(earlier)
       and db.seats.row((id, seat.taster_id)) != some(:removed)
-      and db.guest_seats.row((id, user_id)) == some(seat)
+      and db.guest_seats.row((id, user_id)) == some(GuestSeat { ..seat, is_key_unwritten: false })
       and db.guest_seats.row((id, earlier)) is none
       and (old db).guest_seats.row((id, user_id)) is none
       and every key: (Text, Text) {
@@ -93,7 +126,7 @@ pub fn move_seat(edit db: State, key_hash: Text, user_id: Text) -> Text {
 
   ((evening_id, earlier_id), seat) = holder(db, key_hash)
   db.guest_seats.remove((evening_id, earlier_id))
-  db.guest_seats.insert((evening_id, user_id), seat)
+  db.guest_seats.insert((evening_id, user_id), seat.with_key_written())
   earlier_id
 }
 

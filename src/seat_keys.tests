@@ -61,6 +61,8 @@ test "a new key ends the old one, and a removed guest is only told so" {
     expect reply.text_at("message") == "The host has removed you from this evening."
     expect not reply.contains(party.id) and not reply.header_text.lower_ascii().contains("cookie")
     third = gil.send(Server.seat_keys.renew())
+    expect [first, second, third].map(key => gil.send(Server.seat_keys.note_written(key)))
+      == [false, false, true]
     party.host.send(Server.seats.set_seat(party.id, party.taster_id("Gil"), :seated))
     expect party.bottle(by_key("tablet", third), 1).my_points == 20
     expect party.totals() == [("Gil", 20)]

@@ -85,7 +85,7 @@ pub fn knocking_tells_no_secrets(
 }
 
 // Using a key is left out, since it's meant to give its holder that seat's guesses.
-pub type GuestsChange = set_key(key_hash: Text) | stay_on(name: UserName)
+pub type GuestsChange = set_key(key_hash: Text) | note_written(key: Text) | stay_on(name: UserName)
 
 pub fn a_guests_change_tells_no_secrets(
   a: State,
@@ -98,6 +98,7 @@ pub fn a_guests_change_tells_no_secrets(
 
   match change {
     :set_key(key_hash) => agree(a, b, user, db => seat_keys.set_key(edit db, user, key_hash))
+    :note_written(key) => agree(a, b, user, db => seat_keys.note_written(user, edit db, key))
     :stay_on(name) => agree(a, b, user, db => guests.stay_on(edit db, user.id, name))
   }
 }

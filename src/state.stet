@@ -64,7 +64,16 @@ pub SeatNameIndexes is store.Indexes<(Text, Text), UserName> {
 
 // A seat that was taken without an account. A guest is another user on each phone that they use, so
 // their seat, its name and their guesses are saved under an id of their own.
-pub data GuestSeat { taster_id: Text, key_hash: Text? = none }
+pub data GuestSeat {
+  taster_id: Text,
+  key_hash: Text? = none,
+  is_key_unwritten: Bool = false,  // until they say that they've written it down, or use it
+}
+
+// The same seat, once its guest is known to have its key.
+pub fn GuestSeat.with_key_written(self) -> GuestSeat {
+  GuestSeat { ..self, is_key_unwritten: false }
+}
 
 pub data GuestSeatIndexes { user: store.Index<Text>, key: store.Index<Text> }
 

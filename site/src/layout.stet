@@ -75,7 +75,7 @@ pub view Shell(children: view()) in Layout {
       </div>
     </header>
     <main class="flow">
-      if @who is :guest(some(seat)) and not seat.has_key { <KeyReminder/> }
+      if @who is :guest(some(seat)) { <KeyReminder seat={seat}/> }
       children()
     </main>
     <NewKeyDialog/>

@@ -2,6 +2,8 @@
 import calls
 import router
 import widgets/dialog
+import widgets/toasts
+import ../../src/guests { OwnSeat }
 import ../../src/seat_keys
 import ./layout { Field }
 import ./signing_out
@@ -9,10 +11,30 @@ import ./signing_out
 // The server can't show a key twice, and the page doesn't store it.
 var new_key: Text? = none
 
-pub action renew() {
-  skip if running
+var is_renewing = false
 
-  @new_key = await Server.seat_keys.renew()
+pub fn renew() { @is_renewing = true }
+
+// In an action, the first press after a reload would be refused as a repeat of one whose reply was
+// lost, though that one's key was never shown.
+task fetch_key {
+  run while @is_renewing
+
+  @new_key = await Server.seat_keys.renew() catch error {
+    @is_renewing = false
+    fail error
+  }
+
+  @is_renewing = false
+}
+
+// If the server can't be told, the key stays on the screen for another try.
+fn note_written(key: Text) {
+  if not await Server.seat_keys.note_written(key) {
+    toasts.show("That key has since been replaced, so it won't work.", kind: :error)
+  }
+
+  @new_key = none
 }
 
 pub view NewKeyDialog() {
@@ -25,7 +47,7 @@ pub view NewKeyDialog() {
       "If your battery goes flat, enter it on another phone to return to your seat. Keep it to yourself. It won't be shown again, and nobody can look it up for you."
     </p>
     <footer>
-      <button class="primary" on.click={@new_key = none}>"I've written it down"</button>
+      <button class="primary" on.click={await note_written(key)}>"I've written it down"</button>
     </footer>
   </dialog.AlertDialog>
 }
@@ -40,12 +62,18 @@ pub view KeyCard() {
   </div>
 }
 
-// For a guest whose phone went away between their taking a seat and getting its key.
-pub view KeyReminder() {
-  if renew.running { return }
+// For a guest who has no key that they've written down, unless one is on the screen.
+pub view KeyReminder(seat: OwnSeat) {
+  if @new_key is not none or (seat.has_key and not seat.is_key_unwritten) { return }
   <div class="alert warning row">
-    <span>"You have no seat key yet, so only this phone can reach your seat."</span>
-    <button class="end" on.click={renew()}>"Get my key"</button>
+    <span>
+      if seat.has_key {
+        "You haven't written down your latest seat key, and no earlier one works."
+      } else {
+        "You have no seat key yet, so only this phone can reach your seat."
+      }
+    </span>
+    <button class="end" disabled={@is_renewing} on.click={renew()}>"Get my key"</button>
   </div>
 }
 
