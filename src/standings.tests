@@ -1,10 +1,11 @@
-import test_tabs { css }
-import server/scenarios { becomes_true }
+import test_tabs { BrowserTab, css }
+import server/scenarios { TestClient, becomes_true }
+import ./cellar
 import ./main { play }
 import ./evenings { Details }
-import ./party { details, host_named, stocked }
+import ./party { Party, details, host_named, stocked, with_a_chablis }
 import ./serving
-import ./state { Seat }
+import ./state { BottleNumber, Seat, UserName }
 
 with scenarios
 
@@ -77,4 +78,56 @@ test "more points mean a better rank, and equal points the same one" (totals: Li
     rank = rank_of(a, all)
     for b in distinct_totals { expect (rank < rank_of(b, all)) == (a > b) }
   }
+}
+
+// ## On a phone
+
+// Reveals this many bottles of Chablis, which only that taster guesses.
+fn play_alone(party: Party, taster: TestClient, bottles: Int) {
+  for count in 1..=bottles {
+    number = BottleNumber.of(count) else panic("too many bottles")
+    if number > 1 {
+      party.host.send(Server.cellar.add(party.id, number, party.contents("Chablis")))
+    }
+
+    party.pour(number)
+    taster.send(party.guess(number, "Chablis"))
+    party.unveil(number)
+  }
+}
+
+// Whether each match can be seen whole without scrolling the page or the table sideways.
+fn is_in_sight(tab: BrowserTab, selector: Str, width: Int) -> Bool {
+  frame = tab.bounding_box(css(":has(> table)"))
+  right = min(F64(width), frame.x + frame.width)
+  tab.bounding_boxes(css(selector)).all(box => {
+    box.width > 0.0 and box.x >= frame.x and box.x + box.width <= right
+  })
+}
+
+fn name_of(text: Str) -> UserName { UserName.of(Text(text)) else panic("not a name") }
+
+test "a long name hides nobody's total on a phone, and each bottle's points can be reached"
+    with test_tabs {
+  set_time_limit(3m)
+  play(() => {
+    party = with_a_chablis()
+    names = ["Christopher Montgomery", "A".repeat(100), "Bo"]
+    tasters = names.map(name => party.walk_in(name_of(name)))
+    play_alone(party, tasters[0], 6)
+    for taster in tasters {
+      tab = taster.open_tab("/evenings/{party.id}/standings")
+      for width in [360, 390] {
+        tab.resize(width, 800)
+        tab.reload()
+        expect tab.texts(css(".taster")) == names and tab.texts(css(".total")) == ["120", "0", "0"]
+        expect tab.texts(css(".rank")) == ["1", "2", "2"] and tab.texts(css("td .badge")) == ["You"]
+        expect is_in_sight(tab, ".rank, .taster, td .badge, .total", width)
+        tab.scroll_by(css(".first"), 5000.0, 0.0)
+        expect is_in_sight(tab, "td:last-child .points", width)
+      }
+
+      tab.close()
+    }
+  })
 }
