@@ -13,14 +13,22 @@ expect words(" New\u{a0} Zea\u{ad}land\u{200b}") == ["New", "Zealand"]
 // Names of places and tasters are compared and sorted by this. It's the same for two that differ
 // only in capitals, in spaces and dashes, in accents on Latin letters or in what can't be seen.
 pub fn name_key(typed: Str) -> Text {
-  spaced = unicode.split_where(typed, is_dash).join(" ")
-  unicode.name_key(without_latin_accents(words(spaced).join(" ")))
+  var visible = ""
+  for c in typed.chars {
+    if is_dash(c) {
+      visible.push(' ')
+    } else if not unicode.is_default_ignorable(c) {
+      visible.push_char(c)
+    }
+  }
+
+  unicode.name_key(without_latin_accents(unicode.words(visible).join(" ")))
 }
 
-// The first and the last code of each run of hyphens, dashes and minus signs.
-const dashes: List<Int> = unicode.property_ranges("Dash") else panic("Unicode has that property")
-
-fn is_dash(c: Char) -> Bool { dashes.chunks(2).any(run => run[0] <= Int(c) <= run[1]) }
+// Unicode's property Dash, which adds the swung dash and the minus signs to the category.
+fn is_dash(c: Char) -> Bool {
+  unicode.category(c) is :dash_punctuation or c is '⁓' | '⁻' | '₋' | '−'
+}
 
 // In other alphabets, a mark is often part of the spelling.
 fn without_latin_accents(text: Str) -> Text {

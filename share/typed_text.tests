@@ -18,9 +18,9 @@ test "nor does any mark that's put on one" {
 }
 
 test "any hyphen or dash counts as a space" {
-  for code in 0..0x2_0000 {
-    c = Char.of(code) else continue
-    if unicode.category(c) is :dash_punctuation or c == '−' {
+  for run in (unicode.property_ranges("Dash") else panic("not a property")).chunks(2) {
+    for code in run[0]..=run[1] {
+      c = Char(u32(code))
       expect name_key("{c}Anne{c}Marie {c}") == name_key("Anne Marie")
     }
   }
