@@ -131,3 +131,31 @@ test "a long name hides nobody's total on a phone, and each bottle's points can 
     }
   })
 }
+
+test "from 360 pixels up, every rank, name and total is in sight, however wide they are"
+    with test_tabs {
+  set_time_limit(5m)
+  play(() => {
+    party = with_a_chablis()
+    names = ["W", "Wm ", "酒", "ש", "🍷", "Montgomery-"].flat_map(
+      part => [15, 100].map(size => Text(part.repeat(100).first_chars(size)))
+    )
+    tasters = names.map(name => party.walk_in(name_of(name)))
+
+    // The leader's total has four digits, and the viewer climbs at the last reveal.
+    play_alone(party, tasters[0], 50)
+    party.host.send(Server.cellar.add(party.id, 99, party.contents("Chablis")))
+    party.pour(99)
+    tasters[1].send(party.guess(99, "Chablis"))
+    tasters[2].send(party.guess(99, "France"))
+    party.unveil(99)
+    tab = tasters[2].open_tab("/evenings/{party.id}/standings")
+    for width in [360, 375, 390, 480, 640, 768, 1024, 1920] {
+      tab.resize(width, 800)
+      expect tab.count(css(".total")) == names.size and tab.texts(css(".total"))[0] == "1000"
+      expect is_in_sight(tab, ".rank, .taster, td .badge, .climb, .total", width)
+      expect tab.bounding_boxes(css(".taster")).all(box => box.width >= 30.0)
+      expect not tab.overflows_horizontally(css("html, .taster"))
+    }
+  })
+}
