@@ -46,6 +46,7 @@ Scoring:
 - A bottle's top score is what an exactly right guess earns: 4, 10 or 20. A reveal says "You scored 6 out of 20", and the winner's line "with 30 points out of 40, from 2 bottles".
 - From the first reveal on, the Standings screen and the big screen show two lines, which are the same for everyone. "Best possible so far" adds up the revealed bottles' top scores. "Up to 40 points still to play for" counts each bottle that's being tasted or still to come at the top score of the tree's deepest place, since its own depth is part of its secret. With no such bottle it says "No bottles left to play", and it goes once the evening has ended. A bottle that's set aside counts in neither.
 - Tasters with equal totals share a rank. The big screen's standings list only the first twelve, as large as their panel allows, up to twice the usual size. It shows only the first six of the bottles that are out.
+- On the Standings screen, from 360 pixels wide up, each row's rank, name, marks and total are in sight without scrolling sideways. A long name wraps, and the bottles' columns scroll.
 - At a reveal, the big screen shows the whole way to the origin and everyone who guessed, with their points, for up to 24 tasters with names of up to twelve letters. The tree shrinks to half size at most. If it still doesn't fit, each level's wrong turns are gathered into one, such as "Wrong region". With more guesses, or names too long to fit, it keeps the best scores and says how many are left out. Among equal scores, it keeps the first by name.
 - The big screen says "Waiting for the next bottle" while no bottle is out and none has been revealed, and "Nobody scored this evening" if it ends with no points.
 - Tasters don't see the tree until the first bottle is poured, so they can't watch the host build it around the bottles.

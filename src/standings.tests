@@ -149,10 +149,11 @@ test "from 360 pixels up, every rank, name and total is in sight, however wide t
     tasters[1].send(party.guess(99, "Chablis"))
     tasters[2].send(party.guess(99, "France"))
     party.unveil(99)
-    tab = tasters[2].open_tab("/evenings/{party.id}/standings")
+    tab = tasters[1].open_tab("/evenings/{party.id}/standings")
+    tab.click(each("Rank", "Total"))
     for width in [360, 375, 390, 480, 640, 768, 1024, 1920] {
       tab.resize(width, 800)
-      expect tab.count(css(".total")) == names.size and tab.texts(css(".total"))[0] == "1000"
+      expect tab.count(css(".total")) == names.size and tab.texts(css(".total")).has("1000")
       expect is_in_sight(tab, ".rank, .taster, td .badge, .climb, .total", width)
       expect tab.bounding_boxes(css(".taster")).all(box => box.width >= 30.0)
       expect not tab.overflows_horizontally(css("html, .taster"))

@@ -1,4 +1,5 @@
 .evening { display: grid; grid-template-columns: minmax(0, 1fr) auto; gap: 1rem 0 }
+hgroup p { overflow-wrap: anywhere }
 nav { display: flex; grid-column: 1 / -1; gap: 0.25rem; overflow-x: auto; box-shadow: inset 0 -1px var(--border) }
 nav a { display: flex; align-items: center; gap: 0.45rem; padding: 0.65rem 0.9rem; border-bottom: 2px solid transparent; color: var(--muted-foreground); font-weight: 500; text-decoration: none; white-space: nowrap; outline-offset: -2px }
 nav a:hover { color: var(--foreground) }

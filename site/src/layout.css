@@ -1,4 +1,5 @@
 .brand { font-family: var(--font-heading); font-size: 1.1rem }
+.own-name { max-width: 16rem; overflow: hidden; text-overflow: ellipsis; white-space: nowrap }
 
 .doorway { display: grid; grid-template-columns: 1fr 1fr; min-height: 100dvh }
 .doorway > aside { display: grid; align-content: center; gap: 1.25rem; padding: clamp(1.5rem, 6vw, 6rem); background: var(--cellar); color: var(--cream); font-size: 1.15rem }

@@ -67,7 +67,7 @@ pub view Shell(children: view()) in Layout {
         }
         <a class="button ghost" href="/account" aria-label="Your account">
           <Avatar name={@name}/>
-          <span class="wide-only">{@name}</span>
+          <span class="wide-only own-name">{@name}</span>
         </a>
         <button class="ghost" aria-label="Sign out" on.click={await sign_out(@who is :guest(some(_)))}>
           <Icon name={icons.log_out}/>

@@ -38,7 +38,7 @@ view StandingsTable(current: Standings) {
   live columns = columns_for(current.bottles)
   live sheet = data_table.table(@rows, row => "{row.at}", @columns, default_sort: "rank")
 
-  <data_table.Table table={@sheet} label="Standings" cards={false}>
+  <data_table.Table table={@sheet} label="Standings" class="standings" cards={false}>
     view cell(row, field) {
       if current.rows.get(row.at) is some(standing) {
         <Cell standing={standing} bottles={current.bottles} field={field}/>
