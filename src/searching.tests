@@ -78,6 +78,16 @@ test "Chateauneuf du Pape can't be added beside Châteauneuf-du-Pape, or given b
   })
 }
 
+test "a place with a curly apostrophe is refused beside one with a straight one, and finds it" {
+  play(() => {
+    party = with_a_chablis()
+    party.add_place(party.place("France"), "Côte d'Or")
+    expect party.host.send(Server.places.add(party.id, party.place("France"), "Côte d’Or")) fails e
+      and e.message == "Côte d'Or is already there."
+    expect offered(adding_a_bottle(party), "cote d’or") == ["France › Côte d'Or"]
+  })
+}
+
 test "a Greek name is found without its accent, so that nobody is told to add it again" {
   play(() => {
     party = with_a_chablis()

@@ -6,10 +6,11 @@ import server/scenarios { becomes_true, kill, start }
 import ./account
 import ./evenings
 import ./main { play }
-import ./party { Party, named, planned, rename_account, stocked }
+import ./party { Party, named, planned, rename_account, stocked, with_a_chablis }
 import ./room
 import ./seats
 import ./state { Seat }
+import ./walking_in { at_the_door }
 
 with scenarios
 
@@ -86,6 +87,35 @@ test "renaming an account changes no seat, during the tasting or after it" with 
     tab.click("Standings")
     expect tab.texts(css(".taster")) == ["Ann", "Bob"] and tab.texts(css(".total")) == ["20", "4"]
     expect party.host.open_tab("/room/{party.id}").is_visible("Ann wins the evening")
+  })
+}
+
+test "an apostrophe, a blank or a hyphen doesn't make another name, at the door or in a rename"
+    with test_tabs {
+  play(() => {
+    party = with_a_chablis()
+    for name in ["Ann", "O'Brien", "Anne-Marie"] {
+      _ = party.walk_in(UserName.of(name) else panic("a name"))
+    }
+
+    visitor = at_the_door(party, "Cy")
+    bo = party.walk_in("Bo").open_tab("/evenings/{party.id}")
+    taken = "Someone at this evening already has that name. Choose another."
+    for (name, refusal) in [
+      ("Ann\u{2800}", taken),
+      ("\u{2800}", "Enter a name of up to 100 characters."),
+      ("O’Brien", taken),
+      (" ", "Enter a name of up to 100 characters."),
+      ("Anne Marie", taken),
+    ] {
+      visitor.type("Your name", name)
+      visitor.click("Walk in")
+      bo.type("Your name for this evening", name)
+      bo.click("Save name")
+      expect visitor.is_visible(refusal) and bo.is_visible(refusal)
+    }
+
+    expect party.seated_names() == ["Ann", "Anne-Marie", "Bo", "O'Brien"]
   })
 }
 
