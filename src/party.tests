@@ -218,9 +218,11 @@ const pieces: List<List<Text>> = [
   ["й", "Й", "и\u{306}"],
   ["ガ", "カ\u{3099}"],
   ["ש"],
+  ["'", "’", "‘", "\u{2bc}"],
+  ["n'n", "nŉ", "N’N"],
 ]
 
-const gaps: List<Text> = [" ", "  ", "\u{a0}", "\u{3000}", "-", " - ", "‐", "‑", "‒", "–", "—", "−"]
+const gaps: List<Text> = [" ", "  ", "\u{a0}", "\u{3000}", "\u{2800}", "-", " - ", "‐", "‑", "‒", "–", "—", "−"]
 
 // A name, as the rows that its words' pieces come from.
 pub data Reading { words: List<List<Int>> }

@@ -2,11 +2,17 @@ import calls { Edit }
 import random
 import tasks
 import test_tabs { css }
-import server/scenarios { becomes_true, kill, start }
+import server/scenarios { anonymous, becomes_true, kill, start }
+import ../share/tree { PlaceName }
 import ./account
 import ./evenings
+import ./guests
 import ./main { play }
-import ./party { Party, named, planned, rename_account, stocked, with_a_chablis }
+import ./party {
+  Party, Reading, any_reading, named, planned, rename_account, stocked, with_a_chablis,
+}
+import ./people
+import ./places
 import ./room
 import ./seats
 import ./state { Seat }
@@ -180,6 +186,57 @@ test "no two seats read the same, and none is renamed from the first pour on" (s
       for id, was in fixed { expect names.get(id) == was }
       for row in party.host.send(Server.room.now(party.id)).standings.rows {
         expect names.get(row.taster.id) == row.taster.name
+      }
+    }
+  })
+}
+
+test "just the names that read the same as a seat's are refused, however they're typed" {
+  play(() => {
+    var rng = random.new(1), seated = Set<Reading>()
+    party = planned()
+    (ann, bo) = (party.seat("Ann"), named("bo", "Bo"))
+    readings = List.filled_by(25, _ => any_reading(edit rng))
+    for reading in readings + readings + readings {
+      name = UserName.of(reading.spell(edit rng)) else panic("it's short")
+      if not seated.has(reading) {
+        _ = party.walk_in(name)
+        seated.add(reading)
+        continue
+      }
+
+      for reply in [
+        anonymous().post_call(Server.guests.walk_in(party.code(), name)),
+        bo.post_call(Server.seats.join(party.code(), name)),
+        ann.post_call(party.renaming(ann, name)),
+      ] {
+        expect reply.contains("already has that name")
+      }
+    }
+  })
+}
+
+test "a name that counts as nothing but spaces is refused wherever a name is given" {
+  play(() => {
+    party = with_a_chablis()
+    (ann, gil, ned) = (party.seat("Ann"), party.walk_in("Gil"), party.arrive("Ned"))
+    (bo, host, spain) = (named("bo", "Bo"), copy party.host, party.place("Spain"))
+    for blank in ["\u{2800}", " \u{2800}\u{200b}", "\u{202e}", "\u{3164}", "–"] {
+      name = UserName.of(blank) else panic("an earlier release could have saved it")
+      place = PlaceName.of(blank) else panic("an earlier release could have saved it")
+      for reply in [
+        anonymous().post_call(Server.guests.walk_in(party.code(), name)),
+        ned.post_call(Server.guests.take_seat(party.code(), name)),
+        bo.post_call(Server.seats.join(party.code(), name)),
+        ann.post_call(party.renaming(ann, name)),
+        ann.post_call(Server.account.rename(Edit.of("Ann", name))),
+        anonymous().post_call(Server.account.join(name, "cy@example.com", "a-password", none)),
+        gil.post_call(Server.guests.create_account(name, "gil@example.com", "a-password", none)),
+        host.post_call(Server.people.invite(name, "di@example.com", :taster)),
+        host.post_call(Server.places.add(party.id, none, place)),
+        host.post_call(Server.places.rename(party.id, spain, Edit.of("Spain", place))),
+      ] {
+        expect reply.contains("Enter a name of up to")
       }
     }
   })
