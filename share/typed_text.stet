@@ -11,19 +11,25 @@ pub fn words(typed: Str) -> List<Text> {
 expect words(" New\u{a0} Zea\u{ad}land\u{200b}") == ["New", "Zealand"]
 
 // Names of places and tasters are compared and sorted by this. It's the same for two that differ
-// only in capitals, in spaces and dashes, in accents on Latin letters or in what can't be seen.
+// only in capitals, in spaces and dashes, in the kind of apostrophe, in accents on Latin letters
+// or in what can't be seen.
 pub fn name_key(typed: Str) -> Text {
   var visible = ""
   for c in typed.chars {
-    if is_dash(c) {
-      visible.push(' ')
-    } else if not unicode.is_default_ignorable(c) {
-      visible.push_char(c)
+    match c {
+      '‘' | '’' | '\u{2bc}' => visible.add("'")
+      'ŉ' => visible.add("'n")
+      '\u{2800}' => visible.add(" ")  // the braille pattern with no dots
+      _ if is_dash(c) => visible.add(" ")
+      else => if not unicode.is_default_ignorable(c) { visible.push_char(c) }
     }
   }
 
   unicode.name_key(without_latin_accents(unicode.words(visible).join(" ")))
 }
+
+// The names' types can't rule these out, since earlier releases saved them.
+pub fn reads_as_empty(name: Str) -> Bool { name_key(name).is_empty() }
 
 // Unicode's property Dash, which adds the swung dash and the minus signs to the category.
 fn is_dash(c: Char) -> Bool {

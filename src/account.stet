@@ -2,6 +2,7 @@
 import calls { Edit }
 import server/backend { Password, Session, User }
 import ../share/joining { anyone_may_join }
+import ../share/typed_text
 import ./account_mail
 import ./roles { Role }
 import ./state { database, State }
@@ -10,12 +11,19 @@ pub type UserName = state.UserName
 
 pub fn name_of(db: State, user_id: Str) -> Text { db.names.get(user_id) else "" }
 
+pub fn check_name(name: Str) {
+  if typed_text.reads_as_empty(name) {
+    fail calls.invalid("Enter a name of up to 100 characters.", field: "name")
+  }
+}
+
 export query my_name(user: User, db: State) -> UserName {
   db.names.get(user.id) else fail calls.not_found()
 }
 
 export mutation rename(user: User, edit db: State, name: Edit<UserName>) -> UserName {
   new_name = name.over(my_name(user, db))
+  check_name(new_name)
   db.names.put(user.id, new_name)
   new_name
 }
@@ -37,6 +45,7 @@ export mutation join(
   safe to repeat
 
   if not anyone_may_join { fail calls.forbidden("You need an invitation to join.") }
+  check_name(name)
   account_mail.check_can_send()
   backend.sign_up_with_code(edit session, email, password, code, database, (draft, user) => {
     draft.state.names.insert(user.id, name)

@@ -6,6 +6,7 @@ import server/members
 import server/rules
 import ../share/joining { anyone_may_join }
 import ./access
+import ./account
 import ./account_mail
 import ./door_code
 import ./facts
@@ -16,7 +17,14 @@ import ./wrong_codes
 
 // A guest has no seat until they've taken one, or once their evening has been deleted.
 pub type Who = account(name: UserName) | guest(seat: OwnSeat?)
-pub data OwnSeat { evening_id: Text, name: UserName, is_removed: Bool, has_key: Bool, is_key_unwritten: Bool }
+
+pub data OwnSeat {
+  evening_id: Text,
+  name: UserName,
+  is_removed: Bool,
+  has_key: Bool,
+  is_key_unwritten: Bool,
+}
 
 export query who(user: User, db: State) -> Who {
   if db.names.get(user.id) is some(name) { return :account(name) }
@@ -155,6 +163,7 @@ export mutation create_account(
 ) {
   access.check_is_guest(database.state(), user)
   if not anyone_may_join { fail calls.forbidden("You need an invitation to join.") }
+  account.check_name(name)
   account_mail.check_can_send()
   typed = code else return email_codes.request(session.request, email, database)
   if not email_codes.is_valid(email, typed, database) {

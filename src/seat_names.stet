@@ -3,6 +3,7 @@ import calls { Edit }
 import server/backend { User }
 import server/rules
 import ./access
+import ./account
 import ./facts
 import ./state { database, State, UserName }
 import ../share/typed_text
@@ -45,8 +46,10 @@ pub fn give(edit db: State, evening_id: Str, taster_id: Str, name: UserName) {
   db.seat_names.insert((evening_id, taster_id), name)
 }
 
-// Refuses a name that reads the same as a seat's, even one whose taster has been removed.
+// Refuses a name that reads as empty, or the same as a seat's, even one whose taster has been
+// removed.
 pub fn check_free(db: State, evening_id: Str, name: Str) {
+  account.check_name(name)
   if not is_free(db, evening_id, name) {
     fail calls.invalid(
       "Someone at this evening already has that name. Choose another.",

@@ -49,9 +49,9 @@ view HomeScreen(code: Text = "") at "/" in Shell {
 }
 
 view JoinForm(code: Text, who: Who) {
-  var is_name_taken = false
+  var is_name_refused = false
   var knock: walk_in.Knock? = none
-  live needs_name = @is_name_taken or who is :guest(none)
+  live needs_name = @is_name_refused or who is :guest(none)
 
   fn take_seat(typed_code: Text, name: account.UserName?) -> Text? {
     if who is :account(_) { return await Server.seats.join(typed_code, name) }
@@ -64,8 +64,8 @@ view JoinForm(code: Text, who: Who) {
 
     needs_key = who is :guest(seat) and seat?.has_key != true
     found = await take_seat(code, name) catch error {
-      if error.code == "name_taken" {
-        @is_name_taken = true
+      if error.field == "name" {
+        @is_name_refused = true
         await next_draw()  // The message goes under the field.
       }
 
