@@ -1,9 +1,11 @@
 // Names that run from right to left, or that try to turn the text around them.
-import test_tabs { css }
+import test_tabs { BrowserTab, css, role }
 import server/scenarios
+import ./cellar
 import ./evenings
 import ./main { play }
-import ./party { with_a_chablis }
+import ./party { named, planned, rename_account, with_a_chablis }
+import ./seats
 import ./state { UserName }
 import ./walking_in { seal, walked_in }
 
@@ -53,4 +55,103 @@ test "the points come after a Hebrew or Arabic name on its pin, as after any oth
       expect pin.x + pin.width - (points[i].x + points[i].width) < 12.0  // its padding
     }
   })
+}
+
+// ## Every screen
+
+const stems: List<Text> = ["Host", "Ann", "Gil", "Cy", "Land", "Vale", "Town", "Far"]
+
+// Unicode's Bidi_Control, which is each character that steers the direction of text.
+const controls =
+  "\u{61c}\u{200e}\u{200f}\u{2069}\u{202c}\u{202a}\u{202b}\u{202d}\u{202e}\u{2066}\u{2067}\u{2068}"
+
+// A name that has all of those, and ends from right to left.
+fn unruly(stem: Str) -> UserName {
+  UserName.of("{controls}{stem}{controls}שם{controls}") else panic("it's short enough")
+}
+
+// Unicode has text between U+2068 and U+2069 go its own way, and leave its neighbors alone.
+fn without_isolated_names(text: Str) -> Text {
+  var rest = Text(text)
+  for stem in stems { rest = rest.replace("\u{2068}{stem}שם\u{2069}", "") }
+  rest
+}
+
+// Expects each name in the text to be isolated, and no field or label to have a control either.
+fn check_names(tab: BrowserTab) {
+  text = tab.texts(css("body"))[0]
+  expect text.contains("שם") and not without_isolated_names(text).contains("שם")
+  rest = without_isolated_names(text + tab.screen())
+  for c in controls.chars { expect not rest.contains("{c}") }
+}
+
+test "no screen lets a name's controls through, or lets its direction reach what's beside it" {
+  set_time_limit(3m)
+  play(() => {
+    party = planned()
+    rename_account(party.host, unruly("Host"))
+    (ann, cy) = (named("ann", unruly("Ann")), named("cy", unruly("Cy")))
+    for taster in [ann, cy] { _ = taster.send(Server.seats.join(party.code())) }
+    gil = party.walk_in(unruly("Gil"))
+    for country in ["Land", "Far"] { party.add_place(none, unruly(country)) }
+    party.add_place(party.place(unruly("Land")), unruly("Vale"))
+    party.add_place(party.place(unruly("Vale")), unruly("Town"))
+    party.host.send(Server.cellar.add(party.id, 1, party.contents(unruly("Town"))))
+
+    (host, evening) = (party.host.open_tab("/"), "/evenings/{party.id}")
+    tabs = [host, ann.open_tab("/"), gil.open_tab("/")]
+    for stage in 0..4 {
+      match stage {
+        0 => check_hosts_forms(host, evening)
+        1 => {
+          party.pour(1)
+          for taster in [ann, gil] { taster.send(party.guess(1, unruly("Town"))) }
+          check_guessing(host, tabs[1], evening)
+        }
+        2 => party.unveil(1)
+        else => party.host.send(Server.evenings.finish(party.id))
+      }
+
+      for tab in tabs {
+        for address in ["/", "/account", evening, "{evening}/bottles/1", "{evening}/standings"] {
+          tab.visit(address)
+          check_names(tab)
+        }
+      }
+
+      for address in ["/people", "/room/{party.id}", "{evening}/tasters", "{evening}/tree"] {
+        host.visit(address)
+        check_names(host)
+      }
+    }
+  })
+}
+
+// Takes each step, and checks the names after it.
+fn check_clicks(tab: BrowserTab, address: Str, targets: [Str]) {
+  tab.visit(address)
+  for target in targets {
+    tab.click(target)
+    check_names(tab)
+  }
+}
+
+fn check_hosts_forms(host: BrowserTab, evening: Str) {
+  check_clicks(host, "{evening}/tasters", [css("li:last-child > .ghost")])
+  check_clicks(host, "{evening}/tree", [css("[role=treeitem]", showing: "Land"), css(".danger")])
+  host.click("Cancel")
+  host.type("New region", "Valeשם")
+  host.click("Add region")
+  expect host.screen().contains("is already there.")
+  check_names(host)
+
+  check_clicks(host, evening, ["More for bottle 1", "Correct the origin or label"])
+  host.type("Comes from", "land")
+  expect host.count(role(:option)) == 3
+  check_names(host)
+}
+
+fn check_guessing(host: BrowserTab, taster: BrowserTab, evening: Str) {
+  check_clicks(host, evening, ["Reveal bottle 1"])
+  check_clicks(taster, "{evening}/bottles/1", [css(".step label", showing: "Far")])
 }
