@@ -1,4 +1,5 @@
 // An evening's tree of places, as the page is given it: a flat list, in the order of their names.
+import ./direction { shown_name }
 import ./scoring { Level, Trail }
 
 pub type PlaceName = Text
@@ -25,5 +26,5 @@ pub fn find(places: [Place], id: Str) -> Place? { places.first_where(place => pl
 
 // The names along a trail, as in "France › Burgundy › Chablis".
 pub fn describe(places: [Place], trail: [Text]) -> Text {
-  trail.filter_map(id => find(places, id)).map(place => place.name).join(" › ")
+  trail.filter_map(id => find(places, id)).map(place => shown_name(place.name)).join(" › ")
 }

@@ -1,6 +1,6 @@
 // Names that run from right to left, or that try to turn the text around them.
 import test_tabs { BrowserTab, css, role }
-import server/scenarios
+import server/scenarios { becomes_true }
 import ./cellar
 import ./evenings
 import ./main { play }
@@ -18,6 +18,11 @@ test "a name that begins with a right-to-left override is shown as nnA on every 
     (guest, _) = walked_in(party, "\u{202e}nnA")
     expect guest.is_visible("You're seated as nnA")
     expect guest.value("Your name for this evening") == "nnA"
+    if each(false, true) {
+      guest.click("Save name")
+      expect party.seated_names() == ["Ann", "nnA"]
+    }
+
     party.pour(1)
     seal(guest, party, 1, ["France", "Burgundy", "Chablis"])
     party.unveil(1)
@@ -31,6 +36,18 @@ test "a name that begins with a right-to-left override is shown as nnA on every 
     for tab in [guest, room] {
       expect tab.is_visible("nnA wins the evening")
       expect tab.texts(css(".taster")) == ["nnA", "Ann"] and tab.texts(css(".total")) == ["20", "0"]
+    }
+  })
+}
+
+test "the field for a seat's name follows a rename from another tab" {
+  play(() => {
+    party = with_a_chablis()
+    ann = party.seat("Ann")
+    tab = ann.open_tab("/evenings/{party.id}")
+    for (name, shown) in [("\u{202e}oB", "oB"), ("Cy", "Cy")] {
+      _ = ann.send(party.renaming(ann, name))
+      expect becomes_true(5s, () => tab.value("Your name for this evening") == shown)
     }
   })
 }
@@ -57,6 +74,18 @@ test "the points come after a Hebrew or Arabic name on its pin, as after any oth
   })
 }
 
+test "what's in a Hebrew place is counted after its name, in the host's tree" {
+  play(() => {
+    party = planned()
+    party.add_place(none, "ישראל")
+    party.add_place(party.place("ישראל"), "גליל")
+    tab = party.host.open_tab("/evenings/{party.id}/tree")
+    name = tab.bounding_box(css("[role=treeitem] span", text: "ישראל"))
+    count = tab.bounding_box(css("[role=treeitem] span", text: "1 region"))
+    expect name.x + name.width <= count.x
+  })
+}
+
 // ## Every screen
 
 const stems: List<Text> = ["Host", "Ann", "Gil", "Cy", "Land", "Vale", "Town", "Far"]
@@ -79,7 +108,11 @@ fn without_isolated_names(text: Str) -> Text {
 
 // Expects each name in the text to be isolated, and no field or label to have a control either.
 fn check_names(tab: BrowserTab) {
-  text = tab.texts(css("body"))[0]
+  var text = tab.texts(css("body"))[0]
+
+  // In the tree's rows, a name has a box of its own instead, so that typing its first letter finds
+  // it.
+  for row in tab.texts(role(:treeitem)) { text = text.replace(row, "") }
   expect text.contains("שם") and not without_isolated_names(text).contains("שם")
   rest = without_isolated_names(text + tab.screen())
   for c in controls.chars { expect not rest.contains("{c}") }
@@ -144,6 +177,7 @@ fn check_hosts_forms(host: BrowserTab, evening: Str) {
   host.click("Add region")
   expect host.screen().contains("is already there.")
   check_names(host)
+  host.type("New region", "")  // or else Stet's notice of unsaved typing would quote it
 
   check_clicks(host, evening, ["More for bottle 1", "Correct the origin or label"])
   host.type("Comes from", "land")

@@ -3,6 +3,7 @@ import calls { Edit, Seen }
 import codec
 import sha256
 import server/backend { Tx, User }
+import ../share/direction { shown_name }
 import ../share/scoring { Trail }
 import ../share/tree { Place, PlaceName }
 import ./access
@@ -92,7 +93,7 @@ fn check_name_is_free(db: State, host: Viewer, place: Place) {
   for other in all_of(db, host) {
     is_beside = other.id != place.id and other.parent_id() == place.parent_id()
     if is_beside and typed_text.name_key(other.name) == name_key {
-      fail calls.invalid("{other.name} is already there.")
+      fail calls.invalid("{shown_name(other.name)} is already there.")
     }
   }
 }

@@ -1,6 +1,7 @@
 // A user's own account.
 import editing { Draft }
 import widgets/toasts
+import ../../share/direction { plain_name }
 import ../../share/joining { anyone_may_join }
 import ../../src/account { UserName }
 import ../../src/guests
@@ -38,7 +39,7 @@ view StayOnCard() {
 }
 
 view NameForm(name: UserName) {
-  var draft = Draft.of(name)
+  var draft = Draft.of(name).preset((edit new) => new.set(UserName.of(plain_name(name)) else name))
 
   <form
     class="card"

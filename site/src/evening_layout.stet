@@ -2,6 +2,7 @@
 import icons { Icon }
 import locale
 import router
+import ../../share/direction { shown_name }
 import ../../src/evenings
 import ../../src/flight { ShownBottle }
 import ./layout { Shell }
@@ -20,9 +21,9 @@ pub view EveningLayout(id: Text, children: view()) at "/evenings/{id}" in Shell 
     <hgroup>
       <h1>{@details.title}</h1>
       <p>
-        "{locale.date(@details.date)} · Hosted by {@evening.host} · {@details.stakes.label} stakes"
+        "{locale.date(@details.date)} · Hosted by {shown_name(@evening.host)} · {@details.stakes.label} stakes"
       </p>
-      if @evening.seat_name is some(name) { <p>"You're seated as {name}"</p> }
+      if @evening.seat_name is some(name) { <p>"You're seated as {shown_name(name)}"</p> }
     </hgroup>
     if @evening.is_host {
       <a class="button wide-only" href="/room/{id}" target="_blank">

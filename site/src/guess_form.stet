@@ -1,6 +1,7 @@
 // A taster walks down the tree as far as they dare, and sees what each step puts at risk.
 import calls
 import icons { Icon }
+import ../../share/direction { shown_name }
 import ../../share/scoring { Level, Stakes }
 import ../../share/tree { Place }
 import ../../src/evenings { Summary }
@@ -101,12 +102,12 @@ view Step(level: Level, stakes: Stakes, all: List<Place>, edit trail: List<Text>
             is_chosen={@trail.size == @depth}
             on.choose={@trail = @above}
           >
-            "Stop at {name}"
+            "Stop at {shown_name(name)}"
           </Choice>
         }
         for place in @choices {
           <Choice level={level} is_chosen={@trail.has(place.id)} on.choose={@trail = place.trail}>
-            {place.name}
+            {shown_name(place.name)}
           </Choice>
         }
       </div>

@@ -4,6 +4,7 @@ import icons { Icon }
 import locale
 import router
 import widgets/dialog
+import ../../share/direction { shown_name }
 import ../../share/joining { anyone_may_join }
 import ../../src/account
 import ../../src/evenings { Summary }
@@ -121,7 +122,7 @@ view JoinForm(code: Text, who: Who) {
 }
 
 view EveningCard(summary: Summary) {
-  live host = if summary.is_host { "you" } else { summary.host }
+  live host = if summary.is_host { "you" } else { shown_name(summary.host) }
 
   <li class="card stack">
     <h2><a href="/evenings/{summary.id}">{summary.details.title}</a></h2>

@@ -5,6 +5,7 @@ import locale
 import router
 import widgets/dialog
 import widgets/menus
+import ../../share/direction { shown_name }
 import ../../src/cellar { Record }
 import ../../src/evenings { Summary }
 import ../../src/flight { ShownBottle, ShownWine }
@@ -94,7 +95,7 @@ pub view HostControls(evening: Summary, bottle: ShownBottle, wine: ShownWine) {
 
 // What the host should check before a reveal, which can't be undone.
 fn last_look(bottle: ShownBottle, wine: ShownWine) -> Text {
-  thinking = bottle.roll_call.thinking.map(taster => taster.name)
+  thinking = bottle.roll_call.thinking.map(taster => shown_name(taster.name))
   waiting = if thinking.is_empty() {
     "Everyone has guessed."
   } else {

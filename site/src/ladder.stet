@@ -1,6 +1,7 @@
 // The standings on the big screen, as large as their panel allows. The room that they need depends
 // on the names and the fonts, so this measures them.
 import browser
+import ../../share/direction { shown_name }
 import ../../src/standings { Standings }
 import ./badges { Climb }
 import ./top_scores { TopScores }
@@ -50,7 +51,7 @@ pub view Ladder(current: Standings) {
         for row in @shown key row.taster.id {
           <li class.first={@has_scores and row.rank == 1}>
             if @has_scores { <span class="rank">{row.rank}</span> }
-            <span class="taster">{row.taster.name}</span>
+            <span class="taster">{shown_name(row.taster.name)}</span>
             <Climb ranks={row.climb}/>
             if @has_scores { <b class="total">{row.total}</b> }
           </li>

@@ -3,6 +3,7 @@ import avatar { Avatar }
 import icons { Icon }
 import widgets/dialog
 import widgets/toasts
+import ../../share/direction { plain_name, shown_name }
 import ../../src/account
 import ../../src/guests
 import ./seat_key { KeyReminder, NewKeyDialog }
@@ -66,8 +67,8 @@ pub view Shell(children: view()) in Layout {
           </a>
         }
         <a class="button ghost" href="/account" aria-label="Your account">
-          <Avatar name={@name}/>
-          <span class="wide-only own-name">{@name}</span>
+          <Avatar name={plain_name(@name)}/>
+          <span class="wide-only own-name">{shown_name(@name)}</span>
         </a>
         <button class="ghost" aria-label="Sign out" on.click={await sign_out(@who is :guest(some(_)))}>
           <Icon name={icons.log_out}/>

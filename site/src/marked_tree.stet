@@ -1,6 +1,7 @@
 // The tree at a reveal. The way to the origin runs along the top, the wrong turns hang below it,
 // and each taster is pinned where their guess stopped.
 import icons { Icon }
+import ../../share/direction { plain_name, shown_name }
 import ../../share/scoring { Level, Stakes, Trail }
 import ../../share/tree { Place, PlaceName }
 import ../../src/results { Mark, Result }
@@ -75,7 +76,7 @@ view Stop(outcome: Result, stakes: Stakes, place: Place) {
     class="stop"
     class.origin={place.trail == outcome.origin}
     role="group"
-    aria-label={place.name}
+    aria-label={plain_name(place.name)}
   >
     <div class="place">
       if @is_right {
@@ -83,7 +84,7 @@ view Stop(outcome: Result, stakes: Stakes, place: Place) {
       } else if is_visited(outcome, place) {
         <Icon name={icons.x}/>
       }
-      <span class="name">{place.name}</span>
+      <span class="name">{shown_name(place.name)}</span>
       if @worth != 0 and is_visited(outcome, place) { <small>{signed(@worth)}</small> }
     </div>
     if not @marks.is_empty() {
@@ -95,5 +96,5 @@ view Stop(outcome: Result, stakes: Stakes, place: Place) {
 }
 
 view Pin(mark: Mark) {
-  <span class="pin" class.me={mark.taster.is_me}>"{mark.taster.name} " <b>{mark.points}</b></span>
+  <span class="pin" class.me={mark.taster.is_me}>"{shown_name(mark.taster.name)} " <b>{mark.points}</b></span>
 }

@@ -1,4 +1,5 @@
 // The hosts' list of accounts. For anyone else the query is refused, and they get the error page.
+import ../../share/direction { shown_name }
 import ../../src/account
 import ../../src/people { Person }
 import ../../src/roles { Role }
@@ -47,7 +48,7 @@ view InviteForm(is_admin: Bool) {
 view PersonRow(person: Person, is_admin: Bool) {
   <li tabindex="-1">
     <div>
-      "{person.name} ({person.email})"
+      "{shown_name(person.name)} ({person.email})"
       <small>
         {person.role.name}
         if person.is_invited { ", invited" }

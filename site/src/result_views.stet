@@ -1,6 +1,7 @@
 // A revealed bottle: what it was, the marked tree, and how each score adds up.
 import avatar { Avatar }
 import locale
+import ../../share/direction { plain_name, shown_name }
 import ../../share/scoring { Level, Stakes }
 import ../../share/tree { Place }
 import ../../src/results { Mark, Result }
@@ -37,7 +38,8 @@ pub view Revealed(outcome: Result, stakes: Stakes, all: List<Place>) {
       }
     </ul>
     if not outcome.passed.is_empty() {
-      <p class="muted">"No guess from {locale.list(outcome.passed.map(taster => taster.name))}."</p>
+      passed = outcome.passed.map(taster => shown_name(taster.name))
+      <p class="muted">"No guess from {locale.list(passed)}."</p>
     }
   </section>
 }
@@ -55,9 +57,9 @@ pub view Origin(outcome: Result, all: List<Place>) {
 
 view Score(mark: Mark, stakes: Stakes, all: List<Place>) {
   <li>
-    <Avatar name={mark.taster.name}/>
+    <Avatar name={plain_name(mark.taster.name)}/>
     <div class="who">
-      <span class="taster">{mark.taster.name}</span>
+      <span class="taster">{shown_name(mark.taster.name)}</span>
       if not mark.remark.is_blank() { <small>"“{mark.remark}”"</small> }
     </div>
     <span class="row sum">

@@ -2,6 +2,7 @@
 import avatar { Avatar }
 import fields
 import extra/data_table
+import ../../share/direction { plain_name, shown_name }
 import ../../src/evenings
 import ../../src/standings { Standing, Standings }
 import ./badges { Climb }
@@ -67,8 +68,8 @@ view Cell(standing: Standing, bottles: List<Int>, field: Text) {
   match field {
     "rank" => <span class="rank" class.first={standing.rank == 1}>{standing.rank}</span>
     "name" => <span class="who">
-      <Avatar name={standing.taster.name} class="wide-only"/>
-      <span class="taster">{standing.taster.name}</span>
+      <Avatar name={plain_name(standing.taster.name)} class="wide-only"/>
+      <span class="taster">{shown_name(standing.taster.name)}</span>
       if standing.taster.is_me { <span class="badge primary">"You"</span> }
       <Climb ranks={standing.climb}/>
     </span>

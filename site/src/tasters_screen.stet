@@ -4,6 +4,7 @@ import browser
 import icons { Icon }
 import widgets/dialog
 import widgets/toasts
+import ../../share/direction { plain_name, shown_name }
 import ../../src/evenings
 import ../../src/seats { Taster }
 import ./evening_layout { EveningLayout }
@@ -57,7 +58,7 @@ view TasterRow(evening_id: Text, taster: Taster, is_seated: Bool, is_guest: Bool
 
     detail = "They'll drop out of the standings, and the door code won't let them back in."
     if await dialog.confirm(
-      "Remove {taster.name}?",
+      "Remove {shown_name(taster.name)}?",
       detail,
       accept: "Remove",
       is_destructive: true,
@@ -67,18 +68,18 @@ view TasterRow(evening_id: Text, taster: Taster, is_seated: Bool, is_guest: Bool
   }
 
   <li>
-    <Avatar name={taster.name}/>
-    <div class="taster">{taster.name}</div>
+    <Avatar name={plain_name(taster.name)}/>
+    <div class="taster">{shown_name(taster.name)}</div>
     if is_guest { <span class="badge">"Guest"</span> }
     if not is_seated { <span class="badge">"Removed"</span> }
     if is_open and is_seated {
-      <button class="ghost small" aria-label="Remove {taster.name}" on.click={remove()}>
+      <button class="ghost small" aria-label="Remove {plain_name(taster.name)}" on.click={remove()}>
         "Remove"
       </button>
     } else if is_open {
       <button
         class="ghost small"
-        aria-label="Let {taster.name} back"
+        aria-label="Let {plain_name(taster.name)} back"
         on.click={await Server.seats.set_seat(evening_id, taster.id, :seated)}
       >
         "Let back"

@@ -4,8 +4,9 @@ import editing { Draft }
 import extra/tree_view
 import extra/viewers/trees
 import widgets/dialog
+import ../../share/direction { plain_name, shown_name }
 import ../../share/scoring { Level }
-import ../../share/tree { Place }
+import ../../share/tree { Place, PlaceName }
 import ../../src/evenings
 import ../../src/places
 import ./evening_layout { EveningLayout }
@@ -71,7 +72,7 @@ view TreeScreen(id: Text) at "/evenings/{id}/tree" in EveningLayout {
 fn item_for(all: [Place], place: Place) -> trees.Item {
   count = tree.below(all, place.trail).size
   detail = if count > 0 and place.level().next() is some(level) { level.counted(count) } else { "" }
-  trees.Item { id: place.id, label: place.name, detail }
+  trees.Item { id: place.id, label: plain_name(place.name), detail }
 }
 
 fn census(all: [Place]) -> Text {
@@ -90,7 +91,7 @@ view PlacePanel(evening_id: Text, all: List<Place>, place: Place, may_change: Bo
     others = (@branch.size - 1).with_noun("place", "places")
     detail = if @inside.is_empty() { "" } else { "That also removes the {others} in it." }
     if await dialog.confirm(
-      "Remove {place.name}?",
+      "Remove {shown_name(place.name)}?",
       detail,
       accept: "Remove",
       is_destructive: true,
@@ -107,7 +108,7 @@ view PlacePanel(evening_id: Text, all: List<Place>, place: Place, may_change: Bo
     if place.level().next() is some(level) {
       if not @inside.is_empty() {
         <ul class="row inside">
-          for child in @inside { <li class="badge">{child.name}</li> }
+          for child in @inside { <li class="badge">{shown_name(child.name)}</li> }
         </ul>
       }
       <AddForm evening_id={evening_id} parent_id={place.id} level={level}/>
@@ -115,7 +116,7 @@ view PlacePanel(evening_id: Text, all: List<Place>, place: Place, may_change: Bo
     if may_change {
       <hr/>
       <RenameForm evening_id={evening_id} place={place}/>
-      <button class="ghost danger" on.click={remove()}>"Remove {place.name}"</button>
+      <button class="ghost danger" on.click={remove()}>"Remove {shown_name(place.name)}"</button>
     }
   </aside>
 }
@@ -143,7 +144,7 @@ view AddForm(evening_id: Text, parent_id: Text?, level: Level, on.add: Text) {
 }
 
 view RenameForm(evening_id: Text, place: Place) {
-  var draft = Draft.of(place.name)
+  var draft = Draft.of(place.name).preset((edit new) => new.set(PlaceName.of(plain_name(place.name)) else place.name))
 
   <form
     class="row"
