@@ -37,7 +37,10 @@ def check():
         guest = phone(address)
         assert guest("guests/walk_in", code=code, name=name) is True
         assert guest("guests/take_seat", code=code, name=name) == evening_id
-        return guest("seat_keys/renew")
+        key = guest("seat_keys/renew")
+        assert guest("seat_keys/note_written", key="É " * 50_000) is False
+        assert guest("seat_keys/note_written", key=key) is True
+        return key
 
     keys = at_once(walk_in, [str(i).rjust(100, "É") for i in range(150)])
     assert len(set(keys)) == 150

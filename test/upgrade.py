@@ -1,13 +1,18 @@
 #!/usr/bin/env python3
-"""Starts the built server on data that was saved before seats had names, and before guests.
+"""Starts the built server on data that was saved before seats had names, before guests, and before
+apostrophes, dashes and U+2800 were compared as they are now.
 
 In the first, the accounts ann, bo and cy are named Ann, Ann and ÁNN. They have seats at the admin's
 two evenings, "Ended" and "Under way". Each tree has both Rhône and Rhone, and bottle 1 is from the
 first. They have guessed Rhône, France and Rhone. The second has just one evening of the admin's.
+
+The third has an evening on the classic map, with "Chateauneuf du Pape" and U+2800 added under Rhône.
+Its guests are in KEYS. Bottle 1 is revealed, and bottle 2, from that first village, is being tasted.
 """
 import contextlib, json, os, pathlib, subprocess, tarfile, time, urllib.error, urllib.request
 
 URL = os.environ["URL"]
+KEYS = {"O'Brien": "KRVYPCYKANNM", "O’Brien": "U6HQPAXXCJNH", "\u2800": "X4DMMKVDDC4F"}
 
 
 @contextlib.contextmanager
@@ -60,7 +65,7 @@ def check_top_scores(host, evening_id, best_possible, to_play_for):
         assert (found["best_possible"], found.get("to_play_for")) == (best_possible, to_play_for), found
 
 
-for folder in ["before_seat_names", "before_guests"]:
+for folder in ["before_seat_names", "before_guests", "before_look_alikes"]:
     os.mkdir(folder, 0o700)
     with tarfile.open(pathlib.Path(__file__).with_name(f"{folder}.tar.gz")) as archive:
         archive.extractall(folder)
@@ -107,3 +112,28 @@ with server("before_guests"):
     assert gil("guests/walk_in", code=evening["code"], name="Gil")
     gil("guests/take_seat", code=evening["code"], name="Gil")
     check_standings(host, evening["id"], [("Gil", 0)])
+
+# Seats and places that now read the same, or as empty, are kept, and the evening plays on.
+with server("before_look_alikes"):
+    host, cy = signed_in("admin"), visitor()
+    [evening] = host("evenings/mine")
+    evening_id = evening["id"]
+    check_standings(host, evening_id, [("O'Brien", 20), ("O’Brien", 10), ("\u2800", 0)])
+    places = {place["name"]: place["id"] for place in host("places/list", evening_id=evening_id)}
+    assert len(places) == 103 and "\u2800" in places
+
+    for name, place in zip(KEYS, ["Châteauneuf-du-Pape", "Chateauneuf du Pape", "\u2800"]):
+        guest = visitor()
+        guest("seat_keys/use_key", key=KEYS[name])
+        assert guest("guests/who")["guest"]["name"] == name
+        guest("guessing/guess", evening_id=evening_id, number=2, place_id=places[place], remark="")
+
+    ids = {taster["name"]: taster["id"] for taster in host("seats/guest_list", evening_id=evening_id)["seated"]}
+    for seat in ["removed", "seated"]:
+        host("seats/set_seat", evening_id=evening_id, taster_id=ids["O’Brien"], seat=seat)
+    assert cy("guests/walk_in", code=evening["code"], name="Cy")
+    cy("guests/take_seat", code=evening["code"], name="Cy")
+
+    seen = {"number": 2, "contents": {"place_id": places["Chateauneuf du Pape"], "label": ""}}
+    host("serving/reveal_bottle", evening_id=evening_id, seen=seen)
+    check_standings(host, evening_id, [("O’Brien", 30), ("O'Brien", 26), ("\u2800", 6), ("Cy", 0)])

@@ -98,7 +98,10 @@ data Choice { option: combobox.Option, reading: Text }
 fn choices(all: [Place]) -> List<Choice> {
   unsorted = all.map(place => {
     label = tree.describe(all, place.trail)
-    Choice { option: combobox.Option { value: place.id, label }, reading: typed_text.name_key(label) }
+    Choice {
+      option: combobox.Option { value: place.id, label },
+      reading: typed_text.name_key(label),
+    }
   })
 
   unsorted.sorted_by(choice => choice.reading[..])
