@@ -222,7 +222,21 @@ const pieces: List<List<Text>> = [
   ["n'n", "nŉ", "N’N"],
 ]
 
-const gaps: List<Text> = [" ", "  ", "\u{a0}", "\u{3000}", "\u{2800}", "-", " - ", "‐", "‑", "‒", "–", "—", "−"]
+const gaps: List<Text> = [
+  " ",
+  "  ",
+  "\u{a0}",
+  "\u{3000}",
+  "\u{2800}",
+  "-",
+  " - ",
+  "‐",
+  "‑",
+  "‒",
+  "–",
+  "—",
+  "−",
+]
 
 // A name, as the rows that its words' pieces come from.
 pub data Reading { words: List<List<Int>> }

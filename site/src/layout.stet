@@ -70,7 +70,11 @@ pub view Shell(children: view()) in Layout {
           <Avatar name={plain_name(@name)}/>
           <span class="wide-only own-name">{shown_name(@name)}</span>
         </a>
-        <button class="ghost" aria-label="Sign out" on.click={await sign_out(@who is :guest(some(_)))}>
+        <button
+          class="ghost"
+          aria-label="Sign out"
+          on.click={await sign_out(@who is :guest(some(_)))}
+        >
           <Icon name={icons.log_out}/>
         </button>
       </div>

@@ -96,5 +96,7 @@ view Stop(outcome: Result, stakes: Stakes, place: Place) {
 }
 
 view Pin(mark: Mark) {
-  <span class="pin" class.me={mark.taster.is_me}>"{shown_name(mark.taster.name)} " <b>{mark.points}</b></span>
+  <span class="pin" class.me={mark.taster.is_me}>
+    "{shown_name(mark.taster.name)} " <b>{mark.points}</b>
+  </span>
 }

@@ -41,7 +41,9 @@ view ChoosePassword() at "/reset" in DoorwayLayout {
   if @is_set and router.fragment().is_empty() {
     <p role="status">"Your password has been set."</p>
     // Someone else may be signed in on this browser.
-    <button class="primary" autofocus on.click={await sign_out(@seat is not none)}>"Sign in with it"</button>
+    <button class="primary" autofocus on.click={await sign_out(@seat is not none)}>
+      "Sign in with it"
+    </button>
   } else {
     <form
       class="card"
@@ -56,5 +58,7 @@ view ChoosePassword() at "/reset" in DoorwayLayout {
       <a href="/forgot-password">"Get a new link"</a>
     </form>
   }
-  if @seat is some(seat) { <a href="/evenings/{seat.evening_id}">"Back to your evening"</a> }
+  if @seat is some(seat) {
+    <a href="/evenings/{seat.evening_id}">"Back to your evening"</a>
+  }
 }

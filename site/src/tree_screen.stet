@@ -144,7 +144,8 @@ view AddForm(evening_id: Text, parent_id: Text?, level: Level, on.add: Text) {
 }
 
 view RenameForm(evening_id: Text, place: Place) {
-  var draft = Draft.of(place.name).preset((edit new) => new.set(PlaceName.of(plain_name(place.name)) else place.name))
+  var draft = Draft.of(place.name)
+    .preset((edit new) => new.set(PlaceName.of(plain_name(place.name)) else place.name))
 
   <form
     class="row"
