@@ -54,10 +54,10 @@ Scoring:
 - The guess form says, in the same words for every bottle, that some bottles go only as far as a country or a region, and that for those any further step is wrong.
 - A taster can add a remark to a guess, which everyone sees at the reveal.
 - The host can add places during the evening. Two places side by side can't be given names that read the same, and a place that a bottle comes from can't be removed. A saved tree that has such twins keeps them, as does a copy of it.
-- Names of places and tasters are shown as they were typed. They're compared and sorted without regard to capitals, spacing, invisible characters or accents on Latin letters, and any hyphen or dash counts as a space, as does the blank U+2800. Straight and curly apostrophes and U+02BC count as the same. So ø counts as o, and œ as oe, but the marks of other alphabets still tell names apart. So do letters of different alphabets that look alike: "Ann" with a Cyrillic А can sit beside Ann.
+- Names of places and tasters are shown as they were typed. They're compared and sorted without regard to capitals, spacing, invisible characters or accents on Latin letters. So ø counts as o, and œ as oe, but the marks of other alphabets still tell names apart. So do letters of different alphabets that look alike: "Ann" with a Cyrillic А can sit beside Ann. Any hyphen or dash counts as a space, as does the blank U+2800. Straight and curly apostrophes and U+02BC count as the same.
 - Characters that override or steer the direction of text have no effect wherever a saved name is shown, so U+202E and "nnA" reads "nnA". Hebrew and Arabic names read from right to left, with their points on the right as for any other.
 - A new name that counts as nothing but spaces, such as U+2800 or a dash alone, is refused as an empty one is. That goes for a seat, a place and an account.
-- The search for an origin compares in the same way, but also forgives Greek accents and the optional vowel marks of Hebrew and Arabic. Part of a name finds it, and a place's name lists all that's below it.
+- The search for an origin compares as names are compared, but also forgives Greek accents and the optional vowel marks of Hebrew and Arabic. Part of a name finds it, and a place's name lists all that's below it.
 - Bottles are numbered from 1 to 99, and several can be out at once. A bottle can be removed until it's poured. After that it can be set aside, as when it's corked, and then it scores nothing, and its origin and its guesses stay secret.
 - Each seat has its own name, which starts as the account's. A newcomer whose name is taken is asked for another before getting a seat. A taster can change their seat's name until the first pour. Renaming an account changes no seat. The host has no seat, and is shown by their account's name.
 - Seats that were saved without a name take their accounts' when the server starts, with clashes numbered, as in "Ann (2)". Seated tasters come before removed ones, and then older accounts first. A name is cut short if the number wouldn't fit.
