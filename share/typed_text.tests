@@ -1,4 +1,4 @@
-import ../src/party { accented_letters }
+import ../src/helpers/spellings { accented_letters }
 
 test "an accent on a Latin letter makes no difference to a name, however it's typed" {
   for (accented, plain) in accented_letters() {

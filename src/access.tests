@@ -2,20 +2,20 @@ import calls { Edit }
 import server/access_test { Customer }
 import server/scenarios { TestClient, anonymous }
 import server/two_worlds
-import ./account { joined, signed_in }
 import ./cellar
 import ./evenings
 import ./guests
+import ./helpers/accounts { invited, joined, signed_in }
+import ./helpers/party { Party, details, stocked }
+import ./helpers/phones { by_key, creating_account }
 import ./main { play }
-import ./party { Party, details, stocked }
-import ./people { invited }
+import ./people
 import ./places
 import ./planting
-import ./seat_keys { by_key }
+import ./seat_keys
 import ./seats
 import ./serving
 import ./state { Title, UserName }
-import ./staying_on { creating }
 
 // This fails if a user can see or change what's another's, or use what's only for staff. It finds
 // each export by itself.
@@ -112,7 +112,7 @@ fn use_every_route(party: Party, taster: TestClient, spare_id: Text) {
 fn use_guests_routes(party: Party, name: Str) {
   first = party.walk_in(UserName.of("{name} staying on") else panic("the name is short"))
   second = by_key("second-{name}", first.send(Server.seat_keys.renew()))
-  second.send(creating(second, "stayed-{name}"))
+  second.send(creating_account(second, "stayed-{name}"))
 }
 
 // This takes an evening that hasn't begun.

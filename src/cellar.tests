@@ -1,8 +1,8 @@
 import test_tabs { css, role }
 import server/scenarios
 import ./flight
+import ./helpers/party { planned, stocked }
 import ./main { play }
-import ./party { planned, stocked }
 
 with scenarios
 

@@ -3,11 +3,12 @@ import test_tabs { BrowserTab, css, role }
 import server/scenarios { becomes_true }
 import ./cellar
 import ./evenings
+import ./helpers/accounts { named, rename_account }
+import ./helpers/party { planned, with_a_chablis }
+import ./helpers/phones { seal, walked_in }
 import ./main { play }
-import ./party { named, planned, rename_account, with_a_chablis }
 import ./seats
 import ./state { UserName }
-import ./walking_in { seal, walked_in }
 
 with scenarios, test_tabs
 

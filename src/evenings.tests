@@ -1,8 +1,8 @@
 import test_tabs { css }
 import server/scenarios { becomes_true, wait }
-import ./account { joined }
+import ./helpers/accounts { host_named, joined }
+import ./helpers/party { Party, details, stocked }
 import ./main { play }
-import ./party { Party, details, host_named, stocked }
 import ./places
 import ./seats
 

@@ -1,8 +1,8 @@
 import test_tabs { css }
 import server/scenarios { becomes_true, wait }
-import ./account { joined }
+import ./helpers/accounts { joined }
+import ./helpers/party { stocked }
 import ./main { play }
-import ./party { stocked }
 import ./serving
 
 with scenarios

@@ -2,10 +2,10 @@ import calls { Edit, Seen }
 import tasks
 import server/scenarios
 import ./account
-import ./account { signed_in }
 import ./evenings
+import ./helpers/accounts { signed_in }
+import ./helpers/party { details, hugos_evening, planned, stocked }
 import ./main { play }
-import ./party { details, hugos_evening, planned, stocked }
 import ./people
 import ./standings
 

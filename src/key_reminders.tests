@@ -3,10 +3,10 @@ import random
 import test_server { NetworkMode }
 import test_tabs { BrowserTab, css, open_tab }
 import server/scenarios { TestClient, kill, start, wait }
+import ./helpers/party { with_a_chablis }
+import ./helpers/phones { at_the_door, enter_key, walked_in, write_down_key }
 import ./main { play }
-import ./party { with_a_chablis }
 import ./seat_keys
-import ./walking_in { at_the_door, enter_key, walked_in, write_down_key }
 
 with scenarios, test_tabs
 

@@ -5,12 +5,12 @@ import calls { ExportCall }
 import random
 import server/scenarios { TestClient, kill, start }
 import ../share/scoring { Stakes }
-import ./account { joined }
-import ./evenings { Details }
 import ./evenings
+import ./evenings { Details }
 import ./flight
+import ./helpers/accounts { host_named, joined }
+import ./helpers/party { Party, details }
 import ./main { play }
-import ./party { Party, details, host_named }
 import ./room
 import ./seats
 import ./serving

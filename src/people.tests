@@ -1,26 +1,12 @@
 import test_tabs { open_tab }
 import server/scenarios { TestClient, anonymous, checkpoint }
 import ./account
-import ./account { mailed_code, signed_in }
+import ./helpers/accounts { host_named, id_of, invited, mailed_code, signed_in }
+import ./helpers/party { stocked }
 import ./main { play }
-import ./party { host_named, stocked }
 import ./people
 import ./reset
-import ./roles { Role }
 import ./seats
-
-// Returns someone whom the admin has invited, and their account's id.
-pub fn invited(name: Str, role: Role = :taster) -> (TestClient, Text) {
-  (admin, since) = (signed_in("admin"), checkpoint())
-  admin.send(Server.people.invite(name, "{name}@example.com", role))
-  anonymous().send(Server.reset.set_password(mailed_code(name, since), "a-password"))
-  (signed_in(name), id_of(admin, name))
-}
-
-fn id_of(staff: TestClient, name: Str) -> Text {
-  everyone = staff.send(Server.people.list())
-  copy (everyone.first_where(it => it.email == "{name}@example.com") else panic("not listed")).id
-}
 
 test "an admin invites someone as a host, demotes them, and disables them"
     with scenarios, test_tabs {

@@ -1,8 +1,10 @@
 import test_tabs { css, role }
 import server/scenarios
 import ./cellar
+import ./helpers/accounts { named }
+import ./helpers/party { Party, planned, stocked }
+import ./helpers/spellings { look_alikes }
 import ./main { play }
-import ./party { Party, look_alikes, named, planned, stocked }
 import ./planting
 import ./seats
 

@@ -1,9 +1,10 @@
 import test_tabs { css }
 import server/scenarios
-import ./evenings
-import ./main { play }
-import ./party { Party, details, host_named, planned }
 import ../share/tree
+import ./evenings
+import ./helpers/accounts { host_named }
+import ./helpers/party { Party, details, planned }
+import ./main { play }
 import ./seats
 
 with scenarios

@@ -2,8 +2,9 @@ import tasks
 import test_tabs { css }
 import server/scenarios { becomes_true, kill, start, wait }
 import ./evenings { Details }
+import ./helpers/accounts { host_named }
+import ./helpers/party { Party, details, stocked }
 import ./main { play }
-import ./party { Party, details, host_named, stocked }
 import ./serving
 import ./standings
 

@@ -5,8 +5,9 @@ import ../share/scoring
 import ../share/tree { Place }
 import ./cellar { Contents }
 import ./evenings
+import ./helpers/accounts { host_named, named }
+import ./helpers/party { Party, details, planned, stocked }
 import ./main { play }
-import ./party { Party, details, host_named, named, planned, stocked }
 import ./planting
 import ./seats
 import ./state { BottleNumber, Label, Title }

@@ -5,8 +5,9 @@ import test_tabs { BrowserTab, role }
 import unicode
 import server/scenarios
 import ../share/tree { PlaceName }
+import ./helpers/party { Party, planned, with_a_chablis }
+import ./helpers/spellings { Reading, any_reading }
 import ./main { play }
-import ./party { Party, Reading, any_reading, planned, with_a_chablis }
 import ./places
 
 with scenarios, test_tabs

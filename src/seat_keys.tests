@@ -1,19 +1,14 @@
 import tasks
 import server/scenarios { TestClient, anonymous, as_user, checkpoint, count_writes_containing }
-import ./account { signed_in }
 import ./evenings
 import ./guests
+import ./helpers/accounts { signed_in }
+import ./helpers/party { hugos_evening, stocked }
+import ./helpers/phones { by_key, key_refusal }
 import ./main { play }
-import ./party { hugos_evening, stocked }
 import ./seats
 
 with scenarios
-
-pub fn by_key(phone: Str, key: Str) -> TestClient {
-  as_user(phone).with_login(anonymous().post_call(Server.seat_keys.use_key(key)))
-}
-
-pub fn refusal(key: Str) -> Text { anonymous().post_call(Server.seat_keys.use_key(key)).body }
 
 test "a key moves a seat from phone to phone, whatever the door says, and signs the last one out" {
   play(() => {
@@ -52,8 +47,9 @@ test "a new key ends the old one, and a removed guest is only told so" {
     party.pour(1)
     gil.send(party.guess(1, "Chablis"))
     (first, second) = (gil.send(Server.seat_keys.renew()), gil.send(Server.seat_keys.renew()))
-    expect refusal(first) == refusal("ACDEFHJKMNPQ") and refusal(first).contains("No seat has")
-    expect refusal("") == refusal(first)
+    expect key_refusal(first) == key_refusal("ACDEFHJKMNPQ")
+      and key_refusal(first).contains("No seat has")
+    expect key_refusal("") == key_refusal(first)
 
     party.unveil(1)
     party.remove_taster("Gil")

@@ -7,16 +7,16 @@ import ../share/tree { PlaceName }
 import ./account
 import ./evenings
 import ./guests
+import ./helpers/accounts { named, rename_account }
+import ./helpers/party { Party, planned, stocked, with_a_chablis }
+import ./helpers/phones { at_the_door }
+import ./helpers/spellings { Reading, any_reading }
 import ./main { play }
-import ./party {
-  Party, Reading, any_reading, named, planned, rename_account, stocked, with_a_chablis,
-}
 import ./people
 import ./places
 import ./room
 import ./seats
 import ./state { Seat }
-import ./walking_in { at_the_door }
 
 with scenarios
 
@@ -128,18 +128,18 @@ test "an apostrophe, a blank or a hyphen doesn't make another name, at the door 
 // ## Any order of events
 
 // The names in a row read the same as each other, and not as any in another row.
-const spellings: List<List<Text>> = [
+const same_names: List<List<Text>> = [
   ["René", "rene", "RENE\u{301}", " Re\u{200b}né"],
   ["Rene B.", "René\u{a0} b."],
   ["Søren", "soren"],
 ]
 
 fn row_of(name: Str) -> Int {
-  spellings.find_where(row => row.has(name)) else panic("{name} isn't one of them")
+  same_names.find_where(row => row.has(name)) else panic("{name} isn't one of them")
 }
 
 fn any_name(edit rng: random.Rng) -> Text {
-  row = spellings[rng.below(spellings.size)]
+  row = same_names[rng.below(same_names.size)]
   row[rng.below(row.size)]
 }
 
@@ -246,7 +246,7 @@ test "when people of one name race for a seat, just one gets it" {
   set_time_limit(3m)
   play(() => {
     party = planned()
-    people = List.filled_by(3, i => named("guest{i}", spellings[0][i]))
+    people = List.filled_by(3, i => named("guest{i}", same_names[0][i]))
     joining = Server.seats.join(party.code())
     replies = simulate(only: [], () => tasks.map_index(3, i => people[i].post_call(joining)))
     expect replies.map(reply => reply.status()).sorted() == [200, 400, 400]

@@ -1,9 +1,10 @@
 import test_tabs { css, open_tab }
 import server/scenarios { anonymous, becomes_true, kill, start }
-import ./account { join_by_form, joined, signed_in }
 import ./evenings
+import ./helpers/accounts { host_named, join_by_form, joined, signed_in }
+import ./helpers/party { planned, stocked }
+import ./helpers/spellings { look_alikes }
 import ./main { play }
-import ./party { host_named, look_alikes, planned, stocked }
 
 with scenarios
 

@@ -6,11 +6,11 @@ import sha256
 import server/scenarios { TestClient, anonymous }
 import server/two_worlds
 import ./account
-import ./account { signed_in }
 import ./cellar { Contents, Record }
 import ./evenings
+import ./helpers/accounts { host_named, signed_in }
+import ./helpers/party { Party, stocked }
 import ./main { play }
-import ./party { Party, host_named, stocked }
 import ./places
 import ./room
 import ./seats

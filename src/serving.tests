@@ -1,7 +1,7 @@
 import test_tabs { css }
 import server/scenarios { becomes_true }
+import ./helpers/party { stocked }
 import ./main { play }
-import ./party { stocked }
 import ./places
 
 with scenarios

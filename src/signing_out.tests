@@ -1,13 +1,13 @@
 // The ways that a guest's phone can be signed out.
 import test_tabs { BrowserTab, css, open_tab }
 import server/scenarios { anonymous, becomes_true, checkpoint, wait }
-import ./account { joined, mailed_code, sign_in_by_form }
+import ./helpers/accounts { joined, mailed_code, sign_in_by_form }
+import ./helpers/party { Party, with_a_chablis }
+import ./helpers/phones { enter_key, seal, walked_in }
 import ./main { play }
-import ./party { Party, with_a_chablis }
 import ./people
 import ./reset
 import ./seat_keys
-import ./walking_in { enter_key, seal, walked_in }
 
 with scenarios, test_tabs
 

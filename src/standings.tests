@@ -1,9 +1,10 @@
 import test_tabs { BrowserTab, css }
 import server/scenarios { TestClient, becomes_true }
 import ./cellar
-import ./main { play }
 import ./evenings { Details }
-import ./party { Party, details, host_named, stocked, with_a_chablis }
+import ./helpers/accounts { host_named }
+import ./helpers/party { Party, details, stocked, with_a_chablis }
+import ./main { play }
 import ./serving
 import ./state { BottleNumber, Seat, UserName }
 

@@ -4,15 +4,15 @@ import tasks
 import test_tabs { BrowserTab, css, open_tab }
 import server/scenarios { TestClient, anonymous, as_user, checkpoint, wait }
 import ./account
-import ./account { mailed_code, sign_in_by_form, signed_in }
 import ./evenings
 import ./guests
+import ./helpers/accounts { mailed_code, sign_in_by_form, signed_in }
+import ./helpers/party { details, hugos_evening, stocked }
+import ./helpers/phones { by_key, creating_account, key_refusal, seal, walked_in }
 import ./main { play }
-import ./party { Party, details, hugos_evening, stocked }
 import ./people
-import ./seat_keys { by_key, refusal }
+import ./seat_keys
 import ./seats
-import ./walking_in { seal, walked_in }
 
 with scenarios
 
@@ -24,13 +24,6 @@ fn create_by_form(tab: BrowserTab, login: Str, name: Str) {
   tab.click("Join")
   tab.type("Code", mailed_code(login, since))
   tab.click("Join")
-}
-
-// Has a code mailed to a guest, and returns the call that brings it.
-pub fn creating(guest: TestClient, name: Str = "Gilbert") -> ExportCall<()> {
-  since = checkpoint()
-  guest.send(Server.guests.create_account(name, "{name}@example.com", "a-password", none))
-  Server.guests.create_account(name, "{name}@example.com", "a-password", mailed_code(name, since))
 }
 
 test "a guest creates an account after the end, but not with an address that's taken"
@@ -57,7 +50,8 @@ test "a guest creates an account after the end, but not with an address that's t
     gil.click("Use another address")
     create_by_form(gil, "gil", "Gilbert")
     expect gil.value("Name") == "Gilbert" and not gil.is_visible("Seat key")
-    expect party.totals() == [("Gil", 6), ("Ann", 0)] and refusal(key) == refusal("ACDEFHJKMNPQ")
+    expect party.totals() == [("Gil", 6), ("Ann", 0)]
+      and key_refusal(key) == key_refusal("ACDEFHJKMNPQ")
     expect party.host.send(Server.seats.guest_list(party.id)).guest_ids.is_empty()
 
     tab = open_tab("/", browser: "second")
@@ -82,7 +76,7 @@ test "a guest who creates an account mid-evening keeps their one seat, or stays 
 
     is_removed = each(false, true)
     if is_removed { party.remove_taster("Gil") }
-    gil = as_user("gil").with_login(guest.post_call(creating(guest)))
+    gil = as_user("gil").with_login(guest.post_call(creating_account(guest)))
     if is_removed {
       expect gil.send(Server.seats.join(party.code())) fails e and e.message.contains("removed you")
       expect gil.send(Server.evenings.mine()).is_empty() and party.seated_names().is_empty()
@@ -133,7 +127,10 @@ test "if a key is used while an account is being created, just one of them gets 
     party = stocked()
     gil = party.walk_in("Gil")
     key = gil.send(Server.seat_keys.renew())
-    calls = [gil.new_call(creating(gil)), anonymous().new_call(Server.seat_keys.use_key(key))]
+    calls = [
+      gil.new_call(creating_account(gil)),
+      anonymous().new_call(Server.seat_keys.use_key(key)),
+    ]
     delay = each(0ms, 1ms, 20ms)
     replies = simulate(only: [], () => tasks.map_index(2, i => {
       if i == 1 { wait(delay) }

@@ -5,8 +5,9 @@ import ../share/scoring { Stakes }
 import ./cellar
 import ./evenings
 import ./evenings { Details }
+import ./helpers/accounts { host_named }
+import ./helpers/party { Party, details, hugos_evening, planned }
 import ./main { play }
-import ./party { Party, details, host_named, hugos_evening, planned }
 import ./planting
 import ./standings
 import ./state { BottleNumber }

@@ -1,49 +1,15 @@
 // Guests at their phones, from the front page on.
 import test_tabs { BrowserTab, css, open_tab }
 import server/scenarios { becomes_true, checkpoint, kill, start, wait }
-import ./account { join_by_form, signed_in }
 import ./evenings
-import ./main { play }
-import ./party { Party, hugos_evening, stocked }
-import ./seats
 import ./guests
+import ./helpers/accounts { join_by_form, signed_in }
+import ./helpers/party { hugos_evening, stocked }
+import ./helpers/phones { at_the_door, enter_key, seal, walked_in, write_down_key }
+import ./main { play }
+import ./seats
 
 with scenarios, test_tabs
-
-// Follows the door's link on a new phone, and types a name.
-pub fn at_the_door(party: Party, name: Str) -> BrowserTab {
-  tab = open_tab("/?code={party.code()}", browser: name)
-  tab.type("Your name", name)
-  tab
-}
-
-// Returns their phone, and the key that it showed.
-pub fn walked_in(party: Party, name: Str) -> (BrowserTab, Text) {
-  tab = at_the_door(party, name)
-  tab.click("Walk in")
-  expect tab.address() == "/evenings/{party.id}"
-  (tab, write_down_key(tab))
-}
-
-pub fn write_down_key(tab: BrowserTab) -> Text {
-  key = tab.texts(css(".seat-key"))[0].replace(" ", "")
-  tab.click("I've written it down")
-  key
-}
-
-pub fn enter_key(phone: Str, key: Str) -> BrowserTab {
-  tab = open_tab("/", browser: phone)
-  tab.click("I have a seat key")
-  tab.type("Seat key", key)
-  tab.click("Return to my seat")
-  tab
-}
-
-pub fn seal(tab: BrowserTab, party: Party, number: Int, places: [Str]) {
-  tab.visit("/evenings/{party.id}/bottles/{number}")
-  for place in places { tab.click(place) }
-  tab.click("Seal my guess")
-}
 
 test "a visitor follows the link, gives a name and plays, and only the host sees them marked" {
   play(() => {

@@ -2,10 +2,10 @@ import random
 import tasks
 import test_tabs { BrowserTab }
 import server/scenarios { TestClient, anonymous, as_user, move_clock, wait }
-import ./account { joined }
 import ./guests
+import ./helpers/accounts { joined }
+import ./helpers/party { planned, stocked }
 import ./main { play, play_with }
-import ./party { planned, stocked }
 import ./seat_keys
 import ./seats
 import ./state { UserName }
