@@ -3,10 +3,9 @@ import server/access_test { Customer }
 import server/scenarios { TestClient, anonymous }
 import server/two_worlds
 import ./cellar
-import ./evenings
 import ./guests
 import ./helpers/accounts { invited, joined, signed_in }
-import ./helpers/party { Party, details, stocked }
+import ./helpers/party { Party, details, planned_by, stocked }
 import ./helpers/phones { by_key, creating_account }
 import ./main { play }
 import ./people
@@ -14,7 +13,6 @@ import ./places
 import ./planting
 import ./seat_keys
 import ./seats
-import ./serving
 import ./state { Title, UserName }
 
 // This fails if a user can see or change what's another's, or use what's only for staff. It finds
@@ -62,8 +60,8 @@ fn set_up_users(name: Str) -> Customer {
     (invited("clerk-{name}", :host), invited("left-{name}", :host))
 
   (host, host_id) = invited("host-{name}", :host)
-  party = Party { id: host.send(Server.evenings.plan(details(title_of(name)))), host: copy host }
-  spare_ids = List.filled_by(3, _ => host.send(Server.evenings.plan(details(title_of(name)))))
+  party = planned_by(host, details(title_of(name)))
+  spares = List.filled_by(3, _ => planned_by(host, details(title_of(name))))
 
   // Hosts may see every account, which would count as a leak here. This one gives up the role, and
   // keeps the evening.
@@ -72,11 +70,11 @@ fn set_up_users(name: Str) -> Customer {
   taster = party.seat(name)
   _ = leaver.send(Server.seats.join(party.code()))
   _ = taster.send(party.renaming(taster, "{name} at table"))
-  guest = party.walk_in(UserName.of("{name} walking in") else panic("the name is short"))
+  guest = party.walk_in("{name} walking in")
   _ = guest.send(Server.guests.own_seat())
   use_guests_routes(party, name)
-  use_every_route(party, taster, spare_ids[0])
-  rename_a_place(Party { id: spare_ids[1], host: copy host })
+  use_every_route(party, taster, spares[0])
+  rename_a_place(spares[1])
 
   Customer {
     people: [host, taster, guest],
@@ -89,28 +87,27 @@ fn set_up_users(name: Str) -> Customer {
 
 // The test can't make up these requests, so it's shown one of each. The spare evening is left ready
 // to be ended.
-fn use_every_route(party: Party, taster: TestClient, spare_id: Text) {
+fn use_every_route(party: Party, taster: TestClient, spare: Party) {
   host = party.host
   host.send(party.removal("Sancerre"))
-  host.send(Server.planting.copy_tree(spare_id, party.id))
+  host.send(Server.planting.copy_tree(spare.id, party.id))
   _ = host.send(party.correction(1, "Meursault"))
   host.send(Server.cellar.remove(party.id, party.seen(3)))
   party.pour(1)
   taster.send(party.guess(1, "Burgundy"))
   party.unveil(1)
   party.pour(2)
-  host.send(Server.serving.set_aside(party.id, party.seen(2)))
-  host.send(Server.cellar.add(party.id, 4, party.contents("Italy")))
+  party.set_aside(2)
+  party.add_bottle(4, "Italy")
   party.pour(4)
-  encore = Party { id: spare_id, host: copy host }
-  host.send(Server.cellar.add(encore.id, 1, encore.contents("Italy")))
-  encore.pour(1)
-  encore.unveil(1)
+  spare.add_bottle(1, "Italy")
+  spare.pour(1)
+  spare.unveil(1)
 }
 
 // A guest moves to another phone, and then creates an account.
 fn use_guests_routes(party: Party, name: Str) {
-  first = party.walk_in(UserName.of("{name} staying on") else panic("the name is short"))
+  first = party.walk_in("{name} staying on")
   second = by_key("second-{name}", first.send(Server.seat_keys.renew()))
   second.send(creating_account(second, "stayed-{name}"))
 }

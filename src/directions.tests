@@ -1,10 +1,8 @@
 // Names that run from right to left, or that try to turn the text around them.
 import test_tabs { BrowserTab, css, role }
 import server/scenarios { becomes_true }
-import ./cellar
-import ./evenings
 import ./helpers/accounts { named, rename_account }
-import ./helpers/party { planned, with_a_chablis }
+import ./helpers/party { on_classic_map, planned }
 import ./helpers/phones { seal, walked_in }
 import ./main { play }
 import ./seats
@@ -14,7 +12,7 @@ with scenarios, test_tabs
 
 test "a name that begins with a right-to-left override is shown as nnA on every screen" {
   play(() => {
-    party = with_a_chablis()
+    party = on_classic_map(["Chablis"])
     _ = party.walk_in("Ann")
     (guest, _) = walked_in(party, "\u{202e}nnA")
     expect guest.is_visible("You're seated as nnA")
@@ -31,7 +29,7 @@ test "a name that begins with a right-to-left override is shown as nnA on every 
     room = party.host.open_tab("/room/{party.id}")
     expect [guest, room].all(tab => tab.texts(css(".pin")) == ["nnA 20"])
 
-    party.host.send(Server.evenings.finish(party.id))
+    party.finish()
     guest.visit("/evenings/{party.id}/standings")
     room.reload()
     for tab in [guest, room] {
@@ -43,7 +41,7 @@ test "a name that begins with a right-to-left override is shown as nnA on every 
 
 test "the field for a seat's name follows a rename from another tab" {
   play(() => {
-    party = with_a_chablis()
+    party = on_classic_map(["Chablis"])
     ann = party.seat("Ann")
     tab = ann.open_tab("/evenings/{party.id}")
     for (name, shown) in [("\u{202e}oB", "oB"), ("Cy", "Cy")] {
@@ -55,7 +53,7 @@ test "the field for a seat's name follows a rename from another tab" {
 
 test "the points come after a Hebrew or Arabic name on its pin, as after any other" {
   play(() => {
-    party = with_a_chablis()
+    party = on_classic_map(["Chablis"])
     party.pour(1)
     names: List<UserName> = [
       "דנה",
@@ -130,7 +128,7 @@ test "no screen lets a name's controls through, or lets its direction reach what
     for country in ["Land", "Far"] { party.add_place(none, unruly(country)) }
     party.add_place(party.place(unruly("Land")), unruly("Vale"))
     party.add_place(party.place(unruly("Vale")), unruly("Town"))
-    party.host.send(Server.cellar.add(party.id, 1, party.contents(unruly("Town"))))
+    party.add_bottle(1, unruly("Town"))
 
     (host, evening) = (party.host.open_tab("/"), "/evenings/{party.id}")
     tabs = [host, ann.open_tab("/"), gil.open_tab("/")]
@@ -143,7 +141,7 @@ test "no screen lets a name's controls through, or lets its direction reach what
           check_guessing(host, tabs[1], evening)
         }
         2 => party.unveil(1)
-        else => party.host.send(Server.evenings.finish(party.id))
+        else => party.finish()
       }
 
       for tab in tabs {

@@ -1,7 +1,7 @@
 import test_tabs { css }
 import server/scenarios { becomes_true, wait }
 import ./helpers/accounts { host_named, joined }
-import ./helpers/party { Party, details, stocked }
+import ./helpers/party { details, planned_by, stocked }
 import ./main { play }
 import ./places
 import ./seats
@@ -12,9 +12,9 @@ test "a host plans an evening, and sees those they host or taste at, with the la
     with test_tabs {
   play(() => {
     (hana, hugo) = (host_named("hana"), host_named("hugo"))
-    _ = hana.send(Server.evenings.plan(details("Spring reds", day: 20)))
-    _ = hugo.send(Server.evenings.plan(details("Hugo's secret")))
-    whites = Party { id: hugo.send(Server.evenings.plan(details("Whites", day: 9))), host: hugo }
+    _ = planned_by(hana, details("Spring reds", day: 20))
+    _ = planned_by(hugo, details("Hugo's secret"))
+    whites = planned_by(hugo, details("Whites", day: 9))
     _ = hana.send(Server.seats.join(whites.code()))
     tab = hana.open_tab("/")
     tab.click("Plan an evening")
@@ -37,7 +37,7 @@ test "a taster can't plan an evening" with test_tabs {
   play(() => {
     ann = joined("ann")
     expect not ann.open_tab("/").is_visible("Plan an evening")
-    expect ann.send(Server.evenings.plan(details("Mine"))) fails e and e.kind is :forbidden
+    expect planned_by(ann, details("Mine")) fails e and e.kind is :forbidden
   })
 }
 
@@ -85,7 +85,7 @@ test "ending the evening names its winners" with test_tabs {
     party.pour(1)
     party.seat("ann").send(party.guess(1, "Burgundy"))
     party.seat("bo").send(party.guess(1, bos_guess))
-    expect party.host.send(Server.evenings.finish(party.id)) fails e
+    expect party.finish() fails e
       and e.message == "Bottle 1 is still being tasted. Reveal it or set it aside first."
 
     party.unveil(1)
@@ -105,15 +105,14 @@ test "an evening that has ended can't be joined or changed, and keeps its secret
     (host, ann) = (copy party.host, party.seat("ann"))
     party.pour(1)
     party.unveil(1)
-    host.send(Server.evenings.finish(party.id))
+    party.finish()
 
     ended = "This evening has ended."
     expect party.seat("bo") fails e and e.message == ended
     expect party.pour(2) fails e and e.message == ended
     expect host.send(Server.places.add(party.id, none, "Spain")) fails e and e.message == ended
-    expect host.send(Server.seats.set_seat(party.id, party.taster_id("ann"), :removed)) fails e
-      and e.message == ended
-    expect host.send(Server.seats.set_door(party.id, true)) fails e and e.message == ended
+    expect party.remove_taster("ann") fails e and e.message == ended
+    expect party.close_door() fails e and e.message == ended
     expect ann.send(Server.seats.join(party.code())) == party.id
     expect party.bottle(ann, 2).wine is none
   })

@@ -3,7 +3,6 @@ import server/scenarios { becomes_true, wait }
 import ./helpers/accounts { joined }
 import ./helpers/party { stocked }
 import ./main { play }
-import ./serving
 
 with scenarios
 
@@ -77,7 +76,7 @@ test "only a bottle that's being tasted takes guesses" {
       and e.message == "This evening has no bottle 9."
     expect ann.send(Server.guessing.guess(party.id, 1, "atlantis", "")) fails e
       and e.kind is :not_found
-    party.host.send(Server.serving.set_aside(party.id, party.seen(1)))
+    party.set_aside(1)
     expect ann.send(party.guess(1, "Italy")) fails e
       and e.message == "Bottle 1 has been set aside, so it takes no more guesses."
   })
@@ -88,7 +87,7 @@ test "the host, a stranger and a removed taster can't guess" {
     party = stocked()
     ann = party.seat("ann")
     party.pour(1)
-    party.host.send(Server.seats.set_seat(party.id, party.taster_id("ann"), :removed))
+    party.remove_taster("ann")
     guess = party.guess(1, "Chablis")
     expect party.host.send(guess) fails e
       and e.message == "You know the answers, so you can't guess."
@@ -185,7 +184,7 @@ test "the guess form warns of going past an origin, in the same words for every 
   play(() => {
     party = stocked()
     ann = party.seat("ann")
-    party.host.send(Server.cellar.add(party.id, 4, party.contents("Italy")))
+    party.add_bottle(4, "Italy")
 
     // These are recorded to a village, a region and a country.
     for number in [1, 3, 4] {

@@ -4,7 +4,7 @@ import server/scenarios
 import ./account
 import ./evenings
 import ./helpers/accounts { signed_in }
-import ./helpers/party { details, hugos_evening, planned, stocked }
+import ./helpers/party { details, hugos_evening, planned, planned_by, stocked }
 import ./main { play }
 import ./people
 import ./standings
@@ -21,7 +21,7 @@ test "a guest plays and scores like any taster" {
     expect party.bottle(gil, 1).my_guess?.place == "France › Burgundy › Meursault"
     expect party.bottle(ann, 1).my_guess is none
     party.unveil(1)
-    party.host.send(Server.evenings.finish(party.id))
+    party.finish()
     expect party.totals() == [("Gil", 6), ("ann", 0)] and party.bottle(gil, 1).my_points == 6
     rows = gil.send(Server.standings.table_for(party.id)).rows
     expect rows.map(row => row.taster.is_me) == [true, false]
@@ -40,7 +40,7 @@ test "a guest has one evening, no role, and no place among the people" {
     expect party.seated_names() == ["Gil"] and other.seated_names().is_empty()
     expect gil.send(Server.evenings.summary(other.id)) fails e and e.kind is :not_found
 
-    expect gil.send(Server.evenings.plan(details("Mine"))) fails e and e.kind is :forbidden
+    expect planned_by(gil, details("Mine")) fails e and e.kind is :forbidden
     expect gil.send(Server.people.list()) fails e and e.kind is :forbidden
     expect admin.send(Server.people.list()).map(it => it.name) == ["Admin", "hana", "hugo"]
     taster_id = party.taster_id("Gil")
@@ -82,10 +82,10 @@ test "the rules for a seat are applied again when it's taken, and a refusal rese
       and e.code == "name_taken"
     expect first.send(Server.guests.take_seat(party.code(), none)) fails e
       and e.message == "Enter your name."
-    party.host.send(Server.seats.set_door(party.id, true))
+    party.close_door()
     expect third.send(Server.guests.take_seat(party.code(), "Ivy")) fails e and e.kind is :forbidden
     expect third.send(Server.evenings.summary(party.id)) fails e and e.kind is :not_found
-    party.host.send(Server.seats.set_door(party.id, false))
+    party.open_door()
     expect first.send(Server.guests.take_seat(party.code(), "Ivy")) == party.id
     expect party.seated_names() == ["Gil", "Ivy"]
   })

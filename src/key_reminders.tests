@@ -3,7 +3,7 @@ import random
 import test_server { NetworkMode }
 import test_tabs { BrowserTab, css, open_tab }
 import server/scenarios { TestClient, kill, start, wait }
-import ./helpers/party { with_a_chablis }
+import ./helpers/party { on_classic_map }
 import ./helpers/phones { at_the_door, enter_key, walked_in, write_down_key }
 import ./main { play }
 import ./seat_keys
@@ -17,7 +17,7 @@ fn is_reminded(tab: BrowserTab) -> Bool { tab.is_visible("Get my key") }
 
 test "a guest whose first key is lost, or isn't written down, is reminded until one is" {
   play(() => {
-    party = with_a_chablis()
+    party = on_classic_map(["Chablis"])
     ivy = at_the_door(party, "Ivy")
     (is_lost, reloads) = each((true, true), (true, false), (false, true))
     if is_lost { ivy.set_network(:lost_reply(100), only: renewing) }
@@ -41,7 +41,7 @@ test "a guest whose first key is lost, or isn't written down, is reminded until 
 
 test "so is one whose new key is lost, but not one who has written theirs down" {
   play(() => {
-    party = with_a_chablis()
+    party = on_classic_map(["Chablis"])
     ((gil, _), (ann, anns_key)) = (walked_in(party, "Gil"), walked_in(party, "Ann"))
     gil.click("Seat key")
     gil.set_network(:lost_reply(100), only: renewing)
@@ -63,7 +63,7 @@ test "so is one whose new key is lost, but not one who has written theirs down" 
 
 test "a guest who returns by a key isn't reminded, though they never said that they had it" {
   play(() => {
-    first = at_the_door(with_a_chablis(), "Ivy")
+    first = at_the_door(on_classic_map(["Chablis"]), "Ivy")
     first.click("Walk in")
     second = enter_key("second", first.texts(css(".seat-key"))[0])
     expect second.is_visible("You're seated as Ivy") and not is_reminded(second)
@@ -72,7 +72,7 @@ test "a guest who returns by a key isn't reminded, though they never said that t
 
 test "writing down a key that another tab has replaced doesn't end the reminder" {
   play(() => {
-    first = at_the_door(with_a_chablis(), "Ivy")
+    first = at_the_door(on_classic_map(["Chablis"]), "Ivy")
     first.click("Walk in")
     other = open_tab("/account", browser: "Ivy")
     other.click("Get a new key")
@@ -85,7 +85,7 @@ test "writing down a key that another tab has replaced doesn't end the reminder"
 
 test "a key stays on the screen until the server has heard that it's written down" {
   play(() => {
-    ivy = at_the_door(with_a_chablis(), "Ivy")
+    ivy = at_the_door(on_classic_map(["Chablis"]), "Ivy")
     ivy.click("Walk in")
     ivy.set_network(:offline)
     key = write_down_key(ivy)
@@ -122,7 +122,7 @@ test "whatever is lost or late, a guest sees a key or a reminder, or has written
   set_time_limit(3m)
   play(() => {
     var rng = random.new(u64(each(0..6))), written = List<Text>()
-    party = with_a_chablis()
+    party = on_classic_map(["Chablis"])
     tab = at_the_door(party, "Ivy")
     for step in 0..25 {
       upset_network(tab, edit rng)

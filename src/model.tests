@@ -5,11 +5,9 @@ import calls { ExportCall }
 import random
 import server/scenarios { TestClient, kill, start }
 import ../share/scoring { Stakes }
-import ./evenings
-import ./evenings { Details }
 import ./flight
 import ./helpers/accounts { host_named, joined }
-import ./helpers/party { Party, details }
+import ./helpers/party { Party, details, planned_by }
 import ./main { play }
 import ./room
 import ./seats
@@ -221,11 +219,7 @@ fn compare_phone(model: Model, party: Party, taster: TestClient, name: Str) {
 
 // Ann and Bo have seats from the start, and Cy may come late.
 fn begin(host: TestClient, tasters: [TestClient], stakes: Stakes) -> (Party, Model) {
-  party = Party {
-    id: host.send(Server.evenings.plan(Details { ..details("Harvest"), stakes })),
-    host: copy host,
-  }
-
+  party = planned_by(host, details("Harvest", stakes: stakes))
   party.stock()
   var model = Model { stakes, bottles: Map() }
   model.bottles[1] = ModelBottle { origin: ["France", "Burgundy", "Chablis"] }

@@ -1,11 +1,9 @@
 import test_tabs { css, role }
 import server/scenarios
-import ./cellar
 import ./helpers/accounts { named }
-import ./helpers/party { Party, planned, stocked }
+import ./helpers/party { Party, on_classic_map, planned, stocked }
 import ./helpers/spellings { look_alikes }
 import ./main { play }
-import ./planting
 import ./seats
 
 with scenarios
@@ -149,8 +147,7 @@ test "no name that reads the same as its neighbor's can be added, or given by a 
 
 test "Rhone can't be added beside Rhône" {
   play(() => {
-    party = planned()
-    party.host.send(Server.planting.use_classic_map(party.id))
+    party = on_classic_map([])
     expect party.host.send(Server.places.add(party.id, party.place("France"), "Rhone")) fails e
       and e.message == "Rhône is already there."
   })
@@ -158,10 +155,8 @@ test "Rhone can't be added beside Rhône" {
 
 test "Österreich is listed between New Zealand and Spain" with test_tabs {
   play(() => {
-    party = planned()
-    party.host.send(Server.planting.use_classic_map(party.id))
-    _ = party.host.send(Server.places.add(party.id, none, "Österreich"))
-    party.host.send(Server.cellar.add(party.id, 1, party.contents("Chablis")))
+    party = on_classic_map(["Chablis"])
+    party.add_place(none, "Österreich")
     party.pour(1)
     tab = party.seat("ann").open_tab("/evenings/{party.id}/bottles/1")
     expect tab.texts(css(".step label"))[5..]
@@ -188,7 +183,7 @@ test "every list of places or tasters puts an accented name where its plain one 
     tab.visit("/evenings/{party.id}/tasters")
     expect tab.texts(css(".taster")) == names
 
-    party.host.send(Server.cellar.add(party.id, 1, party.contents("Eva")))
+    party.add_bottle(1, "Eva")
     party.pour(1)
     party.unveil(1)
     tab.visit("/evenings/{party.id}/standings")

@@ -1,9 +1,8 @@
 import test_tabs { css }
 import server/scenarios
 import ../share/tree
-import ./evenings
 import ./helpers/accounts { host_named }
-import ./helpers/party { Party, details, planned }
+import ./helpers/party { details, planned, planned_by }
 import ./main { play }
 import ./seats
 
@@ -27,7 +26,7 @@ test "a copy of an earlier evening's tree can be changed by itself" with test_ta
   play(() => {
     first = planned()
     first.plant()
-    second = Party { ..first, id: first.host.send(Server.evenings.plan(details("Encore"))) }
+    second = planned_by(first.host, details("Encore"))
     tab = second.host.open_tab("/evenings/{second.id}/tree")
     tab.click("Copy its tree")
     expect second.places() == first.places()
@@ -39,7 +38,7 @@ test "a copy of an earlier evening's tree can be changed by itself" with test_ta
 test "nobody copies a tree from someone else's evening, or plants one in it" {
   play(() => {
     (party, hugo) = (planned(), host_named("hugo"))
-    own_id = hugo.send(Server.evenings.plan(details("Hugo's")))
+    own_id = planned_by(hugo, details("Hugo's")).id
     _ = hugo.send(Server.seats.join(party.code()))
     for call in [
       Server.planting.copy_tree(own_id, party.id),

@@ -1,9 +1,7 @@
 import tasks
 import test_tabs { css }
 import server/scenarios { becomes_true, kill, start, wait }
-import ./evenings { Details }
-import ./helpers/accounts { host_named }
-import ./helpers/party { Party, details, stocked }
+import ./helpers/party { stocked }
 import ./main { play }
 import ./serving
 import ./standings
@@ -168,10 +166,7 @@ test "a sealed guess survives a crash or a failing disk, and is scored once" {
 
 test "the evening's own stakes are used on every screen" with test_tabs {
   play(() => {
-    host = host_named("hana")
-    ruthless = Details { ..details("Harvest"), stakes: :ruthless }
-    party = Party { id: host.send(Server.evenings.plan(ruthless)), host }
-    party.stock()
+    party = stocked(stakes: :ruthless)
     party.pour(1)
     tab = party.seat("ann").open_tab("/evenings/{party.id}/bottles/1")
     for place in ["France", "Burgundy", "Meursault"] { tab.click(place) }

@@ -4,11 +4,9 @@ import server/scenarios { TestClient, becomes_true, wait }
 import ../share/scoring
 import ../share/tree { Place }
 import ./cellar { Contents }
-import ./evenings
 import ./helpers/accounts { host_named, named }
-import ./helpers/party { Party, details, planned, stocked }
+import ./helpers/party { Party, details, on_classic_map, planned_by, stocked }
 import ./main { play }
-import ./planting
 import ./seats
 import ./state { BottleNumber, Label, Title }
 
@@ -39,7 +37,7 @@ test "the big screen follows the evening, and shows nothing before its reveal" w
     ann.send(party.guess(1, "Chablis"))
     party.unveil(1)
     expect becomes_true(5s, () => tab.texts(css(".pin")) == ["ann 20"])
-    party.host.send(Server.evenings.finish(party.id))
+    party.finish()
     expect becomes_true(5s, () => tab.is_visible("ann wins the evening"))
   })
 }
@@ -101,10 +99,7 @@ test "the standings stay on the big screen when a flight of six is out" with tes
   play(() => {
     party = stocked()
     tasters = ["ann", "bo", "cy", "di"].map(name => party.seat(name))
-    for number in 4..=6 {
-      party.host.send(Server.cellar.add(party.id, number, party.contents("Italy")))
-    }
-
+    for number in 4..=6 { party.add_bottle(number, "Italy") }
     for number in 1..=6 { party.pour(number) }
     tasters[0].send(party.guess(3, "France"))
     party.unveil(1)
@@ -123,10 +118,7 @@ test "the bottles and the standings fit the big screen for two dozen tasters, ho
   play(() => {
     party = stocked()
     for i in 1..=24 { _ = party.seat("guest{i}") }
-    for number in 4..=14 {
-      party.host.send(Server.cellar.add(party.id, number, party.contents("Italy")))
-    }
-
+    for number in 4..=14 { party.add_bottle(number, "Italy") }
     party.pour(1)
     if each(false, true) { party.unveil(1) }
     tab = party.host.open_tab("/room/{party.id}")
@@ -166,7 +158,7 @@ test "the big screen says when it's waiting for a bottle, and when nobody has sc
     party.pour(2)
     ann.send(party.guess(2, "Italy"))
     party.unveil(2)
-    party.host.send(Server.evenings.finish(party.id))
+    party.finish()
     expect becomes_true(5s, () => tab.texts(css("main")) == ["Nobody scored this evening"])
   })
 }
@@ -181,7 +173,7 @@ test "the big screen has something to say at every turn of an evening" with test
         1 => party.pour(1)
         2 => if has_guess { party.seat("ann").send(party.guess(1, "France")) }
         3 => if is_revealed { party.unveil(1) } else { party.set_aside(1) }
-        4 => party.host.send(Server.evenings.finish(party.id))
+        4 => party.finish()
         else => {}
       }
 
@@ -197,18 +189,6 @@ test "the big screen has something to say at every turn of an evening" with test
 
 // Each screen's width and height, and the height of a pin that has the smallest text allowed there.
 const screens: List<(Int, Int, F64)> = [(1920, 1080, 20.6), (1280, 720, 13.7), (1024, 768, 12.7)]
-
-// Hana's evening on the classic map, with a second bottle that's still to come.
-fn on_classic_map(origin: Str) -> Party {
-  party = planned()
-  party.host.send(Server.planting.use_classic_map(party.id))
-  for number in 1..=2 {
-    party.host.send(Server.cellar.add(party.id, number, party.contents(origin)))
-  }
-
-  party.pour(1)
-  party
-}
 
 // Expects all of the reveal to be inside each screen, with just these pins and the way to the
 // origin.
@@ -236,7 +216,8 @@ fn check_reveal(party: Party, way: [Text], pins: [Text]) {
 test "twenty tasters who went all over the map are all on the big screen" with test_tabs {
   set_time_limit(3m)
   play(() => {
-    party = on_classic_map("Meursault")
+    party = on_classic_map(["Meursault", "Meursault"])
+    party.pour(1)
     guesses: List<(Text, Text, Int)> = [
       ("Ann", "Meursault", 20), ("Bo", "Chablis", 6), ("Cy", "France", 4), ("Di", "Sancerre", 0),
       ("Ed", "Italy", 0), ("Flo", "Burgundy", 10), ("Gus", "Sonoma", 0), ("Hal", "Volnay", 6),
@@ -288,7 +269,8 @@ fn check_round(party: Party, number: BottleNumber, origin: Place, guesses: [(Tes
 test "two dozen tasters are all on the big screen, whatever they guessed" with test_tabs {
   set_time_limit(5m)
   play(() => {
-    party = on_classic_map("Meursault")
+    party = on_classic_map(["Meursault", "Meursault"])
+    party.pour(1)
     tasters = List.filled_by(24, i => party.seat(wide_name(i)))
     all = party.places()
     var rng = random.new(1)
@@ -306,9 +288,8 @@ test "two dozen tasters are all on the big screen, whatever they guessed" with t
 test "they are even with the longest title, label and places that there can be" with test_tabs {
   set_time_limit(5m)
   play(() => {
-    host = host_named("hana")
     title = Title.of("W".repeat(80)) else panic("it's short enough")
-    party = Party { id: host.send(Server.evenings.plan(details(title))), host }
+    party = planned_by(host_named("hana"), details(title))
     names = List.filled_by(6, i => "W".repeat(48) + wide_name(i))
 
     // The even ones are the way to the origin, and each odd one is a wrong turn.
@@ -332,7 +313,8 @@ test "they are even with the longest title, label and places that there can be" 
 test "in a larger crowd, the big screen keeps the best scores and counts the rest" with test_tabs {
   set_time_limit(3m)
   play(() => {
-    party = on_classic_map("Meursault")
+    party = on_classic_map(["Meursault", "Meursault"])
+    party.pour(1)
     (right, wrong) = (party.guess(1, "France"), party.guess(1, "Italy"))
     for i in 10..40 {
       party.seat("guest{i}").send(if i < 16 { wrong } else { right })
@@ -352,7 +334,8 @@ test "names that are too long to fit cost the lowest scores their pins, and are 
     with test_tabs {
   set_time_limit(3m)
   play(() => {
-    party = on_classic_map("Meursault")
+    party = on_classic_map(["Meursault", "Meursault"])
+    party.pour(1)
     for i in 0..23 {
       taster = named("guest{i}", "W".repeat(88) + wide_name(i))
       _ = taster.send(Server.seats.join(party.code()))

@@ -5,7 +5,7 @@ import test_tabs { BrowserTab, role }
 import unicode
 import server/scenarios
 import ../share/tree { PlaceName }
-import ./helpers/party { Party, planned, with_a_chablis }
+import ./helpers/party { Party, on_classic_map, planned }
 import ./helpers/spellings { Reading, any_reading }
 import ./main { play }
 import ./places
@@ -32,7 +32,7 @@ fn offered(tab: BrowserTab, typed: Str) -> List<Text> {
 
 test "a place is found whatever spaces, hyphens and accents it's typed with" {
   play(() => {
-    party = with_a_chablis()
+    party = on_classic_map(["Chablis"])
     tab = if each(false, true) { correcting_a_bottle(party) } else { adding_a_bottle(party) }
     for (typed, village) in [
       ("Chablis ", "Burgundy › Chablis"),
@@ -61,7 +61,7 @@ test "a place is found whatever spaces, hyphens and accents it's typed with" {
 
 test "Chateauneuf du Pape can't be added beside Châteauneuf-du-Pape, or given by a rename" {
   play(() => {
-    party = with_a_chablis()
+    party = on_classic_map(["Chablis"])
     for reply in [
       party.host.post_call(
         Server.places.add(party.id, party.place("Rhône"), "Chateauneuf du Pape")
@@ -81,7 +81,7 @@ test "Chateauneuf du Pape can't be added beside Châteauneuf-du-Pape, or given b
 
 test "a place with a curly apostrophe is refused beside one with a straight one, and finds it" {
   play(() => {
-    party = with_a_chablis()
+    party = on_classic_map(["Chablis"])
     party.add_place(party.place("France"), "Côte d'Or")
     expect party.host.send(Server.places.add(party.id, party.place("France"), "Côte d’Or")) fails e
       and e.message == "Côte d'Or is already there."
@@ -91,7 +91,7 @@ test "a place with a curly apostrophe is refused beside one with a straight one,
 
 test "a Greek name is found without its accent, so that nobody is told to add it again" {
   play(() => {
-    party = with_a_chablis()
+    party = on_classic_map(["Chablis"])
     party.add_place(none, "Ελλάδα")
     expect offered(adding_a_bottle(party), "ελλαδα") == ["Ελλάδα"]
   })

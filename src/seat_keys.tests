@@ -20,11 +20,11 @@ test "a key moves a seat from phone to phone, whatever the door says, and signs 
     phone.send(party.guess(1, "Chablis"))
     for step in 0..4 {
       match step {
-        1 => party.host.send(Server.seats.set_door(party.id, true))
+        1 => party.close_door()
         2 => party.host.send(Server.seats.set_accounts_only(party.id, true))
         3 => {
           party.unveil(1)
-          party.host.send(Server.evenings.finish(party.id))
+          party.finish()
         }
         else => {}
       }
@@ -59,7 +59,7 @@ test "a new key ends the old one, and a removed guest is only told so" {
     third = gil.send(Server.seat_keys.renew())
     expect [first, second, third].map(key => gil.send(Server.seat_keys.note_written(key)))
       == [false, false, true]
-    party.host.send(Server.seats.set_seat(party.id, party.taster_id("Gil"), :seated))
+    party.let_back("Gil")
     expect party.bottle(by_key("tablet", third), 1).my_points == 20
     expect party.totals() == [("Gil", 20)]
     for key in [first, second, third] {

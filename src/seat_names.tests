@@ -8,7 +8,7 @@ import ./account
 import ./evenings
 import ./guests
 import ./helpers/accounts { named, rename_account }
-import ./helpers/party { Party, planned, stocked, with_a_chablis }
+import ./helpers/party { Party, on_classic_map, planned, stocked }
 import ./helpers/phones { at_the_door }
 import ./helpers/spellings { Reading, any_reading }
 import ./main { play }
@@ -81,7 +81,7 @@ test "renaming an account changes no seat, during the tasting or after it" with 
     ann.send(party.guess(1, "Chablis"))
     bob.send(party.guess(1, "France"))
     party.unveil(1)
-    party.host.send(Server.evenings.finish(party.id))
+    party.finish()
     rename_account(ann, "Bob")
     if each(false, true) {
       kill()
@@ -99,11 +99,8 @@ test "renaming an account changes no seat, during the tasting or after it" with 
 test "an apostrophe, a blank or a hyphen doesn't make another name, at the door or in a rename"
     with test_tabs {
   play(() => {
-    party = with_a_chablis()
-    for name in ["Ann", "O'Brien", "Anne-Marie"] {
-      _ = party.walk_in(UserName.of(name) else panic("a name"))
-    }
-
+    party = on_classic_map(["Chablis"])
+    for name in ["Ann", "O'Brien", "Anne-Marie"] { _ = party.walk_in(name) }
     visitor = at_the_door(party, "Cy")
     bo = party.walk_in("Bo").open_tab("/evenings/{party.id}")
     taken = "Someone at this evening already has that name. Choose another."
@@ -158,7 +155,7 @@ test "no two seats read the same, and none is renamed from the first pour on" (s
     for step in 0..45 {
       if step == 15 { party.pour(1) }
       if step == 25 { party.unveil(1) }
-      if step == 35 { party.host.send(Server.evenings.finish(party.id)) }
+      if step == 35 { party.finish() }
       if step >= 15 { fixed = names_at(party) }
 
       (person, name) = (people[rng.below(people.size)], any_name(edit rng))
@@ -218,7 +215,7 @@ test "just the names that read the same as a seat's are refused, however they're
 
 test "a name that counts as nothing but spaces is refused wherever a name is given" {
   play(() => {
-    party = with_a_chablis()
+    party = on_classic_map(["Chablis"])
     (ann, gil, ned) = (party.seat("Ann"), party.walk_in("Gil"), party.arrive("Ned"))
     (bo, host, spain) = (named("bo", "Bo"), copy party.host, party.place("Spain"))
     for blank in ["\u{2800}", " \u{2800}\u{200b}", "\u{202e}", "\u{3164}", "–"] {

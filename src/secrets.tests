@@ -32,13 +32,13 @@ test "a bottle that's set aside keeps its origin secret, even once the evening h
   hide_an_origin(party => {
     party.pour(4)
     party.set_aside(4)
-    if has_ended { party.host.send(Server.evenings.finish(party.id)) }
+    if has_ended { party.finish() }
   })
 }
 
 test "a bottle that was never poured keeps its origin secret when the evening ends" {
   set_time_limit(10m)
-  hide_an_origin(party => party.host.send(Server.evenings.finish(party.id)))
+  hide_an_origin(party => party.finish())
 }
 
 // Bottle 4 is a Sancerre in one world and from Italy in the other. `go_on` plays what becomes of
@@ -124,7 +124,7 @@ test "the guesses for a bottle that's set aside stay secret, even once the eveni
   hide_a_guess(party => {
     party.set_aside(1)
     expect party.unveil(1) fails e and e.kind is :invalid
-    if has_ended { party.host.send(Server.evenings.finish(party.id)) }
+    if has_ended { party.finish() }
   })
 }
 

@@ -2,7 +2,7 @@
 import test_tabs { BrowserTab, css, open_tab }
 import server/scenarios { anonymous, becomes_true, checkpoint, wait }
 import ./helpers/accounts { joined, mailed_code, sign_in_by_form }
-import ./helpers/party { Party, with_a_chablis }
+import ./helpers/party { Party, on_classic_map }
 import ./helpers/phones { enter_key, seal, walked_in }
 import ./main { play }
 import ./people
@@ -34,7 +34,7 @@ fn choose_password(tab: BrowserTab, link: Str) {
 
 test "a guest who chooses a password is warned before they're signed out, and can stay" {
   play(() => {
-    party = with_a_chablis()
+    party = on_classic_map(["Chablis"])
     (gil, key) = walked_in(party, "Gil")
     party.pour(1)
     seal(gil, party, 1, ["France", "Burgundy", "Chablis"])
@@ -62,7 +62,7 @@ test "a guest who chooses a password is warned before they're signed out, and ca
 
 test "a visitor or someone with an account gets no warning when they choose a password" {
   play(() => {
-    party = with_a_chablis()
+    party = on_classic_map(["Chablis"])
     link = mailed_link(party, false)
     tab = open_tab("/")
     login = each("nobody", "hana", "gil")
@@ -79,7 +79,7 @@ test "a visitor or someone with an account gets no warning when they choose a pa
 
 test "a tab that was opened before a guest sat down warns them too" {
   play(() => {
-    party = with_a_chablis()
+    party = on_classic_map(["Chablis"])
     earlier = open_tab("/", browser: "Gil")
     has_link = each(true, false)
     if has_link { choose_password(earlier, mailed_link(party, true)) }
@@ -104,7 +104,7 @@ test "a tab that was opened before a guest sat down warns them too" {
 
 test "a phone whose seat has moved to another has nothing to be warned of" {
   play(() => {
-    party = with_a_chablis()
+    party = on_classic_map(["Chablis"])
     (first, key) = walked_in(party, "Gil")
     _ = enter_key("second", key)
     expect becomes_true(1m, () => first.is_visible("Your session has ended."))

@@ -1,11 +1,7 @@
 import test_tabs { BrowserTab, css }
 import server/scenarios { TestClient, becomes_true }
-import ./cellar
-import ./evenings { Details }
-import ./helpers/accounts { host_named }
-import ./helpers/party { Party, details, stocked, with_a_chablis }
+import ./helpers/party { Party, on_classic_map, planned, stocked }
 import ./main { play }
-import ./serving
 import ./state { BottleNumber, Seat, UserName }
 
 with scenarios
@@ -52,7 +48,7 @@ test "a bottle that's set aside doesn't count, and nor does a taster while they'
     ann.send(party.guess(2, "Barolo"))
     bo.send(party.guess(1, "Chablis"))
     party.unveil(1)
-    party.host.send(Server.serving.set_aside(party.id, party.seen(2)))
+    party.set_aside(2)
 
     for (seat, expected) in [(Seat.removed, "1 ann 4"), (Seat.seated, "1 bo 20, 2 ann 4")] {
       party.host.send(Server.seats.set_seat(party.id, party.taster_id("bo"), seat))
@@ -64,9 +60,8 @@ test "a bottle that's set aside doesn't count, and nor does a taster while they'
 
 test "the guide gives the evening's own stakes" with test_tabs {
   play(() => {
-    host = host_named("hana")
-    id = host.send(Server.evenings.plan(Details { ..details("Harvest"), stakes: :ruthless }))
-    tab = host.open_tab("/evenings/{id}/standings")
+    party = planned(stakes: :ruthless)
+    tab = party.host.open_tab("/evenings/{party.id}/standings")
     expect tab.texts(css(".guide dd"))
       == ["+4", "0 if wrong", "+6", "−3 if wrong", "+10", "−8 if wrong"]
   })
@@ -87,10 +82,7 @@ test "more points mean a better rank, and equal points the same one" (totals: Li
 fn play_alone(party: Party, taster: TestClient, bottles: Int) {
   for count in 1..=bottles {
     number = BottleNumber.of(count) else panic("too many bottles")
-    if number > 1 {
-      party.host.send(Server.cellar.add(party.id, number, party.contents("Chablis")))
-    }
-
+    if number > 1 { party.add_bottle(number, "Chablis") }
     party.pour(number)
     taster.send(party.guess(number, "Chablis"))
     party.unveil(number)
@@ -106,15 +98,13 @@ fn is_in_sight(tab: BrowserTab, selector: Str, width: Int) -> Bool {
   })
 }
 
-fn name_of(text: Str) -> UserName { UserName.of(Text(text)) else panic("not a name") }
-
 test "a long name hides nobody's total on a phone, and each bottle's points can be reached"
     with test_tabs {
   set_time_limit(3m)
   play(() => {
-    party = with_a_chablis()
+    party = on_classic_map(["Chablis"])
     names = ["Christopher Montgomery", "A".repeat(100), "Bo"]
-    tasters = names.map(name => party.walk_in(name_of(name)))
+    tasters = names.map(name => party.walk_in(name))
     play_alone(party, tasters[0], 6)
     for taster in tasters {
       tab = taster.open_tab("/evenings/{party.id}/standings")
@@ -137,15 +127,15 @@ test "from 360 pixels up, every rank, name and total is in sight, however wide t
     with test_tabs {
   set_time_limit(5m)
   play(() => {
-    party = with_a_chablis()
+    party = on_classic_map(["Chablis"])
     names = ["W", "Wm ", "酒", "ש", "🍷", "Montgomery-"].flat_map(
       part => [15, 100].map(size => Text(part.repeat(100).first_chars(size)))
     )
-    tasters = names.map(name => party.walk_in(name_of(name)))
+    tasters = names.map(name => party.walk_in(name))
 
     // The leader's total has four digits, and the viewer climbs at the last reveal.
     play_alone(party, tasters[0], 50)
-    party.host.send(Server.cellar.add(party.id, 99, party.contents("Chablis")))
+    party.add_bottle(99, "Chablis")
     party.pour(99)
     tasters[1].send(party.guess(99, "Chablis"))
     tasters[2].send(party.guess(99, "France"))

@@ -7,7 +7,7 @@ import ./account
 import ./evenings
 import ./guests
 import ./helpers/accounts { mailed_code, sign_in_by_form, signed_in }
-import ./helpers/party { details, hugos_evening, stocked }
+import ./helpers/party { details, hugos_evening, planned_by, stocked }
 import ./helpers/phones { by_key, creating_account, key_refusal, seal, walked_in }
 import ./main { play }
 import ./people
@@ -35,7 +35,7 @@ test "a guest creates an account after the end, but not with an address that's t
     party.pour(1)
     seal(gil, party, 1, ["France", "Burgundy", "Meursault"])
     party.unveil(1)
-    party.host.send(Server.evenings.finish(party.id))
+    party.finish()
 
     gil.click("Your account")
     create_by_form(gil, "ann", "Gilbert")
@@ -80,7 +80,7 @@ test "a guest who creates an account mid-evening keeps their one seat, or stays 
     if is_removed {
       expect gil.send(Server.seats.join(party.code())) fails e and e.message.contains("removed you")
       expect gil.send(Server.evenings.mine()).is_empty() and party.seated_names().is_empty()
-      party.host.send(Server.seats.set_seat(party.id, party.taster_id("Gil"), :seated))
+      party.let_back("Gil")
     }
 
     expect gil.send(Server.seats.join(party.code())) == party.id
@@ -94,7 +94,7 @@ test "a guest who creates an account mid-evening keeps their one seat, or stays 
     person = admin.send(Server.people.list()).first_where(it => it.name == "Gilbert")
       else panic("not listed")
     admin.send(Server.people.set_role(person.id, :host))
-    _ = gil.send(Server.evenings.plan(details("Mine", day: 2)))
+    _ = planned_by(gil, details("Mine", day: 2))
     expect gil.send(Server.evenings.mine()).map(it => it.is_host) == [true, false]
   })
 }

@@ -1,41 +1,18 @@
 // What a score is out of, and what's still to play for.
 import test_tabs { BrowserTab, css }
 import server/scenarios { TestClient, becomes_true, kill, start, wait }
-import ../share/scoring { Stakes }
 import ./cellar
-import ./evenings
-import ./evenings { Details }
-import ./helpers/accounts { host_named }
-import ./helpers/party { Party, details, hugos_evening, planned }
+import ./helpers/party { Party, hugos_evening, on_classic_map, planned }
 import ./main { play }
-import ./planting
 import ./standings
-import ./state { BottleNumber }
 
 with scenarios
 
-// Hana's evening on the classic map, where Ann has an account and Gil is a guest. Bottle 2 is a
-// Barolo, and bottle 3 a Sancerre.
-fn hanas_evening(
-  first: Str = "Chablis",
-  stakes: Stakes = :classic,
-) -> (Party, TestClient, TestClient) {
-  host = host_named("hana")
-  party = Party {
-    id: host.send(Server.evenings.plan(Details { ..details("Harvest"), stakes })),
-    host,
-  }
+const villages: [Str] = ["Chablis", "Barolo", "Sancerre"]
 
-  party.host.send(Server.planting.use_classic_map(party.id))
-  add_bottle(party, 1, first)
-  add_bottle(party, 2, "Barolo")
-  add_bottle(party, 3, "Sancerre")
-  (ann, gil) = (party.seat("Ann"), party.walk_in("Gil"))
-  (party, ann, gil)
-}
-
-fn add_bottle(party: Party, number: BottleNumber, place: Str) {
-  party.host.send(Server.cellar.add(party.id, number, party.contents(place)))
+// Ann has an account, and Gil is a guest.
+fn seat_ann_and_gil(party: Party) -> (TestClient, TestClient) {
+  (party.seat("Ann"), party.walk_in("Gil"))
 }
 
 // Each of these people's standings, and then the big screen.
@@ -64,7 +41,8 @@ test "a score is out of what the bottle's own origin earns" with test_tabs {
       ("Rioja", 10, ("Rioja", "10 out of 10"), ("Haro", "6 out of 10")),
       ("Spain", 4, ("Spain", "4 out of 4"), ("Rioja", "2 out of 4")),
     )
-    (party, ann, gil) = hanas_evening(first: origin)
+    party = on_classic_map([origin, "Barolo", "Sancerre"])
+    (ann, gil) = seat_ann_and_gil(party)
     party.pour(1)
     ann.send(party.guess(1, anns_guess))
     gil.send(party.guess(1, gils_guess))
@@ -79,7 +57,8 @@ test "everyone's standings and the big screen have the same lines, from the firs
     with test_tabs {
   set_time_limit(3m)
   play(() => {
-    (party, ann, gil) = hanas_evening()
+    party = on_classic_map(villages)
+    (ann, gil) = seat_ann_and_gil(party)
     party.pour(1)
     ann.send(party.guess(1, "Meursault"))
     gil.send(party.guess(1, "Chablis"))
@@ -100,7 +79,8 @@ test "the winner's points are out of the revealed bottles', and a restart change
     with test_tabs {
   set_time_limit(3m)
   play(() => {
-    (party, ann, gil) = hanas_evening()
+    party = on_classic_map(villages)
+    (ann, gil) = seat_ann_and_gil(party)
     for number in 1..=2 {
       party.pour(number)
       gil.send(party.guess(number, ["Chablis", "Piedmont"][number - 1]))
@@ -110,7 +90,7 @@ test "the winner's points are out of the revealed bottles', and a restart change
 
     tabs = open_standings(party, [ann, gil])
     check_lines(tabs, lines_for(40, 20))
-    party.host.send(Server.evenings.finish(party.id))
+    party.finish()
     for is_restarted in [false, true] {
       if is_restarted {
         kill()
@@ -132,7 +112,8 @@ test "the winner's points are out of the revealed bottles', and a restart change
 test "what's still to play for follows the host's changes to the bottles" with test_tabs {
   set_time_limit(3m)
   play(() => {
-    (party, ann, _) = hanas_evening()
+    party = on_classic_map(villages)
+    (ann, _) = seat_ann_and_gil(party)
     party.pour(1)
     party.unveil(1)
     tabs = open_standings(party, [ann])
@@ -140,7 +121,7 @@ test "what's still to play for follows the host's changes to the bottles" with t
     party.pour(2)
     party.set_aside(2)
     check_lines(tabs, lines_for(20, 20))
-    add_bottle(party, 4, "Gavi")
+    party.add_bottle(4, "Gavi")
     check_lines(tabs, lines_for(20, 40))
     party.host.send(Server.cellar.remove(party.id, party.seen(3)))
     check_lines(tabs, lines_for(20, 20))
@@ -151,7 +132,8 @@ test "when every bottle is revealed there are none left to play, for a latecomer
     with test_tabs {
   set_time_limit(3m)
   play(() => {
-    (party, ann, _) = hanas_evening(stakes: :ruthless)
+    party = on_classic_map(villages, stakes: :ruthless)
+    (ann, _) = seat_ann_and_gil(party)
     for number in 1..=3 {
       party.pour(number)
       party.unveil(number)
@@ -159,7 +141,7 @@ test "when every bottle is revealed there are none left to play, for a latecomer
 
     tabs = open_standings(party, [ann, party.walk_in("Ivy")])
     check_lines(tabs, ["Best possible so far: 60", "No bottles left to play"])
-    add_bottle(party, 4, "Volnay")
+    party.add_bottle(4, "Volnay")
     check_lines(tabs, lines_for(60, 20))
   })
 }
@@ -167,11 +149,12 @@ test "when every bottle is revealed there are none left to play, for a latecomer
 test "an evening that ends with no reveal has neither line" with test_tabs {
   set_time_limit(3m)
   play(() => {
-    (party, ann, _) = hanas_evening()
+    party = on_classic_map(villages)
+    (ann, _) = seat_ann_and_gil(party)
     party.pour(1)
     party.set_aside(1)
     check_lines(open_standings(party, [ann]), [])
-    party.host.send(Server.evenings.finish(party.id))
+    party.finish()
     check_lines(open_standings(party, [ann]), [])
   })
 }
@@ -179,12 +162,10 @@ test "an evening that ends with no reveal has neither line" with test_tabs {
 test "both lines fit a full big screen, and the guess form has its note" with test_tabs {
   set_time_limit(3m)
   play(() => {
-    (party, ann, gil) = hanas_evening()
+    party = on_classic_map(villages)
+    (ann, gil) = seat_ann_and_gil(party)
     last = each(3, 99)  // With every number in use, the second line is as long as it gets.
-    for number in 4..=last {
-      add_bottle(party, BottleNumber.of(number) else panic("it's small"), "Gavi")
-    }
-
+    for number in 4..=last { party.add_bottle(number, "Gavi") }
     party.pour(1)
     places = party.places()
     for i, taster in [copy ann, gil] + List.filled_by(22, i => party.seat("Taster{i}")) {
@@ -230,7 +211,8 @@ test "the lines don't tell how far down the tree a bottle is recorded, until its
   set_time_limit(3m)
   play(() => {
     (origin, top_score) = each(("France", 4), ("Loire", 10), ("Sancerre", 20))
-    (party, ann, _) = hanas_evening()
+    party = on_classic_map(villages)
+    (ann, _) = seat_ann_and_gil(party)
     for number in 2..=3 { _ = party.host.send(party.correction(number, origin)) }
     for number in 1..=2 { party.pour(number) }
     party.unveil(1)
@@ -250,7 +232,7 @@ test "a remaining bottle counts as the deepest place on its own evening's tree" 
     party = planned()
     hugos_evening().plant()
     party.add_place(none, "France")
-    for number in 1..=3 { add_bottle(party, number, "France") }
+    for number in 1..=3 { party.add_bottle(number, "France") }
     ann = party.seat("Ann")
 
     // She can't see the tree yet, so she's told nothing of how deep it goes.

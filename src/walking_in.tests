@@ -1,7 +1,6 @@
 // Guests at their phones, from the front page on.
 import test_tabs { BrowserTab, css, open_tab }
 import server/scenarios { becomes_true, checkpoint, kill, start, wait }
-import ./evenings
 import ./guests
 import ./helpers/accounts { join_by_form, signed_in }
 import ./helpers/party { hugos_evening, stocked }
@@ -29,7 +28,7 @@ test "a visitor follows the link, gives a name and plays, and only the host sees
     hana = party.host.open_tab("/evenings/{party.id}/tasters")
     expect hana.count(css("li", showing: "Guest")) == 1
     expect hana.has_text(css("li", showing: "Gil"), "Guest")
-    party.host.send(Server.evenings.finish(party.id))
+    party.finish()
     for tab in [hana, gil] {
       tab.visit("/evenings/{party.id}/standings")
       expect tab.screen().contains("Gil") and not tab.screen().contains("Guest")
@@ -48,17 +47,17 @@ test "a visitor is refused a name that's taken, a closed door and an evening tha
     tab.click("Walk in")
     expect tab.is_visible("You're seated as Ann B.")
 
-    party.host.send(Server.seats.set_door(party.id, true))
+    party.close_door()
     ivy = at_the_door(party, "Ivy")
     ivy.click("Walk in")
     expect ivy.is_visible("The door is closed. Ask your host to open it.")
     expect not ivy.received_text().contains(party.id)
       and not ivy.received_text().contains("Harvest")
 
-    party.host.send(Server.seats.set_door(party.id, false))
+    party.open_door()
     party.pour(1)
     party.unveil(1)
-    party.host.send(Server.evenings.finish(party.id))
+    party.finish()
     ivy.click("Walk in")
     expect ivy.is_visible("This evening has ended.")
     ivy.type("Door code", "OOOOOO")
@@ -157,7 +156,7 @@ test "under accounts only a visitor is asked for an account, and seated guests c
     expect party.seated_names() == ["Ann", "Bo", "Gil", "Ivy"]
 
     party.unveil(1)
-    party.host.send(Server.evenings.finish(party.id))
+    party.finish()
     expect party.host.send(Server.seats.set_accounts_only(party.id, true)) fails e
       and e.message == "This evening has ended."
   })
@@ -175,7 +174,7 @@ test "a key returns a guest to their seat on another phone, and signs out the fi
     party.pour(2)
     seal(first, party, 2, ["Italy", "Piedmont"])
     party.add_place(party.place("Piedmont"), "Gavi")
-    party.host.send(Server.seats.set_door(party.id, true))
+    party.close_door()
     wait(2s)
 
     // The first phone is either following the evening, or has a guess that's yet to get through.
@@ -202,7 +201,7 @@ test "a key returns a guest to their seat on another phone, and signs out the fi
     }
 
     party.unveil(2)
-    party.host.send(Server.evenings.finish(party.id))
+    party.finish()
     kill()
     start([])
     third = enter_key("third", key)
@@ -236,7 +235,7 @@ test "a new key ends the old one, and nobody else is sent either" {
     third = enter_key("third", new_key)
     expect third.is_visible("The host has removed you from this evening.")
     expect not third.received_text().contains(party.id)
-    party.host.send(Server.seats.set_seat(party.id, party.taster_id("Gil"), :seated))
+    party.let_back("Gil")
     third.click("Return to my seat")
     expect third.is_visible("You're seated as Gil") and party.totals() == [("Gil", 20), ("Ann", 0)]
 

@@ -2,6 +2,7 @@
 import calls { Edit, ExportCall, Seen }
 import time
 import server/scenarios { TestClient, anonymous, as_user }
+import ../../share/scoring { Stakes }
 import ../../share/tree { Place, PlaceName }
 import ../account
 import ../cellar { Contents, Record }
@@ -24,21 +25,44 @@ import ./accounts { host_named, joined, signed_in }
 // An evening and its host.
 pub data Party { id: Text, host: TestClient }
 
-pub fn details(title: Title, day: Int = 1) -> Details {
+pub fn details(title: Title, day: Int = 1, stakes: Stakes = :classic) -> Details {
   date = time.Date.of(2027, 3, day) else panic("not a day in March")
-  Details { title, date, stakes: :classic }
+  Details { title, date, stakes }
+}
+
+// ## Evenings to start from
+
+pub fn planned_by(host: TestClient, chosen: Details) -> Party {
+  Party { id: host.send(Server.evenings.plan(chosen)), host: copy host }
 }
 
 // Hana's evening, with nothing in it yet.
-pub fn planned() -> Party {
-  host = host_named("hana")
-  Party { id: host.send(Server.evenings.plan(details("Harvest"))), host }
+pub fn planned(stakes: Stakes = :classic) -> Party {
+  planned_by(host_named("hana"), details("Harvest", stakes: stakes))
 }
 
-pub fn hugos_evening() -> Party {
-  host = host_named("hugo")
-  Party { id: host.send(Server.evenings.plan(details("Vendange"))), host }
+pub fn hugos_evening() -> Party { planned_by(host_named("hugo"), details("Vendange")) }
+
+// Hana's evening, with the small tree and the three bottles that `stock` gives it.
+pub fn stocked(stakes: Stakes = :classic) -> Party {
+  party = planned(stakes)
+  party.stock()
+  party
 }
+
+// Hana's evening on the classic map, with a bottle from each of these places, numbered from 1.
+pub fn on_classic_map(origins: [Str], stakes: Stakes = :classic) -> Party {
+  party = planned(stakes)
+  party.host.send(Server.planting.use_classic_map(party.id))
+  for i, origin in origins { party.add_bottle(i + 1, origin) }
+  party
+}
+
+// ## The end
+
+pub fn Party.finish(self) { @host.send(Server.evenings.finish(@id)) }
+
+// ## The door and the seats
 
 pub fn Party.code(self) -> Text {
   @host.send(Server.evenings.summary(@id)).code else panic("the host is given the code")
@@ -53,14 +77,14 @@ pub fn Party.seat(self, name: Str) -> TestClient {
 }
 
 // Has a visitor walk in and take a seat, as their page would.
-pub fn Party.walk_in(self, name: UserName) -> TestClient {
+pub fn Party.walk_in(self, name: Str) -> TestClient {
   guest = @arrive(name)
   expect guest.send(Server.guests.take_seat(@code(), name)) == @id
   guest
 }
 
 // A guest who has been signed in, and has yet to take their seat.
-pub fn Party.arrive(self, name: UserName) -> TestClient {
+pub fn Party.arrive(self, name: Str) -> TestClient {
   as_user(name).with_login(anonymous().post_call(Server.guests.walk_in(@code(), name)))
 }
 
@@ -83,6 +107,13 @@ pub fn Party.seated_names(self) -> List<Text> {
 pub fn Party.remove_taster(self, name: Str) {
   @host.send(Server.seats.set_seat(@id, @taster_id(name), :removed))
 }
+
+pub fn Party.let_back(self, name: Str) {
+  @host.send(Server.seats.set_seat(@id, @taster_id(name), :seated))
+}
+
+pub fn Party.close_door(self) { @host.send(Server.seats.set_door(@id, true)) }
+pub fn Party.open_door(self) { @host.send(Server.seats.set_door(@id, false)) }
 
 // ## The tree
 
@@ -121,26 +152,17 @@ pub fn Party.add_place(self, parent_id: Text?, name: Str) {
 
 // ## The bottles
 
-// Hana's evening with a tree and three bottles. The last is only known to be from the Loire.
-pub fn stocked() -> Party {
-  party = planned()
-  party.stock()
-  party
-}
-
+// The last is only known to be from the Loire.
 pub fn Party.stock(self) {
   @plant()
   @host.send(Server.cellar.add(@id, 1, Contents { ..@contents("Chablis"), label: "Raveneau 2020" }))
-  @host.send(Server.cellar.add(@id, 2, @contents("Barolo")))
-  @host.send(Server.cellar.add(@id, 3, @contents("Loire")))
+  @add_bottle(2, "Barolo")
+  @add_bottle(3, "Loire")
 }
 
-// Hana's evening on the classic map. Its one bottle is a Chablis.
-pub fn with_a_chablis() -> Party {
-  party = planned()
-  party.host.send(Server.planting.use_classic_map(party.id))
-  party.host.send(Server.cellar.add(party.id, 1, party.contents("Chablis")))
-  party
+pub fn Party.add_bottle(self, number: Int, place: Str) {
+  valid_number = BottleNumber.of(number) else panic("not a bottle's number")
+  @host.send(Server.cellar.add(@id, valid_number, @contents(place)))
 }
 
 pub fn Party.contents(self, place: Str) -> Contents {
@@ -189,7 +211,7 @@ pub fn Party.totals(self) -> List<(Text, Int)> {
 // short evening of the same host's that uses the others.
 pub fn Party.show_every_mutation(self, taster: TestClient) {
   host = @host
-  trial = Party { id: host.send(Server.evenings.plan(details("Trial"))), host: copy host }
+  trial = planned_by(host, details("Trial"))
   host.send(Server.planting.copy_tree(trial.id, @id))
   _ = taster.send(Server.seats.join(trial.code()))
   _ = taster.send(trial.renaming(taster, "Tryer"))
@@ -198,20 +220,17 @@ pub fn Party.show_every_mutation(self, taster: TestClient) {
   _ = walker.send(Server.seat_keys.note_written(key))
   _ = anonymous().send(Server.seat_keys.use_key(key))
   host.send(Server.seats.set_accounts_only(trial.id, true))
-  host.send(Server.seats.set_door(trial.id, true))
+  trial.close_door()
   host.send(trial.removal("Loire"))
   _ = host.send(Server.places.rename(trial.id, trial.place("Barolo"), Edit.of("Barolo", "Alba")))
-  for number in 1..=3 {
-    host.send(Server.cellar.add(trial.id, number, trial.contents("Italy")))
-  }
-
+  for number in 1..=3 { trial.add_bottle(number, "Italy") }
   _ = host.send(trial.correction(2, "France"))
   host.send(Server.cellar.remove(trial.id, trial.seen(3)))
   for number in 1..=2 { trial.pour(number) }
   taster.send(trial.guess(1, "Italy"))
   trial.unveil(1)
   trial.set_aside(2)
-  host.send(Server.evenings.finish(trial.id))
+  trial.finish()
 
   admin = signed_in("admin")
   _ = admin.send(Server.account.rename(Edit.of("Admin", "Ada")))
