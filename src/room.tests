@@ -6,6 +6,8 @@ import ../share/tree { Place }
 import ./cellar { Contents }
 import ./helpers/accounts { host_named, named }
 import ./helpers/party { Party, details, on_classic_map, planned_by, stocked }
+import ./helpers/screens { Display }
+import ./helpers/screens { check_apart, check_inside }
 import ./main { play }
 import ./seats
 import ./state { BottleNumber, Label, Title }
@@ -80,8 +82,8 @@ test "twelve rows of standings are as large as their panel allows, and larger th
     party.unveil(1)
     if each(false, true) { party.pour(2) }
     tab = party.host.open_tab("/room/{party.id}")
-    for (width, height) in [(1920, 1080), (1280, 720), (1024, 768)] {
-      tab.resize(width, height)
+    for display in Display.all {
+      display.show(tab)
       wait(2s)
       (frame, more) = (tab.bounding_box(css("#ladder")), tab.bounding_box(css(".ladder p")))
       names = tab.bounding_boxes(css(".taster"))
@@ -104,9 +106,9 @@ test "the standings stay on the big screen when a flight of six is out" with tes
     tasters[0].send(party.guess(3, "France"))
     party.unveil(1)
     tab = party.host.open_tab("/room/{party.id}")
-    tab.resize(1920, 1080)
+    Display.large.show(tab)
     ladder = tab.bounding_box(css(".ladder"))
-    expect ladder.y + ladder.height <= 1080.0
+    expect ladder.y + ladder.height <= F64(Display.large.height)
     expect tab.texts(css(".flight b")) == [2, 3, 4, 5, 6].map(number => "Bottle {number}")
     expect tab.texts(css(".flight span")) == ["0/4", "1/4", "0/4", "0/4", "0/4"]
   })
@@ -123,11 +125,11 @@ test "the bottles and the standings fit the big screen for two dozen tasters, ho
     if each(false, true) { party.unveil(1) }
     tab = party.host.open_tab("/room/{party.id}")
     for number in 2..=14 {
-      for (width, height) in [(1920, 1080), (1280, 720), (1024, 768)] {
-        tab.resize(width, height)
+      for display in Display.all {
+        display.show(tab)
 
         // The margin below has to stay as deep as the one above, to the nearest pixel.
-        bottom = F64(height) - tab.bounding_box(css("header")).y
+        bottom = F64(display.height) - tab.bounding_box(css("header")).y
         for box in tab.bounding_boxes(css("main > *, aside > *")) {
           expect box.y + box.height <= bottom + 0.5
         }
@@ -187,27 +189,25 @@ test "the big screen has something to say at every turn of an evening" with test
 
 // ## A crowded reveal
 
-// Each screen's width and height, and the height of a pin that has the smallest text allowed there.
-const screens: List<(Int, Int, F64)> = [(1920, 1080, 20.6), (1280, 720, 13.7), (1024, 768, 12.7)]
+// The height of a pin that has the smallest text allowed there.
+table least_height(display: Display) -> F64 {
+  :large  => 20.6
+  :small  => 13.7
+  :narrow => 12.7
+}
 
-// Expects all of the reveal to be inside each screen, with just these pins and the way to the
+// Expects all of the reveal to be on each display, with just these pins and the way to the
 // origin.
 fn check_reveal(party: Party, way: [Text], pins: [Text]) {
   tab = party.host.open_tab("/room/{party.id}")
-  for (width, height, least_height) in screens {
-    tab.resize(width, height)
+  for display in Display.all {
+    display.show(tab)
     wait(2s)
     expect tab.texts(css(".right > .stop .name")) == way
     expect tab.texts(css(".pin")).sorted() == pins.sorted()
-    for box in tab.bounding_boxes(css("main :is(h2, p, .place, .pin)")) {
-      expect box.x >= 0.0 and box.x + box.width <= F64(width)
-      expect box.y >= 0.0 and box.y + box.height <= F64(height)
-    }
-
-    boxes = tab.bounding_boxes(css(".place, .pin"))
-    for i, box in boxes {
-      expect box.height >= least_height and not boxes[..i].any(other => other.overlaps(box))
-    }
+    check_inside(tab, "main :is(h2, p, .place, .pin)", display)
+    check_apart(tab, ".place, .pin")
+    expect tab.bounding_boxes(css(".place, .pin")).all(box => box.height >= least_height(display))
   }
 
   tab.close()
@@ -345,10 +345,10 @@ test "names that are too long to fit cost the lowest scores their pins, and are 
     party.seat("Zoe").send(party.guess(1, "France"))
     party.unveil(1)
     tab = party.host.open_tab("/room/{party.id}")
-    tab.resize(1280, 720)
+    Display.small.show(tab)
     wait(2s)
-    pins = tab.bounding_boxes(css(".pin"))
-    expect tab.is_visible("Zoe 4") and pins.all(box => box.y + box.height <= 720.0)
-    expect tab.is_visible("and {24 - pins.size} more guesses")
+    check_inside(tab, ".pin", :small)
+    expect tab.is_visible("Zoe 4")
+    expect tab.is_visible("and {24 - tab.count(css(".pin"))} more guesses")
   })
 }

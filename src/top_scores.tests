@@ -3,6 +3,8 @@ import test_tabs { BrowserTab, css }
 import server/scenarios { TestClient, becomes_true, kill, start, wait }
 import ./cellar
 import ./helpers/party { Party, hugos_evening, on_classic_map, planned }
+import ./helpers/screens { Display }
+import ./helpers/screens { check_apart, check_inside }
 import ./main { play }
 import ./standings
 
@@ -175,8 +177,8 @@ test "both lines fit a full big screen, and the guess form has its note" with te
     party.unveil(1)
     party.pour(2)
     tab = party.host.open_tab("/room/{party.id}")
-    for (width, height) in [(1920, 1080), (1280, 720), (1024, 768)] {
-      tab.resize(width, height)
+    for display in Display.all {
+      display.show(tab)
       wait(2s)
       check_lines([copy tab], lines_for(20, 20 * (last - 1)))
       expect tab.is_visible("France › Burgundy › Chablis") and tab.count(css(".pin")) == 24
@@ -186,16 +188,10 @@ test "both lines fit a full big screen, and the guess form has its note" with te
       (panel, more) = (tab.bounding_box(css(".ladder")), tab.bounding_box(css(".ladder p")))
       expect more.y + more.height <= panel.y + panel.height
       expect not tab.overflows_horizontally(css("#ladder"))
-      boxes = tab.bounding_boxes(
-        css(
-          "header, div:is(.revealed, .glass), .place, .pin, .top-scores > *, .ladder :is(h2, li, p)"
-        )
-      )
-      for i, box in boxes {
-        expect box.x >= 0.0 and box.x + box.width <= F64(width)
-        expect box.y >= 0.0 and box.y + box.height <= F64(height)
-        expect not boxes[..i].any(other => other.overlaps(box))
-      }
+      parts =
+        "header, div:is(.revealed, .glass), .place, .pin, .top-scores > *, .ladder :is(h2, li, p)"
+      check_inside(tab, parts, display)
+      check_apart(tab, parts)
     }
 
     expect ann.open_tab("/evenings/{party.id}/bottles/2").is_visible(
