@@ -13,7 +13,7 @@ import ./places
 import ./planting
 import ./seat_keys
 import ./seats
-import ./state { Title, UserName }
+import ./state { Title }
 
 // This fails if a user can see or change what's another's, or use what's only for staff. It finds
 // each export by itself.

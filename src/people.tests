@@ -1,5 +1,5 @@
 import test_tabs { open_tab }
-import server/scenarios { TestClient, anonymous, checkpoint }
+import server/scenarios { anonymous, checkpoint }
 import ./account
 import ./helpers/accounts { host_named, id_of, invited, mailed_code, signed_in }
 import ./helpers/party { stocked }

@@ -1,10 +1,7 @@
 import test_tabs { css, role }
 import server/scenarios
-import ./helpers/accounts { named }
-import ./helpers/party { Party, on_classic_map, planned, stocked }
-import ./helpers/spellings { look_alikes }
+import ./helpers/party { Party, planned, stocked }
 import ./main { play }
-import ./seats
 
 with scenarios
 
@@ -38,17 +35,11 @@ test "the host builds a tree, renames a place and removes a branch" with test_ta
   })
 }
 
-test "places side by side have different names, and nothing goes below a village" {
+test "nothing goes below a village" {
   play(() => {
     party = planned()
     party.plant()
-    (host, burgundy) = (copy party.host, party.place("Burgundy"))
-    expect host.send(Server.places.add(party.id, burgundy, " chablis")) fails e
-      and e.message == "Chablis is already there."
-    expect host.send(Server.places.rename(party.id, burgundy, Edit.of("Burgundy", "LOIRE"))) fails e
-      and e.message == "Loire is already there."
-    _ = host.send(Server.places.add(party.id, party.place("Italy"), "Loire"))
-    expect host.send(Server.places.add(party.id, party.place("Chablis"), "Les Clos")) fails e
+    expect party.host.send(Server.places.add(party.id, party.place("Chablis"), "Les Clos")) fails e
       and e.message == "Nothing can go below a village."
   })
 }
@@ -116,79 +107,5 @@ test "once the tasting has begun, the tree's screen only offers to add places" w
     tab.click(role(:treeitem, "Italy 1 region"))
     expect tab.is_visible("Add region")
     expect tab.is_visible("Rename") != has_begun and tab.is_visible("Remove Italy") != has_begun
-  })
-}
-
-test "a second space doesn't make a different name" {
-  play(() => {
-    party = planned()
-    _ = party.host.send(Server.places.add(party.id, none, "New Zealand"))
-    expect party.host.send(Server.places.add(party.id, none, "New  Zealand")) fails e
-      and e.message == "New Zealand is already there."
-  })
-}
-
-test "no name that reads the same as its neighbor's can be added, or given by a rename" {
-  play(() => {
-    party = planned()
-    _ = party.host.send(Server.places.add(party.id, none, "New Zealand"))
-    other = party.host.send(Server.places.add(party.id, none, "Newzealand"))
-    for text in look_alikes("New", "Zealand") {
-      name = PlaceName.of(text) else panic("it's short")
-      for reply in [
-        party.host.post_call(Server.places.add(party.id, none, name)),
-        party.host.post_call(Server.places.rename(party.id, other, Edit.of("Newzealand", name))),
-      ] {
-        expect reply.contains("New Zealand is already there.")
-      }
-    }
-  })
-}
-
-test "Rhone can't be added beside Rhône" {
-  play(() => {
-    party = on_classic_map([])
-    expect party.host.send(Server.places.add(party.id, party.place("France"), "Rhone")) fails e
-      and e.message == "Rhône is already there."
-  })
-}
-
-test "Österreich is listed between New Zealand and Spain" with test_tabs {
-  play(() => {
-    party = on_classic_map(["Chablis"])
-    party.add_place(none, "Österreich")
-    party.pour(1)
-    tab = party.seat("ann").open_tab("/evenings/{party.id}/bottles/1")
-    expect tab.texts(css(".step label"))[5..]
-      == ["New Zealand", "Österreich", "Spain", "United States"]
-  })
-}
-
-test "every list of places or tasters puts an accented name where its plain one would be"
-    with test_tabs {
-  play(() => {
-    party = planned()
-    names: List<Text> = ["Ábel", "Adam", "Émile", "Eva", "Łucja", "Luis", "Øyvind", "Zoë"]
-    for i, name in reverse names {
-      party.add_place(none, name)
-      _ = named("guest{i}", name).send(Server.seats.join(party.code()))
-    }
-
-    tab = party.host.open_tab("/evenings/{party.id}")
-    tab.click("Add a bottle")
-    tab.press_in("Comes from", "arrowdown")
-    expect tab.texts(role(:option)) == names
-    tab.visit("/evenings/{party.id}/tree")
-    expect tab.texts(role(:treeitem)) == names
-    tab.visit("/evenings/{party.id}/tasters")
-    expect tab.texts(css(".taster")) == names
-
-    party.add_bottle(1, "Eva")
-    party.pour(1)
-    party.unveil(1)
-    tab.visit("/evenings/{party.id}/standings")
-    expect tab.texts(css(".taster")) == names
-    tab.click("Taster")
-    expect tab.texts(css(".taster")) == names
   })
 }

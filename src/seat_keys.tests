@@ -1,10 +1,13 @@
 import tasks
-import server/scenarios { TestClient, anonymous, as_user, checkpoint, count_writes_containing }
+import test_tabs { css, open_tab }
+import server/scenarios {
+  anonymous, becomes_true, checkpoint, count_writes_containing, kill, start, wait,
+}
 import ./evenings
 import ./guests
 import ./helpers/accounts { signed_in }
 import ./helpers/party { hugos_evening, stocked }
-import ./helpers/phones { by_key, key_refusal }
+import ./helpers/phones { by_key, enter_key, key_refusal, seal, walked_in, write_down_key }
 import ./main { play }
 import ./seats
 
@@ -114,5 +117,126 @@ test "a key that's used while it's being replaced either works or is replaced, a
     ]
     replies = simulate(only: [], () => tasks.map_index(2, i => calls[i].send()))
     expect replies.count(reply => reply.status() == 200) == 1
+  })
+}
+
+// ## On the page
+
+test "a key returns a guest to their seat on another phone, and signs out the first"
+    with test_tabs {
+  play(() => {
+    party = stocked()
+    (first, key) = walked_in(party, "Gil")
+    party.pour(1)
+    seal(first, party, 1, ["France", "Burgundy"])
+    party.unveil(1)
+    party.pour(2)
+    seal(first, party, 2, ["Italy", "Piedmont"])
+    party.add_place(party.place("Piedmont"), "Gavi")
+    party.close_door()
+    wait(2s)
+
+    // The first phone is either following the evening, or has a guess that's yet to get through.
+    is_guessing = each(false, true)
+    if is_guessing {
+      first.click("Gavi")
+      first.set_network(:offline)
+      first.click("Seal my guess")
+    }
+
+    second = enter_key("second", "{key[..4]} {key[4..8]} {key[8..]}".lower_ascii())
+    expect second.address() == "/evenings/{party.id}"
+    second.visit("/evenings/{party.id}/bottles/2")
+    expect second.is_checked("Piedmont")
+    second.click("Barolo")
+    second.type("A remark for the reveal (optional)", "Tar and roses")
+    second.click("Seal my guess")
+    first.set_network(:ok)
+    expect becomes_true(1m, () => first.is_visible("Your session has ended."))
+    expect first.is_visible("I have a seat key")
+    for new_guess in ["Tar and roses", "Piedmont › Barolo"] {
+      expect second.received_text().contains(new_guess)
+        and not first.received_text().contains(new_guess)
+    }
+
+    party.unveil(2)
+    party.finish()
+    kill()
+    start([])
+    third = enter_key("third", key)
+    third.click("See the final standings")
+    expect party.totals() == [("Gil", 30)] and third.has_text(css("tbody tr"), "30")
+  })
+}
+
+test "a new key ends the old one, and nobody else is sent either" with test_tabs {
+  set_time_limit(3m)
+  play(() => {
+    party = stocked()
+    (ann, since) = (party.seat("Ann"), checkpoint())
+    others = [
+      party.host.open_tab("/evenings/{party.id}/tasters"),
+      party.host.open_tab("/room/{party.id}"),
+      ann.open_tab("/evenings/{party.id}"),
+      signed_in("admin").open_tab("/people"),
+    ]
+
+    (gil, old_key) = walked_in(party, "Gil")
+    party.pour(1)
+    seal(gil, party, 1, ["France", "Burgundy", "Chablis"])
+    gil.click("Seat key")
+    gil.click("Get a new key")
+    new_key = write_down_key(gil)
+    expect enter_key("second", old_key).is_visible("No seat has that key. Check what you've typed.")
+
+    party.unveil(1)
+    party.remove_taster("Gil")
+    third = enter_key("third", new_key)
+    expect third.is_visible("The host has removed you from this evening.")
+    expect not third.received_text().contains(party.id)
+    party.let_back("Gil")
+    third.click("Return to my seat")
+    expect third.is_visible("You're seated as Gil") and party.totals() == [("Gil", 20), ("Ann", 0)]
+
+    wait(5s)
+    for key in [old_key, new_key] {
+      expect not others.any(tab => tab.received_text().contains(key))
+      expect since.places_reached(key).is_empty()
+    }
+  })
+}
+
+test "a key whose reply is lost can be entered again" with test_tabs {
+  play(() => {
+    party = stocked()
+    (_, key) = walked_in(party, "Gil")
+    tab = open_tab("/", browser: "second")
+    tab.click("I have a seat key")
+    tab.type("Seat key", key)
+    tab.set_network(:lost_reply(1))
+    tab.click("Return to my seat")
+    expect becomes_true(1m, () => tab.is_visible("You're seated as Gil"))
+    expect party.seated_names() == ["Gil"]
+  })
+}
+
+test "a phone that a key has signed out can take the seat back, or walk in as someone else"
+    with test_tabs {
+  play(() => {
+    party = stocked()
+    (first, key) = walked_in(party, "Gil")
+    _ = enter_key("second", key)
+    expect becomes_true(1m, () => first.is_visible("Your session has ended."))
+    if each(false, true) {
+      first.click("I have a seat key")
+      first.type("Seat key", key)
+      first.click("Return to my seat")
+      expect first.is_visible("You're seated as Gil") and party.seated_names() == ["Gil"]
+    } else {
+      first.visit("/?code={party.code()}")
+      first.type("Your name", "Ivy")
+      first.click("Walk in")
+      expect first.is_visible("You're seated as Ivy") and write_down_key(first) != key
+    }
   })
 }

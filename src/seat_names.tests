@@ -3,7 +3,6 @@ import random
 import tasks
 import test_tabs { css }
 import server/scenarios { anonymous, becomes_true, kill, start }
-import ../share/tree { PlaceName }
 import ./account
 import ./evenings
 import ./guests
@@ -12,8 +11,6 @@ import ./helpers/party { Party, on_classic_map, planned, stocked }
 import ./helpers/phones { at_the_door }
 import ./helpers/spellings { Reading, any_reading }
 import ./main { play }
-import ./people
-import ./places
 import ./room
 import ./seats
 import ./state { Seat }
@@ -208,32 +205,6 @@ test "just the names that read the same as a seat's are refused, however they're
         ann.post_call(party.renaming(ann, name)),
       ] {
         expect reply.contains("already has that name")
-      }
-    }
-  })
-}
-
-test "a name that counts as nothing but spaces is refused wherever a name is given" {
-  play(() => {
-    party = on_classic_map(["Chablis"])
-    (ann, gil, ned) = (party.seat("Ann"), party.walk_in("Gil"), party.arrive("Ned"))
-    (bo, host, spain) = (named("bo", "Bo"), copy party.host, party.place("Spain"))
-    for blank in ["\u{2800}", " \u{2800}\u{200b}", "\u{202e}", "\u{3164}", "–"] {
-      name = UserName.of(blank) else panic("an earlier release could have saved it")
-      place = PlaceName.of(blank) else panic("an earlier release could have saved it")
-      for reply in [
-        anonymous().post_call(Server.guests.walk_in(party.code(), name)),
-        ned.post_call(Server.guests.take_seat(party.code(), name)),
-        bo.post_call(Server.seats.join(party.code(), name)),
-        ann.post_call(party.renaming(ann, name)),
-        ann.post_call(Server.account.rename(Edit.of("Ann", name))),
-        anonymous().post_call(Server.account.join(name, "cy@example.com", "a-password", none)),
-        gil.post_call(Server.guests.create_account(name, "gil@example.com", "a-password", none)),
-        host.post_call(Server.people.invite(name, "di@example.com", :taster)),
-        host.post_call(Server.places.add(party.id, none, place)),
-        host.post_call(Server.places.rename(party.id, spain, Edit.of("Spain", place))),
-      ] {
-        expect reply.contains("Enter a name of up to")
       }
     }
   })

@@ -1,7 +1,7 @@
 import test_tabs { css, open_tab }
 import server/scenarios { anonymous, becomes_true, kill, start }
 import ./evenings
-import ./helpers/accounts { host_named, join_by_form, joined, signed_in }
+import ./helpers/accounts { create_account_by_form, host_named, joined, signed_in }
 import ./helpers/party { planned, stocked }
 import ./helpers/spellings { look_alikes }
 import ./main { play }
@@ -33,7 +33,8 @@ test "the host's link brings a newcomer through creating an account to their sea
     expect (door.copied() else "").ends_with("/?code={party.code()}")
 
     tab = open_tab("/?code={party.code()}", browser: "phone")
-    join_by_form(tab, "ann")
+    tab.click("Create an account")
+    create_account_by_form(tab, "ann", "ann", "a-password")
     tab.click("Take a seat")
     expect tab.address() == "/evenings/{party.id}"
   })

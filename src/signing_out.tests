@@ -2,7 +2,7 @@
 import test_tabs { BrowserTab, css, open_tab }
 import server/scenarios { anonymous, becomes_true, checkpoint, wait }
 import ./helpers/accounts { joined, mailed_code, sign_in_by_form }
-import ./helpers/party { Party, on_classic_map }
+import ./helpers/party { Party, on_classic_map, stocked }
 import ./helpers/phones { enter_key, seal, walked_in }
 import ./main { play }
 import ./people
@@ -30,6 +30,24 @@ fn choose_password(tab: BrowserTab, link: Str) {
   tab.visit(link)
   tab.type("Password", "gils-password")
   tab.click("Set password")
+}
+
+test "signing out warns a guest that they'll need their key" {
+  play(() => {
+    party = stocked()
+    (gil, key) = walked_in(party, "Gil")
+    gil.click("Sign out")
+    expect gil.screen().contains(warning)
+    gil.click("Cancel")
+    expect gil.is_visible("You're seated as Gil")
+    gil.click("Sign out")
+    gil.click("Sign out anyway")
+    expect gil.is_visible("Walk in") and enter_key("Gil", key).is_visible("You're seated as Gil")
+
+    ann = party.seat("Ann").open_tab("/")
+    ann.click("Sign out")
+    expect ann.is_visible("Walk in")
+  })
 }
 
 test "a guest who chooses a password is warned before they're signed out, and can stay" {

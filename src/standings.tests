@@ -2,7 +2,7 @@ import test_tabs { BrowserTab, css }
 import server/scenarios { TestClient, becomes_true }
 import ./helpers/party { Party, on_classic_map, planned, stocked }
 import ./main { play }
-import ./state { BottleNumber, Seat, UserName }
+import ./state { BottleNumber, Seat }
 
 with scenarios
 

@@ -1,12 +1,11 @@
 // Guests who create an account.
-import calls { ExportCall }
 import tasks
-import test_tabs { BrowserTab, css, open_tab }
-import server/scenarios { TestClient, anonymous, as_user, checkpoint, wait }
+import test_tabs { open_tab }
+import server/scenarios { anonymous, as_user, checkpoint, wait }
 import ./account
 import ./evenings
 import ./guests
-import ./helpers/accounts { mailed_code, sign_in_by_form, signed_in }
+import ./helpers/accounts { create_account_by_form, mailed_code, sign_in_by_form, signed_in }
 import ./helpers/party { details, hugos_evening, planned_by, stocked }
 import ./helpers/phones { by_key, creating_account, key_refusal, seal, walked_in }
 import ./main { play }
@@ -15,16 +14,6 @@ import ./seat_keys
 import ./seats
 
 with scenarios
-
-fn create_by_form(tab: BrowserTab, login: Str, name: Str) {
-  tab.type("Email", "{login}@example.com")
-  tab.type("Name", name)
-  tab.type("Password", "gils-password")
-  since = checkpoint()
-  tab.click("Join")
-  tab.type("Code", mailed_code(login, since))
-  tab.click("Join")
-}
 
 test "a guest creates an account after the end, but not with an address that's taken"
     with test_tabs {
@@ -38,7 +27,7 @@ test "a guest creates an account after the end, but not with an address that's t
     party.finish()
 
     gil.click("Your account")
-    create_by_form(gil, "ann", "Gilbert")
+    create_account_by_form(gil, "ann", "Gilbert", "gils-password")
     expect gil.is_visible(
       "That address already has an account or an invitation, so you're still a guest."
     )
@@ -48,7 +37,7 @@ test "a guest creates an account after the end, but not with an address that's t
     expect [ann, signed_in("ann")].all(it => it.send(Server.account.my_name()) == "Ann")
 
     gil.click("Use another address")
-    create_by_form(gil, "gil", "Gilbert")
+    create_account_by_form(gil, "gil", "Gilbert", "gils-password")
     expect gil.value("Name") == "Gilbert" and not gil.is_visible("Seat key")
     expect party.totals() == [("Gil", 6), ("Ann", 0)]
       and key_refusal(key) == key_refusal("ACDEFHJKMNPQ")

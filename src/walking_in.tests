@@ -1,8 +1,8 @@
-// Guests at their phones, from the front page on.
-import test_tabs { BrowserTab, css, open_tab }
+// Guests at their phones, from the front page to their seats.
+import test_tabs { css, open_tab }
 import server/scenarios { becomes_true, checkpoint, kill, start, wait }
 import ./guests
-import ./helpers/accounts { join_by_form, signed_in }
+import ./helpers/accounts { create_account_by_form }
 import ./helpers/party { hugos_evening, stocked }
 import ./helpers/phones { at_the_door, enter_key, seal, walked_in, write_down_key }
 import ./main { play }
@@ -142,7 +142,8 @@ test "under accounts only a visitor is asked for an account, and seated guests c
     bo.type("Your name", "Bo")
     bo.click("Walk in")
     expect bo.is_visible("This evening is for accounts only. Sign in or create an account.")
-    join_by_form(bo, "Bo")
+    bo.click("Create an account")
+    create_account_by_form(bo, "Bo", "Bo", "a-password")
     bo.click("Take a seat")
 
     party.pour(1)
@@ -159,142 +160,5 @@ test "under accounts only a visitor is asked for an account, and seated guests c
     party.finish()
     expect party.host.send(Server.seats.set_accounts_only(party.id, true)) fails e
       and e.message == "This evening has ended."
-  })
-}
-
-// ## Seat keys
-
-test "a key returns a guest to their seat on another phone, and signs out the first" {
-  play(() => {
-    party = stocked()
-    (first, key) = walked_in(party, "Gil")
-    party.pour(1)
-    seal(first, party, 1, ["France", "Burgundy"])
-    party.unveil(1)
-    party.pour(2)
-    seal(first, party, 2, ["Italy", "Piedmont"])
-    party.add_place(party.place("Piedmont"), "Gavi")
-    party.close_door()
-    wait(2s)
-
-    // The first phone is either following the evening, or has a guess that's yet to get through.
-    is_guessing = each(false, true)
-    if is_guessing {
-      first.click("Gavi")
-      first.set_network(:offline)
-      first.click("Seal my guess")
-    }
-
-    second = enter_key("second", "{key[..4]} {key[4..8]} {key[8..]}".lower_ascii())
-    expect second.address() == "/evenings/{party.id}"
-    second.visit("/evenings/{party.id}/bottles/2")
-    expect second.is_checked("Piedmont")
-    second.click("Barolo")
-    second.type("A remark for the reveal (optional)", "Tar and roses")
-    second.click("Seal my guess")
-    first.set_network(:ok)
-    expect becomes_true(1m, () => first.is_visible("Your session has ended."))
-    expect first.is_visible("I have a seat key")
-    for new_guess in ["Tar and roses", "Piedmont › Barolo"] {
-      expect second.received_text().contains(new_guess)
-        and not first.received_text().contains(new_guess)
-    }
-
-    party.unveil(2)
-    party.finish()
-    kill()
-    start([])
-    third = enter_key("third", key)
-    third.click("See the final standings")
-    expect party.totals() == [("Gil", 30)] and third.has_text(css("tbody tr"), "30")
-  })
-}
-
-test "a new key ends the old one, and nobody else is sent either" {
-  set_time_limit(3m)
-  play(() => {
-    party = stocked()
-    (ann, since) = (party.seat("Ann"), checkpoint())
-    others = [
-      party.host.open_tab("/evenings/{party.id}/tasters"),
-      party.host.open_tab("/room/{party.id}"),
-      ann.open_tab("/evenings/{party.id}"),
-      signed_in("admin").open_tab("/people"),
-    ]
-
-    (gil, old_key) = walked_in(party, "Gil")
-    party.pour(1)
-    seal(gil, party, 1, ["France", "Burgundy", "Chablis"])
-    gil.click("Seat key")
-    gil.click("Get a new key")
-    new_key = write_down_key(gil)
-    expect enter_key("second", old_key).is_visible("No seat has that key. Check what you've typed.")
-
-    party.unveil(1)
-    party.remove_taster("Gil")
-    third = enter_key("third", new_key)
-    expect third.is_visible("The host has removed you from this evening.")
-    expect not third.received_text().contains(party.id)
-    party.let_back("Gil")
-    third.click("Return to my seat")
-    expect third.is_visible("You're seated as Gil") and party.totals() == [("Gil", 20), ("Ann", 0)]
-
-    wait(5s)
-    for key in [old_key, new_key] {
-      expect not others.any(tab => tab.received_text().contains(key))
-      expect since.places_reached(key).is_empty()
-    }
-  })
-}
-
-test "signing out warns a guest that they'll need their key" {
-  play(() => {
-    party = stocked()
-    (gil, key) = walked_in(party, "Gil")
-    gil.click("Sign out")
-    expect gil.screen().contains("You'll need your seat key")
-    gil.click("Cancel")
-    expect gil.is_visible("You're seated as Gil")
-    gil.click("Sign out")
-    gil.click("Sign out anyway")
-    expect gil.is_visible("Walk in") and enter_key("Gil", key).is_visible("You're seated as Gil")
-
-    ann = party.seat("Ann").open_tab("/")
-    ann.click("Sign out")
-    expect ann.is_visible("Walk in")
-  })
-}
-
-test "a key whose reply is lost can be entered again" {
-  play(() => {
-    party = stocked()
-    (_, key) = walked_in(party, "Gil")
-    tab = open_tab("/", browser: "second")
-    tab.click("I have a seat key")
-    tab.type("Seat key", key)
-    tab.set_network(:lost_reply(1))
-    tab.click("Return to my seat")
-    expect becomes_true(1m, () => tab.is_visible("You're seated as Gil"))
-    expect party.seated_names() == ["Gil"]
-  })
-}
-
-test "a phone that a key has signed out can take the seat back, or walk in as someone else" {
-  play(() => {
-    party = stocked()
-    (first, key) = walked_in(party, "Gil")
-    _ = enter_key("second", key)
-    expect becomes_true(1m, () => first.is_visible("Your session has ended."))
-    if each(false, true) {
-      first.click("I have a seat key")
-      first.type("Seat key", key)
-      first.click("Return to my seat")
-      expect first.is_visible("You're seated as Gil") and party.seated_names() == ["Gil"]
-    } else {
-      first.visit("/?code={party.code()}")
-      first.type("Your name", "Ivy")
-      first.click("Walk in")
-      expect first.is_visible("You're seated as Ivy") and write_down_key(first) != key
-    }
   })
 }

@@ -67,19 +67,14 @@ pub fn rename_account(person: TestClient, name: Str) {
 
 // ## On the page
 
-pub fn join_by_form(tab: BrowserTab, name: Str) {
-  if not anyone_may_join {
-    _ = invited(name)
-    return sign_in_by_form(tab, name, "a-password")
-  }
-
-  tab.click("Create an account")
-  tab.type("Email", "{name}@example.com")
+// Fills in the form for a new account, which is the same for a visitor and for a guest.
+pub fn create_account_by_form(tab: BrowserTab, login: Str, name: Str, password: Str) {
+  tab.type("Email", "{login}@example.com")
   tab.type("Name", name)
-  tab.type("Password", "a-password")
+  tab.type("Password", password)
   since = checkpoint()
   tab.click("Join")
-  tab.type("Code", mailed_code(name, since))
+  tab.type("Code", mailed_code(login, since))
   tab.click("Join")
 }
 
