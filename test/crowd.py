@@ -1,25 +1,9 @@
 #!/usr/bin/env python3
 """Has a crowd walk in at the built server, which uses several cores, and then floods its door."""
-import concurrent.futures, contextlib, json, os, subprocess, time, urllib.error, urllib.request
+import concurrent.futures
+from built_server import outcome, running, signed_in, visitor
 
-URL = os.environ["URL"]
-
-
-def phone(address="203.0.113.1"):
-    """Returns a function that makes a call, and gives its result or the refusal."""
-    headers = {"content-type": "application/json", "origin": URL, "x-forwarded-for": address}
-
-    def call(path, **arguments):
-        request = urllib.request.Request(f"{URL}/_calls/{path}", json.dumps(arguments).encode(), headers)
-        try:
-            with urllib.request.urlopen(request) as reply:
-                if "set-cookie" in reply.headers:
-                    headers["cookie"] = reply.headers["set-cookie"].split(";")[0]
-                return json.load(reply)
-        except urllib.error.HTTPError as refusal:
-            return json.load(refusal)
-
-    return call
+VENUE = "203.0.113.1"
 
 
 def at_once(work, items):
@@ -28,13 +12,12 @@ def at_once(work, items):
 
 
 def check():
-    host = phone()
-    host("account/sign_in", email="admin@example.com", password="a-password")
+    host = signed_in("admin", VENUE)
     evening_id = host("evenings/plan", details={"title": "Crowd", "date": "2027-03-01", "stakes": "classic"})
     code = host("evenings/summary", evening_id=evening_id)["code"]
 
-    def walk_in(name, address="203.0.113.1"):
-        guest = phone(address)
+    def walk_in(name, address=VENUE):
+        guest = visitor(address)
         assert guest("guests/walk_in", code=code, name=name) is True
         assert guest("guests/take_seat", code=code, name=name) == evening_id
         key = guest("seat_keys/renew")
@@ -46,35 +29,21 @@ def check():
     assert len(set(keys)) == 150
 
     huge = "É " * 50_000
-    assert "No seat has that key" in phone()("seat_keys/use_key", key=huge)["message"]
-    replies = at_once(lambda typed: phone()("guests/walk_in", code=typed, name="Jo"), [huge] + ["OOOOOO"] * 999)
+    assert "No seat has that key" in outcome(visitor(VENUE), "seat_keys/use_key", key=huge)
+    replies = at_once(lambda typed: outcome(visitor(VENUE), "guests/walk_in", code=typed, name="Jo"), [huge] + ["OOOOOO"] * 999)
     assert replies.count(False) == 50, replies.count(False)
-    assert all(reply is False or "Wait ten minutes" in reply["message"] for reply in replies)
+    assert all(reply is False or "Wait ten minutes" in reply for reply in replies)
 
-    assert set(at_once(lambda key: phone()("seat_keys/use_key", key=key), keys)) == {evening_id}
+    assert set(at_once(lambda key: visitor(VENUE)("seat_keys/use_key", key=key), keys)) == {evening_id}
     keys.append(walk_in("Jo", address="203.0.113.2"))
     assert len(host("seats/guest_list", evening_id=evening_id)["guest_ids"]) == 151
     assert len(host("people/list")) == 1
     return keys
 
 
-def is_up():
-    with contextlib.suppress(OSError):
-        return urllib.request.urlopen(f"{URL}/healthz").status == 200
-
-
 settings = {"ADMIN_EMAIL": "admin@example.com", "ADMIN_PASSWORD": "a-password", "STET_BEHIND_PROXY": "http", "HOSTS": "127.0.0.1"}
-with open("log", "w") as log:
-    process = subprocess.Popen([os.environ["PROGRAM"]], env={**os.environ, **settings}, stdout=log, stderr=log)
-try:
-    deadline = time.monotonic() + 30
-    while not is_up():
-        assert process.poll() is None and time.monotonic() < deadline, "it didn't start"
-        time.sleep(0.1)
+with open("log", "w") as log, running(log, **settings):
     keys = check()
-finally:
-    process.terminate()
-    process.wait()
 
 with open("log") as log:
     logged = log.read()

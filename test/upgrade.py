@@ -9,49 +9,10 @@ first. They have guessed Rhône, France and Rhone. The second has just one eveni
 The third has an evening on the classic map, with "Chateauneuf du Pape" and U+2800 added under Rhône.
 Its guests are in KEYS. Bottle 1 is revealed, and bottle 2, from that first village, is being tasted.
 """
-import contextlib, json, os, pathlib, subprocess, tarfile, time, urllib.error, urllib.request
+import os, pathlib, tarfile
+from built_server import outcome, running, signed_in, visitor
 
-URL = os.environ["URL"]
 KEYS = {"O'Brien": "KRVYPCYKANNM", "O’Brien": "U6HQPAXXCJNH", "\u2800": "X4DMMKVDDC4F"}
-
-
-@contextlib.contextmanager
-def server(folder):
-    process = subprocess.Popen([os.environ["PROGRAM"]], env={**os.environ, "DATA": folder})
-    try:
-        deadline = time.monotonic() + 30
-        while not is_up():
-            assert process.poll() is None and time.monotonic() < deadline, "it didn't start"
-            time.sleep(0.1)
-        yield
-    finally:
-        process.terminate()
-        process.wait()
-
-
-def is_up():
-    with contextlib.suppress(OSError):
-        return urllib.request.urlopen(f"{URL}/healthz").status == 200
-
-
-def visitor():
-    cookies = {}
-
-    def call(path, **arguments):
-        headers = {"content-type": "application/json", "origin": URL, **cookies}
-        request = urllib.request.Request(f"{URL}/_calls/{path}", json.dumps(arguments).encode(), headers)
-        with urllib.request.urlopen(request) as reply:
-            if "set-cookie" in reply.headers:
-                cookies["cookie"] = reply.headers["set-cookie"].split(";")[0]
-            return json.load(reply)
-
-    return call
-
-
-def signed_in(login):
-    call = visitor()
-    call("account/sign_in", email=f"{login}@example.com", password="a-password")
-    return call
 
 
 def check_standings(host, evening_id, expected):
@@ -70,7 +31,7 @@ for folder in ["before_seat_names", "before_guests", "before_look_alikes"]:
     with tarfile.open(pathlib.Path(__file__).with_name(f"{folder}.tar.gz")) as archive:
         archive.extractall(folder)
 
-with server("before_seat_names"):
+with running(DATA="before_seat_names"):
     host = signed_in("admin")
     ids = {evening["details"]["title"]: evening["id"] for evening in host("evenings/mine")}
     check_standings(host, ids["Ended"], [("Ann", 10), ("Ann (2)", 4), ("ÁNN (3)", 2)])
@@ -92,21 +53,17 @@ with server("before_seat_names"):
     bo("account/rename", name={"was": "Ann", "now": "Bo"})
 
 # Seats are only named once.
-with server("before_seat_names"):
+with running(DATA="before_seat_names"):
     check_standings(host, evening_id, [("Ann", 10), ("Ann (2)", 2), ("ÁNN (3)", 2)])
     check_top_scores(host, evening_id, 10, 0)
     assert [evening["is_accounts_only"] for evening in host("evenings/mine")].count(False) == 1  # the copy
 
 # An older evening is for accounts only, until its host says otherwise.
-with server("before_guests"):
+with running(DATA="before_guests"):
     host, gil = signed_in("admin"), visitor()
     [evening] = host("evenings/mine")
     assert evening["is_accounts_only"]
-    try:
-        gil("guests/walk_in", code=evening["code"], name="Gil")
-        raise AssertionError("a guest walked in")
-    except urllib.error.HTTPError as refusal:
-        assert "for accounts only" in json.load(refusal)["message"]
+    assert "for accounts only" in outcome(gil, "guests/walk_in", code=evening["code"], name="Gil")
 
     host("seats/set_accounts_only", evening_id=evening["id"], is_on=False)
     assert gil("guests/walk_in", code=evening["code"], name="Gil")
@@ -114,7 +71,7 @@ with server("before_guests"):
     check_standings(host, evening["id"], [("Gil", 0)])
 
 # Seats and places that now read the same, or as empty, are kept, and the evening plays on.
-with server("before_look_alikes"):
+with running(DATA="before_look_alikes"):
     host, cy = signed_in("admin"), visitor()
     [evening] = host("evenings/mine")
     evening_id = evening["id"]
