@@ -1,7 +1,7 @@
 import test_tabs { css }
 import server/scenarios { becomes_true, wait }
 import ./helpers/accounts { host_named, joined }
-import ./helpers/party { details, planned_by, stocked }
+import ./helpers/party { details, on_classic_map, planned_by, stocked }
 import ./main { play }
 import ./places
 import ./seats
@@ -74,6 +74,13 @@ test "an evening can be deleted until a bottle is poured" with test_tabs {
       expect tab.address() == "/" and ann.send(Server.evenings.mine()).is_empty()
       expect ann.send(Server.seats.join(code)) is none
     }
+  })
+}
+
+test "an evening can't be ended until a bottle is poured" {
+  play(() => {
+    expect on_classic_map(["Chablis", "Spain"]).finish() fails e
+      and e.message == "The tasting hasn't begun yet."
   })
 }
 

@@ -2,7 +2,7 @@ import test_tabs { css }
 import server/scenarios
 import ../share/tree
 import ./helpers/accounts { host_named }
-import ./helpers/party { details, planned, planned_by }
+import ./helpers/party { details, on_classic_map, planned, planned_by }
 import ./main { play }
 import ./seats
 
@@ -32,6 +32,15 @@ test "a copy of an earlier evening's tree can be changed by itself" with test_ta
     expect second.places() == first.places()
     second.host.send(second.removal("Italy"))
     expect (first.places().size, second.places().size) == (9, 6)
+  })
+}
+
+test "an empty tree isn't copied" {
+  play(() => {
+    hana = on_classic_map(["Chablis", "Spain"]).host
+    (first, second) = (planned_by(hana, details("Encore")), planned_by(hana, details("Finale")))
+    expect hana.send(Server.planting.copy_tree(second.id, first.id)) fails e
+      and e.message == "That evening's tree is empty too."
   })
 }
 

@@ -114,6 +114,21 @@ test "the standings stay on the big screen when a flight of six is out" with tes
   })
 }
 
+test "with eight bottles out, the big screen lists six and counts the rest" with test_tabs {
+  play(() => {
+    party = on_classic_map(["Chablis", "Spain"])
+    ann = party.seat("Ann")
+    for number in 3..=8 { party.add_bottle(number, "Barolo") }
+    for number in 1..=8 { party.pour(number) }
+    ann.send(party.guess(3, "Italy"))
+    tab = party.host.open_tab("/room/{party.id}")
+    expect tab.texts(css(".flight :is(h2, p)")) == ["Guesses so far", "and 2 more"]
+    expect tab.texts(css(".flight b")) == [1, 2, 3, 4, 5, 6].map(number => "Bottle {number}")
+    expect tab.texts(css(".flight span")) == ["0/1", "0/1", "1/1", "0/1", "0/1", "0/1"]
+    expect tab.texts(css(".ladder :is(h2, .taster)")) == ["At the table", "Ann"]
+  })
+}
+
 test "the bottles and the standings fit the big screen for two dozen tasters, however many are out"
     with test_tabs {
   set_time_limit(3m)

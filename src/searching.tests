@@ -43,3 +43,12 @@ test "a Greek name is found without its accent, so that nobody is told to add it
     expect offered(adding_a_bottle(party), "ελλαδα") == ["Ελλάδα"]
   })
 }
+
+test "a Hebrew name is found without its vowel marks" {
+  play(() => {
+    party = on_classic_map(["Chablis", "Spain"])
+    pointed = "יִשְׂרָאֵל"
+    party.add_place(none, pointed)
+    expect offered(adding_a_bottle(party), "ישראל") == ["\u{2068}{pointed}\u{2069}"]
+  })
+}

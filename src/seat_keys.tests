@@ -1,3 +1,4 @@
+import calls { Seen }
 import tasks
 import test_tabs { css, open_tab }
 import server/scenarios {
@@ -6,7 +7,7 @@ import server/scenarios {
 import ./evenings
 import ./guests
 import ./helpers/accounts { signed_in }
-import ./helpers/party { hugos_evening, stocked }
+import ./helpers/party { details, hugos_evening, on_classic_map, stocked }
 import ./helpers/phones { by_key, enter_key, key_refusal, seal, walked_in, write_down_key }
 import ./main { play }
 import ./seats
@@ -238,5 +239,24 @@ test "a phone that a key has signed out can take the seat back, or walk in as so
       first.click("Walk in")
       expect first.is_visible("You're seated as Ivy") and write_down_key(first) != key
     }
+  })
+}
+
+test "a key ends with its evening, and a seat at another doesn't bring it back" with test_tabs {
+  play(() => {
+    (party, other) = (on_classic_map(["Chablis", "Spain"]), hugos_evening())
+    ivy = party.walk_in("Ivy")
+    key = ivy.send(Server.seat_keys.renew())
+    party.host.send(Server.evenings.delete(party.id, Seen.of(details("Harvest"))))
+    unknown = "No seat has that key. Check what you've typed."
+    expect enter_key("second", key).is_visible(unknown)
+    expect ivy.send(Server.seat_keys.renew()) fails e and e.message == "You don't have a seat yet."
+
+    tab = ivy.open_tab("/?code={other.code()}")
+    tab.type("Your name for this evening", "Ivy")
+    tab.click("Take a seat")
+    expect other.seated_names() == ["Ivy"]
+    expect enter_key("third", key).is_visible(unknown)
+    expect enter_key("fourth", write_down_key(tab)).is_visible("You're seated as Ivy")
   })
 }

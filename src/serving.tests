@@ -1,6 +1,6 @@
 import test_tabs { css }
 import server/scenarios { becomes_true }
-import ./helpers/party { stocked }
+import ./helpers/party { on_classic_map, stocked }
 import ./main { play }
 import ./places
 
@@ -20,6 +20,25 @@ test "the host pours two bottles and sets one aside, and a taster's screen follo
     stages: List<Text> = ["Set aside", "To come", "In the glass"]
     expect becomes_true(5s, () => ann.texts(css(".flight .badge")) == stages)
     expect ann.count(css(".origin")) == 0 and not ann.is_visible("Pour bottle 2")
+  })
+}
+
+test "the pages say when a bottle is set aside or yet to come, and when a guest is removed"
+    with test_tabs {
+  play(() => {
+    party = on_classic_map(["Chablis", "Spain"])
+    (ann, gil) = (party.seat("Ann"), party.walk_in("Gil"))
+    party.pour(1)
+    party.set_aside(1)
+    party.remove_taster("Gil")
+    tab = ann.open_tab("/evenings/{party.id}/bottles/1")
+    expect tab.is_visible("Bottle 1 has been set aside, so nobody scores for it.")
+    tab.visit("/evenings/{party.id}/bottles/2")
+    expect tab.is_visible("Bottle 2 hasn't been poured yet.")
+
+    front = gil.open_tab("/")
+    expect front.is_visible("The host has removed you from your evening.")
+    expect front.count(css(".evenings li")) == 0 and not front.screen().contains("Harvest")
   })
 }
 

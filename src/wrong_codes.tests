@@ -1,10 +1,10 @@
 import random
 import tasks
 import test_tabs { BrowserTab }
-import server/scenarios { TestClient, anonymous, as_user, move_clock, wait }
+import server/scenarios { TestClient, anonymous, as_user, kill, move_clock, start, wait }
 import ./guests
 import ./helpers/accounts { joined }
-import ./helpers/party { planned, stocked }
+import ./helpers/party { on_classic_map, planned, stocked }
 import ./main { play, play_with }
 import ./seat_keys
 import ./seats
@@ -126,6 +126,44 @@ test "fifty wrong codes shut a network's visitors out for ten minutes, and nobod
     wait(10s)
     jo.click("Walk in")
     expect jo.is_visible("You're seated as Jo") and party.seated_names().size == 44
+  })
+}
+
+test "the addresses in an IPv6 /48 count as one network" {
+  set_time_limit(3m)
+  play_on_networks(() => {
+    party = on_classic_map(["Chablis", "Spain"])
+    for i in 1..=50 {
+      visitor = at_address(anonymous(), "2001:db8:1:{i}::1")
+      expect not visitor.send(Server.guests.walk_in("OOOOOO", "Jo"))
+    }
+
+    neighbor = at_address(anonymous(), "2001:db8:1:99::1")
+    expect neighbor.send(Server.guests.walk_in(party.code(), "Jo")) fails e
+      and e.message == network_message
+    _ = walk_in_from("2001:db8:2::1", party.code(), "Kit")
+    expect party.seated_names() == ["Kit"]
+  })
+}
+
+test "a restart ends the wait, for an account and for a network" {
+  set_time_limit(3m)
+  play(() => {
+    (party, ann) = (on_classic_map(["Chablis", "Spain"]), joined("Ann"))
+    for _ in 0..10 { expect ann.send(Server.seats.join("OOOOOO")) is none }
+    for _ in 0..50 {
+      expect not anonymous().send(Server.guests.walk_in("OOOOOO", "Jo"))
+    }
+
+    expect ann.send(Server.seats.join(party.code())) fails e and e.message == wait_message
+    expect anonymous().send(Server.guests.walk_in(party.code(), "Jo")) fails e
+      and e.message == network_message
+
+    kill()
+    start([])
+    expect ann.send(Server.seats.join(party.code())) == party.id
+    _ = party.walk_in("Jo")
+    expect party.seated_names() == ["Ann", "Jo"]
   })
 }
 
