@@ -4,7 +4,6 @@ import server/backend { After, Password, Request, Session, Tx, User }
 import server/email_codes
 import server/members
 import server/rules
-import ../share/joining { anyone_may_join }
 import ./access
 import ./account
 import ./account_mail
@@ -162,7 +161,6 @@ export mutation create_account(
   code: Text?,
 ) {
   access.check_is_guest(database.state(), user)
-  if not anyone_may_join { fail calls.forbidden("You need an invitation to join.") }
   account.check_name(name)
   account_mail.check_can_send()
   typed = code else return email_codes.request(session.request, email, database)

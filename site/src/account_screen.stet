@@ -2,7 +2,6 @@
 import editing { Draft }
 import widgets/toasts
 import ../../share/direction { plain_name }
-import ../../share/joining { anyone_may_join }
 import ../../src/account { UserName }
 import ../../src/guests
 import ./layout { Field, Shell }
@@ -22,7 +21,7 @@ view AccountScreen() at "/account" in Shell {
       }
       :guest(seat) => {
         if seat is not none { <KeyCard/> }
-        if anyone_may_join { <StayOnCard/> }
+        <StayOnCard/>
       }
     }
   </div>

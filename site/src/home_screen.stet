@@ -5,7 +5,6 @@ import locale
 import router
 import widgets/dialog
 import ../../share/direction { shown_name }
-import ../../share/joining { anyone_may_join }
 import ../../src/account
 import ../../src/evenings { Summary }
 import ../../src/guests { Who }
@@ -28,7 +27,7 @@ view HomeScreen(code: Text = "") at "/" in Shell {
     <p class="alert warning">"The host has removed you from your evening."</p>
   }
   <JoinForm code={code} who={@who}/>
-  if @who is :guest(_) and anyone_may_join {
+  if @who is :guest(_) {
     <p class="muted">"To go to other evenings, " <a href="/account">"create an account"</a> "."</p>
   }
   <header>
