@@ -59,7 +59,7 @@ test "every list of places or tasters puts an accented name where its plain one 
     names: List<Text> = ["Ábel", "Adam", "Émile", "Eva", "Łucja", "Luis", "Øyvind", "Zoë"]
     for i, name in reverse names {
       party.add_place(none, name)
-      _ = named("guest{i}", name).send(Server.seats.join(party.code()))
+      _ = named("taster{i}", name).send(Server.seats.join(party.code()))
     }
 
     tab = party.host.open_tab("/evenings/{party.id}")

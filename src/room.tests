@@ -62,7 +62,7 @@ test "the big screen says whether a newcomer needs an account" with test_tabs {
 test "in a crowd, the big screen lists the leaders and counts the rest" with test_tabs {
   play(() => {
     party = stocked()
-    for i in 1..=13 { _ = party.seat("guest{i}") }
+    for i in 1..=13 { _ = party.seat("taster{i}") }
     party.pour(1)
     party.seat("zoe").send(party.guess(1, "France"))
     party.unveil(1)
@@ -134,7 +134,7 @@ test "the bottles and the standings fit the big screen for two dozen tasters, ho
   set_time_limit(3m)
   play(() => {
     party = stocked()
-    for i in 1..=24 { _ = party.seat("guest{i}") }
+    for i in 1..=24 { _ = party.seat("taster{i}") }
     for number in 4..=14 { party.add_bottle(number, "Italy") }
     party.pour(1)
     if each(false, true) { party.unveil(1) }
@@ -332,14 +332,14 @@ test "in a larger crowd, the big screen keeps the best scores and counts the res
     party.pour(1)
     (right, wrong) = (party.guess(1, "France"), party.guess(1, "Italy"))
     for i in 10..40 {
-      party.seat("guest{i}").send(if i < 16 { wrong } else { right })
+      party.seat("taster{i}").send(if i < 16 { wrong } else { right })
     }
 
     party.unveil(1)
     check_reveal(
       party,
       ["France", "Burgundy", "Meursault"],
-      List.filled_by(24, i => "guest{16 + i} 4"),
+      List.filled_by(24, i => "taster{16 + i} 4"),
     )
     expect party.host.open_tab("/room/{party.id}").has_text(css("main"), "and 6 more guesses")
   })
@@ -352,7 +352,7 @@ test "names that are too long to fit cost the lowest scores their pins, and are 
     party = on_classic_map(["Meursault", "Meursault"])
     party.pour(1)
     for i in 0..23 {
-      taster = named("guest{i}", "W".repeat(88) + wide_name(i))
+      taster = named("taster{i}", "W".repeat(88) + wide_name(i))
       _ = taster.send(Server.seats.join(party.code()))
       taster.send(party.guess(1, "Italy"))
     }

@@ -21,7 +21,6 @@ import ./serving
 import ./standings
 import ./state { database }
 
-// To keep one user from filling the server, add `calls_per_tenant` (`stet doc OVERLOAD`).
 pub fn config() -> http.Config {
   http.Config {
     logged_params: ["id", "evening_id"],  // The log shows these, so they mustn't be secrets.

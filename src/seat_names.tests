@@ -139,8 +139,8 @@ fn any_name(edit rng: random.Rng) -> Text {
 
 // Each seat's name by its taster's id, as the host's list has them.
 fn names_at(party: Party) -> Map<Text, Text> {
-  guests = party.host.send(Server.seats.guest_list(party.id))
-  Map.of(guests.seated + guests.removed, taster => (copy taster.id, copy taster.name))
+  listed = party.host.send(Server.seats.guest_list(party.id))
+  Map.of(listed.seated + listed.removed, taster => (copy taster.id, copy taster.name))
 }
 
 test "no two seats read the same, and none is renamed from the first pour on" (seed: u64) {
@@ -148,7 +148,7 @@ test "no two seats read the same, and none is renamed from the first pour on" (s
   play(() => {
     var rng = random.new(seed), fixed = Map<Text, Text>()
     party = stocked()
-    people = List.filled_by(4, i => named("guest{i}", any_name(edit rng)))
+    people = List.filled_by(4, i => named("taster{i}", any_name(edit rng)))
     for step in 0..45 {
       if step == 15 { party.pour(1) }
       if step == 25 { party.unveil(1) }
@@ -214,7 +214,7 @@ test "when people of one name race for a seat, just one gets it" {
   set_time_limit(3m)
   play(() => {
     party = planned()
-    people = List.filled_by(3, i => named("guest{i}", same_names[0][i]))
+    people = List.filled_by(3, i => named("taster{i}", same_names[0][i]))
     joining = Server.seats.join(party.code())
     replies = simulate(only: [], () => tasks.map_index(3, i => people[i].post_call(joining)))
     expect replies.map(reply => reply.status()).sorted() == [200, 400, 400]

@@ -14,7 +14,7 @@ import ./wrong_codes
 pub data Taster { key id: Text, name: Text, is_me: Bool }
 
 // `guest_ids` says which of them have no account, which only the host is told.
-pub data GuestList { seated: List<Taster>, removed: List<Taster>, guest_ids: List<Text> }
+pub data TasterList { seated: List<Taster>, removed: List<Taster>, guest_ids: List<Text> }
 
 // The tasters who have a seat, in the order of their names.
 pub fn seated(db: State, viewer: Viewer) -> List<Taster> {
@@ -56,14 +56,16 @@ fn tasters_with(db: State, viewer: Viewer, seat: Seat) -> List<Taster> {
   tasters.sorted_by(taster => typed_text.name_key(taster.name))
 }
 
-export query guest_list(user: User, db: State, evening_id: Text) -> GuestList {
+// Lists every taster, with an account or not. The name is older than guests, and stays because it's
+// part of the call's address.
+export query guest_list(user: User, db: State, evening_id: Text) -> TasterList {
   claim succeeds == facts.hosts(db, user.id, evening_id)
 
   host = access.host(db, user, evening_id)
   guest_ids = db.guest_seats.keys_in(:under(evening_id))
     .filter(key => not db.has_account(key.1))
     .map(key => db.taster_id(evening_id, key.1))
-  GuestList { seated: seated(db, host), removed: tasters_with(db, host, :removed), guest_ids }
+  TasterList { seated: seated(db, host), removed: tasters_with(db, host, :removed), guest_ids }
 }
 
 // Returns the evening's id. Its host, or someone who already has a seat, is just shown the way.

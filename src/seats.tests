@@ -66,7 +66,7 @@ test "a removed taster stays out until the host lets them back" with test_tabs {
   })
 }
 
-test "a taster can't see the code or the guest list, or remove anyone" {
+test "a taster can't see the code or the list of tasters, or remove anyone" {
   play(() => {
     party = planned()
     (ann, _) = (party.seat("ann"), party.seat("bo"))

@@ -91,7 +91,7 @@ pub fn the_standings_have_no_secrets(a: State, b: State, user: User, id: Text) -
 pub type Query =
   | outcome_of(BottleNumber)
   | tree
-  | guest_list
+  | taster_list
   | summary
   | summary_as_host
   | my_evenings
@@ -111,7 +111,7 @@ pub fn other_queries_have_no_secrets(
   match asked {
     :outcome_of(number) => agree(a, b, db => results.one(user, db, id, number))
     :tree => agree(a, b, db => places.list(user, db, id))
-    :guest_list => agree(a, b, db => seats.guest_list(user, db, id))
+    :taster_list => agree(a, b, db => seats.guest_list(user, db, id))
     :summary => agree(a, b, db => evenings.summary(user, db, id))
     :summary_as_host => agree(a, b, db => evenings.as_host(user, db, id))
     :my_evenings => agree(a, b, db => evenings.mine(user, db))

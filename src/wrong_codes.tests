@@ -174,7 +174,7 @@ fn walk_in_from(address: Str, code: Str, name: UserName) -> TestClient {
   guest
 }
 
-// The model counts in seconds, and is written from the ticket.
+// The model counts in seconds, and is written from NOTES.md.
 test "a network's codes are refused just when fifty wrong ones have come within ten minutes" (
   seed: u64,
 ) {

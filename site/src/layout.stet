@@ -24,7 +24,7 @@ pub view Layout(children: view()) {
   if Server.session_ended { <title>"Sign in again"</title> }
 }
 
-// Goes around the screens that need no account, and says what the app is.
+// Goes around the screens that a visitor can see, and says what the app is.
 pub view Doorway(children: view()) {
   <div class="doorway">
     <aside class="dark">
@@ -38,7 +38,7 @@ pub view Doorway(children: view()) {
   </div>
 }
 
-// Goes around the screens that need an account.
+// Goes around the screens for someone who is signed in, with an account or as a guest.
 pub view Shell(children: view()) in Layout {
   live who = await Server.guests.who()
   live name: Text = match @who {

@@ -87,7 +87,7 @@ pub view JoinForm(is_guest: Bool = false) {
   </form>
 }
 
-// For a session that ends while a screen is open. The same member signs in with no reload.
+// For a session that ends while a screen is open. The same person signs in with no reload.
 pub view SignInAgain() {
   // Escape does nothing, since there's no screen to go back to.
   <dialog aria-label="Sign in again" class="sign-in-again" on.cancel={}>

@@ -1,4 +1,4 @@
-// The host's guest list, and the code that lets people in.
+// The host's list of tasters, and the code that lets people in.
 import avatar { Avatar }
 import browser
 import icons { Icon }
@@ -12,30 +12,30 @@ import ./evening_layout { EveningLayout }
 view TastersScreen(id: Text) at "/evenings/{id}/tasters" in EveningLayout {
   live evening = await Server.evenings.summary(id)
   live is_open = @evening.phase is not :finished
-  live guests = await Server.seats.guest_list(id)
+  live tasters = await Server.seats.guest_list(id)
 
   <div class="columns">
     <div class="wide stack">
-      <h2>{@guests.seated.size.with_noun("taster", "tasters")}</h2>
-      if @guests.seated.is_empty() {
+      <h2>{@tasters.seated.size.with_noun("taster", "tasters")}</h2>
+      if @tasters.seated.is_empty() {
         <p class="empty">"Nobody has taken a seat yet. Give your guests the door code."</p>
       }
       <ul class="list">
-        for taster in @guests.seated {
+        for taster in @tasters.seated {
           <TasterRow
             evening_id={id}
             taster={taster}
             is_seated
-            is_guest={@guests.guest_ids.has(taster.id)}
+            is_guest={@tasters.guest_ids.has(taster.id)}
             is_open={@is_open}
           />
         }
-        for taster in @guests.removed {
+        for taster in @tasters.removed {
           <TasterRow
             evening_id={id}
             taster={taster}
             is_seated={false}
-            is_guest={@guests.guest_ids.has(taster.id)}
+            is_guest={@tasters.guest_ids.has(taster.id)}
             is_open={@is_open}
           />
         }
