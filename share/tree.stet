@@ -1,9 +1,7 @@
 // An evening's tree of places, as the page is given it: a flat list, in the order of their names.
 import ./direction { shown_name }
+import ./names { PlaceName }
 import ./scoring { Level, Trail }
-
-pub type PlaceName = Text
-  where not it.is_blank() and it.char_count() <= 60, "Enter a name of up to 60 characters."
 
 // The trail leads from the place's country down to the place itself.
 pub data Place { key id: Text, name: PlaceName, trail: Trail }

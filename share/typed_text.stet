@@ -28,9 +28,6 @@ pub fn name_key(typed: Str) -> Text {
   unicode.name_key(without_latin_accents(unicode.words(visible).join(" ")))
 }
 
-// The names' types can't rule these out, since earlier releases saved them.
-pub fn reads_as_empty(name: Str) -> Bool { name_key(name).is_empty() }
-
 // Unicode's property Dash, which adds the swung dash and the minus signs to the category.
 fn is_dash(c: Char) -> Bool {
   unicode.category(c) is :dash_punctuation or c is '⁓' | '⁻' | '₋' | '−'

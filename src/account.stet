@@ -1,20 +1,12 @@
 // Joining, signing in, and a user's own account.
 import calls { Edit }
 import server/backend { Password, Session, User }
-import ../share/typed_text
+import ../share/names { UserName }
 import ./account_mail
 import ./roles { Role }
 import ./state { database, State }
 
-pub type UserName = state.UserName
-
 pub fn name_of(db: State, user_id: Str) -> Text { db.names.get(user_id) else "" }
-
-pub fn check_name(name: Str) {
-  if typed_text.reads_as_empty(name) {
-    fail calls.invalid("Enter a name of up to 100 characters.", field: "name")
-  }
-}
 
 export query my_name(user: User, db: State) -> UserName {
   db.names.get(user.id) else fail calls.not_found()
@@ -22,7 +14,7 @@ export query my_name(user: User, db: State) -> UserName {
 
 export mutation rename(user: User, edit db: State, name: Edit<UserName>) -> UserName {
   new_name = name.over(my_name(user, db))
-  check_name(new_name)
+  names.check_new_user_name(new_name)
   db.names.put(user.id, new_name)
   new_name
 }
@@ -41,7 +33,7 @@ export mutation join(
 ) by anyone {
   safe to repeat
 
-  check_name(name)
+  names.check_new_user_name(name)
   account_mail.check_can_send()
   backend.sign_up_with_code(edit session, email, password, code, database, (draft, user) => {
     draft.state.names.insert(user.id, name)

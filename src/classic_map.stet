@@ -1,6 +1,6 @@
 // A tree of well-known wine places, for a host to start from. Where a region has no villages of
 // note, its districts take their place.
-import ../share/tree { PlaceName }
+import ../share/names { PlaceName }
 
 pub data Region { name: PlaceName, villages: List<PlaceName> }
 pub data Country { name: PlaceName, regions: List<Region> }

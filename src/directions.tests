@@ -1,12 +1,12 @@
 // Names that run from right to left, or that try to turn the text around them.
 import test_tabs { BrowserTab, css, role }
 import server/scenarios { becomes_true }
+import ../share/names { UserName }
 import ./helpers/accounts { named, rename_account }
 import ./helpers/party { on_classic_map, planned }
 import ./helpers/phones { seal, walked_in }
 import ./main { play }
 import ./seats
-import ./state { UserName }
 
 with scenarios, test_tabs
 

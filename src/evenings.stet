@@ -2,6 +2,7 @@
 import calls { Edit, Seen }
 import time
 import server/backend { After, Staff, Tx, User }
+import ../share/names { UserName }
 import ../share/scoring { Stakes }
 import ./access
 import ./access { Viewer }
@@ -9,7 +10,7 @@ import ./account
 import ./door_code
 import ./facts
 import ./seats
-import ./state { Evening, Phase, State, Title, UserName }
+import ./state { Evening, Phase, State, Title }
 
 // What the host chooses for an evening.
 pub data Details { title: Title, date: time.Date, stakes: Stakes }

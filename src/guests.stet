@@ -4,6 +4,7 @@ import server/backend { After, Password, Request, Session, Tx, User }
 import server/email_codes
 import server/members
 import server/rules
+import ../share/names { UserName }
 import ./access
 import ./account
 import ./account_mail
@@ -11,7 +12,7 @@ import ./door_code
 import ./facts
 import ./seat_names
 import ./seats
-import ./state { database, Evening, GuestSeat, State, UserName }
+import ./state { database, Evening, GuestSeat, State }
 import ./wrong_codes
 
 // A guest has no seat until they've taken one, or once their evening has been deleted.
@@ -161,7 +162,7 @@ export mutation create_account(
   code: Text?,
 ) {
   access.check_is_guest(database.state(), user)
-  account.check_name(name)
+  names.check_new_user_name(name)
   account_mail.check_can_send()
   typed = code else return email_codes.request(session.request, email, database)
   if not email_codes.is_valid(email, typed, database) {

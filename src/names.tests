@@ -2,7 +2,7 @@
 import calls { Edit }
 import test_tabs { css, role }
 import server/scenarios { anonymous }
-import ../share/tree { PlaceName }
+import ../share/names { PlaceName, UserName }
 import ./account
 import ./guests
 import ./helpers/accounts { named }
@@ -11,7 +11,6 @@ import ./main { play }
 import ./people
 import ./places
 import ./seats
-import ./state { UserName }
 
 with scenarios
 

@@ -8,8 +8,8 @@ import calls
 import server/backend { After, Staff, Tx }
 import server/members
 import server/password_reset
+import ../share/names { UserName }
 import ./account
-import ./account { UserName }
 import ./account_mail
 import ./roles
 import ./roles { Role }
@@ -54,7 +54,7 @@ export query list(staff: Staff) -> List<Person> {
 // one. Checking the mail settings needs a port, which a transaction can't use. So this returns
 // `After`, and Invitation's `save` is the transaction.
 export mutation invite(_: Staff, name: UserName, email: Text, role: Role) -> After<Invitation, ()> {
-  account.check_name(name)
+  names.check_new_user_name(name)
   account_mail.check_can_send()
   After(Invitation { name, email, role })
 }

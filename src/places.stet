@@ -4,8 +4,9 @@ import codec
 import sha256
 import server/backend { Tx, User }
 import ../share/direction { shown_name }
+import ../share/names { PlaceName }
 import ../share/scoring { Trail }
-import ../share/tree { Place, PlaceName }
+import ../share/tree { Place }
 import ./access
 import ./access { Viewer }
 import ./facts
@@ -85,10 +86,7 @@ export mutation rename(
 
 // A taster couldn't choose between two places side by side that have the same name.
 fn check_name_is_free(db: State, host: Viewer, place: Place) {
-  if typed_text.reads_as_empty(place.name) {
-    fail calls.invalid("Enter a name of up to 60 characters.", field: "name")
-  }
-
+  names.check_new_place_name(place.name)
   name_key = typed_text.name_key(place.name)
   for other in all_of(db, host) {
     is_beside = other.id != place.id and other.parent_id() == place.parent_id()

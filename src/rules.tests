@@ -2,8 +2,9 @@
 // rule were weakened or removed.
 import time
 import server/private_rows { Private }
+import ../share/names { UserName }
 import ../share/scoring { Stakes }
-import ./state { Bottle, Evening, Guess, GuestSeat, SavedPlace, Stage, UserName, Wine }
+import ./state { Bottle, Evening, Guess, GuestSeat, SavedPlace, Stage, Wine }
 
 fn evening_of(host_id: Str) -> Evening {
   date = time.date(Moment.epoch())

@@ -2,10 +2,11 @@
 import calls { Edit }
 import server/backend { User }
 import server/rules
+import ../share/names { UserName }
 import ./access
 import ./account
 import ./facts
-import ./state { database, State, UserName }
+import ./state { database, State }
 import ../share/typed_text
 
 pub fn of(db: State, evening_id: Str, taster_id: Str) -> UserName {
@@ -48,8 +49,8 @@ pub fn give(edit db: State, evening_id: Str, taster_id: Str, name: UserName) {
 
 // Refuses a name that reads as empty, or the same as a seat's, even one whose taster has been
 // removed.
-pub fn check_free(db: State, evening_id: Str, name: Str) {
-  account.check_name(name)
+pub fn check_free(db: State, evening_id: Str, name: UserName) {
+  names.check_new_user_name(name)
   if not is_free(db, evening_id, name) {
     fail calls.invalid(
       "Someone at this evening already has that name. Choose another.",
@@ -96,7 +97,7 @@ fn numbered(db: State, evening_id: Str, name: Str) -> UserName {
   var number = 2
   loop {
     ending: Text = " ({number})"
-    start = name.first_chars(100 - ending.size)  // A UserName can't be longer than that.
+    start = name.first_chars(names.longest_user_name - ending.size)
     candidate = UserName.of(start + ending) else panic("there's room for the number")
     if is_free(db, evening_id, candidate) { return candidate }
     number += 1

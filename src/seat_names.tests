@@ -3,6 +3,7 @@ import random
 import tasks
 import test_tabs { css }
 import server/scenarios { anonymous, becomes_true, kill, start }
+import ../share/names { UserName }
 import ./account
 import ./evenings
 import ./guests

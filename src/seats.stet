@@ -1,13 +1,14 @@
 // Who is at an evening.
 import calls
 import server/backend { Now, User }
+import ../share/names { UserName }
 import ./access
 import ./access { Viewer }
 import ./account
 import ./door_code
 import ./facts
 import ./seat_names
-import ./state { Evening, Seat, State, UserName }
+import ./state { Evening, Seat, State }
 import ../share/typed_text
 import ./wrong_codes
 

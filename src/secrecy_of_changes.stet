@@ -4,7 +4,8 @@
 // These proofs only cover the mutations that they name, so add each new one.
 import calls { Edit, Seen }
 import server/backend { Now, Tx, User }
-import ../share/tree { Place, PlaceName }
+import ../share/names { PlaceName, UserName }
+import ../share/tree { Place }
 import ./cellar
 import ./cellar { Contents, Record }
 import ./evenings
@@ -19,7 +20,7 @@ import ./seat_names
 import ./seats
 import ./secrecy { alike_to, outcome }
 import ./serving
-import ./state { BottleNumber, Remark, Seat, State, UserName }
+import ./state { BottleNumber, Remark, Seat, State }
 
 // Whether the caller gets the same reply from both States, and still can't tell them apart after
 // it.

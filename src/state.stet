@@ -5,8 +5,8 @@ import server/members
 import server/private_rows { Private }
 import server/saved_state
 import server/store
+import ../share/names { PlaceName, UserName }
 import ../share/scoring { Stakes, Trail }
-import ../share/tree { PlaceName }
 import ./roles { Role }
 import ./row_rules
 import ./rules
@@ -14,9 +14,6 @@ import ./tree_rules
 import ../share/typed_text
 
 // A form shows the message that follows each `where`.
-pub type UserName = Text
-  where not it.is_blank() and it.char_count() <= 100, "Enter a name of up to 100 characters."
-
 pub type Title = Text
   where not it.is_blank() and it.char_count() <= 80, "Enter a title of up to 80 characters."
 

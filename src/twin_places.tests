@@ -4,7 +4,8 @@ import random
 import test_tabs
 import unicode
 import server/scenarios
-import ../share/tree { PlaceName }
+import ../share/names { PlaceName }
+import ../share/tree
 import ./helpers/origin_search { adding_a_bottle, offered }
 import ./helpers/party { on_classic_map, planned }
 import ./helpers/spellings { Reading, any_reading, look_alikes }

@@ -2,13 +2,13 @@ import random
 import tasks
 import test_tabs { BrowserTab }
 import server/scenarios { TestClient, anonymous, as_user, kill, move_clock, start, wait }
+import ../share/names { UserName }
 import ./guests
 import ./helpers/accounts { joined }
 import ./helpers/party { on_classic_map, planned, stocked }
 import ./main { play, play_with }
 import ./seat_keys
 import ./seats
-import ./state { UserName }
 
 with scenarios
 

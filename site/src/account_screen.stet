@@ -2,7 +2,8 @@
 import editing { Draft }
 import widgets/toasts
 import ../../share/direction { plain_name }
-import ../../src/account { UserName }
+import ../../share/names { UserName }
+import ../../src/account
 import ../../src/guests
 import ./layout { Field, Shell }
 import ./seat_key { KeyCard }

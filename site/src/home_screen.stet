@@ -5,6 +5,7 @@ import locale
 import router
 import widgets/dialog
 import ../../share/direction { shown_name }
+import ../../share/names { UserName }
 import ../../src/account
 import ../../src/evenings { Summary }
 import ../../src/guests { Who }
@@ -53,13 +54,13 @@ view JoinForm(code: Text, who: Who) {
   var knock: walk_in.Knock? = none
   live needs_name = @is_name_refused or who is :guest(none)
 
-  fn take_seat(typed_code: Text, name: account.UserName?) -> Text? {
+  fn take_seat(typed_code: Text, name: UserName?) -> Text? {
     if who is :account(_) { return await Server.seats.join(typed_code, name) }
     if who is :guest(none) { signing_out.note_guests_arrival() }  // first, as the reply may be lost
     await Server.guests.take_seat(typed_code, name)
   }
 
-  action join(code: Text, name: account.UserName?) {
+  action join(code: Text, name: UserName?) {
     skip if running
 
     needs_key = who is :guest(seat) and seat?.has_key != true

@@ -2,8 +2,9 @@
 // and each taster is pinned where their guess stopped.
 import icons { Icon }
 import ../../share/direction { plain_name, shown_name }
+import ../../share/names { PlaceName }
 import ../../share/scoring { Level, Stakes, Trail }
-import ../../share/tree { Place, PlaceName }
+import ../../share/tree { Place }
 import ../../src/results { Mark, Result }
 import ./stakes { signed }
 

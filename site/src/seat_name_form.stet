@@ -2,7 +2,7 @@
 import editing { Draft }
 import widgets/toasts
 import ../../share/direction { plain_name }
-import ../../src/account { UserName }
+import ../../share/names { UserName }
 import ../../src/seat_names
 import ./layout { Field }
 

@@ -1,5 +1,6 @@
 // Signing in and joining. Either one loads the page afresh, at the same address.
 import calls
+import ../../share/names { UserName }
 import ../../src/account
 import ../../src/guests
 import ./layout { Field }
@@ -40,7 +41,7 @@ pub view SignInForm() {
 pub view JoinForm(is_guest: Bool = false) {
   var needs_code = false
 
-  fn send(name: account.UserName, email: Text, password: Text, code: Text?) {
+  fn send(name: UserName, email: Text, password: Text, code: Text?) {
     if is_guest {
       await Server.guests.create_account(name, email, password, code)
     } else {
@@ -48,7 +49,7 @@ pub view JoinForm(is_guest: Bool = false) {
     }
   }
 
-  action join(name: account.UserName, email: Text, password: Text, code: Text?) {
+  action join(name: UserName, email: Text, password: Text, code: Text?) {
     skip if running
 
     await send(name, email, password, code) catch error {

@@ -5,8 +5,9 @@ import extra/tree_view
 import extra/viewers/trees
 import widgets/dialog
 import ../../share/direction { plain_name, shown_name }
+import ../../share/names { PlaceName }
 import ../../share/scoring { Level }
-import ../../share/tree { Place, PlaceName }
+import ../../share/tree { Place }
 import ../../src/evenings
 import ../../src/places
 import ./evening_layout { EveningLayout }

@@ -2,7 +2,7 @@
 // the home screen then takes their seat. What they typed is kept in the tab meanwhile.
 import calls
 import router
-import ../../src/account { UserName }
+import ../../share/names { UserName }
 import ../../src/guests
 import ./layout { Field }
 

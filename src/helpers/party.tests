@@ -2,8 +2,9 @@
 import calls { Edit, ExportCall, Seen }
 import time
 import server/scenarios { TestClient, anonymous, as_user }
+import ../../share/names { PlaceName, UserName }
 import ../../share/scoring { Stakes }
-import ../../share/tree { Place, PlaceName }
+import ../../share/tree { Place }
 import ../account
 import ../cellar { Contents, Record }
 import ../evenings
@@ -19,7 +20,7 @@ import ../seat_names
 import ../seats
 import ../serving
 import ../standings
-import ../state { BottleNumber, Remark, Title, UserName }
+import ../state { BottleNumber, Remark, Title }
 import ./accounts { host_named, joined, signed_in }
 
 // An evening and its host.
