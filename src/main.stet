@@ -14,10 +14,10 @@ import server/members
 import server/private_rows
 import server/saved_state
 import ./access
+import ./older_seats
 import ./people
 import ./routes
 import ./seat_keys
-import ./seat_names
 import ./state { database }
 
 // Nothing calls these. They're imported so that their claims are proved.
@@ -48,7 +48,7 @@ fn main() {
     // After a deploy, a returning visitor then downloads only what has changed in the scripts.
     earlier_pages.remember(edit page, database.upload_folder().path)
     people.add_first_admin()
-    seat_names.name_older_seats()
+    older_seats.give_names()
 
     // Up to four cores serve requests. They share what's provided above, and each has its own
     // copy of anything that's created inside this call (stet doc SERVICE.cores).

@@ -1,12 +1,10 @@
 // The name that a taster goes by at one evening, whatever their account is called.
 import calls { Edit }
 import server/backend { User }
-import server/rules
 import ../share/names { UserName }
 import ./access
-import ./account
 import ./facts
-import ./state { database, State }
+import ./state { State }
 import ../share/typed_text
 
 pub fn of(db: State, evening_id: Str, taster_id: Str) -> UserName {
@@ -59,47 +57,6 @@ pub fn check_free(db: State, evening_id: Str, name: UserName) {
   }
 }
 
-fn is_free(db: State, evening_id: Str, name: Str) -> Bool {
+pub fn is_free(db: State, evening_id: Str, name: Str) -> Bool {
   db.seat_names.count_by(it => it.reading, (evening_id, typed_text.name_key(name))) == 0
-}
-
-// ## Seats that an earlier release saved with no names
-
-// Each takes its account's name, with a number if that's taken. A start that's cut short leaves the
-// rest to the next.
-pub fn name_older_seats() {
-  for turn in turns(database.state()) {
-    database.change(rules.no_caller(), (db, _) => take_turn(edit db, turn))
-  }
-}
-
-data Turn { seat: (Text, Text), may_number: Bool }
-
-fn turns(db: State) -> List<Turn> {
-  // Someone who is seated has a better right to a name than someone who was removed.
-  unnamed = db.seats.keys_in(:all)
-    .filter(key => not db.seat_names.has(key))
-    .sorted_by(key => db.seats.get(key) == some(:removed))
-
-  // The numbers come last, so that none takes the name of an account that's called "Ann (2)".
-  [false, true].flat_map(may_number => unnamed.map(seat => Turn { seat, may_number }))
-}
-
-fn take_turn(edit db: State, turn: Turn) {
-  if db.seat_names.has(turn.seat) { return }
-  (evening_id, taster_id) = turn.seat
-  own = db.names.get(taster_id) else panic("every account has a name")
-  name = if turn.may_number { numbered(db, evening_id, own) } else { own }
-  if is_free(db, evening_id, name) { db.seat_names.insert(turn.seat, name) }
-}
-
-fn numbered(db: State, evening_id: Str, name: Str) -> UserName {
-  var number = 2
-  loop {
-    ending: Text = " ({number})"
-    start = name.first_chars(names.longest_user_name - ending.size)
-    candidate = UserName.of(start + ending) else panic("there's room for the number")
-    if is_free(db, evening_id, candidate) { return candidate }
-    number += 1
-  }
 }
