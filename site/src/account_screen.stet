@@ -1,11 +1,11 @@
 // A user's own account.
 import editing { Draft }
 import widgets/toasts
-import ../../share/direction { plain_name }
 import ../../share/names { UserName }
 import ../../src/account
 import ../../src/guests
 import ./layout { Field, Shell }
+import ./name_fields { show_user_name }
 import ./seat_key { KeyCard }
 import ./sign_in { JoinForm }
 
@@ -39,7 +39,7 @@ view StayOnCard() {
 }
 
 view NameForm(name: UserName) {
-  var draft = Draft.of(name).preset((edit new) => new.set(UserName.of(plain_name(name)) else name))
+  var draft = Draft.of(name).preset((edit field) => show_user_name(edit field, name))
 
   <form
     class="card"

@@ -1,13 +1,13 @@
 // Where a taster changes their seat's name, until the first bottle is poured.
 import editing { Draft }
 import widgets/toasts
-import ../../share/direction { plain_name }
 import ../../share/names { UserName }
 import ../../src/seat_names
 import ./layout { Field }
+import ./name_fields { show_user_name }
 
 pub view SeatNameForm(evening_id: Text, name: UserName) {
-  var draft = Draft.of(name).preset((edit new) => new.set(UserName.of(plain_name(name)) else name))
+  var draft = Draft.of(name).preset((edit field) => show_user_name(edit field, name))
 
   <form
     class="card"

@@ -5,12 +5,12 @@ import extra/tree_view
 import extra/viewers/trees
 import widgets/dialog
 import ../../share/direction { plain_name, shown_name }
-import ../../share/names { PlaceName }
 import ../../share/scoring { Level }
 import ../../share/tree { Place }
 import ../../src/evenings
 import ../../src/places
 import ./evening_layout { EveningLayout }
+import ./name_fields { show_place_name }
 import ./tree_starters { TreeStarters }
 
 view TreeScreen(id: Text) at "/evenings/{id}/tree" in EveningLayout {
@@ -145,8 +145,7 @@ view AddForm(evening_id: Text, parent_id: Text?, level: Level, on.add: Text) {
 }
 
 view RenameForm(evening_id: Text, place: Place) {
-  var draft = Draft.of(place.name)
-    .preset((edit new) => new.set(PlaceName.of(plain_name(place.name)) else place.name))
+  var draft = Draft.of(place.name).preset((edit field) => show_place_name(edit field, place.name))
 
   <form
     class="row"
