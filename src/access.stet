@@ -103,13 +103,6 @@ pub fn evenings_of(db: State, user: User) -> List<Viewer> {
   (hosted + joined + as_guest).map(id => viewer(db, user, id))
 }
 
-// Returns the id of the evening that a door code lets this user into, or none if it's wrong.
-pub fn evening_to_join(db: State, user: User, code: Str) -> Text? {
-  (id, _) = try db.evenings.find(it => it.code, code)
-  check_not_removed(db, id, user.id)
-  id
-}
-
 pub fn check_not_removed(db: State, evening_id: Str, user_id: Str) {
   if db.seats.get((evening_id, db.taster_id(evening_id, user_id))) == some(:removed) {
     fail calls.forbidden(removed_message)

@@ -1,19 +1,14 @@
 // Guests, who walk in with a door code and a name, and have no account.
 import calls
-import server/backend { After, Password, Request, Session, Tx, User }
+import server/backend { After, Password, Request, Session, User }
 import server/email_codes
 import server/members
-import server/rules
 import ../share/names { UserName }
 import ./access
-import ./account
 import ./account_mail
-import ./door_code
-import ./facts
+import ./door { Knock }
 import ./seat_names
-import ./seats
-import ./state { database, Evening, GuestSeat, State }
-import ./wrong_codes
+import ./state { database, State }
 
 // A guest has no seat until they've taken one, or once their evening has been deleted.
 pub type Who = account(name: UserName) | guest(seat: OwnSeat?)
@@ -45,108 +40,22 @@ export query own_seat(user: User?, db: State) -> OwnSeat? by anyone {
   if who(try user, db) is :guest(seat) { seat } else { none }
 }
 
-// What someone has typed at the door, and the network that it came from.
-pub data Entry { code: Text, name: UserName?, source: u64 }
-
-// Signs a visitor in as a guest, if that code and name would give them a seat. Returns false for a
-// wrong code.
-//
-// Each try makes another guest, and nobody can reach one whose reply was lost. So this reserves
-// nothing, and the guest then calls `take_seat`.
+// Signs a visitor in as a guest, who then calls `take_seat`. Returns false for a wrong code.
 export mutation walk_in(edit session: Session, code: Text, name: UserName) -> Bool by anyone {
   safe to repeat
 
-  entry = Entry { code, name, source: session.request.source() }
-  if not database.change(rules.no_caller(), (db, tx) => knock(edit db, tx.now, entry)) {
-    return false
-  }
-
-  session.response = members.sign_up_as_guest(
-    session.request,
-    members.allow_guests(),
-    database,
-    (_, guest) => { backend.signed_in(guest.id) },
-  )
-  true
+  knock = Knock { code, name, source: session.request.source() }
+  door.sign_in_guest(edit session, knock)
 }
 
-pub fn knock(edit db: State, now: Moment, entry: Entry) -> Bool {
-  claim identical(db, State { ..old db, wrong_codes: db.wrong_codes })
-
-  (id, evening) = find_evening(edit db, now, entry) else return false
-  _ = name_for_seat(db, id, evening, entry)
-  true
-}
-
-// Returns the evening's id, or none for a wrong code. A guest who already has a seat there is just
-// shown the way. A transaction can't see the request, so Entry's `save` is the transaction.
+// Gives the calling guest a seat. Returns the evening's id, or none for a wrong code.
 export mutation take_seat(
   _: User,
   request: Request,
   code: Text,
   name: UserName?,
-) -> After<Entry, Text?> {
-  After(Entry { code, name, source: request.source() })
-}
-
-pub Entry is backend.Change {
-  fn save(self, user: User, edit db: State, edit tx: Tx) -> Text? {
-    sit_down(edit db, user, tx.now, self)
-  }
-}
-
-pub fn sit_down(edit db: State, user: User, now: Moment, entry: Entry) -> Text? {
-  // Only an evening's own code gives a seat at it.
-  claim if succeeds {
-    if result is some(id) {
-      db.evenings.row(id)?.code == door_code.tidy(entry.code)
-        and db.seats.differs_only_at(old db.seats, (id, facts.taster_of(db, user.id, id)))
-    } else {
-      identical(db, State { ..old db, wrong_codes: db.wrong_codes })
-    }
-  }
-
-  access.check_is_guest(db, user)
-  (id, evening) = try find_evening(edit db, now, entry)
-  if evening.host_id == user.id { panic("a host has an account") }
-  if db.guest_evening(user.id) is some(own) {
-    if own != id { fail calls.forbidden(one_evening_message) }
-    access.check_not_removed(db, id, user.id)
-    return id
-  }
-
-  name = name_for_seat(db, id, evening, entry)
-  taster_id = new_taster_id(user.id)
-  db.guest_seats.insert((id, user.id), GuestSeat { taster_id })
-  seats.add(edit db, id, taster_id, name)
-  id
-}
-
-// This is no user's id, so a user whom a key takes the seat from is left with nothing.
-pub fn new_taster_id(user_id: Str) -> Text { "guest-{user_id}" }
-
-const one_evening_message =
-  "Your seat is for one evening only. To join another, create an account or sign out."
-
-// A wrong code returns none, since a refusal would undo the counting of it.
-fn find_evening(edit db: State, now: Moment, entry: Entry) -> (Text, Evening)? {
-  wrong_codes.check_may_try(db, :network(entry.source), now)
-  found = db.evenings.find(it => it.code, door_code.tidy(entry.code))
-  if found is none { wrong_codes.count(edit db, :network(entry.source), now) }
-  found
-}
-
-// Fails unless the evening has a seat for a new guest of that name.
-fn name_for_seat(db: State, evening_id: Str, evening: Evening, entry: Entry) -> UserName {
-  seats.check_takes_newcomers(evening)
-  if evening.is_accounts_only {
-    fail calls.forbidden("This evening is for accounts only. Sign in or create an account.")
-      .with_code("accounts_only")
-  }
-
-  name = entry.name else fail calls.invalid("Enter your name.", field: "name")
-  seat_names.check_free(db, evening_id, name)
-  name
+) -> After<Knock, Text?> {
+  After(Knock { code, name, source: request.source() })
 }
 
 // ## Staying on

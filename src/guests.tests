@@ -7,6 +7,7 @@ import ./helpers/accounts { signed_in }
 import ./helpers/party { details, hugos_evening, planned, planned_by, stocked }
 import ./main { play }
 import ./people
+import ./seats
 import ./standings
 
 with scenarios

@@ -4,13 +4,12 @@ import server/backend { Now, User }
 import ../share/names { UserName }
 import ./access
 import ./access { Viewer }
-import ./account
+import ./door
 import ./door_code
 import ./facts
 import ./seat_names
 import ./state { Evening, Seat, State }
 import ../share/typed_text
-import ./wrong_codes
 
 pub data Taster { key id: Text, name: Text, is_me: Bool }
 
@@ -69,10 +68,7 @@ export query guest_list(user: User, db: State, evening_id: Text) -> TasterList {
   TasterList { seated: seated(db, host), removed: tasters_with(db, host, :removed), guest_ids }
 }
 
-// Returns the evening's id. Its host, or someone who already has a seat, is just shown the way.
-// A new seat takes the account's name, unless it's given another.
-//
-// A wrong code returns none, since a refusal would undo the counting of it.
+// Gives the calling account a seat. Returns the evening's id, or none for a wrong code.
 export mutation join(
   user: User,
   now: Now,
@@ -91,32 +87,7 @@ export mutation join(
     }
   }
 
-  access.check_has_account(db, user)
-  wrong_codes.check_may_try(db, :account(user.id), now)
-  id = access.evening_to_join(db, user, door_code.tidy(code)) else {
-    wrong_codes.count(edit db, :account(user.id), now)
-    return none
-  }
-
-  evening = db.evenings.get(id) else fail calls.not_found()
-  taster_id = db.taster_id(id, user.id)
-  if evening.host_id == user.id or db.seats.has((id, taster_id)) { return id }
-  check_takes_newcomers(evening)
-  seat_name = name else account.my_name(user, db)
-  add(edit db, id, taster_id, seat_name)
-  id
-}
-
-pub fn check_takes_newcomers(evening: Evening) {
-  access.check_not_ended(evening)
-  if evening.is_door_closed {
-    fail calls.forbidden("The door is closed. Ask your host to open it.")
-  }
-}
-
-pub fn add(edit db: State, evening_id: Str, taster_id: Str, name: UserName) {
-  seat_names.give(edit db, evening_id, taster_id, name)
-  db.seats.insert((evening_id, taster_id), :seated)
+  door.seat_account(edit db, user, now, code, name)
 }
 
 // Closes the door on newcomers, or opens it again.

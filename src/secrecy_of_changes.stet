@@ -8,6 +8,7 @@ import ../share/names { PlaceName, UserName }
 import ../share/tree { Place }
 import ./cellar
 import ./cellar { Contents, Record }
+import ./door
 import ./evenings
 import ./evenings { Details }
 import ./facts
@@ -58,18 +59,18 @@ pub fn sitting_down_tells_no_secrets(
   b: State,
   user: User,
   now: Moment,
-  entry: guests.Entry,
+  knock: door.Knock,
 ) -> ProofOnly<Bool> fails nothing {
   proved require alike_to(user.id, a, b)
 
   // Any guesses under the id that their new seat gets count as their own.
   proved require every key: (Text, Int, Text) {
-    if key.2 == guests.new_taster_id(user.id) { identical(a.guesses.row(key), b.guesses.row(key)) }
+    if key.2 == door.new_taster_id(user.id) { identical(a.guesses.row(key), b.guesses.row(key)) }
   }
 
   claim result
 
-  agree(a, b, user, db => guests.sit_down(edit db, user, now, entry))
+  agree(a, b, user, db => door.seat_guest(edit db, user, now, knock))
 }
 
 pub fn knocking_tells_no_secrets(
@@ -77,12 +78,12 @@ pub fn knocking_tells_no_secrets(
   b: State,
   user: User,
   now: Moment,
-  entry: guests.Entry,
+  knock: door.Knock,
 ) -> ProofOnly<Bool> fails nothing {
   proved require alike_to(user.id, a, b)
   claim result
 
-  agree(a, b, user, db => guests.knock(edit db, now, entry))
+  agree(a, b, user, db => door.would_seat_guest(edit db, now, knock))
 }
 
 // Using a key is left out, since it's meant to give its holder that seat's guesses.
