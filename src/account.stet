@@ -2,7 +2,7 @@
 import calls { Edit }
 import server/backend { Password, Session, User }
 import ../share/names { UserName }
-import ./account_mail
+import ./new_accounts
 import ./roles { Role }
 import ./state { database, State }
 
@@ -22,8 +22,7 @@ export mutation rename(user: User, edit db: State, name: Edit<UserName>) -> User
 export query is_host(user: User) -> Bool { user.role >= Role.host.rank() }
 export query is_admin(user: User) -> Bool { user.role >= Role.admin.rank() }
 
-// The page calls this twice: the first call mails a code, and the second brings it. Without that, a
-// stranger could take someone's address, and be made a host by an admin who goes by it.
+// Gives a visitor an account.
 export mutation join(
   edit session: Session,
   name: UserName,
@@ -33,11 +32,7 @@ export mutation join(
 ) by anyone {
   safe to repeat
 
-  names.check_new_user_name(name)
-  account_mail.check_can_send()
-  backend.sign_up_with_code(edit session, email, password, code, database, (draft, user) => {
-    draft.state.names.insert(user.id, name)
-  })
+  new_accounts.for_visitor(edit session, name, email, password, code)
 }
 
 export mutation sign_in(edit session: Session, email: Text, password: Password) by anyone {

@@ -10,7 +10,7 @@ import server/members
 import server/password_reset
 import ../share/names { UserName }
 import ./account
-import ./account_mail
+import ./new_accounts
 import ./roles
 import ./roles { Role }
 import ./state { database, State }
@@ -54,8 +54,7 @@ export query list(staff: Staff) -> List<Person> {
 // one. Checking the mail settings needs a port, which a transaction can't use. So this returns
 // `After`, and Invitation's `save` is the transaction.
 export mutation invite(_: Staff, name: UserName, email: Text, role: Role) -> After<Invitation, ()> {
-  names.check_new_user_name(name)
-  account_mail.check_can_send()
+  new_accounts.check_can_create(name)
   After(Invitation { name, email, role })
 }
 

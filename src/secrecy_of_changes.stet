@@ -13,7 +13,7 @@ import ./evenings
 import ./evenings { Details }
 import ./facts
 import ./guessing
-import ./guests
+import ./new_accounts
 import ./places
 import ./planting
 import ./seat_keys
@@ -101,7 +101,7 @@ pub fn a_guests_change_tells_no_secrets(
   match change {
     :set_key(key_hash) => agree(a, b, user, db => seat_keys.set_key(edit db, user, key_hash))
     :note_written(key) => agree(a, b, user, db => seat_keys.note_written(user, edit db, key))
-    :stay_on(name) => agree(a, b, user, db => guests.stay_on(edit db, user.id, name))
+    :stay_on(name) => agree(a, b, user, db => new_accounts.stay_on(edit db, user.id, name))
   }
 }
 
