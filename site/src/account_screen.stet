@@ -6,8 +6,8 @@ import ../../src/account
 import ../../src/guests
 import ./layout { Field, Shell }
 import ./name_fields { show_user_name }
+import ./new_account_form { NewAccountForm }
 import ./seat_key { KeyCard }
-import ./sign_in { JoinForm }
 
 view AccountScreen() at "/account" in Shell {
   live who = await Server.guests.who()
@@ -34,7 +34,7 @@ view StayOnCard() {
     <p class="muted">
       "You'll keep your seat, its name and your guesses, and can go to other evenings. Your password will take the place of your seat key."
     </p>
-    <JoinForm is_guest/>
+    <NewAccountForm is_guest/>
   </div>
 }
 

@@ -14,7 +14,7 @@ import ./room_screen
 import ./seat_key { UseKeyForm }
 import ./settings_screen
 import ./sign_in { SignInForm }
-import ./signing_out
+import ./session
 import ./standings_screen
 import ./tasters_screen
 import ./tree_screen
@@ -22,8 +22,8 @@ import ./walk_in { WalkInForm }
 
 // No other code can sign a seated guest out, so none can skip their warning. Signing in ends
 // their session too. The server refuses a walk-in, a key or a new account while they have one.
-claim never uses Server.sign_out except [signing_out.sign_out]
-claim never uses account.sign_in except [signing_out.sign_in]
+claim never uses Server.sign_out except [session.sign_out]
+claim never uses account.sign_in except [session.sign_in]
 
 const config = site.Config {}
 

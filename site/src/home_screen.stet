@@ -13,7 +13,7 @@ import ../../src/seats
 import ./badges { PhaseBadge }
 import ./layout { Field, Shell }
 import ./seat_key
-import ./signing_out
+import ./session
 import ./stakes { StakesOptions }
 import ./walk_in
 
@@ -56,7 +56,7 @@ view JoinForm(code: Text, who: Who) {
 
   fn take_seat(typed_code: Text, name: UserName?) -> Text? {
     if who is :account(_) { return await Server.seats.join(typed_code, name) }
-    if who is :guest(none) { signing_out.note_guests_arrival() }  // first, as the reply may be lost
+    if who is :guest(none) { session.note_guests_arrival() }  // first, as the reply may be lost
     await Server.guests.take_seat(typed_code, name)
   }
 

@@ -8,7 +8,7 @@ import ../../src/account
 import ../../src/guests
 import ./seat_key { KeyReminder, NewKeyDialog }
 import ./sign_in { SignInAgain }
-import ./signing_out { sign_out }
+import ./session { sign_out }
 
 // Goes around every screen.
 pub view Layout(children: view()) {

@@ -3,7 +3,7 @@ import router
 import ../../src/guests
 import ../../src/reset
 import ./layout { Doorway, Field, Layout }
-import ./signing_out { sign_out }
+import ./session { sign_out }
 
 view DoorwayLayout(children: view()) in Layout { <Doorway>children()</Doorway> }
 

@@ -6,7 +6,7 @@ import widgets/toasts
 import ../../src/guests { OwnSeat }
 import ../../src/seat_keys
 import ./layout { Field }
-import ./signing_out
+import ./session
 
 // The server can't show a key twice, and the page doesn't store it.
 var new_key: Text? = none
@@ -88,7 +88,7 @@ pub view UseKeyForm() {
       fail calls.invalid("This phone is already signed in. Reload, and sign out if that isn't you.")
     }
 
-    signing_out.note_guests_arrival()
+    session.note_guests_arrival()
 
     // Signing in loads the page afresh, at this address.
     router.replace("/evenings/{id}")

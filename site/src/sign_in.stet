@@ -1,23 +1,20 @@
-// Signing in and joining. Either one loads the page afresh, at the same address.
-import calls
-import ../../share/names { UserName }
-import ../../src/account
-import ../../src/guests
+// The forms for signing in, which loads the page afresh, at the same address.
 import ./layout { Field }
+import ./new_account_form { NewAccountForm }
 import ./seat_key { UseKeyForm }
-import ./signing_out
+import ./session
 
 pub view SignInForm() {
-  var is_joining = false
+  var is_creating = false
 
   <div class="card stack sign-in">
     <h1>
-      if @is_joining { "A new account" } else { "Have an account?" }
+      if @is_creating { "A new account" } else { "Have an account?" }
     </h1>
-    if @is_joining {
-      <JoinForm/>
+    if @is_creating {
+      <NewAccountForm/>
     } else {
-      <form on.submit={await signing_out.sign_in(form)}>
+      <form on.submit={await session.sign_in(form)}>
         <Field label="Email" name="email" type="email" required autocomplete="username"/>
         <Field
           label="Password"
@@ -31,61 +28,10 @@ pub view SignInForm() {
         <a href="/forgot-password" rel="external">"Forgot your password?"</a>
       </form>
     }
-    <button on.click={@is_joining = not @is_joining}>
-      if @is_joining { "Back" } else { "Create an account" }
+    <button on.click={@is_creating = not @is_creating}>
+      if @is_creating { "Back" } else { "Create an account" }
     </button>
   </div>
-}
-
-// The server first answers by mailing a code. The form is then sent again with that.
-pub view JoinForm(is_guest: Bool = false) {
-  var needs_code = false
-
-  fn send(name: UserName, email: Text, password: Text, code: Text?) {
-    if is_guest {
-      await Server.guests.create_account(name, email, password, code)
-    } else {
-      await Server.account.join(name, email, password, code)
-    }
-  }
-
-  action join(name: UserName, email: Text, password: Text, code: Text?) {
-    skip if running
-
-    await send(name, email, password, code) catch error {
-      if error.kind is :uncertain and code is not none {
-        fail calls.invalid("Your account may have been created. If you can't sign in, try again.")
-      }
-
-      fail error
-    }
-
-    if code is none { @needs_code = true }
-  }
-
-  <form on.submit={join(form)}>
-    <Field
-      label="Email"
-      name="email"
-      type="email"
-      required
-      readonly={@needs_code}
-      autocomplete="username"
-      autofocus={not is_guest}
-    />
-    <Field label="Name" name="name" required autocomplete="name"/>
-    <Field label="Password" name="password" type="password" required autocomplete="new-password"/>
-    <fieldset name="code">
-      if @needs_code {
-        <p role="status">"We've emailed you a code."</p>
-        <Field label="Code" name="code" required autocomplete="one-time-code" autofocus/>
-      }
-    </fieldset>
-    <button class="primary">"Join"</button>
-    if is_guest and @needs_code {
-      <button type="button" on.click={@needs_code = false}>"Use another address"</button>
-    }
-  </form>
 }
 
 // For a session that ends while a screen is open. The same person signs in with no reload.

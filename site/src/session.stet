@@ -1,5 +1,5 @@
-// Ending a session, which may be a guest's only way to their seat. app.stet claims that nothing
-// else does.
+// Signing in and out. Either one ends this browser's session, which may be a guest's only way to
+// their seat, so they're warned first. app.stet claims that no other code does either.
 import widgets/dialog
 import ../../src/account
 
