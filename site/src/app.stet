@@ -12,9 +12,9 @@ import ./people_screen
 import ./reset_screens
 import ./room_screen
 import ./seat_key { UseKeyForm }
+import ./session
 import ./settings_screen
 import ./sign_in { SignInForm }
-import ./session
 import ./standings_screen
 import ./tasters_screen
 import ./tree_screen

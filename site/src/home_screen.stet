@@ -1,21 +1,16 @@
 // The first screen, which lists a person's evenings.
-import calls
 import icons { Icon }
 import locale
 import router
 import widgets/dialog
 import ../../share/direction { shown_name }
-import ../../share/names { UserName }
 import ../../src/account
 import ../../src/evenings { Summary }
-import ../../src/guests { Who }
-import ../../src/seats
+import ../../src/guests
 import ./badges { PhaseBadge }
 import ./layout { Field, Shell }
-import ./seat_key
-import ./session
 import ./stakes { StakesOptions }
-import ./walk_in
+import ./take_seat_form { TakeSeatForm }
 
 // The link that a host hands out has the evening's door code in it.
 view HomeScreen(code: Text = "") at "/" in Shell {
@@ -27,7 +22,7 @@ view HomeScreen(code: Text = "") at "/" in Shell {
   if @who is :guest(some(seat)) and seat.is_removed {
     <p class="alert warning">"The host has removed you from your evening."</p>
   }
-  <JoinForm code={code} who={@who}/>
+  <TakeSeatForm code={code} who={@who}/>
   if @who is :guest(_) {
     <p class="muted">"To go to other evenings, " <a href="/account">"create an account"</a> "."</p>
   }
@@ -47,78 +42,6 @@ view HomeScreen(code: Text = "") at "/" in Shell {
     for summary in @summaries { <EveningCard summary={summary}/> }
   </ul>
   if @is_planning { <PlanDialog on.close={@is_planning = false}/> }
-}
-
-view JoinForm(code: Text, who: Who) {
-  var is_name_refused = false
-  var knock: walk_in.Knock? = none
-  live needs_name = @is_name_refused or who is :guest(none)
-
-  fn take_seat(typed_code: Text, name: UserName?) -> Text? {
-    if who is :account(_) { return await Server.seats.join(typed_code, name) }
-    if who is :guest(none) { session.note_guests_arrival() }  // first, as the reply may be lost
-    await Server.guests.take_seat(typed_code, name)
-  }
-
-  action join(code: Text, name: UserName?) {
-    skip if running
-
-    needs_key = who is :guest(seat) and seat?.has_key != true
-    found = await take_seat(code, name) catch error {
-      if error.field == "name" {
-        @is_name_refused = true
-        await next_draw()  // The message goes under the field.
-      }
-
-      fail error
-    }
-
-    id = found else fail calls.invalid(walk_in.wrong_code_message, field: "code")
-    if needs_key { seat_key.renew() }
-    router.push("/evenings/{id}")
-  }
-
-  task finish_walking_in {
-    kept = walk_in.kept_knock() else return
-    walk_in.keep(none)
-    if who is :guest(none) {
-      @knock = kept
-      join(kept.code, kept.name)
-    }
-  }
-
-  <div class="door dark">
-    <div>
-      <p class="invitation">"Tasting tonight?"</p>
-      <p>"Enter the code that your host gave you."</p>
-    </div>
-    // allow(unchecked-edit): The code comes from a link, and no saved value is replaced.
-    <form class="row" on.submit={join(form)}>
-      <div>
-        <input
-          name="code"
-          aria-label="Door code"
-          placeholder="Door code"
-          value={@knock?.code else code}
-          required
-          autocomplete="off"
-          autocapitalize="characters"
-        />
-      </div>
-      <fieldset name="name">
-        if @needs_name {
-          <Field
-            label="Your name for this evening"
-            name="name"
-            value={@knock?.name}
-            autocomplete="off"
-            autofocus
-          />
-        }
-      </fieldset>
-      <button class="gold">"Take a seat"</button>
-    </form>
-  </div>
 }
 
 view EveningCard(summary: Summary) {

@@ -7,8 +7,8 @@ import ../../share/direction { plain_name, shown_name }
 import ../../src/account
 import ../../src/guests
 import ./seat_key { KeyReminder, NewKeyDialog }
-import ./sign_in { SignInAgain }
 import ./session { sign_out }
+import ./sign_in { SignInAgain }
 
 // Goes around every screen.
 pub view Layout(children: view()) {

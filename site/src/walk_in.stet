@@ -1,25 +1,25 @@
-// Walking in as a guest. The server first signs the visitor in, which loads the page afresh, and
-// the home screen then takes their seat. What they typed is kept in the tab meanwhile.
+// Walking in as a guest, from the front page to their first seat key. The steps are below, in
+// order:
+// 1. WalkInForm has the server sign the visitor in as a guest, which loads the page afresh.
+// 2. The home screen's TakeSeatForm calls `resume`, to get back what they typed.
+// 3. It passes that to `sit_down`, which takes their seat and asks for their key.
+//
+// A guest who is left with no seat, as when their name has just been taken, does the last step
+// again from TakeSeatForm. src/door.stet is the server's side.
 import calls
 import router
 import ../../share/names { UserName }
-import ../../src/guests
+import ../../src/guests { OwnSeat, Who }
 import ./layout { Field }
+import ./seat_key
+import ./session
 
 pub const wrong_code_message = "No evening has that code. Check it with your host."
 
+// What a visitor has typed at the door.
 pub data Knock { code: Text, name: UserName }
 
-pub fn kept_knock() -> Knock? {
-  code = try Storage.get(:tab, "knock.code")
-  Knock { code, name: try UserName.of(try Storage.get(:tab, "knock.name")) }
-}
-
-// If the browser allows no storage, the home screen asks for these again.
-pub fn keep(knock: Knock?) {
-  _ = Storage.set(:tab, "knock.code", knock?.code)
-  _ = Storage.set(:tab, "knock.name", knock?.name)
-}
+// ## Being signed in
 
 pub view WalkInForm() {
   action walk_in(code: Text, name: UserName) {
@@ -59,4 +59,33 @@ pub view WalkInForm() {
     </form>
     <p class="muted">"You don't need an account."</p>
   </div>
+}
+
+// ## Across the reload
+
+// If the browser allows no storage, TakeSeatForm asks for these again.
+fn keep(knock: Knock?) {
+  _ = Storage.set(:tab, "knock.code", knock?.code)
+  _ = Storage.set(:tab, "knock.name", knock?.name)
+}
+
+// Returns what was kept, just once, and only for a guest who has yet to sit down.
+pub fn resume(who: Who) -> Knock? {
+  code = try Storage.get(:tab, "knock.code")
+  name = try UserName.of(try Storage.get(:tab, "knock.name"))
+  keep(none)
+  if who is :guest(none) { Knock { code, name } } else { none }
+}
+
+// ## Sitting down
+
+// Returns the evening's id, or none for a wrong code. `seat` is any that the guest already has.
+pub fn sit_down(seat: OwnSeat?, code: Text, name: UserName?) -> Text? {
+  needs_key = seat?.has_key != true
+
+  // Their other tabs are told first, as the reply may be lost.
+  if seat is none { session.note_guests_arrival() }
+  id = try await Server.guests.take_seat(code, name)
+  if needs_key { seat_key.renew() }
+  id
 }
